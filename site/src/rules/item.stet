@@ -1,0 +1,42 @@
+// An item is some layers of art, and what it asks of the layers around it.
+import json { Json }
+import ./colors { Dye }
+import ./outfit { Tag }
+import ./rig { Facing, Part, Slot }
+
+pub type Paint = dye | dark | light | skin | ink | white | metal | brass | wood | blush | glow
+
+// A fill and a tube have an outline. A tint and a line don't.
+pub type Brush = fill | tint | tube(width: Int) | line(width: Int)
+
+// `path` is SVG path data, with x = 0 down the middle of the figure.
+pub data Shape { paint: Paint, brush: Brush, path: Text, is_mirrored: Bool }
+
+// One version of a layer, such as its plain or its tucked one. A facing that has no entry hasn't
+// been drawn yet, and one that has an empty list shows nothing on purpose.
+pub data Art { views: Map<Facing, List<Shape>> = Map() }
+
+pub data Layer { part: Part, plain: Frozen<Art>, alternates: Map<Text, Frozen<Art>> = Map() }
+
+pub type Relation = over | under
+pub Relation is Json
+
+// In these facings, every layer that's a `part` goes over or under every layer that's an `other`.
+pub data Rule { part: Part, relation: Relation, others: List<Part>, facings: List<Facing> }
+pub Rule is Json
+
+pub data Item {
+  key tag: Tag,
+  name: Text,
+  slot: Slot,
+  dye: Dye,
+  layers: List<Layer> = [],
+  hides: List<Part> = [],
+  // For each part, the alternate that other items have to show.
+  swaps: Map<Part, Text> = Map(),
+  rules: List<Rule> = [],
+  // A retired item is no longer offered, but old share codes can still put it on.
+  is_retired: Bool = false,
+  // The text that it was read from.
+  source: Text = "",
+}

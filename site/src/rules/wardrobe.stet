@@ -1,0 +1,42 @@
+// The items that can be worn. Nothing here removes a tag or moves it to another slot, and that's
+// all that a share code depends on.
+import ./item { Item }
+import ./outfit { Outfit, Tag }
+import ./rig { Slot }
+
+pub type Wardrobe { pub readonly items: Map<Tag, Frozen<Item>> }
+
+pub data SlotIsFixed { slot: Slot }
+
+pub fn Wardrobe.new() -> Wardrobe { Wardrobe { items: Map() } }
+
+pub fn Wardrobe.slot_of(self, tag: Tag) -> Slot? { @items.get(tag)?.slot }
+
+pub spec fn Wardrobe.grew_from(self, earlier: Wardrobe) -> Bool {
+  every tag, _ in earlier.items { @slot_of(tag) == earlier.slot_of(tag) }
+}
+
+// Whether all that the outfit wears comes from this wardrobe, and is in its proper slot.
+pub spec fn Wardrobe.supplies(self, outfit: Outfit) -> Bool {
+  every slot, worn in outfit.worn { @slot_of(worn.tag) == slot }
+}
+
+// Adds an item, or revises the one that has its tag.
+pub fn Wardrobe.put(edit self, take item: Item) {
+  claim @grew_from(old self)
+  claim fails == ((old self).slot_of(item.tag) is some(slot) and slot != item.slot)
+  claim if fails { identical(self, old self) } else { @slot_of(item.tag) == item.slot }
+
+  tag = copy item.tag
+  if @slot_of(tag) is some(slot) and slot != item.slot { fail SlotIsFixed { slot } }
+  @items[tag] = Frozen.of(item)
+}
+
+test "an item can be revised, but not moved to another slot" {
+  var wardrobe = Wardrobe()
+  hood = Item { tag: "HOOD", name: "Hood", slot: :head, dye: :moss }
+  wardrobe.put(hood)
+  wardrobe.put(Item { ..hood, name: "Cowl" })
+  expect wardrobe.put(Item { ..hood, slot: :neck }) fails SlotIsFixed { slot: :head }
+  expect wardrobe.items.values().map(item => item.name) == ["Cowl"]
+}
