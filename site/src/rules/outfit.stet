@@ -32,8 +32,21 @@ pub fn Outfit.is_stowed(self, slot: Slot) -> Bool {
 
 // Lists what's worn by slot, so the order of dressing never shows.
 pub fn Outfit.listed(self) -> List<Worn> {
+  claim every _, worn in @worn { result.has(worn) }
+  claim every worn in result {
+    any slot: Slot { @worn.get(slot) == worn }
+  }
+
   var listed = List<Worn>()
-  for slot in Slot.all {
+  for done, slot in Slot.all {
+    invariant every earlier, worn in @worn {
+      if Int(earlier) < done { listed.has(worn) }
+    }
+
+    invariant every worn in listed {
+      any other: Slot { @worn.get(other) == worn }
+    }
+
     if @worn.get(slot) is some(worn) { listed.push(worn) }
   }
 

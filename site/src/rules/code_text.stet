@@ -1,0 +1,94 @@
+// How a share code is spelled, as in SKIN1-LONG1-HOOD3-68. That's the skin, then each item's tag
+// and dye, and then two check digits. Nothing here knows of a wardrobe.
+import ./colors { Dye, Skin }
+import ./outfit { Tag, Worn }
+
+const head_size = 5
+const group_size = 6
+const check_size = 3
+
+pub data Choices { skin: Skin, listed: List<Worn> }
+
+pub type Misspelled = not_a_code | damaged | unknown_color
+
+spec fn is_group_at(code: [u8], at: Int, worn: Worn) -> Bool {
+  0 <= at
+    and at + group_size <= code.size
+    and code[at] == '-'
+    and code[at + 5] == worn.dye.mark
+    and (every i in 0..4 { code[at + 1 + i] == worn.tag[i] })
+}
+
+pub spec fn spells(code: [u8], choices: Choices) -> Bool {
+  end = head_size + group_size * choices.listed.size
+  code.size == end + check_size
+    and code.starts_with("SKIN")
+    and code[4] == choices.skin.mark
+    and (every i, worn in choices.listed { is_group_at(code, head_size + group_size * i, worn) })
+    and code[end..] == check_group(code[..end])
+}
+
+pub fn spell(choices: Choices) -> List<u8> {
+  claim spells(result, choices) and result.is_ascii()
+
+  var code: List<u8> = ['S', 'K', 'I', 'N', choices.skin.mark]
+  for done, worn in choices.listed {
+    invariant code.size == head_size + group_size * done and code.is_ascii()
+    invariant code.starts_with("SKIN") and code[4] == choices.skin.mark
+    invariant every i in 0..done {
+      is_group_at(code, head_size + group_size * i, choices.listed[i])
+    }
+
+    code.extend(['-', worn.tag[0], worn.tag[1], worn.tag[2], worn.tag[3], worn.dye.mark])
+  }
+
+  concat([code, check_group(code)])
+}
+
+pub fn parse(code: [u8]) -> Choices {
+  claim if succeeds { spells(code, result) }
+  claim every choices: Choices {
+    if spells(code, choices) { succeeds and result == choices }
+  }
+
+  if not code.starts_with("SKIN") { fail Misspelled.not_a_code }
+  end = code.size - check_size
+  if end < head_size or (end - head_size) % group_size != 0 { fail Misspelled.damaged }
+  if code[end..] != check_group(code[..end]) { fail Misspelled.damaged }
+  skin = Skin.all.first_where(skin => skin.mark == code[4]) else fail Misspelled.unknown_color
+  var listed = List<Worn>()
+  for done in 0..(end - head_size) / group_size {
+    invariant listed.size == done
+    invariant every i, worn in listed { is_group_at(code, head_size + group_size * i, worn) }
+    invariant every choices: Choices {
+      if spells(code, choices) { listed == choices.listed[..done] }
+    }
+
+    listed.push(parse_group(code, head_size + group_size * done))
+  }
+
+  Choices { skin, listed }
+}
+
+fn parse_group(code: [u8], at: Size) -> Worn {
+  require at + group_size <= code.size
+  claim if succeeds { is_group_at(code, at, result) }
+  claim every worn: Worn {
+    if is_group_at(code, at, worn) { succeeds and result == worn }
+  }
+
+  if code[at] != '-' { fail Misspelled.damaged }
+  letters = code[at + 1..at + 5].utf8() else fail Misspelled.damaged
+  tag = Tag.of(letters) else fail Misspelled.damaged
+  dye = Dye.all.first_where(dye => dye.mark == code[at + 5]) else fail Misspelled.unknown_color
+  Worn { tag, dye }
+}
+
+// The sum is taken modulo a prime, as a bank account's is, so that one wrong character or two
+// swapped ones always change it.
+fn check_group(body: [u8]) -> [u8; 3] {
+  var sum: u8 = 0
+  for byte in body { sum = u8((Int(sum) * 10 + byte) % 97) }
+
+  ['-', '0' + sum / 10, '0' + sum % 10]
+}

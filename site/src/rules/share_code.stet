@@ -1,0 +1,78 @@
+// A share code names items by their tags, and never by their places in a list. So it gives the
+// same outfit however the wardrobe grows.
+import ./code_text { Choices }
+import ./outfit { Outfit, Tag, Worn }
+import ./rig { Slot }
+import ./wardrobe { Wardrobe }
+
+pub type Unwearable = unknown_item(Tag) | slot_used_twice(Slot)
+
+pub fn encode(outfit: Outfit) -> Text {
+  claim code_text.spells(result, choices_of(outfit))
+  claim never panics
+
+  code_text.spell(choices_of(outfit)).utf8() else panic("a code is ASCII")
+}
+
+fn choices_of(outfit: Outfit) -> Choices { Choices { skin: outfit.skin, listed: outfit.listed() } }
+
+// This gives the whole outfit or fails. It never leaves out an item that it doesn't know.
+pub fn decode(code: Str, wardrobe: Wardrobe) -> Outfit {
+  claim if succeeds { wardrobe.supplies(result) }
+
+  dress(code_text.parse(code), wardrobe)
+}
+
+spec fn can_be_worn(listed: [Worn], wardrobe: Wardrobe) -> Bool {
+  every a in listed {
+    wardrobe.items.has(a.tag)
+      and every b in listed { a == b or wardrobe.slot_of(a.tag) != wardrobe.slot_of(b.tag) }
+  }
+}
+
+spec fn wears_just(outfit: Outfit, listed: [Worn], wardrobe: Wardrobe) -> Bool {
+  wardrobe.supplies(outfit)
+    and (every _, worn in outfit.worn { listed.has(worn) })
+    and (every worn in listed {
+      wardrobe.slot_of(worn.tag) is some(slot) and outfit.worn.get(slot) == worn
+    })
+}
+
+fn dress(choices: Choices, wardrobe: Wardrobe) -> Outfit {
+  claim if can_be_worn(choices.listed, wardrobe) { succeeds }
+  claim if succeeds {
+    result.skin == choices.skin and wears_just(result, choices.listed, wardrobe)
+  }
+
+  var outfit = Outfit { skin: choices.skin }
+  for done, worn in choices.listed {
+    invariant outfit.skin == choices.skin and wears_just(outfit, choices.listed[..done], wardrobe)
+
+    slot = wardrobe.slot_of(worn.tag) else fail Unwearable.unknown_item(worn.tag)
+    if outfit.worn.get(slot) is some(other) and other != worn {
+      fail Unwearable.slot_used_twice(slot)
+    }
+
+    outfit.put_on(slot, worn)
+  }
+
+  outfit
+}
+
+// Finds the code in what someone pasted, which may be a whole link, or broken over two lines.
+pub fn tidy(pasted: Str) -> Text {
+  (whole, fragment) = pasted.cut_last('#')
+  (fragment else whole).words().list().join("").upper_ascii()
+}
+
+pub proof fn old_codes_survive(outfit: Outfit, then: Wardrobe, now: Wardrobe) {
+  require then.supplies(outfit) and now.grew_from(then)
+  claim decode(encode(outfit), now) == outfit
+
+  choices = choices_of(outfit)
+  prove code_text.parse(encode(outfit)) == choices
+  prove now.supplies(outfit)
+  prove wears_just(outfit, choices.listed, now)
+  prove can_be_worn(choices.listed, now)
+  prove every slot: Slot { dress(choices, now).worn.get(slot) == outfit.worn.get(slot) }
+}

@@ -1,0 +1,70 @@
+import ./code_text { Misspelled }
+import ./colors { Dye, Skin }
+import ./item { Item }
+import ./outfit { Worn }
+
+// Its check digits were worked out separately.
+const hooded = "SKIN1-LONG1-HOOD3-68"
+
+fn stock(edit wardrobe: Wardrobe, tag: Tag, slot: Slot) {
+  wardrobe.put(Item { tag, name: "Sample", slot, dye: :linen })
+}
+
+fn small_wardrobe() -> Wardrobe {
+  var wardrobe = Wardrobe()
+  stock(edit wardrobe, "HOOD", :head)
+  stock(edit wardrobe, "HELM", :head)
+  stock(edit wardrobe, "LONG", :hair)
+  wardrobe
+}
+
+test "a code is spelled by slot, whatever was put on first" {
+  var outfit = Outfit {}
+  expect encode(outfit) == "SKIN1-68"
+  outfit.put_on(:head, Worn { tag: "HOOD", dye: :moss })
+  outfit.put_on(:hair, Worn { tag: "LONG", dye: :ginger })
+  expect encode(outfit) == hooded
+  expect decode(hooded, small_wardrobe()) == outfit
+}
+
+test "a code that can't be worn in full is refused" {
+  wardrobe = small_wardrobe()
+  expect decode("", wardrobe) fails Misspelled.not_a_code
+  expect decode("SKIN1-LONG1-XHAT3-23", wardrobe) fails Unwearable.unknown_item("XHAT")
+  expect decode("SKIN1-HELM1-HOOD3-20", wardrobe) fails Unwearable.slot_used_twice(:head)
+  expect decode("SKIN1-HOODZ-17", wardrobe) fails Misspelled.unknown_color
+  expect decode("SKINZ-12", wardrobe) fails Misspelled.unknown_color
+}
+
+test "a code that's cut short, or has a wrong or a swapped character, is refused" {
+  for at in 0..hooded.size {
+    expect code_text.parse(hooded.bytes[..at]) fails
+    for wrong in u8('!')..='~' {
+      var typed: List<u8> = hooded.bytes
+      typed[at] = wrong
+      if typed != hooded.bytes { expect code_text.parse(typed) fails }
+    }
+
+    var swapped: List<u8> = hooded.bytes
+    swapped.swap(at, max(at - 1, 0))
+    if swapped != hooded.bytes { expect code_text.parse(swapped) fails }
+  }
+}
+
+test "a pasted code may be in a link, in lower case, or broken over lines" {
+  expect tidy("https://example.com/dress/#{hooded}") == hooded
+  expect tidy(" {hooded.lower_ascii().replace("-", "-\n ")} ") == hooded
+}
+
+test "the marks that codes already use keep their colors" {
+  dyes =
+    "0crimson 1ginger 2gold 3moss 4teal 5sky 6indigo 7plum 8rose 9linen Asilver Bwalnut Ccharcoal"
+  skins = "0ivory 1sand 2honey 3bronze 4umber 5goblin"
+  for word in dyes.words() {
+    expect Dye.all.any(dye => "{Char(dye.mark)}{dye.name}" == word)
+  }
+
+  for word in skins.words() {
+    expect Skin.all.any(skin => "{Char(skin.mark)}{skin.name}" == word)
+  }
+}
