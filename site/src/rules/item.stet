@@ -12,8 +12,8 @@ pub type Brush = fill | tint | tube(width: Int) | line(width: Int)
 // `path` is SVG path data, with x = 0 down the middle of the figure.
 pub data Shape { paint: Paint, brush: Brush, path: Text, is_mirrored: Bool }
 
-// One version of a layer, such as its plain or its tucked one. A facing that has no entry hasn't
-// been drawn yet, and one that has an empty list shows nothing on purpose.
+// One version of a layer, such as its plain or its tucked one. An alternate with no entry for a
+// facing hasn't been drawn from there yet, and one with an empty list shows nothing on purpose.
 pub data Art { views: Map<Facing, List<Shape>> = Map() }
 
 pub data Layer { part: Part, plain: Frozen<Art>, alternates: Map<Text, Frozen<Art>> = Map() }

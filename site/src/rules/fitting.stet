@@ -1,0 +1,101 @@
+// Works out what becomes of each layer, given everything else that's worn.
+import ./colors { Dye }
+import ./item { Item, Layer, Shape }
+import ./outfit { Tag }
+import ./rig { Facing, Part }
+
+// An item that's on the figure.
+pub data Piece { item: Frozen<Item>, dye: Dye }
+
+// The item called `asker` wants a layer to show this alternate.
+pub data Request { asker: Text, alternate: Text }
+
+pub type Fit =
+  | plain
+  | hidden(by: Text)
+  | swapped(Request)
+  // The alternate hasn't been drawn from this direction.
+  | missing(Request)
+  // Two items want different alternates, and neither gets its way.
+  | disputed(List<Request>)
+
+pub data Fitted {
+  tag: Tag,
+  item_name: Text,
+  part: Part,
+  dye: Dye,
+  fit: Fit,
+  shapes: List<Shape>,
+  // Whether the rules about its place contradict each other.
+  is_in_loop: Bool = false,
+}
+
+pub fn Fitted.label(self) -> Text { "{@item_name}: {@part.label()}" }
+
+pub fn Fitted.is_unsettled(self) -> Bool { @is_in_loop or @fit is :disputed(_) }
+
+// Returns the layers that have any art from this direction, including those that are hidden.
+pub fn fit_layers(pieces: [Piece], facing: Facing) -> List<Fitted> {
+  var fitted = List<Fitted>()
+  for piece in pieces {
+    item = piece.item
+    others = pieces.map(other => other.item).filter(other => other.tag != item.tag)
+    for layer in item.layers {
+      fit = fit_layer(layer, others, facing)
+      shapes = shapes_for(layer, fit, facing)
+      if shapes.is_empty() { continue }
+      fitted.push(Fitted {
+        tag: item.tag,
+        item_name: item.name,
+        part: layer.part,
+        dye: piece.dye,
+        fit,
+        shapes,
+      })
+    }
+  }
+
+  fitted
+}
+
+fn fit_layer(layer: Layer, others: [Frozen<Item>], facing: Facing) -> Fit {
+  spec is_hidden = any other in others { other.hides.has(layer.part) }
+  spec is_asked = any other in others { other.swaps.has(layer.part) }
+  spec all_agree = every a in others {
+    every b in others { agree(a, b, layer.part) }
+  }
+
+  // A layer is changed for exactly as long as some other item on the figure asks for that.
+  claim (result is :hidden(_)) == is_hidden
+  claim (result is :plain) == (not is_hidden and not is_asked)
+  claim (result is :disputed(_)) == (not is_hidden and not all_agree)
+
+  part = layer.part
+  if others.first_where(other => other.hides.has(part)) is some(hider) {
+    return :hidden(hider.name)
+  }
+
+  first = others.first_where(other => other.swaps.has(part)) else return :plain
+  request = request_of(first, part)
+  if others.any(other => other.swaps.has(part) and other.swaps[part] != request.alternate) {
+    askers = others.filter(other => other.swaps.has(part))
+    return :disputed(askers.map(asker => request_of(asker, part)))
+  }
+
+  is_drawn = layer.alternates.get(request.alternate) is some(art) and art.views.has(facing)
+  if is_drawn { :swapped(request) } else { :missing(request) }
+}
+
+spec fn agree(a: Frozen<Item>, b: Frozen<Item>, part: Part) -> Bool {
+  not a.swaps.has(part) or not b.swaps.has(part) or a.swaps.get(part) == b.swaps.get(part)
+}
+
+fn request_of(asker: Frozen<Item>, part: Part) -> Request {
+  Request { asker: asker.name, alternate: asker.swaps[part] }
+}
+
+// Where there's no alternate to show, the plain art marks the spot.
+fn shapes_for(layer: Layer, fit: Fit, facing: Facing) -> List<Shape> {
+  art = if fit is :swapped(request) { layer.alternates[request.alternate] } else { layer.plain }
+  art.views.get(facing) else []
+}

@@ -1,0 +1,38 @@
+import ./samples { hair_swapper, long_hair, pieces_of, sample }
+
+const tuck = Request { asker: "HOOD", alternate: "tucked" }
+
+fn hood() -> Item { hair_swapper("HOOD", :head, "tucked") }
+
+// Returns what becomes of long hair, and which of its drawings is used.
+fn hair_under(others: [Item], facing: Facing) -> (Fit, Text) {
+  hair = fit_layers(pieces_of([long_hair()]) + pieces_of(others), facing)[0]
+  (hair.fit, hair.shapes[0].path)
+}
+
+test "a hood swaps long hair for its tucked version" {
+  expect hair_under([], :front) == (:plain, "plain")
+  expect hair_under([hood()], :front) == (:swapped(tuck), "tucked")
+}
+
+test "an alternate is missing from each direction that it isn't drawn from" {
+  expect hair_under([hood()], :back) == (:missing(tuck), "plain")
+  expect hair_under([hair_swapper("RUFF", :neck, "pinned")], :front).0 is :missing(_)
+}
+
+test "two items may ask for one alternate, but not for different ones" {
+  pin = Request { asker: "RUFF", alternate: "pinned" }
+  expect hair_under([hood(), hair_swapper("SCRF", :neck, "tucked")], :front).0 == :swapped(tuck)
+  expect hair_under([hood(), hair_swapper("RUFF", :neck, "pinned")], :front).0
+    == :disputed([tuck, pin])
+}
+
+test "a hidden layer needs no alternate" {
+  mask = Item { ..sample("MASK", :face, []), hides: [:back_hair] }
+  expect hair_under([hood(), mask], :back).0 == :hidden("MASK")
+}
+
+test "an item doesn't hide or swap its own layers" {
+  wig = Item { ..long_hair(), hides: [:back_hair], swaps: hood().swaps }
+  expect fit_layers(pieces_of([wig]), :front)[0].fit == :plain
+}
