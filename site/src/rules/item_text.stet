@@ -1,0 +1,194 @@
+// Reads items from the plain text that both the wardrobe's files and the workshop use.
+//
+//     item HOOD Hood
+//     slot head
+//     dye moss
+//     hide ears
+//     swap back_hair for tucked
+//     rule mantle over cloak pack facing back
+//     layer hat
+//       front back: dye oval 0 84 48 46
+import ./colors { Dye }
+import ./item { Art, Item, Layer, Relation, Rule }
+import ./outfit { Tag }
+import ./rig { Facing, Part, Slot }
+import ./shape_text { Mistake, not_one_of, read_shape }
+
+pub data BadLine { number: Size, message: Text }
+
+// The art under one `layer` line, which may serve several parts and versions.
+data Drawing { parts: List<Part>, versions: List<Text>, art: Art = Art {} }
+
+data Draft { item: Item, slot: Slot? = none, drawings: List<Drawing> = [] }
+
+// Each item in a file starts at its `item` line.
+pub fn read_items(text: Str) -> List<Item> {
+  var sources = List<Text>()
+  for line in text.lines() {
+    if line.starts_with("item ") or sources.is_empty() { sources.push("") }
+    sources[sources.size - 1].add("{line}\n")
+  }
+
+  sources.map(source => read_item(source.trim()))
+}
+
+pub fn read_item(source: Str) -> Item {
+  var draft: Draft? = none
+  for index, line in source.lines() {
+    if line.is_blank() or line.trim().starts_with("#") { continue }
+    read_line(edit draft, line) catch mistake {
+      fail BadLine { number: index + 1, message: mistake.message }
+    }
+  }
+
+  finished = draft else fail BadLine { number: 1, message: heading_help }
+  slot = finished.slot
+    else fail BadLine { number: 1, message: "Give the item a slot, as in “slot head”." }
+  Item { ..finished.item, slot, layers: layers_of(finished.drawings), source }
+}
+
+const heading_help = "Start with “item”, a tag of four capitals and a name, as in “item HOOD Hood”."
+
+fn read_line(edit draft: Draft?, line: Str) {
+  words = line.words().list()
+  if edit draft is some(begun) {
+    if line.cut(':') is (views, some(shape)) {
+      begun.draw(views, shape)
+    } else {
+      begun.declare(words)
+    }
+
+    return
+  }
+
+  ["item", word, _, ..] = words else fail Mistake { message: heading_help }
+  tag = Tag.of(word) else fail Mistake { message: heading_help }
+  draft = Draft { item: Item { tag, name: words[2..].join(" "), slot: :top, dye: :linen } }
+}
+
+fn Draft.declare(edit self, words: [Str]) {
+  match words {
+    ["slot", word] =>
+      @slot = Slot.from_name(word) else fail not_one_of(word, "slot", Slot.all.map(it => it.name))
+    ["dye", word] =>
+      @item.dye = Dye.from_name(word) else fail not_one_of(word, "dye", Dye.all.map(it => it.name))
+    ["hide", ..] => @item.hides += read_parts(words[1..])
+    ["swap", ..] => @add_swap(words[1..])
+    ["rule", ..] => {
+      rule = read_rule(words[1..])
+      if not @item.rules.has(rule) { @item.rules.push(rule) }
+    }
+    ["layer", ..] => @begin_layer(words[1..])
+    ["retired"] => @item.is_retired = true
+    else => fail Mistake {
+      message: "Expected slot, dye, hide, swap, rule, layer, retired, or a shape such as “front: dye oval 0 80 9 9”.",
+    }
+  }
+}
+
+fn Draft.add_swap(edit self, words: [Str]) {
+  (parts, [alternate]) = split_at_word(words, "for")
+    else fail Mistake { message: "Write a swap as “swap back_hair for tucked”." }
+  if alternate == "plain" {
+    fail Mistake { message: "“plain” is the usual art, and not an alternate." }
+  }
+
+  for part in read_parts(parts) {
+    if @item.swaps.has(part) {
+      fail Mistake { message: "This item already swaps {part.name}." }
+    }
+
+    @item.swaps[part] = alternate
+  }
+}
+
+fn read_rule(words: [Str]) -> Rule {
+  help = Mistake {
+    message: "Write a rule as “rule drape under left_arm”, and perhaps add “facing front”.",
+  }
+
+  (terms, views) = split_at_word(words, "facing")
+  [subject, verb, _, ..] = terms else fail help
+  relation = Relation.from_name(verb) else fail help
+  (part, others) = (read_part(subject), read_parts(terms[2..]))
+  if others.has(part) { fail Mistake { message: "A part can't go {verb} itself." } }
+  Rule {
+    part,
+    relation,
+    others,
+    facings: if words.has("facing") { read_facings(views) } else { Facing.all },
+  }
+}
+
+fn Draft.begin_layer(edit self, words: [Str]) {
+  (part_words, version_words) = split_at_word(words, "as")
+  parts = read_parts(part_words)
+  versions: List<Text> = if version_words.is_empty() {
+    ["plain"]
+  } else {
+    version_words.map(word => "{word}")
+  }
+
+  for earlier in @drawings {
+    part = parts.first_where(it => earlier.parts.has(it)) else continue
+    version = versions.first_where(it => earlier.versions.has(it)) else continue
+    fail Mistake { message: "This item already has a {version} {part.name} layer." }
+  }
+
+  @drawings.push(Drawing { parts, versions })
+}
+
+fn Draft.draw(edit self, views: Str, shape: Str) {
+  if @drawings.is_empty() {
+    fail Mistake { message: "Put a “layer” line above the first shape." }
+  }
+
+  facings = read_facings(views.words().list())
+  shapes = if shape.trim() == "nothing" { [] } else { read_shape(shape.words().list()) }
+  for facing in facings {
+    @drawings[@drawings.size - 1].art.views.get_or_insert(facing, []).extend(shapes)
+  }
+}
+
+fn layers_of(drawings: [Drawing]) -> List<Layer> {
+  var layers = Map<Part, Layer>()
+  for drawing in drawings {
+    art = Frozen.of(drawing.art)
+    for part in drawing.parts {
+      edit layer = layers.get_or_insert(part, Layer { part, plain: Frozen.of(Art {}) })
+      for version in drawing.versions {
+        if version == "plain" { layer.plain = art } else { layer.alternates[version] = art }
+      }
+    }
+  }
+
+  layers.values()
+}
+
+fn read_facings(words: [Str]) -> List<Facing> {
+  names: List<Str> = ["front", "right", "back", "left", "side", "all"]
+  if words.is_empty() { fail Mistake { message: "Name a facing, such as “front”." } }
+  if words.first_where(word => not names.has(word)) is some(word) {
+    fail not_one_of(word, "facing", names)
+  }
+
+  Facing.all.filter(
+    facing => words.has(facing.name)
+      or words.has("all")
+      or (words.has("side") and facing is :left | :right)
+  )
+}
+
+fn read_parts(words: [Str]) -> List<Part> {
+  if words.is_empty() { fail Mistake { message: "Name a part, such as “hat”." } }
+  words.map(read_part)
+}
+
+fn read_part(word: Str) -> Part {
+  Part.from_name(word) else fail not_one_of(word, "part", Part.all.map(it => it.name))
+}
+
+fn split_at_word(words: [Str], divider: Str) -> ([Str], [Str]) {
+  at = words.find(divider) else return (words, words[..0])
+  (words[..at], words[at + 1..])
+}
