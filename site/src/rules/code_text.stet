@@ -1,6 +1,6 @@
 // How a share code is spelled, as in SKIN1-LONG1-HOOD3-68. That's the skin, then each item's tag
 // and dye, and then two check digits. Nothing here knows of a wardrobe.
-import ./colors { Dye, Skin }
+import ./dyes { Dye, Skin }
 import ./outfit { Tag, Worn }
 
 const head_size = 5

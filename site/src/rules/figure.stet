@@ -1,5 +1,5 @@
 // A dressed figure, and the stack of layers that draws it from each direction.
-import ./colors { Skin }
+import ./dyes { Skin }
 import ./fitting { Fitted, Piece, fit_layers }
 import ./item { Item, Relation }
 import ./links { demands, links_between }

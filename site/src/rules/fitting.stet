@@ -1,5 +1,5 @@
 // Works out what becomes of each layer, given everything else that's worn.
-import ./colors { Dye }
+import ./dyes { Dye }
 import ./item { Item, Layer, Shape }
 import ./outfit { Tag }
 import ./rig { Facing, Part }
@@ -29,6 +29,8 @@ pub data Fitted {
   // Whether the rules about its place contradict each other.
   is_in_loop: Bool = false,
 }
+
+pub fn Fitted.id(self) -> Text { "{@tag}.{@part.name}" }
 
 pub fn Fitted.label(self) -> Text { "{@item_name}: {@part.label()}" }
 

@@ -1,6 +1,6 @@
 // An item is some layers of art, and what it asks of the layers around it.
 import json { Json }
-import ./colors { Dye }
+import ./dyes { Dye }
 import ./outfit { Tag }
 import ./rig { Facing, Part, Slot }
 

@@ -8,7 +8,7 @@
 //     rule mantle over cloak pack facing back
 //     layer hat
 //       front back: dye oval 0 84 48 46
-import ./colors { Dye }
+import ./dyes { Dye }
 import ./item { Art, Item, Layer, Relation, Rule }
 import ./outfit { Tag }
 import ./rig { Facing, Part, Slot }

@@ -1,6 +1,6 @@
 // An outfit records only what was chosen. What's hidden, swapped or stowed is worked out from it
 // afresh and never stored, which is why taking an item off restores everything.
-import ./colors { Dye, Skin }
+import ./dyes { Dye, Skin }
 import ./rig { Slot }
 
 // An item's name in share codes, such as HOOD. It's never changed or reused.

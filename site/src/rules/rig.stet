@@ -82,12 +82,15 @@ pub Part is Json
 
 // In profile, the limbs on the far side go behind everything else.
 pub fn Part.usual_depth(self, facing: Facing) -> Int {
-  match (facing, @side) {
-    (:front, _) => @front
-    (:back, _) => @back
-    (:right, :left) | (:left, :right) => @profile - 100
-    else => @profile
+  match facing {
+    :front => @front
+    :back => @back
+    :left | :right => if @is_far(facing) { @profile - 100 } else { @profile }
   }
+}
+
+pub fn Part.is_far(self, facing: Facing) -> Bool {
+  (facing, @side) is (:right, :left) | (:left, :right)
 }
 
 pub fn Part.label(self) -> Text { @name.replace("_", " ") }

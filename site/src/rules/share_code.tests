@@ -1,5 +1,5 @@
 import ./code_text { Misspelled }
-import ./colors { Dye, Skin }
+import ./dyes { Dye, Skin }
 import ./item { Item }
 import ./outfit { Worn }
 
