@@ -7,6 +7,8 @@ const body_text: Str = embed "wardrobe/body.txt"
 const hair_text: Str = embed "wardrobe/hair.txt"
 const headwear_text: Str = embed "wardrobe/headwear.txt"
 const clothes_text: Str = embed "wardrobe/clothes.txt"
+const extras_text: Str = embed "wardrobe/extras.txt"
+const gear_text: Str = embed "wardrobe/gear.txt"
 
 pub fn body() -> Frozen<Item> {
   Frozen.of(read_item(body_text) catch bad { panic("the body, line {bad.number}: {bad.message}") })
@@ -14,7 +16,7 @@ pub fn body() -> Frozen<Item> {
 
 pub fn stock() -> Wardrobe {
   var wardrobe = Wardrobe()
-  for text in [hair_text, headwear_text, clothes_text] {
+  for text in [hair_text, headwear_text, clothes_text, extras_text, gear_text] {
     items = read_items(text) catch bad { panic("line {bad.number} of an item: {bad.message}") }
     for item in take items {
       if wardrobe.items.has(item.tag) { panic("two items have the same tag") }
