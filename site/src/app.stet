@@ -1,19 +1,21 @@
-import ./catalog
-import ./rules/figure { dress }
-import ./rules/outfit { Outfit, Worn }
-import ./rules/rulebook { Rulebook }
-import ./views/drawing { Portrait }
+import icons { Icon }
+import site
+import widgets/tooltips
+import ./views/racks { Racks }
+import ./views/stage { Stage }
 
-live wardrobe = catalog.stock()
-live body = catalog.body()
+const config = site.Config { base: "./" }
 
 view Page() {
-  <main class="row">
-    for tag, item in @wardrobe.items key tag {
-      outfit = Outfit { worn: Map.of([item], it => (it.slot, Worn { tag, dye: it.dye })) }
-      for stack in dress(@body, outfit, @wardrobe, Rulebook {}).stacks() key stack.facing {
-        <div style.width="140px"><Portrait stack={stack} skin={outfit.skin}/></div>
-      }
-    }
-  </main>
+  <div class="page">
+    <header>
+      <h1><Icon name={icons.layers}/>"Fitting Room"</h1>
+      <p class="muted">"Do your costume pieces work together?"</p>
+    </header>
+    <main>
+      <div class="center"><Stage/></div>
+      <section class="wardrobe" aria-label="Wardrobe"><Racks/></section>
+    </main>
+    <tooltips.Tooltips/>
+  </div>
 }

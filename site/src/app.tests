@@ -1,5 +1,55 @@
 import test_tabs { css, open_tab }
+import ./page_helpers { drawn, first_path, is_behind, pick }
 
-test "each item is drawn from four directions" with test_tabs {
-  expect open_tab("/").count(css(".portrait")) == 4 * catalog.stock().items.size
+with test_tabs
+
+test "a hood tucks long hair and hides the ears, until it's taken off" {
+  tab = open_tab("/")
+  tucked = "M-38 80 Q-42 116 -24 130 H24 Q42 116 38 80Z"
+  expect first_path(tab, "Long hair: back hair", "d") == tucked
+  expect not drawn(tab).has("Body: ears")
+  tab.click("Hood")
+  expect first_path(tab, "Long hair: back hair", "d")?.starts_with("M-43 80 Q-56 130") == true
+  expect drawn(tab).has("Body: ears") and not drawn(tab).has("Hood: hat")
+}
+
+test "hair that was changed under a helm shows when the helm comes off" {
+  tab = open_tab("/")
+  pick(tab, "Head", ["Plumed helm", "Spiky crop"])
+  tab.click("Hair in rose")
+  expect not drawn(tab).has("Spiky crop: hair") and not drawn(tab).has("Hood: hat")
+  tab.click("Plumed helm")
+  expect first_path(tab, "Spiky crop: hair", "fill") == "#e893a8ff"
+}
+
+test "a lantern takes both hands, and gives back the sword and the shield" {
+  tab = open_tab("/")
+  pick(tab, "Gear", ["Shield"])
+  expect tab.count(css(".stowed")) == 2
+  expect not drawn(tab).any(layer => layer.ends_with("prop"))
+  tab.click("Free the left hand")
+  expect drawn(tab).filter(layer => layer.ends_with("prop"))
+    == ["Sword: right prop", "Shield: left prop"]
+  expect first_path(tab, "Body: left arm", "d") == "M-26 141 Q-37 156 -43 184"
+}
+
+test "a cape passes between the tunic and the arms, and covers both from behind" {
+  tab = open_tab("/")
+  expect is_behind(tab, "Cape: cloak", "Body: torso")
+  expect is_behind(tab, "Tunic: shirt", "Cape: drape")
+  expect is_behind(tab, "Cape: drape", "Body: left arm")
+  tab.click("Turn right")
+  expect is_behind(tab, "Body: left arm", "Cape: drape")
+  expect is_behind(tab, "Cape: drape", "Body: right arm")
+  tab.click("Back")
+  expect is_behind(tab, "Body: left arm", "Cape: cloak") and not drawn(tab).has("Body: face")
+  tab.click("Front")
+  tab.click("Turn left")
+  expect tab.attribute(css(".figure"), "aria-label") == "The figure, facing left"
+}
+
+test "the skin can be changed" {
+  tab = open_tab("/")
+  tab.click("Skin in goblin")
+  expect first_path(tab, "Body: head", "fill") == "#a3c47cff"
 }

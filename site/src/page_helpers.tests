@@ -1,0 +1,26 @@
+import test_tabs { BrowserTab, css }
+
+// The layers of the large figure, from back to front.
+pub fn drawn(tab: BrowserTab) -> List<Text> {
+  List.filled_by(
+    tab.count(css(".cel")),
+    at => tab.attribute(css(".cel:nth-of-type({at + 1})"), "aria-label") else "",
+  )
+}
+
+// Clicks items in one of the wardrobe's tabs.
+pub fn pick(tab: BrowserTab, aisle: Str, names: [Str]) {
+  tab.click(css("[role=tab]", text: aisle))
+  for name in names { tab.click(css(".tile", text: name)) }
+}
+
+// An attribute of the first path that draws a layer of the large figure.
+pub fn first_path(tab: BrowserTab, layer: Str, attribute: Str) -> Text? {
+  at = try drawn(tab).find(layer)
+  tab.attribute(css(".cel:nth-of-type({at + 1}) path:first-child"), attribute)
+}
+
+pub fn is_behind(tab: BrowserTab, back: Str, front: Str) -> Bool {
+  layers = drawn(tab)
+  (layers.find(back) else panic("no such layer")) < (layers.find(front) else panic("no such layer"))
+}

@@ -1,0 +1,112 @@
+// The wardrobe, with a rack of items for each slot.
+import widgets/tabs
+import ../rules/dyes { Dye, Skin }
+import ../rules/item { Item }
+import ../rules/rig { Slot }
+import ../state/dressing
+import ../state/studio
+import ./thumbnail { Thumbnail }
+
+table Aisle | label: Str {
+  head      | "Head"
+  clothes   | "Clothes"
+  extras    | "Extras"
+  gear      | "Gear"
+}
+
+table aisle_of(slot: Slot) -> Aisle {
+  :hair or :head or :face                           => :head
+  :top or :armor or :legs or :feet                  => :clothes
+  :cloak or :neck or :waist or :gloves              => :extras
+  :both_hands or :right_hand or :left_hand or :back => :gear
+}
+
+pub view Racks() {
+  var aisle = Aisle.head
+
+  <tabs.Tabs
+    id="aisles"
+    aria-label="Wardrobe"
+    items={Aisle.all}
+    selected={@aisle}
+    on.select={@aisle = value}
+  >
+    view label(tab) { {tab.label} }
+  </tabs.Tabs>
+  <tabs.Panel id="aisles" class="racks">
+    <p class="muted hint">"Click an item to put it on, and again to take it off."</p>
+    for slot in Slot.all if aisle_of(slot) == @aisle { <Rack slot={slot}/> }
+    if @aisle == :head { <Skins/> }
+  </tabs.Panel>
+}
+
+view Rack(slot: Slot) {
+  <div class="rack" role="group" aria-label={slot.label}>
+    <h2 class="eyebrow">{slot.label}</h2>
+    <div class="tiles">
+      for tag, item in studio.wardrobe.items if item.slot == slot key tag {
+        if not item.is_retired or dressing.is_worn(item) { <Tile item={item}/> }
+      }
+    </div>
+    if dressing.outfit.worn.get(slot) is some(worn) {
+      if dressing.outfit.is_stowed(slot) {
+        <p class="hint stowed">
+          "Stowed while both hands are full. "
+          <button class="link" on.click={dressing.take_off(:both_hands)}>
+            "Free the {slot.label.lower_ascii()}"
+          </button>
+        </p>
+      }
+      <div class="swatches">
+        for dye in Dye.all {
+          <Swatch
+            label="{slot.label} in {dye.name}"
+            color={dye.color}
+            is_chosen={dye == worn.dye}
+            on.choose={dressing.set_dye(slot, dye)}
+          />
+        }
+      </div>
+    }
+  </div>
+}
+
+view Tile(item: Frozen<Item>) {
+  live is_worn = dressing.is_worn(item)
+
+  <button
+    class="plain tile"
+    aria-pressed={@is_worn}
+    on.click={if @is_worn { dressing.take_off(item.slot) } else { dressing.put_on(item) }}
+  >
+    <Thumbnail item={item}/>
+    {item.name}
+  </button>
+}
+
+view Skins() {
+  <div class="rack">
+    <h2 class="eyebrow">"Skin"</h2>
+    <div class="swatches">
+      for skin in Skin.all {
+        <Swatch
+          label="Skin in {skin.name}"
+          color={skin.color}
+          is_chosen={skin == dressing.outfit.skin}
+          on.choose={dressing.set_skin(skin)}
+        />
+      }
+    </div>
+  </div>
+}
+
+view Swatch(label: Str, color: Literal, is_chosen: Bool, on.choose) {
+  <button
+    class="plain swatch"
+    aria-label={label}
+    data-tip={label}
+    aria-pressed={is_chosen}
+    style.background-color={color}
+    on.click={on.choose()}
+  ></button>
+}
