@@ -1,6 +1,7 @@
 import icons { Icon }
 import site
 import widgets/tooltips
+import ./views/inspector { Inspector }
 import ./views/racks { Racks }
 import ./views/stage { Stage }
 
@@ -15,6 +16,7 @@ view Page() {
     <main>
       <div class="center"><Stage/></div>
       <section class="wardrobe" aria-label="Wardrobe"><Racks/></section>
+      <section aria-label="Inspector"><Inspector/></section>
     </main>
     <tooltips.Tooltips/>
   </div>

@@ -53,3 +53,28 @@ test "the skin can be changed" {
   tab.click("Skin in goblin")
   expect first_path(tab, "Body: head", "fill") == "#a3c47cff"
 }
+
+test "the layer list gives the drawing order, and says what's swapped and put away" {
+  tab = open_tab("/")
+  back_to_front: List<Text> = [
+    "Cape: cloak", "Hood: hat back", "Long hair: back hair", "Body: legs", "Body: torso",
+    "Trousers: trousers", "Tall boots: shoes", "Tunic: shirt", "Belt and pouch: belt",
+    "Cape: drape", "Body: right arm", "Body: left arm", "Tunic: right sleeve", "Tunic: left sleeve",
+    "Great lantern: carried", "Body: right hand", "Body: left hand", "Hood: mantle", "Body: head",
+    "Body: face", "Long hair: hair", "Hood: hat",
+  ]
+  expect drawn(tab) == back_to_front
+  expect tab.texts(css(".layers .name")).reversed() == back_to_front
+  expect tab.texts(css(".layers .place"))[..2] == ["22", "21"]
+  expect tab.texts(css(".layers .badge")).join(" ") == "tucked {"carrying ".repeat(6)}tucked"
+  expect tab.texts(css(".put-away span"))
+    == ["Body: ears", "hidden by Hood", "Sword", "stowed for Great lantern"]
+}
+
+test "pointing at a row picks out its layer" {
+  tab = open_tab("/")
+  tab.hover(css(".layers .name", text: "Cape: drape"))
+  expect tab.attribute(css(".cel:not(.faded)"), "aria-label") == "Cape: drape"
+  tab.hover("Turn left")
+  expect tab.count(css(".faded")) == 0
+}

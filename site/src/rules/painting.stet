@@ -88,7 +88,7 @@ fn color_of(paint: Paint, dye: Dye, skin: Skin) -> Color {
     :brass => hex("#e6b545")
     :wood => hex("#7a4e33")
     :blush => hex("#f0606055")
-    :glow => hex("#ffd95a44")
+    :glow => hex("#ffd95a26")
   }
 }
 

@@ -12,6 +12,14 @@ pub fn Wardrobe.new() -> Wardrobe { Wardrobe { items: Map() } }
 
 pub fn Wardrobe.slot_of(self, tag: Tag) -> Slot? { @items.get(tag)?.slot }
 
+pub fn Wardrobe.item_in(self, outfit: Outfit, slot: Slot) -> Frozen<Item>? {
+  @items.get((try outfit.worn.get(slot)).tag)
+}
+
+pub fn Wardrobe.stowed_in(self, outfit: Outfit) -> List<Frozen<Item>> {
+  Slot.all.filter(slot => outfit.is_stowed(slot)).filter_map(slot => @item_in(outfit, slot))
+}
+
 pub spec fn Wardrobe.grew_from(self, earlier: Wardrobe) -> Bool {
   every tag, _ in earlier.items { @slot_of(tag) == earlier.slot_of(tag) }
 }

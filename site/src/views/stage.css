@@ -10,8 +10,20 @@
 }
 
 .scene { position: relative; flex: 1 }
-.figure { position: absolute; inset: 0; width: 100%; height: 100% }
+.figure { position: absolute; inset: 2.4rem 0 0; width: 100%; height: calc(100% - 2.7rem) }
 .shadow { fill: #2b233322 }
+
+.cel, .shadow, .card-face { transition: transform 0.6s cubic-bezier(0.3, 0, 0.2, 1), opacity 0.25s }
+.faded { opacity: 0.13 }
+.card-face, .spread .shadow { opacity: 0 }
+.spread .card-face { opacity: 1; transition-delay: 0.35s }
+.card-face rect { fill: #ffffffb0; stroke: #2b233326; stroke-width: 2 }
+.card-face text { font-size: 28px; fill: #6b6072 }
+.spread-switch { position: absolute; top: 0.7rem; left: 0.9rem; font-size: 0.85rem }
+
+@media (prefers-reduced-motion: reduce) {
+  .cel { transition: none }
+}
 
 .turn { position: absolute; top: 48%; left: 0.75rem; border-radius: 50% }
 .turn + .turn { left: auto; right: 0.75rem }

@@ -1,2 +1,2 @@
 svg { display: block; width: 100%; height: auto; border-radius: 8px; background: var(--paper) }
-.faint { stroke-opacity: 0.25 }
+.faint { opacity: 0.45 }
