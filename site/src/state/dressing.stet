@@ -2,6 +2,7 @@
 import ../rules/dyes { Dye, Skin }
 import ../rules/item { Item }
 import ../rules/outfit { Outfit, Worn }
+import ../rules/findings { find_problems }
 import ../rules/rig { Slot }
 import ../rules/share_code
 import ./studio
@@ -12,6 +13,7 @@ pub var outfit = share_code.decode(first_code, studio.wardrobe) catch _ { Outfit
 
 pub live figure = studio.figure_in(@outfit)
 pub live stacks = @figure.stacks()
+pub live problems = find_problems(@stacks)
 
 pub fn is_worn(item: Item) -> Bool { @outfit.worn.get(item.slot)?.tag == item.tag }
 

@@ -43,3 +43,15 @@
 
 .facings button:hover { background: #ffffff66 }
 .facings button[aria-pressed="true"] { border-color: var(--primary); background: #ffffffaa }
+
+.count {
+  position: absolute;
+  top: 0.2rem;
+  right: 0.2rem;
+  min-width: 1.2rem;
+  border-radius: 1rem;
+  font-weight: 700;
+  line-height: 1.2rem;
+  color: white;
+  background: #c81e28;
+}

@@ -24,11 +24,14 @@ pub view Stage() {
       for stack in dressing.stacks key stack.facing {
         <button
           class="plain"
+          aria-label={stack.facing.label}
           aria-pressed={stack.facing == camera.facing}
           on.click={camera.face(stack.facing)}
         >
           <Portrait stack={stack} skin={dressing.outfit.skin}/>
           {stack.facing.label}
+          count = dressing.problems.count(problem => problem.facings.has(stack.facing))
+          if count > 0 { <span class="count" aria-hidden="true">"{count}"</span> }
         </button>
       }
     </div>

@@ -1,0 +1,58 @@
+import icons { Icon }
+import ../rules/findings { Problem, step_sentence }
+import ../state/camera
+import ../state/dressing
+import ../state/studio
+
+pub view ProblemList() {
+  live contradictions = dressing.problems.count(problem => problem.is_contradiction())
+  live gaps = dressing.problems.size - @contradictions
+
+  <div class="problems" tabindex="-1">
+    <p class="verdict" class.fits={dressing.problems.is_empty()} role="status">
+      if dressing.problems.is_empty() {
+        <Icon name={icons.circle_check}/>
+        "Everything fits, from all four directions."
+      } else {
+        "{@contradictions.with_noun("contradiction", "contradictions")}, "
+        "{@gaps.with_noun("missing alternate", "missing alternates")}"
+      }
+    </p>
+    for i, problem in dressing.problems key i { <ProblemCard problem={problem}/> }
+  </div>
+}
+
+view ProblemCard(problem: Problem) {
+  <article class="problem" class.contradiction={problem.is_contradiction()}>
+    <header>
+      <h2>{problem.title()}</h2>
+      for facing in problem.facings {
+        <button
+          class="link"
+          aria-label="Show it facing {facing.name}"
+          on.click={camera.face(facing)}
+        >
+          {facing.name}
+        </button>
+      }
+    </header>
+    if problem.trouble is :rule_loop(steps) {
+      for i, step in steps key i {
+        <div class="line">
+          <p>{step_sentence(step)}</p>
+        </div>
+      }
+    } else {
+      for i, sentence in problem.sentences() key i { <p>{sentence}</p> }
+    }
+    <small>
+      match problem.trouble {
+        :rule_loop(_) => "No order keeps all of these, so their layers stay red."
+        :dispute(
+          _, _,
+        ) => "It can only be one, so it stays red until an item comes off or is changed."
+        :gap(_) => "The plain art stands in, in magenta."
+      }
+    </small>
+  </article>
+}
