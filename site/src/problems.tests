@@ -1,6 +1,6 @@
 import test_tabs { css, open_tab }
 import ./app
-import ./page_helpers { first_path, pick }
+import ./page_helpers { first_path, is_behind, pick }
 
 with test_tabs
 
@@ -52,4 +52,49 @@ test "two items that want different alternates are both named" {
   expect tab.texts(css(".problem p"))
     == ["Hood wants “Long hair: back hair” tucked.", "Ruff wants “Long hair: back hair” pinned."]
   expect first_path(tab, "Long hair: back hair", "fill") == "#e5242e30"
+}
+
+test "the artist settles a contradiction, and the page goes on saying that a rule is off" {
+  tab = open_tab("/")
+  pick(tab, "Extras", ["Fur cloak"])
+  pick(tab, "Gear", ["Quiver"])
+  tab.click("Back")
+  tab.click("Switch off: Quiver puts pack over cloak.")
+  expect tab.texts(css(".verdict")) == ["Everything fits, with 1 rule switched off."]
+  expect is_behind(tab, "Quiver: pack", "Fur cloak: cloak")
+  tab.click("Rules")
+  tab.click("Quiver puts pack over cloak, facing back.")
+  expect tab.texts(css(".verdict")) == ["1 contradiction, 0 missing alternates"]
+}
+
+test "a rule of one's own is added once, reaches other tabs, and can be deleted" {
+  (tab, other) = (open_tab("/"), open_tab("/"))
+  tab.click("Rules")
+  tab.click("back")
+  tab.click("Add rule")
+  tab.click("Add rule")
+  expect is_behind(other, "Belt and pouch: belt", "Tunic: shirt")
+  other.click("Back")
+  expect is_behind(other, "Tunic: shirt", "Belt and pouch: belt")
+  tab.click("Delete: Your rule puts belt under shirt, facing front, right, left.")
+  expect is_behind(tab, "Tunic: shirt", "Belt and pouch: belt")
+}
+
+test "a rule of one's own doesn't overrule the others" {
+  tab = open_tab("/")
+  tab.click("Rules")
+  tab.type("Other part", "torso")
+  tab.click("Add rule")
+  expect tab.texts(css(".problem p"))
+    == ["Your rule puts belt under torso.", "Body puts torso under belt."]
+}
+
+test "a rule needs two parts and a direction" {
+  tab = open_tab("/")
+  tab.click("Rules")
+  tab.type("Other part", "belt")
+  expect tab.is_disabled("Add rule") and tab.is_visible("Choose two different parts.")
+  tab.type("Other part", "hat")
+  for facing in ["front", "right", "back", "left"] { tab.click(facing) }
+  expect tab.is_disabled("Add rule") and tab.is_visible("Choose at least one direction.")
 }

@@ -3,6 +3,7 @@ import ./figure { Stack, Step }
 import ./fitting { Fitted, Request }
 import ./outfit { Tag }
 import ./rig { Facing, Part }
+import ./rulebook { Ruling }
 
 // An alternate that has yet to be drawn.
 pub data Gap { tag: Tag, item_name: Text, part: Part, request: Request }
@@ -64,6 +65,18 @@ pub fn Problem.sentences(self) -> List<Text> {
 
 pub fn step_sentence(step: Step) -> Text {
   "{step.ruling.author} puts {step.part.label()} {step.relation.name} {step.other.label()}."
+}
+
+pub fn ruling_sentence(ruling: Ruling) -> Text {
+  rule = ruling.id.rule
+  others = rule.others.map(other => other.label()).join(", ")
+  scope: Text = if rule.facings == Facing.all {
+    ""
+  } else {
+    ", facing {facings_in_words(rule.facings)}"
+  }
+
+  "{ruling.author} puts {rule.part.label()} {rule.relation.name} {others}{scope}."
 }
 
 pub fn facings_in_words(facings: [Facing]) -> Text {

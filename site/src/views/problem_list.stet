@@ -7,12 +7,17 @@ import ../state/studio
 pub view ProblemList() {
   live contradictions = dressing.problems.count(problem => problem.is_contradiction())
   live gaps = dressing.problems.size - @contradictions
+  live rules_off = dressing.figure.rulings.count(ruling => not ruling.is_on)
 
   <div class="problems" tabindex="-1">
     <p class="verdict" class.fits={dressing.problems.is_empty()} role="status">
       if dressing.problems.is_empty() {
         <Icon name={icons.circle_check}/>
-        "Everything fits, from all four directions."
+        if @rules_off == 0 {
+          "Everything fits, from all four directions."
+        } else {
+          "Everything fits, with {@rules_off.with_noun("rule", "rules")} switched off."
+        }
       } else {
         "{@contradictions.with_noun("contradiction", "contradictions")}, "
         "{@gaps.with_noun("missing alternate", "missing alternates")}"
@@ -40,6 +45,13 @@ view ProblemCard(problem: Problem) {
       for i, step in steps key i {
         <div class="line">
           <p>{step_sentence(step)}</p>
+          <button
+            class="link"
+            aria-label="Switch off: {step_sentence(step)}"
+            on.click={studio.switch_rule(step.ruling.id, false)}
+          >
+            "Switch off"
+          </button>
         </div>
       }
     } else {
