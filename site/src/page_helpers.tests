@@ -24,3 +24,5 @@ pub fn is_behind(tab: BrowserTab, back: Str, front: Str) -> Bool {
   layers = drawn(tab)
   (layers.find(back) else panic("no such layer")) < (layers.find(front) else panic("no such layer"))
 }
+
+pub fn code_on(tab: BrowserTab) -> Text { tab.texts(css(".share code")).join("") }

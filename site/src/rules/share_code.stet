@@ -1,6 +1,6 @@
 // A share code names items by their tags, and never by their places in a list. So it gives the
 // same outfit however the wardrobe grows.
-import ./code_text { Choices }
+import ./code_text { Choices, Misspelled }
 import ./outfit { Outfit, Tag, Worn }
 import ./rig { Slot }
 import ./wardrobe { Wardrobe }
@@ -59,8 +59,24 @@ fn dress(choices: Choices, wardrobe: Wardrobe) -> Outfit {
   outfit
 }
 
+pub data Refusal { message: Text }
+
+pub fn read_pasted(pasted: Str, wardrobe: Wardrobe) -> Outfit {
+  decode(tidy(pasted), wardrobe) catch reason {
+    message: Text = match reason {
+      Misspelled(:not_a_code) => "That isn't a share code. One starts with SKIN."
+      Misspelled(:damaged) => "That code has a typo, or has been cut short."
+      Misspelled(:unknown_color) => "That code uses a color that this page doesn't have."
+      Unwearable(:unknown_item(tag)) => "That code uses {tag}, which isn't in this wardrobe."
+      Unwearable(:slot_used_twice(slot)) => "That code has two items for the slot “{slot.label}”."
+    }
+
+    fail Refusal { message }
+  }
+}
+
 // Finds the code in what someone pasted, which may be a whole link, or broken over two lines.
-pub fn tidy(pasted: Str) -> Text {
+fn tidy(pasted: Str) -> Text {
   (whole, fragment) = pasted.cut_last('#')
   (fragment else whole).words().list().join("").upper_ascii()
 }

@@ -1,16 +1,23 @@
 // The outfit that's on the figure.
+import storage
+import extra/undo
 import ../rules/dyes { Dye, Skin }
+import ../rules/findings { find_problems }
 import ../rules/item { Item }
 import ../rules/outfit { Outfit, Worn }
-import ../rules/findings { find_problems }
 import ../rules/rig { Slot }
 import ../rules/share_code
 import ./studio
 
-const first_code = "SKIN1-LONG1-HOOD3-TUNC9-TROUC-BOOTB-CAPE3-BELTB-LAMP2-SWRD2-86"
+const first_code: Text = "SKIN1-LONG1-HOOD3-TUNC9-TROUC-BOOTB-CAPE3-BELTB-LAMP2-SWRD2-86"
 
-pub var outfit = share_code.decode(first_code, studio.wardrobe) catch _ { Outfit {} }
+// This is only read when the page opens, so that two tabs can show two outfits.
+live last_code = storage.slot("outfit", first_code)
 
+pub var outfit = share_code.decode(@last_code.value, studio.wardrobe) catch _ { Outfit {} }
+pub var history = undo.History<Outfit>.new()
+
+pub live code = share_code.encode(@outfit)
 pub live figure = studio.figure_in(@outfit)
 pub live stacks = @figure.stacks()
 pub live problems = find_problems(@stacks)
@@ -18,13 +25,36 @@ pub live problems = find_problems(@stacks)
 pub fn is_worn(item: Item) -> Bool { @outfit.worn.get(item.slot)?.tag == item.tag }
 
 pub fn put_on(item: Item) {
-  @outfit.put_on(item.slot, Worn { tag: item.tag, dye: item.dye })
+  change(it => it.put_on(item.slot, Worn { tag: item.tag, dye: item.dye }))
 }
 
-pub fn take_off(slot: Slot) { @outfit.take_off(slot) }
+pub fn take_off(slot: Slot) { change(it => it.take_off(slot)) }
 
 pub fn set_dye(slot: Slot, dye: Dye) {
-  if edit @outfit.worn.get(slot) is some(worn) { worn.dye = dye }
+  change(it => if edit it.worn.get(slot) is some(worn) { worn.dye = dye })
 }
 
-pub fn set_skin(skin: Skin) { @outfit.skin = skin }
+pub fn set_skin(skin: Skin) { change(it => it.skin = skin) }
+
+pub fn wear(outfit: Outfit) { change(it => it = outfit) }
+
+// Returns why the code was refused, if it was.
+pub fn wear_code(pasted: Str) -> Text? {
+  wear(share_code.read_pasted(pasted, studio.wardrobe) catch refusal { return refusal.message })
+  none
+}
+
+pub fn go_back() {
+  @history.undo(edit @outfit)
+  @last_code.set(@code)
+}
+
+pub fn go_forward() {
+  @history.redo(edit @outfit)
+  @last_code.set(@code)
+}
+
+fn change(make_change: fn(edit Outfit)) {
+  @history.change(edit @outfit, make_change)
+  @last_code.set(@code)
+}

@@ -1,0 +1,1 @@
+.toolbar { display: flex; flex-wrap: wrap; align-items: center; gap: 0.25rem; margin-left: auto }
