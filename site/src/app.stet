@@ -1,7 +1,10 @@
 import icons { Icon }
 import site
+import widgets/shortcuts { Command }
 import widgets/toasts
 import widgets/tooltips
+import ./state/camera
+import ./state/dressing
 import ./views/inspector { Inspector }
 import ./views/racks { Racks }
 import ./views/sharing { ShareBar }
@@ -10,8 +13,33 @@ import ./views/stage { Stage }
 
 const config = site.Config { base: "./" }
 
+type Shortcut = turn_left | turn_right | surprise | undo | redo
+
+const commands = [
+  Command { id: Shortcut.turn_left, label: "Turn left", keys: "q" },
+  Command { id: Shortcut.turn_right, label: "Turn right", keys: "e" },
+  Command { id: Shortcut.surprise, label: "Surprise", keys: "r" },
+  Command { id: Shortcut.undo, label: "Undo", keys: "mod+z" },
+  Command { id: Shortcut.redo, label: "Redo", keys: "mod+shift+z" },
+]
+
+fn run_shortcut(shortcut: Shortcut) {
+  match shortcut {
+    :turn_left => camera.turn(-1)
+    :turn_right => camera.turn(1)
+    :surprise => dressing.wear_surprise()
+    :undo => dressing.go_back()
+    :redo => dressing.go_forward()
+  }
+}
+
 view Page() {
-  <div class="page">
+  var listener = shortcuts.Listener()
+
+  <div
+    class="page"
+    on.keydown={if @listener.press(event, commands) is some(id) { run_shortcut(id) }}
+  >
     <header>
       <h1><Icon name={icons.layers}/>"Fitting Room"</h1>
       <p class="muted">"Do your costume pieces work together?"</p>

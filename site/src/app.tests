@@ -1,5 +1,6 @@
 import test_tabs { css, open_tab }
-import ./page_helpers { drawn, first_path, is_behind, pick }
+import ./page_helpers { code_on, drawn, first_path, is_behind, pick, wear_example }
+import ./examples
 
 with test_tabs
 
@@ -77,4 +78,32 @@ test "pointing at a row picks out its layer" {
   expect tab.attribute(css(".cel:not(.faded)"), "aria-label") == "Cape: drape"
   tab.hover("Turn left")
   expect tab.count(css(".faded")) == 0
+}
+
+test "each example shows what the menu says it does" {
+  tab = open_tab("/")
+  for name in ["Knight", "Wizard", "Pirate", "Lamplighter"] {
+    wear_example(tab, name)
+    expect code_on(tab) == examples.all.first_where(example => example.name == name)?.code
+    expect tab.count(css(".verdict.fits")) == 1
+  }
+
+  wear_example(tab, "Acolyte")
+  expect tab.texts(css(".verdict")) == ["0 contradictions, 3 missing alternates"]
+  wear_example(tab, "Ranger")
+  expect tab.count(css(".problem p")) == 2
+  wear_example(tab, "Herald")
+  expect tab.count(css(".problem p")) == 3
+  wear_example(tab, "Take everything off")
+  expect drawn(tab).size == 9 and drawn(tab).all(layer => layer.starts_with("Body"))
+}
+
+test "keys turn the figure and undo a surprise, but not while typing" {
+  tab = open_tab("/")
+  before = code_on(tab)
+  for key in ["e", "e", "q", "r"] { tab.press(key) }
+  expect tab.attribute("Right", "aria-pressed") == "true" and code_on(tab) != before
+  tab.press("control+z")
+  tab.press_in("Paste a share code", "r")
+  expect code_on(tab) == before
 }

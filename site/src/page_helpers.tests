@@ -26,3 +26,8 @@ pub fn is_behind(tab: BrowserTab, back: Str, front: Str) -> Bool {
 }
 
 pub fn code_on(tab: BrowserTab) -> Text { tab.texts(css(".share code")).join("") }
+
+pub fn wear_example(tab: BrowserTab, name: Str) {
+  tab.click("Examples")
+  tab.click(name)
+}

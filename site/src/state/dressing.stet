@@ -1,6 +1,7 @@
 // The outfit that's on the figure.
 import storage
 import extra/undo
+import ../examples
 import ../rules/dyes { Dye, Skin }
 import ../rules/findings { find_problems }
 import ../rules/item { Item }
@@ -9,10 +10,8 @@ import ../rules/rig { Slot }
 import ../rules/share_code
 import ./studio
 
-const first_code: Text = "SKIN1-LONG1-HOOD3-TUNC9-TROUC-BOOTB-CAPE3-BELTB-LAMP2-SWRD2-86"
-
 // This is only read when the page opens, so that two tabs can show two outfits.
-live last_code = storage.slot("outfit", first_code)
+live last_code = storage.slot("outfit", examples.all[0].code)
 
 pub var outfit = share_code.decode(@last_code.value, studio.wardrobe) catch _ { Outfit {} }
 pub var history = undo.History<Outfit>.new()
@@ -37,6 +36,10 @@ pub fn set_dye(slot: Slot, dye: Dye) {
 pub fn set_skin(skin: Skin) { change(it => it.skin = skin) }
 
 pub fn wear(outfit: Outfit) { change(it => it = outfit) }
+
+pub fn wear_surprise() {
+  wear(examples.surprise(studio.wardrobe, u64(Random.below(1 << 30))))
+}
 
 // Returns why the code was refused, if it was.
 pub fn wear_code(pasted: Str) -> Text? {

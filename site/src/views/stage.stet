@@ -13,10 +13,22 @@ pub view Stage() {
       <label class="spread-switch">
         <input type="checkbox" role="switch" checked={edit @is_spread}/>"Spread the layers"
       </label>
-      <button class="icon turn" aria-label="Turn left" on.click={camera.turn(-1)}>
+      <button
+        class="icon turn"
+        aria-label="Turn left"
+        data-tip="Turn left"
+        data-tip-keys="Q"
+        on.click={camera.turn(-1)}
+      >
         <Icon name={icons.chevron_left}/>
       </button>
-      <button class="icon turn" aria-label="Turn right" on.click={camera.turn(1)}>
+      <button
+        class="icon turn"
+        aria-label="Turn right"
+        data-tip="Turn right"
+        data-tip-keys="E"
+        on.click={camera.turn(1)}
+      >
         <Icon name={icons.chevron_right}/>
       </button>
     </div>

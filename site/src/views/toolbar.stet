@@ -1,4 +1,7 @@
 import icons { Icon }
+import widgets/menus
+import ../examples
+import ../rules/outfit { Outfit }
 import ../state/dressing
 
 pub view Toolbar() {
@@ -21,5 +24,28 @@ pub view Toolbar() {
     >
       <Icon name={icons.redo_2}/>
     </button>
+    <button
+      class="ghost"
+      data-tip="A random outfit"
+      data-tip-keys="R"
+      on.click={dressing.wear_surprise()}
+    >
+      <Icon name={icons.dices}/>"Surprise"
+    </button>
+    <ExampleMenu/>
   </div>
+}
+
+view ExampleMenu() {
+  <menus.Menu class="ghost">
+    view label() { <Icon name={icons.shirt}/>"Examples" }
+    for example in examples.all {
+      <menus.MenuItem aria-label={example.name} on.click={_ = dressing.wear_code(example.code)}>
+        {example.name}<small class="muted">{example.shows}</small>
+      </menus.MenuItem>
+    }
+    <menus.MenuItem on.click={dressing.wear(Outfit { skin: dressing.outfit.skin })}>
+      "Take everything off"
+    </menus.MenuItem>
+  </menus.Menu>
 }
