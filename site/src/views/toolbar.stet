@@ -3,8 +3,11 @@ import widgets/menus
 import ../examples
 import ../rules/outfit { Outfit }
 import ../state/dressing
+import ./export_dialog { ExportDialog }
 
 pub view Toolbar() {
+  var is_exporting = false
+
   <div class="toolbar">
     <button
       class="icon ghost"
@@ -33,7 +36,11 @@ pub view Toolbar() {
       <Icon name={icons.dices}/>"Surprise"
     </button>
     <ExampleMenu/>
+    <button class="primary" on.click={@is_exporting = true}>
+      <Icon name={icons.download}/>"Export"
+    </button>
   </div>
+  if @is_exporting { <ExportDialog on.close={@is_exporting = false}/> }
 }
 
 view ExampleMenu() {

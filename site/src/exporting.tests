@@ -1,0 +1,67 @@
+import json
+import test_tabs { BrowserTab, open_tab }
+import ./app
+import ./page_helpers { code_on, pick, wear_example }
+
+with test_tabs
+
+fn exported(tab: BrowserTab, button: Str) -> Text {
+  tab.click("Export")
+  tab.click(button)
+  tab.click("Close")
+  tab.downloads().last()?.text() else ""
+}
+
+test "the text has the code, the missing alternates and each direction's layers" {
+  tab = open_tab("/")
+  wear_example(tab, "Take everything off")
+  pick(tab, "Head", ["Ponytail", "Hood"])
+  sections = exported(tab, "Text, for the artist").split_text("\n\n").list().map(it => "{it}")
+  expect sections.size == 7
+  expect sections[0] == "Share code: {code_on(tab)}" and sections[1] == "Contradictions: none"
+  expect sections[2]
+    == "Missing alternates:\n  Ponytail: back hair, tucked, for Hood (right, back, left)"
+  expect sections[5] == """
+    Layers facing back, from back to front:
+       1. Body: legs
+       2. Body: torso
+       3. Body: right arm
+       4. Body: left arm
+       5. Body: right hand
+       6. Body: left hand
+       7. Hood: mantle
+       8. Body: head
+       9. Ponytail: hair, tucked
+      10. Ponytail: back hair, tucked (MISSING)
+      11. Hood: hat
+          Body: ears (hidden)
+    """
+}
+
+test "the JSON gives no place to contradicted layers, and says how they were settled" {
+  tab = open_tab("/")
+  wear_example(tab, "Ranger")
+  report = json.parse(exported(tab, "JSON, for the game"))
+  expect report.at("share_code").text() == code_on(tab)
+  expect report.at("contradictions").item(0).at("rules").item(1).text()
+    == "Quiver puts pack over cloak."
+  var unplaced = List<Text>()
+  for layer in report.at("views").item(2).at("layers").items() {
+    if layer.at("place").opt_int() is none {
+      unplaced.push("{layer.at("tag").text()} {layer.at("status").text()}")
+    }
+  }
+
+  expect unplaced == ["FURS contradicted", "QUIV contradicted"]
+
+  tab.click("Switch off: Quiver puts pack over cloak.")
+  settled = json.parse(exported(tab, "JSON, for the game"))
+  expect settled.at("rules_switched_off").item(0).text()
+    == "Quiver puts pack over cloak, facing back."
+}
+
+test "the picture has four figures, in the outfit's colors" {
+  picture = exported(open_tab("/"), "SVG, from four sides")
+  expect picture.starts_with("<svg xmlns") and picture.split_text("<g ").list().size == 5
+  expect picture.contains(`fill="rgb(95,145,80)"`)
+}

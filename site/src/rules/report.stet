@@ -1,0 +1,149 @@
+// What's exported: the layer lists, the missing alternates, the contradictions and the share code.
+import json { Json }
+import ./figure { Figure, Stack }
+import ./findings { Problem, facings_in_words, find_problems, ruling_sentence }
+import ./fitting { Fitted }
+import ./outfit { Outfit, Tag }
+import ./rig { Facing, Part }
+import ./share_code
+import ./wardrobe { Wardrobe }
+
+type Status = ok | missing | contradicted
+
+// `place` counts from 1 at the back. A layer in a loop of rules has none.
+data LayerEntry {
+  place: Int?,
+  tag: Tag,
+  item: Text,
+  part: Part,
+  version: Text?,
+  dye: Text,
+  status: Status,
+}
+
+LayerEntry is Json { writes_null = true }
+
+data View { facing: Facing, layers: List<LayerEntry>, hidden: List<Text> }
+
+data MissingEntry {
+  tag: Tag,
+  item: Text,
+  part: Part,
+  version: Text,
+  needed_by: Text,
+  facings: List<Facing>,
+}
+
+data ContradictionEntry { rules: List<Text>, facings: List<Facing> }
+
+pub type Report {
+  share_code: Text,
+  contradictions: List<ContradictionEntry>,
+  missing_alternates: List<MissingEntry>,
+  rules_added: List<Text>,
+  rules_switched_off: List<Text>,
+  stowed: List<Text>,
+  views: List<View>,
+}
+
+pub Report is Json
+
+pub fn Report.new(outfit: Outfit, wardrobe: Wardrobe, figure: Figure) -> Report {
+  stacks = figure.stacks()
+  problems = find_problems(stacks)
+  Report {
+    share_code: share_code.encode(outfit),
+    contradictions: problems
+      .filter(it => it.is_contradiction())
+      .map(it => ContradictionEntry { rules: it.sentences(), facings: it.facings }),
+    missing_alternates: problems.filter_map(missing_entry),
+    rules_added: figure.rulings.filter(it => it.is_on and it.id.owner is none).map(ruling_sentence),
+    rules_switched_off: figure.rulings.filter(it => not it.is_on).map(ruling_sentence),
+    stowed: wardrobe.stowed_in(outfit).map(item => item.name),
+    views: stacks.map(view_of),
+  }
+}
+
+fn missing_entry(problem: Problem) -> MissingEntry? {
+  :gap(gap) = problem.trouble else return none
+  MissingEntry {
+    tag: gap.tag,
+    item: gap.item_name,
+    part: gap.part,
+    version: gap.request.alternate,
+    needed_by: gap.request.asker,
+    facings: problem.facings,
+  }
+}
+
+fn view_of(stack: Stack) -> View {
+  View {
+    facing: stack.facing,
+    layers: List.filled_by(stack.layers.size, at => layer_entry(stack.layers[at], at + 1)),
+    hidden: stack.hidden.map(layer => layer.label()),
+  }
+}
+
+fn layer_entry(layer: Fitted, place: Int) -> LayerEntry {
+  // An export never passes off a contradiction as settled.
+  claim (result.place is none) == layer.is_in_loop
+  claim (result.version is none) == (layer.fit is :disputed(_))
+
+  LayerEntry {
+    place: if layer.is_in_loop { none } else { place },
+    tag: layer.tag,
+    item: layer.item_name,
+    part: layer.part,
+    version: match layer.fit {
+      :swapped(request) | :missing(request) => request.alternate
+      :disputed(_) => none
+      :plain | :hidden(_) => "plain"
+    },
+    dye: layer.dye.name,
+    status: if layer.is_unsettled() {
+      :contradicted
+    } else if layer.fit is :missing(_) {
+      :missing
+    } else {
+      :ok
+    },
+  }
+}
+
+pub fn Report.as_json(self) -> Text { json.pretty(json.encode(self)) }
+
+pub fn Report.as_text(self) -> Text {
+  contradictions =
+    @contradictions.map(it => "{it.rules.join(" ")} ({facings_in_words(it.facings)})")
+  var text = "Share code: {@share_code}\n"
+  text += section("Contradictions", contradictions)
+  text += section("Missing alternates", @missing_alternates.map(missing_line))
+  if not @rules_added.is_empty() { text += section("Rules added", @rules_added) }
+  if not @rules_switched_off.is_empty() {
+    text += section("Rules switched off", @rules_switched_off)
+  }
+
+  if not @stowed.is_empty() { text += section("Stowed", @stowed) }
+  for side in @views {
+    lines = side.layers.map(layer_line) + side.hidden.map(label => "    {label} (hidden)")
+    text += section("Layers facing {side.facing.name}, from back to front", lines)
+  }
+
+  text
+}
+
+fn section(title: Str, lines: [Text]) -> Text {
+  if lines.is_empty() { "\n{title}: none\n" } else { "\n{title}:\n  {lines.join("\n  ")}\n" }
+}
+
+fn missing_line(entry: MissingEntry) -> Text {
+  "{entry.item}: {entry.part.label()}, {entry.version}, for {entry.needed_by} ({facings_in_words(entry.facings)})"
+}
+
+fn layer_line(entry: LayerEntry) -> Text {
+  place = entry.place.map(number => "{number}") else "?"
+  var line = "{place.pad_start(2)}. {entry.item}: {entry.part.label()}"
+  if entry.version is some(version) and version != "plain" { line += ", {version}" }
+  if entry.status != :ok { line += " ({entry.status.name.upper_ascii()})" }
+  line
+}
