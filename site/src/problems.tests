@@ -98,3 +98,22 @@ test "a rule needs two parts and a direction" {
   for facing in ["front", "right", "back", "left"] { tab.click(facing) }
   expect tab.is_disabled("Add rule") and tab.is_visible("Choose at least one direction.")
 }
+
+test "the wardrobe check lists each pair that doesn't fit, and puts one on" {
+  set_time_limit(120s)
+  tab = open_tab("/")
+  tab.click("Check wardrobe")
+  expect tab.has_text(css(".summary"), "found 12 problems.")
+
+  // Sleeves and gloves come in twos, and each of the two lacks its alternate.
+  expect tab.texts(css("tbody tr > :first-child")) == [
+    "Fur cloak + Quiver", "Twin braids + Hood", "Twin braids + Ruff", "Ponytail + Hood",
+    "Robe + Great lantern", "Robe + Great lantern", "Robe + Treasure chest",
+    "Robe + Treasure chest",
+    "Gauntlets + Great lantern", "Gauntlets + Great lantern",
+    "Gauntlets + Treasure chest", "Gauntlets + Treasure chest",
+  ]
+  tab.click(css("tbody tr:first-child button"))
+  expect tab.texts(css(".verdict")) == ["1 contradiction, 0 missing alternates"]
+  expect tab.attribute("Back", "aria-pressed") == "true"
+}

@@ -6,6 +6,7 @@ import ../rules/figure { Figure, dress }
 import ../rules/item { Rule }
 import ../rules/outfit { Outfit }
 import ../rules/rulebook { RuleId, Rulebook }
+import ../rules/survey { Misfit, survey_wardrobe }
 
 live saved_rules = storage.slot("rules", Rulebook {})
 
@@ -13,6 +14,8 @@ pub live body = catalog.body()
 pub live wardrobe = catalog.stock()
 
 pub fn figure_in(outfit: Outfit) -> Figure { dress(@body, outfit, @wardrobe, @saved_rules.value) }
+
+pub fn misfits() -> List<Misfit> { survey_wardrobe(@body, @wardrobe, @saved_rules.value) }
 
 pub fn add_rule(rule: Rule) { @saved_rules.change(it => it.add(rule)) }
 

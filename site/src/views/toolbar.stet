@@ -4,9 +4,11 @@ import ../examples
 import ../rules/outfit { Outfit }
 import ../state/dressing
 import ./export_dialog { ExportDialog }
+import ./survey_dialog { SurveyDialog }
 
 pub view Toolbar() {
   var is_exporting = false
+  var is_checking = false
 
   <div class="toolbar">
     <button
@@ -36,10 +38,14 @@ pub view Toolbar() {
       <Icon name={icons.dices}/>"Surprise"
     </button>
     <ExampleMenu/>
+    <button class="ghost" on.click={@is_checking = true}>
+      <Icon name={icons.list_checks}/>"Check wardrobe"
+    </button>
     <button class="primary" on.click={@is_exporting = true}>
       <Icon name={icons.download}/>"Export"
     </button>
   </div>
+  if @is_checking { <SurveyDialog on.close={@is_checking = false}/> }
   if @is_exporting { <ExportDialog on.close={@is_exporting = false}/> }
 }
 
