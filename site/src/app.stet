@@ -1,8 +1,11 @@
 import icons { Icon }
 import site
+import widgets/dialog
 import widgets/shortcuts { Command }
 import widgets/toasts
 import widgets/tooltips
+import ./state/workshop
+import ./views/workshop_dialog { WorkshopDialog }
 import ./state/camera
 import ./state/dressing
 import ./views/inspector { Inspector }
@@ -50,6 +53,8 @@ view Page() {
       <section class="wardrobe" aria-label="Wardrobe"><Racks/></section>
       <section aria-label="Inspector"><Inspector/></section>
     </main>
+    if workshop.job is some(job) { <WorkshopDialog job={job}/> }
+    <dialog.ConfirmDialog/>
     <toasts.ToastList/>
     <tooltips.Tooltips/>
   </div>

@@ -26,5 +26,7 @@ test "every tag that was ever published is still in its slot" {
     for tag in tags { expect wardrobe.slot_of(tag) == slot }
   }
 
+  // Tags that start with X belong to the workshop.
+  expect not wardrobe.items.any((tag, _) => tag.starts_with("X"))
   expect wardrobe.items.size == published.sum(((_, tags)) => tags.size)
 }

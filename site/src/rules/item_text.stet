@@ -129,12 +129,6 @@ fn Draft.begin_layer(edit self, words: [Str]) {
     version_words.map(word => "{word}")
   }
 
-  for earlier in @drawings {
-    part = parts.first_where(it => earlier.parts.has(it)) else continue
-    version = versions.first_where(it => earlier.versions.has(it)) else continue
-    fail Mistake { message: "This item already has a {version} {part.name} layer." }
-  }
-
   @drawings.push(Drawing { parts, versions })
 }
 
@@ -151,18 +145,31 @@ fn Draft.draw(edit self, views: Str, shape: Str) {
 }
 
 fn layers_of(drawings: [Drawing]) -> List<Layer> {
+  blank = Frozen.of(Art {})
   var layers = Map<Part, Layer>()
   for drawing in drawings {
-    art = Frozen.of(drawing.art)
     for part in drawing.parts {
-      edit layer = layers.get_or_insert(part, Layer { part, plain: Frozen.of(Art {}) })
+      edit layer = layers.get_or_insert(part, Layer { part, plain: blank })
       for version in drawing.versions {
-        if version == "plain" { layer.plain = art } else { layer.alternates[version] = art }
+        edit art = if version == "plain" {
+          layer.plain
+        } else {
+          layer.alternates.get_or_insert(version, blank)
+        }
+
+        art = overlaid(art, drawing.art)
       }
     }
   }
 
   layers.values()
+}
+
+// A layer may be named again further down, to add to it.
+fn overlaid(first: Frozen<Art>, second: Art) -> Frozen<Art> {
+  var views = first.views
+  for facing, shapes in second.views { views.get_or_insert(facing, []).extend(shapes) }
+  Frozen.of(Art { views })
 }
 
 fn read_facings(words: [Str]) -> List<Facing> {

@@ -46,6 +46,11 @@ test "a file is split into its items, each of which keeps its own text" {
   expect items[0].source == "item AAAA One\nslot top"
 }
 
+test "a layer that's named again is added to" {
+  lowered = read_item("{cowl}\nlayer hat as lowered\nleft: nothing").layers[0].alternates["lowered"]
+  expect lowered.views.keys() == [:front, :back, :left]
+}
+
 fn complaint(source: Str) -> Text {
   _ = read_item(source) catch bad { return "{bad.number}: {bad.message}" }
   "none"
@@ -64,7 +69,6 @@ test "a mistake is reported with its line" {
     ("rule hat beside hair", "3: Write a rule"),
     ("rule hat over hair facing", "3: Name a facing"),
     ("front: dye M0 0", "3: Put a “layer” line"),
-    ("layer hat\nlayer hat", "4: This item already has a plain hat layer."),
     ("layer hat\ntop: dye M0 0", "4: “top” isn't a facing"),
     ("layer hat\nall: red M0 0", "4: “red” isn't a paint"),
     ("layer hat\nall: dye oval 0 0 9223372036854775807 1", "4: “9223372036854775807” should be"),

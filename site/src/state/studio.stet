@@ -1,19 +1,49 @@
 // The wardrobe and the rules that the studio works with. The artist's changes to them are kept in
 // this browser.
+import json { Json }
 import storage
 import ../catalog
 import ../rules/figure { Figure, dress }
-import ../rules/item { Rule }
+import ../rules/item { Item, Rule }
+import ../rules/item_text { read_item }
+import ../rules/wardrobe { Wardrobe }
 import ../rules/outfit { Outfit }
 import ../rules/rulebook { RuleId, Rulebook }
 import ../rules/survey { Misfit, survey_wardrobe }
 
+// The text of each item that was added or revised here, by its tag.
+data SavedItems { sources: Map<Text, Text> = Map() }
+SavedItems is Json
+
+live saved_items = storage.slot("items", SavedItems {})
 live saved_rules = storage.slot("rules", Rulebook {})
 
 pub live body = catalog.body()
-pub live wardrobe = catalog.stock()
+pub live stock = catalog.stock()
+live restocked = restock(@stock, @saved_items.value)
+pub live wardrobe = @restocked.0
+pub live unreadable_tags = @restocked.1
 
-pub fn figure_in(outfit: Outfit) -> Figure { dress(@body, outfit, @wardrobe, @saved_rules.value) }
+fn restock(take shelves: Wardrobe, saved: SavedItems) -> (Wardrobe, List<Text>) {
+  var unreadable = List<Text>()
+  for tag, source in saved.sources {
+    shelves.put(read_item(source)) catch _ { unreadable.push(tag) }
+  }
+
+  (shelves, unreadable)
+}
+
+pub fn figure_in(outfit: Outfit) -> Figure { figure_from(@wardrobe, outfit) }
+
+pub fn figure_from(source: Wardrobe, outfit: Outfit) -> Figure {
+  dress(@body, outfit, source, @saved_rules.value)
+}
+
+// Returns false if the browser wouldn't keep it.
+pub fn save_item(item: Item) -> Bool {
+  @saved_items.change(it => it.sources[item.tag] = copy item.source)
+  not @saved_items.has_failed
+}
 
 pub fn misfits() -> List<Misfit> { survey_wardrobe(@body, @wardrobe, @saved_rules.value) }
 

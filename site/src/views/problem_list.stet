@@ -1,5 +1,7 @@
 import icons { Icon }
 import ../rules/findings { Problem, step_sentence }
+import ../rules/drafts { with_stub }
+import ../state/workshop
 import ../state/camera
 import ../state/dressing
 import ../state/studio
@@ -63,7 +65,17 @@ view ProblemCard(problem: Problem) {
         :dispute(
           _, _,
         ) => "It can only be one, so it stays red until an item comes off or is changed."
-        :gap(_) => "The plain art stands in, in magenta."
+        :gap(gap) => {
+          "Until it's drawn, it shows in magenta. "
+          if studio.wardrobe.items.get(gap.tag) is some(item) {
+            <button
+              class="link"
+              on.click={workshop.revise(gap.tag, with_stub(item.source, gap, problem.facings))}
+            >
+              "Draw it"
+            </button>
+          }
+        }
       }
     </small>
   </article>

@@ -1,5 +1,7 @@
 // The wardrobe, with a rack of items for each slot.
+import icons { Icon }
 import widgets/tabs
+import ../state/workshop
 import ../rules/dyes { Dye, Skin }
 import ../rules/item { Item }
 import ../rules/rig { Slot }
@@ -34,7 +36,17 @@ pub view Racks() {
     view label(tab) { {tab.label} }
   </tabs.Tabs>
   <tabs.Panel id="aisles" class="racks">
-    <p class="muted hint">"Click an item to put it on, and again to take it off."</p>
+    <div class="heading">
+      <p class="muted hint">"Click to put on, and again to take off."</p>
+      <button class="small" on.click={workshop.start_new()}>
+        <Icon name={icons.plus}/>"New item"
+      </button>
+    </div>
+    if not studio.unreadable_tags.is_empty() {
+      <p class="danger hint">
+        "These saved items couldn't be read: {studio.unreadable_tags.join(", ")}."
+      </p>
+    }
     for slot in Slot.all if aisle_of(slot) == @aisle { <Rack slot={slot}/> }
     if @aisle == :head { <Skins/> }
   </tabs.Panel>
@@ -42,7 +54,14 @@ pub view Racks() {
 
 view Rack(slot: Slot) {
   <div class="rack" role="group" aria-label={slot.label}>
-    <h2 class="eyebrow">{slot.label}</h2>
+    <div class="heading">
+      <h2 class="eyebrow">{slot.label}</h2>
+      if studio.wardrobe.item_in(dressing.outfit, slot) is some(item) {
+        <button class="link hint" on.click={workshop.revise(item.tag, item.source)}>
+          "Edit {item.name}"
+        </button>
+      }
+    </div>
     <div class="tiles">
       for tag, item in studio.wardrobe.items if item.slot == slot key tag {
         if not item.is_retired or dressing.is_worn(item) { <Tile item={item}/> }

@@ -1,0 +1,118 @@
+// The editor needs a real browser, so these tests run in Chromium and are given more time.
+import test_tabs { BrowserTab, css, open_tab }
+import ./app
+import ./page_helpers { code_on, drawn, pick }
+
+with test_tabs
+
+const mask = "item XMSK Mask\nslot face\nhide face\nlayer eyewear\n  front: dye oval 0 96 30 20"
+
+fn add_item(tab: BrowserTab, text: Str) {
+  tab.click("New item")
+  tab.type("Item text", text)
+  tab.click("Save to wardrobe")
+}
+
+fn wear_code(tab: BrowserTab, code: Str) {
+  tab.type("Paste a share code", code)
+  tab.click("Wear it")
+}
+
+test "a code from before an item was added gives the same figure afterward" {
+  set_time_limit(120s)
+  tab = open_tab("/")
+  (old_code, old_layers) = (code_on(tab), drawn(tab))
+  tab.click("New item")
+  tab.click("Save to wardrobe")
+  tab.reload()
+  expect drawn(tab).has("Toadstool cap: hat")
+  wear_code(tab, old_code)
+  expect code_on(tab) == old_code and drawn(tab) == old_layers
+}
+
+test "a retired item leaves the racks, but its codes still work" {
+  set_time_limit(120s)
+  tab = open_tab("/")
+  add_item(tab, mask)
+  masked = code_on(tab)
+  expect tab.is_visible("Mask")
+  tab.click("Edit Mask")
+  tab.type("Item text", "{mask}\nretired")
+  tab.click("Save to wardrobe")
+  expect not tab.is_visible("Mask") and drawn(tab).has("Body: face")
+  wear_code(tab, masked)
+  expect drawn(tab).has("Mask: eyewear") and not drawn(tab).has("Body: face")
+}
+
+test "nothing that would change an old code's meaning can be saved" {
+  set_time_limit(120s)
+  tab = open_tab("/")
+  tab.click("Edit Hood")
+  tab.type("Item text", "item COWL Hood\nslot head")
+  expect tab.texts(css(".mistake"))
+    == ["Line 1: Share codes rely on this item's tag, so it has to stay HOOD."]
+  tab.type("Item text", "item HOOD Hood\nslot neck")
+  expect tab.texts(css(".mistake"))
+    == ["Line 2: Share codes rely on this item's slot, so it has to stay head."]
+  expect tab.is_disabled("Save to wardrobe")
+  tab.click("Restore the original")
+  tab.click("Close")
+  tab.click("New item")
+  tab.type("Item text", "item HOOD Bonnet\nslot head")
+  expect tab.texts(css(".mistake")) == ["Line 1: HOOD is already the tag of Hood."]
+  tab.type("Item text", "item BODY Bonnet\nslot head")
+  expect tab.has_text(css(".mistake"), "Start your tag with X")
+}
+
+test "a missing alternate can be filled in from its card" {
+  set_time_limit(120s)
+  tab = open_tab("/")
+  pick(tab, "Head", ["Ponytail"])
+  tab.click("Hair in teal")
+  before = code_on(tab)
+  tab.click("Draw it")
+  expect tab.value("Item text").ends_with("right back left: nothing")
+  tab.click("Save to wardrobe")
+  expect tab.count(css(".verdict.fits")) == 1 and code_on(tab) == before
+}
+
+test "the preview names a draft's problems, and closing asks before it's lost" {
+  set_time_limit(120s)
+  tab = open_tab("/")
+  tab.click("New item")
+  tab.type("Item text", "{mask}\nswap shirt for torn")
+  expect tab.has_text(css(".preview"), "Tunic has no “torn” shirt, which Mask needs.")
+  tab.click("Close")
+  tab.click("Keep editing")
+  expect tab.value("Item text").starts_with(mask)
+  tab.click("Close")
+  tab.click("Discard")
+  expect tab.count(css("dialog")) == 0 and not tab.is_visible("Mask")
+}
+
+test "two tabs can't give one tag to two items" {
+  set_time_limit(120s)
+  (tab, other) = (open_tab("/"), open_tab("/"))
+  other.click("New item")
+  other.type("Item text", "item XMSK Musket\nslot back")
+  add_item(tab, mask)
+  expect other.texts(css(".mistake")) == ["Line 1: XMSK is already the tag of Mask."]
+}
+
+test "a draft stays open if it couldn't be saved, and can be saved later" {
+  set_time_limit(120s)
+  tab = open_tab("/")
+  tab.set_storage_full(true)
+  add_item(tab, mask)
+  expect tab.value("Item text") == mask
+  tab.set_storage_full(false)
+  tab.click("Save to wardrobe")
+  expect drawn(tab).has("Mask: eyewear")
+}
+
+test "a saved item that can no longer be read is reported" {
+  set_time_limit(120s)
+  tab = open_tab("/")
+  tab.store(:local, "items", `{"sources": {"XMSK": "item XMSK Mask"}}`)
+  expect tab.has_text(css(".racks"), "These saved items couldn't be read: XMSK.")
+}

@@ -1,0 +1,53 @@
+// The item that's being written or revised.
+import widgets/dialog
+import ../rules/drafts
+import ../rules/outfit { Tag }
+import ./dressing
+import ./studio
+
+// `revising` is none for a new item.
+pub data Job { revising: Tag?, first_text: Text }
+
+pub var job: Job? = none
+
+// The tag is random so that two artists are unlikely to give it to different items.
+pub fn start_new() {
+  var tag = "X"
+  for _ in 0..3 { tag.push('A' + u8(Random.below(26))) }
+  @job = Job { revising: none, first_text: drafts.starter_text(tag) }
+}
+
+pub fn revise(tag: Tag, text: Str) { @job = Job { revising: tag, first_text: text } }
+
+pub fn save(text: Str) {
+  begun = @job else return
+  :accepted(item, _) = drafts.judge(text, begun.revising, studio.wardrobe) else return
+  if not studio.save_item(item) {
+    // The item is in this tab's wardrobe all the same, so a second try revises it.
+    @job = Job { ..begun, revising: item.tag }
+    return
+  }
+
+  if item.is_retired {
+    if dressing.is_worn(item) { dressing.take_off(item.slot) }
+  } else if not dressing.is_worn(item) {
+    dressing.put_on(item)
+  }
+
+  @job = none
+}
+
+pub action close(text: Text) {
+  skip if running
+
+  is_unchanged = text == @job?.first_text
+  if is_unchanged
+      or await dialog.confirm(
+        "Discard your changes?",
+        accept: "Discard",
+        decline: "Keep editing",
+        is_destructive: true,
+      ) {
+    @job = none
+  }
+}

@@ -1,0 +1,82 @@
+// An editor for an item's text, beside the figure that's trying it on.
+import extra/code_view
+import ../rules/drafts { judge }
+import ../rules/figure { Figure }
+import ../rules/findings { facings_in_words, find_problems }
+import ../rules/item { Item }
+import ../rules/outfit { Worn }
+import ../rules/wardrobe { Wardrobe }
+import ../state/dressing
+import ../state/studio
+import ../state/workshop { Job }
+import ./drawing { Portrait }
+import ./item_guide { ItemGuide }
+import ./wide_dialog { WideDialog }
+
+pub view WorkshopDialog(job: Job) {
+  var text = job.first_text
+  var preview = dressing.figure
+
+  live verdict = judge(@text, job.revising, studio.wardrobe)
+
+  // The last good picture stays while a line is half typed.
+  task follow_text {
+    restart on @text
+
+    if @verdict is :accepted(item, wardrobe) { @preview = trying_on(item, wardrobe) }
+  }
+
+  <WideDialog
+    title={if job.revising is none { "New item" } else { "Edit item" }}
+    on.close={workshop.close(@text)}
+  >
+    <div class="bench">
+      <div class="editor">
+        <code_view.CodeField aria-label="Item text" value={edit @text}/>
+        if @verdict is :refused(bad) {
+          <p class="mistake danger" role="alert">"Line {bad.number}: {bad.message}"</p>
+        }
+        <div class="row">
+          <button
+            class="primary"
+            disabled={@verdict is :refused(_)}
+            on.click={workshop.save(@text)}
+          >
+            "Save to wardrobe"
+          </button>
+          if job.revising is some(tag) and studio.stock.items.get(tag) is some(original) {
+            <button disabled={@text == original.source} on.click={@text = original.source}>
+              "Restore the original"
+            </button>
+          }
+        </div>
+        <small class="muted">"It's saved in this browser. To pass it on, send its text."</small>
+      </div>
+      <Preview figure={@preview}/>
+    </div>
+    <ItemGuide/>
+  </WideDialog>
+}
+
+fn trying_on(item: Item, wardrobe: Wardrobe) -> Figure {
+  var outfit = copy dressing.outfit
+  outfit.put_on(item.slot, Worn { tag: item.tag, dye: item.dye })
+  if outfit.is_stowed(item.slot) { outfit.take_off(:both_hands) }
+  studio.figure_from(wardrobe, outfit)
+}
+
+view Preview(figure: Figure) {
+  live stacks = figure.stacks()
+
+  <div class="preview">
+    <div class="sides">
+      for stack in @stacks key stack.facing { <Portrait stack={stack} skin={figure.skin}/> }
+    </div>
+    for i, problem in find_problems(@stacks) key i {
+      <p>
+        <strong>"{problem.title()}. "</strong>
+        "{problem.sentences().join(" ")} ({facings_in_words(problem.facings)})"
+      </p>
+    }
+  </div>
+}
