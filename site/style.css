@@ -12,6 +12,8 @@
   --paper-ink: #2b2333;
 }
 
+[role="tablist"] { flex: none }
+
 .portrait { display: block; width: 100% }
 
 .eyebrow {

@@ -49,9 +49,10 @@ view Page() {
       <Toolbar/>
     </header>
     <main>
-      <div class="center"><Stage/><ShareBar/></div>
+      <div class="mirror"><Stage/></div>
       <section class="wardrobe" aria-label="Wardrobe"><Racks/></section>
-      <section aria-label="Inspector"><Inspector/></section>
+      <div class="sharing"><ShareBar/></div>
+      <section class="inspector" aria-label="Inspector"><Inspector/></section>
     </main>
     if workshop.job is some(job) { <WorkshopDialog job={job}/> }
     <dialog.ConfirmDialog/>

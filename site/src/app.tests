@@ -107,3 +107,11 @@ test "keys turn the figure and undo a surprise, but not while typing" {
   tab.press_in("Paste a share code", "r")
   expect code_on(tab) == before
 }
+
+test "the page fits a phone" {
+  set_time_limit(120s)
+  tab = open_tab("/")
+  tab.resize(360, 740)
+  wear_example(tab, "Acolyte")
+  expect not tab.overflows_horizontally(css("html"))
+}

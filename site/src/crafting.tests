@@ -71,7 +71,7 @@ test "a missing alternate can be filled in from its card" {
   tab.click("Hair in teal")
   before = code_on(tab)
   tab.click("Draw it")
-  expect tab.value("Item text").ends_with("right back left: nothing")
+  expect tab.value("Item text").contains("right back left: nothing\n\nlayer back_hair as plain")
   tab.click("Save to wardrobe")
   expect tab.count(css(".verdict.fits")) == 1 and code_on(tab) == before
 }

@@ -60,12 +60,15 @@ pub fn starter_text(tag: Str) -> Text {
     """
 }
 
-// Returns an item's text with an empty drawing of the alternate that it lacks.
+// Returns an item's text with an empty drawing of the alternate that it lacks. That goes above the
+// other layers, where it can be seen without scrolling.
 pub fn with_stub(source: Str, gap: Gap, facings: [Facing]) -> Text {
-  """
-    {source}
+  stub = """
     layer {gap.part.name} as {gap.request.alternate}
       # Replace “nothing” with a shape, unless nothing should show.
       {facings.map(facing => facing.name).join(" ")}: nothing
     """
+  lines = source.lines()
+  at = lines.find_where(line => line.trim().starts_with("layer")) else lines.size
+  "{lines[..at].join("\n")}\n\n{stub}\n\n{lines[at..].join("\n")}"
 }

@@ -21,7 +21,7 @@ const lines = [
 ]
 
 pub view ItemGuide() {
-  <details>
+  <details open>
     <summary>"How to write an item"</summary>
     <dl>
       for i, (sample, meaning) in lines key i {

@@ -1,5 +1,6 @@
 .racks { display: grid; align-content: start; gap: 1rem; padding: 0.75rem 0.25rem; overflow-y: auto }
 .rack { display: grid; gap: 0.5rem }
+.heading { display: flex; align-items: center; justify-content: space-between; gap: 0.5rem }
 .hint { margin: 0; font-size: 0.8rem }
 .hint button { font-size: inherit }
 

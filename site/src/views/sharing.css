@@ -12,5 +12,6 @@ code {
 
 .actions { display: flex; flex-wrap: wrap; align-items: center; gap: 0.4rem }
 form { flex: 1 1 14rem; display: flex; flex-direction: row; align-items: center; gap: 0.4rem }
+form button { align-self: center }
 input { flex: 1; width: 0; min-height: 0; height: 2rem }
 .refusal { flex-basis: 100%; margin: 0; font-size: 0.87rem }

@@ -2,7 +2,6 @@
   flex: 1;
   display: flex;
   flex-direction: column;
-  min-height: 26rem;
   border-radius: 16px;
   overflow: hidden;
   color: var(--paper-ink);
@@ -54,4 +53,12 @@
   line-height: 1.2rem;
   color: white;
   background: #c81e28;
+}
+
+@media (width < 1100px) {
+  .stage { flex-direction: row; min-height: max(38dvh, 16rem) }
+  .facings { display: grid; grid-template-columns: 1fr 1fr; align-content: center; gap: 0.15rem; padding: 0.4rem }
+  .facings button { width: clamp(3.4rem, 11vw, 5.5rem) }
+  .turn { top: auto; bottom: 0.5rem; left: 0.5rem }
+  .turn + .turn { right: 0 }
 }

@@ -1,2 +1,1 @@
 svg { display: block; width: 100%; height: auto; border-radius: 8px; background: var(--paper) }
-.faint { opacity: 0.45 }

@@ -1,4 +1,4 @@
-// A close-up of one item on a faint body.
+// A close-up of one item on a bare body.
 import ../rules/item { Item }
 import ../rules/outfit { Outfit, Worn }
 import ../rules/rig { Facing, Slot }
@@ -28,9 +28,7 @@ pub view Thumbnail(item: Frozen<Item>) {
 
   <svg viewBox="{left} {top} {size} {size}" aria-hidden="true">
     for layer in figure.stack(facing).layers key layer.id() {
-      <g class.faint={layer.tag != item.tag}>
-        <LayerArt layer={layer} skin={figure.skin} facing={facing}/>
-      </g>
+      <LayerArt layer={layer} skin={figure.skin} facing={facing}/>
     }
   </svg>
 }

@@ -6,4 +6,5 @@ p { margin: 0; font-size: 0.87rem }
 @media (min-width: 800px) {
   .bench { grid-template-columns: minmax(0, 1fr) 20rem }
   .sides { grid-template-columns: 1fr 1fr }
+  .preview { position: sticky; top: 0; align-self: start }
 }

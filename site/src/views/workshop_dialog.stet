@@ -50,11 +50,13 @@ pub view WorkshopDialog(job: Job) {
             </button>
           }
         </div>
-        <small class="muted">"It's saved in this browser. To pass it on, send its text."</small>
+        <small class="muted">
+          "Items are kept in this browser. To pass one on, send its text."
+        </small>
+        <ItemGuide/>
       </div>
       <Preview figure={@preview}/>
     </div>
-    <ItemGuide/>
   </WideDialog>
 }
 
