@@ -98,6 +98,17 @@ fn request_of(asker: Frozen<Item>, part: Part) -> Request {
 
 // Where there's no alternate to show, the plain art marks the spot.
 fn shapes_for(layer: Layer, fit: Fit, facing: Facing) -> List<Shape> {
-  art = if fit is :swapped(request) { layer.alternates[request.alternate] } else { layer.plain }
+  plain = layer.plain.views.get(facing) else []
+  match fit {
+    :swapped(request) => alternate_shapes(layer, request, facing)
+    // A dispute still has to be seen where only the alternates have any art.
+    :disputed(requests) if plain.is_empty() =>
+      requests.flat_map(request => alternate_shapes(layer, request, facing))
+    else => plain
+  }
+}
+
+fn alternate_shapes(layer: Layer, request: Request, facing: Facing) -> List<Shape> {
+  art = layer.alternates.get(request.alternate) else return []
   art.views.get(facing) else []
 }

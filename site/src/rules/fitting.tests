@@ -1,4 +1,4 @@
-import ./samples { hair_swapper, long_hair, pieces_of, sample }
+import ./samples { hair_swapper, long_hair, pieces_of, sample, sample_art }
 
 const tuck = Request { asker: "HOOD", alternate: "tucked" }
 
@@ -25,6 +25,13 @@ test "two items may ask for one alternate, but not for different ones" {
   expect hair_under([hood(), hair_swapper("SCRF", :neck, "tucked")], :front).0 == :swapped(tuck)
   expect hair_under([hood(), hair_swapper("RUFF", :neck, "pinned")], :front).0
     == :disputed([tuck, pin])
+}
+
+test "a dispute is noticed even if the layer has no plain art" {
+  var hair = long_hair()
+  hair.layers[0].plain = sample_art("plain", [])
+  pieces = pieces_of([hair, hood(), hair_swapper("RUFF", :neck, "pinned")])
+  expect fit_layers(pieces, :front)[0].fit is :disputed(_)
 }
 
 test "a hidden layer needs no alternate" {
