@@ -115,3 +115,11 @@ test "the page fits a phone" {
   wear_example(tab, "Acolyte")
   expect not tab.overflows_horizontally(css("html"))
 }
+
+test "clicking at random never breaks the page" {
+  set_time_limit(180s)
+  tab = open_tab("/")
+  tab.run_random_steps(60)
+  tab.reload()
+  expect code_on(tab).starts_with("SKIN")
+}
