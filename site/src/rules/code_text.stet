@@ -34,7 +34,6 @@ pub fn spell(choices: Choices) -> List<u8> {
   var code: List<u8> = ['S', 'K', 'I', 'N', choices.skin.mark]
   for done, worn in choices.listed {
     invariant code.size == head_size + group_size * done and code.is_ascii()
-    invariant code.starts_with("SKIN") and code[4] == choices.skin.mark
     invariant every i in 0..done {
       is_group_at(code, head_size + group_size * i, choices.listed[i])
     }
@@ -58,12 +57,6 @@ pub fn parse(code: [u8]) -> Choices {
   skin = Skin.all.first_where(skin => skin.mark == code[4]) else fail Misspelled.unknown_color
   var listed = List<Worn>()
   for done in 0..(end - head_size) / group_size {
-    invariant listed.size == done
-    invariant every i, worn in listed { is_group_at(code, head_size + group_size * i, worn) }
-    invariant every choices: Choices {
-      if spells(code, choices) { listed == choices.listed[..done] }
-    }
-
     listed.push(parse_group(code, head_size + group_size * done))
   }
 

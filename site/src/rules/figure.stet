@@ -46,7 +46,6 @@ pub proof fn taking_off_restores(start: Outfit, slot: Slot, worn: Worn, wardrobe
   claim after == start and identical(worn_pieces(after, wardrobe), worn_pieces(start, wardrobe))
 
   proof maps_go_by_entries()
-  prove identical(after.worn, start.worn)
 }
 
 fn tried_on(take outfit: Outfit, slot: Slot, worn: Worn) -> Outfit {

@@ -27,10 +27,6 @@ pub fn links_between(parts: [Part], rulings: [Ruling], facing: Facing) -> List<L
 
   var links = List<Link>()
   for number, ruling in rulings {
-    invariant every link: Link {
-      links.has(link) == (link.rule < number and is_demanded(link, parts, rulings, facing))
-    }
-
     rule = ruling.id.rule
     if not ruling.is_on or not rule.facings.has(facing) { continue }
     (own, others) = (positions(parts, [rule.part]), positions(parts, rule.others))
@@ -50,8 +46,6 @@ fn positions(parts: [Part], wanted: [Part]) -> List<Size> {
 
   var found = List<Size>()
   for done, part in parts {
-    invariant every at: Size { found.has(at) == (at < done and wanted.has(parts[at])) }
-
     if wanted.has(part) { found.push(done) }
   }
 

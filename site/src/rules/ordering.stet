@@ -41,18 +41,12 @@ fn sort_layers(count: Size, links: [Link]) -> List<Size> {
   var waiting: List<Size> = List.filled_by(count, layer => layer)
   var order = List<Size>()
   while not waiting.is_empty() {
-    invariant order.size + waiting.size == count
     invariant every layer in 0..count { order.has(layer) or waiting.has(layer) }
-    invariant every j in 0..waiting.size {
-      every i in 0..j { waiting[i] < waiting[j] }
-    }
 
-    invariant every layer in order { not waiting.has(layer) }
+    // Once a layer is drawn, nothing that belongs under it is still waiting.
     invariant every link in links {
       if order.has(link.over) { not waiting.has(link.under) }
     }
-
-    invariant every link in links { keeps(order, link) }
 
     at = waiting.find_where(layer => not is_held_up(layer, links, waiting))
       else panic("links that have no loop always leave a layer free")

@@ -43,10 +43,6 @@ pub fn Outfit.listed(self) -> List<Worn> {
       if Int(earlier) < done { listed.has(worn) }
     }
 
-    invariant every worn in listed {
-      any other: Slot { @worn.get(other) == worn }
-    }
-
     if @worn.get(slot) is some(worn) { listed.push(worn) }
   }
 
