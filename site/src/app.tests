@@ -123,3 +123,21 @@ test "clicking at random never breaks the page" {
   tab.reload()
   expect code_on(tab).starts_with("SKIN")
 }
+
+test "spreading lays the layers out in numbered rows" {
+  tab = open_tab("/")
+  wear_example(tab, "Take everything off")
+  tab.click("Spread the layers")
+  expect tab.texts(css(".cel text")).join("") == "123456789"
+
+  // The second of nine is in the middle of the top row.
+  expect tab.attribute(css(".cel:nth-of-type(2)"), "style")?.contains("translate(0px, -8px)")
+    == true
+}
+
+test "each small picture faces its own way" {
+  tab = open_tab("/")
+  hood = "g:last-child > path:first-child"
+  expect tab.attribute(css("[aria-label=Right] {hood}"), "transform") == "matrix(1 0 0 1 0 0)"
+  expect tab.attribute(css("[aria-label=Left] {hood}"), "transform") == "matrix(-1 0 0 1 0 0)"
+}

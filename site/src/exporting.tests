@@ -65,3 +65,15 @@ test "the picture has four figures, in the outfit's colors" {
   expect picture.starts_with("<svg xmlns") and picture.split_text("<g ").list().size == 5
   expect picture.contains(`fill="rgb(95,145,80)"`)
 }
+
+test "an export says what's stowed, which rules were added, and each layer's version and dye" {
+  tab = open_tab("/")
+  tab.click("Rules")
+  tab.click("Add rule")
+  expect exported(tab, "Text, for the artist")
+    .contains("Rules added:\n  Your rule puts belt under shirt.\n\nStowed:\n  Sword\n")
+  report = json.parse(exported(tab, "JSON, for the game"))
+  hair = report.at("views").item(0).at("layers").item(2)
+  expect ["tag", "part", "version", "dye"].map(name => hair.at(name).text()).join(" ")
+    == "LONG back_hair tucked ginger"
+}
