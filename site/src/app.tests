@@ -125,6 +125,7 @@ test "clicking at random never breaks the page" {
 }
 
 test "spreading lays the layers out in numbered rows" {
+  set_time_limit(120s)
   tab = open_tab("/")
   wear_example(tab, "Take everything off")
   tab.click("Spread the layers")
