@@ -1,16 +1,9 @@
 import json
-import test_tabs { BrowserTab, open_tab }
+import test_tabs { open_tab }
 import ./app
-import ./page_helpers { code_on, pick, wear_example }
+import ./page_helpers { code_on, exported, pick, wear_example }
 
 with test_tabs
-
-fn exported(tab: BrowserTab, button: Str) -> Text {
-  tab.click("Export")
-  tab.click(button)
-  tab.click("Close")
-  tab.downloads().last()?.text() else ""
-}
 
 test "the text has the code, the missing alternates and each direction's layers" {
   tab = open_tab("/")

@@ -31,3 +31,10 @@ pub fn wear_example(tab: BrowserTab, name: Str) {
   tab.click("Examples")
   tab.click(name)
 }
+
+pub fn exported(tab: BrowserTab, button: Str) -> Text {
+  tab.click("Export")
+  tab.click(button)
+  tab.click("Close")
+  tab.downloads().last()?.text() else ""
+}

@@ -1,0 +1,70 @@
+import json
+import test_tabs { BrowserTab, css, open_tab }
+import ./app
+import ./page_helpers { drawn, exported, first_path }
+
+with test_tabs
+
+const all_well = "Everything fits, from all four directions."
+
+fn put_under(tab: BrowserTab, part: Str, other: Str, left_out: [Str] = []) {
+  tab.click("Rules")
+  tab.type("Part", part)
+  tab.type("Other part", other)
+  for facing in left_out { tab.click(facing) }
+  tab.click("Add rule")
+}
+
+test "a cloak that goes over a pack stays under its own fur, wherever it's shown" {
+  tab = open_tab("/#SKIN1-FURSC-PACK4-29")
+  tab.click("Back")
+  wanted: List<Text> = [
+    "Backpack: pack", "Fur cloak: cloak", "Fur cloak: mantle", "Body: ears", "Body: head",
+  ]
+  expect drawn(tab)[6..] == wanted
+  expect tab.texts(css(".layers .name")).reversed()[6..] == wanted
+  expect tab.texts(css(".verdict")) == [all_well]
+
+  expect exported(tab, "Text, for the artist")
+    .contains("7. Backpack: pack\n   8. Fur cloak: cloak\n   9. Fur cloak: mantle\n")
+  report = json.parse(exported(tab, "JSON, for the game"))
+  mantle = report.at("views").item(2).at("layers").item(8)
+  expect mantle.at("part").text() == "mantle" and mantle.at("place").opt_int() == 9
+
+  from_behind = "{exported(tab, "SVG, from four sides").split_text("<g ").list()[3]}"
+  starts = wanted[..3].filter_map(layer => from_behind.find_bytes(try first_path(tab, layer, "d")))
+  expect starts.size == 3 and starts == starts.sorted()
+}
+
+test "a head that goes over a beard stays under its face" {
+  tab = open_tab("/#SKIN1-BERDA-35")
+  put_under(tab, "beard", "head")
+  expect drawn(tab)[7..] == ["Long beard: beard", "Body: head", "Body: face"]
+  expect tab.texts(css(".verdict")) == [all_well]
+}
+
+test "a chain of rules can turn an item's layers round, and that's no contradiction" {
+  tab = open_tab("/#SKIN1-FURSC-PACK4-29")
+  put_under(tab, "mantle", "pack", left_out: ["front", "right", "left"])
+  tab.click("Back")
+  expect drawn(tab)[6..9] == ["Fur cloak: mantle", "Backpack: pack", "Fur cloak: cloak"]
+  expect tab.texts(css(".verdict")) == [all_well]
+}
+
+test "an item's own rule can turn its layers round" {
+  tab = open_tab("/#SKIN1-PONY7-67")
+  tab.click("Back")
+  expect drawn(tab)[8..] == ["Ponytail: hair", "Ponytail: back hair"]
+  expect tab.texts(css(".verdict")) == [all_well]
+}
+
+test "a contradiction doesn't spread to an item's other layers" {
+  tab = open_tab("/#SKIN1-FURSC-QUIVB-04")
+  expect tab.texts(css(".verdict")) == ["1 contradiction, 0 missing alternates"]
+  expect tab.texts(css(".problem header button")) == ["back"]
+  expect tab.texts(css(".problem p"))
+    == ["Fur cloak puts cloak over pack.", "Quiver puts pack over cloak."]
+  tab.click("Back")
+  expect drawn(tab)[6..9] == ["Fur cloak: cloak", "Fur cloak: mantle", "Quiver: pack"]
+  expect tab.texts(css(".layers .place")).reversed()[6..9] == ["?", "8", "?"]
+}
