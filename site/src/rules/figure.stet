@@ -61,7 +61,7 @@ pub fn Figure.stack(self, facing: Facing) -> Stack {
   shown = fitted.filter(layer => layer.fit is not :hidden(_))
   parts = shown.map(layer => layer.part)
   links = links_between(parts, @rulings, facing)
-  Ordering { order, loops: found } = arrange(parts.size, links)
+  Ordering { order, loops: found } = arrange(shown.map(layer => layer.tag), links)
   layers = order.map(at => Fitted { ..shown[at], is_in_loop: is_caught(at, found) })
   prove every later in 0..layers.size {
     every earlier in 0..=later {

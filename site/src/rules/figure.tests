@@ -1,4 +1,6 @@
+import random
 import ./item { Rule }
+import ./outfit { Tag }
 import ./rulebook { RuleId }
 import ./samples { pieces_of, sample }
 
@@ -54,4 +56,93 @@ test "a hidden layer is out of the stack, and out of any contradiction" {
   stack = stack_of([furs(), quiver(), cover], :back)
   expect stack.loops.is_empty()
   expect parts_of(stack.layers) == [:cloak] and parts_of(stack.hidden) == [:pack]
+}
+
+// With so few items and parts, rules often bear on each other. The two arms have the same depth.
+const few_tags: List<Tag> = ["AAAA", "BBBB", "CCCC"]
+const few_parts: List<Part> = [:legs, :shirt, :left_arm, :right_arm, :mantle, :head, :hat]
+
+fn random_figure(edit dice: random.Rng) -> Figure {
+  var parts = few_tags.map(_ => List<Part>())
+  for _ in 0..6 {
+    (owner, part) = (dice.below(parts.size), few_parts[dice.below(few_parts.size)])
+    if not parts[owner].has(part) { parts[owner].push(part) }
+  }
+
+  var rulebook = Rulebook {}
+  worn = parts.flat_map(own => own)
+  for _ in 0..=dice.below(4) {
+    (part, other) = (worn[dice.below(worn.size)], worn[dice.below(worn.size)])
+    if part == other { continue }
+    rulebook.add(Rule { part, relation: :under, others: [other], facings: Facing.all })
+  }
+
+  pieces = pieces_of(List.filled_by(parts.size, at => sample(few_tags[at], :top, parts[at])))
+  Figure { skin: :sand, pieces, rulings: rulebook.rulings(pieces) }
+}
+
+// Tries every order of `usual`, and returns those that keep each rule that isn't in a loop.
+fn allowed_orders(usual: [Fitted], rulings: [Ruling]) -> List<List<Int>> {
+  var demanded = List<(Int, Int)>()
+  for under, lower in usual {
+    for over, upper in usual {
+      if rulings.any(it => it.id.rule.part == lower.part and it.id.rule.others == [upper.part]) {
+        demanded.push((under, over))
+      }
+    }
+  }
+
+  var reaches = Set.of(demanded)
+  for via in 0..usual.size {
+    for from in 0..usual.size {
+      for to in 0..usual.size {
+        if reaches.has((from, via)) and reaches.has((via, to)) { reaches.add((from, to)) }
+      }
+    }
+  }
+
+  demanded.retain(((under, over)) => not reaches.has((over, under)))
+  all_orders(usual.size)
+    .filter(order => demanded.all(((under, over)) => comes_first(order, under, over)))
+}
+
+fn all_orders(count: Int) -> List<List<Int>> {
+  if count == 0 { return [[]] }
+  all_orders(count - 1)
+    .flat_map(order => List.filled_by(count, at => order[..at] + [count - 1] + order[at..]))
+}
+
+fn comes_first(order: [Int], first: Int, second: Int) -> Bool {
+  order.first_where(layer => layer == first or layer == second) == first
+}
+
+test "a stack is the best of all the orders that the rules allow" (seed: u64, facing: Facing) {
+  var dice = random.new(seed)
+  for _ in 0..10 {
+    figure = random_figure(edit dice)
+    usual = fit_layers(figure.pieces, facing).sorted_by(layer => layer.part.usual_depth(facing))
+    var orders = allowed_orders(usual, figure.rulings)
+
+    // From the front, each layer stays over each of its own item's that any order lets it.
+    for over in reverse 0..usual.size {
+      for under in 0..over {
+        if usual[under].tag != usual[over].tag { continue }
+        keeping = orders.filter(order => comes_first(order, under, over))
+        if not keeping.is_empty() { orders = keeping }
+      }
+    }
+
+    // Beyond that, a layer is only lifted as far as it has to go.
+    best = orders.min() else panic("rules with no loop allow some order")
+    expect figure.stack(facing).layers.map(layer => layer.id()) == best.map(at => usual[at].id())
+  }
+}
+
+test "where only one of two items can keep its order, it's the one with the nearest layer" {
+  hood = ruled(sample("HOOD", :head, [:mantle, :hat]), :over, :collar)
+  scarf = ruled(sample("SCRF", :neck, [:pendant, :collar]), :over, :hat)
+  for items in [[hood, scarf], [scarf, hood]] {
+    stack = stack_of(items, :front)
+    expect stack.loops.is_empty() and parts_of(stack.layers) == [:collar, :mantle, :hat, :pendant]
+  }
 }
