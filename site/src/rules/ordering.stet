@@ -1,16 +1,18 @@
 // Puts numbered layers in a drawing order. Their numbers give the usual order, which holds except
-// where a link says otherwise.
+// where a link says otherwise. To make room for a link, layers of different items change places
+// sooner than layers of one item do.
 import ./loops { Link, find_loops, is_in_a_loop, is_loop, is_named }
 import ./outfit { Tag }
 
 // `order` runs from back to front. It means nothing among the layers of a loop.
 pub data Ordering { order: List<Size>, loops: List<List<Link>> }
 
-pub spec fn keeps(order: [Size], link: Link) -> Bool {
+// The layer `under` is to be drawn before the layer `over`, for a rule's sake or for their item's.
+data Pair { under: Size, over: Size }
+
+pub spec fn keeps(order: [Size], under: Size, over: Size) -> Bool {
   every later in 0..order.size {
-    every earlier in 0..=later {
-      not (order[earlier] == link.over and order[later] == link.under)
-    }
+    every earlier in 0..=later { not (order[earlier] == over and order[later] == under) }
   }
 }
 
@@ -18,13 +20,20 @@ spec fn is_behind(order: [Size], under: Size, over: Size) -> Bool {
   (order.find(under) else order.size) < (order.find(over) else order.size)
 }
 
+spec fn obeys(order: [Size], pairs: [Pair]) -> Bool {
+  every pair in pairs { is_behind(order, pair.under, pair.over) }
+}
+
+// Whether these are two layers of one item, in their usual order.
+spec fn is_usual(pair: Pair, owners: [Tag]) -> Bool {
+  pair.under < pair.over < owners.size and owners[pair.under] == owners[pair.over]
+}
+
 // Whether any two layers of one item that have their usual order in `other` have it in `order` too.
 spec fn is_as_usual_as(order: [Size], other: [Size], owners: [Tag]) -> Bool {
-  every over in 0..owners.size {
-    every under in 0..over {
-      if owners[under] == owners[over] and is_behind(other, under, over) {
-        is_behind(order, under, over)
-      }
+  every pair: Pair {
+    if is_usual(pair, owners) and is_behind(other, pair.under, pair.over) {
+      is_behind(order, pair.under, pair.over)
     }
   }
 }
@@ -36,7 +45,9 @@ pub fn arrange(owners: [Tag], links: [Link]) -> Ordering {
   claim every layer in 0..owners.size { result.order.has(layer) }
 
   // No rule is broken in silence.
-  claim every link in links { keeps(result.order, link) or is_named(link, result.loops) }
+  claim every link in links {
+    keeps(result.order, link.under, link.over) or is_named(link, result.loops)
+  }
 
   // No rule wins a contradiction in silence, either.
   claim every link in links {
@@ -60,13 +71,97 @@ pub fn arrange(owners: [Tag], links: [Link]) -> Ordering {
 
   found = find_loops(links)
   undisputed = links.filter(link => not is_named(link, found))
-  Ordering { order: sort_layers(owners.size, undisputed), loops: found }
+  ruled = undisputed.map(link => Pair { under: link.under, over: link.over })
+
+  // Most lists need no more than this, and Check wardrobe makes thousands of them.
+  order = sort_layers(owners.size, ruled)
+  if not turns_an_item_round(order, owners) { return Ordering { order, loops: found } }
+
+  pairs = with_usual_pairs(ruled, owners)
+  Ordering { order: sort_layers(owners.size, pairs), loops: found }
+}
+
+fn turns_an_item_round(order: [Size], owners: [Tag]) -> Bool {
+  claim result or every pair: Pair {
+    if is_usual(pair, owners) { keeps(order, pair.under, pair.over) }
+  }
+
+  for at, layer in order {
+    if order[..at].any(behind => behind > layer and owners[behind] == owners[layer]) { return true }
+  }
+
+  false
+}
+
+// Holds each layer over those of its own item that it usually covers, wherever that makes no loop.
+// The layers take turns from the front, so a nearer one wins if only one of two can be held.
+fn with_usual_pairs(ruled: [Pair], owners: [Tag]) -> List<Pair> {
+  claim every pair in ruled { result.has(pair) }
+  claim every pair in result { ruled.has(pair) or is_usual(pair, owners) }
+  claim every pair: Pair {
+    if is_usual(pair, owners) { is_settled(pair, result) }
+  }
+
+  var pairs: List<Pair> = ruled
+  for over in reverse 0..owners.size {
+    invariant every pair: Pair {
+      if is_usual(pair, owners) and pair.over > over { is_settled(pair, pairs) }
+    }
+
+    forced_over = layers_over(over, pairs)
+    spec earlier = pairs
+    for under in 0..over {
+      invariant every pair in earlier { pairs.has(pair) }
+      invariant every pair: Pair {
+        if is_usual(pair, owners) and pair.over == over and pair.under < under {
+          pairs.has(pair) or forced_over.has(pair.under)
+        }
+      }
+
+      if owners[under] == owners[over] and not forced_over.has(under) {
+        pairs.push(Pair { under, over })
+      }
+    }
+  }
+
+  pairs
+}
+
+// Whether `pair` is one of `pairs`, or else no order can keep it along with them.
+spec fn is_settled(pair: Pair, pairs: [Pair]) -> Bool {
+  pairs.has(pair) or every order: List<Size> {
+    if obeys(order, pairs) { not is_behind(order, pair.under, pair.over) }
+  }
+}
+
+// Returns `bottom`, and each layer that a chain of pairs puts over it.
+fn layers_over(bottom: Size, pairs: [Pair]) -> Set<Size> {
+  claim every order: List<Size> {
+    if obeys(order, pairs) {
+      every layer in result { not is_behind(order, layer, bottom) }
+    }
+  }
+
+  var reached = Set.of([bottom])
+  loop {
+    known = reached.size
+    for pair in pairs {
+      if reached.has(pair.under) { reached.add(pair.over) }
+    }
+
+    if reached.size == known { return reached }
+  }
 }
 
 // Draws, each time, the first layer that has nothing left to go under it.
-fn sort_layers(count: Size, links: [Link]) -> List<Size> {
+fn sort_layers(count: Size, pairs: [Pair]) -> List<Size> {
   claim result.size == count and every layer in 0..count { result.has(layer) }
-  claim every link in links { keeps(result, link) }
+  claim every pair in pairs { keeps(result, pair.under, pair.over) }
+  claim every pair: Pair {
+    if pair.under < count and pair.over < count and keeps(result, pair.under, pair.over) {
+      is_behind(result, pair.under, pair.over)
+    }
+  }
 
   var waiting: List<Size> = List.filled_by(count, layer => layer)
   var order = List<Size>()
@@ -74,18 +169,18 @@ fn sort_layers(count: Size, links: [Link]) -> List<Size> {
     invariant every layer in 0..count { order.has(layer) or waiting.has(layer) }
 
     // Once a layer is drawn, nothing that belongs under it is still waiting.
-    invariant every link in links {
-      if order.has(link.over) { not waiting.has(link.under) }
+    invariant every pair in pairs {
+      if order.has(pair.over) { not waiting.has(pair.under) }
     }
 
-    at = waiting.find_where(layer => not is_held_up(layer, links, waiting))
-      else panic("links that have no loop always leave a layer free")
+    at = waiting.find_where(layer => not is_held_up(layer, pairs, waiting))
+      else panic("pairs that have no loop always leave a layer free")
     order.push(waiting.remove(at))
   }
 
   order
 }
 
-fn is_held_up(layer: Size, links: [Link], waiting: [Size]) -> Bool {
-  links.any(link => link.over == layer and waiting.has(link.under))
+fn is_held_up(layer: Size, pairs: [Pair], waiting: [Size]) -> Bool {
+  pairs.any(pair => pair.over == layer and waiting.has(pair.under))
 }
