@@ -1,7 +1,8 @@
 // The editor needs a real browser, so these tests run in Chromium and are given more time.
+import json
 import test_tabs { BrowserTab, css, open_tab }
 import ./app
-import ./page_helpers { code_on, drawn, pick }
+import ./page_helpers { code_on, drawn, exported, first_path, pick }
 
 with test_tabs
 
@@ -74,6 +75,79 @@ test "a missing alternate can be filled in from its card" {
   expect tab.value("Item text").contains("right back left: nothing\n\nlayer back_hair as plain")
   tab.click("Save to wardrobe")
   expect tab.count(css(".verdict.fits")) == 1 and code_on(tab) == before
+}
+
+const hooded_braids = "SKIN1-BRAD2-HOOD3-75"
+const tucked_heading = "layer back_hair as tucked"
+
+fn draw_tucked(tab: BrowserTab, line: Str) {
+  tab.click("Draw it")
+  tab.type("Item text", tab.value("Item text").replace(tucked_heading, "{tucked_heading}\n{line}"))
+  tab.click("Save to wardrobe")
+}
+
+test "saving with no change draws nothing, and leaves one place for the alternate" {
+  set_time_limit(120s)
+  tab = open_tab("/#{hooded_braids}")
+  tab.click("Draw it")
+  tab.click("Save to wardrobe")
+  expect tab.texts(css(".verdict")) == ["0 contradictions, 1 missing alternate"]
+  expect tab.texts(css(".problem header button")) == ["front", "right", "back", "left"]
+  tab.click("Draw it")
+  expect tab.value("Item text").lines().count(line => line == tucked_heading) == 1
+}
+
+test "each direction stays missing, wherever it's shown, until the artist deals with it" {
+  set_time_limit(120s)
+  tab = open_tab("/#{hooded_braids}")
+  (braids, oval) = ("Twin braids: back hair", "M-30 120 a30 10 0 1 0 60 0 a30 10 0 1 0 -60 0Z")
+  draw_tucked(tab, "front: dye oval 0 120 30 10")
+  expect first_path(tab, braids, "d") == oval
+  expect tab.texts(css(".problem header button")) == ["right", "back", "left"]
+  for facing in ["Right", "Back", "Left"] {
+    tab.click(facing)
+    expect first_path(tab, braids, "fill") == "#ff2bd6ff"
+  }
+
+  expect exported(tab, "Text, for the artist")
+    .contains("Missing alternates:\n  {braids}, tucked, for Hood (right, back, left)\n")
+  report = json.parse(exported(tab, "JSON, for the game"))
+  var lacking = List<Text>()
+  for facing in report.at("missing_alternates").item(0).at("facings").items() {
+    lacking.push(facing.text())
+  }
+
+  expect lacking == ["right", "back", "left"]
+  tab.click("Check wardrobe")
+  row = tab.texts(css("tbody tr:nth-child(2) > *"))
+  expect row[0] == "Twin braids + Hood" and row[3] == "right, back, left"
+  tab.click("Close")
+
+  draw_tucked(tab, "side back: nothing")
+  expect tab.count(css(".verdict.fits")) == 1 and code_on(tab) == hooded_braids
+  for facing in ["Right", "Back", "Left"] {
+    tab.click(facing)
+    expect not drawn(tab).has(braids)
+  }
+
+  tab.click("Front")
+  expect first_path(tab, braids, "d") == oval
+}
+
+test "a saved “nothing” counts, whatever comment is above it" {
+  set_time_limit(120s)
+  tab = open_tab("/#{hooded_braids}")
+  source = """
+    item BRAD Twin braids
+    slot hair
+    {tucked_heading}
+      # Replace “nothing” with a shape, unless nothing should show.
+      front right back left: nothing
+    layer back_hair
+      all: dye oval 0 120 9 9
+    """
+  tab.store(:local, "items", `{"sources": {"BRAD": ` + json.encode(source) + "}}")
+  expect tab.count(css(".verdict.fits")) == 1 and not drawn(tab).has("Twin braids: back hair")
 }
 
 test "the preview names a draft's problems, and closing asks before it's lost" {
