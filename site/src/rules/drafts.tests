@@ -1,0 +1,69 @@
+import ./fitting { Request }
+import ./item { Layer }
+import ./rig { Part }
+
+// Its alternates are absent, half drawn, shared between parts or versions, or begun and left empty.
+const coat = """
+  item XCOT Coat
+  slot top
+  layer shirt as plain open
+    front: dye oval 0 150 20 20
+  layer right_sleeve left_sleeve
+    all: dye oval 0 150 9 9
+  layer right_sleeve left_sleeve as torn
+    back: nothing
+  # layer left_sleeve as open
+    layer  shirt  as  torn
+    side: dye oval 0 150 8 8
+  layer right_sleeve as open
+  """
+
+type Version = torn | open
+type CoatLayer = Size where it < 3
+
+// One press of “Draw it”, and the line that the artist then writes, if any.
+data Visit { layer: CoatLayer, version: Version, facing: Facing?, is_nothing: Bool }
+type Visits = List<Visit> where it.size <= 12
+
+// How many shapes each alternate has, from each direction that counts as drawn.
+fn shape_counts(item: Item) -> Map<(Part, Text, Facing), Int> {
+  var counts = Map<(Part, Text, Facing), Int>()
+  for layer in item.layers {
+    for version, art in layer.alternates {
+      for facing, shapes in art.views { counts[(layer.part, version, facing)] = shapes.size }
+    }
+  }
+
+  counts
+}
+
+fn without_alternates(item: Item) -> Item {
+  Item { ..item, source: "", layers: item.layers.map(it => Layer { ..it, alternates: Map() }) }
+}
+
+test "an item gains just what the artist writes, and one place to write it" (visits: Visits) {
+  original = read_item(coat)
+  var source: Text = coat, wanted = shape_counts(original)
+  for visit in visits {
+    part = original.layers[visit.layer].part
+    request = Request { asker: "Hood", alternate: visit.version.name }
+    gap = Gap { tag: original.tag, item_name: original.name, part, request }
+    heading = "layer {part.name} as {request.alternate}"
+    var line = ""
+    if visit.facing is some(facing) {
+      line = "{facing.name}: {if visit.is_nothing { "nothing" } else { "dye oval 0 99 5 5" }}"
+      wanted.get_or_insert((part, request.alternate, facing), 0) += if visit.is_nothing {
+        0
+      } else {
+        1
+      }
+    }
+
+    (above, below) = with_stub(source, gap, Facing.all).cut_text("{heading}\n")
+    source = "{above}{heading}\n{line}\n{below else ""}"
+    item = read_item(source)
+    expect shape_counts(item) == wanted
+    expect without_alternates(item) == without_alternates(original)
+    expect source.lines().count(it => it.words().list().join(" ") == heading) == 1
+  }
+}
