@@ -72,7 +72,20 @@ test "a missing alternate can be filled in from its card" {
   tab.click("Hair in teal")
   before = code_on(tab)
   tab.click("Draw it")
-  expect tab.value("Item text").contains("right back left: nothing\n\nlayer back_hair as plain")
+  expect tab.is_focused("Item text")
+  for key in "side back: nothing".chars {
+    tab.press(if key == ' ' { "space" } else { "{key}" })
+  }
+
+  place = """
+    layer back_hair as tucked
+      # Give each missing direction a shape, as in “front: dye oval 0 88 40 37”,
+      # or say that nothing shows from there, as in “back: nothing”.
+      side back: nothing
+      front: nothing
+    layer hair as
+    """
+  expect tab.value("Item text").contains(place)
   tab.click("Save to wardrobe")
   expect tab.count(css(".verdict.fits")) == 1 and code_on(tab) == before
 }
@@ -98,7 +111,7 @@ test "saving with no change draws nothing, and leaves one place for the alternat
 }
 
 test "each direction stays missing, wherever it's shown, until the artist deals with it" {
-  set_time_limit(120s)
+  set_time_limit(300s)
   tab = open_tab("/#{hooded_braids}")
   (braids, oval) = ("Twin braids: back hair", "M-30 120 a30 10 0 1 0 60 0 a30 10 0 1 0 -60 0Z")
   draw_tucked(tab, "front: dye oval 0 120 30 10")

@@ -3,7 +3,6 @@ import ./findings { Gap }
 import ./item { Item }
 import ./item_text { BadLine, read_item }
 import ./outfit { Tag }
-import ./rig { Facing }
 import ./wardrobe { Wardrobe }
 
 // `wardrobe` is what the wardrobe would become.
@@ -60,15 +59,31 @@ pub fn starter_text(tag: Str) -> Text {
     """
 }
 
-// Returns an item's text with an empty drawing of the alternate that it lacks. That goes above the
-// other layers, where it can be seen without scrolling.
-pub fn with_stub(source: Str, gap: Gap, facings: [Facing]) -> Text {
-  stub = """
-    layer {gap.part.name} as {gap.request.alternate}
-      # Replace “nothing” with a shape, unless nothing should show.
-      {facings.map(facing => facing.name).join(" ")}: nothing
-    """
+// An item's text, cut where the artist is to write.
+pub data Stub { above: Text, below: Text }
+
+// The reader skips all of these lines, so only the artist's own can count as drawn.
+const prompt: List<Text> = [
+  "  # Give each missing direction a shape, as in “front: dye oval 0 88 40 37”,",
+  "  # or say that nothing shows from there, as in “back: nothing”.",
+  "  ",
+]
+
+// Readies a place in an item's text for the alternate that it lacks. A `layer` line that's shared
+// with other parts or versions won't do, since what's written there would draw them too.
+pub fn with_stub(source: Str, gap: Gap) -> Stub {
+  heading = "layer {gap.part.name} as {gap.request.alternate}"
   lines = source.lines()
-  at = lines.find_where(line => line.trim().starts_with("layer")) else lines.size
-  "{lines[..at].join("\n")}\n\n{stub}\n\n{lines[at..].join("\n")}"
+  at = lines.find_where(line => line.words().list().join(" ") == heading) else {
+    // A new place goes last, since parts of one depth are drawn in the order that they're named.
+    return Stub { above: "{source.trim_end()}\n{heading}\n{prompt.join("\n")}", below: "" }
+  }
+
+  rest = lines[at + 1..]
+  end = rest.find_where(line => line.trim().starts_with("layer")) else rest.size
+  kept = rest[..end].filter(line => not prompt.has(line)) + rest[end..]
+  Stub {
+    above: "{lines[..=at].join("\n")}\n{prompt.join("\n")}",
+    below: kept.map(line => "\n{line}").join(""),
+  }
 }

@@ -1,6 +1,6 @@
 import ./fitting { Request }
 import ./item { Layer }
-import ./rig { Part }
+import ./rig { Facing, Part }
 
 // Its alternates are absent, half drawn, shared between parts or versions, or begun and left empty.
 const coat = """
@@ -59,8 +59,9 @@ test "an item gains just what the artist writes, and one place to write it" (vis
       }
     }
 
-    (above, below) = with_stub(source, gap, Facing.all).cut_text("{heading}\n")
-    source = "{above}{heading}\n{line}\n{below else ""}"
+    stub = with_stub(source, gap)
+    expect with_stub(stub.above + stub.below, gap) == stub
+    source = stub.above + line + stub.below
     item = read_item(source)
     expect shape_counts(item) == wanted
     expect without_alternates(item) == without_alternates(original)

@@ -1,6 +1,7 @@
 // The item that's being written or revised.
 import widgets/dialog
 import ../rules/drafts
+import ../rules/findings { Gap }
 import ../rules/outfit { Tag }
 import ./dressing
 import ./studio
@@ -18,6 +19,13 @@ pub fn start_new() {
 }
 
 pub fn revise(tag: Tag, text: Str) { @job = Job { revising: tag, first_text: text } }
+
+pub fn draw(gap: Gap, source: Str) {
+  stub = drafts.with_stub(source, gap)
+  revise(gap.tag, stub.above + stub.below)
+  Window.place_caret("item-text", stub.above)
+  Window.focus("item-text")
+}
 
 pub fn save(text: Str) {
   begun = @job else return

@@ -1,6 +1,5 @@
 import icons { Icon }
 import ../rules/findings { Problem, step_sentence }
-import ../rules/drafts { with_stub }
 import ../state/workshop
 import ../state/camera
 import ../state/dressing
@@ -68,12 +67,7 @@ view ProblemCard(problem: Problem) {
         :gap(gap) => {
           "Until it's drawn, it shows in magenta. "
           if studio.wardrobe.items.get(gap.tag) is some(item) {
-            <button
-              class="link"
-              on.click={workshop.revise(gap.tag, with_stub(item.source, gap, problem.facings))}
-            >
-              "Draw it"
-            </button>
+            <button class="link" on.click={workshop.draw(gap, item.source)}>"Draw it"</button>
           }
         }
       }

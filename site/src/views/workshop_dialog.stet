@@ -32,7 +32,7 @@ pub view WorkshopDialog(job: Job) {
   >
     <div class="bench">
       <div class="editor">
-        <code_view.CodeField aria-label="Item text" value={edit @text}/>
+        <code_view.CodeField id="item-text" aria-label="Item text" value={edit @text}/>
         if @verdict is :refused(bad) {
           <p class="mistake danger" role="alert">"Line {bad.number}: {bad.message}"</p>
         }
