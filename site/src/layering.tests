@@ -36,6 +36,28 @@ test "a cloak that goes over a pack stays under its own fur, wherever it's shown
   expect starts.size == 3 and starts == starts.sorted()
 }
 
+test "from the other directions, nothing but the cloak moves for the pack" {
+  tab = open_tab("/#SKIN1-FURSC-PACK4-29")
+  wanted = [
+    (
+      "Front",
+      "pack, cloak, legs, torso, strap, right arm, left arm, right hand, left hand, mantle, ears, head, face",
+    ),
+    (
+      "Right",
+      "left arm, left hand, pack, cloak, legs, torso, strap, right arm, right hand, mantle, head, face, ears",
+    ),
+    (
+      "Left",
+      "right arm, right hand, pack, cloak, legs, torso, strap, left arm, left hand, mantle, head, face, ears",
+    ),
+  ]
+  for (facing, parts) in wanted {
+    tab.click(facing)
+    expect drawn(tab).map(label => "{label.cut_text(": ").1 else ""}").join(", ") == parts
+  }
+}
+
 test "a head that goes over a beard stays under its face" {
   tab = open_tab("/#SKIN1-BERDA-35")
   put_under(tab, "beard", "head")
