@@ -3,6 +3,9 @@ import ./dyes { Dye }
 import ./item { Item, Layer, Shape }
 import ./outfit { Tag }
 import ./rig { Facing, Part }
+import ./spot {
+  Spot, blank_means_no_shapes, has_every_layer, is_fitted_from, listed_parts, spot_of,
+}
 
 // An item that's on the figure.
 pub data Piece { item: Frozen<Item>, dye: Dye }
@@ -38,26 +41,48 @@ pub fn Fitted.is_unsettled(self) -> Bool { @is_in_loop or @fit is :disputed(_) }
 
 // Returns the layers that have any art from this direction, including those that are hidden.
 pub fn fit_layers(pieces: [Piece], facing: Facing) -> List<Fitted> {
-  var fitted = List<Fitted>()
-  for piece in pieces {
-    item = piece.item
-    others = pieces.map(other => other.item).filter(other => other.tag != item.tag)
-    for layer in item.layers {
-      fit = fit_layer(layer, others, facing)
-      shapes = shapes_for(layer, fit, facing)
-      if shapes.is_empty() { continue }
-      fitted.push(Fitted {
-        tag: item.tag,
-        item_name: item.name,
-        part: layer.part,
-        dye: piece.dye,
-        fit,
-        shapes,
-      })
+  claim every layer in result {
+    is_fitted_from(layer, pieces, facing) and not layer.is_in_loop
+  }
+
+  claim has_every_layer(result, pieces, facing)
+
+  // Each is listed once, in the order of the pieces and then of their own layers.
+  claim result.map(layer => (layer.tag, layer.part))
+    == pieces.flat_map(piece => listed_parts(piece, pieces, facing))
+
+  pieces.flat_map(piece => fit_piece(piece, pieces, facing))
+}
+
+fn fit_piece(piece: Piece, pieces: [Piece], facing: Facing) -> List<Fitted> {
+  claim every fitted in result {
+    not fitted.is_in_loop and any layer in piece.item.layers {
+      spot_of(layer, piece, pieces, facing).becomes(fitted, piece)
     }
   }
 
-  fitted
+  claim every layer in piece.item.layers {
+    spot = spot_of(layer, piece, pieces, facing)
+    spot.is_blank() or any fitted in result { spot.becomes(fitted, piece) }
+  }
+
+  claim result.map(layer => (layer.tag, layer.part)) == listed_parts(piece, pieces, facing)
+
+  others = pieces.map(other => other.item).filter(other => other.tag != piece.item.tag)
+  piece.item.layers.filter_map(layer => fitted_among(layer, piece, others, facing))
+}
+
+fn fitted_among(layer: Layer, piece: Piece, others: [Frozen<Item>], facing: Facing) -> Fitted? {
+  spec spot = Spot { layer, others, facing }
+  claim (result is none) == spot.is_blank()
+  claim if result is some(fitted) { spot.becomes(fitted, piece) and not fitted.is_in_loop }
+
+  fit = fit_layer(layer, others, facing)
+  shapes = shapes_for(layer, fit, facing)
+  proof blank_means_no_shapes(spot, fit)
+  if shapes.is_empty() { return none }
+  item = piece.item
+  Fitted { tag: item.tag, item_name: item.name, part: layer.part, dye: piece.dye, fit, shapes }
 }
 
 fn fit_layer(layer: Layer, others: [Frozen<Item>], facing: Facing) -> Fit {
@@ -71,6 +96,7 @@ fn fit_layer(layer: Layer, others: [Frozen<Item>], facing: Facing) -> Fit {
   claim (result is :hidden(_)) == is_hidden
   claim (result is :plain) == (not is_hidden and not is_asked)
   claim (result is :disputed(_)) == (not is_hidden and not all_agree)
+  claim Spot { layer, others, facing }.has_fit(result)
 
   part = layer.part
   if others.first_where(other => other.hides.has(part)) is some(hider) {

@@ -43,3 +43,20 @@ test "an item doesn't hide or swap its own layers" {
   wig = Item { ..long_hair(), hides: [:back_hair], swaps: hood().swaps }
   expect fit_layers(pieces_of([wig]), :front)[0].fit == :plain
 }
+
+test "a layer shows the alternate that was asked for, and no other stands in for it" {
+  var hair = long_hair()
+  hair.layers[0].alternates["pinned"] = sample_art("pinned", Facing.all)
+  ruff = hair_swapper("RUFF", :neck, "pinned")
+  expect fit_layers(pieces_of([hair, ruff]), :front)[0].shapes[0].path == "pinned"
+  expect fit_layers(pieces_of([hair, hood()]), :front)[0].shapes[0].path == "tucked"
+  expect fit_layers(pieces_of([hair, hood()]), :back)[0].fit == :missing(tuck)
+}
+
+test "a layer with no plain art is listed only while an alternate gives it some" {
+  var hair = long_hair()
+  hair.layers[0].plain = sample_art("plain", [])
+  expect fit_layers(pieces_of([hair]), :front).is_empty()
+  expect fit_layers(pieces_of([hair, hood()]), :front).map(layer => layer.fit) == [:swapped(tuck)]
+  expect fit_layers(pieces_of([hair, hood()]), :back).is_empty()
+}
