@@ -22,12 +22,27 @@ pub spec fn is_in_a_loop(link: Link, links: [Link]) -> Bool {
   any chain: List<Link> { is_chain(chain, links, link.over, link.under) }
 }
 
+// Whether no link leads out of `above`, which has one layer and not the other.
+pub spec fn cuts_off(above: [Size], links: [Link], inside: Size, outside: Size) -> Bool {
+  above.has(inside) and not above.has(outside) and every link in links {
+    if above.has(link.under) { above.has(link.over) }
+  }
+}
+
+pub spec fn has_no_way_back(link: Link, links: [Link]) -> Bool {
+  any above: List<Size> { cuts_off(above, links, link.over, link.under) }
+}
+
 // Returns enough loops to name every link that's in one.
 pub fn find_loops(links: [Link]) -> List<List<Link>> {
   claim every found in result { is_loop(found, links) }
   claim every link in links {
     if is_in_a_loop(link, links) { is_named(link, result) }
   }
+
+  claim every link in links { is_named(link, result) or has_no_way_back(link, links) }
+  claim never panics
+  claim terminates
 
   var loops = List<List<Link>>()
   for link in links {
@@ -47,11 +62,19 @@ fn shortest_chain(links: [Link], from: Size, to: Size) -> List<Link>? {
     every chain: List<Link> { not is_chain(chain, links, from, to) }
   }
 
+  claim if result is none {
+    any above: List<Size> { cuts_off(above, links, from, to) }
+  }
+
+  claim never panics
+  claim terminates
+
   var reached = Map<Size, List<Link>>()
   reached[from] = []
   while not reached.has(to) {
     invariant reached.has(from)
     invariant every layer, chain in reached { is_chain(chain, links, from, layer) }
+    decreases links.count(link => not reached.has(link.over))
 
     exits = links.filter(link => reached.has(link.under) and not reached.has(link.over))
     nearest = exits.min_by(link => reached[link.under].size) else {
@@ -59,6 +82,7 @@ fn shortest_chain(links: [Link], from: Size, to: Size) -> List<Link>? {
         no_way_out(reached, chain, links, from, to)
       }
 
+      prove cuts_off(reached.keys(), links, from, to)
       return none
     }
 

@@ -1,8 +1,10 @@
 // Puts numbered layers in a drawing order. Their numbers give the usual order, which holds except
 // where a link says otherwise. To make room for a link, layers of different items change places
 // sooner than layers of one item do.
-import ./loops { Link, find_loops, is_in_a_loop, is_loop, is_named }
+import ./loops { Link, cuts_off, find_loops, has_no_way_back, is_in_a_loop, is_loop, is_named }
 import ./outfit { Tag }
+
+part proofs/ordering
 
 // `order` runs from back to front. It means nothing among the layers of a loop.
 pub data Ordering { order: List<Size>, loops: List<List<Link>> }
@@ -38,11 +40,27 @@ spec fn is_as_usual_as(order: [Size], other: [Size], owners: [Tag]) -> Bool {
   }
 }
 
+// Whether every group of layers has one that can be drawn before the rest.
+spec fn can_be_sorted(pairs: [Pair]) -> Bool {
+  every group: List<Size> { group.is_empty() or has_a_bottom(group, pairs) }
+}
+
+spec fn has_a_bottom(group: [Size], pairs: [Pair]) -> Bool {
+  any layer in group { not is_held_up(layer, pairs, group) }
+}
+
+spec fn is_closed(above: Set<Size>, pairs: [Pair]) -> Bool {
+  every pair in pairs {
+    if above.has(pair.under) { above.has(pair.over) }
+  }
+}
+
 // `owners` has the item that each layer belongs to.
 pub fn arrange(owners: [Tag], links: [Link]) -> Ordering {
   // No layer is lost or drawn twice.
   claim result.order.size == owners.size
   claim every layer in 0..owners.size { result.order.has(layer) }
+  claim every layer in result.order { layer < owners.size }
 
   // No rule is broken in silence.
   claim every link in links {
@@ -69,9 +87,16 @@ pub fn arrange(owners: [Tag], links: [Link]) -> Ordering {
     }
   }
 
+  // Whatever the rules say, there's an answer.
+  claim never panics
+  claim terminates
+
   found = find_loops(links)
   undisputed = links.filter(link => not is_named(link, found))
   ruled = undisputed.map(link => Pair { under: link.under, over: link.over })
+  prove every group: List<Size> { group.is_empty() or has_a_bottom(group, ruled) } by {
+    undisputed_links_leave_a_bottom(group, ruled, undisputed, links)
+  }
 
   // Most lists need no more than this, and Check wardrobe makes thousands of them.
   order = sort_layers(owners.size, ruled)
@@ -96,6 +121,9 @@ fn turns_an_item_round(order: [Size], owners: [Tag]) -> Bool {
 // Holds each layer over those of its own item that it usually covers, wherever that makes no loop.
 // The layers take turns from the front, so a nearer one wins if only one of two can be held.
 fn with_usual_pairs(ruled: [Pair], owners: [Tag]) -> List<Pair> {
+  claim if can_be_sorted(ruled) { can_be_sorted(result) }
+  claim never panics
+  claim terminates
   claim every pair in ruled { result.has(pair) }
   claim every pair in result { ruled.has(pair) or is_usual(pair, owners) }
   claim every pair: Pair {
@@ -108,9 +136,13 @@ fn with_usual_pairs(ruled: [Pair], owners: [Tag]) -> List<Pair> {
       if is_usual(pair, owners) and pair.over > over { is_settled(pair, pairs) }
     }
 
+    invariant if can_be_sorted(ruled) { can_be_sorted(pairs) }
+
     forced_over = layers_over(over, pairs)
     spec earlier = pairs
     for under in 0..over {
+      invariant if can_be_sorted(ruled) { can_be_sorted(pairs) }
+      invariant is_closed(forced_over, pairs)
       invariant every pair in earlier { pairs.has(pair) }
       invariant every pair: Pair {
         if is_usual(pair, owners) and pair.over == over and pair.under < under {
@@ -119,7 +151,9 @@ fn with_usual_pairs(ruled: [Pair], owners: [Tag]) -> List<Pair> {
       }
 
       if owners[under] == owners[over] and not forced_over.has(under) {
+        spec without = pairs
         pairs.push(Pair { under, over })
+        proof a_pair_that_makes_no_loop(without, pairs, Pair { under, over }, forced_over)
       }
     }
   }
@@ -142,10 +176,24 @@ fn layers_over(bottom: Size, pairs: [Pair]) -> Set<Size> {
     }
   }
 
+  claim result.has(bottom) and is_closed(result, pairs)
+  claim never panics
+  claim terminates
+
   var reached = Set.of([bottom])
   loop {
+    decreases pairs.count(pair => not reached.has(pair.over))
+
     known = reached.size
-    for pair in pairs {
+    spec earlier = reached
+    for done, pair in pairs {
+      invariant reached.size >= known and every layer in earlier { reached.has(layer) }
+      invariant if reached.size == known {
+        identical(reached, earlier) and is_closed(earlier, pairs[..done])
+      } else {
+        any other in pairs { reached.has(other.over) and not earlier.has(other.over) }
+      }
+
       if reached.has(pair.under) { reached.add(pair.over) }
     }
 
@@ -155,7 +203,11 @@ fn layers_over(bottom: Size, pairs: [Pair]) -> Set<Size> {
 
 // Draws, each time, the first layer that has nothing left to go under it.
 fn sort_layers(count: Size, pairs: [Pair]) -> List<Size> {
+  proved require can_be_sorted(pairs)
+  claim never panics
+  claim terminates
   claim result.size == count and every layer in 0..count { result.has(layer) }
+  claim every layer in result { layer < count }
   claim every pair in pairs { keeps(result, pair.under, pair.over) }
   claim every pair: Pair {
     if pair.under < count and pair.over < count and keeps(result, pair.under, pair.over) {
