@@ -2,18 +2,30 @@
 import ./dyes { Skin }
 import ./fitting { Fitted, Piece, fit_layers }
 import ./item { Item, Relation }
-import ./links { demands, links_between }
-import ./loops { Link }
-import ./ordering { Ordering, arrange }
-import ./outfit { Outfit, Worn }
+import ./links { demands, is_demanded, links_between }
+import ./loops { Link, cuts_off, has_no_way_back, is_loop, is_named }
+import ./ordering { Ordering, arrange, keeps }
+import ./outfit { Outfit, Tag, Worn }
 import ./rig { Facing, Part, Slot }
 import ./rulebook { Rulebook, Ruling }
+import ./spot { has_every_layer, is_fitted_from, listed_parts, name_of, spot_of }
+import ./stacking { Scene, are_among, breaks_no_rule_silently, is_mentioned, is_quoted }
 import ./wardrobe { Wardrobe }
+
+part proofs/figure
 
 pub data Figure { skin: Skin, pieces: List<Piece>, rulings: List<Ruling> }
 
 // What one rule says of two parts, as a step in a loop.
 pub data Step { ruling: Ruling, part: Part, relation: Relation, other: Part }
+
+pub spec fn Step.lower(self) -> Part {
+  if @relation == :over { @other } else { @part }
+}
+
+pub spec fn Step.upper(self) -> Part {
+  if @relation == :over { @part } else { @other }
+}
 
 // `layers` runs from back to front.
 pub data Stack {
@@ -55,43 +67,74 @@ fn tried_on(take outfit: Outfit, slot: Slot, worn: Worn) -> Outfit {
 }
 
 pub fn Figure.stack(self, facing: Facing) -> Stack {
-  claim breaks_no_rule_silently(result.layers, @rulings, facing)
+  spec listed = result.layers + result.hidden
+  spec scene = Scene { parts: result.layers.map(layer => layer.part), rulings: @rulings, facing }
+  claim result.facing == facing
+
+  // Each layer that has any art is listed once, as it ought to be shown.
+  claim every layer in listed { is_fitted_from(layer, @pieces, facing) }
+  claim has_every_layer(listed, @pieces, facing)
+  claim is_permutation(
+    listed.map(name_of),
+    @pieces.flat_map(piece => listed_parts(piece, @pieces, facing)),
+  )
+
+  claim every layer in result.layers { layer.fit is not :hidden(_) }
+  claim every layer in result.hidden { layer.fit is :hidden(_) }
+
+  // Every contradiction is named, there are no false alarms, and just their layers are marked.
+  claim breaks_no_rule_silently(result.layers, result.loops, @rulings, facing)
+  claim scene.is_reported_by(result.loops)
+  claim every layer in result.layers { layer.is_in_loop == is_mentioned(layer.part, result.loops) }
+
+  claim never panics
+  claim terminates
 
   fitted = fit_layers(@pieces, facing).sorted_by(layer => layer.part.usual_depth(facing))
   shown = fitted.filter(layer => layer.fit is not :hidden(_))
-  parts = shown.map(layer => layer.part)
-  links = links_between(parts, @rulings, facing)
-  Ordering { order, loops: found } = arrange(shown.map(layer => layer.tag), links)
-  layers = order.map(at => Fitted { ..shown[at], is_in_loop: is_caught(at, found) })
-  prove every later in 0..layers.size {
-    every earlier in 0..=later {
-      every rule, ruling in @rulings {
-        if demands(ruling, facing, layers[later].part, layers[earlier].part) {
-          links.has(Link { under: order[later], over: order[earlier], rule })
-        }
-      }
-    }
-  }
+  (layers, loops) = stack_up(shown, @rulings, facing)
+  hidden = fitted.filter(layer => layer.fit is :hidden(_))
+  proof names_are_kept(fit_layers(@pieces, facing), fitted, layers, hidden)
+  proof marks_are_ignored(fit_layers(@pieces, facing), layers + hidden, @pieces, facing)
+  proof order_of_parts_is_ignored(
+    Scene { parts: shown.map(layer => layer.part), rulings: @rulings, facing },
+    Scene { parts: layers.map(layer => layer.part), rulings: @rulings, facing },
+    loops,
+  )
 
-  Stack {
-    facing,
-    layers,
-    hidden: fitted.filter(layer => layer.fit is :hidden(_)),
-    loops: found.map(chain => steps_of(chain, parts, @rulings)),
-  }
+  Stack { facing, layers, hidden, loops }
 }
 
-// If a rule wants two layers the other way round, then both are marked as being in a loop.
-spec fn breaks_no_rule_silently(layers: [Fitted], rulings: [Ruling], facing: Facing) -> Bool {
-  every later in 0..layers.size {
-    every earlier in 0..=later {
-      every ruling in rulings {
-        if demands(ruling, facing, layers[later].part, layers[earlier].part) {
-          layers[later].is_in_loop and layers[earlier].is_in_loop
-        }
-      }
-    }
+// `usual` has the layers that show, in their usual order.
+fn stack_up(
+  usual: [Fitted],
+  rulings: [Ruling],
+  facing: Facing,
+) -> (List<Fitted>, List<List<Step>>) {
+  spec scene = Scene { parts: usual.map(layer => layer.part), rulings, facing }
+  claim is_permutation(result.0.map(name_of), usual.map(name_of))
+  claim are_among(result.0, usual) and are_among(usual, result.0)
+  claim breaks_no_rule_silently(result.0, result.1, rulings, facing)
+  claim scene.is_reported_by(result.1)
+  claim every layer in result.0 { layer.is_in_loop == is_mentioned(layer.part, result.1) }
+  claim never panics
+  claim terminates
+
+  parts = usual.map(layer => layer.part)
+  links = links_between(parts, rulings, facing)
+  Ordering { order, loops: found } = arrange(usual.map(layer => layer.tag), links)
+  layers = order.map(at => Fitted { ..usual[at], is_in_loop: is_caught(at, found) })
+  loops = found.map(chain => steps_of(chain, parts, rulings))
+  prove retells(loops, found, scene)
+  proof loops_carry_over(loops, found, links, scene)
+  prove every at in 0..parts.size { is_caught(at, found) == is_mentioned(parts[at], loops) } by {
+    marks_carry_over(at, loops, found, links, scene)
   }
+
+  proof broken_rules_are_caught(layers, order, loops, found, links, scene)
+  prove identical(layers.map(name_of), order.map(at => name_of(usual[at])))
+  proof reordered(usual.map(name_of), order, layers.map(name_of))
+  (layers, loops)
 }
 
 fn is_caught(layer: Size, found: [List<Link>]) -> Bool {
@@ -101,6 +144,16 @@ fn is_caught(layer: Size, found: [List<Link>]) -> Bool {
 pub fn Figure.stacks(self) -> List<Stack> { Facing.all.map(facing => @stack(facing)) }
 
 fn steps_of(found: [Link], parts: [Part], rulings: [Ruling]) -> List<Step> {
+  proved require every link in found {
+    link.rule < rulings.size and link.under < parts.size and link.over < parts.size
+  }
+
+  claim every facing: Facing {
+    if every link in found { is_demanded(link, parts, rulings, facing) } {
+      is_told(result, found, Scene { parts, rulings, facing })
+    }
+  }
+
   found.reversed().map(link => {
     ruling = rulings[link.rule]
     rule = ruling.id.rule

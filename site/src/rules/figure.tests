@@ -44,6 +44,12 @@ test "rules that contradict are named, and just their layers are marked" {
   expect stack_of([body(), furs(), quiver()], :front).loops.is_empty()
 }
 
+test "a contradiction marks every layer of its parts, whichever item they belong to" {
+  stack = stack_of([body(), furs(), quiver(), sample("SACK", :waist, [:pack, :belt])], :back)
+  expect stack.layers.filter(layer => layer.is_in_loop).map(layer => layer.id())
+    == ["FURS.cloak", "QUIV.pack", "SACK.pack"]
+}
+
 test "switching one rule off lets the other hold" {
   var rulebook = Rulebook {}
   rulebook.switch(RuleId { owner: "QUIV", rule: quiver().rules[0] }, false)

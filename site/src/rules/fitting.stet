@@ -4,7 +4,7 @@ import ./item { Item, Layer, Shape }
 import ./outfit { Tag }
 import ./rig { Facing, Part }
 import ./spot {
-  Spot, blank_means_no_shapes, has_every_layer, is_fitted_from, listed_parts, spot_of,
+  Spot, blank_means_no_shapes, has_every_layer, is_fitted_from, listed_parts, name_of, spot_of,
 }
 
 // An item that's on the figure.
@@ -48,7 +48,7 @@ pub fn fit_layers(pieces: [Piece], facing: Facing) -> List<Fitted> {
   claim has_every_layer(result, pieces, facing)
 
   // Each is listed once, in the order of the pieces and then of their own layers.
-  claim result.map(layer => (layer.tag, layer.part))
+  claim result.map(name_of)
     == pieces.flat_map(piece => listed_parts(piece, pieces, facing))
 
   pieces.flat_map(piece => fit_piece(piece, pieces, facing))
@@ -66,7 +66,7 @@ fn fit_piece(piece: Piece, pieces: [Piece], facing: Facing) -> List<Fitted> {
     spot.is_blank() or any fitted in result { spot.becomes(fitted, piece) }
   }
 
-  claim result.map(layer => (layer.tag, layer.part)) == listed_parts(piece, pieces, facing)
+  claim result.map(name_of) == listed_parts(piece, pieces, facing)
 
   others = pieces.map(other => other.item).filter(other => other.tag != piece.item.tag)
   piece.item.layers.filter_map(layer => fitted_among(layer, piece, others, facing))

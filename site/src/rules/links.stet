@@ -3,7 +3,7 @@ import ./loops { Link }
 import ./rig { Facing, Part }
 import ./rulebook { Ruling }
 
-spec fn is_demanded(link: Link, parts: [Part], rulings: [Ruling], facing: Facing) -> Bool {
+pub spec fn is_demanded(link: Link, parts: [Part], rulings: [Ruling], facing: Facing) -> Bool {
   ruling = rulings.get(link.rule) else return false
   under = parts.get(link.under) else return false
   over = parts.get(link.over) else return false

@@ -60,7 +60,7 @@ pub fn arrange(owners: [Tag], links: [Link]) -> Ordering {
   // No layer is lost or drawn twice.
   claim result.order.size == owners.size
   claim every layer in 0..owners.size { result.order.has(layer) }
-  claim every layer in result.order { layer < owners.size }
+  claim is_permutation(result.order, range_list(0, owners.size))
 
   // No rule is broken in silence.
   claim every link in links {
@@ -71,6 +71,8 @@ pub fn arrange(owners: [Tag], links: [Link]) -> Ordering {
   claim every link in links {
     if is_in_a_loop(link, links) { is_named(link, result.loops) }
   }
+
+  claim every link in links { is_named(link, result.loops) or has_no_way_back(link, links) }
 
   // There are no false alarms.
   claim every found in result.loops { is_loop(found, links) }
@@ -207,7 +209,7 @@ fn sort_layers(count: Size, pairs: [Pair]) -> List<Size> {
   claim never panics
   claim terminates
   claim result.size == count and every layer in 0..count { result.has(layer) }
-  claim every layer in result { layer < count }
+  claim is_permutation(result, range_list(0, count))
   claim every pair in pairs { keeps(result, pair.under, pair.over) }
   claim every pair: Pair {
     if pair.under < count and pair.over < count and keeps(result, pair.under, pair.over) {
@@ -219,6 +221,7 @@ fn sort_layers(count: Size, pairs: [Pair]) -> List<Size> {
   var order = List<Size>()
   while not waiting.is_empty() {
     invariant every layer in 0..count { order.has(layer) or waiting.has(layer) }
+    invariant is_permutation(order + waiting, range_list(0, count))
 
     // Once a layer is drawn, nothing that belongs under it is still waiting.
     invariant every pair in pairs {

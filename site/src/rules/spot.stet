@@ -114,6 +114,8 @@ pub spec fn has_every_layer(listed: [Fitted], pieces: [Piece], facing: Facing) -
   }
 }
 
+pub spec fn name_of(fitted: Fitted) -> (Tag, Part) { (fitted.tag, fitted.part) }
+
 pub spec fn listed_parts(piece: Piece, pieces: [Piece], facing: Facing) -> [(Tag, Part)] {
   piece.item.layers
     .filter(layer => not spot_of(layer, piece, pieces, facing).is_blank())

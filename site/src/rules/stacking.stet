@@ -1,0 +1,77 @@
+// What a stack has to be, in terms of layers, parts and rules. Only claims use this.
+import ./figure { Step }
+import ./fitting { Fitted }
+import ./links { demands }
+import ./rig { Facing, Part }
+import ./rulebook { Ruling }
+
+// Whether each of `layers` is one of `others`, marked or not.
+pub spec fn are_among(layers: [Fitted], others: [Fitted]) -> Bool {
+  every layer in layers {
+    any other in others { identical(layer, Fitted { ..other, is_in_loop: layer.is_in_loop }) }
+  }
+}
+
+// The parts that show from one direction, and the rules that bear on them.
+pub data Scene { parts: [Part], rulings: [Ruling], facing: Facing }
+
+// Whether the step quotes a rule that's in force, about two parts that both show.
+pub spec fn Scene.bears_out(self, step: Step) -> Bool {
+  @rulings.has(step.ruling)
+    and step.part == step.ruling.id.rule.part
+    and step.relation == step.ruling.id.rule.relation
+    and @parts.has(step.lower())
+    and @parts.has(step.upper())
+    and demands(step.ruling, @facing, step.lower(), step.upper())
+}
+
+// Each step goes down from where the last one ended, and yet they come back to the top.
+pub spec fn Scene.has_contradiction(self, steps: [Step]) -> Bool {
+  steps.size > 0
+    and (every step in steps { @bears_out(step) })
+    and (every i in 1..steps.size { steps[i - 1].lower() == steps[i].upper() })
+    and steps[steps.size - 1].lower() == steps[0].upper()
+}
+
+// Whether one of the loops quotes this rule about these two parts.
+pub spec fn is_quoted(ruling: Ruling, lower: Part, upper: Part, loops: [List<Step>]) -> Bool {
+  any steps in loops {
+    any step in steps { step.ruling == ruling and step.lower() == lower and step.upper() == upper }
+  }
+}
+
+pub spec fn is_mentioned(part: Part, loops: [List<Step>]) -> Bool {
+  any steps in loops {
+    any step in steps { step.part == part or step.other == part }
+  }
+}
+
+// Whether the loops are all real, and between them have every step of every contradiction.
+pub spec fn Scene.is_reported_by(self, loops: [List<Step>]) -> Bool {
+  (every steps in loops { @has_contradiction(steps) })
+    and (every steps: List<Step> {
+      if @has_contradiction(steps) {
+        every step in steps { is_quoted(step.ruling, step.lower(), step.upper(), loops) }
+      }
+    })
+}
+
+// If a rule wants two layers the other way round, then it's quoted, and both are marked.
+pub spec fn breaks_no_rule_silently(
+  layers: [Fitted],
+  loops: [List<Step>],
+  rulings: [Ruling],
+  facing: Facing,
+) -> Bool {
+  every later in 0..layers.size {
+    every earlier in 0..=later {
+      every ruling in rulings {
+        if demands(ruling, facing, layers[later].part, layers[earlier].part) {
+          layers[later].is_in_loop
+            and layers[earlier].is_in_loop
+            and is_quoted(ruling, layers[later].part, layers[earlier].part, loops)
+        }
+      }
+    }
+  }
+}
