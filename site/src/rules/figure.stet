@@ -4,12 +4,14 @@ import ./fitting { Fitted, Piece, fit_layers }
 import ./item { Item, Relation }
 import ./links { demands, is_demanded, links_between }
 import ./loops { Link, cuts_off, has_no_way_back, is_loop, is_named }
-import ./ordering { Ordering, arrange, keeps }
+import ./ordering { Ordering, arrange, is_behind, keeps }
 import ./outfit { Outfit, Tag, Worn }
 import ./rig { Facing, Part, Slot }
 import ./rulebook { Rulebook, Ruling }
 import ./spot { has_every_layer, is_fitted_from, listed_parts, name_of, spot_of }
-import ./stacking { Scene, are_among, breaks_no_rule_silently, is_mentioned, is_quoted }
+import ./stacking {
+  Scene, are_among, breaks_no_rule_silently, is_mentioned, is_quoted, is_taken_in, scene_of,
+}
 import ./wardrobe { Wardrobe }
 
 part proofs/figure
@@ -68,7 +70,7 @@ fn tried_on(take outfit: Outfit, slot: Slot, worn: Worn) -> Outfit {
 
 pub fn Figure.stack(self, facing: Facing) -> Stack {
   spec listed = result.layers + result.hidden
-  spec scene = Scene { parts: result.layers.map(layer => layer.part), rulings: @rulings, facing }
+  spec scene = scene_of(result.layers, @rulings, facing)
   claim result.facing == facing
 
   // Each layer that has any art is listed once, as it ought to be shown.
@@ -87,22 +89,45 @@ pub fn Figure.stack(self, facing: Facing) -> Stack {
   claim scene.is_reported_by(result.loops)
   claim every layer in result.layers { layer.is_in_loop == is_mentioned(layer.part, result.loops) }
 
+  // No item covers its own layers needlessly, and nothing moves unless a rule needs it to.
+  spec usual = in_usual_order(@pieces, facing).filter(layer => layer.fit is not :hidden(_))
+  spec usual_scene = scene_of(usual, @rulings, facing)
+  claim usual_scene.keeps_items_in_order(result.layers, usual, result.loops)
+  claim if usual_scene.is_in_order() { result.layers.map(name_of) == usual.map(name_of) }
+
   claim never panics
   claim terminates
 
-  fitted = fit_layers(@pieces, facing).sorted_by(layer => layer.part.usual_depth(facing))
+  fitted = in_usual_order(@pieces, facing)
   shown = fitted.filter(layer => layer.fit is not :hidden(_))
   (layers, loops) = stack_up(shown, @rulings, facing)
   hidden = fitted.filter(layer => layer.fit is :hidden(_))
   proof names_are_kept(fit_layers(@pieces, facing), fitted, layers, hidden)
   proof marks_are_ignored(fit_layers(@pieces, facing), layers + hidden, @pieces, facing)
   proof order_of_parts_is_ignored(
-    Scene { parts: shown.map(layer => layer.part), rulings: @rulings, facing },
-    Scene { parts: layers.map(layer => layer.part), rulings: @rulings, facing },
+    scene_of(shown, @rulings, facing),
+    scene_of(layers, @rulings, facing),
     loops,
   )
 
   Stack { facing, layers, hidden, loops }
+}
+
+fn in_usual_order(pieces: [Piece], facing: Facing) -> List<Fitted> {
+  spec fitted = fit_layers(pieces, facing)
+  claim is_permutation(result, fitted)
+  claim every i in 1..result.size {
+    result[i - 1].part.usual_depth(facing) <= result[i].part.usual_depth(facing)
+  }
+
+  // Layers of one depth stay in the order that their items name them.
+  claim keeps_ties(
+    result,
+    fitted,
+    (a, b) => a.part.usual_depth(facing) < b.part.usual_depth(facing),
+  )
+
+  fit_layers(pieces, facing).sorted_by(layer => layer.part.usual_depth(facing))
 }
 
 // `usual` has the layers that show, in their usual order.
@@ -111,12 +136,14 @@ fn stack_up(
   rulings: [Ruling],
   facing: Facing,
 ) -> (List<Fitted>, List<List<Step>>) {
-  spec scene = Scene { parts: usual.map(layer => layer.part), rulings, facing }
+  spec scene = scene_of(usual, rulings, facing)
   claim is_permutation(result.0.map(name_of), usual.map(name_of))
   claim are_among(result.0, usual) and are_among(usual, result.0)
   claim breaks_no_rule_silently(result.0, result.1, rulings, facing)
   claim scene.is_reported_by(result.1)
   claim every layer in result.0 { layer.is_in_loop == is_mentioned(layer.part, result.1) }
+  claim scene.keeps_items_in_order(result.0, usual, result.1)
+  claim if scene.is_in_order() { result.0.map(name_of) == usual.map(name_of) }
   claim never panics
   claim terminates
 
@@ -134,6 +161,20 @@ fn stack_up(
   proof broken_rules_are_caught(layers, order, loops, found, links, scene)
   prove identical(layers.map(name_of), order.map(at => name_of(usual[at])))
   proof reordered(usual.map(name_of), order, layers.map(name_of))
+  prove is_taken_in(order, layers, usual)
+  prove every other: List<Size> {
+    if scene.allows(other, loops) {
+      every link in links {
+        is_named(link, found) or is_behind(other, link.under, link.over)
+      }
+    }
+  }
+
+  prove scene.is_best(order, usual, loops)
+  prove if scene.is_in_order() {
+    every link in links { link.under < link.over }
+  }
+
   (layers, loops)
 }
 

@@ -28,6 +28,12 @@ test "the far arm goes behind the body in profile" {
   expect parts_of(stack_of([body()], :left).layers) == [:right_arm, :torso, :left_arm]
 }
 
+test "an item's layers of one depth go in the order that it names them" {
+  for arms in [[Part.left_arm, :right_arm], [:right_arm, :left_arm]] {
+    expect parts_of(stack_of([sample("BODY", :top, arms)], :front).layers) == arms
+  }
+}
+
 test "a rule puts one item's layer between another's, in its own facings" {
   cape = ruled(sample("CAPE", :cloak, [:drape]), :under, :right_arm, [:front])
   expect parts_of(stack_of([body(), cape], :front).layers)

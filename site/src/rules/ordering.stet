@@ -18,7 +18,7 @@ pub spec fn keeps(order: [Size], under: Size, over: Size) -> Bool {
   }
 }
 
-spec fn is_behind(order: [Size], under: Size, over: Size) -> Bool {
+pub spec fn is_behind(order: [Size], under: Size, over: Size) -> Bool {
   (order.find(under) else order.size) < (order.find(over) else order.size)
 }
 
@@ -32,7 +32,7 @@ spec fn is_usual(pair: Pair, owners: [Tag]) -> Bool {
 }
 
 // Whether any two layers of one item that have their usual order in `other` have it in `order` too.
-spec fn is_as_usual_as(order: [Size], other: [Size], owners: [Tag]) -> Bool {
+pub spec fn is_as_usual_as(order: [Size], other: [Size], owners: [Tag]) -> Bool {
   every pair: Pair {
     if is_usual(pair, owners) and is_behind(other, pair.under, pair.over) {
       is_behind(order, pair.under, pair.over)
@@ -87,6 +87,11 @@ pub fn arrange(owners: [Tag], links: [Link]) -> Ordering {
     if is_allowed and is_as_usual_as(other, result.order, owners) {
       is_as_usual_as(result.order, other, owners)
     }
+  }
+
+  // Nothing moves unless a rule is against the usual order.
+  claim if every link in links { link.under < link.over } {
+    result.order == range_list(0, owners.size)
   }
 
   // Whatever the rules say, there's an answer.
@@ -210,6 +215,7 @@ fn sort_layers(count: Size, pairs: [Pair]) -> List<Size> {
   claim terminates
   claim result.size == count and every layer in 0..count { result.has(layer) }
   claim is_permutation(result, range_list(0, count))
+  claim if every pair in pairs { pair.under < pair.over } { result == range_list(0, count) }
   claim every pair in pairs { keeps(result, pair.under, pair.over) }
   claim every pair: Pair {
     if pair.under < count and pair.over < count and keeps(result, pair.under, pair.over) {
@@ -222,6 +228,9 @@ fn sort_layers(count: Size, pairs: [Pair]) -> List<Size> {
   while not waiting.is_empty() {
     invariant every layer in 0..count { order.has(layer) or waiting.has(layer) }
     invariant is_permutation(order + waiting, range_list(0, count))
+    invariant if every pair in pairs { pair.under < pair.over } {
+      order + waiting == range_list(0, count)
+    }
 
     // Once a layer is drawn, nothing that belongs under it is still waiting.
     invariant every pair in pairs {

@@ -2,6 +2,7 @@
 import ./figure { Step }
 import ./fitting { Fitted }
 import ./links { demands }
+import ./ordering { is_as_usual_as, is_behind }
 import ./rig { Facing, Part }
 import ./rulebook { Ruling }
 
@@ -14,6 +15,10 @@ pub spec fn are_among(layers: [Fitted], others: [Fitted]) -> Bool {
 
 // The parts that show from one direction, and the rules that bear on them.
 pub data Scene { parts: [Part], rulings: [Ruling], facing: Facing }
+
+pub spec fn scene_of(layers: [Fitted], rulings: [Ruling], facing: Facing) -> Scene {
+  Scene { parts: layers.map(layer => layer.part), rulings, facing }
+}
 
 // Whether the step quotes a rule that's in force, about two parts that both show.
 pub spec fn Scene.bears_out(self, step: Step) -> Bool {
@@ -72,6 +77,54 @@ pub spec fn breaks_no_rule_silently(
             and is_quoted(ruling, layers[later].part, layers[earlier].part, loops)
         }
       }
+    }
+  }
+}
+
+// Whether `order`, which has places in `parts`, keeps every rule that's in none of the loops.
+pub spec fn Scene.allows(self, order: [Size], loops: [List<Step>]) -> Bool {
+  every under, lower in @parts {
+    every over, upper in @parts {
+      every ruling in @rulings {
+        if demands(ruling, @facing, lower, upper) and not is_quoted(ruling, lower, upper, loops) {
+          is_behind(order, under, over)
+        }
+      }
+    }
+  }
+}
+
+// Whether `layers` is `usual`, taken in this order.
+pub spec fn is_taken_in(order: [Size], layers: [Fitted], usual: [Fitted]) -> Bool {
+  is_permutation(order, range_list(0, usual.size))
+    and layers.size == order.size
+    and every i, layer in layers {
+      usual.get(order[i]) is some(other)
+        and identical(layer, Fitted { ..other, is_in_loop: layer.is_in_loop })
+    }
+}
+
+// Any other order that puts two of an item's layers back has to break a rule, or turn two others
+// round.
+pub spec fn Scene.is_best(self, order: [Size], usual: [Fitted], loops: [List<Step>]) -> Bool {
+  owners = usual.map(layer => layer.tag)
+  every other: List<Size> {
+    if @allows(other, loops) and is_as_usual_as(other, order, owners) {
+      is_as_usual_as(order, other, owners)
+    }
+  }
+}
+
+// No item covers its own layers needlessly.
+pub spec fn Scene.keeps_items_in_order(self, layers: [Fitted], usual: [Fitted], loops: [List<Step>]) -> Bool {
+  any order: List<Size> { is_taken_in(order, layers, usual) and @is_best(order, usual, loops) }
+}
+
+// Whether no rule wants any two of the parts the other way round.
+pub spec fn Scene.is_in_order(self) -> Bool {
+  every later, lower in @parts {
+    every upper in @parts[..=later] {
+      every ruling in @rulings { not demands(ruling, @facing, lower, upper) }
     }
   }
 }
