@@ -1,7 +1,7 @@
 // A dressed figure, and the stack of layers that draws it from each direction.
 import ./dyes { Skin }
 import ./fitting { Fitted, Piece, fit_layers }
-import ./item { Item, Relation }
+import ./item { Item, Layer, Relation }
 import ./links { demands, is_demanded, links_between }
 import ./loops { Link, cuts_off, has_no_way_back, is_loop, is_named }
 import ./ordering { Ordering, arrange, is_behind, keeps }
@@ -15,6 +15,7 @@ import ./stacking {
 import ./wardrobe { Wardrobe }
 
 part proofs/figure
+part proofs/taking_off
 
 pub data Figure { skin: Skin, pieces: List<Piece>, rulings: List<Ruling> }
 
@@ -38,8 +39,34 @@ pub data Stack {
 }
 
 pub fn dress(body: Frozen<Item>, outfit: Outfit, wardrobe: Wardrobe, rulebook: Rulebook) -> Figure {
+  spec bare = Piece { item: body, dye: body.dye }
+  claim result.skin == outfit.skin and identical(result.rulings, rulebook.rulings(result.pieces))
+
+  // The figure has the body and all that's worn and isn't stowed, and nothing else.
+  claim identical(result.pieces, worn_pieces(outfit, wardrobe) + [bare])
+  claim every piece in result.pieces {
+    identical(piece, bare) or any slot: Slot { is_worn_in(slot, piece, outfit, wardrobe) }
+  }
+
+  claim every slot, worn in outfit.worn {
+    if wardrobe.items.has(worn.tag) and not is_put_away(slot, outfit) {
+      any piece in result.pieces { is_worn_in(slot, piece, outfit, wardrobe) }
+    }
+  }
+
   pieces = worn_pieces(outfit, wardrobe) + [Piece { item: body, dye: body.dye }]
   Figure { skin: outfit.skin, pieces, rulings: rulebook.rulings(pieces) }
+}
+
+spec fn is_put_away(slot: Slot, outfit: Outfit) -> Bool {
+  outfit.worn.has(:both_hands) and (slot == :left_hand or slot == :right_hand)
+}
+
+spec fn is_worn_in(slot: Slot, piece: Piece, outfit: Outfit, wardrobe: Wardrobe) -> Bool {
+  not is_put_away(slot, outfit)
+    and outfit.worn.get(slot) is some(worn)
+    and piece.dye == worn.dye
+    and identical(wardrobe.items.get(worn.tag), some(piece.item))
 }
 
 fn worn_pieces(outfit: Outfit, wardrobe: Wardrobe) -> List<Piece> {
@@ -50,22 +77,6 @@ fn piece_in(slot: Slot, outfit: Outfit, wardrobe: Wardrobe) -> Piece? {
   if outfit.is_stowed(slot) { return none }
   worn = try outfit.worn.get(slot)
   Piece { item: try wardrobe.items.get(worn.tag), dye: worn.dye }
-}
-
-// Taking an item off leaves the figure as if it had never been worn.
-pub proof fn taking_off_restores(start: Outfit, slot: Slot, worn: Worn, wardrobe: Wardrobe) {
-  require not start.worn.has(slot)
-
-  spec after = tried_on(start, slot, worn)
-  claim after == start and identical(worn_pieces(after, wardrobe), worn_pieces(start, wardrobe))
-
-  proof maps_go_by_entries()
-}
-
-fn tried_on(take outfit: Outfit, slot: Slot, worn: Worn) -> Outfit {
-  outfit.put_on(slot, worn)
-  outfit.take_off(slot)
-  outfit
 }
 
 pub fn Figure.stack(self, facing: Facing) -> Stack {

@@ -1,0 +1,132 @@
+// Taking off an item restores whatever it hid or swapped.
+part of figure
+
+// Taking an item off leaves the figure as if it had never been worn.
+pub proof fn taking_off_restores(start: Outfit, slot: Slot, worn: Worn, wardrobe: Wardrobe) {
+  require not start.worn.has(slot)
+
+  spec after = tried_on(start, slot, worn)
+  claim after == start and identical(worn_pieces(after, wardrobe), worn_pieces(start, wardrobe))
+
+  proof maps_go_by_entries()
+}
+
+// That's so whatever the item replaced, and whatever else was changed while it was on.
+pub proof fn taking_off_leaves_no_trace(
+  wearing: Outfit,
+  never_wore: Outfit,
+  slot: Slot,
+  body: Frozen<Item>,
+  wardrobe: Wardrobe,
+  rulebook: Rulebook,
+) {
+  require wearing.skin == never_wore.skin and not never_wore.worn.has(slot)
+  require every other: Slot {
+    other == slot or wearing.worn.get(other) == never_wore.worn.get(other)
+  }
+
+  spec after = dress(body, taken_off(wearing, slot), wardrobe, rulebook)
+  spec wanted = dress(body, never_wore, wardrobe, rulebook)
+  claim identical(after, wanted) and identical(after.stacks(), wanted.stacks())
+
+  proof maps_go_by_entries()
+  same_choices_give_same_pieces(taken_off(wearing, slot), never_wore, wardrobe)
+}
+
+proof fn same_choices_give_same_pieces(a: Outfit, b: Outfit, wardrobe: Wardrobe) {
+  require every slot: Slot { a.worn.get(slot) == b.worn.get(slot) }
+  claim identical(worn_pieces(a, wardrobe), worn_pieces(b, wardrobe))
+
+  proof maps_go_by_entries()
+  prove every slot: Slot {
+    identical(piece_in(slot, a, wardrobe), piece_in(slot, b, wardrobe))
+  }
+
+  prove every count in 0..=Slot.all.size {
+    identical(
+      Slot.all[..count].filter_map(slot => piece_in(slot, a, wardrobe)),
+      Slot.all[..count].filter_map(slot => piece_in(slot, b, wardrobe)),
+    )
+  }
+}
+
+// Once an item is off, each layer that nothing else hides or swaps is drawn with its plain art.
+pub proof fn what_it_changed_comes_back(
+  wearing: Outfit,
+  slot: Slot,
+  body: Frozen<Item>,
+  wardrobe: Wardrobe,
+  rulebook: Rulebook,
+  facing: Facing,
+) {
+  spec after = dress(body, taken_off(wearing, slot), wardrobe, rulebook)
+  claim if after.stack(facing) returns stack {
+    every piece in after.pieces {
+      every layer in piece.item.layers {
+        is_left_alone = leaves_alone(body, piece, layer.part)
+          and every other, worn in wearing.worn {
+            if other != slot and wardrobe.items.get(worn.tag) is some(item) {
+              leaves_alone(item, piece, layer.part)
+            }
+          }
+
+        if is_left_alone { shows_plain_art(stack.layers, piece, layer, facing) }
+      }
+    }
+  }
+
+  if after.stack(facing) returns stack {
+    prove every piece in after.pieces {
+      every layer in piece.item.layers {
+        if every other in after.pieces { leaves_alone(other.item, piece, layer.part) } {
+          shows_plain_art(stack.layers, piece, layer, facing)
+        }
+      }
+    } by {
+      left_alone_means_plain(stack, after.pieces, piece, layer, facing)
+    }
+  }
+}
+
+proof fn left_alone_means_plain(
+  stack: Stack,
+  pieces: [Piece],
+  piece: Piece,
+  layer: Layer,
+  facing: Facing,
+) {
+  require has_every_layer(stack.layers + stack.hidden, pieces, facing)
+  require every hidden in stack.hidden { hidden.fit is :hidden(_) }
+  require any other in pieces { identical(other, piece) }
+  require any other in piece.item.layers { identical(other, layer) }
+  claim if every other in pieces { leaves_alone(other.item, piece, layer.part) } {
+    shows_plain_art(stack.layers, piece, layer, facing)
+  }
+
+  spot = spot_of(layer, piece, pieces, facing)
+  prove spot.is_blank() or any fitted in stack.layers + stack.hidden { spot.becomes(fitted, piece) }
+}
+
+spec fn shows_plain_art(drawn: [Fitted], piece: Piece, layer: Layer, facing: Facing) -> Bool {
+  shapes = layer.plain.views.get(facing) else []
+  shapes.is_empty() or any shown in drawn {
+    name_of(shown) == (piece.item.tag, layer.part)
+      and shown.fit == :plain
+      and shown.shapes == shapes
+  }
+}
+
+spec fn leaves_alone(item: Frozen<Item>, piece: Piece, part: Part) -> Bool {
+  item.tag == piece.item.tag or not (item.hides.has(part) or item.swaps.has(part))
+}
+
+fn taken_off(take outfit: Outfit, slot: Slot) -> Outfit {
+  outfit.take_off(slot)
+  outfit
+}
+
+fn tried_on(take outfit: Outfit, slot: Slot, worn: Worn) -> Outfit {
+  outfit.put_on(slot, worn)
+  outfit.take_off(slot)
+  outfit
+}
