@@ -40,7 +40,8 @@ pub data Stack {
 
 pub fn dress(body: Frozen<Item>, outfit: Outfit, wardrobe: Wardrobe, rulebook: Rulebook) -> Figure {
   spec bare = Piece { item: body, dye: body.dye }
-  claim result.skin == outfit.skin and identical(result.rulings, rulebook.rulings(result.pieces))
+  claim result.skin == outfit.skin and rulebook.gives(result.rulings, result.pieces)
+  claim identical(result.rulings, rulebook.rulings(result.pieces))
 
   // The figure has the body and all that's worn and isn't stowed, and nothing else.
   claim identical(result.pieces, worn_pieces(outfit, wardrobe) + [bare])
@@ -193,7 +194,12 @@ fn is_caught(layer: Size, found: [List<Link>]) -> Bool {
   found.any(chain => chain.any(link => link.under == layer or link.over == layer))
 }
 
-pub fn Figure.stacks(self) -> List<Stack> { Facing.all.map(facing => @stack(facing)) }
+pub fn Figure.stacks(self) -> List<Stack> {
+  claim result.size == Facing.all.size
+  claim every facing: Facing { @stack(facing) returns _ and identical(result[Int(facing)], @stack(facing)) }
+
+  Facing.all.map(facing => @stack(facing))
+}
 
 fn steps_of(found: [Link], parts: [Part], rulings: [Ruling]) -> List<Step> {
   proved require every link in found {

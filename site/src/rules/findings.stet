@@ -1,9 +1,16 @@
 // Gathers what's wrong with an outfit from all four directions, and puts it in words.
-import ./figure { Stack, Step }
-import ./fitting { Fitted, Request }
-import ./outfit { Tag }
+import ./figure { Figure, Stack, Step, dress }
+import ./fitting { Fitted, Piece, Request }
+import ./item { Item, Layer }
+import ./links { demands }
+import ./outfit { Outfit, Tag }
 import ./rig { Facing, Part }
-import ./rulebook { Ruling }
+import ./rulebook { RuleId, Rulebook, Ruling }
+import ./spot { Spot, has_every_layer, spot_of }
+import ./stacking { breaks_no_rule_silently }
+import ./wardrobe { Wardrobe }
+
+part proofs/everything_fits
 
 // An alternate that has yet to be drawn.
 pub data Gap { tag: Tag, item_name: Text, part: Part, request: Request }
@@ -12,24 +19,97 @@ pub type Trouble = rule_loop(List<Step>) | dispute(layer: Text, requests: List<R
 
 pub data Problem { trouble: Trouble, facings: List<Facing> }
 
+pub spec fn shows(stack: Stack, trouble: Trouble) -> Bool {
+  match trouble {
+    :rule_loop(steps) => stack.loops.has(steps)
+    :dispute(label, requests) => any layer in stack.layers {
+      layer.label() == label and layer.fit == :disputed(requests)
+    }
+    :gap(gap) => any layer in stack.layers {
+      (layer.tag, layer.item_name, layer.part) == (gap.tag, gap.item_name, gap.part)
+        and layer.fit == :missing(gap.request)
+    }
+  }
+}
+
+spec fn is_clean(stack: Stack) -> Bool {
+  stack.loops.is_empty()
+    and every layer in stack.layers { layer.fit is not :missing(_) | :disputed(_) }
+}
+
+pub spec fn is_listed(trouble: Trouble, facing: Facing, problems: [Problem]) -> Bool {
+  any problem in problems { problem.trouble == trouble and problem.facings.has(facing) }
+}
+
+spec fn lists_all_of(stack: Stack, problems: [Problem]) -> Bool {
+  every trouble: Trouble {
+    if shows(stack, trouble) { is_listed(trouble, stack.facing, problems) }
+  }
+}
+
+spec fn is_real(problem: Problem, stacks: [Stack]) -> Bool {
+  not problem.facings.is_empty() and every facing in problem.facings {
+    any stack in stacks { stack.facing == facing and shows(stack, problem.trouble) }
+  }
+}
+
+spec fn has_no_repeats(problems: [Problem]) -> Bool {
+  every later in 0..problems.size {
+    every earlier in 0..later { problems[earlier].trouble != problems[later].trouble }
+  }
+}
+
 // Contradictions come first. A trouble that shows from several directions is listed once.
 pub fn find_problems(stacks: [Stack]) -> List<Problem> {
+  claim every stack in stacks { lists_all_of(stack, result) }
+  claim every problem in result { is_real(problem, stacks) }
+  claim has_no_repeats(result)
+  claim result.is_empty() == every stack in stacks { is_clean(stack) }
+
   var problems = List<Problem>()
-  for stack in stacks {
-    for trouble in troubles_in(stack) {
-      match problems.find_where(problem => problem.trouble == trouble) {
-        none => problems.push(Problem { trouble, facings: [stack.facing] })
-        some(at) => if not problems[at].facings.has(stack.facing) {
-          problems[at].facings.push(stack.facing)
-        }
-      }
+  for done, stack in stacks {
+    invariant has_no_repeats(problems) and every problem in problems { is_real(problem, stacks) }
+    invariant every earlier in stacks[..done] { lists_all_of(earlier, problems) }
+    invariant problems.is_empty() == every earlier in stacks[..done] { is_clean(earlier) }
+
+    troubles = troubles_in(stack)
+    for noted, trouble in troubles {
+      invariant has_no_repeats(problems) and every problem in problems { is_real(problem, stacks) }
+      invariant every earlier in stacks[..done] { lists_all_of(earlier, problems) }
+      invariant every other in troubles[..noted] { is_listed(other, stack.facing, problems) }
+      invariant problems.is_empty()
+        == (noted == 0 and every earlier in stacks[..done] { is_clean(earlier) })
+
+      note(edit problems, trouble, stack.facing)
     }
   }
 
   problems.sorted_by(problem => not problem.is_contradiction())
 }
 
+fn note(edit problems: List<Problem>, trouble: Trouble, facing: Facing) {
+  claim every other: Trouble {
+    every side: Facing {
+      is_listed(other, side, problems)
+        == (is_listed(other, side, old problems) or (other == trouble and side == facing))
+    }
+  }
+
+  claim if has_no_repeats(old problems) { has_no_repeats(problems) }
+  claim if every problem in old problems { not problem.facings.is_empty() } {
+    every problem in problems { not problem.facings.is_empty() }
+  }
+
+  match problems.find_where(problem => problem.trouble == trouble) {
+    none => problems.push(Problem { trouble, facings: [facing] })
+    some(at) => if not problems[at].facings.has(facing) { problems[at].facings.push(facing) }
+  }
+}
+
 fn troubles_in(stack: Stack) -> List<Trouble> {
+  claim every trouble: Trouble { result.has(trouble) == shows(stack, trouble) }
+  claim result.is_empty() == is_clean(stack)
+
   stack.loops.map(steps => Trouble.rule_loop(steps)) + stack.layers.filter_map(trouble_with)
 }
 

@@ -19,10 +19,14 @@ pub spec fn Rulebook.bears_on(self, id: RuleId, pieces: [Piece]) -> Bool {
   any piece in pieces { piece.item.tag == id.owner and piece.item.rules.has(id.rule) }
 }
 
+// No rule is left out or made up, and only the artist switches one off.
+pub spec fn Rulebook.gives(self, rulings: [Ruling], pieces: [Piece]) -> Bool {
+  (every id: RuleId { @bears_on(id, pieces) == any ruling in rulings { ruling.id == id } })
+    and (every ruling in rulings { ruling.is_on == not @switched_off.has(ruling.id) })
+}
+
 pub fn Rulebook.rulings(self, pieces: [Piece]) -> List<Ruling> {
-  // No rule is left out or made up, and only the artist switches one off.
-  claim every id: RuleId { @bears_on(id, pieces) == any ruling in result { ruling.id == id } }
-  claim every ruling in result { ruling.is_on == not @switched_off.has(ruling.id) }
+  claim @gives(result, pieces)
   claim every ruling in result {
     if ruling.id.owner is some(tag) {
       any piece in pieces { piece.item.tag == tag and piece.item.name == ruling.author }

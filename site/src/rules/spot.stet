@@ -29,7 +29,7 @@ spec fn Spot.has_request(self, request: Request) -> Bool {
 }
 
 // Whether no item wants any alternate but this one.
-spec fn Spot.agrees_on(self, alternate: Str) -> Bool {
+pub spec fn Spot.agrees_on(self, alternate: Str) -> Bool {
   every other in @others {
     if other.swaps.get(@layer.part) is some(wanted) { wanted == alternate }
   }

@@ -1,0 +1,36 @@
+import ./item { Rule }
+import ./samples { hair_swapper, long_hair, pieces_of, sample }
+
+fn problems_of(items: [Item], rulebook: Rulebook = Rulebook {}) -> List<Text> {
+  pieces = pieces_of(items)
+  find_problems(Figure { skin: :sand, pieces, rulings: rulebook.rulings(pieces) }.stacks())
+    .map(it => "{it.title()}: {it.sentences().join(" ")} ({facings_in_words(it.facings)})")
+}
+
+test "a figure with nothing on has no problems" { expect problems_of([]).is_empty() }
+
+test "a contradiction at the back is listed ahead of a gap that was found before it" {
+  var rulebook = Rulebook {}
+  rulebook.add(Rule { part: :cloak, relation: :over, others: [:pack], facings: Facing.all })
+  rulebook.add(Rule { part: :cloak, relation: :under, others: [:pack], facings: [:back] })
+  items = [
+    long_hair(),
+    hair_swapper("HOOD", :head, "tucked"),
+    sample("CAPE", :cloak, [:cloak, :pack]),
+  ]
+  expect problems_of(items, rulebook) == [
+    "Contradictory order: Your rule puts cloak over pack. Your rule puts cloak under pack. (back)",
+    "Missing alternate: LONG has no “tucked” back hair, which HOOD needs. (right, back, left)",
+  ]
+}
+
+test "a dispute names every item that asks, even two that agree" {
+  askers = [
+    hair_swapper("HOOD", :head, "tucked"),
+    hair_swapper("RUFF", :neck, "pinned"),
+    hair_swapper("CAPE", :cloak, "tucked"),
+  ]
+  expect problems_of([long_hair()] + askers) == [
+    "Contradictory swaps: HOOD wants “LONG: back hair” tucked. RUFF wants “LONG: back hair” pinned. CAPE wants “LONG: back hair” tucked. (all directions)",
+  ]
+}
