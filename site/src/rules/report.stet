@@ -1,5 +1,6 @@
 // What's exported: the layer lists, the missing alternates, the contradictions and the share code.
 import json { Json }
+import ./code_text { Choices }
 import ./figure { Figure, Stack }
 import ./findings { Problem, facings_in_words, find_problems, ruling_sentence }
 import ./fitting { Fitted }
@@ -49,6 +50,15 @@ pub type Report {
 pub Report is Json
 
 pub fn Report.new(outfit: Outfit, wardrobe: Wardrobe, figure: Figure) -> Report {
+  claim code_text.spells(result.share_code, Choices { skin: outfit.skin, listed: outfit.listed() })
+  claim if figure.stacks() returns stacks {
+    result.views.size == stacks.size and every i, stack in stacks { result.views[i].lists(stack) }
+  }
+
+  claim if figure.stacks() returns stacks and find_problems(stacks) returns problems {
+    result.tells_of(problems)
+  }
+
   stacks = figure.stacks()
   problems = find_problems(stacks)
   Report {
@@ -64,6 +74,49 @@ pub fn Report.new(outfit: Outfit, wardrobe: Wardrobe, figure: Figure) -> Report 
   }
 }
 
+// Whether the report has each of the problems, and no others.
+spec fn Report.tells_of(self, problems: [Problem]) -> Bool {
+  contradictions = problems.filter(problem => problem.trouble is not :gap(_))
+  @contradictions.size == contradictions.size
+    and (every i, problem in contradictions {
+      @contradictions[i].facings == problem.facings
+        and @contradictions[i].rules == problem.sentences()
+    })
+    and (every problem in problems {
+      problem.trouble is not :gap(_) or any entry in @missing_alternates { entry.tells_of(problem) }
+    })
+    and (every entry in @missing_alternates {
+      any problem in problems { entry.tells_of(problem) }
+    })
+}
+
+spec fn MissingEntry.tells_of(self, problem: Problem) -> Bool {
+  problem.trouble is :gap(gap)
+    and (@tag, @item, @part) == (gap.tag, gap.item_name, gap.part)
+    and (@version, @needed_by) == (gap.request.alternate, gap.request.asker)
+    and @facings == problem.facings
+}
+
+// Whether the view has the stack's layers, in its order.
+spec fn View.lists(self, stack: Stack) -> Bool {
+  @facing == stack.facing
+    and @hidden.size == stack.hidden.size
+    and @layers.size == stack.layers.size
+    and every at, layer in stack.layers { @layers[at].lists(layer, at + 1) }
+}
+
+spec fn LayerEntry.lists(self, layer: Fitted, place: Int) -> Bool {
+  (@tag, @item, @part) == (layer.tag, layer.item_name, layer.part)
+    and (if layer.is_in_loop { @place is none } else { @place == place })
+    and (@status == :contradicted) == (layer.is_in_loop or layer.fit is :disputed(_))
+    and (@status == :missing) == (not layer.is_in_loop and layer.fit is :missing(_))
+    and match layer.fit {
+      :plain | :hidden(_) => @version == "plain"
+      :swapped(request) | :missing(request) => @version == request.alternate
+      :disputed(_) => @version is none
+    }
+}
+
 fn missing_entry(problem: Problem) -> MissingEntry? {
   :gap(gap) = problem.trouble else return none
   MissingEntry {
@@ -77,6 +130,8 @@ fn missing_entry(problem: Problem) -> MissingEntry? {
 }
 
 fn view_of(stack: Stack) -> View {
+  claim result.lists(stack)
+
   View {
     facing: stack.facing,
     layers: List.filled_by(stack.layers.size, at => layer_entry(stack.layers[at], at + 1)),
@@ -88,6 +143,7 @@ fn layer_entry(layer: Fitted, place: Int) -> LayerEntry {
   // An export never passes off a contradiction as settled.
   claim (result.place is none) == layer.is_in_loop
   claim (result.version is none) == (layer.fit is :disputed(_))
+  claim result.lists(layer, place)
 
   LayerEntry {
     place: if layer.is_in_loop { none } else { place },
