@@ -28,6 +28,29 @@ pub spec fn spells(code: [u8], choices: Choices) -> Bool {
     and code[end..] == check_group(code[..end])
 }
 
+pub spec fn is_tidy(code: [u8]) -> Bool {
+  every byte in code { byte is 'A'..='Z' | '0'..='9' | '-' }
+}
+
+pub proof fn a_code_is_tidy(code: [u8], choices: Choices) {
+  require spells(code, choices)
+  claim is_tidy(code)
+
+  prove every i, worn in choices.listed {
+    is_tidy(code[head_size + group_size * i..head_size + group_size * (i + 1)])
+  } by {
+    a_group_is_tidy(code, head_size + group_size * i, worn)
+  }
+
+  prove is_tidy(code[..head_size])
+  prove every count in 0..=choices.listed.size { is_tidy(code[..head_size + group_size * count]) }
+}
+
+proof fn a_group_is_tidy(code: [u8], at: Size, worn: Worn) {
+  require is_group_at(code, at, worn)
+  claim is_tidy(code[at..at + group_size])
+}
+
 pub fn spell(choices: Choices) -> List<u8> {
   claim spells(result, choices) and result.is_ascii()
 
@@ -80,6 +103,8 @@ fn parse_group(code: [u8], at: Size) -> Worn {
 // The sum is taken modulo a prime, as a bank account's is, so that one wrong character or two
 // swapped ones always change it.
 fn check_group(body: [u8]) -> [u8; 3] {
+  claim result[0] == '-' and result[1] is '0'..='9' and result[2] is '0'..='9'
+
   var sum: u8 = 0
   for byte in body { sum = u8((Int(sum) * 10 + byte) % 97) }
 

@@ -18,9 +18,20 @@ fn choices_of(outfit: Outfit) -> Choices { Choices { skin: outfit.skin, listed: 
 
 // This gives the whole outfit or fails. It never leaves out an item that it doesn't know.
 pub fn decode(code: Str, wardrobe: Wardrobe) -> Outfit {
-  claim if succeeds { wardrobe.supplies(result) }
+  claim if succeeds {
+    wardrobe.supplies(result) and is_just_what_it_says(result, code, wardrobe)
+  }
 
   dress(code_text.parse(code), wardrobe)
+}
+
+// Whether `code` is well spelled, and the outfit has its skin and its items, and nothing else.
+spec fn is_just_what_it_says(outfit: Outfit, code: [u8], wardrobe: Wardrobe) -> Bool {
+  any choices: Choices {
+    code_text.spells(code, choices)
+      and outfit.skin == choices.skin
+      and wears_just(outfit, choices.listed, wardrobe)
+  }
 }
 
 spec fn can_be_worn(listed: [Worn], wardrobe: Wardrobe) -> Bool {
@@ -62,6 +73,8 @@ fn dress(choices: Choices, wardrobe: Wardrobe) -> Outfit {
 pub data Refusal { message: Text }
 
 pub fn read_pasted(pasted: Str, wardrobe: Wardrobe) -> Outfit {
+  claim if succeeds { is_just_what_it_says(result, tidy(pasted), wardrobe) }
+
   decode(tidy(pasted), wardrobe) catch reason {
     message: Text = match reason {
       Misspelled(:not_a_code) => "That isn't a share code. One starts with SKIN."
@@ -75,8 +88,17 @@ pub fn read_pasted(pasted: Str, wardrobe: Wardrobe) -> Outfit {
   }
 }
 
+// A link has the code after a #.
+spec fn is_code_or_link(pasted: [u8], code: [u8]) -> Bool {
+  pasted == code or pasted.ends_with(['#'] + code)
+}
+
 // Finds the code in what someone pasted, which may be a whole link, or broken over two lines.
 fn tidy(pasted: Str) -> Text {
+  claim every code: Text {
+    if code_text.is_tidy(code) and is_code_or_link(pasted, code) { result == code }
+  }
+
   (whole, fragment) = pasted.cut_last('#')
   (fragment else whole).words().list().join("").upper_ascii()
 }
@@ -91,4 +113,15 @@ pub proof fn old_codes_survive(outfit: Outfit, then: Wardrobe, now: Wardrobe) {
   prove wears_just(outfit, choices.listed, now)
   prove can_be_worn(choices.listed, now)
   prove every slot: Slot { dress(choices, now).worn.get(slot) == outfit.worn.get(slot) }
+}
+
+// That's also so of what the page calls, whether it's given the code or a link.
+pub proof fn pasted_codes_survive(outfit: Outfit, pasted: Str, then: Wardrobe, now: Wardrobe) {
+  require then.supplies(outfit) and now.grew_from(then)
+  require is_code_or_link(pasted, encode(outfit))
+  claim read_pasted(pasted, now) == outfit
+
+  old_codes_survive(outfit, then, now)
+  code_text.a_code_is_tidy(encode(outfit), choices_of(outfit))
+  prove tidy(pasted) == encode(outfit)
 }

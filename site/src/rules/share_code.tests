@@ -56,6 +56,14 @@ test "a pasted code may be in a link, in lower case, or broken over lines" {
   expect tidy(" {hooded.lower_ascii().replace("-", "-\n ")} ") == hooded
 }
 
+test "a pasted link is worn in full, or refused" {
+  wardrobe = small_wardrobe()
+  expect read_pasted("SKIN1-LONG1-XHAT3-23", wardrobe) fails Refusal { .. }
+  expect read_pasted("https://example.com/#", wardrobe) fails Refusal { .. }
+  expect read_pasted("https://example.com/#top#{hooded}", wardrobe).listed()
+    == [Worn { tag: "LONG", dye: :ginger }, Worn { tag: "HOOD", dye: :moss }]
+}
+
 test "the marks that codes already use keep their colors" {
   dyes =
     "0crimson 1ginger 2gold 3moss 4teal 5sky 6indigo 7plum 8rose 9linen Asilver Bwalnut Ccharcoal"
