@@ -3,6 +3,8 @@
 import ./dyes { Dye, Skin }
 import ./outfit { Tag, Worn }
 
+part proofs/typos
+
 const head_size = 5
 const group_size = 6
 const check_size = 3
@@ -104,9 +106,21 @@ fn parse_group(code: [u8], at: Size) -> Worn {
 // swapped ones always change it.
 fn check_group(body: [u8]) -> [u8; 3] {
   claim result[0] == '-' and result[1] is '0'..='9' and result[2] is '0'..='9'
+  claim 10 * (result[1] - '0') + (result[2] - '0') == check_sum(body)
 
   var sum: u8 = 0
-  for byte in body { sum = u8((Int(sum) * 10 + byte) % 97) }
+  for done, byte in body {
+    invariant sum == check_sum(body[..done])
+
+    sum = u8((Int(sum) * 10 + byte) % 97)
+  }
 
   ['-', '0' + sum / 10, '0' + sum % 10]
+}
+
+spec fn check_sum(body: [u8]) -> Int {
+  claim 0 <= result < 97
+
+  last = body.last() else return 0
+  (check_sum(body[..body.size - 1]) * 10 + last) % 97
 }
