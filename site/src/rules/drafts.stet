@@ -10,6 +10,22 @@ pub type Verdict = accepted(item: Item, wardrobe: Wardrobe) | refused(BadLine)
 
 // `revising` is the item that's being changed, or none for a new one.
 pub fn judge(source: Str, revising: Tag?, take wardrobe: Wardrobe) -> Verdict {
+  claim if result is :accepted(item, now) {
+    identical(read_item(source), item)
+      and now.grew_from(old wardrobe)
+      and now.holds(item)
+      and now.differs_just_in(item.tag, old wardrobe)
+  }
+
+  // A new item needs a free tag that starts with X, and a revised one keeps its tag and its slot.
+  claim if read_item(source) returns item {
+    (result is :accepted(_, _)) == if revising is some(kept) {
+      item.tag == kept and ((old wardrobe).slot_of(kept) else item.slot) == item.slot
+    } else {
+      item.tag.starts_with("X") and not (old wardrobe).items.has(item.tag)
+    }
+  }
+
   item = read_item(source) catch bad { return :refused(bad) }
   if objection_to(item.tag, revising, wardrobe) is some(message) {
     return :refused(BadLine { number: line_of("item", source), message })

@@ -33,6 +33,8 @@ pub fn read_items(text: Str) -> List<Item> {
 }
 
 pub fn read_item(source: Str) -> Item {
+  claim if succeeds { result.source == source }
+
   var draft: Draft? = none
   for index, line in source.lines() {
     if line.is_blank() or line.trim().starts_with("#") { continue }

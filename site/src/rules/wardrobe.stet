@@ -24,6 +24,14 @@ pub spec fn Wardrobe.grew_from(self, earlier: Wardrobe) -> Bool {
   every tag, _ in earlier.items { @slot_of(tag) == earlier.slot_of(tag) }
 }
 
+pub spec fn Wardrobe.holds(self, item: Item) -> Bool {
+  identical(@items.get(item.tag), some(Frozen.of(item)))
+}
+
+pub spec fn Wardrobe.differs_just_in(self, tag: Tag, earlier: Wardrobe) -> Bool {
+  every other: Tag { other == tag or identical(@items.get(other), earlier.items.get(other)) }
+}
+
 // Whether all that the outfit wears comes from this wardrobe, and is in its proper slot.
 pub spec fn Wardrobe.supplies(self, outfit: Outfit) -> Bool {
   every slot, worn in outfit.worn { @slot_of(worn.tag) == slot }
@@ -34,6 +42,7 @@ pub fn Wardrobe.put(edit self, take item: Item) {
   claim @grew_from(old self)
   claim fails == ((old self).slot_of(item.tag) is some(slot) and slot != item.slot)
   claim if fails { identical(self, old self) } else { @slot_of(item.tag) == item.slot }
+  claim @differs_just_in(item.tag, old self) and (fails or @holds(item))
 
   tag = copy item.tag
   if @slot_of(tag) is some(slot) and slot != item.slot { fail SlotIsFixed { slot } }

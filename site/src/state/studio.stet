@@ -5,10 +5,10 @@ import storage
 import ../catalog
 import ../rules/figure { Figure, dress }
 import ../rules/item { Item, Rule }
-import ../rules/item_text { read_item }
 import ../rules/wardrobe { Wardrobe }
 import ../rules/outfit { Outfit }
 import ../rules/rulebook { RuleId, Rulebook }
+import ../rules/restocking { keep, restock }
 import ../rules/survey { Misfit, survey_wardrobe }
 
 // The text of each item that was added or revised here, by its tag.
@@ -20,18 +20,9 @@ live saved_rules = storage.slot("rules", Rulebook {})
 
 pub live body = catalog.body()
 pub live stock = catalog.stock()
-live restocked = restock(@stock, @saved_items.value)
-pub live wardrobe = @restocked.0
-pub live unreadable_tags = @restocked.1
-
-fn restock(take shelves: Wardrobe, saved: SavedItems) -> (Wardrobe, List<Text>) {
-  var unreadable = List<Text>()
-  for tag, source in saved.sources {
-    shelves.put(read_item(source)) catch _ { unreadable.push(tag) }
-  }
-
-  (shelves, unreadable)
-}
+live restocked = restock(@stock, @saved_items.value.sources)
+pub live wardrobe = @restocked.wardrobe
+pub live unreadable_tags = @restocked.unreadable_tags
 
 pub fn figure_in(outfit: Outfit) -> Figure { figure_from(@wardrobe, outfit) }
 
@@ -41,7 +32,7 @@ pub fn figure_from(source: Wardrobe, outfit: Outfit) -> Figure {
 
 // Returns false if the browser wouldn't keep it.
 pub fn save_item(item: Item) -> Bool {
-  @saved_items.change(it => it.sources[item.tag] = copy item.source)
+  @saved_items.change(it => keep(edit it.sources, item))
   not @saved_items.has_failed
 }
 

@@ -1,4 +1,4 @@
-// Taking off an item restores whatever it hid or swapped.
+// A figure depends only on what's worn now, and on those items as the wardrobe has them.
 part of figure
 
 // Taking an item off leaves the figure as if it had never been worn.
@@ -30,22 +30,36 @@ pub proof fn taking_off_leaves_no_trace(
   claim identical(after, wanted) and identical(after.stacks(), wanted.stacks())
 
   proof maps_go_by_entries()
-  same_choices_give_same_pieces(taken_off(wearing, slot), never_wore, wardrobe)
+  same_choices_give_same_pieces(taken_off(wearing, slot), never_wore, wardrobe, wardrobe)
 }
 
-proof fn same_choices_give_same_pieces(a: Outfit, b: Outfit, wardrobe: Wardrobe) {
-  require every slot: Slot { a.worn.get(slot) == b.worn.get(slot) }
-  claim identical(worn_pieces(a, wardrobe), worn_pieces(b, wardrobe))
+// The same outfit gives the same figure, whatever is added or revised that it doesn't wear.
+pub proof fn other_items_leave_no_trace(
+  outfit: Outfit,
+  tag: Tag,
+  then: Wardrobe,
+  now: Wardrobe,
+  body: Frozen<Item>,
+  rulebook: Rulebook,
+) {
+  require now.differs_just_in(tag, then) and every _, worn in outfit.worn { worn.tag != tag }
+  claim identical(dress(body, outfit, now, rulebook), dress(body, outfit, then, rulebook))
 
   proof maps_go_by_entries()
-  prove every slot: Slot {
-    identical(piece_in(slot, a, wardrobe), piece_in(slot, b, wardrobe))
-  }
+  same_choices_give_same_pieces(outfit, outfit, now, then)
+}
 
+proof fn same_choices_give_same_pieces(a: Outfit, b: Outfit, for_a: Wardrobe, for_b: Wardrobe) {
+  require every slot: Slot { a.worn.get(slot) == b.worn.get(slot) }
+  require every _, worn in a.worn { identical(for_a.items.get(worn.tag), for_b.items.get(worn.tag)) }
+  claim identical(worn_pieces(a, for_a), worn_pieces(b, for_b))
+
+  proof maps_go_by_entries()
+  prove every slot: Slot { identical(piece_in(slot, a, for_a), piece_in(slot, b, for_b)) }
   prove every count in 0..=Slot.all.size {
     identical(
-      Slot.all[..count].filter_map(slot => piece_in(slot, a, wardrobe)),
-      Slot.all[..count].filter_map(slot => piece_in(slot, b, wardrobe)),
+      Slot.all[..count].filter_map(slot => piece_in(slot, a, for_a)),
+      Slot.all[..count].filter_map(slot => piece_in(slot, b, for_b)),
     )
   }
 }
