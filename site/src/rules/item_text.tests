@@ -85,3 +85,101 @@ test "half-typed text is read, or else a line that it has is blamed" {
     _ = read_item(typed) catch bad { expect 1 <= bad.number <= typed.lines().size }
   }
 }
+
+// All that's proved of hiding, swapping and rules starts from what the reader makes of a text.
+table FewParts | part: Part {
+  hat          | :hat
+  hair         | :hair
+  ears         | :ears
+}
+
+type Version = plain | tucked | pinned
+
+table FacingWord | word: Str | facings: [Facing] {
+  front          | "front"   | [:front]
+  right          | "right"   | [:right]
+  back           | "back"    | [:back]
+  left           | "left"    | [:left]
+  side           | "side"    | [:right, :left]
+  everywhere     | "all"     | [:front, :right, :back, :left]
+}
+
+type Line =
+  | hide(FewParts)
+  | swap(FewParts, is_pinned: Bool)
+  | rule(FewParts, Relation, FacingWord?)
+  | layer(FewParts, FewParts?, Version, Version?)
+  | draw(FacingWord, FacingWord?, is_nothing: Bool)
+  | comment
+
+test "an item has just the effects and the art that its lines give it" (lines: List<Line>) {
+  var text = "item XHAT Hat\nslot head\nlayer hat"
+  var hides = List<Part>(), swaps = Map<Part, Text>(), rules = List<Rule>()
+  var parts: List<Part> = [:hat], versions: List<Version> = [:plain]
+  var paths = Map<(Part, Text, Facing), List<Text>>()
+  for number, line in lines {
+    match line {
+      :hide(few) => {
+        text += "\nhide {few.name}"
+        hides.push(few.part)
+      }
+      :swap(few, is_pinned) => if not swaps.has(few.part) {
+        swaps[few.part] = if is_pinned { "pinned" } else { "tucked" }
+        text += "\nswap {few.name} for {swaps[few.part]}"
+      }
+      :rule(few, relation, word) => {
+        text += "\nrule {few.name} {relation.name} cloak pack"
+        if word is some(given) { text += " facing {given.word}" }
+        facings = (word else FacingWord.everywhere).facings
+        rule = Rule { part: few.part, relation, others: [:cloak, :pack], facings }
+        if not rules.has(rule) { rules.push(rule) }
+      }
+      :layer(few, second, version, second_version) => {
+        parts = one_or_two(few, second).map(it => it.part)
+        versions = one_or_two(version, second_version)
+        text += "\nlayer {parts.map(it => it.name).join(" ")}"
+        if versions != [:plain] { text += " as {versions.map(it => it.name).join(" ")}" }
+      }
+      :draw(word, second, is_nothing) => {
+        words = one_or_two(word, second)
+        shape: Text = if is_nothing { "nothing" } else { "dye M{number} 0" }
+        text += "\n  {words.map(it => it.word).join(" ")}: {shape}"
+        for facing in Facing.all {
+          if not words.any(it => it.facings.has(facing)) { continue }
+          for part in parts {
+            for version in versions {
+              edit drawn = paths.get_or_insert((part, version.name, facing), [])
+              if not is_nothing { drawn.push("M{number} 0") }
+            }
+          }
+        }
+      }
+      :comment => text += "\n  # all: nothing"
+    }
+  }
+
+  item = read_item(text)
+  expect (item.hides, item.swaps, item.rules) == (hides, swaps, rules)
+  expect paths_of(item) == paths
+  expect Set.of(item.layers.map(layer => layer.part)).size == item.layers.size
+}
+
+fn one_or_two<T: Equal + Copy>(first: T, second: T?) -> List<T> {
+  if second is some(other) and other != first { [first, other] } else { [first] }
+}
+
+// A direction that doesn't count as drawn has no entry.
+fn paths_of(item: Item) -> Map<(Part, Text, Facing), List<Text>> {
+  var paths = Map<(Part, Text, Facing), List<Text>>()
+  for layer in item.layers {
+    var versions = layer.alternates
+    versions["plain"] = layer.plain
+    for version, art in versions {
+      for facing, shapes in art.views {
+        paths[(layer.part, version, facing)] = shapes.map(shape => shape.path)
+      }
+    }
+  }
+
+  paths
+}
