@@ -1,32 +1,52 @@
 import ./rules/outfit { Tag }
 import ./rules/rig { Slot }
 
-// People hold codes with these tags. Add to this list, but never change what's in it.
-const published: List<(Slot, List<Tag>)> = [
-  (:hair, ["LONG", "BRAD", "PONY", "CROP", "CURL"]),
-  (:head, ["HOOD", "WIZD", "STRW", "HELM", "CRWN"]),
-  (:face, ["SPEC", "PTCH", "BERD"]),
-  (:top, ["TUNC", "ROBE", "SAIL"]),
-  (:armor, ["JERK", "TABD", "PLAT"]),
-  (:legs, ["TROU", "KILT"]),
-  (:feet, ["BOOT", "SHOE"]),
-  (:cloak, ["CAPE", "FURS", "PNCH"]),
-  (:neck, ["SCRF", "RUFF", "AMUL"]),
-  (:waist, ["BELT", "SASH"]),
-  (:gloves, ["GLOV", "GAUN"]),
-  (:both_hands, ["LAMP", "CHST"]),
-  (:right_hand, ["SWRD", "STAF"]),
-  (:left_hand, ["SHLD", "BOWS", "BOOK"]),
-  (:back, ["QUIV", "PACK", "WING"]),
+// People hold codes with these tags. Add to this list, but never change a tag or its slot. The
+// names are here to catch a tag that has gone to a different item.
+const published: List<(Slot, List<(Tag, Str)>)> = [
+  (
+    :hair,
+    [
+      ("LONG", "Long hair"), ("BRAD", "Twin braids"), ("PONY", "Ponytail"), ("CROP", "Spiky crop"),
+      ("CURL", "Big curls"),
+    ],
+  ),
+  (
+    :head,
+    [
+      ("HOOD", "Hood"), ("WIZD", "Wizard's hat"), ("STRW", "Straw hat"), ("HELM", "Plumed helm"),
+      ("CRWN", "Circlet"),
+    ],
+  ),
+  (:face, [("SPEC", "Spectacles"), ("PTCH", "Eye patch"), ("BERD", "Long beard")]),
+  (:top, [("TUNC", "Tunic"), ("ROBE", "Robe"), ("SAIL", "Striped shirt")]),
+  (:armor, [("JERK", "Jerkin"), ("TABD", "Tabard"), ("PLAT", "Plate armor")]),
+  (:legs, [("TROU", "Trousers"), ("KILT", "Kilt")]),
+  (:feet, [("BOOT", "Tall boots"), ("SHOE", "Curled shoes")]),
+  (:cloak, [("CAPE", "Cape"), ("FURS", "Fur cloak"), ("PNCH", "Poncho")]),
+  (:neck, [("SCRF", "Long scarf"), ("RUFF", "Ruff"), ("AMUL", "Amulet")]),
+  (:waist, [("BELT", "Belt and pouch"), ("SASH", "Sash")]),
+  (:gloves, [("GLOV", "Gloves"), ("GAUN", "Gauntlets")]),
+  (:both_hands, [("LAMP", "Great lantern"), ("CHST", "Treasure chest")]),
+  (:right_hand, [("SWRD", "Sword"), ("STAF", "Staff")]),
+  (:left_hand, [("SHLD", "Shield"), ("BOWS", "Bow"), ("BOOK", "Spellbook")]),
+  (:back, [("QUIV", "Quiver"), ("PACK", "Backpack"), ("WING", "Wings")]),
 ]
 
-test "every tag that was ever published is still in its slot" {
+test "every tag that was ever published is still its item's, and in its slot" {
   wardrobe = stock()
   for (slot, tags) in published {
-    for tag in tags { expect wardrobe.slot_of(tag) == slot }
+    for (tag, name) in tags {
+      expect wardrobe.slot_of(tag) == slot and wardrobe.items[tag].name == name
+    }
   }
 
   // Tags that start with X belong to the workshop.
   expect not wardrobe.items.any((tag, _) => tag.starts_with("X"))
   expect wardrobe.items.size == published.sum(((_, tags)) => tags.size)
+}
+
+// An item leaves alone the layers that have its own tag.
+test "no item can have the body's tag" {
+  expect not stock().items.has(body().tag) and not body().tag.starts_with("X")
 }
