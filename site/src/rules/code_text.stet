@@ -37,20 +37,6 @@ pub spec fn is_tidy(code: [u8]) -> Bool {
 pub proof fn a_code_is_tidy(code: [u8], choices: Choices) {
   require spells(code, choices)
   claim is_tidy(code)
-
-  prove every i, worn in choices.listed {
-    is_tidy(code[head_size + group_size * i..head_size + group_size * (i + 1)])
-  } by {
-    a_group_is_tidy(code, head_size + group_size * i, worn)
-  }
-
-  prove is_tidy(code[..head_size])
-  prove every count in 0..=choices.listed.size { is_tidy(code[..head_size + group_size * count]) }
-}
-
-proof fn a_group_is_tidy(code: [u8], at: Size, worn: Worn) {
-  require is_group_at(code, at, worn)
-  claim is_tidy(code[at..at + group_size])
 }
 
 pub fn spell(choices: Choices) -> List<u8> {
@@ -109,11 +95,7 @@ fn check_group(body: [u8]) -> [u8; 3] {
   claim 10 * (result[1] - '0') + (result[2] - '0') == check_sum(body)
 
   var sum: u8 = 0
-  for done, byte in body {
-    invariant sum == check_sum(body[..done])
-
-    sum = u8((Int(sum) * 10 + byte) % 97)
-  }
+  for byte in body { sum = u8((Int(sum) * 10 + byte) % 97) }
 
   ['-', '0' + sum / 10, '0' + sum % 10]
 }

@@ -19,11 +19,12 @@ pub fn judge(source: Str, revising: Tag?, take wardrobe: Wardrobe) -> Verdict {
 
   // A new item needs a free tag that starts with X, and a revised one keeps its tag and its slot.
   claim if read_item(source) returns item {
-    (result is :accepted(_, _)) == if revising is some(kept) {
-      item.tag == kept and ((old wardrobe).slot_of(kept) else item.slot) == item.slot
-    } else {
-      item.tag.starts_with("X") and not (old wardrobe).items.has(item.tag)
-    }
+    (result is :accepted(_, _))
+      == if revising is some(kept) {
+        item.tag == kept and ((old wardrobe).slot_of(kept) else item.slot) == item.slot
+      } else {
+        item.tag.starts_with("X") and not (old wardrobe).items.has(item.tag)
+      }
   }
 
   item = read_item(source) catch bad { return :refused(bad) }

@@ -71,10 +71,23 @@ spec fn is_worn_in(slot: Slot, piece: Piece, outfit: Outfit, wardrobe: Wardrobe)
 }
 
 fn worn_pieces(outfit: Outfit, wardrobe: Wardrobe) -> List<Piece> {
+  claim every slot: Slot {
+    if piece_in(slot, outfit, wardrobe) is some(piece) {
+      any other in result { identical(other, piece) }
+    }
+  }
+
+  prove every slot: Slot { Slot.all[Int(slot)] == slot }
   Slot.all.filter_map(slot => piece_in(slot, outfit, wardrobe))
 }
 
 fn piece_in(slot: Slot, outfit: Outfit, wardrobe: Wardrobe) -> Piece? {
+  claim if result is some(piece) {
+    is_worn_in(slot, piece, outfit, wardrobe)
+  } else {
+    is_put_away(slot, outfit) or wardrobe.item_in(outfit, slot) is none
+  }
+
   if outfit.is_stowed(slot) { return none }
   worn = try outfit.worn.get(slot)
   Piece { item: try wardrobe.items.get(worn.tag), dye: worn.dye }
@@ -164,7 +177,6 @@ fn stack_up(
   Ordering { order, loops: found } = arrange(usual.map(layer => layer.tag), links)
   layers = order.map(at => Fitted { ..usual[at], is_in_loop: is_caught(at, found) })
   loops = found.map(chain => steps_of(chain, parts, rulings))
-  prove retells(loops, found, scene)
   proof loops_carry_over(loops, found, links, scene)
   prove every at in 0..parts.size { is_caught(at, found) == is_mentioned(parts[at], loops) } by {
     marks_carry_over(at, loops, found, links, scene)
@@ -196,7 +208,9 @@ fn is_caught(layer: Size, found: [List<Link>]) -> Bool {
 
 pub fn Figure.stacks(self) -> List<Stack> {
   claim result.size == Facing.all.size
-  claim every facing: Facing { @stack(facing) returns _ and identical(result[Int(facing)], @stack(facing)) }
+  claim every facing: Facing {
+    @stack(facing) returns _ and identical(result[Int(facing)], @stack(facing))
+  }
 
   Facing.all.map(facing => @stack(facing))
 }

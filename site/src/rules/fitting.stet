@@ -48,8 +48,7 @@ pub fn fit_layers(pieces: [Piece], facing: Facing) -> List<Fitted> {
   claim has_every_layer(result, pieces, facing)
 
   // Each is listed once, in the order of the pieces and then of their own layers.
-  claim result.map(name_of)
-    == pieces.flat_map(piece => listed_parts(piece, pieces, facing))
+  claim result.map(name_of) == pieces.flat_map(piece => listed_parts(piece, pieces, facing))
 
   pieces.flat_map(piece => fit_piece(piece, pieces, facing))
 }

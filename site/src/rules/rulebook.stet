@@ -21,8 +21,9 @@ pub spec fn Rulebook.bears_on(self, id: RuleId, pieces: [Piece]) -> Bool {
 
 // No rule is left out or made up, and only the artist switches one off.
 pub spec fn Rulebook.gives(self, rulings: [Ruling], pieces: [Piece]) -> Bool {
-  (every id: RuleId { @bears_on(id, pieces) == any ruling in rulings { ruling.id == id } })
-    and (every ruling in rulings { ruling.is_on == not @switched_off.has(ruling.id) })
+  (every id: RuleId {
+    @bears_on(id, pieces) == any ruling in rulings { ruling.id == id }
+  }) and (every ruling in rulings { ruling.is_on == not @switched_off.has(ruling.id) })
 }
 
 pub fn Rulebook.rulings(self, pieces: [Piece]) -> List<Ruling> {
@@ -44,7 +45,10 @@ fn Rulebook.ruling(self, id: RuleId, author: Str) -> Ruling {
 }
 
 pub fn Rulebook.add(edit self, rule: Rule) {
-  claim every other: Rule { @added.has(other) == (other == rule or (old @added).has(other)) }
+  claim every other: Rule {
+    @added.has(other) == (other == rule or (old @added).has(other))
+  }
+
   claim @is_switched_like(old self, RuleId { owner: none, rule }, true)
 
   if not @added.has(rule) { @added.push(rule) }
@@ -52,7 +56,10 @@ pub fn Rulebook.add(edit self, rule: Rule) {
 }
 
 pub fn Rulebook.remove(edit self, rule: Rule) {
-  claim every other: Rule { @added.has(other) == (other != rule and (old @added).has(other)) }
+  claim every other: Rule {
+    @added.has(other) == (other != rule and (old @added).has(other))
+  }
+
   claim @is_switched_like(old self, RuleId { owner: none, rule }, true)
 
   @added.retain(other => other != rule)
@@ -69,6 +76,7 @@ pub fn Rulebook.switch(edit self, id: RuleId, is_on: Bool) {
 // Whether one rule is now on or off as asked, and every other is as it was.
 spec fn Rulebook.is_switched_like(self, earlier: Rulebook, id: RuleId, is_on: Bool) -> Bool {
   every other: RuleId {
-    @switched_off.has(other) == if other == id { not is_on } else { earlier.switched_off.has(other) }
+    @switched_off.has(other)
+      == if other == id { not is_on } else { earlier.switched_off.has(other) }
   }
 }

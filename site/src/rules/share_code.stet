@@ -123,5 +123,4 @@ pub proof fn pasted_codes_survive(outfit: Outfit, pasted: Str, then: Wardrobe, n
 
   old_codes_survive(outfit, then, now)
   code_text.a_code_is_tidy(encode(outfit), choices_of(outfit))
-  prove tidy(pasted) == encode(outfit)
 }

@@ -9,7 +9,9 @@ import ./rulebook { Ruling }
 // Whether each of `layers` is one of `others`, marked or not.
 pub spec fn are_among(layers: [Fitted], others: [Fitted]) -> Bool {
   every layer in layers {
-    any other in others { identical(layer, Fitted { ..other, is_in_loop: layer.is_in_loop }) }
+    any other in others {
+      identical(layer, Fitted { ..other, is_in_loop: layer.is_in_loop })
+    }
   }
 }
 
@@ -41,7 +43,9 @@ pub spec fn Scene.has_contradiction(self, steps: [Step]) -> Bool {
 // Whether one of the loops quotes this rule about these two parts.
 pub spec fn is_quoted(ruling: Ruling, lower: Part, upper: Part, loops: [List<Step>]) -> Bool {
   any steps in loops {
-    any step in steps { step.ruling == ruling and step.lower() == lower and step.upper() == upper }
+    any step in steps {
+      step.ruling == ruling and step.lower() == lower and step.upper() == upper
+    }
   }
 }
 
@@ -116,8 +120,15 @@ pub spec fn Scene.is_best(self, order: [Size], usual: [Fitted], loops: [List<Ste
 }
 
 // No item covers its own layers needlessly.
-pub spec fn Scene.keeps_items_in_order(self, layers: [Fitted], usual: [Fitted], loops: [List<Step>]) -> Bool {
-  any order: List<Size> { is_taken_in(order, layers, usual) and @is_best(order, usual, loops) }
+pub spec fn Scene.keeps_items_in_order(
+  self,
+  layers: [Fitted],
+  usual: [Fitted],
+  loops: [List<Step>],
+) -> Bool {
+  any order: List<Size> {
+    is_taken_in(order, layers, usual) and @is_best(order, usual, loops)
+  }
 }
 
 // Whether no rule wants any two of the parts the other way round.

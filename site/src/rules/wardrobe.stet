@@ -29,7 +29,9 @@ pub spec fn Wardrobe.holds(self, item: Item) -> Bool {
 }
 
 pub spec fn Wardrobe.differs_just_in(self, tag: Tag, earlier: Wardrobe) -> Bool {
-  every other: Tag { other == tag or identical(@items.get(other), earlier.items.get(other)) }
+  every other: Tag {
+    other == tag or identical(@items.get(other), earlier.items.get(other))
+  }
 }
 
 // Whether all that the outfit wears comes from this wardrobe, and is in its proper slot.

@@ -22,7 +22,6 @@ pub proof fn everything_fits(
       and find_problems(stacks) returns problems
       and problems.is_empty() {
     stack = stacks[Int(facing)]
-    prove is_clean(stack)
     no_loops_means_no_broken_rules(stack, figure.rulings, rulebook, figure.pieces)
     no_gaps_means_all_is_drawn(stack, figure.pieces)
   }

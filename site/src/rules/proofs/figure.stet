@@ -53,9 +53,10 @@ proof fn has_a_way_back(link: Link, steps: [Step], at: Size, links: [Link], scen
     if cuts_off(above, links, link.over, link.under) { above.has(link.under) }
   } by {
     if at > 0 { climbs(above, steps, at - 1, links, scene) }
+
+    // From the first step it comes round to the last, and climbs on to this one.
     prove reaches(above, steps[0].upper(), scene)
     climbs(above, steps, last, links, scene)
-    prove covers(above, steps[if at == last { 0 } else { at + 1 }].upper(), scene)
   }
 }
 
@@ -81,11 +82,6 @@ spec fn are_loops_of(found: [List<Link>], links: [Link]) -> Bool {
     and (every link in links { is_named(link, found) or has_no_way_back(link, links) })
 }
 
-proof fn a_loop_is_a_contradiction(steps: [Step], chain: [Link], links: [Link], scene: Scene) {
-  require is_loop(chain, links) and is_told(steps, chain, scene)
-  claim scene.has_contradiction(steps)
-}
-
 proof fn named_means_quoted(
   link: Link,
   loops: [List<Step>],
@@ -98,10 +94,6 @@ proof fn named_means_quoted(
   require links.has(link)
   claim is_named(link, found)
     == is_quoted(scene.rulings[link.rule], scene.parts[link.under], scene.parts[link.over], loops)
-
-  prove every i, chain in found {
-    every at, other in chain { is_step_of(loops[i][chain.size - 1 - at], other, scene) }
-  }
 
   prove every steps in loops {
     every at, step in steps {
@@ -135,10 +127,6 @@ proof fn loops_carry_over(loops: [List<Step>], found: [List<Link>], links: [Link
   claim every link in links {
     is_named(link, found)
       == is_quoted(scene.rulings[link.rule], scene.parts[link.under], scene.parts[link.over], loops)
-  }
-
-  prove every i, steps in loops { scene.has_contradiction(steps) } by {
-    a_loop_is_a_contradiction(steps, found[i], links, scene)
   }
 
   prove every link in links {
@@ -175,9 +163,6 @@ proof fn marks_carry_over(
   claim is_caught(layer, found) == is_mentioned(scene.parts[layer], loops)
 
   part = scene.parts[layer]
-  prove every i, chain in found {
-    every at, other in chain { is_step_of(loops[i][chain.size - 1 - at], other, scene) }
-  }
 
   prove every i, steps in loops {
     every at, step in steps {
@@ -233,22 +218,12 @@ proof fn order_of_parts_is_ignored(scene: Scene, other: Scene, loops: [List<Step
   require every part: Part { scene.parts.has(part) == other.parts.has(part) }
   require scene.is_reported_by(loops)
   claim other.is_reported_by(loops)
-
-  prove every step: Step { scene.bears_out(step) == other.bears_out(step) }
-  prove every steps: List<Step> {
-    scene.has_contradiction(steps) == other.has_contradiction(steps)
-  }
 }
 
 proof fn reordered(before: [(Tag, Part)], order: [Size], after: [(Tag, Part)]) {
   require is_permutation(order, range_list(0, before.size))
   require after.size == order.size and every i, at in order { before.get(at) == after[i] }
   claim is_permutation(after, before)
-
-  prove is_permutation(
-    order.map(at => name_at(before, at)),
-    range_list(0, before.size).map(at => name_at(before, at)),
-  )
 
   prove identical(after, order.map(at => name_at(before, at)))
   prove identical(before, range_list(0, before.size).map(at => name_at(before, at)))
@@ -278,5 +253,4 @@ proof fn names_are_kept(unsorted: [Fitted], fitted: [Fitted], layers: [Fitted], 
   prove is_permutation(shown + hidden, unsorted)
   permutation_map(shown + hidden, unsorted, name_of)
   map_join(shown, hidden, name_of)
-  map_join(layers, hidden, name_of)
 }

@@ -22,6 +22,7 @@ proof fn undisputed_links_leave_a_bottom(
       undisputed_links_leave_a_bottom(lower, ruled, undisputed, links)
     }
   } else if group.first() is some(layer) {
+    // With no link inside the group, any of its layers will do.
     prove not is_held_up(layer, ruled, group)
   }
 }

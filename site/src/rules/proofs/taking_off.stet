@@ -29,7 +29,6 @@ pub proof fn taking_off_leaves_no_trace(
   spec wanted = dress(body, never_wore, wardrobe, rulebook)
   claim identical(after, wanted) and identical(after.stacks(), wanted.stacks())
 
-  proof maps_go_by_entries()
   same_choices_give_same_pieces(taken_off(wearing, slot), never_wore, wardrobe, wardrobe)
 }
 
@@ -45,17 +44,22 @@ pub proof fn other_items_leave_no_trace(
   require now.differs_just_in(tag, then) and every _, worn in outfit.worn { worn.tag != tag }
   claim identical(dress(body, outfit, now, rulebook), dress(body, outfit, then, rulebook))
 
-  proof maps_go_by_entries()
   same_choices_give_same_pieces(outfit, outfit, now, then)
 }
 
 proof fn same_choices_give_same_pieces(a: Outfit, b: Outfit, for_a: Wardrobe, for_b: Wardrobe) {
   require every slot: Slot { a.worn.get(slot) == b.worn.get(slot) }
-  require every _, worn in a.worn { identical(for_a.items.get(worn.tag), for_b.items.get(worn.tag)) }
+  require every _, worn in a.worn {
+    identical(for_a.items.get(worn.tag), for_b.items.get(worn.tag))
+  }
+
   claim identical(worn_pieces(a, for_a), worn_pieces(b, for_b))
 
   proof maps_go_by_entries()
-  prove every slot: Slot { identical(piece_in(slot, a, for_a), piece_in(slot, b, for_b)) }
+  prove every slot: Slot {
+    identical(piece_in(slot, a, for_a), piece_in(slot, b, for_b))
+  }
+
   prove every count in 0..=Slot.all.size {
     identical(
       Slot.all[..count].filter_map(slot => piece_in(slot, a, for_a)),

@@ -5,8 +5,10 @@ pub proof fn a_cut_code_is_no_code(code: [u8], choices: Choices, size: Size, oth
   require spells(code, choices) and size < code.size
   claim not spells(code[..size], other)
 
-  if other.listed.size < choices.listed.size {
-    prove is_group_at(code, head_size + group_size * other.listed.size, choices.listed[other.listed.size])
+  // A shorter code would have its check digits where this one has a tag's letters.
+  count = other.listed.size
+  if count < choices.listed.size {
+    prove is_group_at(code, head_size + group_size * count, choices.listed[count])
   }
 }
 
@@ -23,11 +25,10 @@ pub proof fn a_code_with_one_wrong_character_is_no_code(
   end = code.size - check_size
   if spells(typed, other) {
     if at < end {
+      // No two of the characters that codes use are 97 apart.
       a_code_is_tidy(code, choices)
       a_code_is_tidy(typed, other)
       one_wrong_character_changes_the_sum(code[..end], typed[..end], at)
-    } else {
-      prove code[..end] == typed[..end]
     }
   }
 }
@@ -47,8 +48,6 @@ proof fn one_wrong_character_changes_the_sum(body: [u8], typed: [u8], at: Size) 
   if at < last {
     one_wrong_character_changes_the_sum(body[..last], typed[..last], at)
     different_sums_stay_different(check_sum(body[..last]), check_sum(typed[..last]), body[last])
-  } else {
-    prove body[..last] == typed[..last]
   }
 }
 
