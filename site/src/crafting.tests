@@ -177,6 +177,15 @@ test "the preview names a draft's problems, and closing asks before it's lost" {
   expect tab.count(css("dialog")) == 0 and not tab.is_visible("Mask")
 }
 
+test "the preview tries an item in the hand, even while a lantern would stow it" {
+  set_time_limit(120s)
+  tab = open_tab("/")
+  tab.click("New item")
+  tab.type("Item text", "item XWND Wand\nslot right_hand\nswap face for lit")
+  expect tab.texts(css(".preview p"))
+    == ["Missing alternate. Body has no “lit” face, which Wand needs. (front, right, left)"]
+}
+
 test "two tabs can't give one tag to two items" {
   set_time_limit(120s)
   (tab, other) = (open_tab("/"), open_tab("/"))

@@ -1,6 +1,6 @@
 import test_tabs { css, open_tab }
 import ./app
-import ./page_helpers { first_path, is_behind, pick }
+import ./page_helpers { exported, first_path, is_behind, pick, wear_example }
 
 with test_tabs
 
@@ -87,6 +87,59 @@ test "a rule of one's own doesn't overrule the others" {
   tab.click("Add rule")
   expect tab.texts(css(".problem p"))
     == ["Your rule puts belt under torso.", "Body puts torso under belt."]
+}
+
+test "a rule of one's own can put a part over another, and is kept with its switch" {
+  tab = open_tab("/")
+  tab.click("Rules")
+  tab.type("Goes", "over")
+  tab.type("Part", "trousers")
+  tab.click("Add rule")
+  tab.reload()
+  expect is_behind(tab, "Tunic: shirt", "Trousers: trousers")
+  tab.click("Rules")
+  tab.click("Your rule puts trousers over shirt.")
+  tab.reload()
+  expect is_behind(tab, "Trousers: trousers", "Tunic: shirt")
+  expect tab.texts(css(".verdict")) == ["Everything fits, with 1 rule switched off."]
+}
+
+test "the layer list and the spread never show a problem's layer as settled" {
+  tab = open_tab("/")
+  wear_example(tab, "Ranger")
+  tab.click("Back")
+  expect tab.texts(css(".layers .badge")) == ["no order", "no order"]
+  expect tab.texts(css(".cel text")) == tab.texts(css(".layers .place")).reversed()
+  expect tab.texts(css(".cel text")).count(place => place == "?") == 2
+
+  wear_example(tab, "Take everything off")
+  pick(tab, "Head", ["Ponytail", "Hood"])
+  expect tab.texts(css(".layers .badge")) == ["needs tucked", "tucked"]
+  pick(tab, "Extras", ["Ruff"])
+  expect tab.texts(css(".layers .badge")) == ["disputed", "tucked"]
+}
+
+test "the exported picture shows each problem from just the directions that have it" {
+  tab = open_tab("/")
+  pick(tab, "Head", ["Ponytail"])
+  pick(tab, "Extras", ["Fur cloak"])
+  pick(tab, "Gear", ["Quiver"])
+  picture = exported(tab, "SVG, from four sides")
+  figures = picture.split_text("<g ").list()[1..]
+  expect figures.map(it => it.contains("rgb(255,43,214)")) == [false, true, true, true]
+  expect figures.map(it => it.contains("rgb(229,36,46)")) == [false, false, true, false]
+
+  // From the left, the art is the mirror image of what it is from the right.
+  expect figures[1].contains("matrix(1 0 0 1 8 0)") and figures[3].contains("matrix(-1 0 0 1 -8 0)")
+}
+
+test "the wardrobe check goes by the rules that are switched on" {
+  set_time_limit(120s)
+  tab = open_tab("/")
+  wear_example(tab, "Ranger")
+  tab.click("Switch off: Quiver puts pack over cloak.")
+  tab.click("Check wardrobe")
+  expect tab.has_text(css(".summary"), "found 11 problems.")
 }
 
 test "a rule needs two parts and a direction" {

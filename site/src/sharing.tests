@@ -56,3 +56,11 @@ test "changes made after opening a link survive a reload" {
   tab.reload()
   expect code_on(tab) == "SKIN5-SHLD0-60"
 }
+
+test "what Redo put back survives a reload" {
+  tab = open_tab("/#{goblin}")
+  tab.click("Undo")
+  tab.click("Redo")
+  tab.reload()
+  expect code_on(tab) == goblin
+}
