@@ -45,6 +45,7 @@ pub fn dress(body: Frozen<Item>, outfit: Outfit, wardrobe: Wardrobe, rulebook: R
 
   // The figure has the body and all that's worn and isn't stowed, and nothing else.
   claim identical(result.pieces, worn_pieces(outfit, wardrobe) + [bare])
+  claim result.pieces.size == 1 + Slot.all.count(slot => is_filled(slot, outfit, wardrobe))
   claim every piece in result.pieces {
     identical(piece, bare) or any slot: Slot { is_worn_in(slot, piece, outfit, wardrobe) }
   }
@@ -63,6 +64,12 @@ spec fn is_put_away(slot: Slot, outfit: Outfit) -> Bool {
   outfit.worn.has(:both_hands) and (slot == :left_hand or slot == :right_hand)
 }
 
+spec fn is_filled(slot: Slot, outfit: Outfit, wardrobe: Wardrobe) -> Bool {
+  not is_put_away(slot, outfit)
+    and outfit.worn.get(slot) is some(worn)
+    and wardrobe.items.has(worn.tag)
+}
+
 spec fn is_worn_in(slot: Slot, piece: Piece, outfit: Outfit, wardrobe: Wardrobe) -> Bool {
   not is_put_away(slot, outfit)
     and outfit.worn.get(slot) is some(worn)
@@ -71,6 +78,7 @@ spec fn is_worn_in(slot: Slot, piece: Piece, outfit: Outfit, wardrobe: Wardrobe)
 }
 
 fn worn_pieces(outfit: Outfit, wardrobe: Wardrobe) -> List<Piece> {
+  claim result.size == Slot.all.count(slot => is_filled(slot, outfit, wardrobe))
   claim every slot: Slot {
     if piece_in(slot, outfit, wardrobe) is some(piece) {
       any other in result { identical(other, piece) }
