@@ -64,3 +64,12 @@ test "what Redo put back survives a reload" {
   tab.reload()
   expect code_on(tab) == goblin
 }
+
+// A test can't serve the site from a folder, so these addresses stand in for one.
+test "opening a link drops just its code, so a reload and Copy link still lead to this page" {
+  page = each("/index.html", "/index.html?from=chat")
+  tab = open_tab("{page}#{goblin}")
+  expect code_on(tab) == goblin and tab.address() == page
+  tab.click("Copy link")
+  expect (tab.copied() else "").ends_with("/index.html#{goblin}")
+}
