@@ -11,9 +11,9 @@ task open_link {
   if router.fragment().is_empty() { return }
   if dressing.wear_code(router.fragment()) is some(why) {
     toasts.show("The link's outfit wasn't put on. {why}", kind: :error, duration: 0s)
-  } else {
+  } else if Href.on_this_site(router.url.cut('#').0) is some(this_page) {
     // If the code stayed in the address, a reload would undo any later changes.
-    router.replace("/")
+    router.replace(this_page)
   }
 }
 
