@@ -1,0 +1,56 @@
+// What an artist has written is never lost, or replaced, unless they agree to it.
+import test_tabs { BrowserTab, css, open_tab }
+import ./app
+
+with test_tabs
+
+fn hood(name: Str) -> Text { "item HOOD {name}\nslot head" }
+
+fn save(tab: BrowserTab, text: Str) {
+  tab.type("Item text", text)
+  tab.click("Save to wardrobe")
+}
+
+fn is_on_racks(tab: BrowserTab, name: Str) -> Bool { tab.texts(css(".tile")).has(name) }
+
+test "a save asks before it replaces a revision from another tab" {
+  set_time_limit(120s)
+  (tab, other) = (open_tab("/"), open_tab("/"))
+  tab.click("Edit Hood")
+  other.click("Edit Hood")
+  save(other, hood("Cowl"))
+  save(tab, hood("Bonnet"))
+  expect is_on_racks(other, "Cowl")
+  tab.click("Keep editing")
+  expect is_on_racks(other, "Cowl") and tab.value("Item text") == hood("Bonnet")
+
+  // Agreeing to replace one revision isn't agreeing to replace the next.
+  tab.click("Save to wardrobe")
+  other.click("Edit Cowl")
+  save(other, hood("Coif"))
+  tab.click("Replace it")
+  expect is_on_racks(other, "Coif")
+  tab.click("Replace it")
+  expect is_on_racks(other, "Bonnet") and tab.count(css("dialog")) == 0
+}
+
+test "a save asks nothing when another tab has saved some other item" {
+  set_time_limit(120s)
+  (tab, other) = (open_tab("/"), open_tab("/"))
+  tab.click("Edit Hood")
+  other.click("New item")
+  other.click("Save to wardrobe")
+  save(tab, hood("Bonnet"))
+  expect is_on_racks(other, "Bonnet") and is_on_racks(tab, "Toadstool cap")
+}
+
+test "a new item asks before it replaces a saved text that can't be read" {
+  set_time_limit(120s)
+  (tab, unreadable) = (open_tab("/"), `{"sources": {"XCAP": "item XCAP Cap"}}`)
+  tab.store(:local, "items", unreadable)
+  tab.click("New item")
+  save(tab, "item XCAP Cap\nslot head")
+  expect (tab.stored(:local, "items") else "").contains(`"item XCAP Cap"`)
+  tab.click("Replace it")
+  expect is_on_racks(tab, "Cap")
+}
