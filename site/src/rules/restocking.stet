@@ -8,7 +8,18 @@ import ./wardrobe { Wardrobe }
 
 pub data Restocked { wardrobe: Wardrobe, unreadable_tags: List<Text> }
 
-pub fn keep(edit sources: Map<Text, Text>, item: Item) { sources[item.tag] = copy item.source }
+// `seen` is what the artist knows to be saved under the item's tag. Returns false if that's no
+// longer so, as after a save in another tab.
+pub fn keep(edit sources: Map<Text, Text>, item: Item, seen: Text?) -> Bool {
+  claim result == ((old sources).get(item.tag) == seen)
+  claim if result { sources.get(item.tag) == item.source } else { identical(sources, old sources) }
+
+  // No text is lost unless the artist has seen it.
+  claim every tag, text in old sources { sources.get(tag) == text or seen == text }
+
+  sources[item.tag] = copy item.source
+  true
+}
 
 // Returns none unless the text reads as an item with this tag.
 fn read_saved(tag: Str, source: Str) -> Item? {
@@ -74,6 +85,7 @@ pub proof fn saving_grows_the_wardrobe(
 }
 
 fn after_saving(item: Item, stock: Wardrobe, take sources: Map<Text, Text>) -> Wardrobe {
-  keep(edit sources, item)
+  seen = copy sources.get(item.tag)
+  _ = keep(edit sources, item, seen)
   restock(stock, sources).wardrobe
 }

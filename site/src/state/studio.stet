@@ -6,7 +6,7 @@ import ../catalog
 import ../rules/figure { Figure, dress }
 import ../rules/item { Item, Rule }
 import ../rules/wardrobe { Wardrobe }
-import ../rules/outfit { Outfit }
+import ../rules/outfit { Outfit, Tag }
 import ../rules/rulebook { RuleId, Rulebook }
 import ../rules/restocking { keep, restock }
 import ../rules/survey { Misfit, survey_wardrobe }
@@ -30,9 +30,11 @@ pub fn figure_from(source: Wardrobe, outfit: Outfit) -> Figure {
   dress(@body, outfit, source, @saved_rules.value)
 }
 
+pub fn saved_text(tag: Tag) -> Text? { @saved_items.value.sources.get(tag) }
+
 // Returns false if the browser wouldn't keep it.
-pub fn save_item(item: Item) -> Bool {
-  @saved_items.change(it => keep(edit it.sources, item))
+pub fn save_item(item: Item, seen: Text?) -> Bool {
+  _ = @saved_items.change(it => keep(edit it.sources, item, seen))
   not @saved_items.has_failed
 }
 

@@ -6,8 +6,8 @@ import ../rules/outfit { Tag }
 import ./dressing
 import ./studio
 
-// `revising` is none for a new item.
-pub data Job { revising: Tag?, first_text: Text }
+// `revising` is none for a new item. `seen` is what was saved under its tag when the job began.
+pub data Job { revising: Tag?, first_text: Text, seen: Text? = none }
 
 pub var job: Job? = none
 
@@ -18,7 +18,9 @@ pub fn start_new() {
   @job = Job { revising: none, first_text: drafts.starter_text(tag) }
 }
 
-pub fn revise(tag: Tag, text: Str) { @job = Job { revising: tag, first_text: text } }
+pub fn revise(tag: Tag, text: Str) {
+  @job = Job { revising: tag, first_text: text, seen: studio.saved_text(tag) }
+}
 
 pub fn draw(gap: Gap, source: Str) {
   stub = drafts.with_stub(source, gap)
@@ -30,7 +32,7 @@ pub fn draw(gap: Gap, source: Str) {
 pub fn save(text: Str) {
   begun = @job else return
   :accepted(item, _) = drafts.judge(text, begun.revising, studio.wardrobe) else return
-  if not studio.save_item(item) {
+  if not studio.save_item(item, begun.seen) {
     // The item is in this tab's wardrobe all the same, so a second try revises it.
     @job = Job { ..begun, revising: item.tag }
     return
