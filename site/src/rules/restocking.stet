@@ -17,6 +17,7 @@ pub fn keep(edit sources: Map<Text, Text>, item: Item, seen: Text?) -> Bool {
   // No text is lost unless the artist has seen it.
   claim every tag, text in old sources { sources.get(tag) == text or seen == text }
 
+  if sources.get(item.tag) != seen { return false }
   sources[item.tag] = copy item.source
   true
 }

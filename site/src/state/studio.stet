@@ -32,10 +32,13 @@ pub fn figure_from(source: Wardrobe, outfit: Outfit) -> Figure {
 
 pub fn saved_text(tag: Tag) -> Text? { @saved_items.value.sources.get(tag) }
 
-// Returns false if the browser wouldn't keep it.
-pub fn save_item(item: Item, seen: Text?) -> Bool {
-  _ = @saved_items.change(it => keep(edit it.sources, item, seen))
-  not @saved_items.has_failed
+// `blocked` means that what's saved under the item's tag isn't what the artist has seen, and
+// `failed` that the browser wouldn't keep it.
+pub type Saving = saved | blocked | failed
+
+pub fn save_item(item: Item, seen: Text?) -> Saving {
+  if not @saved_items.change(it => keep(edit it.sources, item, seen)) { return :blocked }
+  if @saved_items.has_failed { :failed } else { :saved }
 }
 
 pub fn misfits() -> List<Misfit> { survey_wardrobe(@body, @wardrobe, @saved_rules.value) }

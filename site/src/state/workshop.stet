@@ -29,13 +29,25 @@ pub fn draw(gap: Gap, source: Str) {
   Window.focus("item-text")
 }
 
-pub fn save(text: Str) {
+pub action save(text: Text) {
+  skip if running
+
   begun = @job else return
   :accepted(item, _) = drafts.judge(text, begun.revising, studio.wardrobe) else return
-  if not studio.save_item(item, begun.seen) {
-    // The item is in this tab's wardrobe all the same, so a second try revises it.
-    @job = Job { ..begun, revising: item.tag }
-    return
+  var seen = begun.seen
+  loop {
+    match studio.save_item(item, seen) {
+      :saved => break
+      :blocked => {
+        seen = studio.saved_text(item.tag)
+        if not await may_replace(item.tag) { return }
+      }
+      :failed => {
+        // The item is in this tab's wardrobe all the same, so a second try revises it.
+        @job = Job { ..begun, revising: item.tag, seen: item.source }
+        return
+      }
+    }
   }
 
   if item.is_retired {
@@ -45,6 +57,16 @@ pub fn save(text: Str) {
   }
 
   @job = none
+}
+
+fn may_replace(tag: Tag) -> Bool {
+  await dialog.confirm(
+    "Replace what's saved as {tag}?",
+    detail: "It isn't the text that you started from. It may have been changed in another tab.",
+    accept: "Replace it",
+    decline: "Keep editing",
+    is_destructive: true,
+  )
 }
 
 pub action close(text: Text) {
