@@ -54,3 +54,20 @@ test "a new item asks before it replaces a saved text that can't be read" {
   tab.click("Replace it")
   expect is_on_racks(tab, "Cap")
 }
+
+test "a revision that couldn't be saved, and was then discarded, stays discarded" {
+  set_time_limit(120s)
+  tab = open_tab("/")
+  tab.click("Edit Hood")
+  save(tab, hood("Cowl"))
+  tab.set_storage_full(true)
+  tab.click("Edit Cowl")
+  save(tab, hood("Mistake"))
+  tab.click("Close")
+  tab.click("Discard")
+  tab.set_storage_full(false)
+  tab.click("New item")
+  tab.click("Save to wardrobe")
+  tab.reload()
+  expect is_on_racks(tab, "Cowl") and is_on_racks(tab, "Toadstool cap")
+}
