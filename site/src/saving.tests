@@ -71,3 +71,23 @@ test "a revision that couldn't be saved, and was then discarded, stays discarded
   tab.reload()
   expect is_on_racks(tab, "Cowl") and is_on_racks(tab, "Toadstool cap")
 }
+
+test "whatever becomes of a save, the racks have just what the next visit will find" {
+  set_time_limit(180s)
+  (opener, text) = each(("Edit Hood", hood("Draft")), ("New item", "item XCAP Draft\nslot head"))
+  is_retried = each(false, true)
+  tab = open_tab("/")
+  before = tab.texts(css(".tile"))
+  tab.set_storage_full(true)
+  tab.click(opener)
+  save(tab, text)
+  expect tab.texts(css(".tile")) == before
+  expect tab.has_text(css("body"), "couldn't be saved")
+  tab.set_storage_full(false)
+  for button in if is_retried { ["Save to wardrobe"][..] } else { ["Close", "Discard"][..] } {
+    tab.click(button)
+  }
+
+  expect tab.count(css("dialog")) == 0 and is_on_racks(tab, "Draft") == is_retried
+  expect tab.texts(css(".tile")) == open_tab("/").texts(css(".tile"))
+}
