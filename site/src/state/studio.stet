@@ -15,7 +15,7 @@ import ../rules/survey { Misfit, survey_wardrobe }
 data SavedItems { sources: Map<Text, Text> = Map() }
 SavedItems is Json
 
-live saved_items = storage.slot("items", SavedItems {})
+live saved_items = storage.slot("items", SavedItems {}, shows_notice: false)
 live saved_rules = storage.slot("rules", Rulebook {})
 
 pub live body = catalog.body()
@@ -33,12 +33,19 @@ pub fn figure_from(source: Wardrobe, outfit: Outfit) -> Figure {
 pub fn saved_text(tag: Tag) -> Text? { @saved_items.value.sources.get(tag) }
 
 // `blocked` means that what's saved under the item's tag isn't what the artist has seen, and
-// `failed` that the browser wouldn't keep it.
+// `failed` that the browser wouldn't keep it. Neither changes the wardrobe.
 pub type Saving = saved | blocked | failed
 
 pub fn save_item(item: Item, seen: Text?) -> Saving {
   if not @saved_items.change(it => keep(edit it.sources, item, seen)) { return :blocked }
-  if @saved_items.has_failed { :failed } else { :saved }
+  if not @saved_items.has_failed { return :saved }
+
+  // A slot holds on to a change that it couldn't store, and would store it along with the next.
+  @saved_items.change(it => match seen {
+    some(text) => it.sources[item.tag] = copy text
+    none => _ = it.sources.swap_remove(item.tag)
+  })
+  :failed
 }
 
 pub fn misfits() -> List<Misfit> { survey_wardrobe(@body, @wardrobe, @saved_rules.value) }

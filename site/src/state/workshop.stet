@@ -1,5 +1,6 @@
 // The item that's being written or revised.
 import widgets/dialog
+import widgets/toasts
 import ../rules/drafts
 import ../rules/findings { Gap }
 import ../rules/outfit { Tag }
@@ -43,8 +44,10 @@ pub action save(text: Text) {
         if not await may_replace(item.tag) { return }
       }
       :failed => {
-        // The item is in this tab's wardrobe all the same, so a second try revises it.
-        @job = Job { ..begun, revising: item.tag, seen: item.source }
+        toasts.show(
+          "The item couldn't be saved in this browser. Copy its text somewhere safe.",
+          kind: :error,
+        )
         return
       }
     }
