@@ -91,3 +91,12 @@ test "whatever becomes of a save, the racks have just what the next visit will f
   expect tab.count(css("dialog")) == 0 and is_on_racks(tab, "Draft") == is_retried
   expect tab.texts(css(".tile")) == open_tab("/").texts(css(".tile"))
 }
+
+test "the browser asks before a reload loses a draft" {
+  set_time_limit(120s)
+  tab = open_tab("/")
+  tab.click("New item")
+  tab.type("Item text", "item XCAP An hour's work")
+  tab.reload()
+  expect tab.browser_messages() == ["Leave site?"]
+}
