@@ -100,3 +100,34 @@ test "the browser asks before a reload loses a draft" {
   tab.reload()
   expect tab.browser_messages() == ["Leave site?"]
 }
+
+type WayOut = close | escape | restore_the_original | reload | go_elsewhere
+
+test "each way to lose a draft asks first, but only if something was typed" {
+  set_time_limit(300s)
+  (way_out, is_typed_in) = (each(WayOut.all), each(true, false))
+  tab = open_tab("/")
+  tab.store(:local, "items", `{"sources": {"HOOD": "item HOOD Cowl\nslot head"}}`)
+  tab.click("Edit Cowl")
+  if is_typed_in { tab.type("Item text", "draft") }
+  match way_out {
+    :close => tab.click("Close")
+    :escape => tab.press_in("Close", "escape")
+    :restore_the_original => tab.click("Restore the original")
+    :reload => tab.reload()
+    :go_elsewhere => tab.visit("/?elsewhere")
+  }
+
+  if way_out is :reload | :go_elsewhere {
+    expect tab.browser_messages().has("Leave site?") == is_typed_in
+    return
+  }
+
+  expect tab.is_visible("Discard your changes?") == is_typed_in
+  if is_typed_in {
+    tab.click("Keep editing")
+    expect tab.value("Item text") == "draft"
+  } else if way_out == :restore_the_original {
+    expect tab.value("Item text").starts_with("item HOOD Hood")
+  }
+}
