@@ -57,6 +57,7 @@ test "nothing that would change an old code's meaning can be saved" {
     == ["Line 2: Share codes rely on this item's slot, so it has to stay head."]
   expect tab.is_disabled("Save to wardrobe")
   tab.click("Restore the original")
+  tab.click("Discard")
   tab.click("Close")
   tab.click("New item")
   tab.type("Item text", "item HOOD Bonnet\nslot head")

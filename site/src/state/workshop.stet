@@ -75,14 +75,15 @@ fn may_replace(tag: Tag) -> Bool {
 pub action close(text: Text) {
   skip if running
 
-  is_unchanged = text == @job?.first_text
-  if is_unchanged
-      or await dialog.confirm(
-        "Discard your changes?",
-        accept: "Discard",
-        decline: "Keep editing",
-        is_destructive: true,
-      ) {
-    @job = none
-  }
+  if await may_discard(text) { @job = none }
+}
+
+pub fn may_discard(text: Text) -> Bool {
+  if text == @job?.first_text { return true }
+  await dialog.confirm(
+    "Discard your changes?",
+    accept: "Discard",
+    decline: "Keep editing",
+    is_destructive: true,
+  )
 }

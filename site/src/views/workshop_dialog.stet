@@ -1,4 +1,5 @@
 // An editor for an item's text, beside the figure that's trying it on.
+import router
 import extra/code_view
 import ../rules/drafts { judge }
 import ../rules/figure { Figure }
@@ -26,6 +27,12 @@ pub view WorkshopDialog(job: Job) {
     if @verdict is :accepted(item, wardrobe) { @preview = trying_on(item, wardrobe) }
   }
 
+  task guard_draft {
+    run while @text != job.first_text
+
+    await router.ask_before_leaving("Leave without saving this item?")
+  }
+
   <WideDialog
     title={if job.revising is none { "New item" } else { "Edit item" }}
     on.close={workshop.close(@text)}
@@ -45,7 +52,7 @@ pub view WorkshopDialog(job: Job) {
             "Save to wardrobe"
           </button>
           if job.revising is some(tag) and studio.stock.items.get(tag) is some(original) {
-            <button disabled={@text == original.source} on.click={@text = original.source}>
+            <button disabled={@text == original.source} on.click={if await workshop.may_discard(@text) { @text = original.source }}>
               "Restore the original"
             </button>
           }
