@@ -51,6 +51,12 @@ test "a layer that's named again is added to" {
   expect lowered.views.keys() == [:front, :back, :left]
 }
 
+test "the words of a comment aren't alternates" {
+  heading = "layer hair as flattened # tucked is still to do"
+  item = read_item("item XBOB Bob\nslot hair\n{heading}\nall: dye oval 0 60 30 9")
+  expect item.layers[0].alternates.keys() == ["flattened"]
+}
+
 fn complaint(source: Str) -> Text {
   _ = read_item(source) catch bad { return "{bad.number}: {bad.message}" }
   "none"
