@@ -15,7 +15,7 @@ const coat = """
   # layer left_sleeve as open
     layer  shirt  as  torn
     side: dye oval 0 150 8 8
-  layer right_sleeve as open
+  layer right_sleeve as open # torn comes later
   """
 
 type Version = torn | open
@@ -65,6 +65,6 @@ test "an item gains just what the artist writes, and one place to write it" (vis
     item = read_item(source)
     expect shape_counts(item) == wanted
     expect without_alternates(item) == without_alternates(original)
-    expect source.lines().count(it => it.words().list().join(" ") == heading) == 1
+    expect source.lines().count(it => it.cut('#').0.words().list().join(" ") == heading) == 1
   }
 }

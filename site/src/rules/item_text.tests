@@ -57,6 +57,23 @@ test "the words of a comment aren't alternates" {
   expect item.layers[0].alternates.keys() == ["flattened"]
 }
 
+test "a comment at the end of a line is refused, or else changes nothing but the name" {
+  comment =
+    each("#", "# tucked", "#like plain", "# hair as tucked", "# facing front", "# all: nothing")
+  var lines: List<Text> = cowl.lines().map(line => "{line}")
+  lines[each(0..lines.size)] += " {comment}"
+  item = read_item(lines.join("\n")) catch _ { return }
+  wanted = read_item(cowl)
+  expect Item { ..item, name: wanted.name, source: wanted.source } == wanted
+}
+
+// Such texts may have been saved, and codes rely on their staying readable.
+test "the name of an item or of an alternate may have a #" {
+  item = read_item("item XCAP Cap #2\nslot head\nswap hair for #1\nlayer hat as #1\nall: nothing")
+  expect item.name == "Cap #2" and item.swaps[:hair] == "#1"
+  expect item.layers[0].alternates.keys() == ["#1"]
+}
+
 fn complaint(source: Str) -> Text {
   _ = read_item(source) catch bad { return "{bad.number}: {bad.message}" }
   "none"
