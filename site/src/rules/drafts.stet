@@ -1,7 +1,7 @@
 // Decides whether what an artist has typed may go into the wardrobe.
 import ./findings { Gap }
 import ./item { Item }
-import ./item_text { BadLine, read_item }
+import ./item_text { BadLine, before_comment, read_item }
 import ./outfit { Tag }
 import ./wardrobe { Wardrobe }
 
@@ -91,7 +91,7 @@ const prompt: List<Text> = [
 pub fn with_stub(source: Str, gap: Gap) -> Stub {
   heading = "layer {gap.part.name} as {gap.request.alternate}"
   lines = source.lines()
-  at = lines.find_where(line => line.words().list().join(" ") == heading) else {
+  at = lines.find_where(line => before_comment(line.words().list()).join(" ") == heading) else {
     // A new place goes last, since parts of one depth are drawn in the order that they're named.
     return Stub { above: "{source.trim_end()}\n{heading}\n{prompt.join("\n")}", below: "" }
   }

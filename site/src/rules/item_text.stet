@@ -80,7 +80,7 @@ fn Draft.declare(edit self, words: [Str]) {
       rule = read_rule(words[1..])
       if not @item.rules.has(rule) { @item.rules.push(rule) }
     }
-    ["layer", ..] => @begin_layer(words[1..])
+    ["layer", ..] => @begin_layer(before_comment(words)[1..])
     ["retired"] => @item.is_retired = true
     else => fail Mistake {
       message: "Expected slot, dye, hide, swap, rule, layer, retired, or a shape such as “front: dye oval 0 80 9 9”.",
@@ -132,6 +132,16 @@ fn Draft.begin_layer(edit self, words: [Str]) {
   }
 
   @drawings.push(Drawing { parts, versions })
+}
+
+// Any word can name an alternate, so a `layer` line has to tell where a comment starts. The word
+// after “as” is always a name, even if it's “#2”.
+pub fn before_comment(words: [Str]) -> [Str] {
+  for at in 1..words.size {
+    if words[at].starts_with("#") and words[at - 1] != "as" { return words[..at] }
+  }
+
+  words
 }
 
 fn Draft.draw(edit self, views: Str, shape: Str) {
