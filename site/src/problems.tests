@@ -170,3 +170,19 @@ test "the wardrobe check lists each pair that doesn't fit, and puts one on" {
   expect tab.texts(css(".verdict")) == ["1 contradiction, 0 missing alternates"]
   expect tab.attribute("Back", "aria-pressed") == "true"
 }
+
+test "a contradiction is named once, though two items have one of its parts" {
+  tab = open_tab("/")
+
+  // The hood and the fur cloak each have a mantle.
+  pick(tab, "Extras", ["Fur cloak"])
+  tab.click("Rules")
+  for (part, other) in [("hat", "hair"), ("hair", "mantle"), ("mantle", "hat")] {
+    tab.type("Part", part)
+    tab.type("Other part", other)
+    tab.click("Add rule")
+  }
+
+  expect tab.texts(css(".verdict")) == ["1 contradiction, 0 missing alternates"]
+  expect tab.count(css(".problem p")) == 3
+}

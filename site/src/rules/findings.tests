@@ -34,3 +34,16 @@ test "a dispute names every item that asks, even two that agree" {
     "Contradictory swaps: HOOD wants “LONG: back hair” tucked. RUFF wants “LONG: back hair” pinned. CAPE wants “LONG: back hair” tucked. (all directions)",
   ]
 }
+
+test "a loop is listed once, though it's come upon at another rule from one direction" {
+  var rulebook = Rulebook {}
+  rulebook.add(Rule { part: :belt, relation: :over, others: [:vest], facings: [:back] })
+  for (part, other) in [(Part.vest, Part.belt), (:belt, :pack), (:pack, :vest)] {
+    rulebook.add(Rule { part, relation: :over, others: [other], facings: Facing.all })
+  }
+
+  expect problems_of([sample("GEAR", :armor, [:vest, :belt, :pack])], rulebook) == [
+    "Contradictory order: Your rule puts vest over belt. Your rule puts belt over pack. Your rule puts pack over vest. (all directions)",
+    "Contradictory order: Your rule puts belt over vest. Your rule puts vest over belt. (back)",
+  ]
+}
