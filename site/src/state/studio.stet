@@ -45,6 +45,7 @@ pub fn save_item(item: Item, seen: Text?) -> Saving {
     some(text) => it.sources[item.tag] = copy text
     none => _ = it.sources.swap_remove(item.tag)
   })
+
   :failed
 }
 

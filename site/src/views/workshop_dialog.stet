@@ -52,7 +52,10 @@ pub view WorkshopDialog(job: Job) {
             "Save to wardrobe"
           </button>
           if job.revising is some(tag) and studio.stock.items.get(tag) is some(original) {
-            <button disabled={@text == original.source} on.click={if await workshop.may_discard(@text) { @text = original.source }}>
+            <button
+              disabled={@text == original.source}
+              on.click={if await workshop.may_discard(@text) { @text = original.source }}
+            >
               "Restore the original"
             </button>
           }
