@@ -32,6 +32,15 @@ pub spec fn shows(stack: Stack, trouble: Trouble) -> Bool {
   }
 }
 
+// A loop is the same loop, whichever of its steps is told first.
+spec fn are_the_same(a: Trouble, b: Trouble) -> Bool {
+  if a is :rule_loop(steps) and b is :rule_loop(others) {
+    every step: Step { steps.has(step) == others.has(step) }
+  } else {
+    a == b
+  }
+}
+
 spec fn is_clean(stack: Stack) -> Bool {
   stack.loops.is_empty()
     and every layer in stack.layers { layer.fit is not :missing(_) | :disputed(_) }
@@ -55,7 +64,9 @@ spec fn is_real(problem: Problem, stacks: [Stack]) -> Bool {
 
 spec fn has_no_repeats(problems: [Problem]) -> Bool {
   every later in 0..problems.size {
-    every earlier in 0..later { problems[earlier].trouble != problems[later].trouble }
+    every earlier in 0..later {
+      not are_the_same(problems[earlier].trouble, problems[later].trouble)
+    }
   }
 }
 
