@@ -47,7 +47,9 @@ spec fn is_clean(stack: Stack) -> Bool {
 }
 
 pub spec fn is_listed(trouble: Trouble, facing: Facing, problems: [Problem]) -> Bool {
-  any problem in problems { problem.trouble == trouble and problem.facings.has(facing) }
+  any problem in problems {
+    are_the_same(problem.trouble, trouble) and problem.facings.has(facing)
+  }
 }
 
 spec fn lists_all_of(stack: Stack, problems: [Problem]) -> Bool {
@@ -57,8 +59,15 @@ spec fn lists_all_of(stack: Stack, problems: [Problem]) -> Bool {
 }
 
 spec fn is_real(problem: Problem, stacks: [Stack]) -> Bool {
-  not problem.facings.is_empty() and every facing in problem.facings {
-    any stack in stacks { stack.facing == facing and shows(stack, problem.trouble) }
+  not problem.facings.is_empty()
+    and (any stack in stacks { shows(stack, problem.trouble) })
+    and (every facing in problem.facings { is_seen(problem.trouble, facing, stacks) })
+}
+
+spec fn is_seen(trouble: Trouble, facing: Facing, stacks: [Stack]) -> Bool {
+  any stack in stacks {
+    stack.facing == facing
+      and any shown: Trouble { shows(stack, shown) and are_the_same(shown, trouble) }
   }
 }
 
@@ -102,8 +111,13 @@ fn note(edit problems: List<Problem>, trouble: Trouble, facing: Facing) {
   claim every other: Trouble {
     every side: Facing {
       is_listed(other, side, problems)
-        == (is_listed(other, side, old problems) or (other == trouble and side == facing))
+        == (is_listed(other, side, old problems)
+          or (are_the_same(other, trouble) and side == facing))
     }
+  }
+
+  claim every problem in problems {
+    problem.trouble == trouble or any earlier in old problems { earlier.trouble == problem.trouble }
   }
 
   claim if has_no_repeats(old problems) { has_no_repeats(problems) }
@@ -111,10 +125,17 @@ fn note(edit problems: List<Problem>, trouble: Trouble, facing: Facing) {
     every problem in problems { not problem.facings.is_empty() }
   }
 
-  match problems.find_where(problem => problem.trouble == trouble) {
+  match problems.find_where(problem => problem.trouble.is_same_as(trouble)) {
     none => problems.push(Problem { trouble, facings: [facing] })
     some(at) => if not problems[at].facings.has(facing) { problems[at].facings.push(facing) }
   }
+}
+
+pub fn Trouble.is_same_as(self, other: Trouble) -> Bool {
+  claim result == are_the_same(self, other)
+
+  (:rule_loop(steps), :rule_loop(others)) = (self, other) else return self == other
+  steps.all(step => others.has(step)) and others.all(step => steps.has(step))
 }
 
 fn troubles_in(stack: Stack) -> List<Trouble> {

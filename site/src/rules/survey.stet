@@ -17,7 +17,11 @@ pub fn survey_wardrobe(body: Frozen<Item>, wardrobe: Wardrobe, rulebook: Ruleboo
     }
 
     for problem in find_problems(dress(body, outfit, wardrobe, rulebook).stacks()) {
-      if misfits.any(known => known.problem == problem) { continue }
+      is_known = misfits.any(
+        known => known.problem.facings == problem.facings
+          and known.problem.trouble.is_same_as(problem.trouble)
+      )
+      if is_known { continue }
       misfits.push(Misfit { problem, outfit, names: items.map(item => item.name) })
     }
   }

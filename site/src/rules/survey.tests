@@ -1,6 +1,6 @@
 import ./findings { facings_in_words }
 import ./item { Rule }
-import ./rig { Facing }
+import ./rig { Facing, Part }
 import ./samples { hair_swapper, long_hair, sample }
 
 fn misfits_of(items: [Item], rulebook: Rulebook = Rulebook {}) -> List<Text> {
@@ -34,4 +34,14 @@ test "the artist's own rules are tried too" {
   over = Rule { part: :pack, relation: :over, others: [:torso], facings: Facing.all }
   rulebook = Rulebook { added: [over, Rule { ..over, relation: :under, facings: [:left] }] }
   expect misfits_of([sample("SACK", :back, [:pack])], rulebook) == ["SACK: left"]
+}
+
+test "a loop isn't listed again for a pair that comes upon it at another rule" {
+  var gear = sample("GEAR", :armor, [:vest, :belt, :pack]), hair = sample("HAIR", :hair, [])
+  for (part, other) in [(Part.vest, Part.belt), (:belt, :pack), (:pack, :vest)] {
+    gear.rules.push(Rule { part, relation: :over, others: [other], facings: Facing.all })
+  }
+
+  hair.rules = [Rule { part: :belt, relation: :over, others: [:vest], facings: Facing.all }]
+  expect misfits_of([gear, hair]) == ["GEAR: all directions", "GEAR + HAIR: all directions"]
 }
