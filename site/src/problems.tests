@@ -186,3 +186,11 @@ test "a contradiction is named once, though two items have one of its parts" {
   expect tab.texts(css(".verdict")) == ["1 contradiction, 0 missing alternates"]
   expect tab.count(css(".problem p")) == 3
 }
+
+test "a card says so if switching off one of its lines takes more with it" {
+  tab = open_tab("/")
+  tab.click("Rules")
+  tab.type("Other part", "torso")
+  tab.click("Add rule")
+  expect tab.has_text(css(".problem"), "Body puts torso under shirt, vest, belt.")
+}
