@@ -1,6 +1,10 @@
+import json
 import test_tabs { css, open_tab }
 import ./app
+import ./catalog
 import ./page_helpers { exported, first_path, is_behind, pick, wear_example }
+import ./rules/item { Rule }
+import ./rules/rulebook { Rulebook }
 
 with test_tabs
 
@@ -193,4 +197,23 @@ test "a card says so if switching off one of its lines takes more with it" {
   tab.type("Other part", "torso")
   tab.click("Add rule")
   expect tab.has_text(css(".problem"), "Body puts torso under shirt, vest, belt.")
+}
+
+test "a card names every part of a rule that it offers to switch off" {
+  tab = open_tab("/#SKIN1-BRAD2-SAIL5-PLATA-TROUC-BELTB-64")
+  stock = catalog.stock()
+  rules = [catalog.body().rules[0]]
+    + stock.items["BRAD"].rules
+    + stock.items["PLAT"].rules
+    + stock.items["SAIL"].rules
+  rule = rules[each(0..rules.size)]
+  opposite = Rule {
+    ..rule,
+    relation: if rule.relation == :over { :under } else { :over },
+    others: rule.others[..1],
+  }
+
+  tab.store(:local, "rules", json.encode(Rulebook { added: [opposite] }))
+  expect tab.count(css(".contradiction")) == 1
+  for other in rule.others { expect tab.has_text(css(".contradiction"), other.label()) }
 }
