@@ -1,5 +1,5 @@
 import icons { Icon }
-import ../rules/findings { Problem, step_sentence }
+import ../rules/findings { Problem, ruling_sentence, step_sentence }
 import ../state/workshop
 import ../state/camera
 import ../state/dressing
@@ -54,6 +54,9 @@ view ProblemCard(problem: Problem) {
             "Switch off"
           </button>
         </div>
+        if step.ruling.id.rule.others.size > 1 {
+          <small>"That switches off the whole rule: {ruling_sentence(step.ruling)}"</small>
+        }
       }
     } else {
       for i, sentence in problem.sentences() key i { <p>{sentence}</p> }
