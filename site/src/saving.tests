@@ -131,3 +131,16 @@ test "each way to lose a draft asks first, but only if something was typed" {
     expect tab.value("Item text").starts_with("item HOOD Hood")
   }
 }
+
+test "a retired item can be opened and brought back without a code" {
+  set_time_limit(120s)
+  tab = open_tab("/")
+  tab.click("New item")
+  save(tab, "item XMSK Mask\nslot face\nretired")
+  tab.reload()
+  expect tab.has_text(css(".racks"), "Retired") and not is_on_racks(tab, "Mask")
+  tab.click(css("summary"))
+  tab.click("Edit Mask")
+  save(tab, tab.value("Item text").replace("\nretired", ""))
+  expect is_on_racks(tab, "Mask") and not tab.has_text(css(".racks"), "Retired")
+}
