@@ -1,6 +1,8 @@
 // What an artist has written is never lost, or replaced, unless they agree to it.
+import json
 import test_tabs { BrowserTab, css, open_tab }
 import ./app
+import ./rules/rig { Slot }
 
 with test_tabs
 
@@ -143,4 +145,21 @@ test "a retired item can be opened and brought back without a code" {
   tab.click("Edit Mask")
   save(tab, tab.value("Item text").replace("\nretired", ""))
   expect is_on_racks(tab, "Mask") and not tab.has_text(css(".racks"), "Retired")
+}
+
+test "every saved item has a way to its text, whatever its slot and even if it's retired" {
+  set_time_limit(120s)
+  (slot, ending) = (each(Slot.all), each("", "retired"))
+  tab = open_tab("/#SKIN1-68")
+  source = "item XOWN Mine\nslot {slot.name}\n{ending}"
+  tab.store(:local, "items", `{"sources": {"XOWN": ` + json.encode(source) + "}}")
+  var ways = 0
+  for aisle in ["Head", "Clothes", "Extras", "Gear"] {
+    tab.click(css("[role=tab]", text: aisle))
+    if is_on_racks(tab, "Mine") { tab.click("Mine") }
+    if tab.count(css("summary")) > 0 { tab.click(css("summary")) }
+    if tab.is_visible("Edit Mine") { ways += 1 }
+  }
+
+  expect ways == 1
 }
