@@ -56,11 +56,7 @@ view Rack(slot: Slot) {
   <div class="rack" role="group" aria-label={slot.label}>
     <div class="heading">
       <h2 class="eyebrow">{slot.label}</h2>
-      if studio.wardrobe.item_in(dressing.outfit, slot) is some(item) {
-        <button class="link hint" on.click={workshop.revise(item.tag, item.source)}>
-          "Edit {item.name}"
-        </button>
-      }
+      if studio.wardrobe.item_in(dressing.outfit, slot) is some(item) { <EditButton item={item}/> }
     </div>
     <div class="tiles">
       for tag, item in studio.wardrobe.items if item.slot == slot key tag {
@@ -87,7 +83,29 @@ view Rack(slot: Slot) {
         }
       </div>
     }
+    <Retired slot={slot}/>
   </div>
+}
+
+// These have no tiles, so this is the way back to their texts.
+view Retired(slot: Slot) {
+  live items = studio.wardrobe.items.values()
+    .filter(item => item.slot == slot and item.is_retired and not dressing.is_worn(item))
+
+  if not @items.is_empty() {
+    <details class="hint">
+      <summary>"Retired"</summary>
+      <div class="row">
+        for item in @items key item.tag { <EditButton item={item}/> }
+      </div>
+    </details>
+  }
+}
+
+view EditButton(item: Frozen<Item>) {
+  <button class="link hint" on.click={workshop.revise(item.tag, item.source)}>
+    "Edit {item.name}"
+  </button>
 }
 
 view Tile(item: Frozen<Item>) {
