@@ -1,4 +1,4 @@
-import test_tabs { css, open_tab }
+import test_tabs { css, open_tab, wait }
 import ./page_helpers { code_on, drawn, first_path, is_behind, pick, wear_example }
 import ./examples
 
@@ -78,6 +78,14 @@ test "pointing at a row picks out its layer" {
   expect tab.attribute(css(".cel:not(.faded)"), "aria-label") == "Cape: drape"
   tab.hover("Turn left")
   expect tab.count(css(".faded")) == 0
+}
+
+test "the keyboard can find out which item swapped a layer" {
+  set_time_limit(120s)
+  tab = open_tab("/")
+  tab.press_in(css(".layers li:first-child"), "tab")
+  wait(1s)
+  expect tab.screen().contains("Swapped by Hood")
 }
 
 test "each example shows what the menu says it does" {
