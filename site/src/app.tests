@@ -88,6 +88,13 @@ test "the keyboard can find out which item swapped a layer" {
   expect tab.screen().contains("Swapped by Hood")
 }
 
+test "whatever has a tooltip can take the focus" {
+  tab = open_tab("/")
+  wear_example(tab, examples.all[each(0..examples.all.size)].name)
+  expect tab.count(css("[data-tip]")) > 0
+  expect tab.count(css("[data-tip]:not(button):not([tabindex='0'])")) == 0
+}
+
 test "each example shows what the menu says it does" {
   tab = open_tab("/")
   for name in ["Knight", "Wizard", "Pirate", "Lamplighter"] {
