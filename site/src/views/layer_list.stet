@@ -33,8 +33,11 @@ pub view LayerList() {
 }
 
 view Row(layer: Fitted, number: Int) {
+  tip: Text? = if layer.fit is :swapped(request) { "Swapped by {request.asker}" } else { none }
+
   <li
     tabindex="0"
+    data-tip={tip}
     on.pointerenter={camera.pick_out(layer.id())}
     on.focus={camera.pick_out(layer.id())}
     on.pointerleave={camera.pick_out(none)}
@@ -56,9 +59,7 @@ view FitBadge(layer: Fitted) {
   match layer.fit {
     :plain => {}
     :hidden(by) => <span class="badge">"hidden by {by}"</span>
-    :swapped(request) => <span class="badge primary" data-tip="Swapped by {request.asker}">
-      {request.alternate}
-    </span>
+    :swapped(request) => <span class="badge primary">{request.alternate}</span>
     :missing(request) => <span class="badge warning">"needs {request.alternate}"</span>
     :disputed(_) => <span class="badge danger">"disputed"</span>
   }
