@@ -57,6 +57,18 @@ test "a new item asks before it replaces a saved text that can't be read" {
   expect is_on_racks(tab, "Cap")
 }
 
+test "a new item can't take a tag that another tab took while the question was open" {
+  set_time_limit(120s)
+  tab = open_tab("/")
+  tab.store(:local, "items", `{"sources": {"XCAP": "unreadable"}}`)
+  tab.click("New item")
+  save(tab, "item XCAP Cap\nslot head")
+  tab.store(:local, "items", `{"sources": {"XCAP": "item XCAP Cape\nslot cloak"}}`)
+  tab.click("Replace it")
+  expect not tab.is_visible("Replace it")
+  expect tab.texts(css(".mistake")) == ["Line 1: XCAP is already the tag of Cape."]
+}
+
 test "a revision that couldn't be saved, and was then discarded, stays discarded" {
   set_time_limit(120s)
   tab = open_tab("/")

@@ -3,6 +3,7 @@ import widgets/dialog
 import widgets/toasts
 import ../rules/drafts
 import ../rules/findings { Gap }
+import ../rules/item { Item }
 import ../rules/outfit { Tag }
 import ./dressing
 import ./studio
@@ -34,11 +35,12 @@ pub action save(text: Text) {
   skip if running
 
   begun = @job else return
-  :accepted(item, _) = drafts.judge(text, begun.revising, studio.wardrobe) else return
   var seen = begun.seen
   loop {
+    // The wardrobe may have changed while a question was open.
+    :accepted(item, _) = drafts.judge(text, begun.revising, studio.wardrobe) else return
     match studio.save_item(item, seen) {
-      :saved => break
+      :saved => return finish(item)
       :blocked => {
         seen = studio.saved_text(item.tag)
         if not await may_replace(item.tag) { return }
@@ -52,7 +54,9 @@ pub action save(text: Text) {
       }
     }
   }
+}
 
+fn finish(item: Item) {
   if item.is_retired {
     if dressing.is_worn(item) { dressing.take_off(item.slot) }
   } else if not dressing.is_worn(item) {
