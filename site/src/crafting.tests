@@ -2,22 +2,11 @@
 import json
 import test_tabs { BrowserTab, css, open_tab }
 import ./app
-import ./page_helpers { code_on, drawn, exported, first_path, pick }
+import ./page_helpers { add_item, code_on, drawn, exported, first_path, pick, wear_code }
 
 with test_tabs
 
 const mask = "item XMSK Mask\nslot face\nhide face\nlayer eyewear\n  front: dye oval 0 96 30 20"
-
-fn add_item(tab: BrowserTab, text: Str) {
-  tab.click("New item")
-  tab.type("Item text", text)
-  tab.click("Save to wardrobe")
-}
-
-fn wear_code(tab: BrowserTab, code: Str) {
-  tab.type("Paste a share code", code)
-  tab.click("Wear it")
-}
 
 test "a code from before an item was added gives the same figure afterward" {
   set_time_limit(120s)

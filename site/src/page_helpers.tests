@@ -38,3 +38,14 @@ pub fn exported(tab: BrowserTab, button: Str) -> Text {
   tab.click("Close")
   tab.downloads().last()?.text() else ""
 }
+
+pub fn add_item(tab: BrowserTab, text: Str) {
+  tab.click("New item")
+  tab.type("Item text", text)
+  tab.click("Save to wardrobe")
+}
+
+pub fn wear_code(tab: BrowserTab, code: Str) {
+  tab.type("Paste a share code", code)
+  tab.click("Wear it")
+}
