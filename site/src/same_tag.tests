@@ -2,15 +2,37 @@
 import test_tabs { BrowserTab, css, open_tab }
 import ./app
 import ./page_helpers { add_item, code_on, drawn, wear_code }
+import ./rules/item_text { read_item }
 
 with test_tabs
 
 const bare = "SKIN1-68"
 const pirate = "item XHAT Pirate hat\nslot head\nlayer hat\nall: dye box -50 40 100 25"
 const straw = "item XHAT Straw hat\nslot head\nlayer hat\nall: dye oval 0 55 60 10"
+const captain = "item XHAT Captain's hat\nslot head\nlayer hat\nall: dye box -55 35 110 30"
 const not_that_hat = "That code's XHAT is a different item from the XHAT in this wardrobe."
 
 fn open_bare(browser: Str) -> BrowserTab { open_tab("/#{bare}", browser: browser) }
+
+fn shown_by_edit(tab: BrowserTab, name: Str) -> Text {
+  tab.click("Edit {name}")
+  text = tab.value("Item text")
+  tab.click("Close")
+  text
+}
+
+fn rewrite(tab: BrowserTab, name: Str, text: Str) {
+  tab.click("Edit {name}")
+  tab.type("Item text", text)
+  tab.click("Save to wardrobe")
+}
+
+// This starts from a bare figure, so a refused code can't pass for one that was worn.
+fn expect_worn(tab: BrowserTab, code: Str, name: Str) {
+  wear_code(tab, bare)
+  wear_code(tab, code)
+  expect drawn(tab).has("{name}: hat")
+}
 
 fn expect_refused(tab: BrowserTab, code: Str) {
   before = (code_on(tab), drawn(tab))
@@ -33,4 +55,48 @@ test "a code or a link is refused where its tag belongs to a different item" {
   b.visit("/#{pirate_code}")
   expect b.has_text(css(".toast"), "The link's outfit wasn't put on. {not_that_hat}")
   expect code_on(b) == bare
+}
+
+// How B came by its hat. A made the Pirate hat, and then rewrote it as the Captain's.
+table Origin         | is_the_same_item: Bool {
+  own_text           | false
+  nearly_the_same    | false
+  own_slot           | false
+  same_text          | true
+  copied_first       | true
+  copied_revision    | true
+  copied_and_changed | true
+}
+
+test "codes and texts pass between two browsers just when they have the same item" {
+  set_time_limit(300s)
+  origin = each(Origin.all)
+  (a, b) = (open_bare("A"), open_bare("B"))
+  add_item(a, pirate)
+  (first_code, first_text) = (code_on(a), shown_by_edit(a, "Pirate hat"))
+  rewrite(a, "Pirate hat", captain)
+  (latest_code, latest_text) = (code_on(a), shown_by_edit(a, "Captain's hat"))
+  text: Text = match origin {
+    :own_text => straw
+    :nearly_the_same => pirate.replace("100", "101")
+    :own_slot => pirate.replace("head", "face")
+    :same_text => pirate
+    :copied_first => first_text
+    :copied_revision => latest_text
+    :copied_and_changed => "{first_text.replace("Pirate", "Felt")}\nhide ears"
+  }
+
+  add_item(b, text)
+  (name, their_code) = (read_item(text).name, code_on(b))
+  if origin.is_the_same_item {
+    for code in [first_code, latest_code] { expect_worn(b, code, name) }
+    expect_worn(a, their_code, "Captain's hat")
+  } else {
+    for code in [first_code, latest_code] { expect_refused(b, code) }
+    expect_refused(a, their_code)
+  }
+
+  b.click("Edit {name}")
+  b.type("Item text", latest_text)
+  expect b.is_disabled("Save to wardrobe") == not origin.is_the_same_item
 }
