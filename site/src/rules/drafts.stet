@@ -1,6 +1,7 @@
 // Decides whether what an artist has typed may go into the wardrobe.
 import ./findings { Gap }
 import ./item { Item }
+import ./item_id { ItemId, are_different, id_from, id_line_text }
 import ./item_text { BadLine, before_comment, read_item }
 import ./outfit { Tag }
 import ./wardrobe { Wardrobe }
@@ -11,27 +12,44 @@ pub type Verdict = accepted(item: Item, wardrobe: Wardrobe) | refused(BadLine)
 // `revising` is the item that's being changed, or none for a new one.
 pub fn judge(source: Str, revising: Tag?, take wardrobe: Wardrobe) -> Verdict {
   claim if result is :accepted(item, now) {
-    identical(read_item(source), item)
+    identical(Item { ..read_item(source), id: item.id }, item)
       and now.grew_from(old wardrobe)
       and now.holds(item)
       and now.differs_just_in(item.tag, old wardrobe)
   }
 
-  // A new item needs a free tag that starts with X, and a revised one keeps its tag and its slot.
+  // A new item needs a free tag that starts with X. A revised one keeps its tag and its slot, and
+  // its text isn't that of a different item.
   claim if read_item(source) returns item {
     (result is :accepted(_, _))
       == if revising is some(kept) {
-        item.tag == kept and ((old wardrobe).slot_of(kept) else item.slot) == item.slot
+        item.tag == kept
+          and ((old wardrobe).slot_of(kept) else item.slot) == item.slot
+          and not (item.id_line is some(line)
+            and line.id is some(theirs)
+            and (old wardrobe).id_of(kept) is some(ours)
+            and theirs != ours)
       } else {
         item.tag.starts_with("X") and not (old wardrobe).items.has(item.tag)
       }
   }
 
-  item = read_item(source) catch bad { return :refused(bad) }
+  // A copy is the item that it was copied from. Any other new item's id goes by its text alone.
+  claim if result is :accepted(item, _) and revising is none {
+    if item.id_line is some(line) { item.id == line.id } else { item.id == id_from(source) }
+  }
+
+  var item = read_item(source) catch bad { return :refused(bad) }
   if objection_to(item.tag, revising, wardrobe) is some(message) {
     return :refused(BadLine { number: line_of("item", source), message })
   }
 
+  if item.id_line is some(line) and are_different(line.id, wardrobe.id_of(item.tag)) {
+    message = "This is the text of a different item that's also tagged {item.tag}."
+    return :refused(BadLine { number: line_of("id", source), message })
+  }
+
+  item.id = id_for(item, wardrobe)
   wardrobe.put(item) catch fixed {
     message = "Share codes rely on this item's slot, so it has to stay {fixed.slot.name}."
     return :refused(BadLine { number: line_of("slot", source), message })
@@ -57,8 +75,20 @@ fn objection_to(tag: Tag, revising: Tag?, wardrobe: Wardrobe) -> Text? {
   none
 }
 
+fn id_for(item: Item, wardrobe: Wardrobe) -> ItemId? {
+  if wardrobe.items.has(item.tag) { return wardrobe.id_of(item.tag) }
+  if item.id_line is some(line) { line.id } else { id_from(item.source) }
+}
+
 fn line_of(keyword: Str, source: Str) -> Size {
   (source.lines().find_last_where(line => line.trim().starts_with(keyword)) else 0) + 1
+}
+
+// What Edit shows. The id goes last, so that the artist's lines keep their numbers.
+pub fn text_to_edit(item: Item) -> Text {
+  if not item.tag.starts_with("X") { return item.source }
+  lines = item.source.lines().filter(line => line.words().list() is not ["id", ..])
+  "{lines.join("\n")}\n{id_line_text(item.tag, item.id)}"
 }
 
 pub fn starter_text(tag: Str) -> Text {

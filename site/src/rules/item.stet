@@ -1,6 +1,7 @@
 // An item is some layers of art, and what it asks of the layers around it.
 import json { Json }
 import ./dyes { Dye }
+import ./item_id { IdLine, ItemId }
 import ./outfit { Tag }
 import ./rig { Facing, Part, Slot }
 
@@ -37,6 +38,10 @@ pub data Item {
   rules: List<Rule> = [],
   // A retired item is no longer offered, but old share codes can still put it on.
   is_retired: Bool = false,
+  // The workshop settles this when the item is first saved. It's kept beside the text.
+  id: ItemId? = none,
+  // What its text says of its id, if anything.
+  id_line: IdLine? = none,
   // The text that it was read from.
   source: Text = "",
 }

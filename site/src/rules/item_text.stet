@@ -10,6 +10,7 @@
 //       front back: dye oval 0 84 48 46
 import ./dyes { Dye }
 import ./item { Art, Item, Layer, Relation, Rule }
+import ./item_id { read_id_line }
 import ./outfit { Tag }
 import ./rig { Facing, Part, Slot }
 import ./shape_text { Mistake, not_one_of, read_shape }
@@ -82,6 +83,13 @@ fn Draft.declare(edit self, words: [Str]) {
     }
     ["layer", ..] => @begin_layer(before_comment(words)[1..])
     ["retired"] => @item.is_retired = true
+    ["id", ..] => if read_id_line(words, @item.tag) is some(line) {
+      if (@item.id_line else line) != line {
+        fail Mistake { message: "This text has the ids of two different items." }
+      }
+
+      @item.id_line = line
+    }
     else => fail Mistake {
       message: "Expected slot, dye, hide, swap, rule, layer, retired, or a shape such as “front: dye oval 0 80 9 9”.",
     }

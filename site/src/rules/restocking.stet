@@ -1,24 +1,38 @@
-// The items that were added or revised in this browser. They're kept as their texts, by tag, and
-// the wardrobe is made afresh from those after each change.
+// The items that were added or revised in this browser. They're kept as their texts and ids, by
+// tag, and the wardrobe is made afresh from those after each change.
+import json { Json }
 import ./drafts { judge }
 import ./item { Item }
+import ./item_id { ItemId }
 import ./item_text { read_item }
 import ./outfit { Tag }
 import ./wardrobe { Wardrobe }
+
+pub data SavedItems { sources: Map<Text, Text> = Map(), ids: Map<Text, ItemId> = Map() }
+pub SavedItems is Json
 
 pub data Restocked { wardrobe: Wardrobe, unreadable_tags: List<Text> }
 
 // `seen` is what the artist knows to be saved under the item's tag. Returns false if that's no
 // longer so, as after a save in another tab.
-pub fn keep(edit sources: Map<Text, Text>, item: Item, seen: Text?) -> Bool {
-  claim result == ((old sources).get(item.tag) == seen)
-  claim if result { sources.get(item.tag) == item.source } else { identical(sources, old sources) }
+pub fn keep(edit saved: SavedItems, item: Item, seen: Text?) -> Bool {
+  claim result == ((old saved).sources.get(item.tag) == seen)
+  claim if result {
+    saved.sources.get(item.tag) == item.source and saved.ids.get(item.tag) == item.id
+  } else {
+    identical(saved, old saved)
+  }
 
   // No text is lost unless the artist has seen it.
-  claim every tag, text in old sources { sources.get(tag) == text or seen == text }
+  claim every tag, text in (old saved).sources { saved.sources.get(tag) == text or seen == text }
 
-  if sources.get(item.tag) != seen { return false }
-  sources[item.tag] = copy item.source
+  if saved.sources.get(item.tag) != seen { return false }
+  saved.sources[item.tag] = copy item.source
+  match item.id {
+    some(id) => saved.ids[item.tag] = copy id
+    none => _ = saved.ids.swap_remove(item.tag)
+  }
+
   true
 }
 
@@ -29,38 +43,43 @@ fn read_saved(tag: Str, source: Str) -> Item? {
 }
 
 // A saved item takes the place of a built-in one with its tag, unless it would change the slot.
-spec fn is_restocked(tag: Tag, source: Str, now: Wardrobe, stock: Wardrobe) -> Bool {
-  if read_saved(tag, source) is some(item) and (stock.slot_of(tag) else item.slot) == item.slot {
-    now.holds(item)
+spec fn is_restocked(tag: Tag, saved: SavedItems, now: Wardrobe, stock: Wardrobe) -> Bool {
+  if saved.sources.get(tag) is some(source)
+      and read_saved(tag, source) is some(item)
+      and (stock.slot_of(tag) else item.slot) == item.slot {
+    now.holds(Item {
+      ..item,
+      id: if stock.items.has(tag) { stock.id_of(tag) } else { saved.ids.get(tag) },
+    })
   } else {
     identical(now.items.get(tag), stock.items.get(tag))
   }
 }
 
-pub fn restock(stock: Wardrobe, sources: Map<Text, Text>) -> Restocked {
+pub fn restock(stock: Wardrobe, saved: SavedItems) -> Restocked {
   claim result.wardrobe.grew_from(stock)
-  claim every tag: Tag {
-    if sources.get(tag) is some(source) {
-      is_restocked(tag, source, result.wardrobe, stock)
-    } else {
-      identical(result.wardrobe.items.get(tag), stock.items.get(tag))
-    }
-  }
+  claim every tag: Tag { is_restocked(tag, saved, result.wardrobe, stock) }
 
   var wardrobe = stock, unreadable_tags = List<Text>()
-  for saved_tag, text in sources {
+  for saved_tag, text in saved.sources {
     invariant wardrobe.grew_from(stock)
     invariant every tag: Tag {
-      if sources.get(tag) is some(source) and not _rest.has(tag) {
-        is_restocked(tag, source, wardrobe, stock)
+      if not _rest.has(tag) {
+        is_restocked(tag, saved, wardrobe, stock)
       } else {
         identical(wardrobe.items.get(tag), stock.items.get(tag))
       }
     }
 
-    item = read_saved(saved_tag, text) else {
+    var item = read_saved(saved_tag, text) else {
       unreadable_tags.push(saved_tag)
       continue
+    }
+
+    item.id = if stock.items.has(item.tag) {
+      stock.id_of(item.tag)
+    } else {
+      saved.ids.get(item.tag)
     }
 
     wardrobe.put(item) catch _ { unreadable_tags.push(saved_tag) }
@@ -72,21 +91,21 @@ pub fn restock(stock: Wardrobe, sources: Map<Text, Text>) -> Restocked {
 // Saving what the workshop accepts adds or revises that item, and leaves every other as it was.
 pub proof fn saving_grows_the_wardrobe(
   stock: Wardrobe,
-  sources: Map<Text, Text>,
+  saved: SavedItems,
   text: Str,
   revising: Tag?,
 ) {
-  claim if restock(stock, sources) returns before
+  claim if restock(stock, saved) returns before
       and judge(text, revising, before.wardrobe) returns :accepted(item, _)
-      and after_saving(item, stock, sources) returns now {
+      and after_saving(item, stock, saved) returns now {
     now.grew_from(before.wardrobe)
       and now.holds(item)
       and now.differs_just_in(item.tag, before.wardrobe)
   }
 }
 
-fn after_saving(item: Item, stock: Wardrobe, take sources: Map<Text, Text>) -> Wardrobe {
-  seen = copy sources.get(item.tag)
-  _ = keep(edit sources, item, seen)
-  restock(stock, sources).wardrobe
+fn after_saving(item: Item, stock: Wardrobe, take saved: SavedItems) -> Wardrobe {
+  seen = copy saved.sources.get(item.tag)
+  _ = keep(edit saved, item, seen)
+  restock(stock, saved).wardrobe
 }

@@ -7,7 +7,8 @@ fn stock() -> Wardrobe {
 }
 
 fn restocked_from(saved: [(Str, Str)]) -> (List<Text>, List<Text>) {
-  restocked = restock(stock(), Map.of(saved, ((tag, source)) => ("{tag}", "{source}")))
+  sources = Map.of(saved, ((tag, source)) => ("{tag}", "{source}"))
+  restocked = restock(stock(), SavedItems { sources })
   (restocked.wardrobe.items.values().map(item => item.name), restocked.unreadable_tags)
 }
 

@@ -1,6 +1,7 @@
-// The items that can be worn. Nothing here removes a tag or moves it to another slot, and that's
+// The items that can be worn. Nothing here removes a tag, or changes its slot or its id, and that's
 // all that a share code depends on.
 import ./item { Item }
+import ./item_id { ItemId }
 import ./outfit { Outfit, Tag }
 import ./rig { Slot }
 
@@ -12,6 +13,8 @@ pub fn Wardrobe.new() -> Wardrobe { Wardrobe { items: Map() } }
 
 pub fn Wardrobe.slot_of(self, tag: Tag) -> Slot? { @items.get(tag)?.slot }
 
+pub fn Wardrobe.id_of(self, tag: Tag) -> ItemId? { (try @items.get(tag)).id }
+
 pub fn Wardrobe.item_in(self, outfit: Outfit, slot: Slot) -> Frozen<Item>? {
   @items.get((try outfit.worn.get(slot)).tag)
 }
@@ -21,7 +24,9 @@ pub fn Wardrobe.stowed_in(self, outfit: Outfit) -> List<Frozen<Item>> {
 }
 
 pub spec fn Wardrobe.grew_from(self, earlier: Wardrobe) -> Bool {
-  every tag, _ in earlier.items { @slot_of(tag) == earlier.slot_of(tag) }
+  every tag, _ in earlier.items {
+    @slot_of(tag) == earlier.slot_of(tag) and @id_of(tag) == earlier.id_of(tag)
+  }
 }
 
 pub spec fn Wardrobe.holds(self, item: Item) -> Bool {
@@ -41,6 +46,7 @@ pub spec fn Wardrobe.supplies(self, outfit: Outfit) -> Bool {
 
 // Adds an item, or revises the one that has its tag.
 pub fn Wardrobe.put(edit self, take item: Item) {
+  proved require not @items.has(item.tag) or @id_of(item.tag) == item.id
   claim @grew_from(old self)
   claim fails == ((old self).slot_of(item.tag) is some(slot) and slot != item.slot)
   claim if fails { identical(self, old self) } else { @slot_of(item.tag) == item.slot }

@@ -1,6 +1,5 @@
 // The wardrobe and the rules that the studio works with. The artist's changes to them are kept in
 // this browser.
-import json { Json }
 import storage
 import ../catalog
 import ../rules/figure { Figure, dress }
@@ -8,19 +7,15 @@ import ../rules/item { Item, Rule }
 import ../rules/wardrobe { Wardrobe }
 import ../rules/outfit { Outfit, Tag }
 import ../rules/rulebook { RuleId, Rulebook }
-import ../rules/restocking { keep, restock }
+import ../rules/restocking { SavedItems, keep, restock }
 import ../rules/survey { Misfit, survey_wardrobe }
-
-// The text of each item that was added or revised here, by its tag.
-data SavedItems { sources: Map<Text, Text> = Map() }
-SavedItems is Json
 
 live saved_items = storage.slot("items", SavedItems {}, shows_notice: false)
 live saved_rules = storage.slot("rules", Rulebook {})
 
 pub live body = catalog.body()
 pub live stock = catalog.stock()
-live restocked = restock(@stock, @saved_items.value.sources)
+live restocked = restock(@stock, @saved_items.value)
 pub live wardrobe = @restocked.wardrobe
 pub live unreadable_tags = @restocked.unreadable_tags
 
@@ -37,13 +32,16 @@ pub fn saved_text(tag: Tag) -> Text? { @saved_items.value.sources.get(tag) }
 pub type Saving = saved | blocked | failed
 
 pub fn save_item(item: Item, seen: Text?) -> Saving {
-  if not @saved_items.change(it => keep(edit it.sources, item, seen)) { return :blocked }
+  if not @saved_items.change(it => keep(edit it, item, seen)) { return :blocked }
   if not @saved_items.has_failed { return :saved }
 
   // A slot holds on to a change that it couldn't store, and would store it along with the next.
   @saved_items.change(it => match seen {
     some(text) => it.sources[item.tag] = copy text
-    none => _ = it.sources.swap_remove(item.tag)
+    none => {
+      _ = it.sources.swap_remove(item.tag)
+      _ = it.ids.swap_remove(item.tag)
+    }
   })
 
   :failed

@@ -20,13 +20,15 @@ pub fn start_new() {
   @job = Job { revising: none, first_text: drafts.starter_text(tag) }
 }
 
-pub fn revise(tag: Tag, text: Str) {
+pub fn revise(item: Item) { open(item.tag, drafts.text_to_edit(item)) }
+
+fn open(tag: Tag, text: Str) {
   @job = Job { revising: tag, first_text: text, seen: studio.saved_text(tag) }
 }
 
-pub fn draw(gap: Gap, source: Str) {
-  stub = drafts.with_stub(source, gap)
-  revise(gap.tag, stub.above + stub.below)
+pub fn draw(gap: Gap, item: Item) {
+  stub = drafts.with_stub(drafts.text_to_edit(item), gap)
+  open(gap.tag, stub.above + stub.below)
   Window.place_caret("item-text", stub.above)
   Window.focus("item-text")
 }

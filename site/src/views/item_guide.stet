@@ -18,6 +18,7 @@ const lines = [
   ),
   ("back: nothing", "Says that an alternate shows nothing from there."),
   ("retired", "Takes the item off the racks. Old codes can still wear it."),
+  ("id …", "Edit adds this. It tells your item from others with its tag, so send it along."),
 ]
 
 pub view ItemGuide() {

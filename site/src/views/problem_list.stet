@@ -70,7 +70,7 @@ view ProblemCard(problem: Problem) {
         :gap(gap) => {
           "Until it's drawn, it shows in magenta. "
           if studio.wardrobe.items.get(gap.tag) is some(item) {
-            <button class="link" on.click={workshop.draw(gap, item.source)}>"Draw it"</button>
+            <button class="link" on.click={workshop.draw(gap, item)}>"Draw it"</button>
           }
         }
       }

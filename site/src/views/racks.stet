@@ -103,9 +103,7 @@ view Retired(slot: Slot) {
 }
 
 view EditButton(item: Frozen<Item>) {
-  <button class="link hint" on.click={workshop.revise(item.tag, item.source)}>
-    "Edit {item.name}"
-  </button>
+  <button class="link hint" on.click={workshop.revise(item)}>"Edit {item.name}"</button>
 }
 
 view Tile(item: Frozen<Item>) {

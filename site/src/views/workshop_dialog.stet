@@ -61,7 +61,7 @@ pub view WorkshopDialog(job: Job) {
           }
         </div>
         <small class="muted">
-          "Items are kept in this browser. To pass one on, send its text."
+          "Items are kept in this browser. To pass one on, save it, and send all the text that Edit shows."
         </small>
         <ItemGuide/>
       </div>
