@@ -12,7 +12,7 @@ test "an old code draws the same after new items are added ahead of the old ones
 
   for seed in u64(0)..20 {
     outfit = surprise(stock, seed)
-    reread = decode(encode(outfit), grown)
+    reread = decode(encode(outfit, stock), grown)
     expect reread == outfit
     expect dress(body, reread, grown, Rulebook {}).stacks()
       == dress(body, outfit, stock, Rulebook {}).stacks()

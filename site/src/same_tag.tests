@@ -1,7 +1,8 @@
 // Items that were made in different browsers can have one tag. Each browser here has one XHAT.
+import json
 import test_tabs { BrowserTab, css, open_tab }
 import ./app
-import ./page_helpers { add_item, code_on, drawn, wear_code }
+import ./page_helpers { add_item, code_on, drawn, exported, wear_code }
 import ./rules/item_text { read_item }
 
 with test_tabs
@@ -55,6 +56,68 @@ test "a code or a link is refused where its tag belongs to a different item" {
   b.visit("/#{pirate_code}")
   expect b.has_text(css(".toast"), "The link's outfit wasn't put on. {not_that_hat}")
   expect code_on(b) == bare
+}
+
+test "a copy and a complete rewrite are the same item, and Edit refuses it over another" {
+  set_time_limit(300s)
+  (a, b, c) = (open_bare("A"), open_bare("B"), open_bare("C"))
+  add_item(a, pirate)
+  add_item(b, straw)
+  (first_code, straw_code) = (code_on(a), code_on(b))
+  add_item(c, shown_by_edit(a, "Pirate hat"))
+  expect_worn(c, first_code, "Pirate hat")
+  rewrite(a, "Pirate hat", captain)
+  a.reload()
+  expect drawn(a).has("Captain's hat: hat")
+  expect exported(a, "Text, for the artist").starts_with("Share code: {code_on(a)}\n")
+  expect_worn(a, first_code, "Captain's hat")
+  expect_worn(c, code_on(a), "Pirate hat")
+  expect_worn(a, code_on(c), "Captain's hat")
+
+  b.click("Edit Straw hat")
+  b.type("Item text", shown_by_edit(a, "Captain's hat"))
+  expect b.texts(css(".mistake"))
+    == ["Line 5: This is the text of a different item that's also tagged XHAT."]
+  expect b.is_disabled("Save to wardrobe")
+  b.click("Close")
+  b.click("Discard")
+  expect_worn(b, straw_code, "Straw hat")
+}
+
+test "a code of built-in items is spelled the same after a revision" {
+  set_time_limit(120s)
+  code = "SKIN1-HOOD3-CAPE0-03"
+  tab = open_tab("/#{code}")
+  expect code_on(tab) == code
+  rewrite(tab, "Hood", pirate.replace("XHAT", "HOOD"))
+  expect code_on(tab) == code
+  expect_worn(tab, code, "Pirate hat")
+  expect code_on(tab) == code
+}
+
+test "an item from before there were ids keeps its codes, and its copies open each other's" {
+  set_time_limit(300s)
+  (a, b, c, old_code) = (open_bare("A"), open_bare("B"), open_bare("C"), "SKIN1-XHAT9-36")
+  a.store(:local, "items", `{"sources": {"XHAT": ` + json.encode(pirate) + "}}")
+  expect_worn(a, old_code, "Pirate hat")
+  shown_code = code_on(a)
+  add_item(b, shown_by_edit(a, "Pirate hat"))
+  rewrite(a, "Pirate hat", captain)
+  add_item(c, shown_by_edit(a, "Captain's hat"))
+  for code in [old_code, shown_code, code_on(a), code_on(b), code_on(c)] {
+    expect_worn(a, code, "Captain's hat")
+    expect_worn(b, code, "Pirate hat")
+  }
+}
+
+test "the text that Draw it shows is the same item too" {
+  set_time_limit(120s)
+  (a, b) = (open_tab("/#SKIN1-LONG1-HOOD3-68", browser: "A"), open_bare("B"))
+  add_item(a, "item XBOB Bob\nslot hair\nlayer back_hair\nall: dye oval 0 110 50 30")
+  a.click("Draw it")
+  add_item(b, a.value("Item text"))
+  wear_code(b, code_on(a))
+  expect b.count(css(".refusal")) == 0 and code_on(b) == code_on(a)
 }
 
 // How B came by its hat. A made the Pirate hat, and then rewrote it as the Captain's.

@@ -104,7 +104,7 @@ test "the page shows just what's worn now, however it came to be worn" {
       future.clear()
     }
 
-    expect code_on(tab) == encode(outfit)
+    expect code_on(tab) == encode(outfit, stock)
     expect (tab.is_disabled("Undo"), tab.is_disabled("Redo"))
       == (past.is_empty(), future.is_empty())
     expect_shown(tab, dress(body, outfit, stock, Rulebook {}), facing)

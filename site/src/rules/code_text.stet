@@ -1,6 +1,8 @@
 // How a share code is spelled, as in SKIN1-LONG1-HOOD3-68. That's the skin, then each item's tag
-// and dye, and then two check digits. Nothing here knows of a wardrobe.
+// and dye, and then two check digits. An item's id comes right after it, as in SKIN1-XHAT9-K7Q2M-19.
+// Nothing here knows of a wardrobe.
 import ./dyes { Dye, Skin }
+import ./item_id { ItemId }
 import ./outfit { Tag, Worn }
 
 part proofs/typos
@@ -9,24 +11,29 @@ const head_size = 5
 const group_size = 6
 const check_size = 3
 
-pub data Choices { skin: Skin, listed: List<Worn> }
+pub type Group = item(Worn) | id(ItemId)
+
+pub data Choices { skin: Skin, groups: List<Group> }
 
 pub type Misspelled = not_a_code | damaged | unknown_color
 
-spec fn is_group_at(code: [u8], at: Int, worn: Worn) -> Bool {
+spec fn is_group_at(code: [u8], at: Int, group: Group) -> Bool {
   0 <= at
     and at + group_size <= code.size
     and code[at] == '-'
-    and code[at + 5] == worn.dye.mark
-    and (every i in 0..4 { code[at + 1 + i] == worn.tag[i] })
+    and match group {
+      :item(worn) =>
+        code[at + 5] == worn.dye.mark and every i in 0..4 { code[at + 1 + i] == worn.tag[i] }
+      :id(id) => every i in 0..5 { code[at + 1 + i] == id[i] }
+    }
 }
 
 pub spec fn spells(code: [u8], choices: Choices) -> Bool {
-  end = head_size + group_size * choices.listed.size
+  end = head_size + group_size * choices.groups.size
   code.size == end + check_size
     and code.starts_with("SKIN")
     and code[4] == choices.skin.mark
-    and (every i, worn in choices.listed { is_group_at(code, head_size + group_size * i, worn) })
+    and (every i, group in choices.groups { is_group_at(code, head_size + group_size * i, group) })
     and code[end..] == check_group(code[..end])
 }
 
@@ -43,13 +50,16 @@ pub fn spell(choices: Choices) -> List<u8> {
   claim spells(result, choices) and result.is_ascii()
 
   var code: List<u8> = ['S', 'K', 'I', 'N', choices.skin.mark]
-  for done, worn in choices.listed {
+  for done, group in choices.groups {
     invariant code.size == head_size + group_size * done and code.is_ascii()
     invariant every i in 0..done {
-      is_group_at(code, head_size + group_size * i, choices.listed[i])
+      is_group_at(code, head_size + group_size * i, choices.groups[i])
     }
 
-    code.extend(['-', worn.tag[0], worn.tag[1], worn.tag[2], worn.tag[3], worn.dye.mark])
+    code.extend(match group {
+      :item(worn) => ['-', worn.tag[0], worn.tag[1], worn.tag[2], worn.tag[3], worn.dye.mark]
+      :id(id) => ['-', id[0], id[1], id[2], id[3], id[4]]
+    })
   }
 
   concat([code, check_group(code)])
@@ -66,26 +76,27 @@ pub fn parse(code: [u8]) -> Choices {
   if end < head_size or (end - head_size) % group_size != 0 { fail Misspelled.damaged }
   if code[end..] != check_group(code[..end]) { fail Misspelled.damaged }
   skin = Skin.all.first_where(skin => skin.mark == code[4]) else fail Misspelled.unknown_color
-  var listed = List<Worn>()
+  var groups = List<Group>()
   for done in 0..(end - head_size) / group_size {
-    listed.push(parse_group(code, head_size + group_size * done))
+    groups.push(parse_group(code, head_size + group_size * done))
   }
 
-  Choices { skin, listed }
+  Choices { skin, groups }
 }
 
-fn parse_group(code: [u8], at: Size) -> Worn {
+fn parse_group(code: [u8], at: Size) -> Group {
   require at + group_size <= code.size
   claim if succeeds { is_group_at(code, at, result) }
-  claim every worn: Worn {
-    if is_group_at(code, at, worn) { succeeds and result == worn }
+  claim every group: Group {
+    if is_group_at(code, at, group) { succeeds and result == group }
   }
 
   if code[at] != '-' { fail Misspelled.damaged }
+  if code[at + 1..at + 6].utf8() is some(whole) and ItemId.of(whole) is some(id) { return :id(id) }
   letters = code[at + 1..at + 5].utf8() else fail Misspelled.damaged
   tag = Tag.of(letters) else fail Misspelled.damaged
   dye = Dye.all.first_where(dye => dye.mark == code[at + 5]) else fail Misspelled.unknown_color
-  Worn { tag, dye }
+  :item(Worn { tag, dye })
 }
 
 // The sum is taken modulo a prime, as a bank account's is, so that one wrong character or two

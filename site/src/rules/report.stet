@@ -1,6 +1,6 @@
 // What's exported: the layer lists, the missing alternates, the contradictions and the share code.
 import json { Json }
-import ./code_text { Choices }
+import ./code_text
 import ./figure { Figure, Stack }
 import ./findings { Problem, facings_in_words, find_problems, ruling_sentence }
 import ./fitting { Fitted }
@@ -50,7 +50,7 @@ pub type Report {
 pub Report is Json
 
 pub fn Report.new(outfit: Outfit, wardrobe: Wardrobe, figure: Figure) -> Report {
-  claim code_text.spells(result.share_code, Choices { skin: outfit.skin, listed: outfit.listed() })
+  claim code_text.spells(result.share_code, share_code.choices_of(outfit, wardrobe))
   claim if figure.stacks() returns stacks {
     result.views.size == stacks.size and every i, stack in stacks { result.views[i].lists(stack) }
   }
@@ -62,7 +62,7 @@ pub fn Report.new(outfit: Outfit, wardrobe: Wardrobe, figure: Figure) -> Report 
   stacks = figure.stacks()
   problems = find_problems(stacks)
   Report {
-    share_code: share_code.encode(outfit),
+    share_code: share_code.encode(outfit, wardrobe),
     contradictions: problems
       .filter(it => it.is_contradiction())
       .map(it => ContradictionEntry { rules: it.sentences(), facings: it.facings }),

@@ -3,8 +3,9 @@ import ./dyes { Dye, Skin }
 import ./item { Item }
 import ./outfit { Worn }
 
-// Its check digits were worked out separately.
+// Their check digits were worked out separately.
 const hooded = "SKIN1-LONG1-HOOD3-68"
+const capped = "SKIN1-LONG1-XCAP9-K7Q2M-35"
 
 fn stock(edit wardrobe: Wardrobe, tag: Tag, slot: Slot) {
   wardrobe.put(Item { tag, name: "Sample", slot, dye: :linen })
@@ -20,10 +21,10 @@ fn small_wardrobe() -> Wardrobe {
 
 test "a code is spelled by slot, whatever was put on first" {
   var outfit = Outfit {}
-  expect encode(outfit) == "SKIN1-68"
+  expect encode(outfit, small_wardrobe()) == "SKIN1-68"
   outfit.put_on(:head, Worn { tag: "HOOD", dye: :moss })
   outfit.put_on(:hair, Worn { tag: "LONG", dye: :ginger })
-  expect encode(outfit) == hooded
+  expect encode(outfit, small_wardrobe()) == hooded
   expect decode(hooded, small_wardrobe()) == outfit
 }
 
@@ -36,18 +37,38 @@ test "a code that can't be worn in full is refused" {
   expect decode("SKINZ-12", wardrobe) fails Misspelled.unknown_color
 }
 
+fn with_cap(id: ItemId?) -> Wardrobe {
+  var wardrobe = small_wardrobe()
+  wardrobe.put(Item { tag: "XCAP", name: "Cap", slot: :head, dye: :linen, id })
+  wardrobe
+}
+
+test "an item's id follows it, and counts where the code and the wardrobe both have one" {
+  (ours, theirs, old_one) = (with_cap("K7Q2M"), with_cap("K7Q2N"), with_cap(none))
+  outfit = decode(capped, ours)
+  expect encode(outfit, ours) == capped and encode(outfit, old_one) == "SKIN1-LONG1-XCAP9-33"
+  expect decode(capped, theirs) fails Unwearable.different_item("XCAP")
+  expect decode(capped, old_one) == outfit and decode("SKIN1-LONG1-XCAP9-33", theirs) == outfit
+}
+
+test "an id that follows no item is refused" {
+  code = each("SKIN1-K7Q2M-XCAP9-26", "SKIN1-XCAP9-K7Q2M-K7Q2N-52")
+  expect decode(code, with_cap("K7Q2M")) fails Misspelled.damaged
+}
+
 test "a code that's cut short, or has a wrong or a swapped character, is refused" {
-  for at in 0..hooded.size {
-    expect code_text.parse(hooded.bytes[..at]) fails
+  code = each(hooded, capped)
+  for at in 0..code.size {
+    expect code_text.parse(code.bytes[..at]) fails
     for wrong in u8('!')..='~' {
-      var typed: List<u8> = hooded.bytes
+      var typed: List<u8> = code.bytes
       typed[at] = wrong
-      if typed != hooded.bytes { expect code_text.parse(typed) fails }
+      if typed != code.bytes { expect code_text.parse(typed) fails }
     }
 
-    var swapped: List<u8> = hooded.bytes
+    var swapped: List<u8> = code.bytes
     swapped.swap(at, max(at - 1, 0))
-    if swapped != hooded.bytes { expect code_text.parse(swapped) fails }
+    if swapped != code.bytes { expect code_text.parse(swapped) fails }
   }
 }
 

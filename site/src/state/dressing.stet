@@ -16,7 +16,7 @@ live last_code = storage.slot("outfit", examples.all[0].code)
 pub var outfit = share_code.decode(@last_code.value, studio.wardrobe) catch _ { Outfit {} }
 pub var history = undo.History<Outfit>.new()
 
-pub live code = share_code.encode(@outfit)
+pub live code = share_code.encode(@outfit, studio.wardrobe)
 pub live figure = studio.figure_in(@outfit)
 pub live stacks = @figure.stacks()
 pub live problems = find_problems(@stacks)

@@ -5,10 +5,10 @@ pub proof fn a_cut_code_is_no_code(code: [u8], choices: Choices, size: Size, oth
   require spells(code, choices) and size < code.size
   claim not spells(code[..size], other)
 
-  // A shorter code would have its check digits where this one has a tag's letters.
-  count = other.listed.size
-  if count < choices.listed.size {
-    prove is_group_at(code, head_size + group_size * count, choices.listed[count])
+  // A shorter code would have its check digits where this one has the first letter of a tag or an id.
+  count = other.groups.size
+  if count < choices.groups.size {
+    prove is_group_at(code, head_size + group_size * count, choices.groups[count])
   }
 }
 
