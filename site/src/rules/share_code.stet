@@ -217,5 +217,13 @@ pub proof fn a_shared_tag_is_not_enough(
     }
   }
 
-  code_text.a_code_is_tidy(encode(outfit, theirs), choices_of(outfit, theirs))
+  choices = choices_of(outfit, theirs)
+  code_text.a_code_is_tidy(encode(outfit, theirs), choices)
+  prove code_text.parse(encode(outfit, theirs)) == choices
+  if read_pasted(pasted, ours) returns _ {
+    prove tidy(pasted) == encode(outfit, theirs)
+    prove names_no_other_item(choices.groups, ours)
+    prove every _, worn in outfit.worn { items_in(choices.groups).has(worn) }
+    prove every _, worn in outfit.worn { choices.groups.has(:item(worn)) }
+  }
 }
