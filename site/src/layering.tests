@@ -1,7 +1,7 @@
 import json
 import test_tabs { BrowserTab, css, open_tab }
 import ./app
-import ./page_helpers { drawn, exported, first_path }
+import ./page_helpers { drawn, exported, first_path, pick }
 
 with test_tabs
 
@@ -89,4 +89,41 @@ test "a contradiction doesn't spread to an item's other layers" {
   tab.click("Back")
   expect drawn(tab)[6..9] == ["Fur cloak: cloak", "Fur cloak: mantle", "Quiver: pack"]
   expect tab.texts(css(".layers .place")).reversed()[6..9] == ["?", "8", "?"]
+}
+
+const war_paint =
+  "item XPNT War paint\nslot face\ndye crimson\nlayer head\nall: dye tint box -30 85 60 12"
+
+const stockings =
+  "item XSTK Stockings\nslot feet\ndye crimson\nlayer legs\nall: pair dye tube 14 M-12 215 L-13 250"
+
+test "war paint and stockings lie on the skin, wherever they're shown" {
+  tab = open_tab("/#SKIN1-68")
+  saved =
+    `{"sources": {"XPNT": ` + json.encode(war_paint) + `, "XSTK": ` + json.encode(stockings) + "}}"
+  tab.store(:local, "items", saved)
+  pick(tab, "Head", ["War paint"])
+  pick(tab, "Clothes", ["Stockings"])
+  expect drawn(tab)[..3] == ["Body: legs", "Stockings: legs", "Body: torso"]
+  expect drawn(tab)[8..] == ["Body: head", "War paint: head", "Body: face"]
+  expect tab.texts(css(".layers .name")).reversed() == drawn(tab)
+  expect tab.texts(css(".verdict")) == [all_well]
+
+  expect exported(tab, "Text, for the artist").contains("1. Body: legs\n   2. Stockings: legs\n")
+  front = json.parse(exported(tab, "JSON, for the game")).at("views").item(0).at("layers")
+  expect front.item(8).at("tag").text() == "BODY" and front.item(9).at("tag").text() == "XPNT"
+  from_the_front = "{exported(tab, "SVG, from four sides").split_text("<g ").list()[1]}"
+  starts =
+    drawn(tab)[8..].filter_map(layer => from_the_front.find_bytes(try first_path(tab, layer, "d")))
+  expect starts.size == 3 and starts == starts.sorted()
+
+  tab.click("Back")
+  expect drawn(tab)[7..] == ["Body: ears", "Body: head", "War paint: head"]
+}
+
+test "two items' layers of one part go by slot, and a hidden item still hides" {
+  tab = open_tab("/#SKIN1-HOOD3-FURSC-19")
+  expect drawn(tab)[8..10] == ["Hood: mantle", "Fur cloak: mantle"]
+  tab.visit("/#SKIN1-PLATA-PNCH1-WING9-21")
+  expect tab.texts(css(".put-away .name")) == ["Poncho: drape", "Plate armor: shoulders"]
 }
