@@ -1,5 +1,8 @@
-import ./rules/outfit { Tag }
-import ./rules/rig { Slot }
+import ./rules/figure { dress }
+import ./rules/fitting { body_tag }
+import ./rules/outfit { Outfit, Tag, Worn }
+import ./rules/rig { Facing, Slot }
+import ./rules/rulebook { Rulebook }
 
 // People hold codes with these tags. Add to this list, but never change a tag or its slot. The
 // names are here to catch a tag that has gone to a different item.
@@ -49,4 +52,20 @@ test "every tag that was ever published is still its item's, and in its slot" {
 // An item leaves alone the layers that have its own tag.
 test "no item can have the body's tag" {
   expect not stock().items.has(body().tag) and not body().tag.starts_with("X")
+}
+
+test "an item lies on each of the body's layers, from every direction and in any slot" {
+  (bare, slot, facing) = (body(), each(Slot.all), each(Facing.all))
+  expect bare.tag == body_tag
+  parts = bare.layers.map(layer => layer.part.name).join(" ")
+  var wardrobe = Wardrobe()
+  wardrobe.put(read_item("item XINK Ink\nslot {slot.name}\nlayer {parts}\nall: dye oval 0 90 9 9"))
+  var outfit = Outfit {}
+  outfit.put_on(slot, Worn { tag: "XINK", dye: :teal })
+  layers = dress(bare, outfit, wardrobe, Rulebook {}).stack(facing).layers
+  for at, layer in layers {
+    if layer.tag == bare.tag {
+      expect layers[at + 1..].any(other => other.part == layer.part)
+    }
+  }
 }

@@ -10,7 +10,7 @@ import ./rig { Facing, Part, Slot }
 import ./rulebook { Rulebook, Ruling }
 import ./spot { has_every_layer, is_fitted_from, listed_parts, name_of, spot_of }
 import ./stacking {
-  Scene, are_among, breaks_no_rule_silently, is_mentioned, is_quoted, is_taken_in, scene_of,
+  Scene, are_among, breaks_no_rule_silently, buries_an_item, is_mentioned, is_quoted, is_taken_in, scene_of,
 }
 import ./wardrobe { Wardrobe }
 
@@ -127,6 +127,9 @@ pub fn Figure.stack(self, facing: Facing) -> Stack {
   spec usual_scene = scene_of(usual, @rulings, facing)
   claim usual_scene.keeps_items_in_order(result.layers, usual, result.loops)
   claim if usual_scene.is_in_order() { result.layers.map(name_of) == usual.map(name_of) }
+
+  // Unless a rule moves layers, what's painted on the body lies on it.
+  claim if usual_scene.is_in_order() { not buries_an_item(result.layers) }
 
   claim never panics
   claim terminates

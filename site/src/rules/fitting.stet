@@ -7,6 +7,8 @@ import ./spot {
   Spot, blank_means_no_shapes, has_every_layer, is_fitted_from, listed_parts, name_of, spot_of,
 }
 
+pub const body_tag: Tag = "BODY"
+
 // An item that's on the figure.
 pub data Piece { item: Frozen<Item>, dye: Dye }
 

@@ -1,6 +1,6 @@
 // What a stack has to be, in terms of layers, parts and rules. Only claims use this.
 import ./figure { Step }
-import ./fitting { Fitted }
+import ./fitting { Fitted, body_tag }
 import ./links { demands }
 import ./ordering { is_as_usual_as, is_behind }
 import ./rig { Facing, Part }
@@ -128,6 +128,15 @@ pub spec fn Scene.keeps_items_in_order(
 ) -> Bool {
   any order: List<Size> {
     is_taken_in(order, layers, usual) and @is_best(order, usual, loops)
+  }
+}
+
+// Whether the body is drawn over an item's layer of the same part.
+pub spec fn buries_an_item(layers: [Fitted]) -> Bool {
+  any later, upper in layers {
+    any lower in layers[..later] {
+      upper.part == lower.part and upper.tag == body_tag and lower.tag != body_tag
+    }
   }
 }
 
