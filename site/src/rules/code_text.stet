@@ -1,6 +1,6 @@
 // How a share code is spelled, as in SKIN1-LONG1-HOOD3-68. That's the skin, then each item's tag
-// and dye, and then two check digits. An item's id comes right after it, as in SKIN1-XHAT9-K7Q2M-19.
-// Nothing here knows of a wardrobe.
+// and dye, and then two check digits. An item's id comes right after it, as in
+// SKIN1-XHAT9-K7Q2M-19. Nothing here knows of a wardrobe.
 import ./dyes { Dye, Skin }
 import ./item_id { ItemId }
 import ./outfit { Tag, Worn }
@@ -18,14 +18,11 @@ pub data Choices { skin: Skin, groups: List<Group> }
 pub type Misspelled = not_a_code | damaged | unknown_color
 
 spec fn is_group_at(code: [u8], at: Int, group: Group) -> Bool {
-  0 <= at
-    and at + group_size <= code.size
-    and code[at] == '-'
-    and match group {
-      :item(worn) =>
-        code[at + 5] == worn.dye.mark and every i in 0..4 { code[at + 1 + i] == worn.tag[i] }
-      :id(id) => every i in 0..5 { code[at + 1 + i] == id[i] }
-    }
+  0 <= at and at + group_size <= code.size and code[at] == '-' and match group {
+    :item(worn) => code[at + 5] == worn.dye.mark
+      and every i in 0..4 { code[at + 1 + i] == worn.tag[i] }
+    :id(id) => every i in 0..5 { code[at + 1 + i] == id[i] }
+  }
 }
 
 pub spec fn spells(code: [u8], choices: Choices) -> Bool {

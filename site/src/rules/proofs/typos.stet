@@ -5,7 +5,8 @@ pub proof fn a_cut_code_is_no_code(code: [u8], choices: Choices, size: Size, oth
   require spells(code, choices) and size < code.size
   claim not spells(code[..size], other)
 
-  // A shorter code would have its check digits where this one has the first letter of a tag or an id.
+  // A shorter code would have its check digits where this one has the first letter of a tag or an
+  // id.
   count = other.groups.size
   if count < choices.groups.size {
     prove is_group_at(code, head_size + group_size * count, choices.groups[count])
