@@ -10,7 +10,8 @@ import ./rig { Facing, Part, Slot }
 import ./rulebook { Rulebook, Ruling }
 import ./spot { has_every_layer, is_fitted_from, listed_parts, name_of, spot_of }
 import ./stacking {
-  Scene, are_among, breaks_no_rule_silently, buries_an_item, is_mentioned, is_quoted, is_taken_in, scene_of,
+  Scene, are_among, breaks_no_rule_silently, buries_an_item, is_mentioned, is_quoted, is_taken_in,
+  scene_of,
 }
 import ./wardrobe { Wardrobe }
 
@@ -140,6 +141,8 @@ pub fn Figure.stack(self, facing: Facing) -> Stack {
   hidden = fitted.filter(layer => layer.fit is :hidden(_))
   proof names_are_kept(fit_layers(@pieces, facing), fitted, layers, hidden)
   proof marks_are_ignored(fit_layers(@pieces, facing), layers + hidden, @pieces, facing)
+  proof hiding_buries_nothing(fitted)
+  proof burying_goes_by_names(shown, layers)
   proof order_of_parts_is_ignored(
     scene_of(shown, @rulings, facing),
     scene_of(layers, @rulings, facing),
@@ -156,14 +159,12 @@ fn in_usual_order(pieces: [Piece], facing: Facing) -> List<Fitted> {
     result[i - 1].part.usual_depth(facing) <= result[i].part.usual_depth(facing)
   }
 
-  // Layers of one depth stay in the order that their items name them.
-  claim keeps_ties(
-    result,
-    fitted,
-    (a, b) => a.part.usual_depth(facing) < b.part.usual_depth(facing),
-  )
+  claim not buries_an_item(result)
 
-  fit_layers(pieces, facing).sorted_by(layer => layer.part.usual_depth(facing))
+  // Apart from that, layers of one depth go by slot, and then as their items name them.
+  claim keeps_ties(result, fitted, (a, b) => a.usual_place(facing) < b.usual_place(facing))
+
+  fit_layers(pieces, facing).sorted_by(layer => layer.usual_place(facing))
 }
 
 // `usual` has the layers that show, in their usual order.

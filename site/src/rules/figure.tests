@@ -71,7 +71,7 @@ test "a hidden layer is out of the stack, and out of any contradiction" {
 }
 
 // With so few items and parts, rules often bear on each other. The two arms have the same depth.
-const few_tags: List<Tag> = ["AAAA", "BBBB", "CCCC"]
+const few_tags: List<Tag> = ["AAAA", "BBBB", "BODY"]
 const few_parts: List<Part> = [:legs, :shirt, :left_arm, :right_arm, :mantle, :head, :hat]
 
 fn random_figure(edit dice: random.Rng) -> Figure {
@@ -132,7 +132,9 @@ test "a stack is the best of all the orders that the rules allow" (seed: u64, fa
   var dice = random.new(seed)
   for _ in 0..10 {
     figure = random_figure(edit dice)
-    usual = fit_layers(figure.pieces, facing).sorted_by(layer => layer.part.usual_depth(facing))
+    fitted = fit_layers(figure.pieces, facing)
+    body_first = fitted.filter(it => it.tag == "BODY") + fitted.filter(it => it.tag != "BODY")
+    usual = body_first.sorted_by(layer => layer.part.usual_depth(facing))
     var orders = allowed_orders(usual, figure.rulings)
 
     // From the front, each layer stays over each of its own item's that any order lets it.

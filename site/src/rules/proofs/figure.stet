@@ -254,3 +254,20 @@ proof fn names_are_kept(unsorted: [Fitted], fitted: [Fitted], layers: [Fitted], 
   permutation_map(shown + hidden, unsorted, name_of)
   map_join(shown, hidden, name_of)
 }
+
+proof fn hiding_buries_nothing(layers: [Fitted]) {
+  require not buries_an_item(layers)
+  claim not buries_an_item(layers.filter(layer => layer.fit is not :hidden(_)))
+  decreases layers.size
+
+  if layers.size > 0 { hiding_buries_nothing(layers[..layers.size - 1]) }
+}
+
+proof fn burying_goes_by_names(usual: [Fitted], layers: [Fitted]) {
+  require not buries_an_item(usual)
+  claim if layers.map(name_of) == usual.map(name_of) { not buries_an_item(layers) }
+
+  if layers.map(name_of) == usual.map(name_of) {
+    prove every at in 0..layers.size { layers.map(name_of)[at] == usual.map(name_of)[at] }
+  }
+}
