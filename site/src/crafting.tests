@@ -202,3 +202,32 @@ test "a saved item that can no longer be read is reported" {
   tab.store(:local, "items", `{"sources": {"XMSK": "item XMSK Mask"}}`)
   expect tab.has_text(css(".racks"), "These saved items couldn't be read: XMSK.")
 }
+
+const broken_cap =
+  "item XBAD Cap\nslot head\nlayer hat\nall: dye M-62 72 C-60 0 60 0 62 Q0 64 -62 72Z"
+
+test "a path that has lost a number can't be saved" {
+  set_time_limit(120s)
+  tab = open_tab("/")
+  tab.click("New item")
+  tab.type("Item text", broken_cap)
+  expect tab.texts(css(".mistake"))
+    == ["Line 4: In this path, C takes 6 numbers at a time, but has 5."]
+  expect tab.is_disabled("Save to wardrobe")
+}
+
+test "an item that was saved with a broken path is still worn, and its next save has to mend it" {
+  set_time_limit(120s)
+  (tab, code) = (open_tab("/"), "SKIN1-XBAD9-84")
+  tab.store(:local, "items", `{"sources": {"XBAD": ` + json.encode(broken_cap) + "}}")
+  expect tab.is_visible("Cap") and not tab.has_text(css(".racks"), "couldn't be read")
+  wear_code(tab, code)
+  expect first_path(tab, "Cap: hat", "d") == "M-62 72 C-60 0 60 0 62 Q0 64 -62 72Z"
+  tab.click("Edit Cap")
+  expect tab.has_text(css(".mistake"), "Line 4: ") and tab.is_disabled("Save to wardrobe")
+  tab.type("Item text", tab.value("Item text").replace("Q", "72 Q"))
+  tab.click("Save to wardrobe")
+  tab.click("Cap")
+  wear_code(tab, code)
+  expect first_path(tab, "Cap: hat", "d") == "M-62 72 C-60 0 60 0 62 72 Q0 64 -62 72Z"
+}
