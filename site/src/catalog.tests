@@ -69,3 +69,9 @@ test "an item lies on each of the body's layers, from every direction and in any
     }
   }
 }
+
+// The workshop would refuse any revision of such an item.
+test "nothing that's built in has a broken path" {
+  expect body().broken_path is none
+  for _, item in stock().items { expect item.broken_path is none }
+}

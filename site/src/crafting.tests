@@ -212,7 +212,7 @@ test "a path that has lost a number can't be saved" {
   tab.click("New item")
   tab.type("Item text", broken_cap)
   expect tab.texts(css(".mistake"))
-    == ["Line 4: In this path, C takes 6 numbers at a time, but has 5."]
+    == ["Line 4: In this path, “C-60 0 60 0 62” has 5 numbers, but C takes 6 at a time."]
   expect tab.is_disabled("Save to wardrobe")
 }
 

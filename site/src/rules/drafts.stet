@@ -1,8 +1,8 @@
 // Decides whether what an artist has typed may go into the wardrobe.
 import ./findings { Gap }
-import ./item { Item }
+import ./item { BadLine, Item }
 import ./item_id { ItemId, are_different, id_from, id_line_text }
-import ./item_text { BadLine, before_comment, read_item }
+import ./item_text { before_comment, read_item }
 import ./outfit { Tag }
 import ./wardrobe { Wardrobe }
 
@@ -19,19 +19,20 @@ pub fn judge(source: Str, revising: Tag?, take wardrobe: Wardrobe) -> Verdict {
   }
 
   // A new item needs a free tag that starts with X. A revised one keeps its tag and its slot, and
-  // its text isn't that of a different item.
+  // its text isn't that of a different item. Neither may have a broken path.
   claim if read_item(source) returns item {
     (result is :accepted(_, _))
-      == if revising is some(kept) {
-        item.tag == kept
-          and ((old wardrobe).slot_of(kept) else item.slot) == item.slot
-          and not (item.id_line is some(line)
-            and line.id is some(theirs)
-            and (old wardrobe).id_of(kept) is some(ours)
-            and theirs != ours)
-      } else {
-        item.tag.starts_with("X") and not (old wardrobe).items.has(item.tag)
-      }
+      == (item.broken_path is none
+        and if revising is some(kept) {
+          item.tag == kept
+            and ((old wardrobe).slot_of(kept) else item.slot) == item.slot
+            and not (item.id_line is some(line)
+              and line.id is some(theirs)
+              and (old wardrobe).id_of(kept) is some(ours)
+              and theirs != ours)
+        } else {
+          item.tag.starts_with("X") and not (old wardrobe).items.has(item.tag)
+        })
   }
 
   // A copy is the item that it was copied from. Any other new item's id goes by its text alone.
@@ -49,6 +50,7 @@ pub fn judge(source: Str, revising: Tag?, take wardrobe: Wardrobe) -> Verdict {
     return :refused(BadLine { number: line_of("id", source), message })
   }
 
+  if item.broken_path is some(bad) { return :refused(bad) }
   item.id = id_for(item, wardrobe)
   wardrobe.put(item) catch fixed {
     message = "Share codes rely on this item's slot, so it has to stay {fixed.slot.name}."

@@ -26,6 +26,8 @@ pub Relation is Json
 pub data Rule { part: Part, relation: Relation, others: List<Part>, facings: List<Facing> }
 pub Rule is Json
 
+pub data BadLine { number: Size, message: Text }
+
 pub data Item {
   key tag: Tag,
   name: Text,
@@ -42,6 +44,9 @@ pub data Item {
   id: ItemId? = none,
   // What its text says of its id, if anything.
   id_line: IdLine? = none,
+  // Its first broken path. The workshop refuses one, but an item that was saved with one still
+  // reads.
+  broken_path: BadLine? = none,
   // The text that it was read from.
   source: Text = "",
 }

@@ -9,13 +9,12 @@
 //     layer hat
 //       front back: dye oval 0 84 48 46
 import ./dyes { Dye }
-import ./item { Art, Item, Layer, Relation, Rule }
+import ./item { Art, BadLine, Item, Layer, Relation, Rule }
 import ./item_id { read_id_line }
 import ./outfit { Tag }
+import ./path_data { check_path }
 import ./rig { Facing, Part, Slot }
 import ./shape_text { Mistake, not_one_of, read_shape }
-
-pub data BadLine { number: Size, message: Text }
 
 // The art under one `layer` line, which may serve several parts and versions.
 data Drawing { parts: List<Part>, versions: List<Text>, art: Art = Art {} }
@@ -39,7 +38,7 @@ pub fn read_item(source: Str) -> Item {
   var draft: Draft? = none
   for index, line in source.lines() {
     if line.is_blank() or line.trim().starts_with("#") { continue }
-    read_line(edit draft, line) catch mistake {
+    read_line(edit draft, line, index + 1) catch mistake {
       fail BadLine { number: index + 1, message: mistake.message }
     }
   }
@@ -52,11 +51,11 @@ pub fn read_item(source: Str) -> Item {
 
 const heading_help = "Start with “item”, a tag of four capitals and a name, as in “item HOOD Hood”."
 
-fn read_line(edit draft: Draft?, line: Str) {
+fn read_line(edit draft: Draft?, line: Str, number: Size) {
   words = line.words().list()
   if edit draft is some(begun) {
     if line.cut(':') is (views, some(shape)) {
-      begun.draw(views, shape)
+      begun.draw(views, shape, number)
     } else {
       begun.declare(words)
     }
@@ -152,13 +151,19 @@ pub fn before_comment(words: [Str]) -> [Str] {
   words
 }
 
-fn Draft.draw(edit self, views: Str, shape: Str) {
+fn Draft.draw(edit self, views: Str, shape: Str, number: Size) {
   if @drawings.is_empty() {
     fail Mistake { message: "Put a “layer” line above the first shape." }
   }
 
   facings = read_facings(views.words().list())
   shapes = if shape.trim() == "nothing" { [] } else { read_shape(shape.words().list()) }
+  if @item.broken_path is none and shapes.first() is some(drawn) {
+    check_path(drawn.path) catch mistake {
+      @item.broken_path = BadLine { number, message: mistake.message }
+    }
+  }
+
   for facing in facings {
     @drawings[@drawings.size - 1].art.views.get_or_insert(facing, []).extend(shapes)
   }

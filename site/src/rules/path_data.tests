@@ -10,6 +10,40 @@ fn complaint(source: Str) -> Text {
   "{bad.number}: {bad.message}"
 }
 
+test "a broken path is refused, with what's wrong" {
+  cases = [
+    ("M0 Q", "In this path, “M0” has 1 number, but M takes 2 at a time."),
+    ("Mzzz,,--", "In this path, “M” has 0 numbers, but M takes 2 at a time."),
+    ("M0 60", "This path only moves the pen, so it draws nothing."),
+    ("M0 60 m5 5", "This path only moves the pen, so it draws nothing."),
+    ("M0 60 L10 70 20", "In this path, “L10 70 20” has 3 numbers, but L takes 2 at a time."),
+    ("M0 60 h9z 5", "In this path, “z 5” should have no numbers."),
+    ("M0 60, h9", "In this path, “M0 60,” has a stray comma."),
+    ("M0 60 h9.", "In this path, “h9.” has a “-” or a “.” with no digit after it."),
+    ("M0 60 a9 9 0 2 0 5 5", "In this path, “a9 9 0 2 0 5 5” has a flag that isn't 0 or 1."),
+  ]
+  for (path, message) in cases { expect complaint(cap_with(path)) == "4: {message}" }
+}
+
+test "a path may be written as tightly as SVG allows" {
+  path = each("M0 60 20 60 10 40z", "M-10,60l20-.5.5-20z", "M-10 60a10 10 0 1020 0")
+  expect complaint(cap_with(path)) == "none"
+}
+
+test "the first broken path is named, whatever its brush and even in an alternate" {
+  brush = each("dye", "pair dye tint", "ink line 2", "dye tube 9")
+  source = "{cap_with("oval 0 9 9 9")}\nlayer hat as low\n\nback: {brush} M0 60 L\nall: dye M0"
+  expect complaint(source).starts_with("7: In this path, “L” has 0 numbers")
+}
+
+test "a path is refused or accepted, whatever is typed, and never panics" (keys: List<u8>) {
+  characters = "MAaHz01-., "
+  var path = "M"
+  for key in keys { path.push(characters[Int(key) % characters.size]) }
+  said = complaint(cap_with(path))
+  expect said == "none" or said.starts_with("4: ")
+}
+
 // This is SVG's grammar, with n for a number and f for a flag.
 table Verb   | letter: Str | takes: Str {
   move       | "M"         | "nn"
