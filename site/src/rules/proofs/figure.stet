@@ -266,8 +266,4 @@ proof fn hiding_buries_nothing(layers: [Fitted]) {
 proof fn burying_goes_by_names(usual: [Fitted], layers: [Fitted]) {
   require not buries_an_item(usual)
   claim if layers.map(name_of) == usual.map(name_of) { not buries_an_item(layers) }
-
-  if layers.map(name_of) == usual.map(name_of) {
-    prove every at in 0..layers.size { layers.map(name_of)[at] == usual.map(name_of)[at] }
-  }
 }
