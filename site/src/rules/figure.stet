@@ -1,6 +1,6 @@
 // A dressed figure, and the stack of layers that draws it from each direction.
 import ./dyes { Skin }
-import ./fitting { Fitted, Piece, fit_layers }
+import ./fitting { Fitted, Piece, body_tag, fit_layers }
 import ./item { Item, Layer, Relation }
 import ./links { demands, is_demanded, links_between }
 import ./loops { Link, cuts_off, has_no_way_back, is_loop, is_named }
@@ -161,10 +161,16 @@ fn in_usual_order(pieces: [Piece], facing: Facing) -> List<Fitted> {
 
   claim not buries_an_item(result)
 
-  // Apart from that, layers of one depth go by slot, and then as their items name them.
-  claim keeps_ties(result, fitted, (a, b) => a.usual_place(facing) < b.usual_place(facing))
+  // At one depth the body goes first. The rest go by slot, and then as their items name them.
+  claim keeps_ties(
+    result,
+    fitted,
+    (a, b) => (a.part.usual_depth(facing), a.tag != body_tag)
+      < (b.part.usual_depth(facing), b.tag != body_tag),
+  )
 
-  fit_layers(pieces, facing).sorted_by(layer => layer.usual_place(facing))
+  fit_layers(pieces, facing)
+    .sorted_by(layer => (layer.part.usual_depth(facing), layer.tag != body_tag))
 }
 
 // `usual` has the layers that show, in their usual order.

@@ -39,11 +39,6 @@ pub fn Fitted.id(self) -> Text { "{@tag}.{@part.name}" }
 
 pub fn Fitted.label(self) -> Text { "{@item_name}: {@part.label()}" }
 
-// At each depth the body goes first, so that an item's layer of the same part lies on the skin.
-pub fn Fitted.usual_place(self, facing: Facing) -> (Int, Bool) {
-  (@part.usual_depth(facing), @tag != body_tag)
-}
-
 pub fn Fitted.is_unsettled(self) -> Bool { @is_in_loop or @fit is :disputed(_) }
 
 // Returns the layers that have any art from this direction, including those that are hidden.
