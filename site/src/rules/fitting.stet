@@ -86,6 +86,21 @@ fn fitted_among(layer: Layer, piece: Piece, others: [Frozen<Item>], facing: Faci
   Fitted { tag: item.tag, item_name: item.name, part: layer.part, dye: piece.dye, fit, shapes }
 }
 
+// Whether the layer would be drawn, in any version, among these other items.
+pub fn is_in_sight(layer: Layer, others: [Frozen<Item>], facing: Facing) -> Bool {
+  spec spot = Spot { layer, others, facing }
+  claim result == (not spot.is_hidden() and not spot.is_blank())
+
+  fit = fit_layer(layer, others, facing)
+  proof blank_means_no_shapes(spot, fit)
+  fit is not :hidden(_) and not shapes_for(layer, fit, facing).is_empty()
+}
+
+// Whether the layer would be drawn in magenta among these other items.
+pub fn lacks_alternate(layer: Layer, others: [Frozen<Item>], facing: Facing) -> Bool {
+  fit_layer(layer, others, facing) is :missing(_) and is_in_sight(layer, others, facing)
+}
+
 fn fit_layer(layer: Layer, others: [Frozen<Item>], facing: Facing) -> Fit {
   spec is_hidden = any other in others { other.hides.has(layer.part) }
   spec is_asked = any other in others { other.swaps.has(layer.part) }

@@ -17,7 +17,15 @@ pub data Shape { paint: Paint, brush: Brush, path: Text, is_mirrored: Bool }
 // facing hasn't been drawn from there yet, and one with an empty list shows nothing on purpose.
 pub data Art { views: Map<Facing, List<Shape>> = Map() }
 
+pub fn Art.has_shapes(self, facing: Facing) -> Bool {
+  @views.get(facing) is some(shapes) and not shapes.is_empty()
+}
+
 pub data Layer { part: Part, plain: Frozen<Art>, alternates: Map<Text, Frozen<Art>> = Map() }
+
+pub fn Layer.has_any_art(self, facing: Facing) -> Bool {
+  @plain.has_shapes(facing) or @alternates.any((_, art) => art.has_shapes(facing))
+}
 
 pub type Relation = over | under
 pub Relation is Json

@@ -1,0 +1,41 @@
+// One row of Check wardrobe's list, and its words.
+import ./item { Item }
+import ./outfit { Outfit, Tag }
+import ./rig { Facing, Part }
+
+pub data Named { tag: Tag, name: Text }
+
+pub fn named(item: Frozen<Item>) -> Named { Named { tag: item.tag, name: item.name } }
+
+// An alternate that the owner lacks, and every item that needs it.
+pub data Drawing { owner: Named, part: Part, alternate: Text, askers: List<Named> }
+
+pub data Wish { asker: Named, alternate: Text }
+
+// Two items that want different alternates, and every item whose layer they can dispute.
+pub data Dispute { part: Part, first: Wish, second: Wish, owners: List<Named> }
+
+pub type Fault = dispute(Dispute) | drawing(Drawing)
+
+// An outfit that shows a fault, and a direction from which it does.
+pub data Sample { outfit: Outfit, facing: Facing }
+
+pub data Misfit { fault: Fault, facings: List<Facing>, sample: Sample }
+
+pub fn Fault.sentences(self) -> List<Text> {
+  match self {
+    :dispute(Dispute { part, first, second, owners }) => [
+      "{first.asker.name} wants {part.label()} {first.alternate}, and {second.asker.name} wants it {second.alternate}, for {in_words(owners)}.",
+    ]
+    :drawing(Drawing { owner, part, alternate, askers }) => {
+      verb = if askers.size == 1 { "needs" } else { "need" }
+      ["{owner.name} has no “{alternate}” {part.label()}, which {in_words(askers)} {verb}."]
+    }
+  }
+}
+
+pub fn in_words(items: [Named]) -> Text {
+  names = items.map(item => item.name)
+  if names.size < 2 { return names.join("") }
+  "{names[..names.size - 1].join(", ")} and {names[names.size - 1]}"
+}

@@ -1,0 +1,56 @@
+// Which items can be on the figure together, for Check wardrobe. A group of items stands for the
+// outfit that wears just those.
+import ./fitting { body_tag }
+import ./item { Item, Layer }
+import ./outfit { Outfit, Worn }
+import ./rig { Part, Slot }
+import ./wardrobe { Wardrobe }
+
+// `items` has the body, and then all that's on the racks.
+pub data Rack { body: Frozen<Item>, items: List<Frozen<Item>> }
+
+pub fn Rack.new(body: Frozen<Item>, wardrobe: Wardrobe) -> Rack {
+  Rack { body, items: [body] + in_rack_order(wardrobe).filter(item => not item.is_retired) }
+}
+
+// The artist's items go by tag, so that it doesn't matter which was saved first.
+pub fn in_rack_order(wardrobe: Wardrobe) -> List<Frozen<Item>> {
+  wardrobe.items.values()
+    .sorted_by(item => (Int(item.slot), if item.tag.starts_with("X") { item.tag[..] } else { "" }))
+}
+
+// The items that can make another's layer of this part show an alternate.
+pub fn Rack.askers(self, part: Part) -> List<Frozen<Item>> {
+  @items.filter(item => item.swaps.has(part) and not item.hides.has(part))
+}
+
+// The items that bear on the owner's layers, in the outfit that has just it and the group.
+pub fn Rack.others_than(self, owner: Frozen<Item>, group: [Frozen<Item>]) -> List<Frozen<Item>> {
+  (group + [@body]).filter(item => item.tag != owner.tag)
+}
+
+// Whether these are two items that can both be on the figure, with neither of them stowed.
+pub fn can_meet(a: Frozen<Item>, b: Frozen<Item>) -> Bool {
+  a.tag != b.tag and (a.tag == body_tag or b.tag == body_tag or not do_clash(a.slot, b.slot))
+}
+
+table do_clash_in_hands(a: Slot, b: Slot) -> Bool {
+  :both_hands               | :left_hand or :right_hand => true
+  :left_hand or :right_hand | :both_hands               => true
+  _                         | _                         => false
+}
+
+pub fn do_clash(a: Slot, b: Slot) -> Bool { a == b or do_clash_in_hands(a, b) }
+
+pub fn without_body(group: [Frozen<Item>]) -> List<Frozen<Item>> {
+  group.filter(item => item.tag != body_tag)
+}
+
+pub fn outfit_of(group: [Frozen<Item>]) -> Outfit {
+  worn = without_body(group).sorted_by(item => Int(item.slot))
+  Outfit { worn: Map.of(worn, item => (item.slot, Worn { tag: item.tag, dye: item.dye })) }
+}
+
+pub fn Rack.layers_of(self, part: Part) -> List<(Frozen<Item>, Layer)> {
+  @items.filter_map(item => (item, try item.layers.first_where(layer => layer.part == part)))
+}

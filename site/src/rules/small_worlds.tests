@@ -1,0 +1,149 @@
+// Wardrobes that are small enough to try every outfit of, which is the slow and obvious way to do
+// what Check wardrobe does. This goes by what the page would show, and shares nothing with the check.
+import random
+import ./figure { Stack, dress }
+import ./item { Art, Item, Layer, Relation, Rule }
+import ./outfit { Outfit, Tag, Worn }
+import ./rig { Facing, Part, Slot }
+import ./rulebook { RuleId, Rulebook }
+import ./samples { sample, sample_art }
+import ./wardrobe { Wardrobe }
+
+pub data World { body: Frozen<Item>, wardrobe: Wardrobe, rulebook: Rulebook = Rulebook {} }
+
+pub fn world_of(items: [Item], rulebook: Rulebook = Rulebook {}) -> World {
+  var wardrobe = Wardrobe()
+  for item in items { wardrobe.put(item) }
+  World { body: Frozen.of(sample("BODY", :top, [:torso])), wardrobe, rulebook }
+}
+
+// This has the outfits in which something is stowed too.
+pub fn World.outfits(self) -> List<Outfit> {
+  var outfits: List<Outfit> = [Outfit {}]
+  for _, item in @wardrobe.items {
+    if item.is_retired { continue }
+    for at in 0..outfits.size {
+      if outfits[at].worn.has(item.slot) { continue }
+      var outfit = outfits[at]
+      outfit.put_on(item.slot, Worn { tag: item.tag, dye: item.dye })
+      outfits.push(outfit)
+    }
+  }
+
+  outfits
+}
+
+pub fn World.stacks(self, outfit: Outfit) -> List<Stack> {
+  dress(@body, outfit, @wardrobe, @rulebook).stacks()
+}
+
+pub fn World.is_on_the_racks(self, outfit: Outfit) -> Bool {
+  outfit.worn.all((slot, worn) => {
+    @wardrobe.items.get(worn.tag) is some(item) and item.slot == slot and not item.is_retired
+  })
+}
+
+pub fn with_one_off(outfit: Outfit) -> List<Outfit> {
+  outfit.worn.keys().map(slot => {
+    var rest = outfit
+    rest.take_off(slot)
+    rest
+  })
+}
+
+const slots: List<Slot> = [:top, :head, :neck, :waist, :both_hands, :right_hand, :left_hand]
+const all_parts: List<Part> = [:torso, :vest, :belt, :pendant, :hat, :hair]
+const alternates: List<Text> = ["tucked", "pinned", "lit"]
+
+// An item's name is its tag. Some items are copies of others, exactly or but for one thing.
+pub fn random_world(seed: u64) -> World {
+  var dice = Dice { rng: random.new(seed), parts: [], swappiness: 0 }
+  dice.parts = all_parts[..2 + dice.rng.below(5)]
+  dice.swappiness = 10 + 20 * dice.rng.below(3)
+  var items = List<Item>()
+  for number in 0..4 + dice.rng.below(5) {
+    tag = Tag.of("XAA{Char('A' + u8(number))}") else panic("that's four capitals")
+    var item = dice.item(tag)
+    if number > 0 and dice.chance(35) {
+      fresh = replace(edit item, Item { ..items[dice.rng.below(number)], tag, name: tag })
+      match dice.rng.below(6) {
+        0 => item.layers = fresh.layers
+        1 => item.hides = fresh.hides
+        2 => item.swaps = fresh.swaps
+        3 => item.rules = fresh.rules
+        4 => item.slot = fresh.slot
+        else => {}
+      }
+    }
+
+    items.push(item)
+  }
+
+  var body = dice.item("BODY")
+  if dice.chance(85) { (body.hides, body.swaps) = ([], Map()) }
+  var rulebook = Rulebook {}
+  for _ in 0..dice.rng.below(3) { rulebook.add(dice.rule()) }
+  for rule in copy rulebook.added {
+    if dice.chance(10) { rulebook.switch(RuleId { owner: none, rule }, false) }
+  }
+
+  for item in items + [body] {
+    for rule in item.rules {
+      if dice.chance(10) { rulebook.switch(RuleId { owner: item.tag, rule }, false) }
+    }
+  }
+
+  World { ..world_of(items, rulebook: rulebook), body: Frozen.of(body) }
+}
+
+data Dice { rng: random.Rng, parts: List<Part>, swappiness: Int }
+
+fn Dice.chance(edit self, percent: Int) -> Bool { @rng.below(100) < percent }
+
+fn Dice.item(edit self, tag: Tag) -> Item {
+  var item = sample(tag, slots[@rng.below(slots.size)], [])
+  for part in copy @parts {
+    if @chance(35) {
+      var layer = Layer { part, plain: @art(70) }
+      for alternate in alternates {
+        if @chance(50) { layer.alternates[alternate] = @art(40) }
+      }
+
+      item.layers.push(layer)
+    }
+
+    if @chance(8) { item.hides.push(part) }
+    if @chance(@swappiness) { item.swaps[part] = alternates[@rng.below(alternates.size)] }
+  }
+
+  for _ in 0..@rng.below(3) {
+    rule = @rule()
+    if not item.rules.has(rule) { item.rules.push(rule) }
+  }
+
+  item.is_retired = @chance(8)
+  item
+}
+
+// Each direction has a shape, or "nothing", or hasn't been drawn.
+fn Dice.art(edit self, percent: Int) -> Frozen<Art> {
+  var art = Art {}
+  for facing in Facing.all {
+    if @chance(percent) {
+      art.views[facing] = sample_art("", [facing]).views[facing]
+    } else if @chance(60) {
+      art.views[facing] = []
+    }
+  }
+
+  Frozen.of(art)
+}
+
+fn Dice.rule(edit self) -> Rule {
+  var parts = copy @parts
+  @rng.shuffle(edit parts)
+  others = parts[1..if parts.size > 2 and @chance(25) { 3 } else { 2 }]
+  var facings: List<Facing> = Facing.all
+  if @chance(35) { facings = [Facing.all[@rng.below(4)]] }
+  Rule { part: parts[0], relation: Relation.all[@rng.below(2)], others, facings }
+}
