@@ -1,6 +1,6 @@
 // Small items for the rules' tests, whose shapes are just labels.
 import ./fitting { Piece }
-import ./item { Art, Item, Layer, Shape }
+import ./item { Art, Item, Layer, Rule, Shape }
 import ./outfit { Tag }
 import ./rig { Facing, Part, Slot }
 
@@ -29,6 +29,10 @@ pub fn hair_swapper(tag: Tag, slot: Slot, alternate: Str) -> Item {
   var item = sample(tag, slot, [])
   item.swaps[:back_hair] = alternate
   item
+}
+
+pub fn layering(upper: Part, lower: Part) -> Rule {
+  Rule { part: upper, relation: :over, others: [lower], facings: Facing.all }
 }
 
 pub fn pieces_of(items: [Item]) -> List<Piece> {
