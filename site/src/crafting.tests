@@ -2,7 +2,9 @@
 import json
 import test_tabs { BrowserTab, css, open_tab }
 import ./app
-import ./page_helpers { add_item, code_on, drawn, exported, first_path, pick, wear_code }
+import ./page_helpers {
+  check_rows, check_wardrobe, add_item, code_on, drawn, exported, first_path, pick, wear_code,
+}
 
 with test_tabs
 
@@ -121,9 +123,9 @@ test "each direction stays missing, wherever it's shown, until the artist deals 
   }
 
   expect lacking == ["right", "back", "left"]
-  tab.click("Check wardrobe")
-  row = tab.texts(css("tbody tr:nth-child(2) > *"))
-  expect row[0] == "Twin braids + Hood" and row[3] == "right, back, left"
+  _ = check_wardrobe(tab)
+  expect check_rows(tab)[3]
+    == "Twin braids has no “tucked” back hair, which Hood needs. (right, back, left)"
   tab.click("Close")
 
   draw_tucked(tab, "side back: nothing")

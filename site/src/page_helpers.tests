@@ -49,3 +49,15 @@ pub fn wear_code(tab: BrowserTab, code: Str) {
   tab.type("Paste a share code", code)
   tab.click("Wear it")
 }
+
+// Opens the check, and returns what it says at the top.
+pub fn check_wardrobe(tab: BrowserTab) -> Text {
+  tab.click("Check wardrobe")
+  tab.texts(css(".summary")).join("")
+}
+
+// The words and the directions of each row that the check shows.
+pub fn check_rows(tab: BrowserTab) -> List<Text> {
+  (words, facings) = (tab.texts(css("tbody .words")), tab.texts(css("tbody .facings")))
+  List.filled_by(words.size, at => "{words[at]} ({facings[at]})")
+}

@@ -2,7 +2,7 @@ import json
 import test_tabs { css, open_tab }
 import ./app
 import ./catalog
-import ./page_helpers { exported, first_path, is_behind, pick, wear_example }
+import ./page_helpers { check_wardrobe, exported, first_path, is_behind, pick, wear_example }
 import ./rules/item { Rule }
 import ./rules/rulebook { Rulebook }
 
@@ -142,8 +142,7 @@ test "the wardrobe check goes by the rules that are switched on" {
   tab = open_tab("/")
   wear_example(tab, "Ranger")
   tab.click("Switch off: Quiver puts pack over cloak.")
-  tab.click("Check wardrobe")
-  expect tab.has_text(css(".summary"), "found 11 problems.")
+  expect check_wardrobe(tab) == "2 contradictions and 7 drawings to make."
 }
 
 test "a rule needs two parts and a direction" {
@@ -154,25 +153,6 @@ test "a rule needs two parts and a direction" {
   tab.type("Other part", "hat")
   for facing in ["front", "right", "back", "left"] { tab.click(facing) }
   expect tab.is_disabled("Add rule") and tab.is_visible("Choose at least one direction.")
-}
-
-test "the wardrobe check lists each pair that doesn't fit, and puts one on" {
-  set_time_limit(120s)
-  tab = open_tab("/")
-  tab.click("Check wardrobe")
-  expect tab.has_text(css(".summary"), "found 12 problems.")
-
-  // Sleeves and gloves come in twos, and each of the two lacks its alternate.
-  expect tab.texts(css("tbody tr > :first-child")) == [
-    "Fur cloak + Quiver", "Twin braids + Hood", "Twin braids + Ruff", "Ponytail + Hood",
-    "Robe + Great lantern", "Robe + Great lantern", "Robe + Treasure chest",
-    "Robe + Treasure chest",
-    "Gauntlets + Great lantern", "Gauntlets + Great lantern",
-    "Gauntlets + Treasure chest", "Gauntlets + Treasure chest",
-  ]
-  tab.click(css("tbody tr:first-child button"))
-  expect tab.texts(css(".verdict")) == ["1 contradiction, 0 missing alternates"]
-  expect tab.attribute("Back", "aria-pressed") == "true"
 }
 
 test "a contradiction is named once, though two items have one of its parts" {

@@ -1,7 +1,10 @@
 // One row of Check wardrobe's list, and its words.
+import ./figure { Step }
+import ./findings { step_sentence }
 import ./item { Item }
 import ./outfit { Outfit, Tag }
 import ./rig { Facing, Part }
+import ./tangle { lines_of }
 
 pub data Named { tag: Tag, name: Text }
 
@@ -15,15 +18,35 @@ pub data Wish { asker: Named, alternate: Text }
 // Two items that want different alternates, and every item whose layer they can dispute.
 pub data Dispute { part: Part, first: Wish, second: Wish, owners: List<Named> }
 
-pub type Fault = dispute(Dispute) | drawing(Drawing)
+pub type Fault = rule_loop(List<Step>) | dispute(Dispute) | drawing(Drawing)
 
 // An outfit that shows a fault, and a direction from which it does.
 pub data Sample { outfit: Outfit, facing: Facing }
 
 pub data Misfit { fault: Fault, facings: List<Facing>, sample: Sample }
 
+// No two rows have the same id, even where their items have the same names.
+pub fn Fault.id(self) -> Text {
+  match self {
+    :rule_loop(steps) => lines_of(steps)
+      .map(line => "{line.owner else "-"} {line.part.name} {line.relation.name} {line.other.name}")
+      .join(", ")
+    :dispute(it) => "{it.part.name} {it.first.asker.tag} {it.second.asker.tag}"
+    :drawing(it) => "{it.owner.tag} {it.part.name} {it.alternate}"
+  }
+}
+
+pub fn Fault.title(self) -> Text {
+  match self {
+    :rule_loop(_) => "Contradictory order"
+    :dispute(_) => "Contradictory swaps"
+    :drawing(_) => "Missing alternate"
+  }
+}
+
 pub fn Fault.sentences(self) -> List<Text> {
   match self {
+    :rule_loop(steps) => steps.map(step_sentence)
     :dispute(Dispute { part, first, second, owners }) => [
       "{first.asker.name} wants {part.label()} {first.alternate}, and {second.asker.name} wants it {second.alternate}, for {in_words(owners)}.",
     ]

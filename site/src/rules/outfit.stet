@@ -25,6 +25,12 @@ pub fn Outfit.take_off(edit self, slot: Slot) {
   _ = @worn.swap_remove(slot)
 }
 
+pub fn Outfit.without(self, slot: Slot) -> Outfit {
+  var rest = self
+  rest.take_off(slot)
+  rest
+}
+
 // What's in one hand stays in the outfit, but is put away, while something takes both.
 pub fn Outfit.is_stowed(self, slot: Slot) -> Bool {
   slot is :left_hand | :right_hand and @worn.has(:both_hands)

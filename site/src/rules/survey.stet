@@ -1,42 +1,147 @@
-// Checks the whole wardrobe, by trying each item alone and with each other item.
-import ./figure { dress }
-import ./findings { Problem, find_problems }
+// Checks every outfit on the racks, without trying each one. The work is a queue of short jobs, so
+// it can be stopped at any point, and a rule that's hard to settle holds up no other.
+import ./figure { Step, dress }
 import ./item { Item }
-import ./outfit { Outfit, Worn }
+import ./loop_search { Hunt }
+import ./misfit { Misfit, Sample }
+import ./outfit { Outfit }
+import ./rack { Rack, outfit_of }
+import ./rig { Facing, Part }
 import ./rulebook { Rulebook }
+import ./swap_search { find_disputes, find_drawings }
+import ./tangle { Line, Tangle, line_of, lines_of }
 import ./wardrobe { Wardrobe }
 
-// A problem, and the first outfit that showed it.
-pub data Misfit { problem: Problem, outfit: Outfit, names: List<Text> }
+type Job = drawings | disputes(part: Part, asker: Size) | tangle(Facing) | chase(Chase)
 
-pub fn survey_wardrobe(body: Frozen<Item>, wardrobe: Wardrobe, rulebook: Rulebook) -> List<Misfit> {
-  var misfits = List<Misfit>()
-  for items in trials(wardrobe) {
-    outfit = Outfit {
-      worn: Map.of(items, item => (item.slot, Worn { tag: item.tag, dye: item.dye })),
-    }
+// The search for a card that has these lines from this direction. They're one line or a whole loop.
+data Chase { lines: List<Line>, facing: Facing, hunt: Hunt }
 
-    for problem in find_problems(dress(body, outfit, wardrobe, rulebook).stacks()) {
-      is_known = misfits.any(
-        known => known.problem.facings == problem.facings
-          and known.problem.trouble.is_same_as(problem.trouble)
-      )
-      if is_known { continue }
-      misfits.push(Misfit { problem, outfit, names: items.map(item => item.name) })
-    }
-  }
-
-  misfits.sorted_by(misfit => not misfit.problem.is_contradiction())
+pub type Survey {
+  rack: Rack,
+  wardrobe: Wardrobe,
+  rulebook: Rulebook,
+  jobs: Deque<Job>,
+  tangles: Map<Facing, Tangle> = Map(),
+  loops: Map<List<Line>, Misfit> = Map(),
+  // The lines that are in a row, with each of that row's directions.
+  listed: Set<(Line, Facing)> = Set(),
 }
 
-fn trials(wardrobe: Wardrobe) -> List<List<Frozen<Item>>> {
-  items = wardrobe.items.values().filter(item => not item.is_retired)
-  var groups: List<List<Frozen<Item>>> = items.map(item => [item])
-  for at, first in items {
-    for second in items[at + 1..] {
-      if first.slot != second.slot { groups.push([first, second]) }
+pub fn Survey.new(body: Frozen<Item>, wardrobe: Wardrobe, rulebook: Rulebook) -> Survey {
+  rack = Rack(body, wardrobe)
+  var jobs = Deque.of([Job.drawings])
+  for part in Part.all {
+    for asker in 0..rack.askers(part).size { jobs.push_back(:disputes(part, asker)) }
+  }
+
+  for facing in Facing.all { jobs.push_back(:tangle(facing)) }
+  Survey { rack, wardrobe, rulebook, jobs }
+}
+
+pub fn Survey.is_finished(self) -> Bool { @jobs.is_empty() }
+
+const jobs_at_a_time = 50
+
+// Does a few jobs, and returns the rows that they found. A loop's row comes again when it gains a
+// direction. How often this is called, and when, makes no difference to the rows.
+pub fn Survey.advance(edit self) -> List<Misfit> {
+  for _ in 0..jobs_at_a_time {
+    job = @jobs.pop_front() else break
+    found = @work_on(job)
+    if not found.is_empty() { return found }
+  }
+
+  []
+}
+
+fn Survey.work_on(edit self, take job: Job) -> List<Misfit> {
+  match take job {
+    :drawings => return find_drawings(@rack)
+    :disputes(part, asker) => return find_disputes(part, asker, @rack)
+    :tangle(facing) => {
+      tangle = Tangle(@rack, @rulebook, facing)
+      for line, strand in tangle.strand_of {
+        @jobs.push_back(:chase(Chase { lines: [line], facing, hunt: Hunt([strand]) }))
+      }
+
+      @tangles[facing] = tangle
+    }
+    :chase(chase) => if @pursue(chase) is some(row) { return [row] }
+  }
+
+  []
+}
+
+fn Survey.pursue(edit self, take chase: Chase) -> Misfit? {
+  if chase.lines is [line] and @listed.has((line, chase.facing)) { return none }
+  worn = match chase.hunt.attempt(@tangles[chase.facing]) {
+    :found(worn) => worn
+    :impossible => return none
+    :undecided => {
+      @jobs.push_back(:chase(chase))
+      return none
     }
   }
 
-  groups
+  // The lines' own items take the places of those that stood for them.
+  stand_ins = worn.map(at => @tangles[chase.facing].items[at])
+  owners = chase.lines.filter_map(line => @wardrobe.items.get(try line.owner))
+  outfit = outfit_of(stand_ins.filter(item => owners.all(it => it.slot != item.slot)) + owners)
+  cards = @cards_in(outfit, chase.facing)
+  steps = cards.first_where(card => chase.lines.all(line => card.map(line_of).has(line))) else {
+    // Shorter loops can leave a long one with no card, but they never leave a line without one.
+    if chase.lines.size > 1 { return none }
+    panic("the search found a loop that the figure doesn't have")
+  }
+
+  @list(lines_of(steps), outfit, chase.facing)
+}
+
+// Gives the loop a row that has this direction, from which the outfit has its card.
+fn Survey.list(edit self, lines: [Line], outfit: Outfit, facing: Facing) -> Misfit {
+  is_new = not @loops.has(lines)
+  var row = @loops.get(lines) else @row_for(lines, outfit)
+  row.facings = Facing.all.filter(it => it == facing or row.facings.has(it))
+  for side in row.facings { @listed.extend(lines.map(line => (line, side))) }
+  @loops[lines] = row
+
+  // Other items may supply the same loop's layers from the other directions.
+  for side in Facing.all {
+    if not is_new or row.facings.has(side) { continue }
+    strands = lines.filter_map(line => @tangles[side].strand_of.get(line))
+    if strands.size == lines.size {
+      @jobs.push_front(:chase(Chase { lines, facing: side, hunt: Hunt(strands) }))
+    }
+  }
+
+  row
+}
+
+fn Survey.row_for(self, lines: [Line], take outfit: Outfit) -> Misfit {
+  while outfit.worn.keys().first_where(slot => @has_card(lines, outfit.without(slot)))
+      is some(spare) {
+    outfit.take_off(spare)
+  }
+
+  cards = Facing.all.filter_map(facing => (facing, try @card_for(lines, outfit, facing)))
+  (facing, steps) = cards.first() else panic("only an item that's spare was taken off")
+  Misfit {
+    fault: :rule_loop(steps),
+    facings: cards.map(card => card.0),
+    sample: Sample { outfit, facing },
+  }
+}
+
+fn Survey.has_card(self, lines: [Line], outfit: Outfit) -> Bool {
+  Facing.all.any(facing => @card_for(lines, outfit, facing) is not none)
+}
+
+fn Survey.card_for(self, lines: [Line], outfit: Outfit, facing: Facing) -> List<Step>? {
+  @cards_in(outfit, facing).first_where(steps => lines_of(steps) == lines)
+}
+
+// The figure has the last word on which loops there are, and how they're told.
+fn Survey.cards_in(self, outfit: Outfit, facing: Facing) -> List<List<Step>> {
+  dress(@rack.body, outfit, @wardrobe, @rulebook).stack(facing).loops
 }

@@ -1,13 +1,22 @@
-import ./findings { facings_in_words }
-import ./item { Rule }
-import ./rig { Facing, Part }
-import ./samples { hair_swapper, long_hair, sample }
+import ./checklist { Checklist }
+import ./findings { facings_in_words, step_sentence }
+import ./item { Art, Layer, Rule }
+import ./outfit { Tag }
+import ./rig { Slot }
+import ./samples { hair_swapper, layering, long_hair, sample, sample_art }
+import ./small_worlds { World, random_world, with_one_off, world_of }
+
+pub fn misfits_in(world: World) -> List<Misfit> {
+  var survey = Survey(world.body, world.wardrobe, world.rulebook), checklist = Checklist()
+  while not survey.is_finished() { checklist.add(survey.advance()) }
+  checklist.misfits()
+}
 
 fn misfits_of(items: [Item], rulebook: Rulebook = Rulebook {}) -> List<Text> {
-  var wardrobe = Wardrobe()
-  for item in items { wardrobe.put(item) }
-  survey_wardrobe(Frozen.of(sample("BODY", :top, [:torso])), wardrobe, rulebook)
-    .map(it => "{it.names.join(" + ")}: {facings_in_words(it.problem.facings)}")
+  misfits_in(world_of(items, rulebook: rulebook)).map(misfit => {
+    tags = misfit.sample.outfit.listed().map(worn => worn.tag)
+    "{tags.join(" + ")}: {facings_in_words(misfit.facings)}"
+  })
 }
 
 fn hood() -> Item { hair_swapper("HOOD", :head, "tucked") }
@@ -22,7 +31,7 @@ test "an item that doesn't fit the bare body is listed once, by itself" {
 test "a pair is tried wherever its items are in the wardrobe" {
   sack = sample("SACK", :back, [:pack])
   expect misfits_of([long_hair(), sack, hood()]) == ["LONG + HOOD: right, back, left"]
-  expect misfits_of([sack, hood(), long_hair()]) == ["HOOD + LONG: right, back, left"]
+  expect misfits_of([sack, hood(), long_hair()]) == ["LONG + HOOD: right, back, left"]
 }
 
 test "retired items aren't tried, and nor are two for one slot" {
@@ -43,5 +52,69 @@ test "a loop isn't listed again for a pair that comes upon it at another rule" {
   }
 
   hair.rules = [Rule { part: :belt, relation: :over, others: [:vest], facings: Facing.all }]
-  expect misfits_of([gear, hair]) == ["GEAR: all directions", "GEAR + HAIR: all directions"]
+  expect misfits_of([gear, hair]) == ["HAIR + GEAR: all directions", "GEAR: all directions"]
+}
+
+fn seen_from(facings: [Facing], tag: Tag, slot: Slot, part: Part) -> Item {
+  Item { ..sample(tag, slot, []), layers: [Layer { part, plain: sample_art("plain", facings) }] }
+}
+
+test "a loop has one row, though a different item supplies its layer from each direction" {
+  rulebook = Rulebook { added: [layering(:pack, :torso), layering(:torso, :pack)] }
+  items = [seen_from([:back], "SACK", :back, :pack), seen_from([:left], "DRUM", :back, :pack)]
+  expect misfits_of(items, rulebook: rulebook) == ["SACK: back, left"]
+}
+
+test "two rules that say the same thing from different directions make one row" {
+  over = layering(:pack, :torso)
+  added = [
+    Rule { ..over, facings: [:front] },
+    Rule { ..over, facings: [:back] },
+    layering(:torso, :pack),
+  ]
+  expect misfits_of([sample("SACK", :back, [:pack])], rulebook: Rulebook { added })
+    == ["SACK: front, back"]
+}
+
+test "a loop is found where a dispute brings back a layer that a swap took away" {
+  var hair = long_hair(), cap = hood()
+  hair.layers[0].alternates["tucked"] = Frozen.of(Art { views: Map.of(Facing.all, it => (it, [])) })
+  hair.layers[0].alternates["pinned"] = sample_art("pinned", Facing.all)
+  cap.rules = [layering(:back_hair, :torso), layering(:torso, :back_hair)]
+  expect misfits_of([hair, cap]).is_empty()
+  expect misfits_of([hair, cap, hair_swapper("RUFF", :neck, "pinned")]).size == 2
+}
+
+// A card's sentences, in an order that doesn't depend on where it starts.
+fn cards(world: World, outfit: Outfit) -> List<(List<Text>, Facing)> {
+  world.stacks(outfit)
+    .flat_map(stack => stack.loops.map(steps => (steps.map(step_sentence).sorted(), stack.facing)))
+}
+
+test "the loops' rows are real, and have all that any outfit's cards say" {
+  world = random_world(u64(each(0..500)))
+  shown = Set.of(world.outfits().flat_map(outfit => cards(world, outfit)))
+  misfits = misfits_in(world).filter(misfit => misfit.fault is :rule_loop(_))
+  for (sentences, facing) in shown {
+    for sentence in sentences {
+      expect misfits.any(it => it.fault.sentences().has(sentence) and it.facings.has(facing))
+    }
+  }
+
+  expect Set.of(misfits.map(it => it.fault.sentences().sorted())).size == misfits.size
+  for misfit in misfits {
+    (sentences, outfit) = (misfit.fault.sentences().sorted(), misfit.sample.outfit)
+    expect misfit.facings.all(facing => shown.has((sentences, facing)))
+    expect world.is_on_the_racks(outfit)
+    expect cards(world, outfit).has((sentences, misfit.sample.facing))
+    expect cards(world, outfit).all(card => card.0 != sentences or misfit.facings.has(card.1))
+    for rest in with_one_off(outfit) { expect cards(world, rest).all(card => card.0 != sentences) }
+  }
+}
+
+test "the list doesn't depend on the order in which the items were saved" {
+  world = random_world(u64(each(0..100)))
+  var wardrobe = Wardrobe()
+  for item in world.wardrobe.items.values().reversed() { wardrobe.put(item) }
+  expect misfits_in(World { ..world, wardrobe }) == misfits_in(world)
 }

@@ -75,6 +75,7 @@ fn sightings(world: World, outfit: Outfit) -> List<Sighting> {
 
 fn row_and_items(misfit: Misfit) -> (Text, List<Named>) {
   match misfit.fault {
+    :rule_loop(_) => panic("loops are found elsewhere")
     :drawing(it) => ("{it.owner.tag} {it.part.name} {it.alternate}", it.askers)
     :dispute(it) => {
       wishes = [it.first, it.second].map(wish => "{wish.asker.tag} {wish.alternate}")

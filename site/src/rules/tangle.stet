@@ -15,6 +15,14 @@ pub fn line_of(step: Step) -> Line {
   Line { owner: step.ruling.id.owner, part: step.part, relation: step.relation, other: step.other }
 }
 
+// A loop's lines from the bottom up. They start at the same one, wherever its card starts.
+pub fn lines_of(steps: [Step]) -> List<Line> {
+  lines = steps.reversed().map(line_of)
+  first = lines.min_by(line => Int(line.lower())) else return []
+  at = lines.find(first) else panic("it's one of them")
+  lines[at..] + lines[..at]
+}
+
 pub fn Line.lower(self) -> Part {
   if @relation == :over { @other } else { @part }
 }

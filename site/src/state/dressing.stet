@@ -37,6 +37,11 @@ pub fn set_skin(skin: Skin) { change(it => it.skin = skin) }
 
 pub fn wear(outfit: Outfit) { change(it => it = outfit) }
 
+// This is a step for Undo even if the outfit is already on, so one Undo never goes further back.
+pub fn try_on(outfit: Outfit) {
+  if outfit == @outfit { @history.record(outfit) } else { wear(outfit) }
+}
+
 pub fn wear_surprise() {
   wear(examples.surprise(studio.wardrobe, u64(Random.below(1 << 30))))
 }

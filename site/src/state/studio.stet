@@ -8,7 +8,6 @@ import ../rules/wardrobe { Wardrobe }
 import ../rules/outfit { Outfit, Tag }
 import ../rules/rulebook { RuleId, Rulebook }
 import ../rules/restocking { SavedItems, keep, restock }
-import ../rules/survey { Misfit, survey_wardrobe }
 
 live saved_items = storage.slot("items", SavedItems {}, shows_notice: false)
 live saved_rules = storage.slot("rules", Rulebook {})
@@ -18,6 +17,7 @@ pub live stock = catalog.stock()
 live restocked = restock(@stock, @saved_items.value)
 pub live wardrobe = @restocked.wardrobe
 pub live unreadable_tags = @restocked.unreadable_tags
+pub live rulebook = @saved_rules.value
 
 pub fn figure_in(outfit: Outfit) -> Figure { figure_from(@wardrobe, outfit) }
 
@@ -46,8 +46,6 @@ pub fn save_item(item: Item, seen: Text?) -> Saving {
 
   :failed
 }
-
-pub fn misfits() -> List<Misfit> { survey_wardrobe(@body, @wardrobe, @saved_rules.value) }
 
 pub fn add_rule(rule: Rule) { @saved_rules.change(it => it.add(rule)) }
 
