@@ -1,6 +1,6 @@
-import test_tabs { BrowserTab, css, open_tab }
+import test_tabs { BrowserTab, css, open_tab, wait }
 import ./app
-import ./page_helpers { add_item, check_rows, check_wardrobe, code_on, wear_example }
+import ./page_helpers { add_item, check_rows, check_summary, check_wardrobe, code_on, wear_example }
 
 with test_tabs
 
@@ -141,4 +141,27 @@ test "a layer that only a swap brings out can make a loop" {
   tags = tags_on(tab)
   expect tags.size == 4 and tags[0] == "XFIN" and tags[2] == "XCRD"
   expect tab.attribute("Back", "aria-pressed") == "true" and tab.count(css(".contradiction")) == 1
+}
+
+test "the check shows that it's working, and can be closed meanwhile" {
+  tab = open_tab("/")
+  tab.click("Check wardrobe")
+  wait(50ms)
+  expect tab.is_visible("Checking every outfit…") and tab.count(css(".summary")) == 0
+  tab.click("Close")
+  wait(30s)
+  expect tab.count(css("dialog")) == 0
+  expect check_wardrobe(tab) == "3 contradictions and 7 drawings to make."
+  expect not tab.is_visible("Checking every outfit…")
+}
+
+test "the check starts again when another tab changes a rule, even while it's working" {
+  set_time_limit(120s)
+  (tab, other) = (open_tab("/"), open_tab("/"))
+  wear_example(other, "Ranger")
+  tab.click("Check wardrobe")
+  wait(each(50ms, 5s))
+  other.click("Switch off: Quiver puts pack over cloak.")
+  expect check_summary(tab) == "2 contradictions and 7 drawings to make."
+  expect check_rows(tab) == built_in_rows[1..]
 }

@@ -1,4 +1,4 @@
-import test_tabs { BrowserTab, css }
+import test_tabs { BrowserTab, becomes_true, css }
 
 // The layers of the large figure, from back to front.
 pub fn drawn(tab: BrowserTab) -> List<Text> {
@@ -53,6 +53,11 @@ pub fn wear_code(tab: BrowserTab, code: Str) {
 // Opens the check, and returns what it says at the top.
 pub fn check_wardrobe(tab: BrowserTab) -> Text {
   tab.click("Check wardrobe")
+  check_summary(tab)
+}
+
+pub fn check_summary(tab: BrowserTab) -> Text {
+  expect becomes_true(30s, () => tab.count(css(".summary")) == 1)
   tab.texts(css(".summary")).join("")
 }
 

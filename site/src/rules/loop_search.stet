@@ -4,16 +4,21 @@
 // later attempt makes all of those again.
 import ./fitting { is_in_sight }
 import ./item { Item }
-import ./rack { can_meet }
-import ./rig { Part }
+import ./rack { can_meet, do_clash }
+import ./rig { Part, Slot }
 import ./tangle { Tangle }
 
 // To follow a strand is to make it a step of the loop, which takes wearing its owner.
 type Choice = wear(item: Size) | follow(strand: Size)
 
 // `strands` are the first steps of the loop, each starting at the part where the last one ended.
-// No such loop goes with all of the choices in any one of `dead_ends`.
-pub type Hunt { strands: List<Size>, dead_ends: List<List<Choice>> }
+// No such loop goes with all of the choices in any one of `dead_ends`. A strand costs more for each
+// of those that it's in, so that the attempts don't all try the same way.
+pub type Hunt {
+  strands: List<Size>,
+  dead_ends: List<List<Choice>>,
+  extra_costs: Map<Size, Int> = Map(),
+}
 
 pub fn Hunt.new(strands: List<Size>) -> Hunt { Hunt { strands, dead_ends: [] } }
 
@@ -39,18 +44,23 @@ pub fn Hunt.attempt(edit self, tangle: Tangle) -> Attempt {
   }
 
   if choices.is_empty() { return :impossible }
+  for choice in choices {
+    if choice is :follow(strand) { @extra_costs.get_or_insert(strand, 0) += 1 }
+  }
+
   @dead_ends.push(choices)
   :undecided
 }
 
 // What some choices come to. The lists of Bools say which items and strands are, or could yet be,
-// chosen. `is_stuck` means that the choices clash, or include a dead end.
+// chosen. `is_stuck` means that the choices include a dead end.
 data Position {
   worn: List<Size>,
   followed: List<Size>,
   may_wear: List<Bool>,
   may_follow: List<Bool>,
   is_stuck: Bool,
+  costs: List<Int>,
 }
 
 fn Hunt.position_after(self, choices: [Choice], tangle: Tangle) -> Position {
@@ -67,10 +77,10 @@ fn Hunt.position_after(self, choices: [Choice], tangle: Tangle) -> Position {
     if not worn.has(item) { worn.push(item) }
   }
 
-  var may_wear = List.filled_by(
-    tangle.items.size,
-    item => worn.all(other => other == item or can_meet(tangle.items[item], tangle.items[other])),
-  )
+  slots = worn[1..].map(item => tangle.items[item].slot)
+  is_free = Slot.all.map(slot => slots.all(taken => not do_clash(slot, taken)))
+  var may_wear = tangle.items.map(item => is_free[Int(item.slot)])
+  for item in worn { may_wear[item] = true }
 
   // A loop passes each of its parts just once.
   var may_follow = List.filled(tangle.strands.size, true)
@@ -80,17 +90,19 @@ fn Hunt.position_after(self, choices: [Choice], tangle: Tangle) -> Position {
     for other in tangle.knots[Int(strand.upper)].downs { may_follow[other] = other == taken }
   }
 
-  var is_stuck = worn.any(item => not may_wear[item])
+  var is_stuck = false
   for dead_end in @dead_ends {
-    match dead_end.filter(choice => not is_made(choice, worn, followed)) {
-      [] => is_stuck = true
-      [:wear(item)] => may_wear[item] = false
-      [:follow(strand)] => may_follow[strand] = false
-      else => {}
+    if dead_end.count(choice => not is_made(choice, worn, followed)) > 1 { continue }
+    match dead_end.first_where(choice => not is_made(choice, worn, followed)) {
+      none => is_stuck = true
+      some(:wear(item)) => may_wear[item] = false
+      some(:follow(strand)) => may_follow[strand] = false
     }
   }
 
-  Position { worn, followed, may_wear, may_follow, is_stuck }
+  var costs = List.filled(tangle.strands.size, 1)
+  for strand, count in @extra_costs { costs[strand] += count }
+  Position { worn, followed, may_wear, may_follow, is_stuck, costs }
 }
 
 fn is_made(choice: Choice, worn: [Size], followed: [Size]) -> Bool {
@@ -121,7 +133,7 @@ fn Position.outlook(self, tangle: Tangle) -> Outlook {
 
 type Heading = up | down
 
-// For each part that open strands lead to, the last strand of a shortest way there.
+// For each part that open strands lead to, the last strand of a cheapest way there.
 fn Position.ways_from(
   self,
   start: Part,
@@ -130,16 +142,26 @@ fn Position.ways_from(
   tangle: Tangle,
 ) -> List<Size?> {
   var ways: List<Size?> = Part.all.map(_ => none)
-  var waiting = Deque.of([start])
-  while waiting.pop_front() is some(part) {
+  var distances = Part.all.map(_ => 0)
+  var waiting: List<Part> = [start]
+  while waiting.min_by(it => distances[Int(it)]) is some(found) {
+    part = copy found
+    waiting.retain(it => it != part)
     knot = tangle.knots[Int(part)]
     for number in if heading == :up { knot.ups[..] } else { knot.downs[..] } {
       strand = tangle.strands[number]
       next = if heading == :up { strand.upper } else { strand.lower }
-      if ways[Int(next)] is not none or sights[Int(next)] is :hopeless { continue }
+      if sights[Int(next)] is :hopeless { continue }
       if not @may_follow[number] or not @may_wear[strand.owner] { continue }
+      distance = distances[Int(part)] + @costs[number]
+      if ways[Int(next)] is none {
+        waiting.push(next)
+      } else if distance >= distances[Int(next)] {
+        continue
+      }
+
       ways[Int(next)] = number
-      waiting.push_back(next)
+      distances[Int(next)] = distance
     }
   }
 

@@ -1,5 +1,6 @@
 // Wardrobes that are small enough to try every outfit of, which is the slow and obvious way to do
-// what Check wardrobe does. This goes by what the page would show, and shares nothing with the check.
+// what Check wardrobe does. This goes by what the page would show, and shares nothing with the
+// check.
 import random
 import ./figure { Stack, dress }
 import ./item { Art, Item, Layer, Relation, Rule }

@@ -12,7 +12,7 @@ import ./swap_search { find_disputes, find_drawings }
 import ./tangle { Line, Tangle, line_of, lines_of }
 import ./wardrobe { Wardrobe }
 
-type Job = drawings | disputes(part: Part, asker: Size) | tangle(Facing) | chase(Chase)
+type Job = drawings(owner: Size) | disputes(part: Part, asker: Size) | tangle(Facing) | chase(Chase)
 
 // The search for a card that has these lines from this direction. They're one line or a whole loop.
 data Chase { lines: List<Line>, facing: Facing, hunt: Hunt }
@@ -30,7 +30,7 @@ pub type Survey {
 
 pub fn Survey.new(body: Frozen<Item>, wardrobe: Wardrobe, rulebook: Rulebook) -> Survey {
   rack = Rack(body, wardrobe)
-  var jobs = Deque.of([Job.drawings])
+  var jobs = Deque.of(List.filled_by(rack.items.size, owner => Job.drawings(owner)))
   for part in Part.all {
     for asker in 0..rack.askers(part).size { jobs.push_back(:disputes(part, asker)) }
   }
@@ -39,25 +39,25 @@ pub fn Survey.new(body: Frozen<Item>, wardrobe: Wardrobe, rulebook: Rulebook) ->
   Survey { rack, wardrobe, rulebook, jobs }
 }
 
-pub fn Survey.is_finished(self) -> Bool { @jobs.is_empty() }
+pub data Progress { found: List<Misfit>, is_finished: Bool }
 
 const jobs_at_a_time = 50
 
 // Does a few jobs, and returns the rows that they found. A loop's row comes again when it gains a
 // direction. How often this is called, and when, makes no difference to the rows.
-pub fn Survey.advance(edit self) -> List<Misfit> {
+pub fn Survey.advance(edit self) -> Progress {
+  var found = List<Misfit>()
   for _ in 0..jobs_at_a_time {
-    job = @jobs.pop_front() else break
-    found = @work_on(job)
-    if not found.is_empty() { return found }
+    found = @work_on(@jobs.pop_front() else break)
+    if not found.is_empty() { break }
   }
 
-  []
+  Progress { found, is_finished: @jobs.is_empty() }
 }
 
 fn Survey.work_on(edit self, take job: Job) -> List<Misfit> {
   match take job {
-    :drawings => return find_drawings(@rack)
+    :drawings(owner) => return find_drawings(@rack.items[owner], @rack)
     :disputes(part, asker) => return find_disputes(part, asker, @rack)
     :tangle(facing) => {
       tangle = Tangle(@rack, @rulebook, facing)

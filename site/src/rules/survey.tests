@@ -8,7 +8,7 @@ import ./small_worlds { World, random_world, with_one_off, world_of }
 
 pub fn misfits_in(world: World) -> List<Misfit> {
   var survey = Survey(world.body, world.wardrobe, world.rulebook), checklist = Checklist()
-  while not survey.is_finished() { checklist.add(survey.advance()) }
+  while not checklist.is_complete { checklist.add(survey.advance()) }
   checklist.misfits()
 }
 
@@ -117,4 +117,30 @@ test "the list doesn't depend on the order in which the items were saved" {
   var wardrobe = Wardrobe()
   for item in world.wardrobe.items.values().reversed() { wardrobe.put(item) }
   expect misfits_in(World { ..world, wardrobe }) == misfits_in(world)
+}
+
+test "a loop that's too hard to settle holds up no other, and leaves the check incomplete" {
+  // No outfit closes this ring, since it has more parts than there are slots to supply them.
+  ring = Part.all[6..17]
+  var items = List<Item>()
+  for slot in Slot.all[..10] {
+    for part in ring {
+      letters = [Int(slot), Int(part)].map(it => "{Char('A' + u8(it))}").join("")
+      items.push(sample(Tag.of("XA{letters}") else panic("that's four capitals"), slot, [part]))
+    }
+  }
+
+  added = List.filled_by(ring.size, at => layering(ring[at], ring[(at + 1) % ring.size]))
+  sack = Item {
+    ..sample("SACK", :back, [:pack]),
+    rules: [layering(:pack, :torso), layering(:torso, :pack)],
+  }
+
+  world = world_of(items + [sack], rulebook: Rulebook { added })
+  var survey = Survey(world.body, world.wardrobe, world.rulebook), checklist = Checklist()
+  checklist.add(survey.advance())
+  expect checklist.verdict()
+    == "This check is incomplete. It had found 0 contradictions and 0 drawings to make when it stopped, and there may be more."
+  for _ in 0..8 { checklist.add(survey.advance()) }
+  expect not checklist.is_complete and checklist.misfits().map(it => it.facings) == [Facing.all]
 }

@@ -6,24 +6,14 @@ import ./misfit { Dispute, Drawing, Misfit, Named, Sample, Wish, named }
 import ./rack { Rack, can_meet, outfit_of, without_body }
 import ./rig { Facing, Part }
 
-pub fn find_drawings(rack: Rack) -> List<Misfit> {
-  askers = Part.all.map(part => rack.askers(part))
-  rack.items.flat_map(
-    owner => owner.layers.flat_map(
-      layer => drawings_for(layer, owner, askers[Int(layer.part)], rack)
-    )
-  )
+pub fn find_drawings(owner: Frozen<Item>, rack: Rack) -> List<Misfit> {
+  owner.layers.flat_map(layer => drawings_for(layer, owner, rack))
 }
 
 // The rows for one layer of the owner's, with one for each alternate that it lacks.
-fn drawings_for(
-  layer: Layer,
-  owner: Frozen<Item>,
-  askers: [Frozen<Item>],
-  rack: Rack,
-) -> List<Misfit> {
+fn drawings_for(layer: Layer, owner: Frozen<Item>, rack: Rack) -> List<Misfit> {
   var rows = Map<Text, Misfit>()
-  for asker in askers {
+  for asker in rack.askers(layer.part) {
     if not can_meet(owner, asker) { continue }
     others = rack.others_than(owner, [asker])
     facings = Facing.all.filter(facing => lacks_alternate(layer, others, facing))

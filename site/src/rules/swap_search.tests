@@ -10,7 +10,7 @@ fn misfits_in(world: World) -> List<Misfit> {
     for at in 0..rack.askers(part).size { misfits += find_disputes(part, at, rack) }
   }
 
-  misfits + find_drawings(rack)
+  misfits + rack.items.flat_map(owner => find_drawings(owner, rack))
 }
 
 fn rows_for(items: [Item]) -> List<Text> {

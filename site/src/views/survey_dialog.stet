@@ -1,12 +1,10 @@
 import fields
 import extra/data_table
-import ../rules/checklist { Checklist }
 import ../rules/findings { facings_in_words }
 import ../rules/misfit { Misfit }
-import ../rules/survey { Survey }
 import ../state/camera
+import ../state/checking
 import ../state/dressing
-import ../state/studio
 import ./wide_dialog { WideDialog }
 
 data Row { position: Int, kind: Text, details: Text, facings: Text }
@@ -21,15 +19,8 @@ fn row_of(position: Int, misfit: Misfit) -> Row {
   }
 }
 
-fn check() -> Checklist {
-  var survey = Survey(studio.body, studio.wardrobe, studio.rulebook), checklist = Checklist()
-  while not survey.is_finished() { checklist.add(survey.advance()) }
-  checklist
-}
-
-pub view SurveyDialog(on.close) {
-  live checklist = check()
-  live misfits = @checklist.misfits()
+pub view SurveyDialog() {
+  live misfits = checking.checklist?.misfits() else []
   live rows = List.filled_by(@misfits.size, at => row_of(at, @misfits[at]))
   live columns = [
     data_table.column("kind", "Problem", filter: true),
@@ -42,11 +33,17 @@ pub view SurveyDialog(on.close) {
   fn try_on(misfit: Misfit) {
     dressing.try_on(misfit.sample.outfit)
     camera.face(misfit.sample.facing)
-    on.close()
+    checking.close()
   }
 
-  <WideDialog title="Wardrobe check" on.close={on.close()}>
-    <p class="summary">{@checklist.verdict()}</p>
+  <WideDialog title="Wardrobe check" on.close={checking.close()}>
+    <div role="status">
+      if checking.checklist is some(checklist) {
+        <p class="summary" class.incomplete={not checklist.is_complete}>{checklist.verdict()}</p>
+      } else {
+        <p class="working"><span class="spinner"></span>"Checking every outfit…"</p>
+      }
+    </div>
     if not @rows.is_empty() {
       <data_table.DataTable table={@table} label="Problems">
         view cell(row, field) {

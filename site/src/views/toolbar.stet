@@ -2,13 +2,13 @@ import icons { Icon }
 import widgets/menus
 import ../examples
 import ../rules/outfit { Outfit }
+import ../state/checking
 import ../state/dressing
 import ./export_dialog { ExportDialog }
 import ./survey_dialog { SurveyDialog }
 
 pub view Toolbar() {
   var is_exporting = false
-  var is_checking = false
 
   <div class="toolbar">
     <button
@@ -38,14 +38,14 @@ pub view Toolbar() {
       <Icon name={icons.dices}/>"Surprise"
     </button>
     <ExampleMenu/>
-    <button class="ghost" on.click={@is_checking = true}>
+    <button class="ghost" on.click={checking.open()}>
       <Icon name={icons.list_checks}/>"Check wardrobe"
     </button>
     <button class="primary" on.click={@is_exporting = true}>
       <Icon name={icons.download}/>"Export"
     </button>
   </div>
-  if @is_checking { <SurveyDialog on.close={@is_checking = false}/> }
+  if checking.is_open { <SurveyDialog/> }
   if @is_exporting { <ExportDialog on.close={@is_exporting = false}/> }
 }
 

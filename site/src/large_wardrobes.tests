@@ -1,0 +1,62 @@
+import json
+import test_tabs { BrowserTab, css, open_blank_tab }
+import ./app
+import ./catalog
+import ./page_helpers { check_rows, check_wardrobe }
+import ./rules/checklist { Checklist }
+import ./rules/restocking { SavedItems, restock }
+import ./rules/rulebook { Rulebook }
+import ./rules/survey { Survey }
+
+fn tag_for(number: Int) -> Text {
+  "X{[number / 676, number / 26 % 26, number % 26].map(it => "{Char('A' + u8(it))}").join("")}"
+}
+
+// Seven more of each built-in item.
+fn copies() -> SavedItems {
+  var saved = SavedItems {}
+  for _, item in catalog.stock().items {
+    for number in 2..=8 {
+      tag = tag_for(saved.sources.size)
+      saved.sources[tag] =
+        item.source.replace("item {item.tag} {item.name}", "item {tag} {item.name} {number}")
+    }
+  }
+
+  saved
+}
+
+fn tab_with(saved: SavedItems) -> BrowserTab {
+  tab = open_blank_tab()
+  tab.store(:local, "items", json.encode(saved))
+  tab.visit("/")
+  tab
+}
+
+test "eight of each item give 56 drawings, 64 disputes, and a loop for each rule that's in one" {
+  wardrobe = restock(catalog.stock(), copies()).wardrobe
+  expect wardrobe.items.size == 344
+  var survey = Survey(catalog.body(), wardrobe, Rulebook {}), checklist = Checklist()
+  while not checklist.is_complete { checklist.add(survey.advance()) }
+  var authors = Set<Text>(), hairstyles = List<Size>(), drawings = 0
+  for misfit in checklist.misfits() {
+    match misfit.fault {
+      :rule_loop(steps) => authors.extend(steps.map(step => step.ruling.author))
+      :dispute(dispute) => hairstyles.push(dispute.owners.size)
+      :drawing(_) => drawings += 1
+    }
+  }
+
+  expect drawings == 56 and hairstyles == List.filled(64, 32) and authors.size == 40
+  for name in ["Fur cloak", "Quiver", "Tabard", "Sash", "Long scarf"] {
+    expect authors.count(author => author.starts_with(name)) == 8
+  }
+}
+
+test "a search finds the last of the many items that a row names" with test_tabs {
+  set_time_limit(180s)
+  tab = tab_with(copies())
+  expect check_wardrobe(tab).ends_with("contradictions and 56 drawings to make.")
+  tab.type(css("dialog input[type=search]"), "Big curls 8")
+  expect check_rows(tab).size == 25 and check_rows(tab).all(row => row.contains("and Big curls 8."))
+}

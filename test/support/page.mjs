@@ -1,0 +1,105 @@
+// Opens the built site in Chromium with a real clock and real workers, which page tests don't have.
+import { spawn } from "node:child_process";
+import { mkdtempSync, readFileSync } from "node:fs";
+import { rm } from "node:fs/promises";
+import { createServer } from "node:http";
+import { tmpdir } from "node:os";
+import { extname, join } from "node:path";
+
+const types = { ".html": "text/html", ".js": "text/javascript", ".css": "text/css" };
+
+export async function withPage(use) {
+  const page = { isOffline: false };
+  const server = createServer((request, response) => {
+    const file = join(process.env.SITE, request.url === "/" ? "index.html" : request.url);
+    try {
+      if (page.isOffline) throw new Error("offline");
+      const body = readFileSync(file);
+      response.writeHead(200, { "content-type": types[extname(file)] ?? "text/plain", "cache-control": "no-store" });
+      response.end(body);
+    } catch {
+      response.writeHead(404).end();
+    }
+  });
+  await new Promise(done => server.listen(0, "127.0.0.1", done));
+  const profile = mkdtempSync(join(tmpdir(), "fitting-room-"));
+  const chromium = spawn(
+    process.env.CHROME_PATH ?? process.env.CHROME ?? "chromium",
+    ["--headless", "--no-sandbox", "--remote-debugging-pipe", `--user-data-dir=${profile}`],
+    { stdio: ["ignore", "ignore", "ignore", "pipe", "pipe"], timeout: 300_000 },
+  );
+
+  const waiting = new Map();
+  let unread = "", lastId = 0, sessionId;
+  chromium.stdio[4].setEncoding("utf8").on("data", text => {
+    const messages = (unread + text).split("\0");
+    unread = messages.pop();
+    for (const message of messages.map(it => JSON.parse(it))) waiting.get(message.id ?? message.method)?.(message);
+  });
+  const exited = new Promise(done => chromium.on("exit", done));
+  const next = key => Promise.race([
+    new Promise(done => waiting.set(key, done)),
+    exited.then(() => ({ error: { message: "Chromium has gone" } })),
+  ]);
+  page.send = async (method, params = {}) => {
+    chromium.stdio[3].write(JSON.stringify({ id: ++lastId, method, params, sessionId }) + "\0");
+    const reply = await next(lastId);
+    if (reply.error) throw new Error(reply.error.message);
+    return reply.result;
+  };
+
+  // Calls a function in the page.
+  page.run = async (code, ...values) => {
+    const expression = `(${code})(...${JSON.stringify(values)})`;
+    const reply = await page.send("Runtime.evaluate", { expression, awaitPromise: true, returnByValue: true });
+    if (reply.exceptionDetails) throw new Error(reply.exceptionDetails.exception.description);
+    return reply.result.value;
+  };
+  page.load = async () => {
+    const loaded = next("Page.loadEventFired");
+    await page.send("Page.navigate", { url: `http://127.0.0.1:${server.address().port}/` });
+    await loaded;
+  };
+
+  try {
+    const { targetId } = await page.send("Target.createTarget", { url: "about:blank" });
+    ({ sessionId } = await page.send("Target.attachToTarget", { targetId, flatten: true }));
+    await page.send("Page.enable");
+    await page.load();
+    await use(page);
+  } finally {
+    sessionId = undefined;
+    await page.send("Browser.close").catch(() => chromium.kill());
+    await exited;
+    server.closeAllConnections();
+    server.close();
+    await rm(profile, { recursive: true, force: true, maxRetries: 10 });
+  }
+}
+
+// Saves these items' texts and these rules, and reloads the page.
+export async function stock(page, texts, added = []) {
+  const sources = Object.fromEntries(texts.map(text => [text.slice(5, 9), text]));
+  await page.run((items, rules) => {
+    localStorage.setItem("items", JSON.stringify(items));
+    localStorage.setItem("rules", JSON.stringify(rules));
+  }, { sources }, { added });
+  await page.load();
+}
+
+// Opens Check wardrobe, and closes it when it has finished or `patience` seconds have passed.
+export function timeCheck(page, patience) {
+  return page.run(async patience => {
+    const frame = () => new Promise(requestAnimationFrame);
+    const text = selector => document.querySelector(selector)?.textContent;
+    const start = performance.now(), seconds = () => (performance.now() - start) / 1000;
+    [...document.querySelectorAll("button")].find(it => it.textContent === "Check wardrobe").click();
+    await frame();
+    const wasWorking = text(".working") !== undefined;
+    while (!text(".summary") && seconds() < patience) await frame();
+    const shown = { wasWorking, summary: text(".summary"), rows: document.querySelectorAll("tbody tr").length };
+    document.querySelector("dialog [aria-label=Close]").click();
+    await frame();
+    return { ...shown, isClosed: !document.querySelector("dialog[open]"), seconds: seconds() };
+  }, patience);
+}
