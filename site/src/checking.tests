@@ -1,6 +1,11 @@
+import json
 import test_tabs { BrowserTab, css, open_tab, wait }
 import ./app
-import ./page_helpers { add_item, check_rows, check_summary, check_wardrobe, code_on, wear_example }
+import ./catalog
+import ./page_helpers {
+  add_item, check_rows, check_summary, check_wardrobe, code_on, wear_code, wear_example,
+}
+import ./rules/restocking { SavedItems }
 
 with test_tabs
 
@@ -32,6 +37,23 @@ fn new_rows(tab: BrowserTab) -> List<Text> {
   rows.filter(row => not built_in_rows.has(row))
 }
 
+// The text and the JSON.
+fn exports(tab: BrowserTab) -> (Text, Text) {
+  tab.click("Download text")
+  tab.click("Download JSON")
+  files = tab.downloads().reversed()
+  (files[1].text(), files[0].text())
+}
+
+fn codes_in(report: Str) -> List<Text> {
+  var codes = List<Text>()
+  for row in json.parse(report).at("rows").items() {
+    codes.push(row.at("try_on").at("share_code").text())
+  }
+
+  codes
+}
+
 fn tags_on(tab: BrowserTab) -> List<Text> {
   groups = code_on(tab).split('-').list().map(group => "{group}")
   groups[1..groups.size - 1].map(group => "{group.first_bytes(4)}")
@@ -41,6 +63,7 @@ test "the built-in wardrobe has 3 contradictions and 7 drawings" {
   tab = open_tab("/")
   expect check_wardrobe(tab) == "3 contradictions and 7 drawings to make."
   expect check_rows(tab) == built_in_rows
+  expect tab.texts(css(".left-out p")) == ["Nothing is left out."]
   expect tab.texts(css("tbody tr > :first-child"))[1..4]
     == ["Contradictory order", "Contradictory swaps", "Missing alternate"]
   press_in_row(tab, "Fur cloak", "Try on")
@@ -57,6 +80,10 @@ test "a search finds an item's rows, Try on wears just what a loop takes, and Un
   _ = check_wardrobe(tab)
   tab.type(css("dialog input[type=search]"), "Treasure chest")
   expect check_rows(tab) == built_in_rows[6..]
+  (text, report) = exports(tab)
+  expect built_in_rows.all(row => text.contains("\n  {row}\n    Try on: SKIN"))
+  expect text.contains("{tabard_loop}\n    Try on: SKIN1-TABD0-SCRF2-SASH7-26\n")
+  expect codes_in(report).size == 10 and codes_in(report)[1] == "SKIN1-TABD0-SCRF2-SASH7-26"
   tab.type(css("dialog input[type=search]"), "")
   expect check_rows(tab) == built_in_rows and code_on(tab) == knight
   press_in_row(tab, "Tabard", "Try on")
@@ -89,6 +116,11 @@ test "a loop of one's own rules is found though it takes five items" {
   _ = check_wardrobe(tab)
   words = "Your rule puts hat over shoes. Tall boots puts shoes over trousers. Striped shirt puts shirt under trousers. Your rule puts shirt over eyewear. Your rule puts eyewear over hat."
   expect new_rows(tab) == ["{words} (front, right, left)"]
+  (text, report) = exports(tab)
+  expect text.ends_with(
+    "Rules added:\n  Your rule puts hat over shoes.\n  Your rule puts eyewear over hat.\n  Your rule puts shirt over eyewear.\n"
+  )
+  expect json.parse(report).at("rules_added").item(2).text() == "Your rule puts shirt over eyewear."
   press_in_row(tab, "Your rule", "Try on")
   expect tags_on(tab) == ["HOOD", "SPEC", "SAIL", "TROU", "BOOT"]
   expect tab.texts(css(".problem p")).join(" ") == words
@@ -164,4 +196,89 @@ test "the check starts again when another tab changes a rule, even while it's wo
   other.click("Switch off: Quiver puts pack over cloak.")
   expect check_summary(tab) == "2 contradictions and 7 drawings to make."
   expect check_rows(tab) == built_in_rows[1..]
+}
+
+test "each exported code shows its row's problem, and exporting changes nothing" {
+  set_time_limit(120s)
+  tab = open_tab("/")
+  before = (code_on(tab), tab.stored_keys(:local))
+  _ = check_wardrobe(tab)
+  codes = codes_in(exports(tab).1)
+  tab.click("Close")
+  expect (code_on(tab), tab.stored_keys(:local)) == before and tab.is_disabled("Undo")
+  for at, words in [
+    "Quiver puts pack over cloak.",
+    "Sash puts belt over pendant.",
+    "Ruff wants “Long hair: back hair” pinned.",
+    "Twin braids has no “tucked” back hair",
+    "Twin braids has no “pinned” back hair",
+    "Ponytail has no “tucked” back hair",
+    "Robe has no “carrying” right sleeve",
+    "Robe has no “carrying” left sleeve",
+    "Gauntlets has no “carrying” right glove",
+    "Gauntlets has no “carrying” left glove",
+  ] {
+    wear_code(tab, codes[at])
+    expect tab.has_text(css(".problem"), words)
+  }
+}
+
+test "every outfit fits once the misfits are retired or switched off, and the check names those" {
+  set_time_limit(120s)
+  tab = open_tab("/")
+  stock = catalog.stock()
+  retired = ["RUFF", "ROBE", "GAUN", "BRAD", "PONY"]
+  saved = SavedItems {
+    sources: Map.of(retired, tag => ("{tag}", "{stock.items[tag].source}\nretired")),
+  }
+
+  tab.store(:local, "items", json.encode(saved))
+  wear_example(tab, "Ranger")
+  tab.click("Switch off: Quiver puts pack over cloak.")
+  wear_example(tab, "Herald")
+  tab.click("Switch off: Sash puts belt over pendant.")
+  expect check_wardrobe(tab) == "Every outfit on the racks fits." and check_rows(tab).is_empty()
+  expect tab.texts(css(".left-out p")) == [
+    "Left out as retired: Twin braids, Ponytail, Robe, Ruff and Gauntlets.",
+    "Left out as switched off: Sash puts belt over pendant, facing front. Quiver puts pack over cloak, facing back.",
+  ]
+
+  (text, report) = exports(tab)
+  expect text == """
+    Wardrobe check: complete
+    Every outfit on the racks fits.
+
+    Contradictory order: none
+
+    Contradictory swaps: none
+
+    Missing alternates: none
+
+    Left out as retired:
+      Twin braids
+      Ponytail
+      Robe
+      Ruff
+      Gauntlets
+
+    Left out as switched off:
+      Sash puts belt over pendant, facing front.
+      Quiver puts pack over cloak, facing back.
+
+    Rules added: none
+
+    """
+  parsed = json.parse(report)
+  expect parsed.at("is_complete").bool() and codes_in(report).is_empty()
+  expect parsed.at("summary").text() == "Every outfit on the racks fits."
+  expect [0, 1, 2, 3, 4].map(at => parsed.at("retired_items").item(at).at("tag").text())
+    == ["BRAD", "PONY", "ROBE", "RUFF", "GAUN"]
+  expect [0, 1].map(at => parsed.at("rules_switched_off").item(at).at("tag").text())
+    == ["SASH", "QUIV"]
+
+  tab.click("Close")
+  tab.click("Rules")
+  tab.click("Sash puts belt over pendant, facing front.")
+  expect check_wardrobe(tab) == "1 contradiction and 0 drawings to make."
+  expect check_rows(tab) == [tabard_loop]
 }

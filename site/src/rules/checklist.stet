@@ -1,6 +1,12 @@
 // Check wardrobe's list, as the page shows it.
-import ./misfit { Misfit }
+import ./item { Item }
+import ./misfit { Misfit, Named, in_words, named }
+import ./findings { ruling_sentence }
+import ./fitting { Piece }
+import ./rack { in_rack_order }
+import ./rulebook { Rulebook, Ruling }
 import ./survey { Progress }
+import ./wardrobe { Wardrobe }
 
 pub type Checklist { rows: Map<Text, Misfit> = Map(), pub readonly is_complete: Bool = false }
 
@@ -31,4 +37,27 @@ pub fn Checklist.verdict(self) -> Text {
   counts = "{contradictions} and {drawings.with_noun("drawing", "drawings")} to make"
   if @is_complete { return "{counts}." }
   "This check is incomplete. It had found {counts} when it stopped, and there may be more."
+}
+
+// What the check left out, and which of the artist's own rules it went by.
+pub data Scope { retired: List<Named>, switched_off: List<Ruling>, added: List<Ruling> }
+
+pub fn Scope.new(body: Frozen<Item>, wardrobe: Wardrobe, rulebook: Rulebook) -> Scope {
+  items = in_rack_order(wardrobe)
+  rulings = rulebook.rulings((items + [body]).map(item => Piece { item, dye: item.dye }))
+  Scope {
+    retired: items.filter(item => item.is_retired).map(named),
+    switched_off: rulings.filter(it => not it.is_on),
+    added: rulings.filter(it => it.is_on and it.id.owner is none),
+  }
+}
+
+pub fn Scope.sentences(self) -> List<Text> {
+  var sentences = List<Text>()
+  if not @retired.is_empty() { sentences.push("Left out as retired: {in_words(@retired)}.") }
+  if not @switched_off.is_empty() {
+    sentences.push("Left out as switched off: {@switched_off.map(ruling_sentence).join(" ")}")
+  }
+
+  if sentences.is_empty() { ["Nothing is left out."] } else { sentences }
 }

@@ -1,4 +1,5 @@
 // One row of Check wardrobe's list, and its words.
+import json { Json }
 import ./figure { Step }
 import ./findings { step_sentence }
 import ./item { Item }
@@ -7,6 +8,7 @@ import ./rig { Facing, Part }
 import ./tangle { lines_of }
 
 pub data Named { tag: Tag, name: Text }
+pub Named is Json
 
 pub fn named(item: Frozen<Item>) -> Named { Named { tag: item.tag, name: item.name } }
 

@@ -188,7 +188,7 @@ pub fn Report.as_text(self) -> Text {
   text
 }
 
-fn section(title: Str, lines: [Text]) -> Text {
+pub fn section(title: Str, lines: [Text]) -> Text {
   if lines.is_empty() { "\n{title}: none\n" } else { "\n{title}:\n  {lines.join("\n  ")}\n" }
 }
 

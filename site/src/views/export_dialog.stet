@@ -26,4 +26,4 @@ pub view ExportDialog(on.close) {
   </WideDialog>
 }
 
-fn download(name: Str, text: Text) { Files.download(File([text], name)) }
+pub fn download(name: Str, text: Text) { Files.download(File([text], name)) }

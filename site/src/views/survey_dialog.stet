@@ -1,10 +1,15 @@
 import fields
+import icons { Icon }
 import extra/data_table
+import ../rules/check_report { CheckReport }
+import ../rules/checklist { Checklist, Scope }
 import ../rules/findings { facings_in_words }
 import ../rules/misfit { Misfit }
 import ../state/camera
 import ../state/checking
 import ../state/dressing
+import ../state/studio
+import ./export_dialog { download }
 import ./wide_dialog { WideDialog }
 
 data Row { position: Int, kind: Text, details: Text, facings: Text }
@@ -19,6 +24,12 @@ fn row_of(position: Int, misfit: Misfit) -> Row {
   }
 }
 
+fn try_on(misfit: Misfit) {
+  dressing.try_on(misfit.sample.outfit)
+  camera.face(misfit.sample.facing)
+  checking.close()
+}
+
 pub view SurveyDialog() {
   live misfits = checking.checklist?.misfits() else []
   live rows = List.filled_by(@misfits.size, at => row_of(at, @misfits[at]))
@@ -30,20 +41,15 @@ pub view SurveyDialog() {
   ]
   live table = data_table.table(@rows, row => "{row.position}", @columns)
 
-  fn try_on(misfit: Misfit) {
-    dressing.try_on(misfit.sample.outfit)
-    camera.face(misfit.sample.facing)
-    checking.close()
-  }
-
   <WideDialog title="Wardrobe check" on.close={checking.close()}>
     <div role="status">
       if checking.checklist is some(checklist) {
-        <p class="summary" class.incomplete={not checklist.is_complete}>{checklist.verdict()}</p>
+        <p class="summary" class.alert={not checklist.is_complete} class.warning={not checklist.is_complete}>{checklist.verdict()}</p>
       } else {
         <p class="working"><span class="spinner"></span>"Checking every outfit…"</p>
       }
     </div>
+    if checking.checklist is some(checklist) { <ScopeAndExports checklist={checklist}/> }
     if not @rows.is_empty() {
       <data_table.DataTable table={@table} label="Problems">
         view cell(row, field) {
@@ -56,4 +62,24 @@ pub view SurveyDialog() {
       </data_table.DataTable>
     }
   </WideDialog>
+}
+
+view ScopeAndExports(checklist: Frozen<Checklist>) {
+  live scope = Scope(studio.body, studio.wardrobe, studio.rulebook)
+
+  fn report() -> CheckReport { CheckReport(checklist, @scope, studio.wardrobe) }
+
+  <div class="scope">
+    <div class="left-out muted">
+      for sentence in @scope.sentences() { <p>{sentence}</p> }
+    </div>
+    <div class="row">
+      <button class="small" on.click={download("wardrobe-check.txt", report().as_text())}>
+        <Icon name={icons.file_text}/>"Download text"
+      </button>
+      <button class="small" on.click={download("wardrobe-check.json", report().as_json())}>
+        <Icon name={icons.braces}/>"Download JSON"
+      </button>
+    </div>
+  </div>
 }

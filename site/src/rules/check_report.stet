@@ -1,0 +1,120 @@
+// What's exported from Check wardrobe: every row, and what the check went by.
+import json { Json }
+import ./checklist { Checklist, Scope }
+import ./findings { facings_in_words, ruling_sentence }
+import ./item { Relation }
+import ./misfit { Misfit, Named }
+import ./outfit { Tag }
+import ./report { section }
+import ./rig { Facing, Part }
+import ./share_code
+import ./wardrobe { Wardrobe }
+
+// `tag` is none for one of the artist's own rules.
+data StepEntry { tag: Tag?, part: Part, relation: Relation, other: Part }
+StepEntry is Json { writes_null = true }
+
+data RuleEntry { tag: Tag?, rule: Text }
+RuleEntry is Json { writes_null = true }
+
+data WishEntry { tag: Tag, name: Text, version: Text }
+data OrderEntry { steps: List<StepEntry> }
+data SwapsEntry { part: Part, wanted_by: List<WishEntry>, layers_of: List<Named> }
+data DrawingEntry { tag: Tag, name: Text, part: Part, version: Text, needed_by: List<Named> }
+
+type FaultEntry =
+  | contradictory_order(OrderEntry)
+  | contradictory_swaps(SwapsEntry)
+  | missing_alternate(DrawingEntry)
+
+FaultEntry is Json { tag = :member("kind") }
+
+data TryOn { share_code: Text, facing: Facing, wearing: List<Tag> }
+data RowEntry { words: Text, facings: List<Facing>, problem: FaultEntry, try_on: TryOn }
+
+pub type CheckReport {
+  is_complete: Bool,
+  summary: Text,
+  rows: List<RowEntry>,
+  retired_items: List<Named>,
+  rules_switched_off: List<RuleEntry>,
+  rules_added: List<Text>,
+}
+
+pub CheckReport is Json
+
+pub fn CheckReport.new(checklist: Checklist, scope: Scope, wardrobe: Wardrobe) -> CheckReport {
+  CheckReport {
+    is_complete: checklist.is_complete,
+    summary: checklist.verdict(),
+    rows: checklist.misfits().map(misfit => row_entry(misfit, wardrobe)),
+    retired_items: scope.retired,
+    rules_switched_off: scope.switched_off.map(it => RuleEntry {
+      tag: it.id.owner,
+      rule: ruling_sentence(it),
+    }),
+    rules_added: scope.added.map(ruling_sentence),
+  }
+}
+
+fn row_entry(misfit: Misfit, wardrobe: Wardrobe) -> RowEntry {
+  outfit = misfit.sample.outfit
+  RowEntry {
+    words: misfit.fault.sentences().join(" "),
+    facings: misfit.facings,
+    problem: match misfit.fault {
+      :rule_loop(steps) => :contradictory_order(OrderEntry {
+        steps: steps.map(it => StepEntry {
+          tag: it.ruling.id.owner,
+          part: it.part,
+          relation: it.relation,
+          other: it.other,
+        }),
+      })
+      :dispute(it) => :contradictory_swaps(SwapsEntry {
+        part: it.part,
+        wanted_by: [it.first, it.second].map(wish => WishEntry {
+          tag: wish.asker.tag,
+          name: wish.asker.name,
+          version: wish.alternate,
+        }),
+        layers_of: it.owners,
+      })
+      :drawing(it) => :missing_alternate(DrawingEntry {
+        tag: it.owner.tag,
+        name: it.owner.name,
+        part: it.part,
+        version: it.alternate,
+        needed_by: it.askers,
+      })
+    },
+    try_on: TryOn {
+      share_code: share_code.encode(outfit, wardrobe),
+      facing: misfit.sample.facing,
+      wearing: outfit.listed().map(worn => worn.tag),
+    },
+  }
+}
+
+pub fn CheckReport.as_json(self) -> Text { json.pretty(json.encode(self)) }
+
+pub fn CheckReport.as_text(self) -> Text {
+  var text = "Wardrobe check: {if @is_complete { "complete" } else { "INCOMPLETE" }}\n{@summary}\n"
+
+  // A bare "none" would say too much of a check that didn't finish.
+  so_far = if @is_complete { "" } else { " found so far" }
+  text += section("Contradictory order{so_far}", @lines_for(it => it is :contradictory_order(_)))
+  text += section("Contradictory swaps{so_far}", @lines_for(it => it is :contradictory_swaps(_)))
+  text += section("Missing alternates{so_far}", @lines_for(it => it is :missing_alternate(_)))
+  text += section("Left out as retired", @retired_items.map(item => item.name))
+  text += section("Left out as switched off", @rules_switched_off.map(it => it.rule))
+  text + section("Rules added", @rules_added)
+}
+
+fn CheckReport.lines_for(self, is_wanted: fn(FaultEntry) -> Bool) -> List<Text> {
+  @rows
+    .filter(row => is_wanted(row.problem))
+    .map(
+      row => "{row.words} ({facings_in_words(row.facings)})\n    Try on: {row.try_on.share_code}"
+    )
+}

@@ -1,0 +1,55 @@
+import ./item { Item }
+import ./rulebook { RuleId, Rulebook }
+import ./samples { hair_swapper, layering, long_hair, sample }
+import ./small_worlds { World, world_of }
+import ./survey { Survey }
+
+// The report after at most this many calls of `advance`.
+fn report_for(world: World, calls: Int) -> CheckReport {
+  var survey = Survey(world.body, world.wardrobe, world.rulebook), checklist = Checklist()
+  for _ in 0..calls { checklist.add(survey.advance()) }
+  CheckReport(checklist, Scope(world.body, world.wardrobe, world.rulebook), world.wardrobe)
+}
+
+fn one_of_each() -> World {
+  var hair = long_hair()
+  hair.rules = [layering(:back_hair, :torso)]
+  hair.layers[0].alternates["pinned"] = hair.layers[0].plain
+  items = [hair, hair_swapper("HOOD", :head, "tucked"), hair_swapper("RUFF", :neck, "pinned")]
+  world_of(items, rulebook: Rulebook { added: [layering(:torso, :back_hair)] })
+}
+
+test "the JSON gives each kind of row's items by tag" {
+  rows = report_for(one_of_each(), 50).rows
+  expect rows.map(row => json.encode(row.problem)) == [
+    `{"kind":"contradictory_order","steps":[{"tag":null,"part":"torso","relation":"over","other":"back_hair"},{"tag":"LONG","part":"back_hair","relation":"over","other":"torso"}]}`,
+    `{"kind":"contradictory_swaps","part":"back_hair","wanted_by":[{"tag":"HOOD","name":"HOOD","version":"tucked"},{"tag":"RUFF","name":"RUFF","version":"pinned"}],"layers_of":[{"tag":"LONG","name":"LONG"}]}`,
+    `{"kind":"missing_alternate","tag":"LONG","name":"LONG","part":"back_hair","version":"tucked","needed_by":[{"tag":"HOOD","name":"HOOD"}]}`,
+  ]
+  expect rows[2].facings == [:right, :back, :left]
+  expect rows[2].try_on.facing == :right and rows[2].try_on.wearing == ["LONG", "HOOD"]
+}
+
+test "both exports of a check that stopped early say so, with or without rows" {
+  calls = each(0, 1)
+  report = report_for(one_of_each(), calls)
+  expect report.rows.size == calls
+  expect report.as_text().starts_with("Wardrobe check: INCOMPLETE\nThis check is incomplete.")
+  expect report.as_text().contains("Contradictory order found so far: none")
+  expect not json.parse(report.as_json()).at("is_complete").bool()
+  expect not report.as_text().contains("fits") and not report.as_json().contains("fits")
+}
+
+test "a switched-off rule is named unless its item no longer has it" {
+  (kept, gone) = (layering(:pack, :torso), layering(:pack, :cloak))
+  ids = [
+    RuleId { owner: "SACK", rule: gone },
+    RuleId { owner: "SACK", rule: kept },
+    RuleId { owner: none, rule: gone },
+  ]
+  sack = Item { ..sample("SACK", :back, [:pack]), rules: [kept] }
+  report = report_for(world_of([sack], rulebook: Rulebook { added: [gone], switched_off: ids }), 50)
+  expect report.rules_switched_off.map(it => it.rule)
+    == ["Your rule puts pack over cloak.", "SACK puts pack over torso."]
+  expect report.rules_added.is_empty()
+}

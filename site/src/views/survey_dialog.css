@@ -1,0 +1,5 @@
+p { margin: 0; overflow-wrap: anywhere }
+.summary { font-weight: 600 }
+.working { display: flex; align-items: center; gap: 0.5rem }
+.scope { display: flex; flex-wrap: wrap; align-items: center; gap: 0.5rem 1rem }
+.left-out { flex: 1 1 20rem; display: grid; gap: 0.25rem; font-size: 0.87rem }
