@@ -282,3 +282,60 @@ test "every outfit fits once the misfits are retired or switched off, and the ch
   expect check_wardrobe(tab) == "1 contradiction and 0 drawings to make."
   expect check_rows(tab) == [tabard_loop]
 }
+
+fn draw_ponytail(tab: BrowserTab, line: Str) {
+  press_in_row(tab, "Ponytail has", "Draw it")
+  tab.paste("Item text", line)
+  tab.click("Save to wardrobe")
+}
+
+test "Draw it comes back to the list, which is up to date, and leaves the outfit alone" {
+  set_time_limit(300s)
+  tab = open_tab("/")
+  wear_example(tab, "Knight")
+  knight = code_on(tab)
+  _ = check_wardrobe(tab)
+  press_in_row(tab, "Ponytail has", "Draw it")
+
+  // The Knight's helm would hide the hair, so the preview wears the row's outfit.
+  expect tab.is_focused("Item text") and tab.has_text(css(".preview"), "which Hood needs")
+  tab.press("escape")
+  expect tab.count(css("dialog")) == 1 and check_rows(tab) == built_in_rows
+
+  tab.type(css("dialog input[type=search]"), "Ponytail")
+  draw_ponytail(tab, "back: nothing")
+  expect check_summary(tab) == "3 contradictions and 7 drawings to make."
+  expect check_rows(tab)
+    == [built_in_rows[2], "Ponytail has no “tucked” back hair, which Hood needs. (right, left)"]
+
+  draw_ponytail(tab, "side: dye oval -40 90 10 20")
+  expect check_summary(tab) == "3 contradictions and 6 drawings to make."
+  expect check_rows(tab) == [built_in_rows[2]] and code_on(tab) == knight
+  expect tab.count(css("dialog:focus-within")) == 1
+}
+
+test "the body's drawings have no Draw it" {
+  tab = open_tab("/")
+  mask = "item XMSK Mask\nslot face\nswap ears for pointed"
+  tab.store(:local, "items", json.encode(SavedItems {
+    sources: Map.of([mask], it => ("XMSK", "{it}")),
+  }))
+
+  _ = check_wardrobe(tab)
+  expect new_rows(tab) == ["Body has no “pointed” ears, which Mask needs. (all directions)"]
+  expect tab.texts(css("tbody tr:nth-child(4) button")) == ["Try on"]
+  expect tab.texts(css("tbody tr:nth-child(5) button")) == ["Draw it", "Try on"]
+}
+
+test "the list fits a phone" {
+  set_time_limit(120s)
+  tab = open_tab("/")
+  tab.resize(360, 740)
+  _ = check_wardrobe(tab)
+  expect check_rows(tab) == built_in_rows
+  expect not tab.overflows_horizontally(css("dialog"))
+  expect not tab.overflows_horizontally(css("tbody .words"))
+  expect tab.bounding_boxes(css("tbody .words")).all(box => box.width > 270.0)
+  expect tab.bounding_boxes(css("tbody button"))
+    .all(box => box.x >= 0.0 and box.x + box.width <= 360.0)
+}

@@ -1,7 +1,8 @@
 // One row of Check wardrobe's list, and its words.
 import json { Json }
 import ./figure { Step }
-import ./findings { step_sentence }
+import ./findings { Gap, step_sentence }
+import ./fitting { Request }
 import ./item { Item }
 import ./outfit { Outfit, Tag }
 import ./rig { Facing, Part }
@@ -14,6 +15,12 @@ pub fn named(item: Frozen<Item>) -> Named { Named { tag: item.tag, name: item.na
 
 // An alternate that the owner lacks, and every item that needs it.
 pub data Drawing { owner: Named, part: Part, alternate: Text, askers: List<Named> }
+
+// The drawing as it's told on the card of the first item that needs it.
+pub fn Drawing.gap(self) -> Gap {
+  request = Request { asker: @askers[0].name, alternate: @alternate }
+  Gap { tag: @owner.tag, item_name: @owner.name, part: @part, request }
+}
 
 pub data Wish { asker: Named, alternate: Text }
 

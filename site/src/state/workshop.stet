@@ -4,12 +4,13 @@ import widgets/toasts
 import ../rules/drafts
 import ../rules/findings { Gap }
 import ../rules/item { Item }
-import ../rules/outfit { Tag }
+import ../rules/outfit { Outfit, Tag }
 import ./dressing
 import ./studio
 
 // `revising` is none for a new item. `seen` is what was saved under its tag when the job began.
-pub data Job { revising: Tag?, first_text: Text, seen: Text? = none }
+// With a `sample`, the item is previewed in that outfit, and saving it doesn't put it on.
+pub data Job { revising: Tag?, first_text: Text, seen: Text? = none, sample: Outfit? = none }
 
 pub var job: Job? = none
 
@@ -22,13 +23,13 @@ pub fn start_new() {
 
 pub fn revise(item: Item) { open(item.tag, drafts.text_to_edit(item)) }
 
-fn open(tag: Tag, text: Str) {
-  @job = Job { revising: tag, first_text: text, seen: studio.saved_text(tag) }
+fn open(tag: Tag, text: Str, sample: Outfit? = none) {
+  @job = Job { revising: tag, first_text: text, seen: studio.saved_text(tag), sample }
 }
 
-pub fn draw(gap: Gap, item: Item) {
+pub fn draw(gap: Gap, item: Item, sample: Outfit? = none) {
   stub = drafts.with_stub(drafts.text_to_edit(item), gap)
-  open(gap.tag, stub.above + stub.below)
+  open(gap.tag, stub.above + stub.below, sample: sample)
   Window.place_caret("item-text", stub.above)
   Window.focus("item-text")
 }
@@ -42,7 +43,7 @@ pub action save(text: Text) {
     // The wardrobe may have changed while a question was open.
     :accepted(item, _) = drafts.judge(text, begun.revising, studio.wardrobe) else return
     match studio.save_item(item, seen) {
-      :saved => return finish(item)
+      :saved => return finish(item, begun)
       :blocked => {
         seen = studio.saved_text(item.tag)
         if not await may_replace(item.tag) { return }
@@ -58,10 +59,10 @@ pub action save(text: Text) {
   }
 }
 
-fn finish(item: Item) {
+fn finish(item: Item, begun: Job) {
   if item.is_retired {
     if dressing.is_worn(item) { dressing.take_off(item.slot) }
-  } else if not dressing.is_worn(item) {
+  } else if begun.sample is none and not dressing.is_worn(item) {
     dressing.put_on(item)
   }
 

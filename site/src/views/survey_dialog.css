@@ -3,3 +3,8 @@ p { margin: 0; overflow-wrap: anywhere }
 .working { display: flex; align-items: center; gap: 0.5rem }
 .scope { display: flex; flex-wrap: wrap; align-items: center; gap: 0.5rem 1rem }
 .left-out { flex: 1 1 20rem; display: grid; gap: 0.25rem; font-size: 0.87rem }
+.actions { display: flex; justify-content: end; gap: 0.4rem }
+.rows { outline: none }
+
+/* On a phone a row is a card, where its words get the whole width. */
+.rows :global(.words) { flex-basis: 100%; overflow-wrap: anywhere }

@@ -9,6 +9,7 @@ import ../state/camera
 import ../state/checking
 import ../state/dressing
 import ../state/studio
+import ../state/workshop
 import ./export_dialog { download }
 import ./wide_dialog { WideDialog }
 
@@ -37,7 +38,7 @@ pub view SurveyDialog() {
     data_table.column("kind", "Problem", filter: true),
     data_table.column("details", "Details", cell_class: "wrap words"),
     data_table.column("facings", "Facing", cell_class: "facings"),
-    data_table.actions_column("Try on", width: 90),
+    data_table.actions_column("Actions", width: 170),
   ]
   live table = data_table.table(@rows, row => "{row.position}", @columns)
 
@@ -50,18 +51,32 @@ pub view SurveyDialog() {
       }
     </div>
     if checking.checklist is some(checklist) { <ScopeAndExports checklist={checklist}/> }
-    if not @rows.is_empty() {
-      <data_table.DataTable table={@table} label="Problems">
-        view cell(row, field) {
-          if field == "actions" {
-            <button class="small" on.click={try_on(@misfits[row.position])}>"Try on"</button>
-          } else {
-            "{@table.cell_text(row, field)}"
+    // This takes the focus when a row that had it goes.
+    <div class="rows" tabindex="-1">
+      if not @rows.is_empty() {
+        <data_table.DataTable table={@table} label="Problems">
+          view cell(row, field) {
+            if field == "actions" {
+              if @misfits.get(row.position) is some(misfit) { <Actions misfit={misfit}/> }
+            } else {
+              "{@table.cell_text(row, field)}"
+            }
           }
-        }
-      </data_table.DataTable>
-    }
+        </data_table.DataTable>
+      }
+    </div>
   </WideDialog>
+}
+
+view Actions(misfit: Misfit) {
+  <div class="actions">
+    if misfit.fault is :drawing(drawing) and studio.wardrobe.items.get(drawing.owner.tag) is some(item) {
+      <button class="small" on.click={workshop.draw(drawing.gap(), item, sample: misfit.sample.outfit)}>
+        "Draw it"
+      </button>
+    }
+    <button class="small" on.click={try_on(misfit)}>"Try on"</button>
+  </div>
 }
 
 view ScopeAndExports(checklist: Frozen<Checklist>) {

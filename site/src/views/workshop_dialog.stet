@@ -5,7 +5,7 @@ import ../rules/drafts { judge }
 import ../rules/figure { Figure }
 import ../rules/findings { facings_in_words, find_problems }
 import ../rules/item { Item }
-import ../rules/outfit { Worn }
+import ../rules/outfit { Outfit, Worn }
 import ../rules/wardrobe { Wardrobe }
 import ../state/dressing
 import ../state/studio
@@ -16,7 +16,7 @@ import ./wide_dialog { WideDialog }
 
 pub view WorkshopDialog(job: Job) {
   var text = job.first_text
-  var preview = dressing.figure
+  var preview = studio.figure_in(job.sample else dressing.outfit)
 
   live verdict = judge(@text, job.revising, studio.wardrobe)
 
@@ -24,7 +24,7 @@ pub view WorkshopDialog(job: Job) {
   task follow_text {
     restart on @text
 
-    if @verdict is :accepted(item, wardrobe) { @preview = trying_on(item, wardrobe) }
+    if @verdict is :accepted(item, wardrobe) { @preview = trying_on(item, job.sample else dressing.outfit, wardrobe) }
   }
 
   task guard_draft {
@@ -70,8 +70,7 @@ pub view WorkshopDialog(job: Job) {
   </WideDialog>
 }
 
-fn trying_on(item: Item, wardrobe: Wardrobe) -> Figure {
-  var outfit = copy dressing.outfit
+fn trying_on(item: Item, take outfit: Outfit, wardrobe: Wardrobe) -> Figure {
   outfit.put_on(item.slot, Worn { tag: item.tag, dye: item.dye })
   if outfit.is_stowed(item.slot) { outfit.take_off(:both_hands) }
   studio.figure_from(wardrobe, outfit)
