@@ -56,14 +56,40 @@ const slots: List<Slot> = [:top, :head, :neck, :waist, :both_hands, :right_hand,
 const all_parts: List<Part> = [:torso, :vest, :belt, :pendant, :hat, :hair]
 const alternates: List<Text> = ["tucked", "pinned", "lit"]
 
-// An item's name is its tag. Some items are copies of others, exactly or but for one thing.
+// An item's name is its tag.
 pub fn random_world(seed: u64) -> World {
+  if seed % 4 == 3 { knotty_world(seed) } else { varied_world(seed) }
+}
+
+fn tag_for(number: Int) -> Tag {
+  Tag.of("XAA{Char('A' + u8(number))}") else panic("that's four capitals")
+}
+
+// Many rules compete for few slots, so most ways to a loop are dead ends.
+fn knotty_world(seed: u64) -> World {
+  var dice = Dice { rng: random.new(seed), parts: all_parts, swappiness: 0 }
+  var items = List<Item>()
+  for number in 0..12 {
+    var item = sample(tag_for(number), slots[dice.rng.below(4)], [all_parts[dice.rng.below(6)]])
+    item.rules = [Rule { ..dice.rule(), facings: [:front] }]
+    if dice.chance(20) { item.hides = [all_parts[dice.rng.below(6)]] }
+    items.push(item)
+  }
+
+  World {
+    ..world_of(items, rulebook: Rulebook { added: [dice.rule()] }),
+    body: Frozen.of(sample("BODY", :top, all_parts[..dice.rng.below(6)])),
+  }
+}
+
+// Some items are copies of others, exactly or but for one thing.
+fn varied_world(seed: u64) -> World {
   var dice = Dice { rng: random.new(seed), parts: [], swappiness: 0 }
   dice.parts = all_parts[..2 + dice.rng.below(5)]
   dice.swappiness = 10 + 20 * dice.rng.below(3)
   var items = List<Item>()
   for number in 0..4 + dice.rng.below(5) {
-    tag = Tag.of("XAA{Char('A' + u8(number))}") else panic("that's four capitals")
+    tag = tag_for(number)
     var item = dice.item(tag)
     if number > 0 and dice.chance(35) {
       fresh = replace(edit item, Item { ..items[dice.rng.below(number)], tag, name: tag })

@@ -65,6 +65,19 @@ test "a loop has one row, though a different item supplies its layer from each d
   expect misfits_of(items, rulebook: rulebook) == ["SACK: back, left"]
 }
 
+test "a loop gains a direction even where other rows have all of its sentences from there" {
+  (over, under) = (layering(:pack, :torso), layering(:torso, :pack))
+  items = [
+    Item { ..sample("AAAA", :hair, []), rules: [Rule { ..over, facings: [:back] }] },
+    Item { ..sample("BBBB", :head, []), rules: [Rule { ..under, facings: [:back] }] },
+    Item { ..sample("OVER", :face, []), rules: [over] },
+    Item { ..sample("UNDR", :neck, []), rules: [under] },
+    seen_from([:front], "DRUM", :back, :pack),
+    seen_from([:back], "SACK", :back, :pack),
+  ]
+  expect misfits_of(items)[0] == "OVER + UNDR + DRUM: front, back"
+}
+
 test "two rules that say the same thing from different directions make one row" {
   over = layering(:pack, :torso)
   added = [
@@ -85,6 +98,15 @@ test "a loop is found where a dispute brings back a layer that a swap took away"
   expect misfits_of([hair, cap, hair_swapper("RUFF", :neck, "pinned")]).size == 2
 }
 
+test "an item that a swap takes out of a loop doesn't stand for one that it leaves in" {
+  var bun = long_hair(), cap = hood()
+  bun.layers[0].alternates["tucked"] = Frozen.of(Art { views: Map.of(Facing.all, it => (it, [])) })
+  cap.rules = [layering(:back_hair, :torso), layering(:torso, :back_hair)]
+  mane = sample("MANE", :hair, [:back_hair])
+  expect misfits_of([bun, mane, cap])
+    == ["MANE + HOOD: all directions", "MANE + HOOD: all directions"]
+}
+
 // A card's sentences, in an order that doesn't depend on where it starts.
 fn cards(world: World, outfit: Outfit) -> List<(List<Text>, Facing)> {
   world.stacks(outfit)
@@ -92,7 +114,7 @@ fn cards(world: World, outfit: Outfit) -> List<(List<Text>, Facing)> {
 }
 
 test "the loops' rows are real, and have all that any outfit's cards say" {
-  world = random_world(u64(each(0..500)))
+  world = random_world(u64(each(0..1000)))
   shown = Set.of(world.outfits().flat_map(outfit => cards(world, outfit)))
   misfits = misfits_in(world).filter(misfit => misfit.fault is :rule_loop(_))
   for (sentences, facing) in shown {
