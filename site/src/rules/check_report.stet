@@ -1,6 +1,7 @@
 // What's exported from Check wardrobe: every row, and what the check went by.
 import json { Json }
 import ./checklist { Checklist, Scope }
+import ./code_text
 import ./findings { facings_in_words, ruling_sentence }
 import ./item { Relation }
 import ./misfit { Misfit, Named }
@@ -44,6 +45,18 @@ pub type CheckReport {
 pub CheckReport is Json
 
 pub fn CheckReport.new(checklist: Checklist, scope: Scope, wardrobe: Wardrobe) -> CheckReport {
+  claim result.is_complete == checklist.is_complete
+  claim if checklist.misfits() returns misfits {
+    result.rows.size == misfits.size and every i, misfit in misfits {
+      result.rows[i].facings == misfit.facings
+        and result.rows[i].words == misfit.fault.sentences().join(" ")
+        and code_text.spells(
+          result.rows[i].try_on.share_code,
+          share_code.choices_of(misfit.sample.outfit, wardrobe),
+        )
+    }
+  }
+
   CheckReport {
     is_complete: checklist.is_complete,
     summary: checklist.verdict(),

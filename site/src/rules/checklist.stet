@@ -14,6 +14,9 @@ pub fn Checklist.new() -> Checklist { Checklist {} }
 
 // A row that comes again replaces itself.
 pub fn Checklist.add(edit self, take progress: Progress) {
+  claim @is_complete == progress.is_finished
+  claim @rows.is_empty() == ((old @rows).is_empty() and progress.found.is_empty())
+
   @is_complete = progress.is_finished
   for misfit in take progress.found {
     id = misfit.fault.id()
@@ -23,6 +26,11 @@ pub fn Checklist.add(edit self, take progress: Progress) {
 
 // Loops come first, from the shortest, and then swaps, and then drawings.
 pub fn Checklist.misfits(self) -> List<Misfit> {
+  claim is_permutation(result, @rows.values())
+  claim every i in 1..result.size {
+    result[i - 1].fault is not :drawing(_) or result[i].fault is :drawing(_)
+  }
+
   @rows.values().sorted_by(misfit => match misfit.fault {
     :rule_loop(steps) => (0, steps.size)
     :dispute(_) => (1, 0)
@@ -30,8 +38,13 @@ pub fn Checklist.misfits(self) -> List<Misfit> {
   })
 }
 
+const all_fit = "Every outfit on the racks fits."
+
 pub fn Checklist.verdict(self) -> Text {
-  if @is_complete and @rows.is_empty() { return "Every outfit on the racks fits." }
+  claim (result == all_fit) == (@is_complete and @rows.is_empty())
+  claim @is_complete or result.starts_with("This check is incomplete.")
+
+  if @is_complete and @rows.is_empty() { return all_fit }
   drawings = @rows.count((_, misfit) => misfit.fault is :drawing(_))
   contradictions = (@rows.size - drawings).with_noun("contradiction", "contradictions")
   counts = "{contradictions} and {drawings.with_noun("drawing", "drawings")} to make"

@@ -98,6 +98,11 @@ pub fn is_in_sight(layer: Layer, others: [Frozen<Item>], facing: Facing) -> Bool
 
 // Whether the layer would be drawn in magenta among these other items.
 pub fn lacks_alternate(layer: Layer, others: [Frozen<Item>], facing: Facing) -> Bool {
+  spec spot = Spot { layer, others, facing }
+  claim result == any other in others {
+    other.swaps.get(layer.part) is some(wanted) and spot.lacks(wanted)
+  }
+
   fit_layer(layer, others, facing) is :missing(_) and is_in_sight(layer, others, facing)
 }
 

@@ -10,7 +10,26 @@ import ./wardrobe { Wardrobe }
 pub data Rack { body: Frozen<Item>, items: List<Frozen<Item>> }
 
 pub fn Rack.new(body: Frozen<Item>, wardrobe: Wardrobe) -> Rack {
+  claim identical(result.body, body) and result.has(body)
+  claim every _, item in wardrobe.items { item.is_retired or result.has(item) }
+  claim every item in result.items { identical(item, body) or not item.is_retired }
+
   Rack { body, items: [body] + in_rack_order(wardrobe).filter(item => not item.is_retired) }
+}
+
+pub spec fn Rack.has(self, item: Frozen<Item>) -> Bool { is_among(item, @items) }
+
+pub spec fn is_among(item: Frozen<Item>, items: [Frozen<Item>]) -> Bool {
+  any other in items { identical(other, item) }
+}
+
+// Whether these could be the rest of a figure from the racks, around the owner of some layer.
+pub spec fn Rack.can_surround(self, owner: Frozen<Item>, others: [Frozen<Item>]) -> Bool {
+  (owner.tag == @body.tag or is_among(@body, others))
+    and (every other in others { @has(other) and can_meet(owner, other) })
+    and (every a in others {
+      every b in others { identical(a, b) or can_meet(a, b) }
+    })
 }
 
 // The artist's items go by tag, so that it doesn't matter which was saved first.
@@ -26,6 +45,12 @@ pub fn Rack.askers(self, part: Part) -> List<Frozen<Item>> {
 
 // The items that bear on the owner's layers, in the outfit that has just it and the group.
 pub fn Rack.others_than(self, owner: Frozen<Item>, group: [Frozen<Item>]) -> List<Frozen<Item>> {
+  claim every item in result {
+    item.tag != owner.tag and (is_among(item, group) or identical(item, @body))
+  }
+
+  claim every item in group { item.tag == owner.tag or is_among(item, result) }
+
   (group + [@body]).filter(item => item.tag != owner.tag)
 }
 
@@ -40,7 +65,16 @@ table do_clash_in_hands(a: Slot, b: Slot) -> Bool {
   _                         | _                         => false
 }
 
-pub fn do_clash(a: Slot, b: Slot) -> Bool { a == b or do_clash_in_hands(a, b) }
+pub fn do_clash(a: Slot, b: Slot) -> Bool {
+  // The check passes over no two slots that an outfit can fill without stowing either.
+  claim every outfit: Outfit {
+    if a != b and outfit.worn.has(a) and outfit.worn.has(b) and result {
+      outfit.is_stowed(a) or outfit.is_stowed(b)
+    }
+  }
+
+  a == b or do_clash_in_hands(a, b)
+}
 
 pub fn without_body(group: [Frozen<Item>]) -> List<Frozen<Item>> {
   group.filter(item => item.tag != body_tag)
@@ -52,5 +86,14 @@ pub fn outfit_of(group: [Frozen<Item>]) -> Outfit {
 }
 
 pub fn Rack.layers_of(self, part: Part) -> List<(Frozen<Item>, Layer)> {
-  @items.filter_map(item => (item, try item.layers.first_where(layer => layer.part == part)))
+  claim every it in result { it.1.part == part }
+  claim every item in @items {
+    every layer in item.layers {
+      layer.part != part or any it in result { identical(it.0, item) and identical(it.1, layer) }
+    }
+  }
+
+  @items.flat_map(
+    item => item.layers.filter(layer => layer.part == part).map(layer => (item, layer))
+  )
 }

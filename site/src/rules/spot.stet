@@ -87,6 +87,15 @@ pub spec fn Spot.is_blank(self) -> Bool {
   shows_no_alternate and (is_replaced or @plain_shapes().is_empty())
 }
 
+// Whether the layer is drawn in magenta, for want of this alternate.
+pub spec fn Spot.lacks(self, alternate: Str) -> Bool {
+  not @is_hidden()
+    and not @plain_shapes().is_empty()
+    and @is_asked_for(alternate)
+    and @agrees_on(alternate)
+    and not @is_drawn_as(alternate)
+}
+
 pub spec fn Spot.becomes(self, fitted: Fitted, piece: Piece) -> Bool {
   fitted.tag == piece.item.tag
     and fitted.item_name == piece.item.name

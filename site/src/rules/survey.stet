@@ -119,6 +119,12 @@ fn Survey.list(edit self, lines: [Line], outfit: Outfit, facing: Facing) -> Misf
 }
 
 fn Survey.row_for(self, lines: [Line], take outfit: Outfit) -> Misfit {
+  // The figure has this card from that direction, and loses it if any item comes off.
+  spec sample = result.sample
+  claim result.fault is :rule_loop(steps)
+    and dress(@rack.body, sample.outfit, @wardrobe, @rulebook).stack(sample.facing).loops.has(steps)
+  claim every slot, _ in sample.outfit.worn { not @has_card(lines, sample.outfit.without(slot)) }
+
   while outfit.worn.keys().first_where(slot => @has_card(lines, outfit.without(slot)))
       is some(spare) {
     outfit.take_off(spare)

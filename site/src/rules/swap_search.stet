@@ -3,44 +3,114 @@
 import ./fitting { is_in_sight, lacks_alternate }
 import ./item { Item, Layer }
 import ./misfit { Dispute, Drawing, Misfit, Named, Sample, Wish, named }
-import ./rack { Rack, can_meet, outfit_of, without_body }
+import ./rack { Rack, can_meet, is_among, outfit_of, without_body }
 import ./rig { Facing, Part }
+import ./spot { Spot }
+
+part proofs/swap_search
 
 pub fn find_drawings(owner: Frozen<Item>, rack: Rack) -> List<Misfit> {
+  claim every layer in owner.layers { has_every_drawing(result, layer, owner, rack) }
+
   owner.layers.flat_map(layer => drawings_for(layer, owner, rack))
 }
 
 // The rows for one layer of the owner's, with one for each alternate that it lacks.
 fn drawings_for(layer: Layer, owner: Frozen<Item>, rack: Rack) -> List<Misfit> {
-  var rows = Map<Text, Misfit>()
-  for asker in rack.askers(layer.part) {
-    if not can_meet(owner, asker) { continue }
-    others = rack.others_than(owner, [asker])
-    facings = Facing.all.filter(facing => lacks_alternate(layer, others, facing))
-    facing = facings.first() else continue
-    alternate = asker.swaps[layer.part]
-    edit row = rows.get_or_insert(alternate, Misfit {
-      fault: :drawing(Drawing { owner: named(owner), part: layer.part, alternate, askers: [] }),
-      facings,
-      sample: Sample { outfit: outfit_of([owner, asker]), facing },
-    })
+  claim has_every_drawing(result, layer, owner, rack)
 
-    if edit row.fault is :drawing(drawing) { drawing.askers.push(named(asker)) }
+  askers = rack.askers(layer.part)
+  alternates = Set.of(askers.map(asker => asker.swaps[layer.part])).keys()
+  prove every asker in rack.items {
+    every facing: Facing {
+      if asker.swaps.get(layer.part) is some(wanted)
+          and is_needed(wanted, layer, owner, asker, facing, rack) {
+        is_among(asker, askers) and alternates.has(wanted)
+      }
+    }
   }
 
-  rows.values()
+  var rows = List<Misfit>()
+  for done, wanted in alternates {
+    invariant every earlier in alternates[..done] {
+      every asker in askers {
+        every facing: Facing {
+          if is_needed(earlier, layer, owner, asker, facing, rack) {
+            any row in rows { asks_for(row, earlier, layer, owner, asker, facing) }
+          }
+        }
+      }
+    }
+
+    if drawing_of(wanted, layer, owner, askers, rack) is some(row) { rows.push(row) }
+  }
+
+  rows
+}
+
+fn drawing_of(
+  wanted: Str,
+  layer: Layer,
+  owner: Frozen<Item>,
+  askers: [Frozen<Item>],
+  rack: Rack,
+) -> Misfit? {
+  proved require every asker in askers { not asker.hides.has(layer.part) }
+  claim every asker in askers {
+    every facing: Facing {
+      if is_needed(wanted, layer, owner, asker, facing, rack) {
+        result is some(row) and asks_for(row, wanted, layer, owner, asker, facing)
+      }
+    }
+  }
+
+  alike = askers.filter(asker => asker.swaps.get(layer.part) == wanted and can_meet(owner, asker))
+  first = try alike.first()
+  others = rack.others_than(owner, [first])
+  facings = Facing.all.filter(facing => lacks_alternate(layer, others, facing))
+  prove is_among(first, others)
+  prove every asker in askers {
+    every facing: Facing {
+      if is_needed(wanted, layer, owner, asker, facing, rack) {
+        (Spot { layer, others, facing }).lacks(wanted)
+      }
+    }
+  }
+
+  sample = Sample { outfit: outfit_of([owner, first]), facing: try facings.first() }
+  drawing = Drawing {
+    owner: named(owner),
+    part: layer.part,
+    alternate: wanted,
+    askers: alike.map(named),
+  }
+
+  Misfit { fault: :drawing(drawing), facings, sample }
 }
 
 // The rows for the asker at `at` among the part's, with one for each later asker that it can
 // dispute a layer with.
 pub fn find_disputes(part: Part, at: Size, rack: Rack) -> List<Misfit> {
-  askers = rack.askers(part)
+  spec all = rack.askers(part)
+  require at < rack.askers(part).size
+  claim every second in all[at + 1..] { has_the_dispute(result, all[at], second, part, rack) }
+
+  (askers, layers) = (rack.askers(part), rack.layers_of(part))
   first = askers[at]
-  layers = rack.layers_of(part).filter(((owner, _)) => can_meet(owner, first))
-  askers[at + 1..]
-    .filter(second => can_meet(first, second) and first.swaps[part] != second.swaps[part])
-    .filter_map(second => dispute_between(first, second, part, layers, askers, rack))
+  later = askers[at + 1..]
+  var rows = List<Misfit>()
+  for done, second in later {
+    invariant every earlier in later[..done] { has_the_dispute(rows, first, earlier, part, rack) }
+
+    if not can_meet(first, second) or first.swaps[part] == second.swaps[part] { continue }
+    if dispute_between(first, second, part, layers, askers, rack) is some(row) { rows.push(row) }
+  }
+
+  rows
 }
+
+// A direction from which a dispute shows, and the fewest items that it takes.
+data Showing { facing: Facing, group: List<Frozen<Item>> }
 
 fn dispute_between(
   first: Frozen<Item>,
@@ -50,22 +120,31 @@ fn dispute_between(
   askers: [Frozen<Item>],
   rack: Rack,
 ) -> Misfit? {
-  var owners = List<Named>(), seen = [false; 4]
-  var smallest: (List<Frozen<Item>>, Facing)? = none
-  for (owner, layer) in layers {
-    if not can_meet(owner, second) { continue }
-    var is_disputed = false
-    for facing in Facing.all {
-      group = group_showing(layer, owner, [first, second], facing, askers, rack) else continue
-      is_disputed = true
-      seen[Int(facing)] = true
-      if smallest is not some((best, _)) or group.size < best.size { smallest = (group, facing) }
+  proved require has_every_asker(askers, part, rack) and every it in layers { it.1.part == part }
+  claim every it in layers {
+    every facing: Facing {
+      if is_disputed(it.1, it.0, first, second, facing, rack) {
+        result is some(row) and tells_of(row, part, it.0, first, second, facing)
+      }
     }
-
-    if is_disputed { owners.push(named(owner)) }
   }
 
-  (group, facing) = try smallest
+  var owners = List<Named>(), showings = List<Showing>()
+  for done, (owner, layer) in layers {
+    invariant every it in layers[..done] {
+      every facing: Facing {
+        if is_disputed(it.1, it.0, first, second, facing, rack) {
+          owners.has(named(it.0)) and any showing in showings { showing.facing == facing }
+        }
+      }
+    }
+
+    own = showings_of(layer, owner, first, second, askers, rack)
+    if not own.is_empty() { owners.push(named(owner)) }
+    showings += own
+  }
+
+  smallest = try showings.min_by(showing => showing.group.size)
   Misfit {
     fault: :dispute(Dispute {
       part,
@@ -73,32 +152,99 @@ fn dispute_between(
       second: wish_of(second, part),
       owners,
     }),
-    facings: Facing.all.filter(it => seen[Int(it)]),
-    sample: Sample { outfit: outfit_of(group), facing },
+    facings: Facing.all.filter(facing => showings.any(showing => showing.facing == facing)),
+    sample: Sample { outfit: outfit_of(smallest.group), facing: smallest.facing },
   }
 }
 
-// The fewest items to wear for the pair's dispute over this layer to show. Where the layer has no
-// art of its own or of theirs, it still shows if a third item asks for an alternate that has some.
-fn group_showing(
+fn showings_of(
   layer: Layer,
   owner: Frozen<Item>,
-  pair: [Frozen<Item>],
+  first: Frozen<Item>,
+  second: Frozen<Item>,
+  askers: [Frozen<Item>],
+  rack: Rack,
+) -> List<Showing> {
+  proved require has_every_asker(askers, layer.part, rack)
+  claim every facing: Facing {
+    if is_disputed(layer, owner, first, second, facing, rack) {
+      any showing in result { showing.facing == facing }
+    }
+  }
+
+  var showings = List<Showing>()
+  for done, facing in Facing.all {
+    invariant every earlier: Facing {
+      if Int(earlier) < done and is_disputed(layer, owner, first, second, earlier, rack) {
+        any showing in showings { showing.facing == earlier }
+      }
+    }
+
+    if showing_of(layer, owner, first, second, facing, askers, rack) is some(showing) {
+      showings.push(showing)
+    }
+  }
+
+  showings
+}
+
+// Where the layer has no art of its own or for either of the pair, their dispute still shows if a
+// third item asks for an alternate that has some.
+fn showing_of(
+  layer: Layer,
+  owner: Frozen<Item>,
+  first: Frozen<Item>,
+  second: Frozen<Item>,
   facing: Facing,
   askers: [Frozen<Item>],
   rack: Rack,
-) -> List<Frozen<Item>>? {
-  if is_in_sight(layer, rack.others_than(owner, pair), facing) {
-    return without_body(pair + [owner])
+) -> Showing? {
+  proved require has_every_asker(askers, layer.part, rack)
+  claim if is_disputed(layer, owner, first, second, facing, rack) {
+    result is some(showing) and showing.facing == facing
+  }
+
+  prove every others: List<Frozen<Item>> {
+    if is_disputed_among(others, layer, owner, first, second, facing, rack) {
+      is_enough([first, second], layer, owner, facing, rack)
+        or any third in askers { is_third(third, layer, owner, first, second, facing, rack) }
+    }
+  } by {
+    three_are_enough(others, layer, owner, first, second, facing, askers, rack)
+  }
+
+  if not can_meet(owner, first) or not can_meet(owner, second) { return none }
+  if shows_with([first, second], layer, owner, facing, rack) {
+    return Showing { facing, group: without_body([first, second, owner]) }
   }
 
   if not layer.has_any_art(facing) { return none }
-  third = try askers.first_where(
-    asker => can_meet(owner, asker)
-      and pair.all(item => can_meet(item, asker))
-      and is_in_sight(layer, rack.others_than(owner, pair + [asker]), facing)
-  )
-  without_body(pair + [owner, third])
+  for done, third in askers {
+    invariant every other in askers[..done] {
+      not is_third(other, layer, owner, first, second, facing, rack)
+    }
+
+    if can_meet(owner, third)
+        and can_meet(first, third)
+        and can_meet(second, third)
+        and shows_with([first, second, third], layer, owner, facing, rack) {
+      return Showing { facing, group: without_body([first, second, owner, third]) }
+    }
+  }
+
+  none
+}
+
+fn shows_with(
+  group: [Frozen<Item>],
+  layer: Layer,
+  owner: Frozen<Item>,
+  facing: Facing,
+  rack: Rack,
+) -> Bool {
+  claim result == is_enough(group, layer, owner, facing, rack)
+
+  is_in_sight(layer, rack.others_than(owner, group), facing)
 }
 
 fn wish_of(asker: Frozen<Item>, part: Part) -> Wish {

@@ -45,7 +45,13 @@ pub view SurveyDialog() {
   <WideDialog title="Wardrobe check" on.close={checking.close()}>
     <div role="status">
       if checking.checklist is some(checklist) {
-        <p class="summary" class.alert={not checklist.is_complete} class.warning={not checklist.is_complete}>{checklist.verdict()}</p>
+        <p
+          class="summary"
+          class.alert={not checklist.is_complete}
+          class.warning={not checklist.is_complete}
+        >
+          {checklist.verdict()}
+        </p>
       } else {
         <p class="working"><span class="spinner"></span>"Checking every outfit…"</p>
       }
@@ -70,8 +76,12 @@ pub view SurveyDialog() {
 
 view Actions(misfit: Misfit) {
   <div class="actions">
-    if misfit.fault is :drawing(drawing) and studio.wardrobe.items.get(drawing.owner.tag) is some(item) {
-      <button class="small" on.click={workshop.draw(drawing.gap(), item, sample: misfit.sample.outfit)}>
+    if misfit.fault is :drawing(drawing)
+        and studio.wardrobe.items.get(drawing.owner.tag) is some(item) {
+      <button
+        class="small"
+        on.click={workshop.draw(drawing.gap(), item, sample: copy misfit.sample.outfit)}
+      >
         "Draw it"
       </button>
     }

@@ -24,7 +24,9 @@ pub view WorkshopDialog(job: Job) {
   task follow_text {
     restart on @text
 
-    if @verdict is :accepted(item, wardrobe) { @preview = trying_on(item, job.sample else dressing.outfit, wardrobe) }
+    if @verdict is :accepted(item, wardrobe) {
+      @preview = trying_on(item, job.sample else dressing.outfit, wardrobe)
+    }
   }
 
   task guard_draft {
