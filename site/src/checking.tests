@@ -339,3 +339,14 @@ test "the list fits a phone" {
   expect tab.bounding_boxes(css("tbody button"))
     .all(box => box.x >= 0.0 and box.x + box.width <= 360.0)
 }
+
+test "Close stays where it was when the list comes" {
+  set_time_limit(120s)
+  tab = open_tab("/")
+  tab.click("Check wardrobe")
+  wait(20ms)
+  expect tab.is_visible("Checking every outfit…")
+  before = tab.bounding_box("Close")
+  _ = check_summary(tab)
+  expect tab.bounding_box("Close").overlaps(before)
+}

@@ -8,3 +8,6 @@ p { margin: 0; overflow-wrap: anywhere }
 
 /* On a phone a row is a card, where its words get the whole width. */
 .rows :global(.words) { flex-basis: 100%; overflow-wrap: anywhere }
+
+/* The dialog grows downward when the list comes, so that Close stays where it was. */
+:global(dialog):has(.rows) { margin-top: 1.2rem }
