@@ -46,6 +46,8 @@ pub data Item {
   // For each part, the alternate that other items have to show.
   swaps: Map<Part, Text> = Map(),
   rules: List<Rule> = [],
+  // The tags in its own `never with` lines. Other items' lines may name it too.
+  never_with: List<Tag> = [],
   // A retired item is no longer offered, but old share codes can still put it on.
   is_retired: Bool = false,
   // The workshop settles this when the item is first saved. It's kept beside the text.

@@ -6,6 +6,7 @@
 //     hide ears
 //     swap back_hair for tucked
 //     rule mantle over cloak pack facing back
+//     never with RUFF
 //     layer hat
 //       front back: dye oval 0 84 48 46
 import ./dyes { Dye }
@@ -80,6 +81,7 @@ fn Draft.declare(edit self, words: [Str]) {
       rule = read_rule(words[1..])
       if not @item.rules.has(rule) { @item.rules.push(rule) }
     }
+    ["never", ..] => @add_never_with(words[1..])
     ["layer", ..] => @begin_layer(before_comment(words)[1..])
     ["retired"] => @item.is_retired = true
     ["id", ..] => if read_id_line(words, @item.tag) is some(line) {
@@ -90,7 +92,7 @@ fn Draft.declare(edit self, words: [Str]) {
       @item.id_line = line
     }
     else => fail Mistake {
-      message: "Expected slot, dye, hide, swap, rule, layer, retired, or a shape such as “front: dye oval 0 80 9 9”.",
+      message: "Expected slot, dye, hide, swap, rule, never with, layer, retired, or a shape such as “front: dye oval 0 80 9 9”.",
     }
   }
 }
@@ -108,6 +110,17 @@ fn Draft.add_swap(edit self, words: [Str]) {
     }
 
     @item.swaps[part] = alternate
+  }
+}
+
+fn Draft.add_never_with(edit self, words: [Str]) {
+  ["with", _, ..] = words
+    else fail Mistake { message: "Write “never with” and a tag or more, as in “never with RUFF”." }
+  for word in words[1..] {
+    tag = Tag.of(word)
+      else fail Mistake { message: "“{word}” isn't a tag. A tag is four capitals, such as RUFF." }
+    if tag == @item.tag { fail Mistake { message: "{tag} is this item's own tag." } }
+    if not @item.never_with.has(tag) { @item.never_with.push(tag) }
   }
 }
 

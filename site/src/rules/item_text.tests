@@ -8,6 +8,7 @@ const cowl = """
   hide ears
   swap hair back_hair for tucked
   rule mantle over cloak pack facing back side
+  never with RUFF QUIV
   layer hat
     front side: pair dark line 2 M1 2 L3 4
     front: dye oval 0 80 10 5
@@ -51,6 +52,11 @@ test "a layer that's named again is added to" {
   expect lowered.views.keys() == [:front, :back, :left]
 }
 
+test "“never with” lines add up, and a tag counts once" {
+  expect read_item(cowl).never_with == ["RUFF", "QUIV"]
+  expect read_item("{cowl}\n  never  with XCOL RUFF XCOL").never_with == ["RUFF", "QUIV", "XCOL"]
+}
+
 test "the words of a comment aren't alternates" {
   heading = "layer hair as flattened # tucked is still to do"
   item = read_item("item XBOB Bob\nslot hair\n{heading}\nall: dye oval 0 60 30 9")
@@ -91,6 +97,10 @@ test "a mistake is reported with its line" {
     ("rule hat over hat", "3: A part can't go over itself."),
     ("rule hat beside hair", "3: Write a rule"),
     ("rule hat over hair facing", "3: Name a facing"),
+    ("never with", "3: Write “never with” and a tag"),
+    ("never RUFF QUIV", "3: Write “never with” and a tag"),
+    ("never with RUFF Quiv", "3: “Quiv” isn't a tag."),
+    ("never with RUFF\nnever with QUIV XHAT", "4: XHAT is this item's own tag."),
     ("front: dye M0 0", "3: Put a “layer” line"),
     ("layer hat\ntop: dye M0 0", "4: “top” isn't a facing"),
     ("layer hat\nall: red M0 0", "4: “red” isn't a paint"),
@@ -133,11 +143,13 @@ type Line =
   | rule(FewParts, Relation, FacingWord?)
   | layer(FewParts, FewParts?, Version, Version?)
   | draw(FacingWord, FacingWord?, is_nothing: Bool)
+  | never_with(is_ruff: Bool)
   | comment
 
 test "an item has just the effects and the art that its lines give it" (lines: List<Line>) {
   var text = "item XHAT Hat\nslot head\nlayer hat"
   var hides = List<Part>(), swaps = Map<Part, Text>(), rules = List<Rule>()
+  var never_with = List<Tag>()
   var parts: List<Part> = [:hat], versions: List<Version> = [:plain]
   var paths = Map<(Part, Text, Facing), List<Text>>()
   for number, line in lines {
@@ -177,12 +189,17 @@ test "an item has just the effects and the art that its lines give it" (lines: L
           }
         }
       }
+      :never_with(is_ruff) => {
+        tag: Tag = if is_ruff { "RUFF" } else { "QUIV" }
+        text += "\nnever with {tag}"
+        if not never_with.has(tag) { never_with.push(tag) }
+      }
       :comment => text += "\n  # all: nothing"
     }
   }
 
   item = read_item(text)
-  expect (item.hides, item.swaps, item.rules) == (hides, swaps, rules)
+  expect (item.hides, item.swaps, item.rules, item.never_with) == (hides, swaps, rules, never_with)
   expect paths_of(item) == paths
   expect Set.of(item.layers.map(layer => layer.part)).size == item.layers.size
 }

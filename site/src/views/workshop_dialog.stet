@@ -19,6 +19,10 @@ pub view WorkshopDialog(job: Job) {
   var preview = studio.figure_in(job.sample else dressing.outfit)
 
   live verdict = judge(@text, job.revising, studio.wardrobe)
+  live unknown_tags = match @verdict {
+    :accepted(item, wardrobe) => item.never_with.filter(tag => not wardrobe.items.has(tag))
+    :refused(_) => []
+  }
 
   // The last good picture stays while a line is half typed.
   task follow_text {
@@ -44,6 +48,11 @@ pub view WorkshopDialog(job: Job) {
         <code_view.CodeField id="item-text" aria-label="Item text" value={edit @text}/>
         if @verdict is :refused(bad) {
           <p class="mistake danger" role="alert">"Line {bad.number}: {bad.message}"</p>
+        }
+        if not @unknown_tags.is_empty() {
+          <p class="unknown-tags warning" role="status">
+            "No item here has the tag {@unknown_tags.join(" or ")}. That's fine if a teammate's item does."
+          </p>
         }
         <div class="row">
           <button
