@@ -1,11 +1,14 @@
 // The outfit that's on the figure.
 import storage
 import extra/undo
+import widgets/toasts
 import ../examples
 import ../rules/dyes { Dye, Skin }
 import ../rules/findings { find_problems }
 import ../rules/item { Item }
-import ../rules/outfit { Outfit, Worn }
+import ../rules/misfit { in_words, named }
+import ../rules/outfit { Outfit }
+import ../rules/pairs { rival_slots, with_item_on }
 import ../rules/rig { Slot }
 import ../rules/share_code
 import ./studio
@@ -24,7 +27,13 @@ pub live problems = find_problems(@stacks)
 pub fn is_worn(item: Item) -> Bool { @outfit.worn.get(item.slot)?.tag == item.tag }
 
 pub fn put_on(item: Item) {
-  change(it => it.put_on(item.slot, Worn { tag: item.tag, dye: item.dye }))
+  rivals = rival_slots(item, @outfit, studio.wardrobe)
+    .filter_map(slot => studio.wardrobe.item_in(@outfit, slot))
+  wear(with_item_on(item, @outfit, studio.wardrobe))
+  if not rivals.is_empty() {
+    verb = if rivals.size == 1 { "is" } else { "are" }
+    toasts.show("Took off {in_words(rivals.map(named))}, which {verb} never worn with {item.name}.")
+  }
 }
 
 pub fn take_off(slot: Slot) { change(it => it.take_off(slot)) }

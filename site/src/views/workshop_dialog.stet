@@ -6,6 +6,7 @@ import ../rules/figure { Figure }
 import ../rules/findings { facings_in_words, find_problems }
 import ../rules/item { Item }
 import ../rules/outfit { Outfit, Worn }
+import ../rules/pairs { with_item_on }
 import ../rules/wardrobe { Wardrobe }
 import ../state/dressing
 import ../state/studio
@@ -82,7 +83,13 @@ pub view WorkshopDialog(job: Job) {
 }
 
 fn trying_on(item: Item, take outfit: Outfit, wardrobe: Wardrobe) -> Figure {
-  outfit.put_on(item.slot, Worn { tag: item.tag, dye: item.dye })
+  if outfit.worn.get(item.slot)?.tag == item.tag {
+    // Saving takes nothing off for an item that's already on.
+    outfit.put_on(item.slot, Worn { tag: item.tag, dye: item.dye })
+  } else {
+    outfit = with_item_on(item, outfit, wardrobe)
+  }
+
   if outfit.is_stowed(item.slot) { outfit.take_off(:both_hands) }
   studio.figure_from(wardrobe, outfit)
 }
