@@ -2,6 +2,7 @@
 import random
 import ./rules/dyes { Dye, Skin }
 import ./rules/outfit { Outfit, Worn }
+import ./rules/pairs { forbids, rival_slots }
 import ./rules/rig { Slot }
 import ./rules/wardrobe { Wardrobe }
 
@@ -53,10 +54,21 @@ table percent_filled(slot: Slot) -> Int {
 }
 
 pub fn surprise(wardrobe: Wardrobe, seed: u64) -> Outfit {
+  claim every a: Slot {
+    every b: Slot { not forbids(a, b, result, wardrobe) }
+  }
+
   var dice = random.new(seed)
   var outfit = Outfit { skin: Skin.all[dice.below(Skin.all.size)] }
-  for slot in Slot.all {
-    offered = wardrobe.items.values().filter(item => item.slot == slot and not item.is_retired)
+
+  // What's picked first keeps its rivals out. In a fixed order, a hat that goes with no hair would
+  // never turn up.
+  var slots: List<Slot> = Slot.all
+  if wardrobe.items.any((_, item) => not item.never_with.is_empty()) { dice.shuffle(edit slots) }
+  for slot in slots {
+    offered = wardrobe.items.values()
+      .filter(item => item.slot == slot and not item.is_retired)
+      .filter(item => rival_slots(item, outfit, wardrobe).is_empty())
     if offered.is_empty() or dice.below(100) >= percent_filled(slot) { continue }
     item = offered[dice.below(offered.size)]
     outfit.put_on(slot, Worn { tag: item.tag, dye: Dye.all[dice.below(Dye.all.size)] })

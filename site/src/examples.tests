@@ -1,6 +1,7 @@
 import ./catalog
 import ./rules/figure { dress }
 import ./rules/item { Item }
+import ./rules/outfit { Tag }
 import ./rules/rulebook { Rulebook }
 import ./rules/share_code { decode, encode }
 
@@ -17,4 +18,36 @@ test "an old code draws the same after new items are added ahead of the old ones
     expect dress(body, reread, grown, Rulebook {}).stacks()
       == dress(body, outfit, stock, Rulebook {}).stacks()
   }
+}
+
+test "with no pairs, a seed gives the surprise that it did before there were any" {
+  stock = catalog.stock()
+  expect encode(surprise(stock, 1), stock)
+    == "SKIN4-PONY5-SPEC4-ROBEC-KILT7-BOOT6-CAPE6-RUFF4-BELT5-BOOK5-PACK3-66"
+}
+
+// The tags of 300 surprises, where one built-in item is never worn with some others.
+fn surprises_where(tag: Tag, never_with: List<Tag>) -> List<List<Tag>> {
+  var wardrobe = catalog.stock()
+  wardrobe.put(Item { ..wardrobe.items[tag], never_with })
+  List.filled_by(300, seed => surprise(wardrobe, u64(seed)).listed().map(worn => worn.tag))
+}
+
+test "a surprise has no pair, though each of its items turns up" {
+  cases: List<(Tag, List<Tag>)> = [
+    ("HOOD", ["CAPE", "FURS", "PNCH"]),
+    ("HELM", ["LONG", "BRAD", "PONY", "CROP", "CURL"]),
+    ("LAMP", ["SWRD", "TUNC"]),
+  ]
+  (tag, rivals) = cases[each(0..3)]
+  outfits = surprises_where(tag, rivals)
+  expect outfits.any(tags => tags.has(tag))
+  for rival in rivals {
+    expect outfits.any(tags => tags.has(rival))
+    expect not outfits.any(tags => tags.has(tag) and tags.has(rival))
+  }
+}
+
+test "a pair leaves no surprise without trousers or a kilt, while either would do" {
+  expect surprises_where("BOOT", ["TROU"]).all(tags => tags.has("TROU") or tags.has("KILT"))
 }

@@ -1,8 +1,10 @@
 // The editor needs a real browser, so most of these tests run in Chromium and are given more time.
+import json
 import test_tabs { BrowserTab, css, open_tab }
 import ./app
 import ./catalog
 import ./page_helpers { add_item, code_on, drawn, pick, wear_code }
+import ./rules/restocking { SavedItems }
 
 with test_tabs
 
@@ -128,4 +130,25 @@ test "an old code still gives its outfit, and a pair that's on stays through oth
   wear_code(tab, both)
   tab.reload()
   expect code_on(tab) == both and drawn(tab) == layers
+}
+
+test "300 presses of Surprise never put the Hood with a cloak, and each turns up" {
+  set_time_limit(240s)
+  tab = open_tab("/")
+  hood = "{catalog.stock().items["HOOD"].source}\nnever with CAPE FURS PNCH"
+  tab.store(:local, "items", json.encode(SavedItems {
+    sources: Map.of([hood], it => ("HOOD", it)),
+  }))
+
+  var codes = List<Text>()
+  for _ in 0..300 {
+    tab.click("Surprise")
+    codes.push(code_on(tab))
+  }
+
+  expect codes.any(code => code.contains("HOOD"))
+  for cloak in ["CAPE", "FURS", "PNCH"] {
+    expect codes.any(code => code.contains(cloak))
+    expect not codes.any(code => code.contains(cloak) and code.contains("HOOD"))
+  }
 }
