@@ -80,7 +80,10 @@ fn Hunt.position_after(self, choices: [Choice], tangle: Tangle) -> Position {
   slots = worn[1..].map(item => tangle.items[item].slot)
   is_free = Slot.all.map(slot => slots.all(taken => not do_clash(slot, taken)))
   var may_wear = tangle.items.map(item => is_free[Int(item.slot)])
-  for item in worn { may_wear[item] = true }
+  for item in worn {
+    may_wear[item] = true
+    for rival in tangle.rivals[item] { may_wear[rival] = false }
+  }
 
   // A loop passes each of its parts just once.
   var may_follow = List.filled(tangle.strands.size, true)

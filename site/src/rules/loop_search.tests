@@ -20,7 +20,7 @@ fn hunt_for(strand: Size, tangle: Tangle) -> (Attempt, Int) {
 }
 
 test "a hunt succeeds just for the lines that some outfit's card has" {
-  world = random_world(u64(each(0..1000)))
+  world = random_world(u64(each(0..2000)))
   var shown = Set<(Line, Facing)>()
   for stack in world.outfits().flat_map(outfit => world.stacks(outfit)) {
     for steps in stack.loops {

@@ -58,3 +58,26 @@ pub fn with_item_on(item: Item, outfit: Outfit, wardrobe: Wardrobe) -> Outfit {
   dressed.put_on(item.slot, Worn { tag: item.tag, dye: item.dye })
   dressed
 }
+
+// The pairs among these items, by their places in the list. Each comes once, with the earlier first.
+pub fn pairs_among(items: [Frozen<Item>]) -> List<(Size, Size)> {
+  claim every pair in result { pair.0 < pair.1 < items.size }
+  claim every second in 0..items.size {
+    every first in 0..second {
+      result.has((first, second))
+        == (items[first].never_with.has(items[second].tag)
+          or items[second].never_with.has(items[first].tag))
+    }
+  }
+
+  claim every at in 1..result.size { result[at - 1] < result[at] }
+
+  var pairs = List<(Size, Size)>()
+  for first in 0..items.size {
+    for second in first + 1..items.size {
+      if are_rivals(items[first], items[second]) { pairs.push((first, second)) }
+    }
+  }
+
+  pairs
+}

@@ -3,6 +3,7 @@
 import ./fitting { body_tag }
 import ./item { Item, Layer }
 import ./outfit { Outfit, Worn }
+import ./pairs { are_rivals }
 import ./rig { Part, Slot }
 import ./wardrobe { Wardrobe }
 
@@ -54,9 +55,11 @@ pub fn Rack.others_than(self, owner: Frozen<Item>, group: [Frozen<Item>]) -> Lis
   (group + [@body]).filter(item => item.tag != owner.tag)
 }
 
-// Whether these are two items that can both be on the figure, with neither of them stowed.
+// Whether these are two items that may both be on the figure, with neither of them stowed. The body
+// goes with everything, even if a `never with` line has its tag.
 pub fn can_meet(a: Frozen<Item>, b: Frozen<Item>) -> Bool {
-  a.tag != b.tag and (a.tag == body_tag or b.tag == body_tag or not do_clash(a.slot, b.slot))
+  if a.tag == b.tag { return false }
+  a.tag == body_tag or b.tag == body_tag or not (do_clash(a.slot, b.slot) or are_rivals(a, b))
 }
 
 table do_clash_in_hands(a: Slot, b: Slot) -> Bool {

@@ -27,11 +27,16 @@ pub fn World.outfits(self) -> List<Outfit> {
       if outfits[at].worn.has(item.slot) { continue }
       var outfit = outfits[at]
       outfit.put_on(item.slot, Worn { tag: item.tag, dye: item.dye })
-      outfits.push(outfit)
+      if not @has_pair(outfit) { outfits.push(outfit) }
     }
   }
 
   outfits
+}
+
+fn World.has_pair(self, outfit: Outfit) -> Bool {
+  tags = outfit.worn.values().map(worn => worn.tag)
+  tags.any(tag => @wardrobe.items[tag].never_with.any(other => tags.has(other)))
 }
 
 pub fn World.stacks(self, outfit: Outfit) -> List<Stack> {
@@ -41,7 +46,7 @@ pub fn World.stacks(self, outfit: Outfit) -> List<Stack> {
 pub fn World.is_on_the_racks(self, outfit: Outfit) -> Bool {
   outfit.worn.all((slot, worn) => {
     @wardrobe.items.get(worn.tag) is some(item) and item.slot == slot and not item.is_retired
-  })
+  }) and not @has_pair(outfit)
 }
 
 pub fn with_one_off(outfit: Outfit) -> List<Outfit> {
@@ -56,9 +61,27 @@ const slots: List<Slot> = [:top, :head, :neck, :waist, :both_hands, :right_hand,
 const all_parts: List<Part> = [:torso, :vest, :belt, :pendant, :hat, :hair]
 const alternates: List<Text> = ["tucked", "pinned", "lit"]
 
-// An item's name is its tag.
+// An item's name is its tag. From seed 1000 on, some items are never worn together.
 pub fn random_world(seed: u64) -> World {
-  if seed % 4 == 3 { knotty_world(seed) } else { varied_world(seed) }
+  world = if seed % 4 == 3 { knotty_world(seed) } else { varied_world(seed) }
+  if seed < 1000 { world } else { with_pairs(world, seed) }
+}
+
+// A line may also name the body, or a tag that no item has.
+fn with_pairs(take world: World, seed: u64) -> World {
+  var rng = random.new(seed + 1)
+  percent = 4 + 8 * rng.below(3)
+  tags: List<Tag> = world.wardrobe.items.keys() + ["BODY", "XNON"]
+  for item in world.wardrobe.items.values() {
+    var never_with = List<Tag>()
+    for tag in tags {
+      if tag != item.tag and rng.below(100) < percent { never_with.push(tag) }
+    }
+
+    world.wardrobe.put(Item { ..item, never_with })
+  }
+
+  world
 }
 
 fn tag_for(number: Int) -> Tag {

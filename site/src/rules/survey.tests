@@ -107,6 +107,26 @@ test "an item that a swap takes out of a loop doesn't stand for one that it leav
     == ["MANE + HOOD: all directions", "MANE + HOOD: all directions"]
 }
 
+test "a loop is left out just when each item that could supply its layer is in a pair" {
+  cap = Item {
+    ..sample("CAPS", :head, []),
+    rules: [layering(:pack, :torso), layering(:torso, :pack)],
+  }
+
+  (sack, drum) = (sample("SACK", :back, [:pack]), sample("DRUM", :back, [:pack]))
+  picky = Item { ..cap, never_with: ["SACK"] }
+  expect misfits_of([cap, sack, drum]) == ["CAPS + SACK: all directions"]
+  expect misfits_of([picky, sack, drum]) == ["CAPS + DRUM: all directions"]
+  expect misfits_of([picky, sack, Item { ..drum, never_with: ["CAPS"] }]).is_empty()
+}
+
+test "a line that has the body's tag leaves nothing out" {
+  var corset = Item { ..sample("CORS", :armor, [:vest]), never_with: ["BODY"] }
+  corset.swaps[:torso] = "cinched"
+  corset.rules = [layering(:vest, :torso), layering(:torso, :vest)]
+  expect misfits_of([corset]) == ["CORS: all directions", "CORS: all directions"]
+}
+
 // A card's sentences, in an order that doesn't depend on where it starts.
 fn cards(world: World, outfit: Outfit) -> List<(List<Text>, Facing)> {
   world.stacks(outfit)
@@ -114,7 +134,7 @@ fn cards(world: World, outfit: Outfit) -> List<(List<Text>, Facing)> {
 }
 
 test "the loops' rows are real, and have all that any outfit's cards say" {
-  world = random_world(u64(each(0..1000)))
+  world = random_world(u64(each(0..2000)))
   shown = Set.of(world.outfits().flat_map(outfit => cards(world, outfit)))
   misfits = misfits_in(world).filter(misfit => misfit.fault is :rule_loop(_))
   for (sentences, facing) in shown {
@@ -135,7 +155,7 @@ test "the loops' rows are real, and have all that any outfit's cards say" {
 }
 
 test "the list doesn't depend on the order in which the items were saved" {
-  world = random_world(u64(each(0..100)))
+  world = random_world(u64(each(0, 1000) + each(0..100)))
   var wardrobe = Wardrobe()
   for item in world.wardrobe.items.values().reversed() { wardrobe.put(item) }
   expect misfits_in(World { ..world, wardrobe }) == misfits_in(world)

@@ -85,7 +85,7 @@ fn row_and_items(misfit: Misfit) -> (Text, List<Named>) {
 }
 
 test "the rows are just what trying every outfit finds" {
-  world = random_world(u64(each(0..1000)))
+  world = random_world(u64(each(0..2000)))
   seen = world.outfits().flat_map(outfit => sightings(world, outfit))
   misfits = misfits_in(world)
   expect misfits.map(misfit => row_and_items(misfit).0).sorted()

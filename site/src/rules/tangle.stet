@@ -3,6 +3,7 @@
 import ./figure { Step }
 import ./item { Item, Layer, Relation, Rule }
 import ./outfit { Tag }
+import ./pairs { pairs_among }
 import ./rack { Rack }
 import ./rig { Facing, Part, Slot }
 import ./rulebook { RuleId, Rulebook }
@@ -44,9 +45,11 @@ pub data Knot {
 
 // Items and strands go by their places in these lists. The body is item 0, and has the artist's
 // rules too. Of several items that are alike as far as these loops go, one stands for them all.
+// `rivals` has, for each item, those that it's never worn with.
 pub data Tangle {
   facing: Facing,
   items: List<Frozen<Item>>,
+  rivals: List<List<Size>>,
   strands: List<Strand>,
   strand_of: Map<Line, Size>,
   knots: List<Knot>,
@@ -58,6 +61,7 @@ pub fn Tangle.new(rack: Rack, rulebook: Rulebook, facing: Facing) -> Tangle {
   var tangle = Tangle {
     facing,
     items: [],
+    rivals: [],
     strands: [],
     strand_of: Map(),
     knots: Part.all.map(_ => Knot {}),
@@ -69,10 +73,22 @@ pub fn Tangle.new(rack: Rack, rulebook: Rulebook, facing: Facing) -> Tangle {
     by_owner.get_or_insert(line.owner else rack.body.tag, []).push(line)
   }
 
+  // No loop calls for the other items, so their pairs needn't tell any two items apart.
+  rivals = rivals_among(
+    rack.items[1..].filter(
+      item => by_owner.has(item.tag)
+        or not layers_among(item, parts, facing).is_empty()
+        or item.swaps.any((part, _) => parts.has(part))
+    )
+  )
+
+  var number_of = Map<Tag, Size>()
   for at, item in rack.items {
     own = by_owner.get(item.tag) else []
-    kind = kind_of(item, if at == 0 { none } else { item.slot }, own, parts, facing)
+    slot = if at == 0 { none } else { item.slot }
+    kind = Kind { ..kind_of(item, slot, own, parts, facing), rivals: rivals.get(item.tag) else [] }
     if not kinds.has(kind) { kinds[kind] = tangle.add_item(item, parts) }
+    number_of[item.tag] = kinds[kind]
     for line in own {
       strand = Strand { owner: kinds[kind], lower: line.lower(), upper: line.upper() }
       if not strands.has(strand) { strands[strand] = tangle.add_strand(strand) }
@@ -80,7 +96,19 @@ pub fn Tangle.new(rack: Rack, rulebook: Rulebook, facing: Facing) -> Tangle {
     }
   }
 
+  tangle.rivals = kinds.keys().map(kind => Set.of(kind.rivals.map(tag => number_of[tag])).keys())
   tangle
+}
+
+// Each item's rivals, whichever of the two has the line.
+fn rivals_among(items: [Frozen<Item>]) -> Map<Tag, List<Tag>> {
+  var rivals = Map<Tag, List<Tag>>()
+  for (first, second) in pairs_among(items) {
+    rivals.get_or_insert(items[first].tag, []).push(items[second].tag)
+    rivals.get_or_insert(items[second].tag, []).push(items[first].tag)
+  }
+
+  rivals
 }
 
 fn Tangle.add_item(edit self, item: Frozen<Item>, parts: Set<Part>) -> Size {
@@ -148,6 +176,7 @@ data Kind {
   layers: List<Outline>,
   hides: List<Part>,
   swaps: List<(Part, Text)>,
+  rivals: List<Tag> = [],
 }
 
 // `exceptions` are the alternates that show where the plain art doesn't, or the other way round.

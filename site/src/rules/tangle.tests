@@ -43,3 +43,17 @@ test "one item stands for those that differ from it only away from the loops" {
   expect tangle.items.map(item => item.name) == ["BODY", "FURS", "QUIV", "XWNG"]
   expect owners(tangle) == ["FURS", "QUIV", "XSTR", "XWNG"] and tangle.strands.size == 3
 }
+
+test "items stand for each other only if they have the same rivals among those that bear on loops" {
+  items = [
+    Item { ..furs(), never_with: ["XONE"] },
+    sample("SHOE", :feet, [:shoes]),
+    quiver("QUIV"),
+    quiver("XONE"),
+    Item { ..quiver("XSHO"), never_with: ["SHOE"] },
+    Item { ..quiver("XTWO"), never_with: ["FURS"] },
+  ]
+  tangle = tangle_in(world_of(items), :back)
+  expect tangle.items.map(item => item.name) == ["BODY", "SHOE", "FURS", "QUIV", "XONE"]
+  expect tangle.rivals == [[], [], [4], [], [2]]
+}
