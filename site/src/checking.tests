@@ -3,7 +3,8 @@ import test_tabs { BrowserTab, css, open_tab, wait }
 import ./app
 import ./catalog
 import ./page_helpers {
-  add_item, check_rows, check_summary, check_wardrobe, code_on, wear_code, wear_example,
+  add_item, add_lines, check_rows, check_summary, check_wardrobe, code_on, edit_item, wear_code,
+  wear_example,
 }
 import ./rules/restocking { SavedItems }
 
@@ -281,6 +282,71 @@ test "every outfit fits once the misfits are retired or switched off, and the ch
   tab.click("Sash puts belt over pendant, facing front.")
   expect check_wardrobe(tab) == "1 contradiction and 0 drawings to make."
   expect check_rows(tab) == [tabard_loop]
+}
+
+fn pairs_in(report: Str) -> List<Text> {
+  var pairs = List<Text>()
+  for pair in json.parse(report).at("never_worn_together").items() {
+    pairs.push("{pair.item(0).at("tag").text()} {pair.item(1).at("tag").text()}")
+  }
+
+  pairs
+}
+
+test "a pair's rows go and the pair is named once, until its lines are taken out" {
+  set_time_limit(300s)
+  tab = open_tab("/")
+  add_lines(tab, "Head", "Hood", "never with RUFF")
+  add_lines(tab, "Extras", "Ruff", "never with HOOD")
+  expect check_wardrobe(tab) == "2 contradictions and 7 drawings to make."
+  expect check_rows(tab) == built_in_rows[..2].map(row => "{row}") + built_in_rows[3..]
+  expect tab.texts(css(".left-out p")) == ["Left out as never worn together: Hood with Ruff."]
+  (text, report) = exports(tab)
+  expect text.ends_with("Left out as never worn together:\n  Hood with Ruff\n\nRules added: none\n")
+  expect pairs_in(report) == ["HOOD RUFF"]
+  tab.click("Close")
+
+  add_lines(tab, "Gear", "Quiver", "never with FURS")
+  add_lines(tab, "Extras", "Sash", "never with TABD")
+  expect check_wardrobe(tab) == "0 contradictions and 7 drawings to make."
+  expect check_rows(tab) == built_in_rows[3..]
+  expect tab.texts(css(".left-out p"))
+    == ["Left out as never worn together: Hood with Ruff; Tabard with Sash; Fur cloak with Quiver."]
+  expect pairs_in(exports(tab).1) == ["HOOD RUFF", "TABD SASH", "FURS QUIV"]
+  tab.click("Close")
+
+  for (aisle, name) in [
+    ("Head", "Hood"), ("Extras", "Ruff"), ("Gear", "Quiver"), ("Extras", "Sash"),
+  ] {
+    edit_item(tab, aisle, name)
+    tab.click("Restore the original")
+    tab.click("Save to wardrobe")
+  }
+
+  expect check_wardrobe(tab) == "3 contradictions and 7 drawings to make."
+  expect check_rows(tab) == built_in_rows
+  expect tab.texts(css(".left-out p")) == ["Nothing is left out."]
+  expect pairs_in(exports(tab).1).is_empty()
+}
+
+test "hair that's never worn with two items needs no drawings for them, and isn't disputed" {
+  set_time_limit(120s)
+  tab = open_tab("/")
+  lines = each("never with HOOD RUFF", "never with HOOD\nnever with RUFF")
+  add_lines(tab, "Head", "Twin braids", lines)
+  expect check_wardrobe(tab) == "3 contradictions and 5 drawings to make."
+  expect check_rows(tab)[2]
+    == "Hood wants back hair tucked, and Ruff wants it pinned, for Long hair, Ponytail and Big curls. (all directions)"
+  expect check_rows(tab)[3..] == built_in_rows[5..]
+}
+
+test "a tag that no item has leaves the check as it was" {
+  set_time_limit(120s)
+  tab = open_tab("/")
+  add_lines(tab, "Head", "Hood", "never with XCOL")
+  expect check_wardrobe(tab) == "3 contradictions and 7 drawings to make."
+  expect check_rows(tab) == built_in_rows
+  expect tab.texts(css(".left-out p")) == ["Nothing is left out."]
 }
 
 fn draw_ponytail(tab: BrowserTab, line: Str) {

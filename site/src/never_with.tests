@@ -3,7 +3,7 @@ import json
 import test_tabs { BrowserTab, css, open_tab }
 import ./app
 import ./catalog
-import ./page_helpers { add_item, code_on, drawn, pick, wear_code }
+import ./page_helpers { add_lines, code_on, drawn, pick, wear_code }
 import ./rules/restocking { SavedItems }
 
 with test_tabs
@@ -36,16 +36,6 @@ test "the workshop refuses a bad line by its number, and points out a tag that n
   expect tab.texts(css(".unknown-tags"))
     == ["No item here has the tag XCOL. That's fine if a teammate's item does."]
   expect tab.count(css(".mistake")) == 0 and not tab.is_disabled("Save to wardrobe")
-}
-
-// Wears an item, and saves it with these lines at the end of its text.
-fn add_lines(tab: BrowserTab, aisle: Str, name: Str, lines: Str) {
-  pick(tab, aisle, [])
-  if not tab.is_visible("Edit {name}") { pick(tab, aisle, [name]) }
-  tab.click("Edit {name}")
-  tab.press_in("Item text", "control+end")
-  tab.paste("Item text", "\n{lines}")
-  tab.click("Save to wardrobe")
 }
 
 // The newest toast's words, without its button.

@@ -45,6 +45,20 @@ pub fn add_item(tab: BrowserTab, text: Str) {
   tab.click("Save to wardrobe")
 }
 
+// Wears an item, and opens its text.
+pub fn edit_item(tab: BrowserTab, aisle: Str, name: Str) {
+  pick(tab, aisle, [])
+  if not tab.is_visible("Edit {name}") { pick(tab, aisle, [name]) }
+  tab.click("Edit {name}")
+}
+
+pub fn add_lines(tab: BrowserTab, aisle: Str, name: Str, lines: Str) {
+  edit_item(tab, aisle, name)
+  tab.press_in("Item text", "control+end")
+  tab.paste("Item text", "\n{lines}")
+  tab.click("Save to wardrobe")
+}
+
 pub fn wear_code(tab: BrowserTab, code: Str) {
   tab.type("Paste a share code", code)
   tab.click("Wear it")

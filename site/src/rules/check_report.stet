@@ -1,6 +1,6 @@
 // What's exported from Check wardrobe: every row, and what the check went by.
 import json { Json }
-import ./checklist { Checklist, Scope }
+import ./checklist { Checklist, Scope, pair_in_words }
 import ./code_text
 import ./findings { facings_in_words, ruling_sentence }
 import ./item { Relation }
@@ -39,6 +39,7 @@ pub type CheckReport {
   rows: List<RowEntry>,
   retired_items: List<Named>,
   rules_switched_off: List<RuleEntry>,
+  never_worn_together: List<(Named, Named)>,
   rules_added: List<Text>,
 }
 
@@ -66,6 +67,7 @@ pub fn CheckReport.new(checklist: Checklist, scope: Scope, wardrobe: Wardrobe) -
       tag: it.id.owner,
       rule: ruling_sentence(it),
     }),
+    never_worn_together: scope.never_together,
     rules_added: scope.added.map(ruling_sentence),
   }
 }
@@ -121,6 +123,10 @@ pub fn CheckReport.as_text(self) -> Text {
   text += section("Missing alternates{so_far}", @lines_for(it => it is :missing_alternate(_)))
   text += section("Left out as retired", @retired_items.map(item => item.name))
   text += section("Left out as switched off", @rules_switched_off.map(it => it.rule))
+  if not @never_worn_together.is_empty() {
+    text += section("Left out as never worn together", @never_worn_together.map(pair_in_words))
+  }
+
   text + section("Rules added", @rules_added)
 }
 

@@ -53,3 +53,16 @@ test "a switched-off rule is named unless its item no longer has it" {
     == ["Your rule puts pack over cloak.", "SACK puts pack over torso."]
   expect report.rules_added.is_empty()
 }
+
+test "a pair is named once, even if it's retired or shares a slot, unless no item has its tag" {
+  items = [
+    Item { ..sample("RUFF", :neck, []), name: "Ruff", never_with: ["HOOD"], is_retired: true },
+    Item { ..sample("HOOD", :head, []), name: "Hood", never_with: ["RUFF", "XNON", "BODY"] },
+    Item { ..sample("HELM", :head, []), name: "Helm", never_with: ["HOOD"] },
+  ]
+  report = report_for(world_of(items), 50)
+  expect json.encode(report.never_worn_together)
+    == `[[{"tag":"HOOD","name":"Hood"},{"tag":"HELM","name":"Helm"}],[{"tag":"HOOD","name":"Hood"},{"tag":"RUFF","name":"Ruff"}]]`
+  expect report.as_text()
+    .contains("\nLeft out as never worn together:\n  Hood with Helm\n  Hood with Ruff\n\n")
+}

@@ -3,6 +3,7 @@ import ./item { Item }
 import ./misfit { Misfit, Named, in_words, named }
 import ./findings { ruling_sentence }
 import ./fitting { Piece }
+import ./pairs { pairs_among }
 import ./rack { in_rack_order }
 import ./rulebook { Rulebook, Ruling }
 import ./survey { Progress }
@@ -53,7 +54,12 @@ pub fn Checklist.verdict(self) -> Text {
 }
 
 // What the check left out, and which of the artist's own rules it went by.
-pub data Scope { retired: List<Named>, switched_off: List<Ruling>, added: List<Ruling> }
+pub data Scope {
+  retired: List<Named>,
+  switched_off: List<Ruling>,
+  never_together: List<(Named, Named)>,
+  added: List<Ruling>,
+}
 
 pub fn Scope.new(body: Frozen<Item>, wardrobe: Wardrobe, rulebook: Rulebook) -> Scope {
   items = in_rack_order(wardrobe)
@@ -61,6 +67,7 @@ pub fn Scope.new(body: Frozen<Item>, wardrobe: Wardrobe, rulebook: Rulebook) -> 
   Scope {
     retired: items.filter(item => item.is_retired).map(named),
     switched_off: rulings.filter(it => not it.is_on),
+    never_together: pairs_among(items).map(((a, b)) => (named(items[a]), named(items[b]))),
     added: rulings.filter(it => it.is_on and it.id.owner is none),
   }
 }
@@ -72,5 +79,11 @@ pub fn Scope.sentences(self) -> List<Text> {
     sentences.push("Left out as switched off: {@switched_off.map(ruling_sentence).join(" ")}")
   }
 
+  if not @never_together.is_empty() {
+    sentences.push("Left out as never worn together: {@never_together.map(pair_in_words).join("; ")}.")
+  }
+
   if sentences.is_empty() { ["Nothing is left out."] } else { sentences }
 }
+
+pub fn pair_in_words(pair: (Named, Named)) -> Text { "{pair.0.name} with {pair.1.name}" }
