@@ -1,4 +1,5 @@
 // The item that's being written or revised.
+import browser
 import widgets/dialog
 import widgets/toasts
 import ../rules/drafts
@@ -27,10 +28,17 @@ fn open(tag: Tag, text: Str, sample: Outfit? = none) {
   @job = Job { revising: tag, first_text: text, seen: studio.saved_text(tag), sample }
 }
 
-pub fn draw(gap: Gap, item: Item, sample: Outfit? = none) {
+pub action draw(gap: Gap, item: Item, sample: Outfit? = none) {
+  restart if running
+
   stub = drafts.with_stub(drafts.text_to_edit(item), gap)
   open(gap.tag, stub.above + stub.below, sample: sample)
-  Window.place_caret("item-text", stub.above)
+  await next_draw()
+
+  // The browser scrolls to the caret when the field gets the focus, so the caret has to go first.
+  // `Window.place_caret` does those the other way round, which shows the end of the text.
+  caret = stub.above.utf16_size()
+  document.element("textarea#item-text").set_selection_range(caret, caret)
   Window.focus("item-text")
 }
 
