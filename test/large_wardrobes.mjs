@@ -17,6 +17,16 @@ const copies = builtIn.flatMap(text => [2, 3, 4, 5, 6, 7, 8].map(
   number => text.replace(/^item \w+ (.*)/, (_, name) => `item ${newTag()} ${name} ${number}`),
 ));
 
+// Every copy of an item on the left is never worn with any copy of the one on the right. Each item
+// also has one rival of its own, so that none can stand for another.
+const forbidden = { Hood: "Ruff", Quiver: "Fur cloak", Sash: "Tabard" };
+const everything = [...builtIn, ...copies];
+const tagOf = text => text.slice(5, 9), kindOf = text => text.match(/^item \w+ (.*?)( \d)?\n/)[1];
+const paired = everything.map((text, at) => {
+  const rivals = everything.filter(other => kindOf(other) === forbidden[kindOf(text)]);
+  return `${text}\nnever with ${[...rivals, everything[(at + 100) % everything.length]].map(tagOf).join(" ")}`;
+});
+
 // The rules run round these eleven parts, which only ten slots can supply. No outfit has the loop,
 // but it would take trying most of the ways to share the parts out to be sure of that.
 const ring = "pack cloak hat_back shoes trousers strap pendant drape shoulders collar beard".split(" ");
@@ -40,6 +50,11 @@ await withPage(async page => {
   const large = await timeCheck(page, 10);
   assert.match(large.summary, /^\d+ contradictions and 56 drawings to make\.$/);
   assert(large.seconds < 5, `344 items took ${large.seconds} s`);
+
+  await stock(page, paired);
+  const picky = await timeCheck(page, 10);
+  assert.equal(picky.summary, "0 contradictions and 56 drawings to make.");
+  assert(picky.seconds < 5, `344 items with pairs took ${picky.seconds} s`);
 
   await stock(page, tangled, ringRules);
   const closed = await timeCheck(page, 1);

@@ -60,3 +60,15 @@ test "a search finds the last of the many items that a row names" with test_tabs
   tab.type(css("dialog input[type=search]"), "Big curls 8")
   expect check_rows(tab).size == 25 and check_rows(tab).all(row => row.contains("and Big curls 8."))
 }
+
+test "hundreds of pairs are all named, and leave the list in sight" with test_tabs {
+  set_time_limit(180s)
+  var saved = copies()
+  saved.sources["HOOD"] =
+    "{catalog.stock().items["HOOD"].source}\nnever with {saved.sources.keys().join(" ")}"
+  tab = tab_with(saved)
+  tab.resize(1280, 800)
+  _ = check_wardrobe(tab)
+  expect tab.texts(css(".left-out p"))[0].split(';').list().size == 301
+  expect tab.bounding_box(css("tbody tr:first-child")).y < 500.0
+}

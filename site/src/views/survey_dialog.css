@@ -3,6 +3,10 @@ p { margin: 0; overflow-wrap: anywhere }
 .working { display: flex; align-items: center; gap: 0.5rem }
 .scope { display: flex; flex-wrap: wrap; align-items: center; gap: 0.5rem 1rem }
 .left-out { flex: 1 1 20rem; display: grid; gap: 0.25rem; font-size: 0.87rem }
+
+/* A wardrobe can have hundreds of pairs, which would push the list out of sight. */
+.left-out p { max-height: 7.5rem; overflow-y: auto }
+
 .actions { display: flex; justify-content: end; gap: 0.4rem }
 .rows { outline: none }
 
