@@ -2,7 +2,7 @@
 import random
 import ./rules/dyes { Dye, Skin }
 import ./rules/outfit { Outfit, Worn }
-import ./rules/pairs { forbids, rival_slots }
+import ./rules/pairs { a_choice_makes_no_pair, choices_for, has_no_pair }
 import ./rules/rig { Slot }
 import ./rules/wardrobe { Wardrobe }
 
@@ -54,9 +54,7 @@ table percent_filled(slot: Slot) -> Int {
 }
 
 pub fn surprise(wardrobe: Wardrobe, seed: u64) -> Outfit {
-  claim every a: Slot {
-    every b: Slot { not forbids(a, b, result, wardrobe) }
-  }
+  claim has_no_pair(result, wardrobe)
 
   var dice = random.new(seed)
   var outfit = Outfit { skin: Skin.all[dice.below(Skin.all.size)] }
@@ -66,12 +64,14 @@ pub fn surprise(wardrobe: Wardrobe, seed: u64) -> Outfit {
   var slots: List<Slot> = Slot.all
   if wardrobe.items.any((_, item) => not item.never_with.is_empty()) { dice.shuffle(edit slots) }
   for slot in slots {
-    offered = wardrobe.items.values()
-      .filter(item => item.slot == slot and not item.is_retired)
-      .filter(item => rival_slots(item, outfit, wardrobe).is_empty())
+    invariant has_no_pair(outfit, wardrobe)
+
+    offered = choices_for(slot, outfit, wardrobe)
     if offered.is_empty() or dice.below(100) >= percent_filled(slot) { continue }
     item = offered[dice.below(offered.size)]
+    spec before = outfit
     outfit.put_on(slot, Worn { tag: item.tag, dye: Dye.all[dice.below(Dye.all.size)] })
+    proof a_choice_makes_no_pair(item, slot, before, outfit, wardrobe)
   }
 
   outfit

@@ -47,6 +47,7 @@ pub CheckReport is Json
 
 pub fn CheckReport.new(checklist: Checklist, scope: Scope, wardrobe: Wardrobe) -> CheckReport {
   claim result.is_complete == checklist.is_complete
+  claim result.never_worn_together == scope.never_together
   claim if checklist.misfits() returns misfits {
     result.rows.size == misfits.size and every i, misfit in misfits {
       result.rows[i].facings == misfit.facings

@@ -80,7 +80,9 @@ pub fn Scope.sentences(self) -> List<Text> {
   }
 
   if not @never_together.is_empty() {
-    sentences.push("Left out as never worn together: {@never_together.map(pair_in_words).join("; ")}.")
+    sentences.push(
+      "Left out as never worn together: {@never_together.map(pair_in_words).join("; ")}."
+    )
   }
 
   if sentences.is_empty() { ["Nothing is left out."] } else { sentences }

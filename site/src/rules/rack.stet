@@ -58,6 +58,11 @@ pub fn Rack.others_than(self, owner: Frozen<Item>, group: [Frozen<Item>]) -> Lis
 // Whether these are two items that may both be on the figure, with neither of them stowed. The body
 // goes with everything, even if a `never with` line has its tag.
 pub fn can_meet(a: Frozen<Item>, b: Frozen<Item>) -> Bool {
+  spec has_body = a.tag == body_tag or b.tag == body_tag
+  spec is_pair = a.never_with.has(b.tag) or b.never_with.has(a.tag)
+  claim if is_pair and not has_body { not result }
+  claim if not is_pair and a.tag != b.tag and not do_clash(a.slot, b.slot) { result }
+
   if a.tag == b.tag { return false }
   a.tag == body_tag or b.tag == body_tag or not (do_clash(a.slot, b.slot) or are_rivals(a, b))
 }

@@ -6,6 +6,7 @@ import ./outfit { Outfit, Tag }
 import ./rig { Slot }
 
 pub type Wardrobe { pub readonly items: Map<Tag, Frozen<Item>> }
+  claim every tag, item in @items { item.tag == tag }
 
 pub data SlotIsFixed { slot: Slot }
 

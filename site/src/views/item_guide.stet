@@ -6,7 +6,7 @@ const lines = [
   ("hide ears beard", "Hides those parts of other items."),
   ("swap hair for tucked", "Asks other items for that alternate."),
   ("rule hat under hair facing front", "Use over or under. The facings are optional."),
-  ("never with RUFF QUIV", "It's never worn with the items that have those tags, nor they with it."),
+  ("never with RUFF QUIV", "It's never worn together with the items that have those tags."),
   ("layer hat", "Starts the drawing of a part."),
   ("layer hair as tucked", "Starts an alternate. The usual art is called plain."),
   (
