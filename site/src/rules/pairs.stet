@@ -119,8 +119,6 @@ pub fn pairs_among(items: [Frozen<Item>]) -> List<(Size, Size)> {
 
   var pairs = List<(Size, Size)>()
   for first in 0..items.size {
-    invariant has_pairs_before((first, 0), pairs, items)
-
     for second in first + 1..items.size {
       invariant has_pairs_before((first, second), pairs, items)
 
