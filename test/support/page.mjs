@@ -8,6 +8,43 @@ import { extname, join } from "node:path";
 
 const types = { ".html": "text/html", ".js": "text/javascript", ".css": "text/css" };
 
+function launch(profile) {
+  // It has its own process group, so that a crash leaves no helper to finish its writes.
+  const chromium = spawn(
+    process.env.CHROME_PATH ?? process.env.CHROME ?? "chromium",
+    ["--headless", "--no-sandbox", "--remote-debugging-pipe", `--user-data-dir=${profile}`],
+    { stdio: ["ignore", "ignore", "ignore", "pipe", "pipe"], timeout: 300_000, detached: true },
+  );
+
+  const waiting = new Map();
+  let unread = "", lastId = 0;
+  chromium.stdio[4].setEncoding("utf8").on("data", text => {
+    const messages = (unread + text).split("\0");
+    unread = messages.pop();
+    for (const message of messages.map(it => JSON.parse(it))) waiting.get(message.id ?? message.method)?.(message);
+  });
+  const exited = new Promise(done => chromium.on("exit", done));
+  const next = key => Promise.race([
+    new Promise(done => waiting.set(key, done)),
+    exited.then(() => ({ error: { message: "Chromium has gone" } })),
+  ]);
+  const send = async (method, params = {}, sessionId) => {
+    chromium.stdio[3].write(JSON.stringify({ id: ++lastId, method, params, sessionId }) + "\0");
+    const reply = await next(lastId);
+    if (reply.error) throw new Error(reply.error.message);
+    return reply.result;
+  };
+  const quit = async () => {
+    await send("Browser.close").catch(() => chromium.kill());
+    await exited;
+  };
+  const crash = async () => {
+    process.kill(-chromium.pid, "SIGKILL");
+    await exited;
+  };
+  return { next, send, quit, crash };
+}
+
 export async function withPage(use) {
   const page = { isOffline: false };
   const server = createServer((request, response) => {
@@ -23,30 +60,8 @@ export async function withPage(use) {
   });
   await new Promise(done => server.listen(0, "127.0.0.1", done));
   const profile = mkdtempSync(join(tmpdir(), "fitting-room-"));
-  const chromium = spawn(
-    process.env.CHROME_PATH ?? process.env.CHROME ?? "chromium",
-    ["--headless", "--no-sandbox", "--remote-debugging-pipe", `--user-data-dir=${profile}`],
-    { stdio: ["ignore", "ignore", "ignore", "pipe", "pipe"], timeout: 300_000 },
-  );
-
-  const waiting = new Map();
-  let unread = "", lastId = 0, sessionId;
-  chromium.stdio[4].setEncoding("utf8").on("data", text => {
-    const messages = (unread + text).split("\0");
-    unread = messages.pop();
-    for (const message of messages.map(it => JSON.parse(it))) waiting.get(message.id ?? message.method)?.(message);
-  });
-  const exited = new Promise(done => chromium.on("exit", done));
-  const next = key => Promise.race([
-    new Promise(done => waiting.set(key, done)),
-    exited.then(() => ({ error: { message: "Chromium has gone" } })),
-  ]);
-  page.send = async (method, params = {}) => {
-    chromium.stdio[3].write(JSON.stringify({ id: ++lastId, method, params, sessionId }) + "\0");
-    const reply = await next(lastId);
-    if (reply.error) throw new Error(reply.error.message);
-    return reply.result;
-  };
+  let chromium, sessionId;
+  page.send = (method, params) => chromium.send(method, params, sessionId);
 
   // Calls a function in the page.
   page.run = async (code, ...values) => {
@@ -55,22 +70,28 @@ export async function withPage(use) {
     if (reply.exceptionDetails) throw new Error(reply.exceptionDetails.exception.description);
     return reply.result.value;
   };
-  page.load = async () => {
-    const loaded = next("Page.loadEventFired");
-    await page.send("Page.navigate", { url: `http://127.0.0.1:${server.address().port}/` });
+  page.load = async (fragment = "") => {
+    const loaded = chromium.next("Page.loadEventFired");
+    await page.send("Page.navigate", { url: `http://127.0.0.1:${server.address().port}/${fragment}` });
     await loaded;
   };
 
-  try {
-    const { targetId } = await page.send("Target.createTarget", { url: "about:blank" });
-    ({ sessionId } = await page.send("Target.attachToTarget", { targetId, flatten: true }));
+  // After `quit` or `crash`, this starts the browser again in the same profile.
+  page.open = async fragment => {
+    chromium = launch(profile);
+    const { targetId } = await chromium.send("Target.createTarget", { url: "about:blank" });
+    ({ sessionId } = await chromium.send("Target.attachToTarget", { targetId, flatten: true }));
     await page.send("Page.enable");
-    await page.load();
+    await page.load(fragment);
+  };
+  page.quit = () => chromium.quit();
+  page.crash = () => chromium.crash();
+
+  try {
+    await page.open();
     await use(page);
   } finally {
-    sessionId = undefined;
-    await page.send("Browser.close").catch(() => chromium.kill());
-    await exited;
+    await page.quit();
     server.closeAllConnections();
     server.close();
     await rm(profile, { recursive: true, force: true, maxRetries: 10 });
