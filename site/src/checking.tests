@@ -202,11 +202,12 @@ test "the check starts again when another tab changes a rule, even while it's wo
 test "each exported code shows its row's problem, and exporting changes nothing" {
   set_time_limit(120s)
   tab = open_tab("/")
-  before = (code_on(tab), tab.stored_keys(:local))
+  before = (code_on(tab), tab.stored_keys(:local), tab.stored_keys(:unsent))
   _ = check_wardrobe(tab)
   codes = codes_in(exports(tab).1)
   tab.click("Close")
-  expect (code_on(tab), tab.stored_keys(:local)) == before and tab.is_disabled("Undo")
+  expect (code_on(tab), tab.stored_keys(:local), tab.stored_keys(:unsent)) == before
+    and tab.is_disabled("Undo")
   for at, words in [
     "Quiver puts pack over cloak.",
     "Sash puts belt over pendant.",

@@ -1,6 +1,7 @@
 // What an artist has saved is there on the next visit, even after a crash.
+import json
 import random
-import test_tabs { BrowserTab, css, open_tab }
+import test_tabs { BrowserTab, css, open_blank_tab, open_tab }
 import ./app
 import ./page_helpers { add_item, code_on, wear_code }
 
@@ -69,4 +70,77 @@ test "a crash takes nothing that was saved, whatever it was" {
     crash(tab)
     expect work_in(tab) == work
   }
+}
+
+const cap = "item XCAP Cap\nslot head\nlayer hat\nall: dye box -20 40 40 10"
+const cap_code = "SKIN1-XCAP9-A2LKK-23"
+
+// This is how the page saved things when it used `:local`.
+fn save_as_older_page(tab: BrowserTab, sources: [Str]) {
+  entries = sources.map(source => `"` + source[5..9] + `":` + json.encode(source))
+  tab.store(:local, "items", `{"sources":{` + entries.join(",") + `},"ids":{"XCAP":"A2LKK"}}`)
+  all_round = `"facings":["front","right","back","left"]}`
+  tab.store(
+    :local,
+    "rules",
+    `{"added":[{"part":"belt","relation":"under","others":["shirt"],`
+      + all_round
+      + `],"switched_off":[{"owner":"TABD","rule":{"part":"vest","relation":"over","others":["belt"],`
+      + all_round
+      + "}]}",
+  )
+}
+
+fn rename_cap(tab: BrowserTab) {
+  wear_code(tab, cap_code)
+  tab.click("Edit Cap")
+  tab.type("Item text", tab.value("Item text").replace("Cap", "Cap, flat"))
+  tab.click("Save to wardrobe")
+}
+
+test "what an older page saved is all there, and stays there beside later saves" {
+  set_time_limit(120s)
+  tab = open_blank_tab()
+  save_as_older_page(tab, [cap, "item HOOD Hood\nslot head\n# mine"])
+  tab.visit("/")
+  older = work_in(tab)
+  expect older.has(cap_code) and older.has("item HOOD Hood\nslot head\n# mine")
+  expect older.has("Your rule puts belt under shirt.")
+  expect tab.texts(css(".rules .off")) == ["Tabard puts vest over belt."]
+
+  // A write could replace what a crash has taken, before that has come back.
+  expect tab.stored_keys(:unsent).is_empty()
+
+  rename_cap(tab)
+  make(tab, :add_rule, 1)
+  tab.reload()
+  expect work_in(tab).filter(it => it != "Your rule puts belt under hat.")
+    == older.map(it => if it == "Cap" { "Cap, flat" } else { copy it })
+  expect tab.is_visible("Your rule puts belt under hat.")
+}
+
+test "an item that a tab with an older page saves later is there too" {
+  set_time_limit(120s)
+  tab = open_tab("/")
+  save_as_older_page(tab, [cap, "item XHAT Hat\nslot head"])
+  rename_cap(tab)
+  save_as_older_page(tab, [cap, "item XHAT Bonnet\nslot head", "item XNEW Beret\nslot head"])
+  tab.reload()
+  expect tab.texts(css(".tile"))
+      .filter(it => it is "Cap" | "Cap, flat" | "Hat" | "Bonnet" | "Beret")
+    == ["Cap, flat", "Bonnet", "Beret"]
+}
+
+test "a revision of an older page's item that couldn't be saved leaves it as it was" {
+  set_time_limit(120s)
+  tab = open_tab("/")
+  save_as_older_page(tab, [cap])
+  tab.set_storage_full(true)
+  rename_cap(tab)
+  tab.click("Close")
+  tab.click("Discard")
+  tab.set_storage_full(false)
+  make(tab, :revision, 0)
+  tab.reload()
+  expect work_in(tab).has(cap_code) and tab.is_visible("Cap")
 }

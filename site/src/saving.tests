@@ -1,6 +1,6 @@
 // What an artist has written is never lost, or replaced, unless they agree to it.
 import json
-import test_tabs { BrowserTab, css, open_tab }
+import test_tabs { BrowserTab, TabStorageArea, css, open_tab }
 import ./app
 import ./rules/rig { Slot }
 
@@ -49,10 +49,12 @@ test "a save asks nothing when another tab has saved some other item" {
 test "a new item asks before it replaces a saved text that can't be read" {
   set_time_limit(120s)
   (tab, unreadable) = (open_tab("/"), `{"sources": {"XCAP": "item XCAP Cap"}}`)
-  tab.store(:local, "items", unreadable)
+  area = each(TabStorageArea.local, :unsent)
+  tab.store(area, "items", unreadable)
   tab.click("New item")
   save(tab, "item XCAP Cap\nslot head")
-  expect (tab.stored(:local, "items") else "").contains(`"item XCAP Cap"`)
+  expect (tab.stored(area, "items") else "").contains(`"item XCAP Cap"`)
+  expect not is_on_racks(tab, "Cap")
   tab.click("Replace it")
   expect is_on_racks(tab, "Cap")
 }

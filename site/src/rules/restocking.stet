@@ -13,26 +13,55 @@ pub SavedItems is Json
 
 pub data Restocked { wardrobe: Wardrobe, unreadable_tags: List<Text> }
 
-// `seen` is what the artist knows to be saved under the item's tag. Returns false if that's no
-// longer so, as after a save in another tab.
-pub fn keep(edit saved: SavedItems, item: Item, seen: Text?) -> Bool {
-  claim result == ((old saved).sources.get(item.tag) == seen)
+// These items, and those of `older` that have other tags. A text never gets another text's id.
+pub fn SavedItems.over(self, older: SavedItems) -> SavedItems {
+  claim every tag: Text {
+    result.agrees_on(tag, if @sources.has(tag) { self } else { older })
+  }
+
+  var all = older
+  for tag, source in @sources {
+    invariant every it: Text {
+      all.agrees_on(it, if @sources.has(it) and not _rest.has(it) { self } else { older })
+    }
+
+    all.set(tag, source, @ids.get(tag))
+  }
+
+  all
+}
+
+spec fn SavedItems.agrees_on(self, tag: Text, other: SavedItems) -> Bool {
+  @sources.get(tag) == other.sources.get(tag) and @ids.get(tag) == other.ids.get(tag)
+}
+
+fn SavedItems.set(edit self, tag: Str, source: Str, id: ItemId?) {
+  @sources[tag] = source
+  match id {
+    some(given) => @ids[tag] = copy given
+    none => _ = @ids.swap_remove(tag)
+  }
+}
+
+// `saved` lies over `older`. `seen` is what the artist knows to be saved under the item's tag.
+// Returns false if that's no longer so, as after a save in another tab.
+pub fn keep(edit saved: SavedItems, older: SavedItems, item: Item, seen: Text?) -> Bool {
+  claim result == ((old saved).over(older).sources.get(item.tag) == seen)
   claim if result {
     saved.sources.get(item.tag) == item.source and saved.ids.get(item.tag) == item.id
   } else {
     identical(saved, old saved)
   }
 
-  // No text is lost unless the artist has seen it.
-  claim every tag, text in (old saved).sources { saved.sources.get(tag) == text or seen == text }
+  claim every tag: Text { tag == item.tag or saved.agrees_on(tag, old saved) }
 
-  if saved.sources.get(item.tag) != seen { return false }
-  saved.sources[item.tag] = copy item.source
-  match item.id {
-    some(id) => saved.ids[item.tag] = copy id
-    none => _ = saved.ids.swap_remove(item.tag)
+  // No text is lost unless the artist has seen it.
+  claim every tag, text in (old saved).over(older).sources {
+    saved.over(older).sources.get(tag) == text or seen == text
   }
 
+  if saved.over(older).sources.get(item.tag) != seen { return false }
+  saved.set(item.tag, item.source, item.id)
   true
 }
 
@@ -92,20 +121,26 @@ pub fn restock(stock: Wardrobe, saved: SavedItems) -> Restocked {
 pub proof fn saving_grows_the_wardrobe(
   stock: Wardrobe,
   saved: SavedItems,
+  older: SavedItems,
   text: Str,
   revising: Tag?,
 ) {
-  claim if restock(stock, saved) returns before
+  claim if restock(stock, saved.over(older)) returns before
       and judge(text, revising, before.wardrobe) returns :accepted(item, _)
-      and after_saving(item, stock, saved) returns now {
+      and after_saving(item, stock, saved, older) returns now {
     now.grew_from(before.wardrobe)
       and now.holds(item)
       and now.differs_just_in(item.tag, before.wardrobe)
   }
 }
 
-fn after_saving(item: Item, stock: Wardrobe, take saved: SavedItems) -> Wardrobe {
-  seen = copy saved.sources.get(item.tag)
-  _ = keep(edit saved, item, seen)
-  restock(stock, saved).wardrobe
+fn after_saving(
+  item: Item,
+  stock: Wardrobe,
+  take saved: SavedItems,
+  older: SavedItems,
+) -> Wardrobe {
+  seen = copy saved.over(older).sources.get(item.tag)
+  _ = keep(edit saved, older, item, seen)
+  restock(stock, saved.over(older)).wardrobe
 }
