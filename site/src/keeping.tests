@@ -119,6 +119,18 @@ test "what an older page saved is all there, and stays there beside later saves"
   expect tab.is_visible("Your rule puts belt under hat.")
 }
 
+test "after any save, a crash takes nothing that an older page saved either" {
+  set_time_limit(120s)
+  tab = open_tab("/")
+  save_as_older_page(tab, [cap])
+  tab.click(css("[role=tab]", text: "Rules"))
+  make(tab, each(Save.new_item, :add_rule), 1)
+  work = work_in(tab)
+  expect work.has(cap_code) and work.has("Your rule puts belt under shirt.")
+  crash(tab)
+  expect work_in(tab) == work
+}
+
 test "an item that a tab with an older page saves later is there too" {
   set_time_limit(120s)
   tab = open_tab("/")

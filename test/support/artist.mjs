@@ -2,7 +2,7 @@
 import assert from "node:assert/strict";
 import { setTimeout as sleep } from "node:timers/promises";
 
-export const cap = "item XCAP Cap\nslot head\nlayer hat\nall: dye box -20 40 40 10";
+const cap = "item XCAP Cap\nslot head\nlayer hat\nall: dye box -20 40 40 10";
 export const capCode = "SKIN1-XCAP9-A2LKK-23";
 
 // Waits up to `patience` seconds for an element, and gives its text. With `words`, that has to be
@@ -38,7 +38,7 @@ async function download(page, button) {
   return page.run(() => window.offered.text());
 }
 
-export async function wear(page, code) {
+async function wear(page, code) {
   await find(page, "[aria-label='Paste a share code']", { value: code });
   await press(page, "Wear it");
   assert.equal(await find(page, ".share code"), code);
@@ -59,6 +59,26 @@ export async function saveOneOfEach(page) {
   await press(page, "Switch off: Tabard puts vest over belt.");
   await press(page, "Rules");
   await press(page, "Add rule");
+}
+
+// This is what `saveOneOfEach` left in the browser when the page used the area :local.
+export function saveAsOlderPage(page, padding = "") {
+  const facings = ["front", "right", "back", "left"];
+  return page.run((items, rules) => {
+    localStorage.setItem("items", JSON.stringify(items));
+    localStorage.setItem("rules", JSON.stringify(rules));
+  }, {
+    sources: { XCAP: cap, HOOD: "item HOOD Hood\nslot head\n# mine", XPAD: `item XPAD Pad\nslot face\n#${padding}` },
+    ids: { XCAP: "A2LKK" },
+  }, {
+    added: [{ part: "belt", relation: "under", others: ["shirt"], facings }],
+    switched_off: [{ owner: "TABD", rule: { part: "vest", relation: "over", others: ["belt"], facings } }],
+  });
+}
+
+export async function renameCap(page) {
+  await wear(page, capCode);
+  await save(page, "Edit Cap", text => text.replace("Cap", "Flat cap"));
 }
 
 export async function crashAfter(page, seconds, fragment) {
