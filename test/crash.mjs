@@ -1,12 +1,13 @@
 #!/usr/bin/env node
 // Kills Chromium two seconds after a save. slow/crash.mjs does that after a minute of dressing.
-import { crashAfter, expectOneOfEach, find, renameCap, save, saveAsOlderPage, saveOneOfEach } from "./support/artist.mjs";
+import { capCode, crashAfter, expectOneOfEach, find, renameCap, save, saveAsOlderPage, saveOneOfEach } from "./support/artist.mjs";
 import { withPage } from "./support/page.mjs";
 
 await withPage(async page => {
   await saveOneOfEach(page);
   await expectOneOfEach(page);
-  await crashAfter(page, 2);
+  await crashAfter(page, 2, `#${capCode}`);
+  await find(page, ".share code", { words: capCode, patience: 2 });
   await expectOneOfEach(page);
 });
 

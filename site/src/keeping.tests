@@ -1,7 +1,7 @@
 // What an artist has saved is there on the next visit, even after a crash.
 import json
 import random
-import test_tabs { BrowserTab, css, open_blank_tab, open_tab }
+import test_tabs { BrowserTab, css, open_blank_tab, open_tab, wait }
 import ./app
 import ./page_helpers { add_item, code_on, wear_code }
 
@@ -155,4 +155,14 @@ test "a revision of an older page's item that couldn't be saved leaves it as it 
   make(tab, :revision, 0)
   tab.reload()
   expect work_in(tab).has(cap_code) and tab.is_visible("Cap")
+}
+
+test "a link waits a moment for an item that a crash took, and is refused if that doesn't come" {
+  (tab, is_in_time) = (open_tab("/#{cap_code}"), each(true, false))
+  wait(if is_in_time { 300ms } else { 1s })
+  saved = `{"sources":{"XCAP":` + json.encode(cap) + `},"ids":{"XCAP":"A2LKK"}}`
+  tab.store(:unsent, "items", saved)
+  wait(2s)
+  expect (code_on(tab) == cap_code) == is_in_time
+  expect tab.screen().contains("That code uses XCAP, which isn't in this wardrobe.") != is_in_time
 }

@@ -151,6 +151,11 @@ pub fn read_pasted(pasted: Str, wardrobe: Wardrobe) -> Outfit {
   }
 }
 
+pub fn lacks_an_item(pasted: Str, wardrobe: Wardrobe) -> Bool {
+  _ = decode(tidy(pasted), wardrobe) catch reason { return reason is Unwearable(:unknown_item(_)) }
+  false
+}
+
 // A link has the code after a #.
 spec fn is_code_or_link(pasted: [u8], code: [u8]) -> Bool {
   pasted == code or pasted.ends_with(['#'] + code)

@@ -22,6 +22,14 @@ live spare_items = storage.slot("spare items", SavedItems {}, area: :unsent, sho
 live older_items = @local_items.value.over(@spare_items.value)
 live all_items = @saved_items.value.over(@older_items)
 
+// Nothing says that a crash has taken nothing, so this goes by the clock.
+pub var may_be_recovering = true
+
+task allow_for_recovery {
+  await sleep(1s)
+  @may_be_recovering = false
+}
+
 pub live body = catalog.body()
 pub live stock = catalog.stock()
 live restocked = restock(@stock, @all_items)
