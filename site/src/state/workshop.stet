@@ -2,6 +2,7 @@
 import browser
 import widgets/dialog
 import widgets/toasts
+import ../rules/after_saving { Effect, effect_of_saving }
 import ../rules/drafts
 import ../rules/findings { Gap }
 import ../rules/item { Item }
@@ -50,8 +51,9 @@ pub action save(text: Text) {
   loop {
     // The wardrobe may have changed while a question was open.
     :accepted(item, _) = drafts.judge(text, begun.revising, studio.wardrobe) else return
+    effect = effect_of_saving(item, studio.wardrobe, dressing.outfit, begun.sample is none)
     match studio.save_item(item, seen) {
-      :saved => return finish(item, begun)
+      :saved => return finish(item, effect)
       :blocked => {
         seen = studio.saved_text(item.tag)
         if not await may_replace(item.tag) { return }
@@ -67,11 +69,11 @@ pub action save(text: Text) {
   }
 }
 
-fn finish(item: Item, begun: Job) {
-  if item.is_retired {
-    if dressing.is_worn(item) { dressing.take_off(item.slot) }
-  } else if begun.sample is none and not dressing.is_worn(item) {
-    dressing.put_on(item)
+fn finish(item: Item, effect: Effect) {
+  match effect {
+    :leave => {}
+    :put_on => dressing.put_on(item)
+    :take_off => dressing.take_off(item.slot)
   }
 
   @job = none
