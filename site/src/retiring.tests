@@ -1,16 +1,11 @@
 // What a save does to the outfit.
-import test_tabs { BrowserTab, css, open_tab }
+import test_tabs { css, open_tab }
 import ./app
 import ./page_helpers { add_lines, code_on, wear_code }
 
 with test_tabs
 
 const hooded_braids = "SKIN1-BRAD2-HOOD3-75"
-
-fn save_with(tab: BrowserTab, line: Str) {
-  tab.paste("Item text", line)
-  tab.click("Save to wardrobe")
-}
 
 test "only the save that retires an item takes it off, and no later one puts it on" {
   set_time_limit(120s)
@@ -20,7 +15,8 @@ test "only the save that retires an item takes it off, and no later one puts it 
 
   wear_code(tab, hooded_braids)
   tab.click("Draw it")
-  save_with(tab, "front: dye oval 0 120 30 10")
+  tab.paste("Item text", "front: dye oval 0 120 30 10")
+  tab.click("Save to wardrobe")
   expect code_on(tab) == hooded_braids
   expect tab.texts(css(".problem header button")) == ["right", "back", "left"]
 
@@ -28,4 +24,15 @@ test "only the save that retires an item takes it off, and no later one puts it 
   tab.click(css("summary"))
   add_lines(tab, "Head", "Twin braids", "# Kept for old codes.")
   expect code_on(tab) == "SKIN1-68" and tab.count(css("dialog")) == 0
+}
+
+test "a worn item stays on if it's brought back, or if another tab has retired it meanwhile" {
+  set_time_limit(120s)
+  (tab, other) = (open_tab("/#{hooded_braids}"), open_tab("/"))
+  tab.click("Edit Twin braids")
+  add_lines(other, "Head", "Twin braids", "retired")
+  tab.type("Item text", "item BRAD Twin braids\nslot hair\n{each("retired", "")}")
+  tab.click("Save to wardrobe")
+  tab.click("Replace it")
+  expect code_on(tab) == hooded_braids and tab.count(css("dialog")) == 0
 }

@@ -17,12 +17,12 @@ pub fn effect_of_saving(item: Item, before: Wardrobe, outfit: Outfit, may_put_on
   // Neither a retired item nor a drawing for another outfit ever displaces what's worn.
   claim if item.is_retired or not may_put_on { result != :put_on }
 
-  is_worn = outfit.worn.get(item.slot)?.tag == item.tag
-  if item.is_retired {
-    return if is_worn { :take_off } else { :leave }
+  if outfit.worn.get(item.slot)?.tag != item.tag {
+    return if may_put_on and not item.is_retired { :put_on } else { :leave }
   }
 
-  if may_put_on and not is_worn { :put_on } else { :leave }
+  was_retired = before.items.get(item.tag)?.is_retired == true
+  if item.is_retired and not was_retired { :take_off } else { :leave }
 }
 
 spec fn retires(item: Item, before: Wardrobe) -> Bool {
