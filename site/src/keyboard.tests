@@ -1,7 +1,7 @@
 // The ways out of an item's text, by keyboard.
 import test_tabs { BrowserTab, css, open_tab }
 import ./app
-import ./page_helpers { code_on }
+import ./page_helpers { check_wardrobe, code_on }
 
 with test_tabs
 
@@ -61,7 +61,9 @@ test "in the text, only an Escape that follows an Escape asks, and only a Tab th
   tab = open_tab("/")
   tab.click("New item")
   tab.type("Item text", "{cap}\n# note")
-  var is_after_escape = false
+
+  // A click or a question comes between two Escapes, but only a key makes Tab indent again.
+  var is_after_escape = false, was_last_key_escape = false
   for step in steps_to_try() {
     before = tab.value("Item text")
     match step {
@@ -93,7 +95,7 @@ test "in the text, only an Escape that follows an Escape asks, and only a Tab th
     is_asking = is_after_escape and step == :escape
     expect tab.is_visible(question) == is_asking
     if is_asking { tab.click("Keep editing") }
-    if is_after_escape and step is :tab | :shift_tab {
+    if was_last_key_escape and step is :tab | :shift_tab {
       expect tab.is_focused(if step == :tab { "Save to wardrobe" } else { "Close" })
       expect tab.value("Item text") == before
       tab.focus("Item text")
@@ -105,5 +107,24 @@ test "in the text, only an Escape that follows an Escape asks, and only a Tab th
     if step != :shift {
       is_after_escape = step is :escape | :held_escape and not is_asking
     }
+
+    if step is not :shift | :click | :leave_and_return {
+      was_last_key_escape = step is :escape | :held_escape
+    }
   }
+}
+
+test "the way out is written beside the text, and passes over a Save that's disabled" {
+  set_time_limit(120s)
+  tab = open_tab("/")
+  _ = check_wardrobe(tab)
+  tab.click(css("tbody tr:nth-child(6) button", text: "Draw it"))
+  expect tab.is_visible("Tab indents. Escape and then Tab leaves the text.")
+  press_all(tab, ["x", "escape", "tab"])
+  expect tab.is_focused("Restore the original")
+
+  // Outside the text, one Escape is enough.
+  tab.press("escape")
+  tab.click("Discard")
+  expect tab.count(css("dialog")) == 1 and tab.is_visible("Wardrobe check")
 }

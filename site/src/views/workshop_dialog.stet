@@ -46,7 +46,7 @@ pub view WorkshopDialog(job: Job) {
   >
     <div class="bench">
       <div class="editor">
-        <code_view.CodeField id="item-text" aria-label="Item text" value={edit @text}/>
+        <ItemText text={edit @text}/>
         if @verdict is :refused(bad) {
           <p class="mistake danger" role="alert">"Line {bad.number}: {bad.message}"</p>
         }
@@ -80,6 +80,27 @@ pub view WorkshopDialog(job: Job) {
       <Preview figure={@preview}/>
     </div>
   </WideDialog>
+}
+
+// The field's way out is Escape and then Tab, so only a second Escape may reach the dialog.
+view ItemText(edit text: Text) {
+  var is_after_escape = false
+
+  <code_view.CodeField
+    id="item-text"
+    aria-label="Item text"
+    aria-describedby="item-text-keys"
+    value={edit @text}
+    on.keydown={
+      if event.key == "Escape" and (event.repeat or not @is_after_escape) {
+        event.prevent_default()
+      }
+      if event.key != "Shift" { @is_after_escape = event.key == "Escape" }
+    }
+    on.pointerdown={@is_after_escape = false}
+    on.blur={@is_after_escape = false}
+  />
+  <small id="item-text-keys" class="muted">"Tab indents. Escape and then Tab leaves the text."</small>
 }
 
 fn trying_on(item: Item, take outfit: Outfit, wardrobe: Wardrobe) -> Figure {
