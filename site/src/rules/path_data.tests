@@ -30,6 +30,37 @@ test "a path may be written as tightly as SVG allows" {
   expect complaint(cap_with(path)) == "none"
 }
 
+test "a path may have exponents and plus signs, and start with a small m" {
+  path = each(
+    "M0 60 L1e1 70 L-20 70Z",
+    "M0 60 L+10 70 L-20 70Z",
+    "M0 60 L100E-1 7e+1 L-20 70Z",
+    "m0 60 10 10 -30 0z",
+    "M0 60 L1e-3 70 L-20 70Z",
+    "M0 60 L3.5E-4 70 L-20 70Z",
+  )
+  expect complaint(cap_with(path)) == "none"
+}
+
+test "a path that a browser can't read is refused, and the piece that's wrong is quoted" {
+  cases = [
+    ("M0 60 L1e 70 L-20 70Z", "“L1e 70” has “1e”, which has no digit in its exponent."),
+    (
+      "M0 60 L1e999 70 L-20 70Z",
+      "“L1e999 70” has “1e999”, which is too much for a browser to read.",
+    ),
+    ("M0 60 L+ 70 L-20 70Z", "“L+ 70” has a “+” with no digit after it."),
+    ("M0 60 L10 70 X-20 70Z", "“X” isn't a command or a number."),
+    ("M0 60 L−10 70", "“−” isn't a command or a number."),
+    ("M0 60 L10 e1", "“L10 e1” has “e1”, which isn't a number."),
+  ]
+  for (path, message) in cases {
+    expect complaint(cap_with(path)) == "4: In this path, {message}"
+  }
+
+  expect complaint(cap_with("m0 60")) == "4: This path only moves the pen, so it draws nothing."
+}
+
 test "the first broken path is named, whatever its brush and even in an alternate" {
   brush = each("dye", "pair dye tint", "ink line 2", "dye tube 9")
   source = "{cap_with("oval 0 9 9 9")}\nlayer hat as low\n\nback: {brush} M0 60 L\nall: dye M0"
