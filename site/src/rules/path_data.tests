@@ -68,7 +68,7 @@ test "the first broken path is named, whatever its brush and even in an alternat
 }
 
 test "a path is refused or accepted, whatever is typed, and never panics" (keys: List<u8>) {
-  characters = "MAaHz01-., "
+  characters = "MAaHz01-., +eE9X"
   var path = "M"
   for key in keys { path.push(characters[Int(key) % characters.size]) }
   said = complaint(cap_with(path))
@@ -89,7 +89,11 @@ table Verb   | letter: Str | takes: Str {
   close      | "Z"         | ""
 }
 
-const spellings = ["0", "72", "007", "-3", "1.5", ".5", "-.25", "-0.0"]
+// A number is one of each of these.
+const signs = ["", "-", "+"]
+const magnitudes = ["0", "72", "007", "1.5", ".5", "0.0"]
+const exponents = ["", "", "", "e1", "E+2", "e-3", "E036", "e-999"]
+
 const separators = [" ", ",", " , ", ", ", ""]
 
 data Segment { verb: Verb, is_relative: Bool, is_repeated: Bool }
@@ -104,13 +108,22 @@ type Slip =
   | last_comma
   | two_commas
 
+fn any_number(edit dice: random.Rng) -> Text {
+  var number = ""
+  for pieces in [signs[..], magnitudes[..], exponents[..]] {
+    number += pieces[dice.below(pieces.size)]
+  }
+
+  number
+}
+
 // Returns a segment's numbers and flags, each with what parts it from the one before.
 fn arguments(segment: Segment, edit dice: random.Rng) -> List<Text> {
   var written = List<Text>(), last = "", is_after_flag = false
   for kind in segment.verb.takes.repeat(if segment.is_repeated { 2 } else { 1 }).bytes {
-    word: Text = if kind == 'f' { "{dice.below(2)}" } else { spellings[dice.below(spellings.size)] }
+    word: Text = if kind == 'f' { "{dice.below(2)}" } else { any_number(edit dice) }
     var separator: Text = separators[dice.below(separators.size)]
-    can_touch = is_after_flag or word.starts_with("-") or (word.starts_with(".") and last.has('.'))
+    can_touch = is_after_flag or word[0] is '-' | '+' or (word.starts_with(".") and last.has('.'))
     if separator == "" and not can_touch { separator = " " }
     written.push(
       if written.is_empty() { "{separator.replace(",", "")}{word}" } else { separator + word }
@@ -126,9 +139,9 @@ fn spoil(edit written: List<Text>, verb: Verb, slip: Slip) -> Bool {
   match slip {
     :lost_number if verb.takes.size > 1 or written.size == 1 => _ = written.pop()
     :extra_number if verb.takes.size != 1 => written.push(" 1")
-    :bad_number if written.size > 0 =>
-      written[written.size - 1] = " {each("-", ".", "--1", "-.", "1.")}"
-    :bad_flag if verb == :arc => written[each(3, 4)] = " {each("2", "-1", ".1")} "
+    :bad_number if written.size > 0 => written[written.size - 1] =
+      " {each("-", ".", "--1", "-.", "1.", "+", "+-1", "1e", "1.e1", "4e38")}"
+    :bad_flag if verb == :arc => written[each(3, 4)] = " {each("2", "-1", "+1", ".1")} "
     :first_comma => written.insert(0, ",")
     :last_comma => written.push(",")
     :two_commas if written.size > 1 => written.insert(1, ", ,")
@@ -141,11 +154,13 @@ fn spoil(edit written: List<Text>, verb: Verb, slip: Slip) -> Bool {
 test "the workshop accepts just the paths that are well-formed and draw" (
   rest: Segments,
   starts_with_a_line: Bool,
+  starts_small: Bool,
   slip: Slip?,
   seed: u64,
 ) {
-  segments = [Segment { verb: :move, is_relative: false, is_repeated: starts_with_a_line }] + rest
-  var dice = random.new(seed), path = "", is_spoiled = false
+  segments =
+    [Segment { verb: :move, is_relative: starts_small, is_repeated: starts_with_a_line }] + rest
+  var dice = random.new(seed), path = "", is_spoiled = false, spoiled = ""
   spoiled_at = dice.below(segments.size)
   for at, segment in segments {
     var written = arguments(segment, edit dice)
@@ -153,20 +168,41 @@ test "the workshop accepts just the paths that are well-formed and draw" (
       is_spoiled = spoil(edit written, segment.verb, kind)
     }
 
-    path += if segment.is_relative {
+    letter: Text = if segment.is_relative {
       segment.verb.letter.lower_ascii()
     } else {
       segment.verb.letter
     }
 
-    path += written.join("") + " ".repeat(dice.below(2))
+    if at == spoiled_at { spoiled = letter + written.join("") }
+    path += letter + written.join("") + " ".repeat(dice.below(2))
   }
 
   draws = segments.any(segment => segment.verb != :move or segment.is_repeated)
   said = complaint(cap_with(path))
   if draws and not is_spoiled { expect said == "none" } else { expect said.starts_with("4: ") }
+  if is_spoiled {
+    (_, some(rest_of_it)) = said.cut_text("“") else panic("nothing is quoted")
+    expect spoiled.words().list().join(" ") == rest_of_it.cut_text("”").0
+  }
 
   // Any of them may have been saved, so each still reads.
   expect read_item(cap_with(path)).layers[0].plain.views[:front][0].path
     == path.words().list().join(" ")
+}
+
+// These are Chromium's limits. It reads each number into 32 bits, a part at a time.
+test "a number is refused if a browser can't hold it, or a part of it" {
+  (zeros, readable) = ("0".repeat(38), "M0 60 h1e1 v")
+  for number in ["3.4e38", "-3e38", "1e-999", "3{zeros}", "{zeros}1", "0.{zeros}{zeros}1"] {
+    expect complaint(cap_with(readable + number)) == "none"
+  }
+
+  for number in ["3.5e38", "-4e38", "0e39", ".001e40", "4{zeros}", "4{zeros}e-9", "0{zeros}1"] {
+    expect complaint(cap_with(readable + number)).contains("has “{number}”, which is too much")
+  }
+}
+
+test "a path that was accepted before there were exponents still is, however long its numbers" {
+  expect complaint(cap_with("M0 60 h9 v{"9".repeat(each(39, 400))}")) == "none"
 }
