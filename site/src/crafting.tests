@@ -233,3 +233,24 @@ test "an item that was saved with a broken path is still worn, and its next save
   wear_code(tab, code)
   expect first_path(tab, "Cap: hat", "d") == "M-62 72 C-60 0 60 0 62 72 Q0 64 -62 72Z"
 }
+
+test "a path from a drawing program is drawn as SVG says, and exported as it was written" {
+  set_time_limit(120s)
+  tab = open_tab("/#SKIN1-68")
+  start = "item XCAP Cap\nslot head\nlayer hat\nall: dye"
+  add_item(tab, "{start} M0 60 L10 70 L-20 70Z")
+  cap = css(".cel[aria-label='Cap: hat'] path")
+  triangle = tab.bounding_box(cap)
+  for path in [
+    "M0 60 L1e1 70 L-20 70Z",
+    "M0 60 L+10 70 L-20 70Z",
+    "M0 60 L100E-1 7e+1 L-20 70Z",
+    "m0 60 10 10 -30 0z",
+  ] {
+    tab.click("Edit Cap")
+    tab.type("Item text", "{start} {path}")
+    tab.click("Save to wardrobe")
+    expect first_path(tab, "Cap: hat", "d") == path and tab.bounding_box(cap) == triangle
+    expect exported(tab, "SVG, from four sides").count(`<path d="` + path + `"`) == 4
+  }
+}

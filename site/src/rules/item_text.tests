@@ -105,7 +105,11 @@ test "a mistake is reported with its line" {
     ("layer hat\ntop: dye M0 0", "4: “top” isn't a facing"),
     ("layer hat\nall: red M0 0", "4: “red” isn't a paint"),
     ("layer hat\nall: dye oval 0 0 9223372036854775807 1", "4: “9223372036854775807” should be"),
-    ("layer hat\nall: dye M0 0\"><script>", "4: End a shape"),
+    ("layer hat\nall: dye M0 0\"><script>", "4: In this path, “\"” isn't a command"),
+    ("layer hat\nall: dye", "4: End a shape"),
+    ("layer hat\nall: dye oval 0 0 9", "4: End a shape"),
+    ("layer hat\nall: dye L0 0 9 9", "4: “L0” doesn't start a shape. End a shape"),
+    ("layer hat\nall: dye moss box 0 0 9 9", "4: “moss” doesn't start a shape."),
   ]
   for (lines, start) in cases {
     expect complaint("item XHAT Hat\nslot head\n{lines}").starts_with(start)

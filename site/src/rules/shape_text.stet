@@ -4,7 +4,7 @@ import ./item { Brush, Paint, Shape }
 // What's wrong with a line, in words for the artist.
 pub data Mistake { message: Text }
 
-const path_characters = ascii_set("MLHVCSQTAZmlhvcsqtaz0123456789-., ")
+const path_characters = ascii_set("MLHVCSQTAZmlhvcsqtaz0123456789+-.eE, ")
 
 pub fn read_shape(words: [Str]) -> List<Shape> {
   if words is ["pair", ..] {
@@ -34,17 +34,27 @@ fn read_outline(words: [Str]) -> Text {
       oval(read_number(x), read_number(y), read_length(across), read_length(down))
     ["box", x, y, width, height] =>
       box(read_number(x), read_number(y), read_length(width), read_length(height))
-    else => {
-      path = words.join(" ")
-      if not path.starts_with("M") or not path.bytes.all(c => path_characters.has(c)) {
-        fail Mistake {
-          message: "End a shape with “oval X Y RX RY”, “box X Y W H” or a path that starts with M.",
-        }
-      }
-
-      path
-    }
+    [] | ["oval" | "box", ..] => fail Mistake { message: outline_help }
+    else => read_path(words)
   }
+}
+
+const outline_help = "End a shape with “oval X Y RX RY”, “box X Y W H” or a path that starts with M or m."
+
+fn read_path(words: [Str]) -> Text {
+  path = words.join(" ")
+
+  // A word such as “moss” wasn't meant as a path.
+  if not (path[0] == 'M' or (path[0] == 'm' and path.bytes.get(1) is not some('a'..='z'))) {
+    fail Mistake { message: "“{words[0]}” doesn't start a shape. {outline_help}" }
+  }
+
+  stray = path[path.bytes.skip(0, path_characters)..].first_chars(1)
+  if not stray.is_empty() {
+    fail Mistake { message: "In this path, “{stray}” isn't a command or a number." }
+  }
+
+  path
 }
 
 fn oval(x: Int, y: Int, across: Int, down: Int) -> Text {
