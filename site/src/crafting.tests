@@ -3,7 +3,8 @@ import json
 import test_tabs { BrowserTab, css, open_tab }
 import ./app
 import ./page_helpers {
-  check_rows, check_wardrobe, add_item, code_on, drawn, exported, first_path, pick, wear_code,
+  check_rows, check_wardrobe, add_item, add_lines, code_on, drawn, exported, first_path, pick,
+  wear_code,
 }
 
 with test_tabs
@@ -253,4 +254,18 @@ test "a path from a drawing program is drawn as SVG says, and exported as it was
     expect first_path(tab, "Cap: hat", "d") == path and tab.bounding_box(cap) == triangle
     expect exported(tab, "SVG, from four sides").count(`<path d="` + path + `"`) == 4
   }
+}
+
+test "a comment with a colon at the end of a layer line saves, and draws nothing" {
+  set_time_limit(120s)
+  tab = open_tab("/#{hooded_braids}")
+  heading = "{tucked_heading} # front: nothing"
+  add_lines(tab, "Head", "Twin braids", heading)
+  expect tab.count(css("dialog")) == 0
+  expect tab.texts(css(".problem header button")) == ["front", "right", "back", "left"]
+  tab.click("Draw it")
+  tab.press("x")
+  lines = tab.value("Item text").lines().map(line => "{line}")
+  expect lines.filter(line => line.starts_with(tucked_heading)) == [heading]
+  expect lines[lines.size - 4] == heading and lines.last() == "  x"
 }

@@ -63,6 +63,12 @@ test "the words of a comment aren't alternates" {
   expect item.layers[0].alternates.keys() == ["flattened"]
 }
 
+test "a comment on a layer line may have a colon" {
+  cap = "item XCAP Cap\nslot head\nlayer hat\nall: dye box -20 40 40 10"
+  comment = each("# TODO: redraw the brim", "# see https://example.com/brim")
+  expect read_item(cap.replace("hat", "hat {comment}")).layers == read_item(cap).layers
+}
+
 test "a comment at the end of a line is refused, or else changes nothing but the name" {
   comment =
     each("#", "# tucked", "#like plain", "# hair as tucked", "# facing front", "# all: nothing")
