@@ -79,6 +79,20 @@ test "a comment at the end of a line is refused, or else changes nothing but the
   expect Item { ..item, name: wanted.name, source: wanted.source } == wanted
 }
 
+// These mean something elsewhere in an item's text.
+const loaded_words = [
+  ":", " ", " ", "#", "as", "layer", "hair", "front", "nothing", "dye M0 0", "id",
+]
+
+test "a layer line's comment may say anything, and changes nothing" (picks: List<u8>, more: Text) {
+  comment = picks.map(pick => loaded_words[pick % loaded_words.size]).join("") + more
+  commented = cowl.lines().map(line => {
+    if line.starts_with("layer") { "{line} #{comment.replace("\n", "")}" } else { "{line}" }
+  })
+
+  expect Item { ..read_item(commented.join("\n")), source: cowl } == read_item(cowl)
+}
+
 // Such texts may have been saved, and codes rely on their staying readable.
 test "the name of an item or of an alternate may have a #" {
   item = read_item("item XCAP Cap #2\nslot head\nswap hair for #1\nlayer hat as #1\nall: nothing")
@@ -108,6 +122,7 @@ test "a mistake is reported with its line" {
     ("never with RUFF Quiv", "3: “Quiv” isn't a tag."),
     ("never with RUFF\nnever with QUIV XHAT", "4: XHAT is this item's own tag."),
     ("front: dye M0 0", "3: Put a “layer” line"),
+    ("layer hat\nlayer hat as a:b # c", "4: “layer” isn't a facing"),
     ("layer hat\ntop: dye M0 0", "4: “top” isn't a facing"),
     ("layer hat\nall: red M0 0", "4: “red” isn't a paint"),
     ("layer hat\nall: dye oval 0 0 9223372036854775807 1", "4: “9223372036854775807” should be"),
