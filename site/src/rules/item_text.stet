@@ -55,10 +55,11 @@ const heading_help = "Start with “item”, a tag of four capitals and a name, 
 fn read_line(edit draft: Draft?, line: Str, number: Size) {
   words = line.words().list()
   if edit draft is some(begun) {
-    if line.cut(':') is (views, some(shape)) {
+    meant = if words is ["layer", ..] { before_comment(words) } else { words[..] }
+    if meant.any(word => word.has(':')) and line.cut(':') is (views, some(shape)) {
       begun.draw(views, shape, number)
     } else {
-      begun.declare(words)
+      begun.declare(meant)
     }
 
     return
@@ -82,7 +83,7 @@ fn Draft.declare(edit self, words: [Str]) {
       if not @item.rules.has(rule) { @item.rules.push(rule) }
     }
     ["never", ..] => @add_never_with(words[1..])
-    ["layer", ..] => @begin_layer(before_comment(words)[1..])
+    ["layer", ..] => @begin_layer(words[1..])
     ["retired"] => @item.is_retired = true
     ["id", ..] => if read_id_line(words, @item.tag) is some(line) {
       if (@item.id_line else line) != line {
