@@ -166,3 +166,17 @@ test "a link waits a moment for an item that a crash took, and is refused if tha
   expect (code_on(tab) == cap_code) == is_in_time
   expect tab.screen().contains("That code uses XCAP, which isn't in this wardrobe.") != is_in_time
 }
+
+test "a rule that couldn't be saved holds for this visit, and is saved with the next" {
+  tab = open_tab("/#{herald}")
+  if each(true, false) { save_as_older_page(tab, [cap]) }
+  tab.click(css("[role=tab]", text: "Rules"))
+  tab.set_storage_full(true)
+  make(tab, :add_rule, 1)
+  expect tab.is_visible("Your rule puts belt under hat.")
+  tab.set_storage_full(false)
+  make(tab, :switch_rule, 0)
+  crash(tab)
+  tab.click(css("[role=tab]", text: "Rules"))
+  expect tab.is_visible("Your rule puts belt under hat.")
+}
