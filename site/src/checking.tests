@@ -367,6 +367,8 @@ test "Draw it comes back to the list, which is up to date, and leaves the outfit
   // The Knight's helm would hide the hair, so the preview wears the row's outfit.
   expect tab.is_focused("Item text") and tab.has_text(css(".preview"), "which Hood needs")
   tab.press("escape")
+  expect tab.count(css("dialog")) == 2
+  tab.press("escape")
   expect tab.count(css("dialog")) == 1 and check_rows(tab) == built_in_rows
 
   tab.type(css("dialog input[type=search]"), "Ponytail")
