@@ -39,7 +39,8 @@ fn read_outline(words: [Str]) -> Text {
   }
 }
 
-const outline_help = "End a shape with “oval X Y RX RY”, “box X Y W H” or a path that starts with M or m."
+const outline_help =
+  "End a shape with “oval X Y RX RY”, “box X Y W H” or a path that starts with M or m."
 
 fn read_path(words: [Str]) -> Text {
   path = words.join(" ")

@@ -100,7 +100,9 @@ view ItemText(edit text: Text) {
     on.pointerdown={@is_after_escape = false}
     on.blur={@is_after_escape = false}
   />
-  <small id="item-text-keys" class="muted">"Tab indents. Escape and then Tab leaves the text."</small>
+  <small id="item-text-keys" class="muted">
+    "Tab indents. Escape and then Tab leaves the text."
+  </small>
 }
 
 fn trying_on(item: Item, take outfit: Outfit, wardrobe: Wardrobe) -> Figure {
