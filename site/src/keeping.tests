@@ -180,3 +180,42 @@ test "a rule that couldn't be saved holds for this visit, and is saved with the 
   tab.click(css("[role=tab]", text: "Rules"))
   expect tab.is_visible("Your rule puts belt under hat.")
 }
+
+test "a revision that couldn't be saved leaves the item its text and its id" {
+  set_time_limit(120s)
+  tab = open_tab("/")
+  add_item(tab, cap)
+  tab.set_storage_full(true)
+  tab.click("Edit Cap")
+  tab.type("Item text", "{tab.value("Item text").replace("Cap", "Flat cap")}\n# flatter")
+  tab.click("Save to wardrobe")
+  tab.click("Close")
+  tab.click("Discard")
+  tab.set_storage_full(false)
+  add_item(tab, "item XHAT Hat\nslot head")
+  tab.reload()
+  wear_code(tab, cap_code)
+  expect code_on(tab) == cap_code
+  tab.click("Edit Cap")
+  expect tab.value("Item text") == "{cap}\nid 58434150-A2LKK"
+}
+
+test "a new item that couldn't be saved leaves neither its tag nor its id behind" {
+  set_time_limit(120s)
+  tab = open_tab("/")
+  tab.set_storage_full(true)
+  add_item(tab, cap)
+  tab.click("Close")
+  tab.click("Discard")
+  tab.set_storage_full(false)
+  add_item(tab, "item XHAT Hat\nslot head")
+  tab.reload()
+  wear_code(tab, cap_code)
+  expect tab.texts(css(".refusal")) == ["That code uses XCAP, which isn't in this wardrobe."]
+  wear_code(tab, "SKIN1-68")
+  add_item(tab, cap.replace("Cap", "Flat cap"))
+  expect code_on(tab) == "SKIN1-XCAP9-B177P-35"
+  wear_code(tab, cap_code)
+  expect tab.texts(css(".refusal"))
+    == ["That code's XCAP is a different item from the XCAP in this wardrobe."]
+}
