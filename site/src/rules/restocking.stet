@@ -65,6 +65,21 @@ pub fn keep(edit saved: SavedItems, older: SavedItems, item: Item, seen: Text?) 
   true
 }
 
+// Undoes a `keep` that had the same `older` and `seen`. Where there's a text to put back, the id
+// can stay, since a revision doesn't change it and a text that can't be read has no use for it.
+pub fn take_back(edit saved: SavedItems, older: SavedItems, tag: Tag, seen: Text?) {
+  claim saved.over(older).sources.get(tag)
+    == if seen is none { older.sources.get(tag) } else { seen }
+  claim every other: Text { other == tag or saved.agrees_on(other, old saved) }
+
+  if seen is some(text) and older.sources.get(tag) != text {
+    saved.sources[tag] = copy text
+  } else {
+    _ = saved.sources.swap_remove(tag)
+    _ = saved.ids.swap_remove(tag)
+  }
+}
+
 // Returns none unless the text reads as an item with this tag.
 fn read_saved(tag: Str, source: Str) -> Item? {
   item = read_item(source) catch _ { return none }

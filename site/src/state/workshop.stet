@@ -8,6 +8,7 @@ import ../rules/findings { Gap }
 import ../rules/item { Item }
 import ../rules/outfit { Outfit, Tag }
 import ./dressing
+import ./saves
 import ./studio
 
 // `revising` is none for a new item. `seen` is what was saved under its tag when the job began.
@@ -26,7 +27,7 @@ pub fn start_new() {
 pub fn revise(item: Item) { open(item.tag, drafts.text_to_edit(item)) }
 
 fn open(tag: Tag, text: Str, sample: Outfit? = none) {
-  @job = Job { revising: tag, first_text: text, seen: studio.saved_text(tag), sample }
+  @job = Job { revising: tag, first_text: text, seen: saves.text_of(tag), sample }
 }
 
 pub action draw(gap: Gap, item: Item, sample: Outfit? = none) {
@@ -52,10 +53,10 @@ pub action save(text: Text) {
     // The wardrobe may have changed while a question was open.
     :accepted(item, _) = drafts.judge(text, begun.revising, studio.wardrobe) else return
     effect = effect_of_saving(item, studio.wardrobe, dressing.outfit, begun.sample is none)
-    match studio.save_item(item, seen) {
+    match saves.save_item(item, seen) {
       :saved => return finish(item, effect)
       :blocked => {
-        seen = studio.saved_text(item.tag)
+        seen = saves.text_of(item.tag)
         if not await may_replace(item.tag) { return }
       }
       :failed => {
