@@ -134,9 +134,9 @@ fn dress(choices: Choices, wardrobe: Wardrobe) -> Outfit {
 pub data Refusal { message: Text }
 
 pub fn read_pasted(pasted: Str, wardrobe: Wardrobe) -> Outfit {
-  claim if succeeds { is_just_what_it_says(result, tidy(pasted), wardrobe) }
+  claim if succeeds { is_just_what_it_says(result, code_in(pasted), wardrobe) }
 
-  decode(tidy(pasted), wardrobe) catch reason {
+  decode(code_in(pasted), wardrobe) catch reason {
     message: Text = match reason {
       Misspelled(:not_a_code) => "That isn't a share code. One starts with SKIN."
       Misspelled(:damaged) => "That code has a typo, or has been cut short."
@@ -151,18 +151,13 @@ pub fn read_pasted(pasted: Str, wardrobe: Wardrobe) -> Outfit {
   }
 }
 
-pub fn lacks_an_item(pasted: Str, wardrobe: Wardrobe) -> Bool {
-  _ = decode(tidy(pasted), wardrobe) catch reason { return reason is Unwearable(:unknown_item(_)) }
-  false
-}
-
 // A link has the code after a #.
 spec fn is_code_or_link(pasted: [u8], code: [u8]) -> Bool {
   pasted == code or pasted.ends_with(['#'] + code)
 }
 
 // Finds the code in what someone pasted, which may be a whole link, or broken over two lines.
-fn tidy(pasted: Str) -> Text {
+pub fn code_in(pasted: Str) -> Text {
   claim every code: Text {
     if code_text.is_tidy(code) and is_code_or_link(pasted, code) { result == code }
   }
@@ -226,7 +221,7 @@ pub proof fn a_shared_tag_is_not_enough(
   code_text.a_code_is_tidy(encode(outfit, theirs), choices)
   prove code_text.parse(encode(outfit, theirs)) == choices
   if read_pasted(pasted, ours) returns _ {
-    prove tidy(pasted) == encode(outfit, theirs)
+    prove code_in(pasted) == encode(outfit, theirs)
     prove names_no_other_item(choices.groups, ours)
     prove every _, worn in outfit.worn { items_in(choices.groups).has(worn) }
     prove every _, worn in outfit.worn { choices.groups.has(:item(worn)) }

@@ -73,8 +73,8 @@ test "a code that's cut short, or has a wrong or a swapped character, is refused
 }
 
 test "a pasted code may be in a link, in lower case, or broken over lines" {
-  expect tidy("https://example.com/dress/#{hooded}") == hooded
-  expect tidy(" {hooded.lower_ascii().replace("-", "-\n ")} ") == hooded
+  expect code_in("https://example.com/dress/#{hooded}") == hooded
+  expect code_in(" {hooded.lower_ascii().replace("-", "-\n ")} ") == hooded
 }
 
 test "a pasted link is worn in full, or refused" {

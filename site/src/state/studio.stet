@@ -9,14 +9,6 @@ import ../rules/rulebook { RuleId }
 import ../rules/wardrobe { Wardrobe }
 import ./saves
 
-// Nothing says that a crash has taken nothing, so this goes by the clock.
-pub var may_be_recovering = true
-
-task allow_for_recovery {
-  await sleep(1s)
-  @may_be_recovering = false
-}
-
 pub live body = catalog.body()
 pub live stock = catalog.stock()
 live restocked = restock(@stock, saves.items)

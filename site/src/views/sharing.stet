@@ -3,15 +3,14 @@ import browser
 import icons { Icon }
 import router
 import widgets/toasts
-import ../rules/share_code { lacks_an_item }
 import ../state/dressing
-import ../state/studio
+import ../state/recovery
 
 task open_link {
   restart on router.fragment()
 
   if router.fragment().is_empty() { return }
-  await until not (studio.may_be_recovering and lacks_an_item(router.fragment(), studio.wardrobe))
+  await recovery.wait_for_items_in(router.fragment())
   if dressing.wear_code(router.fragment()) is some(why) {
     toasts.show("The link's outfit wasn't put on. {why}", kind: :error, duration: 0s)
   } else if Href.on_this_site(router.url.cut('#').0) is some(this_page) {
