@@ -1,6 +1,6 @@
 import test_tabs { css, open_tab, wait }
-import ./page_helpers { code_on, drawn, first_path, is_behind, pick, wear_example }
 import ./examples
+import ./page_tests/helpers/steps { code_on, drawn, first_path, is_behind, pick, wear_example }
 
 with test_tabs
 

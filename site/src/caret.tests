@@ -1,10 +1,9 @@
 // Where Draw it leaves the editor. These need layout, so they run in Chromium.
-import json
 import test_tabs { BrowserTab, css, open_tab }
 import ./app
 import ./catalog
-import ./page_helpers { check_wardrobe, pick }
-import ./rules/restocking { SavedItems }
+import ./page_tests/helpers/steps { check_wardrobe, pick }
+import ./page_tests/helpers/stored { plant_items }
 
 with test_tabs
 
@@ -47,8 +46,7 @@ test "Draw it shows the caret in the middle of a long text too" {
   tab.resize(width, height)
   notes = "# 🎀 {"ribbon ".repeat(30)}\n".repeat(80)
   source = "{notes}{catalog.stock().items["PONY"].source}\n{notes.trim()}"
-  saved = SavedItems { sources: Map.of([source], it => ("PONY", it)) }
-  tab.store(:local, "items", json.encode(saved))
+  plant_items(tab, [source])
   pick(tab, "Head", ["Ponytail"])
   tab.click("Draw it")
   expect_caret_in_view(tab, height)

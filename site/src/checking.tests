@@ -2,11 +2,11 @@ import json
 import test_tabs { BrowserTab, css, open_tab, wait }
 import ./app
 import ./catalog
-import ./page_helpers {
-  add_item, add_lines, check_rows, check_summary, check_wardrobe, code_on, edit_item, wear_code,
-  wear_example,
+import ./page_tests/helpers/steps {
+  add_item, add_lines, check_rows, check_summary, check_wardrobe, code_on, edit_item, revise,
+  save_at_caret, wear_code, wear_example,
 }
-import ./rules/restocking { SavedItems }
+import ./page_tests/helpers/stored { plant_items }
 
 with test_tabs
 
@@ -140,9 +140,7 @@ test "what's stowed or hidden makes no row" {
   expect check_rows(tab) == built_in_rows
   tab.click("Close")
   tab.click("Extras")
-  tab.click("Edit Veil")
-  tab.type("Item text", veil.replace("hide hat\n", ""))
-  tab.click("Save to wardrobe")
+  revise(tab, "Veil", _ => veil.replace("hide hat\n", ""))
   _ = check_wardrobe(tab)
   expect new_rows(tab) == ["Veil puts hat under head. Body puts head under hat. (all directions)"]
 }
@@ -230,11 +228,7 @@ test "every outfit fits once the misfits are retired or switched off, and the ch
   tab = open_tab("/")
   stock = catalog.stock()
   retired = ["RUFF", "ROBE", "GAUN", "BRAD", "PONY"]
-  saved = SavedItems {
-    sources: Map.of(retired, tag => ("{tag}", "{stock.items[tag].source}\nretired")),
-  }
-
-  tab.store(:local, "items", json.encode(saved))
+  plant_items(tab, retired.map(tag => "{stock.items[tag].source}\nretired"))
   wear_example(tab, "Ranger")
   tab.click("Switch off: Quiver puts pack over cloak.")
   wear_example(tab, "Herald")
@@ -350,12 +344,6 @@ test "a tag that no item has leaves the check as it was" {
   expect tab.texts(css(".left-out p")) == ["Nothing is left out."]
 }
 
-fn draw_ponytail(tab: BrowserTab, line: Str) {
-  press_in_row(tab, "Ponytail has", "Draw it")
-  tab.paste("Item text", line)
-  tab.click("Save to wardrobe")
-}
-
 test "Draw it comes back to the list, which is up to date, and leaves the outfit alone" {
   set_time_limit(300s)
   tab = open_tab("/")
@@ -372,12 +360,14 @@ test "Draw it comes back to the list, which is up to date, and leaves the outfit
   expect tab.count(css("dialog")) == 1 and check_rows(tab) == built_in_rows
 
   tab.type(css("dialog input[type=search]"), "Ponytail")
-  draw_ponytail(tab, "back: nothing")
+  press_in_row(tab, "Ponytail has", "Draw it")
+  save_at_caret(tab, "back: nothing")
   expect check_summary(tab) == "3 contradictions and 7 drawings to make."
   expect check_rows(tab)
     == [built_in_rows[2], "Ponytail has no “tucked” back hair, which Hood needs. (right, left)"]
 
-  draw_ponytail(tab, "side: dye oval -40 90 10 20")
+  press_in_row(tab, "Ponytail has", "Draw it")
+  save_at_caret(tab, "side: dye oval -40 90 10 20")
   expect check_summary(tab) == "3 contradictions and 6 drawings to make."
   expect check_rows(tab) == [built_in_rows[2]] and code_on(tab) == knight
   expect tab.count(css("dialog:focus-within")) == 1
@@ -385,11 +375,7 @@ test "Draw it comes back to the list, which is up to date, and leaves the outfit
 
 test "the body's drawings have no Draw it" {
   tab = open_tab("/")
-  mask = "item XMSK Mask\nslot face\nswap ears for pointed"
-  tab.store(:local, "items", json.encode(SavedItems {
-    sources: Map.of([mask], it => ("XMSK", "{it}")),
-  }))
-
+  plant_items(tab, ["item XMSK Mask\nslot face\nswap ears for pointed"])
   _ = check_wardrobe(tab)
   expect new_rows(tab) == ["Body has no “pointed” ears, which Mask needs. (all directions)"]
   expect tab.texts(css("tbody tr:nth-child(4) button")) == ["Try on"]

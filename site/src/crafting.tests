@@ -1,15 +1,15 @@
 // The editor needs a real browser, so these tests run in Chromium and are given more time.
 import json
-import test_tabs { BrowserTab, css, open_tab }
+import test_tabs { TabStorageArea, css, open_tab }
 import ./app
-import ./page_helpers {
-  check_rows, check_wardrobe, add_item, add_lines, code_on, drawn, exported, first_path, pick,
-  wear_code,
+import ./page_tests/helpers/fixtures { bare, hooded_braids, mask }
+import ./page_tests/helpers/steps {
+  add_item, add_lines, check_rows, check_wardrobe, code_on, discard_draft, drawn, exported,
+  first_path, pick, revise, save, save_at_caret, wear_code,
 }
+import ./page_tests/helpers/stored { plant_item_from_before_ids, plant_items }
 
 with test_tabs
-
-const mask = "item XMSK Mask\nslot face\nhide face\nlayer eyewear\n  front: dye oval 0 96 30 20"
 
 test "a code from before an item was added gives the same figure afterward" {
   set_time_limit(120s)
@@ -29,9 +29,7 @@ test "a retired item leaves the racks, but its codes still work" {
   add_item(tab, mask)
   masked = code_on(tab)
   expect tab.is_visible("Mask")
-  tab.click("Edit Mask")
-  tab.type("Item text", "{mask}\nretired")
-  tab.click("Save to wardrobe")
+  revise(tab, "Mask", _ => "{mask}\nretired")
   expect not tab.is_visible("Mask") and drawn(tab).has("Body: face")
   wear_code(tab, masked)
   expect drawn(tab).has("Mask: eyewear") and not drawn(tab).has("Body: face")
@@ -83,14 +81,7 @@ test "a missing alternate can be filled in from its card" {
   expect tab.count(css(".verdict.fits")) == 1 and code_on(tab) == before
 }
 
-const hooded_braids = "SKIN1-BRAD2-HOOD3-75"
 const tucked_heading = "layer back_hair as tucked"
-
-fn draw_tucked(tab: BrowserTab, line: Str) {
-  tab.click("Draw it")
-  tab.type("Item text", tab.value("Item text").replace(tucked_heading, "{tucked_heading}\n{line}"))
-  tab.click("Save to wardrobe")
-}
 
 test "saving with no change draws nothing, and leaves one place for the alternate" {
   set_time_limit(120s)
@@ -107,7 +98,8 @@ test "each direction stays missing, wherever it's shown, until the artist deals 
   set_time_limit(300s)
   tab = open_tab("/#{hooded_braids}")
   (braids, oval) = ("Twin braids: back hair", "M-30 120 a30 10 0 1 0 60 0 a30 10 0 1 0 -60 0Z")
-  draw_tucked(tab, "front: dye oval 0 120 30 10")
+  tab.click("Draw it")
+  save_at_caret(tab, "front: dye oval 0 120 30 10")
   expect first_path(tab, braids, "d") == oval
   expect tab.texts(css(".problem header button")) == ["right", "back", "left"]
   for facing in ["Right", "Back", "Left"] {
@@ -129,7 +121,8 @@ test "each direction stays missing, wherever it's shown, until the artist deals 
     == "Twin braids has no “tucked” back hair, which Hood needs. (right, back, left)"
   tab.click("Close")
 
-  draw_tucked(tab, "side back: nothing")
+  tab.click("Draw it")
+  save_at_caret(tab, "side back: nothing")
   expect tab.count(css(".verdict.fits")) == 1 and code_on(tab) == hooded_braids
   for facing in ["Right", "Back", "Left"] {
     tab.click(facing)
@@ -152,7 +145,7 @@ test "a saved “nothing” counts, whatever comment is above it" {
     layer back_hair
       all: dye oval 0 120 9 9
     """
-  tab.store(:local, "items", `{"sources": {"BRAD": ` + json.encode(source) + "}}")
+  plant_item_from_before_ids(tab, source)
   expect tab.count(css(".verdict.fits")) == 1 and not drawn(tab).has("Twin braids: back hair")
 }
 
@@ -165,8 +158,7 @@ test "the preview names a draft's problems, and closing asks before it's lost" {
   tab.click("Close")
   tab.click("Keep editing")
   expect tab.value("Item text").starts_with(mask)
-  tab.click("Close")
-  tab.click("Discard")
+  discard_draft(tab)
   expect tab.count(css("dialog")) == 0 and not tab.is_visible("Mask")
 }
 
@@ -202,7 +194,7 @@ test "a draft stays open if it couldn't be saved, and can be saved later" {
 test "a saved item that can no longer be read is reported" {
   set_time_limit(120s)
   tab = open_tab("/")
-  tab.store(:local, "items", `{"sources": {"XMSK": "item XMSK Mask"}}`)
+  plant_items(tab, ["item XMSK Mask"], area: each(TabStorageArea.local, :unsent))
   expect tab.has_text(css(".racks"), "These saved items couldn't be read: XMSK.")
 }
 
@@ -222,14 +214,13 @@ test "a path that has lost a number can't be saved" {
 test "an item that was saved with a broken path is still worn, and its next save has to mend it" {
   set_time_limit(120s)
   (tab, code) = (open_tab("/"), "SKIN1-XBAD9-84")
-  tab.store(:local, "items", `{"sources": {"XBAD": ` + json.encode(broken_cap) + "}}")
+  plant_item_from_before_ids(tab, broken_cap)
   expect tab.is_visible("Cap") and not tab.has_text(css(".racks"), "couldn't be read")
   wear_code(tab, code)
   expect first_path(tab, "Cap: hat", "d") == "M-62 72 C-60 0 60 0 62 Q0 64 -62 72Z"
   tab.click("Edit Cap")
   expect tab.has_text(css(".mistake"), "Line 4: ") and tab.is_disabled("Save to wardrobe")
-  tab.type("Item text", tab.value("Item text").replace("Q", "72 Q"))
-  tab.click("Save to wardrobe")
+  save(tab, tab.value("Item text").replace("Q", "72 Q"))
   tab.click("Cap")
   wear_code(tab, code)
   expect first_path(tab, "Cap: hat", "d") == "M-62 72 C-60 0 60 0 62 72 Q0 64 -62 72Z"
@@ -237,7 +228,7 @@ test "an item that was saved with a broken path is still worn, and its next save
 
 test "a path from a drawing program is drawn as SVG says, and exported as it was written" {
   set_time_limit(120s)
-  tab = open_tab("/#SKIN1-68")
+  tab = open_tab("/#{bare}")
   start = "item XCAP Cap\nslot head\nlayer hat\nall: dye"
   add_item(tab, "{start} M0 60 L10 70 L-20 70Z")
   cap = css(".cel[aria-label='Cap: hat'] path")
@@ -248,9 +239,7 @@ test "a path from a drawing program is drawn as SVG says, and exported as it was
     "M0 60 L100E-1 7e+1 L-20 70Z",
     "m0 60 10 10 -30 0z",
   ] {
-    tab.click("Edit Cap")
-    tab.type("Item text", "{start} {path}")
-    tab.click("Save to wardrobe")
+    revise(tab, "Cap", _ => "{start} {path}")
     expect first_path(tab, "Cap: hat", "d") == path and tab.bounding_box(cap) == triangle
     expect exported(tab, "SVG, from four sides").count(`<path d="` + path + `"`) == 4
   }

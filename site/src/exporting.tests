@@ -1,7 +1,7 @@
 import json
 import test_tabs { open_tab }
 import ./app
-import ./page_helpers { code_on, exported, pick, wear_example }
+import ./page_tests/helpers/steps { code_on, exported, pick, wear_example }
 
 with test_tabs
 

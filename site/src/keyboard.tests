@@ -1,11 +1,11 @@
 // The ways out of an item's text, by keyboard.
 import test_tabs { BrowserTab, css, open_tab }
 import ./app
-import ./page_helpers { check_wardrobe, code_on }
+import ./page_tests/helpers/fixtures { bare, cap, cap_code }
+import ./page_tests/helpers/steps { check_wardrobe, code_on, discard_draft }
 
 with test_tabs
 
-const cap = "item XCAP Cap\nslot head\nlayer hat\nall: dye box -20 40 40 10"
 const question = "Discard your changes?"
 
 fn press_all(tab: BrowserTab, keys: [Str]) {
@@ -14,11 +14,11 @@ fn press_all(tab: BrowserTab, keys: [Str]) {
 
 test "Escape, Tab and Enter save an item, and two Escapes close the workshop" {
   set_time_limit(120s)
-  tab = open_tab("/#SKIN1-68")
+  tab = open_tab("/#{bare}")
   tab.click("New item")
   tab.type("Item text", cap)
   press_all(tab, ["escape", "tab", "enter"])
-  expect tab.count(css("dialog")) == 0 and code_on(tab) == "SKIN1-XCAP9-A2LKK-23"
+  expect tab.count(css("dialog")) == 0 and code_on(tab) == cap_code
 
   tab.click("New item")
   tab.type("Item text", "draft")
@@ -26,8 +26,7 @@ test "Escape, Tab and Enter save an item, and two Escapes close the workshop" {
   expect tab.is_visible(question)
   tab.click("Keep editing")
   expect tab.value("Item text") == "draft"
-  tab.click("Close")
-  tab.click("Discard")
+  discard_draft(tab)
 
   tab.click("New item")
   tab.focus("Item text")

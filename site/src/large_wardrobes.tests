@@ -1,8 +1,8 @@
-import json
-import test_tabs { BrowserTab, css, open_blank_tab }
+import test_tabs { BrowserTab, css, open_tab }
 import ./app
 import ./catalog
-import ./page_helpers { check_rows, check_wardrobe }
+import ./page_tests/helpers/steps { check_rows, check_wardrobe }
+import ./page_tests/helpers/stored { plant_items }
 import ./rules/checklist { Checklist }
 import ./rules/restocking { SavedItems, restock }
 import ./rules/rulebook { Rulebook }
@@ -27,9 +27,9 @@ fn copies() -> SavedItems {
 }
 
 fn tab_with(saved: SavedItems) -> BrowserTab {
-  tab = open_blank_tab()
-  tab.store(:local, "items", json.encode(saved))
-  tab.visit("/")
+  tab = open_tab("/")
+  plant_items(tab, saved.sources.values())
+  tab.reload()
   tab
 }
 

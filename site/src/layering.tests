@@ -1,11 +1,11 @@
 import json
 import test_tabs { BrowserTab, css, open_tab }
 import ./app
-import ./page_helpers { drawn, exported, first_path, pick }
+import ./page_tests/helpers/fixtures { all_well, bare }
+import ./page_tests/helpers/steps { drawn, exported, first_path, pick }
+import ./page_tests/helpers/stored { plant_items }
 
 with test_tabs
-
-const all_well = "Everything fits, from all four directions."
 
 fn put_under(tab: BrowserTab, part: Str, other: Str, left_out: [Str] = []) {
   tab.click("Rules")
@@ -98,10 +98,8 @@ const stockings =
   "item XSTK Stockings\nslot feet\ndye crimson\nlayer legs\nall: pair dye tube 14 M-12 215 L-13 250"
 
 test "war paint and stockings lie on the skin, wherever they're shown" {
-  tab = open_tab("/#SKIN1-68")
-  saved =
-    `{"sources": {"XPNT": ` + json.encode(war_paint) + `, "XSTK": ` + json.encode(stockings) + "}}"
-  tab.store(:local, "items", saved)
+  tab = open_tab("/#{bare}")
+  plant_items(tab, [war_paint, stockings])
   pick(tab, "Head", ["War paint"])
   pick(tab, "Clothes", ["Stockings"])
   expect drawn(tab)[..3] == ["Body: legs", "Stockings: legs", "Body: torso"]

@@ -1,10 +1,10 @@
 // The editor needs a real browser, so most of these tests run in Chromium and are given more time.
-import json
 import test_tabs { BrowserTab, css, open_tab }
 import ./app
 import ./catalog
-import ./page_helpers { add_lines, code_on, drawn, pick, wear_code }
-import ./rules/restocking { SavedItems }
+import ./page_tests/helpers/fixtures { hood_named }
+import ./page_tests/helpers/steps { add_lines, code_on, drawn, pick, save, wear_code }
+import ./page_tests/helpers/stored { plant_items }
 
 with test_tabs
 
@@ -18,21 +18,20 @@ test "the workshop refuses a bad line by its number, and points out a tag that n
   tab = open_tab("/")
   tab.click("Edit Hood")
   expect tab.has_text(css("dialog dl"), "never with RUFF QUIV")
-  hood = "item HOOD Hood\nslot head"
   for (line, complaint) in [
     ("never with", "Write “never with” and a tag or more, as in “never with RUFF”."),
     ("never with Ruff", "“Ruff” isn't a tag. A tag is four capitals, such as RUFF."),
     ("never with RUFFS", "“RUFFS” isn't a tag. A tag is four capitals, such as RUFF."),
     ("never with HOOD", "HOOD is this item's own tag."),
   ] {
-    tab.type("Item text", "{hood}\n{line}\ndye moss")
+    tab.type("Item text", "{hood_named("Hood")}\n{line}\ndye moss")
     expect tab.texts(css(".mistake")) == ["Line 3: {complaint}"]
     expect tab.is_disabled("Save to wardrobe")
   }
 
-  tab.type("Item text", "{hood}\nnever with RUFF")
+  tab.type("Item text", "{hood_named("Hood")}\nnever with RUFF")
   expect tab.count(css(".unknown-tags")) == 0
-  tab.type("Item text", "{hood}\nnever with RUFF XCOL")
+  tab.type("Item text", "{hood_named("Hood")}\nnever with RUFF XCOL")
   expect tab.texts(css(".unknown-tags"))
     == ["No item here has the tag XCOL. That's fine if a teammate's item does."]
   expect tab.count(css(".mistake")) == 0 and not tab.is_disabled("Save to wardrobe")
@@ -102,8 +101,7 @@ test "saving a new item takes off what named its tag, as its preview shows" {
   tab.type("Item text", "{collar}\nswap hat face for low")
   expect tab.texts(css(".preview p"))
     == ["Missing alternate. Body has no “low” face, which Collar needs. (front, right, left)"]
-  tab.type("Item text", collar)
-  tab.click("Save to wardrobe")
+  save(tab, collar)
   expect code_on(tab).starts_with("SKIN1-LONG1-XCOL9-") and not drawn(tab).has("Hood: hat")
   expect last_notice(tab) == "Took off Hood, which is never worn with Collar."
 }
@@ -125,11 +123,7 @@ test "an old code still gives its outfit, and a pair that's on stays through oth
 test "300 presses of Surprise never put the Hood with a cloak, and each turns up" {
   set_time_limit(240s)
   tab = open_tab("/")
-  hood = "{catalog.stock().items["HOOD"].source}\nnever with CAPE FURS PNCH"
-  tab.store(:local, "items", json.encode(SavedItems {
-    sources: Map.of([hood], it => ("HOOD", it)),
-  }))
-
+  plant_items(tab, ["{catalog.stock().items["HOOD"].source}\nnever with CAPE FURS PNCH"])
   var codes = List<Text>()
   for _ in 0..300 {
     tab.click("Surprise")

@@ -1,14 +1,15 @@
-import json
 import test_tabs { css, open_tab }
 import ./app
 import ./catalog
-import ./page_helpers { check_wardrobe, exported, first_path, is_behind, pick, wear_example }
+import ./page_tests/helpers/fixtures { all_well }
+import ./page_tests/helpers/steps {
+  check_wardrobe, exported, first_path, is_behind, pick, wear_example,
+}
+import ./page_tests/helpers/stored { plant_rules }
 import ./rules/item { Rule }
 import ./rules/rulebook { Rulebook }
 
 with test_tabs
-
-const all_well = "Everything fits, from all four directions."
 
 test "a missing alternate is listed with just the directions that lack it" {
   tab = open_tab("/")
@@ -193,7 +194,7 @@ test "a card names every part of a rule that it offers to switch off" {
     others: rule.others[..1],
   }
 
-  tab.store(:local, "rules", json.encode(Rulebook { added: [opposite] }))
+  plant_rules(tab, Rulebook { added: [opposite] })
   expect tab.count(css(".contradiction")) == 1
   for other in rule.others { expect tab.has_text(css(".contradiction"), other.label()) }
 }

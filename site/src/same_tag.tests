@@ -1,13 +1,15 @@
 // Items that were made in different browsers can have one tag. Each browser here has one XHAT.
-import json
 import test_tabs { BrowserTab, css, open_tab }
 import ./app
-import ./page_helpers { add_item, code_on, drawn, exported, wear_code }
+import ./page_tests/helpers/fixtures { bare }
+import ./page_tests/helpers/steps {
+  add_item, code_on, discard_draft, drawn, exported, revise, wear_code,
+}
+import ./page_tests/helpers/stored { plant_item_from_before_ids }
 import ./rules/item_text { read_item }
 
 with test_tabs
 
-const bare = "SKIN1-68"
 const pirate = "item XHAT Pirate hat\nslot head\nlayer hat\nall: dye box -50 40 100 25"
 const straw = "item XHAT Straw hat\nslot head\nlayer hat\nall: dye oval 0 55 60 10"
 const captain = "item XHAT Captain's hat\nslot head\nlayer hat\nall: dye box -55 35 110 30"
@@ -20,12 +22,6 @@ fn shown_by_edit(tab: BrowserTab, name: Str) -> Text {
   text = tab.value("Item text")
   tab.click("Close")
   text
-}
-
-fn rewrite(tab: BrowserTab, name: Str, text: Str) {
-  tab.click("Edit {name}")
-  tab.type("Item text", text)
-  tab.click("Save to wardrobe")
 }
 
 // This starts from a bare figure, so a refused code can't pass for one that was worn.
@@ -63,14 +59,14 @@ test "a copy and a complete rewrite are the same item, and Edit refuses it over 
   (a, b, c) = (open_bare("A"), open_bare("B"), open_bare("C"))
   add_item(a, pirate)
   add_item(b, straw)
-  (first_code, straw_code) = (code_on(a), code_on(b))
+  (pirate_code, straw_code) = (code_on(a), code_on(b))
   add_item(c, shown_by_edit(a, "Pirate hat"))
-  expect_worn(c, first_code, "Pirate hat")
-  rewrite(a, "Pirate hat", captain)
+  expect_worn(c, pirate_code, "Pirate hat")
+  revise(a, "Pirate hat", _ => captain)
   a.reload()
   expect drawn(a).has("Captain's hat: hat")
   expect exported(a, "Text, for the artist").starts_with("Share code: {code_on(a)}\n")
-  expect_worn(a, first_code, "Captain's hat")
+  expect_worn(a, pirate_code, "Captain's hat")
   expect_worn(c, code_on(a), "Pirate hat")
   expect_worn(a, code_on(c), "Captain's hat")
 
@@ -79,8 +75,7 @@ test "a copy and a complete rewrite are the same item, and Edit refuses it over 
   expect b.texts(css(".mistake"))
     == ["Line 5: This is the text of a different item that's also tagged XHAT."]
   expect b.is_disabled("Save to wardrobe")
-  b.click("Close")
-  b.click("Discard")
+  discard_draft(b)
   expect_worn(b, straw_code, "Straw hat")
 }
 
@@ -89,7 +84,7 @@ test "a code of built-in items is spelled the same after a revision" {
   code = "SKIN1-HOOD3-CAPE0-03"
   tab = open_tab("/#{code}")
   expect code_on(tab) == code
-  rewrite(tab, "Hood", pirate.replace("XHAT", "HOOD"))
+  revise(tab, "Hood", _ => pirate.replace("XHAT", "HOOD"))
   expect code_on(tab) == code
   expect_worn(tab, code, "Pirate hat")
   expect code_on(tab) == code
@@ -98,11 +93,11 @@ test "a code of built-in items is spelled the same after a revision" {
 test "an item from before there were ids keeps its codes, and its copies open each other's" {
   set_time_limit(300s)
   (a, b, c, old_code) = (open_bare("A"), open_bare("B"), open_bare("C"), "SKIN1-XHAT9-36")
-  a.store(:local, "items", `{"sources": {"XHAT": ` + json.encode(pirate) + "}}")
+  plant_item_from_before_ids(a, pirate)
   expect_worn(a, old_code, "Pirate hat")
   shown_code = code_on(a)
   add_item(b, shown_by_edit(a, "Pirate hat"))
-  rewrite(a, "Pirate hat", captain)
+  revise(a, "Pirate hat", _ => captain)
   add_item(c, shown_by_edit(a, "Captain's hat"))
   for code in [old_code, shown_code, code_on(a), code_on(b), code_on(c)] {
     expect_worn(a, code, "Captain's hat")
@@ -136,8 +131,8 @@ test "codes and texts pass between two browsers just when they have the same ite
   origin = each(Origin.all)
   (a, b) = (open_bare("A"), open_bare("B"))
   add_item(a, pirate)
-  (first_code, first_text) = (code_on(a), shown_by_edit(a, "Pirate hat"))
-  rewrite(a, "Pirate hat", captain)
+  (pirate_code, first_text) = (code_on(a), shown_by_edit(a, "Pirate hat"))
+  revise(a, "Pirate hat", _ => captain)
   (latest_code, latest_text) = (code_on(a), shown_by_edit(a, "Captain's hat"))
   text: Text = match origin {
     :own_text => straw
@@ -152,10 +147,10 @@ test "codes and texts pass between two browsers just when they have the same ite
   add_item(b, text)
   (name, their_code) = (read_item(text).name, code_on(b))
   if origin.is_the_same_item {
-    for code in [first_code, latest_code] { expect_worn(b, code, name) }
+    for code in [pirate_code, latest_code] { expect_worn(b, code, name) }
     expect_worn(a, their_code, "Captain's hat")
   } else {
-    for code in [first_code, latest_code] { expect_refused(b, code) }
+    for code in [pirate_code, latest_code] { expect_refused(b, code) }
     expect_refused(a, their_code)
   }
 

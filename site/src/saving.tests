@@ -1,35 +1,26 @@
 // What an artist has written is never lost, or replaced, unless they agree to it.
-import json
-import test_tabs { BrowserTab, TabStorageArea, css, open_tab }
+import test_tabs { TabStorageArea, css, open_tab }
 import ./app
+import ./page_tests/helpers/fixtures { bare, hood_named }
+import ./page_tests/helpers/steps { add_item, discard_draft, is_on_racks, revise, save }
+import ./page_tests/helpers/stored { plant_items }
 import ./rules/rig { Slot }
 
 with test_tabs
-
-fn hood(name: Str) -> Text { "item HOOD {name}\nslot head" }
-
-fn save(tab: BrowserTab, text: Str) {
-  tab.type("Item text", text)
-  tab.click("Save to wardrobe")
-}
-
-fn is_on_racks(tab: BrowserTab, name: Str) -> Bool { tab.texts(css(".tile")).has(name) }
 
 test "a save asks before it replaces a revision from another tab" {
   set_time_limit(120s)
   (tab, other) = (open_tab("/"), open_tab("/"))
   tab.click("Edit Hood")
-  other.click("Edit Hood")
-  save(other, hood("Cowl"))
-  save(tab, hood("Bonnet"))
+  revise(other, "Hood", _ => hood_named("Cowl"))
+  save(tab, hood_named("Bonnet"))
   expect is_on_racks(other, "Cowl")
   tab.click("Keep editing")
-  expect is_on_racks(other, "Cowl") and tab.value("Item text") == hood("Bonnet")
+  expect is_on_racks(other, "Cowl") and tab.value("Item text") == hood_named("Bonnet")
 
   // Agreeing to replace one revision isn't agreeing to replace the next.
   tab.click("Save to wardrobe")
-  other.click("Edit Cowl")
-  save(other, hood("Coif"))
+  revise(other, "Cowl", _ => hood_named("Coif"))
   tab.click("Replace it")
   expect is_on_racks(other, "Coif")
   tab.click("Replace it")
@@ -42,17 +33,15 @@ test "a save asks nothing when another tab has saved some other item" {
   tab.click("Edit Hood")
   other.click("New item")
   other.click("Save to wardrobe")
-  save(tab, hood("Bonnet"))
+  save(tab, hood_named("Bonnet"))
   expect is_on_racks(other, "Bonnet") and is_on_racks(tab, "Toadstool cap")
 }
 
 test "a new item asks before it replaces a saved text that can't be read" {
   set_time_limit(120s)
-  (tab, unreadable) = (open_tab("/"), `{"sources": {"XCAP": "item XCAP Cap"}}`)
-  area = each(TabStorageArea.local, :unsent)
-  tab.store(area, "items", unreadable)
-  tab.click("New item")
-  save(tab, "item XCAP Cap\nslot head")
+  (tab, area) = (open_tab("/"), each(TabStorageArea.local, :unsent))
+  plant_items(tab, ["item XCAP Cap"], area: area)
+  add_item(tab, "item XCAP Cap\nslot head")
   expect (tab.stored(area, "items") else "").contains(`"item XCAP Cap"`)
   expect not is_on_racks(tab, "Cap")
   tab.click("Replace it")
@@ -61,11 +50,10 @@ test "a new item asks before it replaces a saved text that can't be read" {
 
 test "a new item can't take a tag that another tab took while the question was open" {
   set_time_limit(120s)
-  tab = open_tab("/")
-  tab.store(:local, "items", `{"sources": {"XCAP": "unreadable"}}`)
-  tab.click("New item")
-  save(tab, "item XCAP Cap\nslot head")
-  tab.store(:local, "items", `{"sources": {"XCAP": "item XCAP Cape\nslot cloak"}}`)
+  (tab, area) = (open_tab("/"), each(TabStorageArea.local, :unsent))
+  plant_items(tab, ["item XCAP Unreadable"], area: area)
+  add_item(tab, "item XCAP Cap\nslot head")
+  plant_items(tab, ["item XCAP Cape\nslot cloak"], area: area)
   tab.click("Replace it")
   expect not tab.is_visible("Replace it")
   expect tab.texts(css(".mistake")) == ["Line 1: XCAP is already the tag of Cape."]
@@ -74,13 +62,10 @@ test "a new item can't take a tag that another tab took while the question was o
 test "a revision that couldn't be saved, and was then discarded, stays discarded" {
   set_time_limit(120s)
   tab = open_tab("/")
-  tab.click("Edit Hood")
-  save(tab, hood("Cowl"))
+  revise(tab, "Hood", _ => hood_named("Cowl"))
   tab.set_storage_full(true)
-  tab.click("Edit Cowl")
-  save(tab, hood("Mistake"))
-  tab.click("Close")
-  tab.click("Discard")
+  revise(tab, "Cowl", _ => hood_named("Mistake"))
+  discard_draft(tab)
   tab.set_storage_full(false)
   tab.click("New item")
   tab.click("Save to wardrobe")
@@ -90,7 +75,8 @@ test "a revision that couldn't be saved, and was then discarded, stays discarded
 
 test "whatever becomes of a save, the racks have just what the next visit will find" {
   set_time_limit(180s)
-  (opener, text) = each(("Edit Hood", hood("Draft")), ("New item", "item XCAP Draft\nslot head"))
+  (opener, text) =
+    each(("Edit Hood", hood_named("Draft")), ("New item", "item XCAP Draft\nslot head"))
   is_retried = each(false, true)
   tab = open_tab("/")
   before = tab.texts(css(".tile"))
@@ -123,7 +109,7 @@ test "each way to lose a draft asks first, but only if something was typed" {
   set_time_limit(300s)
   (way_out, is_typed_in) = (each(WayOut.all), each(true, false))
   tab = open_tab("/")
-  tab.store(:local, "items", `{"sources": {"HOOD": "item HOOD Cowl\nslot head"}}`)
+  plant_items(tab, [hood_named("Cowl")])
   tab.click("Edit Cowl")
   if is_typed_in { tab.type("Item text", "draft") }
   match way_out {
@@ -151,22 +137,19 @@ test "each way to lose a draft asks first, but only if something was typed" {
 test "a retired item can be opened and brought back without a code" {
   set_time_limit(120s)
   tab = open_tab("/")
-  tab.click("New item")
-  save(tab, "item XMSK Mask\nslot face\nretired")
+  add_item(tab, "item XMSK Mask\nslot face\nretired")
   tab.reload()
   expect tab.has_text(css(".racks"), "Retired") and not is_on_racks(tab, "Mask")
   tab.click(css("summary"))
-  tab.click("Edit Mask")
-  save(tab, tab.value("Item text").replace("\nretired", ""))
+  revise(tab, "Mask", text => text.replace("\nretired", ""))
   expect is_on_racks(tab, "Mask") and not tab.has_text(css(".racks"), "Retired")
 }
 
 test "every saved item has a way to its text, whatever its slot and even if it's retired" {
   set_time_limit(120s)
   (slot, ending) = (each(Slot.all), each("", "retired"))
-  tab = open_tab("/#SKIN1-68")
-  source = "item XOWN Mine\nslot {slot.name}\n{ending}"
-  tab.store(:local, "items", `{"sources": {"XOWN": ` + json.encode(source) + "}}")
+  tab = open_tab("/#{bare}")
+  plant_items(tab, ["item XOWN Mine\nslot {slot.name}\n{ending}"])
   var ways = 0
   for aisle in ["Head", "Clothes", "Extras", "Gear"] {
     tab.click(css("[role=tab]", text: aisle))

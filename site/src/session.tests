@@ -1,11 +1,12 @@
 // The proofs stop at plain functions. This checks that the page gives them the right things, and
 // shows what they return, whatever order the controls are used in.
-import json
 import random
 import test_tabs { BrowserTab, css, open_tab }
 import ./app
 import ./catalog
-import ./page_helpers { code_on, drawn, pick }
+import ./page_tests/helpers/fixtures { first_code }
+import ./page_tests/helpers/steps { code_on, drawn, pick, wear_code }
+import ./page_tests/helpers/stored { plant_items }
 import ./rules/figure { Figure, dress }
 import ./rules/findings { find_problems }
 import ./rules/outfit { Outfit, Tag, Worn }
@@ -37,8 +38,6 @@ fn shuffled_moves(seed: u64) -> List<Move> {
   dice.shuffle(edit moves)
   moves
 }
-
-const first_code = "SKIN1-LONG1-HOOD3-TUNC9-TROUC-BOOTB-CAPE3-BELTB-LAMP2-SWRD2-86"
 
 fn expect_shown(tab: BrowserTab, figure: Figure, facing: Facing) {
   stack = figure.stack(facing)
@@ -73,8 +72,7 @@ test "the page shows just what's worn now, however it came to be worn" {
         }
       }
       :paste_first_code => {
-        tab.type("Paste a share code", first_code)
-        tab.click("Wear it")
+        wear_code(tab, first_code)
         outfit = decode(first_code, stock)
       }
       :turn => {
@@ -93,10 +91,8 @@ test "the page shows just what's worn now, however it came to be worn" {
         tab.reload()
         (past, future, facing) = ([], [], :front)
       }
-      :add_item_elsewhere => {
-        source = "item XCAP Cap {number}\nslot head\nhide hair\nrule hat under head"
-        tab.store(:local, "items", `{"sources": {"XCAP": ` + json.encode(source) + "}}")
-      }
+      :add_item_elsewhere =>
+        plant_items(tab, ["item XCAP Cap {number}\nslot head\nhide hair\nrule hat under head"])
     }
 
     if move is :click(_) | :paste_first_code and outfit != before {

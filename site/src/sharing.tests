@@ -1,10 +1,10 @@
-import test_tabs { css, open_tab, role }
+import test_tabs { css, open_tab }
 import ./app
-import ./page_helpers { code_on, drawn, first_path }
+import ./page_tests/helpers/fixtures { first_code }
+import ./page_tests/helpers/steps { code_on, drawn, first_path, wear_code }
 
 with test_tabs
 
-const first_code = "SKIN1-LONG1-HOOD3-TUNC9-TROUC-BOOTB-CAPE3-BELTB-LAMP2-SWRD2-86"
 const goblin = "SKIN5-CROP8-SHLD0-81"
 
 test "a copied link gives the same figure in another browser" {
@@ -22,8 +22,7 @@ test "a copied link gives the same figure in another browser" {
 test "a pasted code is worn, and Undo brings back what it replaced" {
   tab = open_tab("/")
   expect tab.is_disabled("Undo") and tab.is_disabled("Wear it")
-  tab.type("Paste a share code", " {goblin.lower_ascii()} ")
-  tab.click("Wear it")
+  wear_code(tab, " {goblin.lower_ascii()} ")
   expect code_on(tab) == goblin and first_path(tab, "Spiky crop: hair", "fill") == "#e893a8ff"
   tab.click("Undo")
   expect code_on(tab) == first_code
@@ -33,8 +32,7 @@ test "a pasted code is worn, and Undo brings back what it replaced" {
 
 test "a bad code is explained, and changes nothing" {
   tab = open_tab("/")
-  tab.type("Paste a share code", goblin.replace("CROP8", "CROP7"))
-  tab.click("Wear it")
+  wear_code(tab, goblin.replace("CROP8", "CROP7"))
   expect tab.texts(css(".refusal")) == ["That code has a typo, or has been cut short."]
   tab.type("Paste a share code", "SKIN1-LONG1-XHAT3-23")
   expect tab.count(css(".refusal")) == 0

@@ -1,3 +1,4 @@
+// What an artist does on the page, and reads from it.
 import test_tabs { BrowserTab, becomes_true, css }
 
 // The layers of the large figure, from back to front.
@@ -39,10 +40,33 @@ pub fn exported(tab: BrowserTab, button: Str) -> Text {
   tab.downloads().last()?.text() else ""
 }
 
-pub fn add_item(tab: BrowserTab, text: Str) {
-  tab.click("New item")
+pub fn is_on_racks(tab: BrowserTab, name: Str) -> Bool { tab.texts(css(".tile")).has(name) }
+
+// Replaces the text in the open workshop, and saves it.
+pub fn save(tab: BrowserTab, text: Str) {
   tab.type("Item text", text)
   tab.click("Save to wardrobe")
+}
+
+pub fn save_at_caret(tab: BrowserTab, lines: Str) {
+  tab.paste("Item text", lines)
+  tab.click("Save to wardrobe")
+}
+
+pub fn discard_draft(tab: BrowserTab) {
+  tab.click("Close")
+  tab.click("Discard")
+}
+
+pub fn add_item(tab: BrowserTab, text: Str) {
+  tab.click("New item")
+  save(tab, text)
+}
+
+// The item's Edit button has to be showing.
+pub fn revise(tab: BrowserTab, name: Str, change: fn(Str) -> Text) {
+  tab.click("Edit {name}")
+  save(tab, change(tab.value("Item text")))
 }
 
 // Wears an item, and opens its text.
@@ -55,8 +79,7 @@ pub fn edit_item(tab: BrowserTab, aisle: Str, name: Str) {
 pub fn add_lines(tab: BrowserTab, aisle: Str, name: Str, lines: Str) {
   edit_item(tab, aisle, name)
   tab.press_in("Item text", "control+end")
-  tab.paste("Item text", "\n{lines}")
-  tab.click("Save to wardrobe")
+  save_at_caret(tab, "\n{lines}")
 }
 
 pub fn wear_code(tab: BrowserTab, code: Str) {
