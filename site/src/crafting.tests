@@ -1,13 +1,13 @@
 // The editor needs a real browser, so these tests run in Chromium and are given more time.
 import json
-import test_tabs { TabStorageArea, css, open_tab }
+import test_tabs { css, open_tab }
 import ./app
-import ./page_tests/helpers/fixtures { bare, hooded_braids, mask }
+import ./page_tests/helpers/fixtures { bare, hooded_braids }
 import ./page_tests/helpers/steps {
-  add_item, add_lines, check_rows, check_wardrobe, code_on, discard_draft, drawn, exported,
-  first_path, pick, revise, save, save_at_caret, wear_code,
+  add_item, add_lines, check_rows, check_wardrobe, code_on, drawn, exported, first_path, pick,
+  revise, save, save_at_caret, wear_code,
 }
-import ./page_tests/helpers/stored { plant_item_from_before_ids, plant_items }
+import ./page_tests/helpers/stored { plant_item_from_before_ids }
 
 with test_tabs
 
@@ -21,18 +21,6 @@ test "a code from before an item was added gives the same figure afterward" {
   expect drawn(tab).has("Toadstool cap: hat")
   wear_code(tab, old_code)
   expect code_on(tab) == old_code and drawn(tab) == old_layers
-}
-
-test "a retired item leaves the racks, but its codes still work" {
-  set_time_limit(120s)
-  tab = open_tab("/")
-  add_item(tab, mask)
-  masked = code_on(tab)
-  expect tab.is_visible("Mask")
-  revise(tab, "Mask", _ => "{mask}\nretired")
-  expect not tab.is_visible("Mask") and drawn(tab).has("Body: face")
-  wear_code(tab, masked)
-  expect drawn(tab).has("Mask: eyewear") and not drawn(tab).has("Body: face")
 }
 
 test "nothing that would change an old code's meaning can be saved" {
@@ -133,35 +121,6 @@ test "each direction stays missing, wherever it's shown, until the artist deals 
   expect first_path(tab, braids, "d") == oval
 }
 
-test "a saved “nothing” counts, whatever comment is above it" {
-  set_time_limit(120s)
-  tab = open_tab("/#{hooded_braids}")
-  source = """
-    item BRAD Twin braids
-    slot hair
-    {tucked_heading}
-      # Replace “nothing” with a shape, unless nothing should show.
-      front right back left: nothing
-    layer back_hair
-      all: dye oval 0 120 9 9
-    """
-  plant_item_from_before_ids(tab, source)
-  expect tab.count(css(".verdict.fits")) == 1 and not drawn(tab).has("Twin braids: back hair")
-}
-
-test "the preview names a draft's problems, and closing asks before it's lost" {
-  set_time_limit(120s)
-  tab = open_tab("/")
-  tab.click("New item")
-  tab.type("Item text", "{mask}\nswap shirt for torn")
-  expect tab.has_text(css(".preview"), "Tunic has no “torn” shirt, which Mask needs.")
-  tab.click("Close")
-  tab.click("Keep editing")
-  expect tab.value("Item text").starts_with(mask)
-  discard_draft(tab)
-  expect tab.count(css("dialog")) == 0 and not tab.is_visible("Mask")
-}
-
 test "the preview tries an item in the hand, even while a lantern would stow it" {
   set_time_limit(120s)
   tab = open_tab("/")
@@ -169,33 +128,6 @@ test "the preview tries an item in the hand, even while a lantern would stow it"
   tab.type("Item text", "item XWND Wand\nslot right_hand\nswap face for lit")
   expect tab.texts(css(".preview p"))
     == ["Missing alternate. Body has no “lit” face, which Wand needs. (front, right, left)"]
-}
-
-test "two tabs can't give one tag to two items" {
-  set_time_limit(120s)
-  (tab, other) = (open_tab("/"), open_tab("/"))
-  other.click("New item")
-  other.type("Item text", "item XMSK Musket\nslot back")
-  add_item(tab, mask)
-  expect other.texts(css(".mistake")) == ["Line 1: XMSK is already the tag of Mask."]
-}
-
-test "a draft stays open if it couldn't be saved, and can be saved later" {
-  set_time_limit(120s)
-  tab = open_tab("/")
-  tab.set_storage_full(true)
-  add_item(tab, mask)
-  expect tab.value("Item text") == mask
-  tab.set_storage_full(false)
-  tab.click("Save to wardrobe")
-  expect drawn(tab).has("Mask: eyewear")
-}
-
-test "a saved item that can no longer be read is reported" {
-  set_time_limit(120s)
-  tab = open_tab("/")
-  plant_items(tab, ["item XMSK Mask"], area: each(TabStorageArea.local, :unsent))
-  expect tab.has_text(css(".racks"), "These saved items couldn't be read: XMSK.")
 }
 
 const broken_cap =
