@@ -1,8 +1,8 @@
 // The ways out of an item's text, by keyboard.
 import test_tabs { BrowserTab, css, open_tab }
-import ./app
-import ./page_tests/helpers/fixtures { bare, cap, cap_code }
-import ./page_tests/helpers/steps { check_wardrobe, code_on, discard_draft }
+import ../app
+import ./helpers/fixtures { bare, cap, cap_code }
+import ./helpers/steps { check_wardrobe, code_on, discard_draft }
 
 with test_tabs
 

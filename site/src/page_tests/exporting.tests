@@ -1,7 +1,8 @@
+// An outfit's exports, as text, JSON and SVG.
 import json
 import test_tabs { open_tab }
-import ./app
-import ./page_tests/helpers/steps { code_on, exported, pick, wear_example }
+import ../app
+import ./helpers/steps { code_on, exported, pick, wear_example }
 
 with test_tabs
 
@@ -69,4 +70,18 @@ test "an export says what's stowed, which rules were added, and each layer's ver
   hair = report.at("views").item(0).at("layers").item(2)
   expect ["tag", "part", "version", "dye"].map(name => hair.at(name).text()).join(" ")
     == "LONG back_hair tucked ginger"
+}
+
+test "the exported picture shows each problem from just the directions that have it" {
+  tab = open_tab("/")
+  pick(tab, "Head", ["Ponytail"])
+  pick(tab, "Extras", ["Fur cloak"])
+  pick(tab, "Gear", ["Quiver"])
+  picture = exported(tab, "SVG, from four sides")
+  figures = picture.split_text("<g ").list()[1..]
+  expect figures.map(it => it.contains("rgb(255,43,214)")) == [false, true, true, true]
+  expect figures.map(it => it.contains("rgb(229,36,46)")) == [false, false, true, false]
+
+  // From the left, the art is the mirror image of what it is from the right.
+  expect figures[1].contains("matrix(1 0 0 1 8 0)") and figures[3].contains("matrix(-1 0 0 1 -8 0)")
 }

@@ -1,12 +1,13 @@
+// Check wardrobe with hundreds of items. test/large_wardrobes.mjs times it.
 import test_tabs { BrowserTab, css, open_tab }
-import ./app
-import ./catalog
-import ./page_tests/helpers/steps { check_rows, check_wardrobe }
-import ./page_tests/helpers/stored { plant_items }
-import ./rules/checklist { Checklist }
-import ./rules/restocking { SavedItems, restock }
-import ./rules/rulebook { Rulebook }
-import ./rules/survey { Survey }
+import ../app
+import ../catalog
+import ../rules/checklist { Checklist }
+import ../rules/restocking { SavedItems, restock }
+import ../rules/rulebook { Rulebook }
+import ../rules/survey { Survey }
+import ./helpers/steps { check_rows, check_wardrobe }
+import ./helpers/stored { plant_items }
 
 fn tag_for(number: Int) -> Text {
   "X{[number / 676, number / 26 % 26, number % 26].map(it => "{Char('A' + u8(it))}").join("")}"

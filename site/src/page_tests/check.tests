@@ -1,12 +1,13 @@
+// Check wardrobe's list, and its buttons and exports.
 import json
 import test_tabs { BrowserTab, css, open_tab, wait }
-import ./app
-import ./catalog
-import ./page_tests/helpers/steps {
+import ../app
+import ../catalog
+import ./helpers/steps {
   add_item, add_lines, check_rows, check_summary, check_wardrobe, code_on, edit_item, revise,
   save_at_caret, wear_code, wear_example,
 }
-import ./page_tests/helpers/stored { plant_items }
+import ./helpers/stored { plant_items }
 
 with test_tabs
 
@@ -404,4 +405,12 @@ test "Close stays where it was when the list comes" {
   before = tab.bounding_box("Close")
   _ = check_summary(tab)
   expect tab.bounding_box("Close").overlaps(before)
+}
+
+test "the wardrobe check goes by the rules that are switched on" {
+  set_time_limit(120s)
+  tab = open_tab("/")
+  wear_example(tab, "Ranger")
+  tab.click("Switch off: Quiver puts pack over cloak.")
+  expect check_wardrobe(tab) == "2 contradictions and 7 drawings to make."
 }

@@ -1,7 +1,8 @@
+// Share codes and links.
 import test_tabs { css, open_tab }
-import ./app
-import ./page_tests/helpers/fixtures { first_code }
-import ./page_tests/helpers/steps { code_on, drawn, first_path, wear_code }
+import ../app
+import ./helpers/fixtures { first_code }
+import ./helpers/steps { code_on, drawn, first_path, wear_code }
 
 with test_tabs
 
@@ -70,4 +71,16 @@ test "opening a link drops just its code, so a reload and Copy link still lead t
   expect code_on(tab) == goblin and tab.address() == page
   tab.click("Copy link")
   expect (tab.copied() else "").ends_with("/index.html#{goblin}")
+}
+
+test "a code from before an item was added gives the same figure afterward" {
+  set_time_limit(120s)
+  tab = open_tab("/")
+  (old_code, old_layers) = (code_on(tab), drawn(tab))
+  tab.click("New item")
+  tab.click("Save to wardrobe")
+  tab.reload()
+  expect drawn(tab).has("Toadstool cap: hat")
+  wear_code(tab, old_code)
+  expect code_on(tab) == old_code and drawn(tab) == old_layers
 }

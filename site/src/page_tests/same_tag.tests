@@ -1,12 +1,10 @@
 // Items that were made in different browsers can have one tag. Each browser here has one XHAT.
 import test_tabs { BrowserTab, css, open_tab }
-import ./app
-import ./page_tests/helpers/fixtures { bare }
-import ./page_tests/helpers/steps {
-  add_item, code_on, discard_draft, drawn, exported, revise, wear_code,
-}
-import ./page_tests/helpers/stored { plant_item_from_before_ids }
-import ./rules/item_text { read_item }
+import ../app
+import ../rules/item_text { read_item }
+import ./helpers/fixtures { bare }
+import ./helpers/steps { add_item, code_on, discard_draft, drawn, exported, revise, wear_code }
+import ./helpers/stored { plant_item_from_before_ids }
 
 with test_tabs
 

@@ -1,10 +1,10 @@
-// The editor needs a real browser, so most of these tests run in Chromium and are given more time.
+// Items that are never worn together.
 import test_tabs { BrowserTab, css, open_tab }
-import ./app
-import ./catalog
-import ./page_tests/helpers/fixtures { hood_named }
-import ./page_tests/helpers/steps { add_lines, code_on, drawn, pick, save, wear_code }
-import ./page_tests/helpers/stored { plant_items }
+import ../app
+import ../catalog
+import ./helpers/fixtures { hood_named }
+import ./helpers/steps { add_lines, code_on, drawn, pick, save, wear_code }
+import ./helpers/stored { plant_items }
 
 with test_tabs
 

@@ -2,17 +2,17 @@
 // shows what they return, whatever order the controls are used in.
 import random
 import test_tabs { BrowserTab, css, open_tab }
-import ./app
-import ./catalog
-import ./page_tests/helpers/fixtures { first_code }
-import ./page_tests/helpers/steps { code_on, drawn, pick, wear_code }
-import ./page_tests/helpers/stored { plant_items }
-import ./rules/figure { Figure, dress }
-import ./rules/findings { find_problems }
-import ./rules/outfit { Outfit, Tag, Worn }
-import ./rules/rig { Facing }
-import ./rules/rulebook { Rulebook }
-import ./rules/share_code { decode, encode }
+import ../app
+import ../catalog
+import ../rules/figure { Figure, dress }
+import ../rules/findings { find_problems }
+import ../rules/outfit { Outfit, Tag, Worn }
+import ../rules/rig { Facing }
+import ../rules/rulebook { Rulebook }
+import ../rules/share_code { decode, encode }
+import ./helpers/fixtures { first_code }
+import ./helpers/steps { code_on, drawn, pick, wear_code }
+import ./helpers/stored { plant_items }
 
 with test_tabs
 

@@ -1,9 +1,10 @@
+// The order in which layers are drawn.
 import json
 import test_tabs { BrowserTab, css, open_tab }
-import ./app
-import ./page_tests/helpers/fixtures { all_well, bare }
-import ./page_tests/helpers/steps { drawn, exported, first_path, pick }
-import ./page_tests/helpers/stored { plant_items }
+import ../app
+import ./helpers/fixtures { all_well, bare }
+import ./helpers/steps { drawn, exported, first_path, is_behind, pick }
+import ./helpers/stored { plant_items }
 
 with test_tabs
 
@@ -124,4 +125,19 @@ test "two items' layers of one part go by slot, and a hidden item still hides" {
   expect drawn(tab)[8..10] == ["Hood: mantle", "Fur cloak: mantle"]
   tab.visit("/#SKIN1-PLATA-PNCH1-WING9-21")
   expect tab.texts(css(".put-away .name")) == ["Poncho: drape", "Plate armor: shoulders"]
+}
+
+test "a cape passes between the tunic and the arms, and covers both from behind" {
+  tab = open_tab("/")
+  expect is_behind(tab, "Cape: cloak", "Body: torso")
+  expect is_behind(tab, "Tunic: shirt", "Cape: drape")
+  expect is_behind(tab, "Cape: drape", "Body: left arm")
+  tab.click("Turn right")
+  expect is_behind(tab, "Body: left arm", "Cape: drape")
+  expect is_behind(tab, "Cape: drape", "Body: right arm")
+  tab.click("Back")
+  expect is_behind(tab, "Body: left arm", "Cape: cloak") and not drawn(tab).has("Body: face")
+  tab.click("Front")
+  tab.click("Turn left")
+  expect tab.attribute(css(".figure"), "aria-label") == "The figure, facing left"
 }
