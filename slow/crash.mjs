@@ -2,7 +2,7 @@
 // Chromium writes a page's storage to disk less often the more it's used, so this dresses the figure
 // for over a minute before it saves. Run it with SITE set to the folder of a built site.
 import { setTimeout as sleep } from "node:timers/promises";
-import { crashAfter, expectOneOfEach, press, renameCap, saveAsOlderPage, saveOneOfEach } from "../test/support/artist.mjs";
+import { crashAfter, expectOneOfEach, plantOneOfEach, press, renameCap, saveOneOfEach } from "../test/support/artist.mjs";
 import { withPage } from "../test/support/page.mjs";
 
 const afterDressing = use => withPage(async page => {
@@ -23,7 +23,7 @@ await Promise.all([
 
   // The older page's saves haven't reached the disk when this one takes its place.
   afterDressing(async page => {
-    await saveAsOlderPage(page);
+    await plantOneOfEach(page);
     await page.load();
     await renameCap(page);
     await crashAfter(page, 2);

@@ -1,6 +1,6 @@
 #!/usr/bin/env node
 // Kills Chromium two seconds after a save. slow/crash.mjs does that after a minute of dressing.
-import { capCode, crashAfter, expectOneOfEach, find, renameCap, save, saveAsOlderPage, saveOneOfEach } from "./support/artist.mjs";
+import { capCode, crashAfter, expectOneOfEach, find, plantOneOfEach, renameCap, save, saveOneOfEach } from "./support/artist.mjs";
 import { withPage } from "./support/page.mjs";
 
 await withPage(async page => {
@@ -12,7 +12,7 @@ await withPage(async page => {
 });
 
 await withPage(async page => {
-  await saveAsOlderPage(page);
+  await plantOneOfEach(page);
   await page.quit().then(page.open);
   await renameCap(page);
   await crashAfter(page, 2);
@@ -22,7 +22,7 @@ await withPage(async page => {
 // A site has about 5.2 MB. A spare copy of the first wardrobe fits until the second save, and one of
 // the other never does.
 for (const size of [2_550_000, 4_800_000]) await withPage(async page => {
-  await saveAsOlderPage(page, "x".repeat(size));
+  await plantOneOfEach(page, "x".repeat(size));
   await page.quit().then(page.open);
   await save(page, "New item", () => "item XONE One\nslot head");
   await save(page, "New item", () => `item XTWO Two\nslot head\n#${"x".repeat(200_000)}`);

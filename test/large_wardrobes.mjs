@@ -2,7 +2,7 @@
 // Times Check wardrobe in the built site.
 import assert from "node:assert/strict";
 import { readFileSync } from "node:fs";
-import { stock, timeCheck, withPage } from "./support/page.mjs";
+import { plant, timeCheck, withPage } from "./support/page.mjs";
 
 const builtIn = ["hair", "headwear", "clothes", "extras", "gear"]
   .flatMap(name => readFileSync(`site/src/wardrobe/${name}.txt`, "utf8").split(/^(?=item )/m));
@@ -46,17 +46,17 @@ await withPage(async page => {
   assert.equal((await timeCheck(page, 10)).summary, "3 contradictions and 7 drawings to make.");
   page.isOffline = false;
 
-  await stock(page, copies);
+  await plant(page, copies).then(page.load);
   const large = await timeCheck(page, 10);
   assert.match(large.summary, /^\d+ contradictions and 56 drawings to make\.$/);
   assert(large.seconds < 5, `344 items took ${large.seconds} s`);
 
-  await stock(page, paired);
+  await plant(page, paired).then(page.load);
   const picky = await timeCheck(page, 10);
   assert.equal(picky.summary, "0 contradictions and 56 drawings to make.");
   assert(picky.seconds < 5, `344 items with pairs took ${picky.seconds} s`);
 
-  await stock(page, tangled, ringRules);
+  await plant(page, tangled, { rules: { added: ringRules } }).then(page.load);
   const closed = await timeCheck(page, 1);
   assert(closed.wasWorking && !closed.summary && closed.isClosed && closed.seconds < 3, JSON.stringify(closed));
   const stopped = await timeCheck(page, 40);

@@ -1,6 +1,7 @@
 // What an artist saves before a crash, and looks for afterward.
 import assert from "node:assert/strict";
 import { setTimeout as sleep } from "node:timers/promises";
+import { plant } from "./page.mjs";
 
 const cap = "item XCAP Cap\nslot head\nlayer hat\nall: dye box -20 40 40 10";
 export const capCode = "SKIN1-XCAP9-A2LKK-23";
@@ -62,17 +63,14 @@ export async function saveOneOfEach(page) {
 }
 
 // This is what `saveOneOfEach` left in the browser when the page used the area :local.
-export function saveAsOlderPage(page, padding = "") {
+export function plantOneOfEach(page, padding = "") {
   const facings = ["front", "right", "back", "left"];
-  return page.run((items, rules) => {
-    localStorage.setItem("items", JSON.stringify(items));
-    localStorage.setItem("rules", JSON.stringify(rules));
-  }, {
-    sources: { XCAP: cap, HOOD: "item HOOD Hood\nslot head\n# mine", XPAD: `item XPAD Pad\nslot face\n#${padding}` },
+  return plant(page, [cap, "item HOOD Hood\nslot head\n# mine", `item XPAD Pad\nslot face\n#${padding}`], {
     ids: { XCAP: "A2LKK" },
-  }, {
-    added: [{ part: "belt", relation: "under", others: ["shirt"], facings }],
-    switched_off: [{ owner: "TABD", rule: { part: "vest", relation: "over", others: ["belt"], facings } }],
+    rules: {
+      added: [{ part: "belt", relation: "under", others: ["shirt"], facings }],
+      switched_off: [{ owner: "TABD", rule: { part: "vest", relation: "over", others: ["belt"], facings } }],
+    },
   });
 }
 

@@ -98,14 +98,14 @@ export async function withPage(use) {
   }
 }
 
-// Saves these items' texts and these rules, and reloads the page.
-export async function stock(page, texts, added = []) {
+// Puts items and rules in storage as the older page did, whose keys are the only ones that a script
+// can know. The page finds them when it next loads.
+export function plant(page, texts, { ids = {}, rules = {} } = {}) {
   const sources = Object.fromEntries(texts.map(text => [text.slice(5, 9), text]));
-  await page.run((items, rules) => {
+  return page.run((items, rules) => {
     localStorage.setItem("items", JSON.stringify(items));
     localStorage.setItem("rules", JSON.stringify(rules));
-  }, { sources }, { added });
-  await page.load();
+  }, { sources, ids }, rules);
 }
 
 // Opens Check wardrobe, and closes it when it has finished or `patience` seconds have passed.

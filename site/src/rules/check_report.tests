@@ -1,6 +1,6 @@
 import ./item { Item }
 import ./rulebook { RuleId, Rulebook }
-import ./samples { hair_swapper, layering, long_hair, sample }
+import ./samples { hair_swapper, hood, layering, long_hair, sample }
 import ./small_worlds { World, world_of }
 import ./survey { Survey }
 
@@ -15,7 +15,7 @@ fn one_of_each() -> World {
   var hair = long_hair()
   hair.rules = [layering(:back_hair, :torso)]
   hair.layers[0].alternates["pinned"] = hair.layers[0].plain
-  items = [hair, hair_swapper("HOOD", :head, "tucked"), hair_swapper("RUFF", :neck, "pinned")]
+  items = [hair, hood(), hair_swapper("RUFF", :neck, "pinned")]
   world_of(items, rulebook: Rulebook { added: [layering(:torso, :back_hair)] })
 }
 

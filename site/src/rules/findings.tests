@@ -1,5 +1,5 @@
 import ./item { Rule }
-import ./samples { hair_swapper, long_hair, pieces_of, sample }
+import ./samples { hair_swapper, hood, long_hair, pieces_of, sample }
 
 fn problems_of(items: [Item], rulebook: Rulebook = Rulebook {}) -> List<Text> {
   pieces = pieces_of(items)
@@ -13,11 +13,7 @@ test "a contradiction at the back is listed ahead of a gap that was found before
   var rulebook = Rulebook {}
   rulebook.add(Rule { part: :cloak, relation: :over, others: [:pack], facings: Facing.all })
   rulebook.add(Rule { part: :cloak, relation: :under, others: [:pack], facings: [:back] })
-  items = [
-    long_hair(),
-    hair_swapper("HOOD", :head, "tucked"),
-    sample("CAPE", :cloak, [:cloak, :pack]),
-  ]
+  items = [long_hair(), hood(), sample("CAPE", :cloak, [:cloak, :pack])]
   expect problems_of(items, rulebook) == [
     "Contradictory order: Your rule puts cloak over pack. Your rule puts cloak under pack. (back)",
     "Missing alternate: LONG has no “tucked” back hair, which HOOD needs. (right, back, left)",
@@ -26,7 +22,7 @@ test "a contradiction at the back is listed ahead of a gap that was found before
 
 test "a dispute names every item that asks, even two that agree" {
   askers = [
-    hair_swapper("HOOD", :head, "tucked"),
+    hood(),
     hair_swapper("RUFF", :neck, "pinned"),
     hair_swapper("CAPE", :cloak, "tucked"),
   ]

@@ -1,8 +1,6 @@
-import ./samples { hair_swapper, long_hair, pieces_of, sample, sample_art }
+import ./samples { hair_swapper, hood, long_hair, pieces_of, sample, sample_art }
 
 const tuck = Request { asker: "HOOD", alternate: "tucked" }
-
-fn hood() -> Item { hair_swapper("HOOD", :head, "tucked") }
 
 // Returns what becomes of long hair, and which of its drawings is used.
 fn hair_under(others: [Item], facing: Facing) -> (Fit, Text) {

@@ -64,9 +64,9 @@ test "the words of a comment aren't alternates" {
 }
 
 test "a comment on a layer line may have a colon" {
-  cap = "item XCAP Cap\nslot head\nlayer hat\nall: dye box -20 40 40 10"
   comment = each("# TODO: redraw the brim", "# see https://example.com/brim")
-  expect read_item(cap.replace("hat", "hat {comment}")).layers == read_item(cap).layers
+  commented = cowl.replace("layer hat\n", "layer hat {comment}\n")
+  expect commented != cowl and read_item(commented).layers == read_item(cowl).layers
 }
 
 test "a comment at the end of a line is refused, or else changes nothing but the name" {

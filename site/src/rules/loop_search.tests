@@ -1,13 +1,8 @@
 import ./outfit { Tag }
-import ./rack { Rack }
 import ./rig { Facing, Slot }
 import ./samples { layering, sample }
-import ./small_worlds { World, random_world, world_of }
-import ./tangle { Line, line_of }
-
-fn tangle_in(world: World, facing: Facing) -> Tangle {
-  Tangle(Rack(world.body, world.wardrobe), world.rulebook, facing)
-}
+import ./small_worlds { random_world, world_of }
+import ./tangle { Line, line_of, tangle_in }
 
 // Returns how the hunt ended, and how many attempts that took.
 fn hunt_for(strand: Size, tangle: Tangle) -> (Attempt, Int) {

@@ -1,6 +1,6 @@
 import ./item { Item, Rule }
 import ./rulebook { RuleId, Rulebook }
-import ./samples { hair_swapper, long_hair, pieces_of, sample }
+import ./samples { hair_swapper, hood, long_hair, pieces_of, sample }
 
 fn sections_of(items: [Item], rulebook: Rulebook) -> List<Text> {
   pieces = pieces_of(items)
@@ -14,7 +14,7 @@ const pack_on_top = Rule { ..cloak_on_top, relation: :under }
 test "the text names both kinds of contradiction, and gives a loop's layers no numbers" {
   items = [
     long_hair(),
-    hair_swapper("HOOD", :head, "tucked"),
+    hood(),
     hair_swapper("RUFF", :neck, "pinned"),
     sample("CAPE", :cloak, [:cloak, :pack, :collar]),
   ]

@@ -31,6 +31,8 @@ pub fn hair_swapper(tag: Tag, slot: Slot, alternate: Str) -> Item {
   item
 }
 
+pub fn hood() -> Item { hair_swapper("HOOD", :head, "tucked") }
+
 pub fn layering(upper: Part, lower: Part) -> Rule {
   Rule { part: upper, relation: :over, others: [lower], facings: Facing.all }
 }

@@ -3,7 +3,7 @@ import ./findings { facings_in_words, step_sentence }
 import ./item { Art, Layer, Rule }
 import ./outfit { Tag }
 import ./rig { Slot }
-import ./samples { hair_swapper, layering, long_hair, sample, sample_art }
+import ./samples { hair_swapper, hood, layering, long_hair, sample, sample_art }
 import ./small_worlds { World, random_world, with_one_off, world_of }
 
 pub fn misfits_in(world: World) -> List<Misfit> {
@@ -18,8 +18,6 @@ fn misfits_of(items: [Item], rulebook: Rulebook = Rulebook {}) -> List<Text> {
     "{tags.join(" + ")}: {facings_in_words(misfit.facings)}"
   })
 }
-
-fn hood() -> Item { hair_swapper("HOOD", :head, "tucked") }
 
 test "an item that doesn't fit the bare body is listed once, by itself" {
   var corset = sample("CORS", :armor, [])

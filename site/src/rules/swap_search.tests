@@ -1,6 +1,6 @@
 import ./findings { facings_in_words }
 import ./outfit { Outfit }
-import ./samples { hair_swapper, long_hair, sample, sample_art }
+import ./samples { hair_swapper, hood, long_hair, sample, sample_art }
 import ./small_worlds { World, random_world, with_one_off, world_of }
 
 fn misfits_in(world: World) -> List<Misfit> {
@@ -19,8 +19,6 @@ fn rows_for(items: [Item]) -> List<Text> {
     "{misfit.fault.sentences().join(" ")} {facings_in_words(misfit.facings)}: {tags}"
   })
 }
-
-fn hood() -> Item { hair_swapper("HOOD", :head, "tucked") }
 
 test "a drawing has one row, with every item that needs it and the directions that it lacks" {
   helm = Item { ..hair_swapper("HELM", :head, "tucked"), hides: [:back_hair] }

@@ -1,7 +1,7 @@
 import ./samples { layering, sample }
 import ./small_worlds { World, world_of }
 
-fn tangle_in(world: World, facing: Facing) -> Tangle {
+pub fn tangle_in(world: World, facing: Facing) -> Tangle {
   Tangle(Rack(world.body, world.wardrobe), world.rulebook, facing)
 }
 
