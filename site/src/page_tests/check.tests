@@ -3,9 +3,10 @@ import json
 import test_tabs { BrowserTab, css, open_tab, wait }
 import ../app
 import ../catalog
+import ./helpers/fixtures { hooded_braids }
 import ./helpers/steps {
-  add_item, add_lines, check_rows, check_summary, check_wardrobe, code_on, edit_item, revise,
-  save_at_caret, wear_code, wear_example,
+  add_item, add_lines, check_rows, check_summary, check_wardrobe, code_on, edit_item, exported,
+  revise, save_at_caret, wear_code, wear_example,
 }
 import ./helpers/stored { plant_items }
 
@@ -135,15 +136,15 @@ test "what's stowed or hidden makes no row" {
     tab,
     "item XLMP Beacon\nslot both_hands\nswap right_prop for lit\nlayer carried\nall: dye box -15 170 30 30",
   )
-  veil = "item XVEL Veil\nslot neck\nhide hat\nrule hat under head\nlayer collar\nall: dye box -20 125 40 10"
-  add_item(tab, veil)
+  shawl = "item XSHL Shawl\nslot neck\nhide hat\nrule hat under head\nlayer collar\nall: dye box -20 125 40 10"
+  add_item(tab, shawl)
   _ = check_wardrobe(tab)
   expect check_rows(tab) == built_in_rows
   tab.click("Close")
   tab.click("Extras")
-  revise(tab, "Veil", _ => veil.replace("hide hat\n", ""))
+  revise(tab, "Shawl", _ => shawl.replace("hide hat\n", ""))
   _ = check_wardrobe(tab)
-  expect new_rows(tab) == ["Veil puts hat under head. Body puts head under hat. (all directions)"]
+  expect new_rows(tab) == ["Shawl puts hat under head. Body puts head under hat. (all directions)"]
 }
 
 test "a layer that only a swap brings out can make a loop" {
@@ -413,4 +414,53 @@ test "the wardrobe check goes by the rules that are switched on" {
   wear_example(tab, "Ranger")
   tab.click("Switch off: Quiver puts pack over cloak.")
   expect check_wardrobe(tab) == "2 contradictions and 7 drawings to make."
+}
+
+const veil = "item XVEL Veil\nslot face\nswap back_hair for tucked"
+
+test "a dispute among three items is one card, and a row for each two that disagree" {
+  set_time_limit(120s)
+  tab = open_tab("/#SKIN1-LONG1-HOOD3-RUFF9-53")
+  add_item(tab, veil)
+  expect tab.count(css(".problem")) == 1
+  expect tab.texts(css(".problem p")) == [
+    "Hood wants “Long hair: back hair” tucked.",
+    "Veil wants “Long hair: back hair” tucked.",
+    "Ruff wants “Long hair: back hair” pinned.",
+  ]
+  _ = check_wardrobe(tab)
+  owners = "for Long hair, Twin braids, Ponytail and Big curls. (all directions)"
+  expect check_rows(tab).filter(row => row.contains("wants")) == [
+    "Hood wants back hair tucked, and Ruff wants it pinned, {owners}",
+    "Veil wants back hair tucked, and Ruff wants it pinned, {owners}",
+  ]
+}
+
+test "a missing alternate's card names the first item that needs it, and its row names them all" {
+  set_time_limit(120s)
+  tab = open_tab("/#{hooded_braids}")
+  add_item(tab, veil)
+  lack = "Twin braids has no “tucked” back hair"
+  expect tab.texts(css(".problem p")) == ["{lack}, which Hood needs."]
+  expect exported(tab, "Text, for the artist")
+    .contains("\n  Twin braids: back hair, tucked, for Hood (all directions)\n")
+  _ = check_wardrobe(tab)
+  expect check_rows(tab).has("{lack}, which Hood and Veil need. (all directions)")
+  press_in_row(tab, lack, "Try on")
+  expect code_on(tab) == hooded_braids
+}
+
+test "the racks have an artist's items in the order of saving, and a row has them by tag" {
+  set_time_limit(120s)
+  tab = open_tab("/")
+  for heading in ["item XZED Zed", "item XABE Abe"] {
+    add_item(tab, "{heading}\nslot head\nswap back_hair for tucked")
+  }
+
+  tab.reload()
+  hats = tab.texts(css(".rack[aria-label=Hat] .tile"))
+  expect hats[hats.size - 3..] == ["Circlet", "Zed", "Abe"]
+  _ = check_wardrobe(tab)
+  expect check_rows(tab)
+    .has("Ponytail has no “tucked” back hair, which Hood, Abe and Zed need. (right, back, left)")
 }

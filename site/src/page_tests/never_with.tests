@@ -3,7 +3,7 @@ import test_tabs { BrowserTab, css, open_tab }
 import ../app
 import ../catalog
 import ./helpers/fixtures { hood_named }
-import ./helpers/steps { add_lines, code_on, drawn, pick, save, wear_code }
+import ./helpers/steps { add_lines, code_on, drawn, first_path, pick, save, wear_code }
 import ./helpers/stored { plant_items }
 
 with test_tabs
@@ -135,4 +135,22 @@ test "300 presses of Surprise never put the Hood with a cloak, and each turns up
     expect codes.any(code => code.contains(cloak))
     expect not codes.any(code => code.contains(cloak) and code.contains("HOOD"))
   }
+}
+
+test "the preview of a worn item has its own dye, and keeps on what it's never worn with" {
+  set_time_limit(120s)
+  code = "SKIN1-LONG1-HOOD7-RUFF9-64"
+  tab = open_tab("/#{code}")
+  tab.click("Edit Hood")
+  tab.press_in("Item text", "control+end")
+  tab.paste("Item text", "\nnever with RUFF")
+  (moss, plum) = ("#5f9150ff", "#85509aff")
+  expect first_path(tab, "Hood: hat", "fill") == plum
+  hood = css(".preview .portrait:first-child g:last-child > path:first-child")
+  expect tab.attribute(hood, "fill") == moss
+  expect tab.texts(css(".preview p")) == [
+    "Contradictory swaps. Hood wants “Long hair: back hair” tucked. Ruff wants “Long hair: back hair” pinned. (all directions)",
+  ]
+  tab.click("Save to wardrobe")
+  expect tab.count(css("dialog")) == 0 and code_on(tab) == code
 }

@@ -1,9 +1,9 @@
 // What the workshop refuses, previews and saves.
 import test_tabs { css, open_tab }
 import ../app
-import ./helpers/fixtures { bare }
+import ./helpers/fixtures { bare, cap }
 import ./helpers/steps { add_item, exported, first_path, revise, save, wear_code }
-import ./helpers/stored { plant_item_from_before_ids }
+import ./helpers/stored { plant_item_from_before_ids, plant_items }
 
 with test_tabs
 
@@ -70,8 +70,8 @@ test "a path from a drawing program is drawn as SVG says, and exported as it was
   tab = open_tab("/#{bare}")
   start = "item XCAP Cap\nslot head\nlayer hat\nall: dye"
   add_item(tab, "{start} M0 60 L10 70 L-20 70Z")
-  cap = css(".cel[aria-label='Cap: hat'] path")
-  triangle = tab.bounding_box(cap)
+  outline = css(".cel[aria-label='Cap: hat'] path")
+  triangle = tab.bounding_box(outline)
   for path in [
     "M0 60 L1e1 70 L-20 70Z",
     "M0 60 L+10 70 L-20 70Z",
@@ -79,7 +79,29 @@ test "a path from a drawing program is drawn as SVG says, and exported as it was
     "m0 60 10 10 -30 0z",
   ] {
     revise(tab, "Cap", _ => "{start} {path}")
-    expect first_path(tab, "Cap: hat", "d") == path and tab.bounding_box(cap) == triangle
+    expect first_path(tab, "Cap: hat", "d") == path and tab.bounding_box(outline) == triangle
     expect exported(tab, "SVG, from four sides").count(`<path d="` + path + `"`) == 4
   }
+}
+
+test "a line that can't be read is named before a wrong tag, and that before a broken path" {
+  set_time_limit(120s)
+  tab = open_tab("/")
+  broken = cap.replace("box -20 40 40 10", "M0 60 L10")
+  unreadable = "{broken}\nall: dye M0 60 X10 70"
+  tab.click("New item")
+  for (text, complaint) in [
+    (copy broken, "Line 4: In this path, “L10” has 1 number, but L takes 2 at a time."),
+    (copy unreadable, "Line 5: In this path, “X” isn't a command or a number."),
+    (
+      "# mine\n{broken.replace("XCAP", "MCAP")}",
+      "Line 2: Start your tag with X, so that no built-in item can clash with it.",
+    ),
+  ] {
+    tab.type("Item text", text)
+    expect tab.texts(css(".mistake")) == [complaint] and tab.is_disabled("Save to wardrobe")
+  }
+
+  plant_items(tab, [unreadable])
+  expect tab.has_text(css(".racks"), "These saved items couldn't be read: XCAP.")
 }
