@@ -40,8 +40,8 @@ test "eight of each item give 56 drawings, 64 disputes, and a loop for each rule
   var survey = Survey(catalog.body(), wardrobe, Rulebook {}), checklist = Checklist()
   while not checklist.is_complete { checklist.add(survey.advance()) }
   var authors = Set<Text>(), hairstyles = List<Size>(), drawings = 0
-  for misfit in checklist.misfits() {
-    match misfit.fault {
+  for problem in checklist.problems() {
+    match problem.fault {
       :rule_loop(steps) => authors.extend(steps.map(step => step.ruling.author))
       :dispute(dispute) => hairstyles.push(dispute.owners.size)
       :drawing(_) => drawings += 1

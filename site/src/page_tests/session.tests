@@ -5,7 +5,7 @@ import test_tabs { BrowserTab, css, open_tab }
 import ../app
 import ../catalog
 import ../rules/figure { Figure, dress }
-import ../rules/findings { find_problems }
+import ../rules/outfit_problem { find_problems }
 import ../rules/outfit { Outfit, Tag, Worn }
 import ../rules/rig { Facing }
 import ../rules/rulebook { Rulebook }

@@ -2,9 +2,9 @@
 import json { Json }
 import ./checklist { Checklist, Scope, pair_in_words }
 import ./code_text
-import ./findings { facings_in_words, ruling_sentence }
+import ./outfit_problem { facings_in_words, ruling_sentence }
 import ./item { Relation }
-import ./misfit { Misfit, Named }
+import ./wardrobe_problem { WardrobeProblem, Named }
 import ./outfit { Tag }
 import ./report { section }
 import ./rig { Facing, Part }
@@ -48,13 +48,13 @@ pub CheckReport is Json
 pub fn CheckReport.new(checklist: Checklist, scope: Scope, wardrobe: Wardrobe) -> CheckReport {
   claim result.is_complete == checklist.is_complete
   claim result.never_worn_together == scope.never_together
-  claim if checklist.misfits() returns misfits {
-    result.rows.size == misfits.size and every i, misfit in misfits {
-      result.rows[i].facings == misfit.facings
-        and result.rows[i].words == misfit.fault.sentences().join(" ")
+  claim if checklist.problems() returns problems {
+    result.rows.size == problems.size and every i, problem in problems {
+      result.rows[i].facings == problem.facings
+        and result.rows[i].words == problem.fault.sentences().join(" ")
         and code_text.spells(
           result.rows[i].try_on.share_code,
-          share_code.choices_of(misfit.sample.outfit, wardrobe),
+          share_code.choices_of(problem.sample.outfit, wardrobe),
         )
     }
   }
@@ -62,7 +62,7 @@ pub fn CheckReport.new(checklist: Checklist, scope: Scope, wardrobe: Wardrobe) -
   CheckReport {
     is_complete: checklist.is_complete,
     summary: checklist.verdict(),
-    rows: checklist.misfits().map(misfit => row_entry(misfit, wardrobe)),
+    rows: checklist.problems().map(problem => row_entry(problem, wardrobe)),
     retired_items: scope.retired,
     rules_switched_off: scope.switched_off.map(it => RuleEntry {
       tag: it.id.owner,
@@ -73,12 +73,12 @@ pub fn CheckReport.new(checklist: Checklist, scope: Scope, wardrobe: Wardrobe) -
   }
 }
 
-fn row_entry(misfit: Misfit, wardrobe: Wardrobe) -> RowEntry {
-  outfit = misfit.sample.outfit
+fn row_entry(problem: WardrobeProblem, wardrobe: Wardrobe) -> RowEntry {
+  outfit = problem.sample.outfit
   RowEntry {
-    words: misfit.fault.sentences().join(" "),
-    facings: misfit.facings,
-    problem: match misfit.fault {
+    words: problem.fault.sentences().join(" "),
+    facings: problem.facings,
+    problem: match problem.fault {
       :rule_loop(steps) => :contradictory_order(OrderEntry {
         steps: steps.map(it => StepEntry {
           tag: it.ruling.id.owner,
@@ -106,7 +106,7 @@ fn row_entry(misfit: Misfit, wardrobe: Wardrobe) -> RowEntry {
     },
     try_on: TryOn {
       share_code: share_code.encode(outfit, wardrobe),
-      facing: misfit.sample.facing,
+      facing: problem.sample.facing,
       wearing: outfit.listed().map(worn => worn.tag),
     },
   }

@@ -1,7 +1,7 @@
 // Check wardrobe's list, as the page shows it.
 import ./item { Item }
-import ./misfit { Misfit, Named, in_words, named }
-import ./findings { ruling_sentence }
+import ./wardrobe_problem { WardrobeProblem, Named, in_words, named }
+import ./outfit_problem { ruling_sentence }
 import ./fitting { Piece }
 import ./pairs { pairs_among }
 import ./rack { in_rack_order }
@@ -9,7 +9,10 @@ import ./rulebook { Rulebook, Ruling }
 import ./survey { Progress }
 import ./wardrobe { Wardrobe }
 
-pub type Checklist { rows: Map<Text, Misfit> = Map(), pub readonly is_complete: Bool = false }
+pub type Checklist {
+  rows: Map<Text, WardrobeProblem> = Map(),
+  pub readonly is_complete: Bool = false,
+}
 
 pub fn Checklist.new() -> Checklist { Checklist {} }
 
@@ -19,20 +22,20 @@ pub fn Checklist.add(edit self, take progress: Progress) {
   claim @rows.is_empty() == ((old @rows).is_empty() and progress.found.is_empty())
 
   @is_complete = progress.is_finished
-  for misfit in take progress.found {
-    id = misfit.fault.id()
-    @rows[id] = misfit
+  for problem in take progress.found {
+    id = problem.fault.id()
+    @rows[id] = problem
   }
 }
 
 // Loops come first, from the shortest, and then swaps, and then drawings.
-pub fn Checklist.misfits(self) -> List<Misfit> {
+pub fn Checklist.problems(self) -> List<WardrobeProblem> {
   claim is_permutation(result, @rows.values())
   claim every i in 1..result.size {
     result[i - 1].fault is not :drawing(_) or result[i].fault is :drawing(_)
   }
 
-  @rows.values().sorted_by(misfit => match misfit.fault {
+  @rows.values().sorted_by(problem => match problem.fault {
     :rule_loop(steps) => (0, steps.size)
     :dispute(_) => (1, 0)
     :drawing(_) => (2, 0)
@@ -46,7 +49,7 @@ pub fn Checklist.verdict(self) -> Text {
   claim @is_complete or result.starts_with("This check is incomplete.")
 
   if @is_complete and @rows.is_empty() { return all_fit }
-  drawings = @rows.count((_, misfit) => misfit.fault is :drawing(_))
+  drawings = @rows.count((_, problem) => problem.fault is :drawing(_))
   contradictions = (@rows.size - drawings).with_noun("contradiction", "contradictions")
   counts = "{contradictions} and {drawings.with_noun("drawing", "drawings")} to make"
   if @is_complete { return "{counts}." }

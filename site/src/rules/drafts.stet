@@ -1,5 +1,5 @@
 // Decides whether what an artist has typed may go into the wardrobe.
-import ./findings { Gap }
+import ./outfit_problem { Gap }
 import ./item { BadLine, Item }
 import ./item_id { ItemId, are_different, id_from, id_line_text }
 import ./item_text { before_comment, read_item }

@@ -2,7 +2,7 @@
 import json { Json }
 import ./code_text
 import ./figure { Figure, Stack }
-import ./findings { Problem, facings_in_words, find_problems, ruling_sentence }
+import ./outfit_problem { OutfitProblem, facings_in_words, find_problems, ruling_sentence }
 import ./fitting { Fitted }
 import ./outfit { Outfit, Tag }
 import ./rig { Facing, Part }
@@ -75,23 +75,23 @@ pub fn Report.new(outfit: Outfit, wardrobe: Wardrobe, figure: Figure) -> Report 
 }
 
 // Whether the report has each of the problems, and no others.
-spec fn Report.tells_of(self, problems: [Problem]) -> Bool {
-  contradictions = problems.filter(problem => problem.trouble is not :gap(_))
+spec fn Report.tells_of(self, problems: [OutfitProblem]) -> Bool {
+  contradictions = problems.filter(problem => problem.fault is not :gap(_))
   @contradictions.size == contradictions.size
     and (every i, problem in contradictions {
       @contradictions[i].facings == problem.facings
         and @contradictions[i].rules == problem.sentences()
     })
     and (every problem in problems {
-      problem.trouble is not :gap(_) or any entry in @missing_alternates { entry.tells_of(problem) }
+      problem.fault is not :gap(_) or any entry in @missing_alternates { entry.tells_of(problem) }
     })
     and (every entry in @missing_alternates {
       any problem in problems { entry.tells_of(problem) }
     })
 }
 
-spec fn MissingEntry.tells_of(self, problem: Problem) -> Bool {
-  problem.trouble is :gap(gap)
+spec fn MissingEntry.tells_of(self, problem: OutfitProblem) -> Bool {
+  problem.fault is :gap(gap)
     and (@tag, @item, @part) == (gap.tag, gap.item_name, gap.part)
     and (@version, @needed_by) == (gap.request.alternate, gap.request.asker)
     and @facings == problem.facings
@@ -117,8 +117,8 @@ spec fn LayerEntry.lists(self, layer: Fitted, place: Int) -> Bool {
     }
 }
 
-fn missing_entry(problem: Problem) -> MissingEntry? {
-  :gap(gap) = problem.trouble else return none
+fn missing_entry(problem: OutfitProblem) -> MissingEntry? {
+  :gap(gap) = problem.fault else return none
   MissingEntry {
     tag: gap.tag,
     item: gap.item_name,

@@ -3,7 +3,7 @@
 import ./figure { Step, dress }
 import ./item { Item }
 import ./loop_search { Hunt }
-import ./misfit { Misfit, Sample }
+import ./wardrobe_problem { WardrobeProblem, Sample }
 import ./outfit { Outfit }
 import ./rack { Rack, outfit_of }
 import ./rig { Facing, Part }
@@ -23,7 +23,7 @@ pub type Survey {
   rulebook: Rulebook,
   jobs: Deque<Job>,
   tangles: Map<Facing, Tangle> = Map(),
-  loops: Map<List<Line>, Misfit> = Map(),
+  loops: Map<List<Line>, WardrobeProblem> = Map(),
   // The lines that are in a row, with each of that row's directions.
   listed: Set<(Line, Facing)> = Set(),
 }
@@ -39,14 +39,14 @@ pub fn Survey.new(body: Frozen<Item>, wardrobe: Wardrobe, rulebook: Rulebook) ->
   Survey { rack, wardrobe, rulebook, jobs }
 }
 
-pub data Progress { found: List<Misfit>, is_finished: Bool }
+pub data Progress { found: List<WardrobeProblem>, is_finished: Bool }
 
 const jobs_at_a_time = 50
 
 // Does a few jobs, and returns the rows that they found. A loop's row comes again when it gains a
 // direction. How often this is called, and when, makes no difference to the rows.
 pub fn Survey.advance(edit self) -> Progress {
-  var found = List<Misfit>()
+  var found = List<WardrobeProblem>()
   for _ in 0..jobs_at_a_time {
     found = @work_on(@jobs.pop_front() else break)
     if not found.is_empty() { break }
@@ -55,7 +55,7 @@ pub fn Survey.advance(edit self) -> Progress {
   Progress { found, is_finished: @jobs.is_empty() }
 }
 
-fn Survey.work_on(edit self, take job: Job) -> List<Misfit> {
+fn Survey.work_on(edit self, take job: Job) -> List<WardrobeProblem> {
   match take job {
     :drawings(owner) => return find_drawings(@rack.items[owner], @rack)
     :disputes(part, asker) => return find_disputes(part, asker, @rack)
@@ -73,7 +73,7 @@ fn Survey.work_on(edit self, take job: Job) -> List<Misfit> {
   []
 }
 
-fn Survey.pursue(edit self, take chase: Chase) -> Misfit? {
+fn Survey.pursue(edit self, take chase: Chase) -> WardrobeProblem? {
   if chase.lines is [line] and @listed.has((line, chase.facing)) { return none }
   worn = match chase.hunt.attempt(@tangles[chase.facing]) {
     :found(worn) => worn
@@ -99,7 +99,7 @@ fn Survey.pursue(edit self, take chase: Chase) -> Misfit? {
 }
 
 // Gives the loop a row that has this direction, from which the outfit has its card.
-fn Survey.list(edit self, lines: [Line], outfit: Outfit, facing: Facing) -> Misfit {
+fn Survey.list(edit self, lines: [Line], outfit: Outfit, facing: Facing) -> WardrobeProblem {
   is_new = not @loops.has(lines)
   var row = @loops.get(lines) else @row_for(lines, outfit)
   row.facings = Facing.all.filter(it => it == facing or row.facings.has(it))
@@ -118,7 +118,7 @@ fn Survey.list(edit self, lines: [Line], outfit: Outfit, facing: Facing) -> Misf
   row
 }
 
-fn Survey.row_for(self, lines: [Line], take outfit: Outfit) -> Misfit {
+fn Survey.row_for(self, lines: [Line], take outfit: Outfit) -> WardrobeProblem {
   // The figure has this card from that direction, and loses it if any item comes off.
   spec sample = result.sample
   claim result.fault is :rule_loop(steps)
@@ -132,7 +132,7 @@ fn Survey.row_for(self, lines: [Line], take outfit: Outfit) -> Misfit {
 
   cards = Facing.all.filter_map(facing => (facing, try @card_for(lines, outfit, facing)))
   (facing, steps) = cards.first() else panic("only an item that's spare was taken off")
-  Misfit {
+  WardrobeProblem {
     fault: :rule_loop(steps),
     facings: cards.map(card => card.0),
     sample: Sample { outfit, facing },

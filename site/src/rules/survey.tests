@@ -1,46 +1,46 @@
 import ./checklist { Checklist }
-import ./findings { facings_in_words, step_sentence }
+import ./outfit_problem { facings_in_words, step_sentence }
 import ./item { Art, Layer, Rule }
 import ./outfit { Tag }
 import ./rig { Slot }
 import ./samples { hair_swapper, hood, layering, long_hair, sample, sample_art }
 import ./small_worlds { World, random_world, with_one_off, world_of }
 
-pub fn misfits_in(world: World) -> List<Misfit> {
+pub fn rows_in(world: World) -> List<WardrobeProblem> {
   var survey = Survey(world.body, world.wardrobe, world.rulebook), checklist = Checklist()
   while not checklist.is_complete { checklist.add(survey.advance()) }
-  checklist.misfits()
+  checklist.problems()
 }
 
-fn misfits_of(items: [Item], rulebook: Rulebook = Rulebook {}) -> List<Text> {
-  misfits_in(world_of(items, rulebook: rulebook)).map(misfit => {
-    tags = misfit.sample.outfit.listed().map(worn => worn.tag)
-    "{tags.join(" + ")}: {facings_in_words(misfit.facings)}"
+fn rows_of(items: [Item], rulebook: Rulebook = Rulebook {}) -> List<Text> {
+  rows_in(world_of(items, rulebook: rulebook)).map(problem => {
+    tags = problem.sample.outfit.listed().map(worn => worn.tag)
+    "{tags.join(" + ")}: {facings_in_words(problem.facings)}"
   })
 }
 
 test "an item that doesn't fit the bare body is listed once, by itself" {
   var corset = sample("CORS", :armor, [])
   corset.swaps[:torso] = "cinched"
-  expect misfits_of([]).is_empty()
-  expect misfits_of([long_hair(), corset]) == ["CORS: all directions"]
+  expect rows_of([]).is_empty()
+  expect rows_of([long_hair(), corset]) == ["CORS: all directions"]
 }
 
 test "a pair is tried wherever its items are in the wardrobe" {
   sack = sample("SACK", :back, [:pack])
-  expect misfits_of([long_hair(), sack, hood()]) == ["LONG + HOOD: right, back, left"]
-  expect misfits_of([sack, hood(), long_hair()]) == ["LONG + HOOD: right, back, left"]
+  expect rows_of([long_hair(), sack, hood()]) == ["LONG + HOOD: right, back, left"]
+  expect rows_of([sack, hood(), long_hair()]) == ["LONG + HOOD: right, back, left"]
 }
 
 test "retired items aren't tried, and nor are two for one slot" {
-  expect misfits_of([long_hair(), Item { ..hood(), is_retired: true }]).is_empty()
-  expect misfits_of([long_hair(), Item { ..hood(), slot: :hair }]).is_empty()
+  expect rows_of([long_hair(), Item { ..hood(), is_retired: true }]).is_empty()
+  expect rows_of([long_hair(), Item { ..hood(), slot: :hair }]).is_empty()
 }
 
 test "the artist's own rules are tried too" {
   over = Rule { part: :pack, relation: :over, others: [:torso], facings: Facing.all }
   rulebook = Rulebook { added: [over, Rule { ..over, relation: :under, facings: [:left] }] }
-  expect misfits_of([sample("SACK", :back, [:pack])], rulebook) == ["SACK: left"]
+  expect rows_of([sample("SACK", :back, [:pack])], rulebook) == ["SACK: left"]
 }
 
 test "a loop isn't listed again for a pair that comes upon it at another rule" {
@@ -50,7 +50,7 @@ test "a loop isn't listed again for a pair that comes upon it at another rule" {
   }
 
   hair.rules = [Rule { part: :belt, relation: :over, others: [:vest], facings: Facing.all }]
-  expect misfits_of([gear, hair]) == ["HAIR + GEAR: all directions", "GEAR: all directions"]
+  expect rows_of([gear, hair]) == ["HAIR + GEAR: all directions", "GEAR: all directions"]
 }
 
 fn seen_from(facings: [Facing], tag: Tag, slot: Slot, part: Part) -> Item {
@@ -60,7 +60,7 @@ fn seen_from(facings: [Facing], tag: Tag, slot: Slot, part: Part) -> Item {
 test "a loop has one row, though a different item supplies its layer from each direction" {
   rulebook = Rulebook { added: [layering(:pack, :torso), layering(:torso, :pack)] }
   items = [seen_from([:back], "SACK", :back, :pack), seen_from([:left], "DRUM", :back, :pack)]
-  expect misfits_of(items, rulebook: rulebook) == ["SACK: back, left"]
+  expect rows_of(items, rulebook: rulebook) == ["SACK: back, left"]
 }
 
 test "a loop gains a direction even where other rows have all of its sentences from there" {
@@ -73,7 +73,7 @@ test "a loop gains a direction even where other rows have all of its sentences f
     seen_from([:front], "DRUM", :back, :pack),
     seen_from([:back], "SACK", :back, :pack),
   ]
-  expect misfits_of(items)[0] == "OVER + UNDR + DRUM: front, back"
+  expect rows_of(items)[0] == "OVER + UNDR + DRUM: front, back"
 }
 
 test "two rules that say the same thing from different directions make one row" {
@@ -83,7 +83,7 @@ test "two rules that say the same thing from different directions make one row" 
     Rule { ..over, facings: [:back] },
     layering(:torso, :pack),
   ]
-  expect misfits_of([sample("SACK", :back, [:pack])], rulebook: Rulebook { added })
+  expect rows_of([sample("SACK", :back, [:pack])], rulebook: Rulebook { added })
     == ["SACK: front, back"]
 }
 
@@ -92,8 +92,8 @@ test "a loop is found where a dispute brings back a layer that a swap took away"
   hair.layers[0].alternates["tucked"] = Frozen.of(Art { views: Map.of(Facing.all, it => (it, [])) })
   hair.layers[0].alternates["pinned"] = sample_art("pinned", Facing.all)
   cap.rules = [layering(:back_hair, :torso), layering(:torso, :back_hair)]
-  expect misfits_of([hair, cap]).is_empty()
-  expect misfits_of([hair, cap, hair_swapper("RUFF", :neck, "pinned")]).size == 2
+  expect rows_of([hair, cap]).is_empty()
+  expect rows_of([hair, cap, hair_swapper("RUFF", :neck, "pinned")]).size == 2
 }
 
 test "an item that a swap takes out of a loop doesn't stand for one that it leaves in" {
@@ -101,8 +101,7 @@ test "an item that a swap takes out of a loop doesn't stand for one that it leav
   bun.layers[0].alternates["tucked"] = Frozen.of(Art { views: Map.of(Facing.all, it => (it, [])) })
   cap.rules = [layering(:back_hair, :torso), layering(:torso, :back_hair)]
   mane = sample("MANE", :hair, [:back_hair])
-  expect misfits_of([bun, mane, cap])
-    == ["MANE + HOOD: all directions", "MANE + HOOD: all directions"]
+  expect rows_of([bun, mane, cap]) == ["MANE + HOOD: all directions", "MANE + HOOD: all directions"]
 }
 
 test "a loop is left out just when each item that could supply its layer is in a pair" {
@@ -113,16 +112,16 @@ test "a loop is left out just when each item that could supply its layer is in a
 
   (sack, drum) = (sample("SACK", :back, [:pack]), sample("DRUM", :back, [:pack]))
   picky = Item { ..cap, never_with: ["SACK"] }
-  expect misfits_of([cap, sack, drum]) == ["CAPS + SACK: all directions"]
-  expect misfits_of([picky, sack, drum]) == ["CAPS + DRUM: all directions"]
-  expect misfits_of([picky, sack, Item { ..drum, never_with: ["CAPS"] }]).is_empty()
+  expect rows_of([cap, sack, drum]) == ["CAPS + SACK: all directions"]
+  expect rows_of([picky, sack, drum]) == ["CAPS + DRUM: all directions"]
+  expect rows_of([picky, sack, Item { ..drum, never_with: ["CAPS"] }]).is_empty()
 }
 
 test "a line that has the body's tag leaves nothing out" {
   var corset = Item { ..sample("CORS", :armor, [:vest]), never_with: ["BODY"] }
   corset.swaps[:torso] = "cinched"
   corset.rules = [layering(:vest, :torso), layering(:torso, :vest)]
-  expect misfits_of([corset]) == ["CORS: all directions", "CORS: all directions"]
+  expect rows_of([corset]) == ["CORS: all directions", "CORS: all directions"]
 }
 
 // A card's sentences, in an order that doesn't depend on where it starts.
@@ -134,20 +133,20 @@ fn cards(world: World, outfit: Outfit) -> List<(List<Text>, Facing)> {
 test "the loops' rows are real, and have all that any outfit's cards say" {
   world = random_world(u64(each(0..2000)))
   shown = Set.of(world.outfits().flat_map(outfit => cards(world, outfit)))
-  misfits = misfits_in(world).filter(misfit => misfit.fault is :rule_loop(_))
+  problems = rows_in(world).filter(problem => problem.fault is :rule_loop(_))
   for (sentences, facing) in shown {
     for sentence in sentences {
-      expect misfits.any(it => it.fault.sentences().has(sentence) and it.facings.has(facing))
+      expect problems.any(it => it.fault.sentences().has(sentence) and it.facings.has(facing))
     }
   }
 
-  expect Set.of(misfits.map(it => it.fault.sentences().sorted())).size == misfits.size
-  for misfit in misfits {
-    (sentences, outfit) = (misfit.fault.sentences().sorted(), misfit.sample.outfit)
-    expect misfit.facings.all(facing => shown.has((sentences, facing)))
+  expect Set.of(problems.map(it => it.fault.sentences().sorted())).size == problems.size
+  for problem in problems {
+    (sentences, outfit) = (problem.fault.sentences().sorted(), problem.sample.outfit)
+    expect problem.facings.all(facing => shown.has((sentences, facing)))
     expect world.is_on_the_racks(outfit)
-    expect cards(world, outfit).has((sentences, misfit.sample.facing))
-    expect cards(world, outfit).all(card => card.0 != sentences or misfit.facings.has(card.1))
+    expect cards(world, outfit).has((sentences, problem.sample.facing))
+    expect cards(world, outfit).all(card => card.0 != sentences or problem.facings.has(card.1))
     for rest in with_one_off(outfit) { expect cards(world, rest).all(card => card.0 != sentences) }
   }
 }
@@ -156,7 +155,7 @@ test "the list doesn't depend on the order in which the items were saved" {
   world = random_world(u64(each(0, 1000) + each(0..100)))
   var wardrobe = Wardrobe()
   for item in world.wardrobe.items.values().reversed() { wardrobe.put(item) }
-  expect misfits_in(World { ..world, wardrobe }) == misfits_in(world)
+  expect rows_in(World { ..world, wardrobe }) == rows_in(world)
 }
 
 test "a loop that's too hard to settle holds up no other, and leaves the check incomplete" {
@@ -182,5 +181,5 @@ test "a loop that's too hard to settle holds up no other, and leaves the check i
   expect checklist.verdict()
     == "This check is incomplete. It had found 0 contradictions and 0 drawings to make when it stopped, and there may be more."
   for _ in 0..8 { checklist.add(survey.advance()) }
-  expect not checklist.is_complete and checklist.misfits().map(it => it.facings) == [Facing.all]
+  expect not checklist.is_complete and checklist.problems().map(it => it.facings) == [Facing.all]
 }

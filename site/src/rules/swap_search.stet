@@ -2,21 +2,21 @@
 // the layer's owner and the items that ask are nearly always enough to try.
 import ./fitting { is_in_sight, lacks_alternate }
 import ./item { Item, Layer }
-import ./misfit { Dispute, Drawing, Misfit, Named, Sample, Wish, named }
+import ./wardrobe_problem { Dispute, Drawing, WardrobeProblem, Named, Sample, Wish, named }
 import ./rack { Rack, can_meet, is_among, outfit_of, without_body }
 import ./rig { Facing, Part }
 import ./spot { Spot }
 
 part proofs/swap_search
 
-pub fn find_drawings(owner: Frozen<Item>, rack: Rack) -> List<Misfit> {
+pub fn find_drawings(owner: Frozen<Item>, rack: Rack) -> List<WardrobeProblem> {
   claim every layer in owner.layers { has_every_drawing(result, layer, owner, rack) }
 
   owner.layers.flat_map(layer => drawings_for(layer, owner, rack))
 }
 
 // The rows for one layer of the owner's, with one for each alternate that it lacks.
-fn drawings_for(layer: Layer, owner: Frozen<Item>, rack: Rack) -> List<Misfit> {
+fn drawings_for(layer: Layer, owner: Frozen<Item>, rack: Rack) -> List<WardrobeProblem> {
   claim has_every_drawing(result, layer, owner, rack)
 
   askers = rack.askers(layer.part)
@@ -30,7 +30,7 @@ fn drawings_for(layer: Layer, owner: Frozen<Item>, rack: Rack) -> List<Misfit> {
     }
   }
 
-  var rows = List<Misfit>()
+  var rows = List<WardrobeProblem>()
   for done, wanted in alternates {
     invariant every earlier in alternates[..done] {
       every asker in askers {
@@ -54,7 +54,7 @@ fn drawing_of(
   owner: Frozen<Item>,
   askers: [Frozen<Item>],
   rack: Rack,
-) -> Misfit? {
+) -> WardrobeProblem? {
   proved require every asker in askers { not asker.hides.has(layer.part) }
   claim every asker in askers {
     every facing: Facing {
@@ -85,12 +85,12 @@ fn drawing_of(
     askers: alike.map(named),
   }
 
-  Misfit { fault: :drawing(drawing), facings, sample }
+  WardrobeProblem { fault: :drawing(drawing), facings, sample }
 }
 
 // The rows for the asker at `at` among the part's, with one for each later asker that it can
 // dispute a layer with.
-pub fn find_disputes(part: Part, at: Size, rack: Rack) -> List<Misfit> {
+pub fn find_disputes(part: Part, at: Size, rack: Rack) -> List<WardrobeProblem> {
   spec all = rack.askers(part)
   require at < rack.askers(part).size
   claim every second in all[at + 1..] { has_the_dispute(result, all[at], second, part, rack) }
@@ -98,7 +98,7 @@ pub fn find_disputes(part: Part, at: Size, rack: Rack) -> List<Misfit> {
   (askers, layers) = (rack.askers(part), rack.layers_of(part))
   first = askers[at]
   later = askers[at + 1..]
-  var rows = List<Misfit>()
+  var rows = List<WardrobeProblem>()
   for done, second in later {
     invariant every earlier in later[..done] { has_the_dispute(rows, first, earlier, part, rack) }
 
@@ -119,7 +119,7 @@ fn dispute_between(
   layers: [(Frozen<Item>, Layer)],
   askers: [Frozen<Item>],
   rack: Rack,
-) -> Misfit? {
+) -> WardrobeProblem? {
   proved require has_every_asker(askers, part, rack) and every it in layers { it.1.part == part }
   claim every it in layers {
     every facing: Facing {
@@ -145,7 +145,7 @@ fn dispute_between(
   }
 
   smallest = try showings.min_by(showing => showing.group.size)
-  Misfit {
+  WardrobeProblem {
     fault: :dispute(Dispute {
       part,
       first: wish_of(first, part),

@@ -1,22 +1,22 @@
-import ./findings { facings_in_words }
+import ./outfit_problem { facings_in_words }
 import ./outfit { Outfit }
 import ./samples { hair_swapper, hood, long_hair, sample, sample_art }
 import ./small_worlds { World, random_world, with_one_off, world_of }
 
-fn misfits_in(world: World) -> List<Misfit> {
+fn rows_in(world: World) -> List<WardrobeProblem> {
   rack = Rack(world.body, world.wardrobe)
-  var misfits = List<Misfit>()
+  var problems = List<WardrobeProblem>()
   for part in Part.all {
-    for at in 0..rack.askers(part).size { misfits += find_disputes(part, at, rack) }
+    for at in 0..rack.askers(part).size { problems += find_disputes(part, at, rack) }
   }
 
-  misfits + rack.items.flat_map(owner => find_drawings(owner, rack))
+  problems + rack.items.flat_map(owner => find_drawings(owner, rack))
 }
 
 fn rows_for(items: [Item]) -> List<Text> {
-  misfits_in(world_of(items)).map(misfit => {
-    tags = misfit.sample.outfit.listed().map(worn => worn.tag).join("+")
-    "{misfit.fault.sentences().join(" ")} {facings_in_words(misfit.facings)}: {tags}"
+  rows_in(world_of(items)).map(problem => {
+    tags = problem.sample.outfit.listed().map(worn => worn.tag).join("+")
+    "{problem.fault.sentences().join(" ")} {facings_in_words(problem.facings)}: {tags}"
   })
 }
 
@@ -71,8 +71,8 @@ fn sightings(world: World, outfit: Outfit) -> List<Sighting> {
   found
 }
 
-fn row_and_items(misfit: Misfit) -> (Text, List<Named>) {
-  match misfit.fault {
+fn row_and_items(problem: WardrobeProblem) -> (Text, List<Named>) {
+  match problem.fault {
     :rule_loop(_) => panic("loops are found elsewhere")
     :drawing(it) => ("{it.owner.tag} {it.part.name} {it.alternate}", it.askers)
     :dispute(it) => {
@@ -85,18 +85,18 @@ fn row_and_items(misfit: Misfit) -> (Text, List<Named>) {
 test "the rows are just what trying every outfit finds" {
   world = random_world(u64(each(0..2000)))
   seen = world.outfits().flat_map(outfit => sightings(world, outfit))
-  misfits = misfits_in(world)
-  expect misfits.map(misfit => row_and_items(misfit).0).sorted()
+  problems = rows_in(world)
+  expect problems.map(problem => row_and_items(problem).0).sorted()
     == Set.of(seen.map(it => it.row)).keys().sorted()
-  for misfit in misfits {
-    (row, items) = row_and_items(misfit)
+  for problem in problems {
+    (row, items) = row_and_items(problem)
     own = seen.filter(it => it.row == row)
     expect items.map(it => it.name).sorted() == Set.of(own.map(it => it.item)).keys().sorted()
-    expect misfit.facings == Facing.all.filter(facing => own.any(it => it.facing == facing))
+    expect problem.facings == Facing.all.filter(facing => own.any(it => it.facing == facing))
 
-    outfit = misfit.sample.outfit
+    outfit = problem.sample.outfit
     expect world.is_on_the_racks(outfit)
-    expect sightings(world, outfit).any(it => it.row == row and it.facing == misfit.sample.facing)
+    expect sightings(world, outfit).any(it => it.row == row and it.facing == problem.sample.facing)
     for rest in with_one_off(outfit) { expect sightings(world, rest).all(it => it.row != row) }
   }
 }

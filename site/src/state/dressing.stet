@@ -4,9 +4,9 @@ import extra/undo
 import widgets/toasts
 import ../examples
 import ../rules/dyes { Dye, Skin }
-import ../rules/findings { find_problems }
+import ../rules/outfit_problem { find_problems }
 import ../rules/item { Item }
-import ../rules/misfit { in_words, named }
+import ../rules/wardrobe_problem { in_words, named }
 import ../rules/outfit { Outfit }
 import ../rules/pairs { rival_slots, with_item_on }
 import ../rules/rig { Slot }

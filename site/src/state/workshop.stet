@@ -4,7 +4,7 @@ import widgets/dialog
 import widgets/toasts
 import ../rules/after_saving { Effect, effect_of_saving }
 import ../rules/drafts
-import ../rules/findings { Gap }
+import ../rules/outfit_problem { Gap }
 import ../rules/item { Item }
 import ../rules/outfit { Outfit, Tag }
 import ./dressing

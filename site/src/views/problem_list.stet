@@ -1,5 +1,5 @@
 import icons { Icon }
-import ../rules/findings { Problem, ruling_sentence, step_sentence }
+import ../rules/outfit_problem { OutfitProblem, ruling_sentence, step_sentence }
 import ../state/workshop
 import ../state/camera
 import ../state/dressing
@@ -28,7 +28,7 @@ pub view ProblemList() {
   </div>
 }
 
-view ProblemCard(problem: Problem) {
+view ProblemCard(problem: OutfitProblem) {
   <article class="problem" class.contradiction={problem.is_contradiction()}>
     <header>
       <h2>{problem.title()}</h2>
@@ -42,7 +42,7 @@ view ProblemCard(problem: Problem) {
         </button>
       }
     </header>
-    if problem.trouble is :rule_loop(steps) {
+    if problem.fault is :rule_loop(steps) {
       for i, step in steps key i {
         <div class="line">
           <p>{step_sentence(step)}</p>
@@ -62,7 +62,7 @@ view ProblemCard(problem: Problem) {
       for i, sentence in problem.sentences() key i { <p>{sentence}</p> }
     }
     <small>
-      match problem.trouble {
+      match problem.fault {
         :rule_loop(_) => "No order keeps all of these, so their layers stay red."
         :dispute(
           _, _,

@@ -3,8 +3,8 @@ import icons { Icon }
 import extra/data_table
 import ../rules/check_report { CheckReport }
 import ../rules/checklist { Checklist, Scope }
-import ../rules/findings { facings_in_words }
-import ../rules/misfit { Misfit }
+import ../rules/outfit_problem { facings_in_words }
+import ../rules/wardrobe_problem { WardrobeProblem }
 import ../state/camera
 import ../state/checking
 import ../state/dressing
@@ -16,24 +16,24 @@ import ./wide_dialog { WideDialog }
 data Row { position: Int, kind: Text, details: Text, facings: Text }
 pub Row is fields.Fields
 
-fn row_of(position: Int, misfit: Misfit) -> Row {
+fn row_of(position: Int, problem: WardrobeProblem) -> Row {
   Row {
     position,
-    kind: misfit.fault.title(),
-    details: misfit.fault.sentences().join(" "),
-    facings: facings_in_words(misfit.facings),
+    kind: problem.fault.title(),
+    details: problem.fault.sentences().join(" "),
+    facings: facings_in_words(problem.facings),
   }
 }
 
-fn try_on(misfit: Misfit) {
-  dressing.try_on(misfit.sample.outfit)
-  camera.face(misfit.sample.facing)
+fn try_on(problem: WardrobeProblem) {
+  dressing.try_on(problem.sample.outfit)
+  camera.face(problem.sample.facing)
   checking.close()
 }
 
 pub view SurveyDialog() {
-  live misfits = checking.checklist?.misfits() else []
-  live rows = List.filled_by(@misfits.size, at => row_of(at, @misfits[at]))
+  live problems = checking.checklist?.problems() else []
+  live rows = List.filled_by(@problems.size, at => row_of(at, @problems[at]))
   live columns = [
     data_table.column("kind", "Problem", filter: true),
     data_table.column("details", "Details", cell_class: "wrap words"),
@@ -63,7 +63,7 @@ pub view SurveyDialog() {
         <data_table.DataTable table={@table} label="Problems">
           view cell(row, field) {
             if field == "actions" {
-              if @misfits.get(row.position) is some(misfit) { <Actions misfit={misfit}/> }
+              if @problems.get(row.position) is some(problem) { <Actions problem={problem}/> }
             } else {
               "{@table.cell_text(row, field)}"
             }
@@ -74,18 +74,18 @@ pub view SurveyDialog() {
   </WideDialog>
 }
 
-view Actions(misfit: Misfit) {
+view Actions(problem: WardrobeProblem) {
   <div class="actions">
-    if misfit.fault is :drawing(drawing)
+    if problem.fault is :drawing(drawing)
         and studio.wardrobe.items.get(drawing.owner.tag) is some(item) {
       <button
         class="small"
-        on.click={workshop.draw(drawing.gap(), item, sample: copy misfit.sample.outfit)}
+        on.click={workshop.draw(drawing.gap(), item, sample: copy problem.sample.outfit)}
       >
         "Draw it"
       </button>
     }
-    <button class="small" on.click={try_on(misfit)}>"Try on"</button>
+    <button class="small" on.click={try_on(problem)}>"Try on"</button>
   </div>
 }
 

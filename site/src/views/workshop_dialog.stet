@@ -3,7 +3,7 @@ import router
 import extra/code_view
 import ../rules/drafts { judge }
 import ../rules/figure { Figure }
-import ../rules/findings { facings_in_words, find_problems }
+import ../rules/outfit_problem { facings_in_words, find_problems }
 import ../rules/item { Item }
 import ../rules/outfit { Outfit, Worn }
 import ../rules/pairs { with_item_on }

@@ -1,5 +1,5 @@
 // What the page's verdict means, from the outfit all the way to the list of problems.
-part of findings
+part of outfit_problem
 
 // The page says "Everything fits" when there are no problems.
 pub proof fn everything_fits(

@@ -18,7 +18,7 @@ spec fn is_needed(
 }
 
 spec fn asks_for(
-  row: Misfit,
+  row: WardrobeProblem,
   wanted: Str,
   layer: Layer,
   owner: Frozen<Item>,
@@ -34,7 +34,12 @@ spec fn asks_for(
 }
 
 // Each drawing that's needed has a row, with each direction and each item that needs it.
-spec fn has_every_drawing(rows: [Misfit], layer: Layer, owner: Frozen<Item>, rack: Rack) -> Bool {
+spec fn has_every_drawing(
+  rows: [WardrobeProblem],
+  layer: Layer,
+  owner: Frozen<Item>,
+  rack: Rack,
+) -> Bool {
   every asker in rack.items {
     every facing: Facing {
       if asker.swaps.get(layer.part) is some(wanted)
@@ -80,7 +85,7 @@ spec fn is_disputed_among(
 }
 
 spec fn tells_of(
-  row: Misfit,
+  row: WardrobeProblem,
   part: Part,
   owner: Frozen<Item>,
   first: Frozen<Item>,
@@ -97,7 +102,7 @@ spec fn tells_of(
 
 // The pair's row has each item whose layer of the part they can dispute, and each direction.
 spec fn has_the_dispute(
-  rows: [Misfit],
+  rows: [WardrobeProblem],
   first: Frozen<Item>,
   second: Frozen<Item>,
   part: Part,

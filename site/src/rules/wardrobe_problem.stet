@@ -1,7 +1,8 @@
-// One row of Check wardrobe's list, and its words.
+// What's wrong with the wardrobe, whichever outfits show it. Each problem is a row of Check
+// wardrobe's list. A card tells of one layer in one outfit, but a row names every item concerned.
 import json { Json }
 import ./figure { Step }
-import ./findings { Gap, step_sentence }
+import ./outfit_problem { Gap, step_sentence }
 import ./fitting { Request }
 import ./item { Item }
 import ./outfit { Outfit, Tag }
@@ -27,15 +28,15 @@ pub data Wish { asker: Named, alternate: Text }
 // Two items that want different alternates, and every item whose layer they can dispute.
 pub data Dispute { part: Part, first: Wish, second: Wish, owners: List<Named> }
 
-pub type Fault = rule_loop(List<Step>) | dispute(Dispute) | drawing(Drawing)
+pub type WardrobeFault = rule_loop(List<Step>) | dispute(Dispute) | drawing(Drawing)
 
 // An outfit that shows a fault, and a direction from which it does.
 pub data Sample { outfit: Outfit, facing: Facing }
 
-pub data Misfit { fault: Fault, facings: List<Facing>, sample: Sample }
+pub data WardrobeProblem { fault: WardrobeFault, facings: List<Facing>, sample: Sample }
 
 // No two rows have the same id, even where their items have the same names.
-pub fn Fault.id(self) -> Text {
+pub fn WardrobeFault.id(self) -> Text {
   match self {
     :rule_loop(steps) => lines_of(steps)
       .map(line => "{line.owner else "-"} {line.part.name} {line.relation.name} {line.other.name}")
@@ -45,7 +46,7 @@ pub fn Fault.id(self) -> Text {
   }
 }
 
-pub fn Fault.title(self) -> Text {
+pub fn WardrobeFault.title(self) -> Text {
   match self {
     :rule_loop(_) => "Contradictory order"
     :dispute(_) => "Contradictory swaps"
@@ -53,7 +54,7 @@ pub fn Fault.title(self) -> Text {
   }
 }
 
-pub fn Fault.sentences(self) -> List<Text> {
+pub fn WardrobeFault.sentences(self) -> List<Text> {
   match self {
     :rule_loop(steps) => steps.map(step_sentence)
     :dispute(Dispute { part, first, second, owners }) => [
