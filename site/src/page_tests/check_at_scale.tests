@@ -44,7 +44,7 @@ test "eight of each item give 56 drawings, 64 disputes, and a loop for each rule
     match problem.fault {
       :rule_loop(steps) => authors.extend(steps.map(step => step.ruling.author))
       :dispute(dispute) => hairstyles.push(dispute.owners.size)
-      :drawing(_) => drawings += 1
+      :gap(_, _) => drawings += 1
     }
   }
 

@@ -4,7 +4,9 @@ import test_tabs { BrowserTab, css, open_tab }
 import ../app
 import ../catalog
 import ./helpers/fixtures { hooded_braids }
-import ./helpers/steps { add_lines, check_rows, check_wardrobe, code_on, drawn, exported, first_path, pick, save_at_caret }
+import ./helpers/steps {
+  add_lines, check_rows, check_wardrobe, code_on, drawn, exported, first_path, pick, save_at_caret,
+}
 import ./helpers/stored { plant_items }
 
 with test_tabs

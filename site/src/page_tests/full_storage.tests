@@ -2,7 +2,9 @@
 import test_tabs { css, open_tab }
 import ../app
 import ./helpers/fixtures { bare, cap, cap_code, hood_named, mask, two_loops }
-import ./helpers/steps { add_item, code_on, discard_draft, drawn, is_on_racks, revise, save, wear_code }
+import ./helpers/steps {
+  add_item, code_on, discard_draft, drawn, is_on_racks, revise, save, wear_code,
+}
 import ./helpers/stored { crash, save_as_older_page }
 import ./helpers/work { make_save, work_in }
 

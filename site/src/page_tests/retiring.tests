@@ -3,7 +3,9 @@ import test_tabs { css, open_tab }
 import ../app
 import ../rules/rig { Slot }
 import ./helpers/fixtures { bare, hooded_braids, mask }
-import ./helpers/steps { add_item, add_lines, code_on, drawn, is_on_racks, revise, save, save_at_caret, wear_code }
+import ./helpers/steps {
+  add_item, add_lines, code_on, drawn, is_on_racks, revise, save, save_at_caret, wear_code,
+}
 import ./helpers/stored { plant_items }
 
 with test_tabs

@@ -2,14 +2,14 @@
 import json { Json }
 import ./checklist { Checklist, Scope, pair_in_words }
 import ./code_text
-import ./outfit_problem { facings_in_words, ruling_sentence }
 import ./item { Relation }
-import ./wardrobe_problem { WardrobeProblem, Named }
 import ./outfit { Tag }
-import ./report { section }
+import ./problem { Named, ProblemKind, names_of }
 import ./rig { Facing, Part }
 import ./share_code
 import ./wardrobe { Wardrobe }
+import ./wardrobe_problem { WardrobeProblem }
+import ./wording { ruling_sentence, section, with_facings }
 
 // `tag` is none for one of the artist's own rules.
 data StepEntry { tag: Tag?, part: Part, relation: Relation, other: Part }
@@ -21,14 +21,22 @@ RuleEntry is Json { writes_null = true }
 data WishEntry { tag: Tag, name: Text, version: Text }
 data OrderEntry { steps: List<StepEntry> }
 data SwapsEntry { part: Part, wanted_by: List<WishEntry>, layers_of: List<Named> }
-data DrawingEntry { tag: Tag, name: Text, part: Part, version: Text, needed_by: List<Named> }
+data GapEntry { tag: Tag, name: Text, part: Part, version: Text, needed_by: List<Named> }
 
 type FaultEntry =
   | contradictory_order(OrderEntry)
   | contradictory_swaps(SwapsEntry)
-  | missing_alternate(DrawingEntry)
+  | missing_alternate(GapEntry)
 
 FaultEntry is Json { tag = :member("kind") }
+
+fn FaultEntry.kind(self) -> ProblemKind {
+  match self {
+    :contradictory_order(_) => :rule_loop
+    :contradictory_swaps(_) => :dispute
+    :missing_alternate(_) => :gap
+  }
+}
 
 data TryOn { share_code: Text, facing: Facing, wearing: List<Tag> }
 data RowEntry { words: Text, facings: List<Facing>, problem: FaultEntry, try_on: TryOn }
@@ -96,12 +104,12 @@ fn row_entry(problem: WardrobeProblem, wardrobe: Wardrobe) -> RowEntry {
         }),
         layers_of: it.owners,
       })
-      :drawing(it) => :missing_alternate(DrawingEntry {
+      :gap(it, askers) => :missing_alternate(GapEntry {
         tag: it.owner.tag,
         name: it.owner.name,
         part: it.part,
         version: it.alternate,
-        needed_by: it.askers,
+        needed_by: askers,
       })
     },
     try_on: TryOn {
@@ -119,10 +127,13 @@ pub fn CheckReport.as_text(self) -> Text {
 
   // A bare "none" would say too much of a check that didn't finish.
   so_far = if @is_complete { "" } else { " found so far" }
-  text += section("Contradictory order{so_far}", @lines_for(it => it is :contradictory_order(_)))
-  text += section("Contradictory swaps{so_far}", @lines_for(it => it is :contradictory_swaps(_)))
-  text += section("Missing alternates{so_far}", @lines_for(it => it is :missing_alternate(_)))
-  text += section("Left out as retired", @retired_items.map(item => item.name))
+  for kind in ProblemKind.all {
+    plural = if kind == :gap { "s" } else { "" }
+    rows = @rows.filter(row => row.problem.kind() == kind)
+    text += section("{kind.title}{plural}{so_far}", rows.map(row_lines))
+  }
+
+  text += section("Left out as retired", names_of(@retired_items))
   text += section("Left out as switched off", @rules_switched_off.map(it => it.rule))
   if not @never_worn_together.is_empty() {
     text += section("Left out as never worn together", @never_worn_together.map(pair_in_words))
@@ -131,10 +142,6 @@ pub fn CheckReport.as_text(self) -> Text {
   text + section("Rules added", @rules_added)
 }
 
-fn CheckReport.lines_for(self, is_wanted: fn(FaultEntry) -> Bool) -> List<Text> {
-  @rows
-    .filter(row => is_wanted(row.problem))
-    .map(
-      row => "{row.words} ({facings_in_words(row.facings)})\n    Try on: {row.try_on.share_code}"
-    )
+fn row_lines(row: RowEntry) -> Text {
+  "{with_facings([row.words], row.facings)}\n    Try on: {row.try_on.share_code}"
 }

@@ -1,13 +1,14 @@
 // Check wardrobe's list, as the page shows it.
-import ./item { Item }
-import ./wardrobe_problem { WardrobeProblem, Named, in_words, named }
-import ./outfit_problem { ruling_sentence }
 import ./fitting { Piece }
+import ./item { Item }
 import ./pairs { pairs_among }
+import ./problem { Named, named, names_of }
 import ./rack { in_rack_order }
-import ./rulebook { Rulebook, Ruling }
+import ./rulebook { Rulebook, Ruling, added_among, switched_off_among }
 import ./survey { Progress }
 import ./wardrobe { Wardrobe }
+import ./wardrobe_problem { WardrobeProblem }
+import ./wording { in_words, ruling_sentence }
 
 pub type Checklist {
   rows: Map<Text, WardrobeProblem> = Map(),
@@ -32,13 +33,13 @@ pub fn Checklist.add(edit self, take progress: Progress) {
 pub fn Checklist.problems(self) -> List<WardrobeProblem> {
   claim is_permutation(result, @rows.values())
   claim every i in 1..result.size {
-    result[i - 1].fault is not :drawing(_) or result[i].fault is :drawing(_)
+    result[i - 1].fault is not :gap(_, _) or result[i].fault is :gap(_, _)
   }
 
   @rows.values().sorted_by(problem => match problem.fault {
     :rule_loop(steps) => (0, steps.size)
     :dispute(_) => (1, 0)
-    :drawing(_) => (2, 0)
+    :gap(_, _) => (2, 0)
   })
 }
 
@@ -49,7 +50,7 @@ pub fn Checklist.verdict(self) -> Text {
   claim @is_complete or result.starts_with("This check is incomplete.")
 
   if @is_complete and @rows.is_empty() { return all_fit }
-  drawings = @rows.count((_, problem) => problem.fault is :drawing(_))
+  drawings = @rows.count((_, problem) => problem.fault is :gap(_, _))
   contradictions = (@rows.size - drawings).with_noun("contradiction", "contradictions")
   counts = "{contradictions} and {drawings.with_noun("drawing", "drawings")} to make"
   if @is_complete { return "{counts}." }
@@ -69,15 +70,18 @@ pub fn Scope.new(body: Frozen<Item>, wardrobe: Wardrobe, rulebook: Rulebook) -> 
   rulings = rulebook.rulings((items + [body]).map(item => Piece { item, dye: item.dye }))
   Scope {
     retired: items.filter(item => item.is_retired).map(named),
-    switched_off: rulings.filter(it => not it.is_on),
+    switched_off: switched_off_among(rulings),
     never_together: pairs_among(items).map(((a, b)) => (named(items[a]), named(items[b]))),
-    added: rulings.filter(it => it.is_on and it.id.owner is none),
+    added: added_among(rulings),
   }
 }
 
 pub fn Scope.sentences(self) -> List<Text> {
   var sentences = List<Text>()
-  if not @retired.is_empty() { sentences.push("Left out as retired: {in_words(@retired)}.") }
+  if not @retired.is_empty() {
+    sentences.push("Left out as retired: {in_words(names_of(@retired))}.")
+  }
+
   if not @switched_off.is_empty() {
     sentences.push("Left out as switched off: {@switched_off.map(ruling_sentence).join(" ")}")
   }

@@ -1,5 +1,5 @@
 // Decides whether what an artist has typed may go into the wardrobe.
-import ./outfit_problem { Gap }
+import ./problem { Gap }
 import ./item { BadLine, Item }
 import ./item_id { ItemId, are_different, id_from, id_line_text }
 import ./item_text { before_comment, read_item }
@@ -121,7 +121,7 @@ const prompt: List<Text> = [
 // Readies a place in an item's text for the alternate that it lacks. A `layer` line that's shared
 // with other parts or versions won't do, since what's written there would draw them too.
 pub fn with_stub(source: Str, gap: Gap) -> Stub {
-  heading = "layer {gap.part.name} as {gap.request.alternate}"
+  heading = "layer {gap.part.name} as {gap.alternate}"
   lines = source.lines()
   at = lines.find_where(line => before_comment(line.words().list()).join(" ") == heading) else {
     // A new place goes last, since parts of one depth are drawn in the order that they're named.

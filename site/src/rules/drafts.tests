@@ -1,5 +1,5 @@
-import ./fitting { Request }
 import ./item { Layer }
+import ./problem { Named }
 import ./rig { Facing, Part }
 
 // Its alternates are absent, half drawn, shared between parts or versions, or begun and left empty.
@@ -46,17 +46,13 @@ test "an item gains just what the artist writes, and one place to write it" (vis
   var source: Text = coat, wanted = shape_counts(original)
   for visit in visits {
     part = original.layers[visit.layer].part
-    request = Request { asker: "Hood", alternate: visit.version.name }
-    gap = Gap { tag: original.tag, item_name: original.name, part, request }
-    heading = "layer {part.name} as {request.alternate}"
+    owner = Named { tag: original.tag, name: original.name }
+    gap = Gap { owner, part, alternate: visit.version.name }
+    heading = "layer {part.name} as {gap.alternate}"
     var line = ""
     if visit.facing is some(facing) {
       line = "{facing.name}: {if visit.is_nothing { "nothing" } else { "dye oval 0 99 5 5" }}"
-      wanted.get_or_insert((part, request.alternate, facing), 0) += if visit.is_nothing {
-        0
-      } else {
-        1
-      }
+      wanted.get_or_insert((part, gap.alternate, facing), 0) += if visit.is_nothing { 0 } else { 1 }
     }
 
     stub = with_stub(source, gap)

@@ -3,22 +3,21 @@ import ./figure { Figure, Stack, Step, dress }
 import ./fitting { Fitted, Piece, Request }
 import ./item { Item, Layer }
 import ./links { demands }
-import ./outfit { Outfit, Tag }
-import ./rig { Facing, Part }
+import ./outfit { Outfit }
+import ./problem { Gap, Named, ProblemKind }
+import ./rig { Facing }
 import ./rulebook { RuleId, Rulebook, Ruling }
 import ./spot { Spot, has_every_layer, spot_of }
 import ./stacking { breaks_no_rule_silently }
 import ./wardrobe { Wardrobe }
+import ./wording { step_sentence }
 
 part proofs/everything_fits
-
-// An alternate that has yet to be drawn.
-pub data Gap { tag: Tag, item_name: Text, part: Part, request: Request }
 
 pub type OutfitFault =
   | rule_loop(List<Step>)
   | dispute(layer: Text, requests: List<Request>)
-  | gap(Gap)
+  | gap(lacking: Gap, asker: Text)
 
 pub data OutfitProblem { fault: OutfitFault, facings: List<Facing> }
 
@@ -28,9 +27,9 @@ pub spec fn shows(stack: Stack, fault: OutfitFault) -> Bool {
     :dispute(label, requests) => any layer in stack.layers {
       layer.label() == label and layer.fit == :disputed(requests)
     }
-    :gap(gap) => any layer in stack.layers {
-      (layer.tag, layer.item_name, layer.part) == (gap.tag, gap.item_name, gap.part)
-        and layer.fit == :missing(gap.request)
+    :gap(gap, asker) => any layer in stack.layers {
+      (layer.tag, layer.item_name, layer.part) == (gap.owner.tag, gap.owner.name, gap.part)
+        and layer.fit == :missing(Request { asker, alternate: gap.alternate })
     }
   }
 }
@@ -150,19 +149,21 @@ fn faults_in(stack: Stack) -> List<OutfitFault> {
 fn fault_with(layer: Fitted) -> OutfitFault? {
   match layer.fit {
     :disputed(requests) => OutfitFault.dispute(layer.label(), requests)
-    :missing(request) =>
-      OutfitFault.gap(Gap { tag: layer.tag, item_name: layer.item_name, part: layer.part, request })
+    :missing(request) => {
+      owner = Named { tag: layer.tag, name: layer.item_name }
+      OutfitFault.gap(Gap { owner, part: layer.part, alternate: request.alternate }, request.asker)
+    }
     :plain | :swapped(_) | :hidden(_) => none
   }
 }
 
-pub fn OutfitProblem.is_contradiction(self) -> Bool { @fault is not :gap(_) }
+pub fn OutfitProblem.is_contradiction(self) -> Bool { @fault is not :gap(_, _) }
 
-pub fn OutfitProblem.title(self) -> Text {
+pub fn OutfitProblem.kind(self) -> ProblemKind {
   match @fault {
-    :rule_loop(_) => "Contradictory order"
-    :dispute(_, _) => "Contradictory swaps"
-    :gap(_) => "Missing alternate"
+    :rule_loop(_) => :rule_loop
+    :dispute(_, _) => :dispute
+    :gap(_, _) => :gap
   }
 }
 
@@ -171,32 +172,6 @@ pub fn OutfitProblem.sentences(self) -> List<Text> {
     :rule_loop(steps) => steps.map(step_sentence)
     :dispute(layer, requests) =>
       requests.map(request => "{request.asker} wants “{layer}” {request.alternate}.")
-    :gap(gap) => [
-      "{gap.item_name} has no “{gap.request.alternate}” {gap.part.label()}, which {gap.request.asker} needs.",
-    ]
-  }
-}
-
-pub fn step_sentence(step: Step) -> Text {
-  "{step.ruling.author} puts {step.part.label()} {step.relation.name} {step.other.label()}."
-}
-
-pub fn ruling_sentence(ruling: Ruling) -> Text {
-  rule = ruling.id.rule
-  others = rule.others.map(other => other.label()).join(", ")
-  scope: Text = if rule.facings == Facing.all {
-    ""
-  } else {
-    ", facing {facings_in_words(rule.facings)}"
-  }
-
-  "{ruling.author} puts {rule.part.label()} {rule.relation.name} {others}{scope}."
-}
-
-pub fn facings_in_words(facings: [Facing]) -> Text {
-  if facings.size == Facing.all.size {
-    "all directions"
-  } else {
-    facings.map(facing => facing.name).join(", ")
+    :gap(gap, asker) => [gap.sentence([asker])]
   }
 }

@@ -1,10 +1,12 @@
 import ./item { Rule }
+import ./rig { Part }
 import ./samples { hair_swapper, hood, long_hair, pieces_of, sample }
+import ./wording { with_facings }
 
 fn problems_of(items: [Item], rulebook: Rulebook = Rulebook {}) -> List<Text> {
   pieces = pieces_of(items)
   find_problems(Figure { skin: :sand, pieces, rulings: rulebook.rulings(pieces) }.stacks())
-    .map(it => "{it.title()}: {it.sentences().join(" ")} ({facings_in_words(it.facings)})")
+    .map(it => "{it.kind().title}: {with_facings(it.sentences(), it.facings)}")
 }
 
 test "a figure with nothing on has no problems" { expect problems_of([]).is_empty() }

@@ -2,12 +2,14 @@
 import json { Json }
 import ./code_text
 import ./figure { Figure, Stack }
-import ./outfit_problem { OutfitProblem, facings_in_words, find_problems, ruling_sentence }
+import ./outfit_problem { OutfitProblem, find_problems }
 import ./fitting { Fitted }
 import ./outfit { Outfit, Tag }
 import ./rig { Facing, Part }
+import ./rulebook { added_among, switched_off_among }
 import ./share_code
 import ./wardrobe { Wardrobe }
+import ./wording { ruling_sentence, section, with_facings }
 
 type Status = ok | missing | contradicted
 
@@ -67,8 +69,8 @@ pub fn Report.new(outfit: Outfit, wardrobe: Wardrobe, figure: Figure) -> Report 
       .filter(it => it.is_contradiction())
       .map(it => ContradictionEntry { rules: it.sentences(), facings: it.facings }),
     missing_alternates: problems.filter_map(missing_entry),
-    rules_added: figure.rulings.filter(it => it.is_on and it.id.owner is none).map(ruling_sentence),
-    rules_switched_off: figure.rulings.filter(it => not it.is_on).map(ruling_sentence),
+    rules_added: added_among(figure.rulings).map(ruling_sentence),
+    rules_switched_off: switched_off_among(figure.rulings).map(ruling_sentence),
     stowed: wardrobe.stowed_in(outfit).map(item => item.name),
     views: stacks.map(view_of),
   }
@@ -76,14 +78,15 @@ pub fn Report.new(outfit: Outfit, wardrobe: Wardrobe, figure: Figure) -> Report 
 
 // Whether the report has each of the problems, and no others.
 spec fn Report.tells_of(self, problems: [OutfitProblem]) -> Bool {
-  contradictions = problems.filter(problem => problem.fault is not :gap(_))
+  contradictions = problems.filter(problem => problem.fault is not :gap(_, _))
   @contradictions.size == contradictions.size
     and (every i, problem in contradictions {
       @contradictions[i].facings == problem.facings
         and @contradictions[i].rules == problem.sentences()
     })
     and (every problem in problems {
-      problem.fault is not :gap(_) or any entry in @missing_alternates { entry.tells_of(problem) }
+      problem.fault is not :gap(_, _)
+        or any entry in @missing_alternates { entry.tells_of(problem) }
     })
     and (every entry in @missing_alternates {
       any problem in problems { entry.tells_of(problem) }
@@ -91,9 +94,9 @@ spec fn Report.tells_of(self, problems: [OutfitProblem]) -> Bool {
 }
 
 spec fn MissingEntry.tells_of(self, problem: OutfitProblem) -> Bool {
-  problem.fault is :gap(gap)
-    and (@tag, @item, @part) == (gap.tag, gap.item_name, gap.part)
-    and (@version, @needed_by) == (gap.request.alternate, gap.request.asker)
+  problem.fault is :gap(gap, asker)
+    and (@tag, @item, @part) == (gap.owner.tag, gap.owner.name, gap.part)
+    and (@version, @needed_by) == (gap.alternate, asker)
     and @facings == problem.facings
 }
 
@@ -118,13 +121,13 @@ spec fn LayerEntry.lists(self, layer: Fitted, place: Int) -> Bool {
 }
 
 fn missing_entry(problem: OutfitProblem) -> MissingEntry? {
-  :gap(gap) = problem.fault else return none
+  :gap(gap, asker) = problem.fault else return none
   MissingEntry {
-    tag: gap.tag,
-    item: gap.item_name,
+    tag: gap.owner.tag,
+    item: gap.owner.name,
     part: gap.part,
-    version: gap.request.alternate,
-    needed_by: gap.request.asker,
+    version: gap.alternate,
+    needed_by: asker,
     facings: problem.facings,
   }
 }
@@ -169,8 +172,7 @@ fn layer_entry(layer: Fitted, place: Int) -> LayerEntry {
 pub fn Report.as_json(self) -> Text { json.pretty(json.encode(self)) }
 
 pub fn Report.as_text(self) -> Text {
-  contradictions =
-    @contradictions.map(it => "{it.rules.join(" ")} ({facings_in_words(it.facings)})")
+  contradictions = @contradictions.map(it => with_facings(it.rules, it.facings))
   var text = "Share code: {@share_code}\n"
   text += section("Contradictions", contradictions)
   text += section("Missing alternates", @missing_alternates.map(missing_line))
@@ -188,12 +190,9 @@ pub fn Report.as_text(self) -> Text {
   text
 }
 
-pub fn section(title: Str, lines: [Text]) -> Text {
-  if lines.is_empty() { "\n{title}: none\n" } else { "\n{title}:\n  {lines.join("\n  ")}\n" }
-}
-
 fn missing_line(entry: MissingEntry) -> Text {
-  "{entry.item}: {entry.part.label()}, {entry.version}, for {entry.needed_by} ({facings_in_words(entry.facings)})"
+  words = "{entry.item}: {entry.part.label()}, {entry.version}, for {entry.needed_by}"
+  with_facings([words], entry.facings)
 }
 
 fn layer_line(entry: LayerEntry) -> Text {

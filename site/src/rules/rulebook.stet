@@ -10,6 +10,13 @@ pub RuleId is Json
 
 pub data Ruling { id: RuleId, author: Text, is_on: Bool }
 
+// The artist's own rules that are switched on.
+pub fn added_among(rulings: [Ruling]) -> List<Ruling> {
+  rulings.filter(it => it.is_on and it.id.owner is none)
+}
+
+pub fn switched_off_among(rulings: [Ruling]) -> List<Ruling> { rulings.filter(it => not it.is_on) }
+
 pub data Rulebook { added: List<Rule> = [], switched_off: List<RuleId> = [] }
 pub Rulebook is Json
 

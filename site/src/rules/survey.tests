@@ -1,5 +1,5 @@
 import ./checklist { Checklist }
-import ./outfit_problem { facings_in_words, step_sentence }
+import ./wording { facings_in_words, step_sentence }
 import ./item { Art, Layer, Rule }
 import ./outfit { Tag }
 import ./rig { Slot }

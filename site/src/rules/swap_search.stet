@@ -2,10 +2,11 @@
 // the layer's owner and the items that ask are nearly always enough to try.
 import ./fitting { is_in_sight, lacks_alternate }
 import ./item { Item, Layer }
-import ./wardrobe_problem { Dispute, Drawing, WardrobeProblem, Named, Sample, Wish, named }
+import ./problem { Gap, Named, named }
 import ./rack { Rack, can_meet, is_among, outfit_of, without_body }
 import ./rig { Facing, Part }
 import ./spot { Spot }
+import ./wardrobe_problem { Dispute, Sample, WardrobeProblem, Wish }
 
 part proofs/swap_search
 
@@ -78,14 +79,8 @@ fn drawing_of(
   }
 
   sample = Sample { outfit: outfit_of([owner, first]), facing: try facings.first() }
-  drawing = Drawing {
-    owner: named(owner),
-    part: layer.part,
-    alternate: wanted,
-    askers: alike.map(named),
-  }
-
-  WardrobeProblem { fault: :drawing(drawing), facings, sample }
+  gap = Gap { owner: named(owner), part: layer.part, alternate: wanted }
+  WardrobeProblem { fault: :gap(gap, alike.map(named)), facings, sample }
 }
 
 // The rows for the asker at `at` among the part's, with one for each later asker that it can

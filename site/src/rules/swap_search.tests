@@ -1,4 +1,4 @@
-import ./outfit_problem { facings_in_words }
+import ./wording { facings_in_words }
 import ./outfit { Outfit }
 import ./samples { hair_swapper, hood, long_hair, sample, sample_art }
 import ./small_worlds { World, random_world, with_one_off, world_of }
@@ -74,7 +74,7 @@ fn sightings(world: World, outfit: Outfit) -> List<Sighting> {
 fn row_and_items(problem: WardrobeProblem) -> (Text, List<Named>) {
   match problem.fault {
     :rule_loop(_) => panic("loops are found elsewhere")
-    :drawing(it) => ("{it.owner.tag} {it.part.name} {it.alternate}", it.askers)
+    :gap(it, askers) => ("{it.owner.tag} {it.part.name} {it.alternate}", askers)
     :dispute(it) => {
       wishes = [it.first, it.second].map(wish => "{wish.asker.tag} {wish.alternate}")
       ("{it.part.name} {wishes.sorted().join(", ")}", it.owners)

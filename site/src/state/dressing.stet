@@ -6,7 +6,7 @@ import ../examples
 import ../rules/dyes { Dye, Skin }
 import ../rules/outfit_problem { find_problems }
 import ../rules/item { Item }
-import ../rules/wardrobe_problem { in_words, named }
+import ../rules/wording { in_words }
 import ../rules/outfit { Outfit }
 import ../rules/pairs { rival_slots, with_item_on }
 import ../rules/rig { Slot }
@@ -31,8 +31,9 @@ pub fn put_on(item: Item) {
     .filter_map(slot => studio.wardrobe.item_in(@outfit, slot))
   wear(with_item_on(item, @outfit, studio.wardrobe))
   if not rivals.is_empty() {
+    names = rivals.map(rival => rival.name)
     verb = if rivals.size == 1 { "is" } else { "are" }
-    toasts.show("Took off {in_words(rivals.map(named))}, which {verb} never worn with {item.name}.")
+    toasts.show("Took off {in_words(names)}, which {verb} never worn with {item.name}.")
   }
 }
 

@@ -4,7 +4,7 @@ import widgets/dialog
 import widgets/toasts
 import ../rules/after_saving { Effect, effect_of_saving }
 import ../rules/drafts
-import ../rules/outfit_problem { Gap }
+import ../rules/problem { Gap }
 import ../rules/item { Item }
 import ../rules/outfit { Outfit, Tag }
 import ./dressing
@@ -34,7 +34,7 @@ pub action draw(gap: Gap, item: Item, sample: Outfit? = none) {
   restart if running
 
   stub = drafts.with_stub(drafts.text_to_edit(item), gap)
-  open(gap.tag, stub.above + stub.below, sample: sample)
+  open(gap.owner.tag, stub.above + stub.below, sample: sample)
   await next_draw()
 
   // The browser scrolls to the caret when the field gets the focus, so the caret has to go first.

@@ -1,5 +1,7 @@
 import icons { Icon }
-import ../rules/outfit_problem { OutfitProblem, ruling_sentence, step_sentence }
+import ../rules/outfit_problem { OutfitProblem }
+import ../rules/rulebook { switched_off_among }
+import ../rules/wording { ruling_sentence, step_sentence }
 import ../state/workshop
 import ../state/camera
 import ../state/dressing
@@ -8,7 +10,7 @@ import ../state/studio
 pub view ProblemList() {
   live contradictions = dressing.problems.count(problem => problem.is_contradiction())
   live gaps = dressing.problems.size - @contradictions
-  live rules_off = dressing.figure.rulings.count(ruling => not ruling.is_on)
+  live rules_off = switched_off_among(dressing.figure.rulings).size
 
   <div class="problems" tabindex="-1">
     <p class="verdict" class.fits={dressing.problems.is_empty()} role="status">
@@ -31,7 +33,7 @@ pub view ProblemList() {
 view ProblemCard(problem: OutfitProblem) {
   <article class="problem" class.contradiction={problem.is_contradiction()}>
     <header>
-      <h2>{problem.title()}</h2>
+      <h2>{problem.kind().title}</h2>
       for facing in problem.facings {
         <button
           class="link"
@@ -67,9 +69,9 @@ view ProblemCard(problem: OutfitProblem) {
         :dispute(
           _, _,
         ) => "It can only be one, so it stays red until an item comes off or is changed."
-        :gap(gap) => {
+        :gap(gap, _) => {
           "Until it's drawn, it shows in magenta. "
-          if studio.wardrobe.items.get(gap.tag) is some(item) {
+          if studio.wardrobe.items.get(gap.owner.tag) is some(item) {
             <button class="link" on.click={workshop.draw(gap, item)}>"Draw it"</button>
           }
         }

@@ -1,6 +1,6 @@
 // The layering rules that bear on the outfit, and a form for adding one.
 import icons { Icon }
-import ../rules/outfit_problem { ruling_sentence }
+import ../rules/wording { ruling_sentence }
 import ../rules/item { Relation, Rule }
 import ../rules/rig { Facing, Part }
 import ../rules/rulebook { Ruling }

@@ -3,7 +3,7 @@ import icons { Icon }
 import extra/data_table
 import ../rules/check_report { CheckReport }
 import ../rules/checklist { Checklist, Scope }
-import ../rules/outfit_problem { facings_in_words }
+import ../rules/wording { facings_in_words }
 import ../rules/wardrobe_problem { WardrobeProblem }
 import ../state/camera
 import ../state/checking
@@ -19,7 +19,7 @@ pub Row is fields.Fields
 fn row_of(position: Int, problem: WardrobeProblem) -> Row {
   Row {
     position,
-    kind: problem.fault.title(),
+    kind: problem.fault.kind().title,
     details: problem.fault.sentences().join(" "),
     facings: facings_in_words(problem.facings),
   }
@@ -76,12 +76,8 @@ pub view SurveyDialog() {
 
 view Actions(problem: WardrobeProblem) {
   <div class="actions">
-    if problem.fault is :drawing(drawing)
-        and studio.wardrobe.items.get(drawing.owner.tag) is some(item) {
-      <button
-        class="small"
-        on.click={workshop.draw(drawing.gap(), item, sample: copy problem.sample.outfit)}
-      >
+    if problem.fault is :gap(gap, _) and studio.wardrobe.items.get(gap.owner.tag) is some(item) {
+      <button class="small" on.click={workshop.draw(gap, item, sample: copy problem.sample.outfit)}>
         "Draw it"
       </button>
     }

@@ -3,7 +3,8 @@ import router
 import extra/code_view
 import ../rules/drafts { judge }
 import ../rules/figure { Figure }
-import ../rules/outfit_problem { facings_in_words, find_problems }
+import ../rules/outfit_problem { find_problems }
+import ../rules/wording { with_facings }
 import ../rules/item { Item }
 import ../rules/outfit { Outfit, Worn }
 import ../rules/pairs { with_item_on }
@@ -126,8 +127,8 @@ view Preview(figure: Figure) {
     </div>
     for i, problem in find_problems(@stacks) key i {
       <p>
-        <strong>"{problem.title()}. "</strong>
-        "{problem.sentences().join(" ")} ({facings_in_words(problem.facings)})"
+        <strong>"{problem.kind().title}. "</strong>
+        {with_facings(problem.sentences(), problem.facings)}
       </p>
     }
   </div>

@@ -25,11 +25,11 @@ spec fn asks_for(
   asker: Frozen<Item>,
   facing: Facing,
 ) -> Bool {
-  row.fault is :drawing(drawing)
-    and drawing.owner == named(owner)
-    and drawing.part == layer.part
-    and drawing.alternate == wanted
-    and drawing.askers.has(named(asker))
+  row.fault is :gap(gap, askers)
+    and gap.owner == named(owner)
+    and gap.part == layer.part
+    and gap.alternate == wanted
+    and askers.has(named(asker))
     and row.facings.has(facing)
 }
 
