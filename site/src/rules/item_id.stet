@@ -3,7 +3,7 @@
 import codec
 import sha256
 import ./outfit { Tag }
-import ./shape_text { Mistake }
+import ./mistake { Mistake }
 
 // There are twelve million of these, such as K7Q2M. In a share code, the digit tells one from a
 // tag, and the letter before it tells one from the check digits.

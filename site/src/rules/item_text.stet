@@ -12,10 +12,10 @@
 import ./dyes { Dye }
 import ./item { Art, BadLine, Item, Layer, Relation, Rule }
 import ./item_id { read_id_line }
+import ./mistake { Mistake, not_one_of }
 import ./outfit { Tag }
-import ./path_data { check_path }
 import ./rig { Facing, Part, Slot }
-import ./shape_text { Mistake, not_one_of, read_shape }
+import ./shape_text { read_shapes }
 
 // The art under one `layer` line, which may serve several parts and versions.
 data Drawing { parts: List<Part>, versions: List<Text>, art: Art = Art {} }
@@ -171,15 +171,13 @@ fn Draft.draw(edit self, views: Str, shape: Str, number: Size) {
   }
 
   facings = read_facings(views.words().list())
-  shapes = if shape.trim() == "nothing" { [] } else { read_shape(shape.words().list()) }
-  if @item.broken_path is none and shapes.first() is some(drawn) {
-    check_path(drawn.path) catch mistake {
-      @item.broken_path = BadLine { number, message: mistake.message }
-    }
+  shapes = read_shapes(shape.words().list())
+  if @item.broken_path is none and shapes.path_flaw is some(flaw) {
+    @item.broken_path = BadLine { number, message: flaw.message }
   }
 
   for facing in facings {
-    @drawings[@drawings.size - 1].art.views.get_or_insert(facing, []).extend(shapes)
+    @drawings[@drawings.size - 1].art.views.get_or_insert(facing, []).extend(shapes.list)
   }
 }
 
