@@ -1,7 +1,8 @@
 // An item is some layers of art, and what it asks of the layers around it.
 import json { Json }
 import ./dyes { Dye }
-import ./item_id { IdLine, ItemId }
+import ./id_line { IdLine }
+import ./item_id { ItemId }
 import ./outfit { Tag }
 import ./rig { Facing, Part, Slot }
 

@@ -1,6 +1,9 @@
-import ./drafts { judge, text_to_edit }
+import ./drafts { judge }
+import ./id_line { id_line_text }
 import ./item { Item }
 import ./item_text { read_item }
+import ./opening_text { text_to_edit }
+import ./outfit { Tag }
 import ./wardrobe { Wardrobe }
 
 const pirate = "item XHAT Pirate hat\nslot head"

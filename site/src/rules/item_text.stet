@@ -10,12 +10,13 @@
 //     layer hat
 //       front back: dye oval 0 84 48 46
 import ./dyes { Dye }
+import ./id_line { read_id_line }
 import ./item { Art, BadLine, Item, Layer, Relation, Rule }
-import ./item_id { read_id_line }
 import ./mistake { Mistake, not_one_of }
 import ./outfit { Tag }
 import ./rig { Facing, Part, Slot }
 import ./shape_text { read_shapes }
+import ./text_line { without_comment }
 
 // The art under one `layer` line, which may serve several parts and versions.
 data Drawing { parts: List<Part>, versions: List<Text>, art: Art = Art {} }
@@ -38,8 +39,9 @@ pub fn read_item(source: Str) -> Item {
 
   var draft: Draft? = none
   for index, line in source.lines() {
-    if line.is_blank() or line.trim().starts_with("#") { continue }
-    read_line(edit draft, line, index + 1) catch mistake {
+    meant = without_comment(line)
+    if meant.is_blank() { continue }
+    read_line(edit draft, meant, index + 1) catch mistake {
       fail BadLine { number: index + 1, message: mistake.message }
     }
   }
@@ -52,22 +54,22 @@ pub fn read_item(source: Str) -> Item {
 
 const heading_help = "Start with “item”, a tag of four capitals and a name, as in “item HOOD Hood”."
 
+// `line` has lost its comment, so a colon can only be a shape's, or else part of the item's name.
 fn read_line(edit draft: Draft?, line: Str, number: Size) {
-  words = line.words().list()
   if edit draft is some(begun) {
-    meant = if words is ["layer", ..] { before_comment(words) } else { words[..] }
-    if meant.any(word => word.has(':')) and line.cut(':') is (views, some(shape)) {
-      begun.draw(views, shape, number)
-    } else {
-      begun.declare(meant)
+    match line.cut(':') {
+      (views, some(shape)) => begun.draw(views, shape, number)
+      (_, none) => begun.declare(line.words().list())
     }
-
-    return
+  } else {
+    draft = Draft { item: read_heading(line.words().list()) }
   }
+}
 
+fn read_heading(words: [Str]) -> Item {
   ["item", word, _, ..] = words else fail Mistake { message: heading_help }
   tag = Tag.of(word) else fail Mistake { message: heading_help }
-  draft = Draft { item: Item { tag, name: words[2..].join(" "), slot: :top, dye: :linen } }
+  Item { tag, name: words[2..].join(" "), slot: :top, dye: :linen }
 }
 
 fn Draft.declare(edit self, words: [Str]) {
@@ -153,16 +155,6 @@ fn Draft.begin_layer(edit self, words: [Str]) {
   }
 
   @drawings.push(Drawing { parts, versions })
-}
-
-// Any word can name an alternate, so a `layer` line has to tell where a comment starts. The word
-// after “as” is always a name, even if it's “#2”.
-pub fn before_comment(words: [Str]) -> [Str] {
-  for at in 1..words.size {
-    if words[at].starts_with("#") and words[at - 1] != "as" { return words[..at] }
-  }
-
-  words
 }
 
 fn Draft.draw(edit self, views: Str, shape: Str, number: Size) {

@@ -3,10 +3,12 @@ import browser
 import widgets/dialog
 import widgets/toasts
 import ../rules/after_saving { Effect, effect_of_saving }
-import ../rules/drafts
-import ../rules/problem { Gap }
+import ../rules/drafts { judge }
 import ../rules/item { Item }
+import ../rules/opening_text { starter_text, text_to_edit }
 import ../rules/outfit { Outfit, Tag }
+import ../rules/problem { Gap }
+import ../rules/stub { with_stub }
 import ./dressing
 import ./saves
 import ./studio
@@ -21,10 +23,10 @@ pub var job: Job? = none
 pub fn start_new() {
   var tag = "X"
   for _ in 0..3 { tag.push('A' + u8(Random.below(26))) }
-  @job = Job { revising: none, first_text: drafts.starter_text(tag) }
+  @job = Job { revising: none, first_text: starter_text(tag) }
 }
 
-pub fn revise(item: Item) { open(item.tag, drafts.text_to_edit(item)) }
+pub fn revise(item: Item) { open(item.tag, text_to_edit(item)) }
 
 fn open(tag: Tag, text: Str, sample: Outfit? = none) {
   @job = Job { revising: tag, first_text: text, seen: saves.text_of(tag), sample }
@@ -33,7 +35,7 @@ fn open(tag: Tag, text: Str, sample: Outfit? = none) {
 pub action draw(gap: Gap, item: Item, sample: Outfit? = none) {
   restart if running
 
-  stub = drafts.with_stub(drafts.text_to_edit(item), gap)
+  stub = with_stub(text_to_edit(item), gap)
   open(gap.owner.tag, stub.above + stub.below, sample: sample)
   await next_draw()
 
@@ -51,7 +53,7 @@ pub action save(text: Text) {
   var seen = begun.seen
   loop {
     // The wardrobe may have changed while a question was open.
-    :accepted(item, _) = drafts.judge(text, begun.revising, studio.wardrobe) else return
+    :accepted(item, _) = judge(text, begun.revising, studio.wardrobe) else return
     effect = effect_of_saving(item, studio.wardrobe, dressing.outfit, begun.sample is none)
     match saves.save_item(item, seen) {
       :saved => return finish(item, effect)

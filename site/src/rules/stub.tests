@@ -1,4 +1,5 @@
-import ./item { Layer }
+import ./item { Item, Layer }
+import ./item_text { read_item }
 import ./problem { Named }
 import ./rig { Facing, Part }
 
