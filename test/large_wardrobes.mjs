@@ -18,13 +18,13 @@ const copies = builtIn.flatMap(text => [2, 3, 4, 5, 6, 7, 8].map(
 ));
 
 // Every copy of an item on the left is never worn with any copy of the one on the right. Each item
-// also has one rival of its own, so that none can stand for another.
+// is also in one pair of its own, so that none can stand for another.
 const forbidden = { Hood: "Ruff", Quiver: "Fur cloak", Sash: "Tabard" };
 const everything = [...builtIn, ...copies];
 const tagOf = text => text.slice(5, 9), kindOf = text => text.match(/^item \w+ (.*?)( \d)?\n/)[1];
 const paired = everything.map((text, at) => {
-  const rivals = everything.filter(other => kindOf(other) === forbidden[kindOf(text)]);
-  return `${text}\nnever with ${[...rivals, everything[(at + 100) % everything.length]].map(tagOf).join(" ")}`;
+  const others = everything.filter(other => kindOf(other) === forbidden[kindOf(text)]);
+  return `${text}\nnever with ${[...others, everything[(at + 100) % everything.length]].map(tagOf).join(" ")}`;
 });
 
 // The rules run round these eleven parts, which only ten slots can supply. No outfit has the loop,

@@ -59,8 +59,8 @@ pub fn surprise(wardrobe: Wardrobe, seed: u64) -> Outfit {
   var dice = random.new(seed)
   var outfit = Outfit { skin: Skin.all[dice.below(Skin.all.size)] }
 
-  // What's picked first keeps its rivals out. In a fixed order, a hat that goes with no hair would
-  // never turn up.
+  // What's picked first keeps out the other half of any pair. In a fixed order, a hat that goes
+  // with no hair would never turn up.
   var slots: List<Slot> = Slot.all
   if wardrobe.items.any((_, item) => not item.never_with.is_empty()) { dice.shuffle(edit slots) }
   for slot in slots {

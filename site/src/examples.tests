@@ -39,12 +39,12 @@ test "a surprise has no pair, though each of its items turns up" {
     ("HELM", ["LONG", "BRAD", "PONY", "CROP", "CURL"]),
     ("LAMP", ["SWRD", "TUNC"]),
   ]
-  (tag, rivals) = cases[each(0..3)]
-  outfits = surprises_where(tag, rivals)
+  (tag, others) = cases[each(0..3)]
+  outfits = surprises_where(tag, others)
   expect outfits.any(tags => tags.has(tag))
-  for rival in rivals {
-    expect outfits.any(tags => tags.has(rival))
-    expect not outfits.any(tags => tags.has(tag) and tags.has(rival))
+  for other in others {
+    expect outfits.any(tags => tags.has(other))
+    expect not outfits.any(tags => tags.has(tag) and tags.has(other))
   }
 }
 

@@ -78,7 +78,7 @@ test "an item takes off all that it names, in one line or in two" {
   expect code_on(tab) == "SKIN1-HOOD3-RUFF9-48"
 }
 
-test "what's stowed comes off too, and takes its rival off when it's put on" {
+test "what's stowed comes off too, and takes the other off when it's put on" {
   set_time_limit(120s)
   tab = open_tab("/")
   add_lines(tab, "Extras", "Cape", "never with SWRD")

@@ -3,7 +3,7 @@ import ./fitting { Piece }
 import ./item { Item }
 import ./pairs { pairs_among }
 import ./problem { Named, named, names_of }
-import ./rack { in_rack_order }
+import ./pool { in_check_order }
 import ./rulebook { Rulebook, Ruling, added_among, switched_off_among }
 import ./survey { Progress }
 import ./wardrobe { Wardrobe }
@@ -66,7 +66,7 @@ pub data Scope {
 }
 
 pub fn Scope.new(body: Frozen<Item>, wardrobe: Wardrobe, rulebook: Rulebook) -> Scope {
-  items = in_rack_order(wardrobe)
+  items = in_check_order(wardrobe)
   rulings = rulebook.rulings((items + [body]).map(item => Piece { item, dye: item.dye }))
   Scope {
     retired: items.filter(item => item.is_retired).map(named),

@@ -19,9 +19,9 @@ import ./shape_text { read_shapes }
 import ./text_line { without_comment }
 
 // The art under one `layer` line, which may serve several parts and versions.
-data Drawing { parts: List<Part>, versions: List<Text>, art: Art = Art {} }
+data LayerBlock { parts: List<Part>, versions: List<Text>, art: Art = Art {} }
 
-data Draft { item: Item, slot: Slot? = none, drawings: List<Drawing> = [] }
+data ItemSoFar { item: Item, slot: Slot? = none, blocks: List<LayerBlock> = [] }
 
 // Each item in a file starts at its `item` line.
 pub fn read_items(text: Str) -> List<Item> {
@@ -37,32 +37,32 @@ pub fn read_items(text: Str) -> List<Item> {
 pub fn read_item(source: Str) -> Item {
   claim if succeeds { result.source == source }
 
-  var draft: Draft? = none
+  var so_far: ItemSoFar? = none
   for index, line in source.lines() {
     meant = without_comment(line)
     if meant.is_blank() { continue }
-    read_line(edit draft, meant, index + 1) catch mistake {
+    read_line(edit so_far, meant, index + 1) catch mistake {
       fail BadLine { number: index + 1, message: mistake.message }
     }
   }
 
-  finished = draft else fail BadLine { number: 1, message: heading_help }
+  finished = so_far else fail BadLine { number: 1, message: heading_help }
   slot = finished.slot
     else fail BadLine { number: 1, message: "Give the item a slot, as in “slot head”." }
-  Item { ..finished.item, slot, layers: layers_of(finished.drawings), source }
+  Item { ..finished.item, slot, layers: layers_of(finished.blocks), source }
 }
 
 const heading_help = "Start with “item”, a tag of four capitals and a name, as in “item HOOD Hood”."
 
 // `line` has lost its comment, so a colon can only be a shape's, or else part of the item's name.
-fn read_line(edit draft: Draft?, line: Str, number: Size) {
-  if edit draft is some(begun) {
+fn read_line(edit so_far: ItemSoFar?, line: Str, number: Size) {
+  if edit so_far is some(begun) {
     match line.cut(':') {
       (views, some(shape)) => begun.draw(views, shape, number)
       (_, none) => begun.declare(line.words().list())
     }
   } else {
-    draft = Draft { item: read_heading(line.words().list()) }
+    so_far = ItemSoFar { item: read_heading(line.words().list()) }
   }
 }
 
@@ -72,7 +72,7 @@ fn read_heading(words: [Str]) -> Item {
   Item { tag, name: words[2..].join(" "), slot: :top, dye: :linen }
 }
 
-fn Draft.declare(edit self, words: [Str]) {
+fn ItemSoFar.declare(edit self, words: [Str]) {
   match words {
     ["slot", word] =>
       @slot = Slot.from_name(word) else fail not_one_of(word, "slot", Slot.all.map(it => it.name))
@@ -100,7 +100,7 @@ fn Draft.declare(edit self, words: [Str]) {
   }
 }
 
-fn Draft.add_swap(edit self, words: [Str]) {
+fn ItemSoFar.add_swap(edit self, words: [Str]) {
   (parts, [alternate]) = split_at_word(words, "for")
     else fail Mistake { message: "Write a swap as “swap back_hair for tucked”." }
   if alternate == "plain" {
@@ -116,7 +116,7 @@ fn Draft.add_swap(edit self, words: [Str]) {
   }
 }
 
-fn Draft.add_never_with(edit self, words: [Str]) {
+fn ItemSoFar.add_never_with(edit self, words: [Str]) {
   ["with", _, ..] = words
     else fail Mistake { message: "Write “never with” and a tag or more, as in “never with RUFF”." }
   for word in words[1..] {
@@ -145,7 +145,7 @@ fn read_rule(words: [Str]) -> Rule {
   }
 }
 
-fn Draft.begin_layer(edit self, words: [Str]) {
+fn ItemSoFar.begin_layer(edit self, words: [Str]) {
   (part_words, version_words) = split_at_word(words, "as")
   parts = read_parts(part_words)
   versions: List<Text> = if version_words.is_empty() {
@@ -154,11 +154,11 @@ fn Draft.begin_layer(edit self, words: [Str]) {
     version_words.map(word => "{word}")
   }
 
-  @drawings.push(Drawing { parts, versions })
+  @blocks.push(LayerBlock { parts, versions })
 }
 
-fn Draft.draw(edit self, views: Str, shape: Str, number: Size) {
-  if @drawings.is_empty() {
+fn ItemSoFar.draw(edit self, views: Str, shape: Str, number: Size) {
+  if @blocks.is_empty() {
     fail Mistake { message: "Put a “layer” line above the first shape." }
   }
 
@@ -169,24 +169,24 @@ fn Draft.draw(edit self, views: Str, shape: Str, number: Size) {
   }
 
   for facing in facings {
-    @drawings[@drawings.size - 1].art.views.get_or_insert(facing, []).extend(shapes.list)
+    @blocks[@blocks.size - 1].art.views.get_or_insert(facing, []).extend(shapes.list)
   }
 }
 
-fn layers_of(drawings: [Drawing]) -> List<Layer> {
+fn layers_of(blocks: [LayerBlock]) -> List<Layer> {
   blank = Frozen.of(Art {})
   var layers = Map<Part, Layer>()
-  for drawing in drawings {
-    for part in drawing.parts {
+  for block in blocks {
+    for part in block.parts {
       edit layer = layers.get_or_insert(part, Layer { part, plain: blank })
-      for version in drawing.versions {
+      for version in block.versions {
         edit art = if version == "plain" {
           layer.plain
         } else {
           layer.alternates.get_or_insert(version, blank)
         }
 
-        art = overlaid(art, drawing.art)
+        art = overlaid(art, block.art)
       }
     }
   }

@@ -4,7 +4,7 @@
 // later attempt makes all of those again.
 import ./fitting { is_in_sight }
 import ./item { Item }
-import ./rack { can_meet, do_clash }
+import ./pool { can_meet, do_clash }
 import ./rig { Part, Slot }
 import ./tangle { Tangle }
 
@@ -82,7 +82,7 @@ fn Hunt.position_after(self, choices: [Choice], tangle: Tangle) -> Position {
   var may_wear = tangle.items.map(item => is_free[Int(item.slot)])
   for item in worn {
     may_wear[item] = true
-    for rival in tangle.rivals[item] { may_wear[rival] = false }
+    for other in tangle.never_with[item] { may_wear[other] = false }
   }
 
   // A loop passes each of its parts just once.

@@ -10,7 +10,7 @@ part proofs/ordering
 pub data Ordering { order: List<Size>, loops: List<List<Link>> }
 
 // The layer `under` is to be drawn before the layer `over`, for a rule's sake or for their item's.
-data Pair { under: Size, over: Size }
+data Constraint { under: Size, over: Size }
 
 pub spec fn keeps(order: [Size], under: Size, over: Size) -> Bool {
   every later in 0..order.size {
@@ -22,36 +22,37 @@ pub spec fn is_behind(order: [Size], under: Size, over: Size) -> Bool {
   (order.find(under) else order.size) < (order.find(over) else order.size)
 }
 
-spec fn obeys(order: [Size], pairs: [Pair]) -> Bool {
-  every pair in pairs { is_behind(order, pair.under, pair.over) }
+spec fn obeys(order: [Size], constraints: [Constraint]) -> Bool {
+  every constraint in constraints { is_behind(order, constraint.under, constraint.over) }
 }
 
 // Whether these are two layers of one item, in their usual order.
-spec fn is_usual(pair: Pair, owners: [Tag]) -> Bool {
-  pair.under < pair.over < owners.size and owners[pair.under] == owners[pair.over]
+spec fn is_usual(constraint: Constraint, owners: [Tag]) -> Bool {
+  constraint.under < constraint.over < owners.size
+    and owners[constraint.under] == owners[constraint.over]
 }
 
 // Whether any two layers of one item that have their usual order in `other` have it in `order` too.
 pub spec fn is_as_usual_as(order: [Size], other: [Size], owners: [Tag]) -> Bool {
-  every pair: Pair {
-    if is_usual(pair, owners) and is_behind(other, pair.under, pair.over) {
-      is_behind(order, pair.under, pair.over)
+  every constraint: Constraint {
+    if is_usual(constraint, owners) and is_behind(other, constraint.under, constraint.over) {
+      is_behind(order, constraint.under, constraint.over)
     }
   }
 }
 
 // Whether every group of layers has one that can be drawn before the rest.
-spec fn can_be_sorted(pairs: [Pair]) -> Bool {
-  every group: List<Size> { group.is_empty() or has_a_bottom(group, pairs) }
+spec fn can_be_sorted(constraints: [Constraint]) -> Bool {
+  every group: List<Size> { group.is_empty() or has_a_bottom(group, constraints) }
 }
 
-spec fn has_a_bottom(group: [Size], pairs: [Pair]) -> Bool {
-  any layer in group { not is_held_up(layer, pairs, group) }
+spec fn has_a_bottom(group: [Size], constraints: [Constraint]) -> Bool {
+  any layer in group { not is_held_up(layer, constraints, group) }
 }
 
-spec fn is_closed(above: Set<Size>, pairs: [Pair]) -> Bool {
-  every pair in pairs {
-    if above.has(pair.under) { above.has(pair.over) }
+spec fn is_closed(above: Set<Size>, constraints: [Constraint]) -> Bool {
+  every constraint in constraints {
+    if above.has(constraint.under) { above.has(constraint.over) }
   }
 }
 
@@ -100,7 +101,7 @@ pub fn arrange(owners: [Tag], links: [Link]) -> Ordering {
 
   found = find_loops(links)
   undisputed = links.filter(link => not is_named(link, found))
-  ruled = undisputed.map(link => Pair { under: link.under, over: link.over })
+  ruled = undisputed.map(link => Constraint { under: link.under, over: link.over })
   prove every group: List<Size> { group.is_empty() or has_a_bottom(group, ruled) } by {
     undisputed_links_leave_a_bottom(group, ruled, undisputed, links)
   }
@@ -109,13 +110,13 @@ pub fn arrange(owners: [Tag], links: [Link]) -> Ordering {
   order = sort_layers(owners.size, ruled)
   if not turns_an_item_round(order, owners) { return Ordering { order, loops: found } }
 
-  pairs = with_usual_pairs(ruled, owners)
-  Ordering { order: sort_layers(owners.size, pairs), loops: found }
+  constraints = with_usual_constraints(ruled, owners)
+  Ordering { order: sort_layers(owners.size, constraints), loops: found }
 }
 
 fn turns_an_item_round(order: [Size], owners: [Tag]) -> Bool {
-  claim result or every pair: Pair {
-    if is_usual(pair, owners) { keeps(order, pair.under, pair.over) }
+  claim result or every constraint: Constraint {
+    if is_usual(constraint, owners) { keeps(order, constraint.under, constraint.over) }
   }
 
   for at, layer in order {
@@ -127,81 +128,88 @@ fn turns_an_item_round(order: [Size], owners: [Tag]) -> Bool {
 
 // Holds each layer over those of its own item that it usually covers, wherever that makes no loop.
 // The layers take turns from the front, so a nearer one wins if only one of two can be held.
-fn with_usual_pairs(ruled: [Pair], owners: [Tag]) -> List<Pair> {
+fn with_usual_constraints(ruled: [Constraint], owners: [Tag]) -> List<Constraint> {
   claim if can_be_sorted(ruled) { can_be_sorted(result) }
   claim never panics
   claim terminates
-  claim every pair in ruled { result.has(pair) }
-  claim every pair in result { ruled.has(pair) or is_usual(pair, owners) }
-  claim every pair: Pair {
-    if is_usual(pair, owners) { is_settled(pair, result) }
+  claim every constraint in ruled { result.has(constraint) }
+  claim every constraint in result { ruled.has(constraint) or is_usual(constraint, owners) }
+  claim every constraint: Constraint {
+    if is_usual(constraint, owners) { is_settled(constraint, result) }
   }
 
-  var pairs: List<Pair> = ruled
+  var constraints: List<Constraint> = ruled
   for over in reverse 0..owners.size {
-    invariant every pair: Pair {
-      if is_usual(pair, owners) and pair.over > over { is_settled(pair, pairs) }
+    invariant every constraint: Constraint {
+      if is_usual(constraint, owners) and constraint.over > over {
+        is_settled(constraint, constraints)
+      }
     }
 
-    invariant if can_be_sorted(ruled) { can_be_sorted(pairs) }
+    invariant if can_be_sorted(ruled) { can_be_sorted(constraints) }
 
-    forced_over = layers_over(over, pairs)
-    spec earlier = pairs
+    forced_over = layers_over(over, constraints)
+    spec earlier = constraints
     for under in 0..over {
-      invariant if can_be_sorted(ruled) { can_be_sorted(pairs) }
-      invariant is_closed(forced_over, pairs)
-      invariant every pair in earlier { pairs.has(pair) }
-      invariant every pair: Pair {
-        if is_usual(pair, owners) and pair.over == over and pair.under < under {
-          pairs.has(pair) or forced_over.has(pair.under)
+      invariant if can_be_sorted(ruled) { can_be_sorted(constraints) }
+      invariant is_closed(forced_over, constraints)
+      invariant every constraint in earlier { constraints.has(constraint) }
+      invariant every constraint: Constraint {
+        if is_usual(constraint, owners) and constraint.over == over and constraint.under < under {
+          constraints.has(constraint) or forced_over.has(constraint.under)
         }
       }
 
       if owners[under] == owners[over] and not forced_over.has(under) {
-        spec without = pairs
-        pairs.push(Pair { under, over })
-        proof a_pair_that_makes_no_loop(without, pairs, Pair { under, over }, forced_over)
+        spec without = constraints
+        constraints.push(Constraint { under, over })
+        proof a_constraint_that_makes_no_loop(
+          without,
+          constraints,
+          Constraint { under, over },
+          forced_over,
+        )
       }
     }
   }
 
-  pairs
+  constraints
 }
 
-// Whether `pair` is one of `pairs`, or else no order can keep it along with them.
-spec fn is_settled(pair: Pair, pairs: [Pair]) -> Bool {
-  pairs.has(pair) or every order: List<Size> {
-    if obeys(order, pairs) { not is_behind(order, pair.under, pair.over) }
+// Whether `constraint` is one of `constraints`, or else no order can keep it along with them.
+spec fn is_settled(constraint: Constraint, constraints: [Constraint]) -> Bool {
+  constraints.has(constraint) or every order: List<Size> {
+    if obeys(order, constraints) { not is_behind(order, constraint.under, constraint.over) }
   }
 }
 
-// Returns `bottom`, and each layer that a chain of pairs puts over it.
-fn layers_over(bottom: Size, pairs: [Pair]) -> Set<Size> {
+// Returns `bottom`, and each layer that a chain of constraints puts over it.
+fn layers_over(bottom: Size, constraints: [Constraint]) -> Set<Size> {
   claim every order: List<Size> {
-    if obeys(order, pairs) {
+    if obeys(order, constraints) {
       every layer in result { not is_behind(order, layer, bottom) }
     }
   }
 
-  claim result.has(bottom) and is_closed(result, pairs)
+  claim result.has(bottom) and is_closed(result, constraints)
   claim never panics
   claim terminates
 
   var reached = Set.of([bottom])
   loop {
-    decreases pairs.count(pair => not reached.has(pair.over))
+    decreases constraints.count(constraint => not reached.has(constraint.over))
 
     known = reached.size
     spec earlier = reached
-    for done, pair in pairs {
+    for done, constraint in constraints {
       invariant reached.size >= known and every layer in earlier { reached.has(layer) }
       invariant if reached.size == known {
-        identical(reached, earlier) and is_closed(earlier, pairs[..done])
+        identical(reached, earlier) and is_closed(earlier, constraints[..done])
       } else {
-        any other in pairs { reached.has(other.over) and not earlier.has(other.over) }
+        any other in constraints { reached.has(other.over) and not earlier.has(other.over) }
       }
 
-      if reached.has(pair.under) { reached.add(pair.over) }
+      if reached.has(constraint.under) { reached.add(constraint.over) }
     }
 
     if reached.size == known { return reached }
@@ -209,17 +217,22 @@ fn layers_over(bottom: Size, pairs: [Pair]) -> Set<Size> {
 }
 
 // Draws, each time, the first layer that has nothing left to go under it.
-fn sort_layers(count: Size, pairs: [Pair]) -> List<Size> {
-  proved require can_be_sorted(pairs)
+fn sort_layers(count: Size, constraints: [Constraint]) -> List<Size> {
+  proved require can_be_sorted(constraints)
   claim never panics
   claim terminates
   claim result.size == count and every layer in 0..count { result.has(layer) }
   claim is_permutation(result, range_list(0, count))
-  claim if every pair in pairs { pair.under < pair.over } { result == range_list(0, count) }
-  claim every pair in pairs { keeps(result, pair.under, pair.over) }
-  claim every pair: Pair {
-    if pair.under < count and pair.over < count and keeps(result, pair.under, pair.over) {
-      is_behind(result, pair.under, pair.over)
+  claim if every constraint in constraints { constraint.under < constraint.over } {
+    result == range_list(0, count)
+  }
+
+  claim every constraint in constraints { keeps(result, constraint.under, constraint.over) }
+  claim every constraint: Constraint {
+    if constraint.under < count
+        and constraint.over < count
+        and keeps(result, constraint.under, constraint.over) {
+      is_behind(result, constraint.under, constraint.over)
     }
   }
 
@@ -228,23 +241,23 @@ fn sort_layers(count: Size, pairs: [Pair]) -> List<Size> {
   while not waiting.is_empty() {
     invariant every layer in 0..count { order.has(layer) or waiting.has(layer) }
     invariant is_permutation(order + waiting, range_list(0, count))
-    invariant if every pair in pairs { pair.under < pair.over } {
+    invariant if every constraint in constraints { constraint.under < constraint.over } {
       order + waiting == range_list(0, count)
     }
 
     // Once a layer is drawn, nothing that belongs under it is still waiting.
-    invariant every pair in pairs {
-      if order.has(pair.over) { not waiting.has(pair.under) }
+    invariant every constraint in constraints {
+      if order.has(constraint.over) { not waiting.has(constraint.under) }
     }
 
-    at = waiting.find_where(layer => not is_held_up(layer, pairs, waiting))
-      else panic("pairs that have no loop always leave a layer free")
+    at = waiting.find_where(layer => not is_held_up(layer, constraints, waiting))
+      else panic("constraints that have no loop always leave a layer free")
     order.push(waiting.remove(at))
   }
 
   order
 }
 
-fn is_held_up(layer: Size, pairs: [Pair], waiting: [Size]) -> Bool {
-  pairs.any(pair => pair.over == layer and waiting.has(pair.under))
+fn is_held_up(layer: Size, constraints: [Constraint], waiting: [Size]) -> Bool {
+  constraints.any(constraint => constraint.over == layer and waiting.has(constraint.under))
 }

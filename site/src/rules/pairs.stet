@@ -5,10 +5,10 @@ import ./outfit { Outfit, Worn }
 import ./rig { Slot }
 import ./wardrobe { Wardrobe }
 
-pub fn are_rivals(a: Item, b: Item) -> Bool { a.never_with.has(b.tag) or b.never_with.has(a.tag) }
+pub fn are_a_pair(a: Item, b: Item) -> Bool { a.never_with.has(b.tag) or b.never_with.has(a.tag) }
 
 // Whether the outfit has, in this slot, something whose lines name the item or that the item's do.
-spec fn has_rival_in(slot: Slot, outfit: Outfit, item: Item, wardrobe: Wardrobe) -> Bool {
+spec fn is_paired_in(slot: Slot, outfit: Outfit, item: Item, wardrobe: Wardrobe) -> Bool {
   wardrobe.item_in(outfit, slot) is some(worn)
     and (item.never_with.has(worn.tag) or worn.never_with.has(item.tag))
 }
@@ -28,25 +28,25 @@ pub spec fn has_no_pair(outfit: Outfit, wardrobe: Wardrobe) -> Bool {
 }
 
 // The slots in which the outfit has something that the item is never worn with.
-pub fn rival_slots(item: Item, outfit: Outfit, wardrobe: Wardrobe) -> List<Slot> {
+pub fn slots_paired_with(item: Item, outfit: Outfit, wardrobe: Wardrobe) -> List<Slot> {
   claim every slot: Slot {
-    result.has(slot) == has_rival_in(slot, outfit, item, wardrobe)
+    result.has(slot) == is_paired_in(slot, outfit, item, wardrobe)
   }
 
-  Slot.all.filter(slot => wardrobe.item_in(outfit, slot) is some(worn) and are_rivals(item, worn))
+  Slot.all.filter(slot => wardrobe.item_in(outfit, slot) is some(worn) and are_a_pair(item, worn))
 }
 
 // What's on a slot's rack, and can be worn with all of the outfit.
 pub fn choices_for(slot: Slot, outfit: Outfit, wardrobe: Wardrobe) -> List<Frozen<Item>> {
   claim every item in result {
     identical(wardrobe.items.get(item.tag), some(item))
-      and every other: Slot { not has_rival_in(other, outfit, item, wardrobe) }
+      and every other: Slot { not is_paired_in(other, outfit, item, wardrobe) }
   }
 
   wardrobe.items.values().filter(
     item => item.slot == slot
       and not item.is_retired
-      and rival_slots(item, outfit, wardrobe).is_empty()
+      and slots_paired_with(item, outfit, wardrobe).is_empty()
   )
 }
 
@@ -58,7 +58,7 @@ pub proof fn a_choice_makes_no_pair(
   wardrobe: Wardrobe,
 ) {
   require has_no_pair(before, wardrobe) and identical(wardrobe.item_in(after, slot), some(item))
-  require every other: Slot { not has_rival_in(other, before, item, wardrobe) }
+  require every other: Slot { not is_paired_in(other, before, item, wardrobe) }
   require every other: Slot {
     other == slot or after.worn.get(other) == before.worn.get(other)
   }
@@ -70,10 +70,10 @@ pub fn with_item_on(item: Item, outfit: Outfit, wardrobe: Wardrobe) -> Outfit {
   claim result.skin == outfit.skin
   claim result.worn.get(item.slot) == Worn { tag: item.tag, dye: item.dye }
 
-  // The item's rivals come off, and nothing else changes.
+  // What the item is never worn with comes off, and nothing else changes.
   claim every slot: Slot {
     slot == item.slot
-      or if has_rival_in(slot, outfit, item, wardrobe) {
+      or if is_paired_in(slot, outfit, item, wardrobe) {
         not result.worn.has(slot)
       } else {
         result.worn.get(slot) == outfit.worn.get(slot)
@@ -90,7 +90,7 @@ pub fn with_item_on(item: Item, outfit: Outfit, wardrobe: Wardrobe) -> Outfit {
   }
 
   var dressed = copy outfit
-  slots = rival_slots(item, outfit, wardrobe)
+  slots = slots_paired_with(item, outfit, wardrobe)
   for done, slot in slots {
     invariant dressed.skin == outfit.skin
     invariant every it: Slot {
@@ -122,7 +122,7 @@ pub fn pairs_among(items: [Frozen<Item>]) -> List<(Size, Size)> {
     for second in first + 1..items.size {
       invariant has_pairs_before((first, second), pairs, items)
 
-      if are_rivals(items[first], items[second]) { pairs.push((first, second)) }
+      if are_a_pair(items[first], items[second]) { pairs.push((first, second)) }
     }
   }
 
@@ -133,12 +133,12 @@ spec fn has_pairs_before(end: (Int, Int), pairs: [(Size, Size)], items: [Frozen<
   (every pair in pairs {
     pair.0 < pair.1 < items.size
       and (pair.0 < end.0 or (pair.0 == end.0 and pair.1 < end.1))
-      and are_rivals(items[pair.0], items[pair.1])
+      and are_a_pair(items[pair.0], items[pair.1])
   })
     and (every at in 1..pairs.size { pairs[at - 1] < pairs[at] })
     and (every b in 0..items.size {
       every a in 0..b {
-        if (a < end.0 or (a == end.0 and b < end.1)) and are_rivals(items[a], items[b]) {
+        if (a < end.0 or (a == end.0 and b < end.1)) and are_a_pair(items[a], items[b]) {
           pairs.has((a, b))
         }
       }

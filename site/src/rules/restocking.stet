@@ -142,14 +142,14 @@ pub proof fn saving_grows_the_wardrobe(
 ) {
   claim if restock(stock, saved.over(older)) returns before
       and judge(text, revising, before.wardrobe) returns :accepted(item, _)
-      and after_saving(item, stock, saved, older) returns now {
+      and wardrobe_after_saving(item, stock, saved, older) returns now {
     now.grew_from(before.wardrobe)
       and now.holds(item)
       and now.differs_just_in(item.tag, before.wardrobe)
   }
 }
 
-fn after_saving(
+fn wardrobe_after_saving(
   item: Item,
   stock: Wardrobe,
   take saved: SavedItems,

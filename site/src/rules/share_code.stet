@@ -57,7 +57,7 @@ pub fn decode(code: Str, wardrobe: Wardrobe) -> Outfit {
     wardrobe.supplies(result) and is_just_what_it_says(result, code, wardrobe)
   }
 
-  dress(code_text.parse(code), wardrobe)
+  outfit_from(code_text.parse(code), wardrobe)
 }
 
 // Whether `code` is well spelled, and the outfit has its skin and its items, and nothing else.
@@ -94,7 +94,7 @@ spec fn wears_just(outfit: Outfit, listed: [Worn], wardrobe: Wardrobe) -> Bool {
     })
 }
 
-fn dress(choices: Choices, wardrobe: Wardrobe) -> Outfit {
+fn outfit_from(choices: Choices, wardrobe: Wardrobe) -> Outfit {
   spec listed = items_in(choices.groups)
   claim if can_be_worn(listed, wardrobe) and names_no_other_item(choices.groups, wardrobe) {
     succeeds
@@ -181,7 +181,9 @@ pub proof fn codes_travel(outfit: Outfit, theirs: Wardrobe, ours: Wardrobe) {
   prove code_text.parse(encode(outfit, theirs)) == choices
   prove wears_just(outfit, items_in(choices.groups), ours)
   prove can_be_worn(items_in(choices.groups), ours)
-  prove every slot: Slot { dress(choices, ours).worn.get(slot) == outfit.worn.get(slot) }
+  prove every slot: Slot {
+    outfit_from(choices, ours).worn.get(slot) == outfit.worn.get(slot)
+  }
 }
 
 pub proof fn old_codes_survive(outfit: Outfit, then: Wardrobe, now: Wardrobe) {

@@ -5,7 +5,7 @@ import ./item { Item }
 import ./loop_search { Hunt }
 import ./wardrobe_problem { WardrobeProblem, Sample }
 import ./outfit { Outfit }
-import ./rack { Rack, outfit_of }
+import ./pool { Pool, outfit_of }
 import ./rig { Facing, Part }
 import ./rulebook { Rulebook }
 import ./swap_search { find_disputes, find_drawings }
@@ -18,7 +18,7 @@ type Job = drawings(owner: Size) | disputes(part: Part, asker: Size) | tangle(Fa
 data Chase { lines: List<Line>, facing: Facing, hunt: Hunt }
 
 pub type Survey {
-  rack: Rack,
+  pool: Pool,
   wardrobe: Wardrobe,
   rulebook: Rulebook,
   jobs: Deque<Job>,
@@ -29,14 +29,14 @@ pub type Survey {
 }
 
 pub fn Survey.new(body: Frozen<Item>, wardrobe: Wardrobe, rulebook: Rulebook) -> Survey {
-  rack = Rack(body, wardrobe)
-  var jobs = Deque.of(List.filled_by(rack.items.size, owner => Job.drawings(owner)))
+  pool = Pool(body, wardrobe)
+  var jobs = Deque.of(List.filled_by(pool.items.size, owner => Job.drawings(owner)))
   for part in Part.all {
-    for asker in 0..rack.askers(part).size { jobs.push_back(:disputes(part, asker)) }
+    for asker in 0..pool.askers(part).size { jobs.push_back(:disputes(part, asker)) }
   }
 
   for facing in Facing.all { jobs.push_back(:tangle(facing)) }
-  Survey { rack, wardrobe, rulebook, jobs }
+  Survey { pool, wardrobe, rulebook, jobs }
 }
 
 pub data Progress { found: List<WardrobeProblem>, is_finished: Bool }
@@ -57,10 +57,10 @@ pub fn Survey.advance(edit self) -> Progress {
 
 fn Survey.work_on(edit self, take job: Job) -> List<WardrobeProblem> {
   match take job {
-    :drawings(owner) => return find_drawings(@rack.items[owner], @rack)
-    :disputes(part, asker) => return find_disputes(part, asker, @rack)
+    :drawings(owner) => return find_drawings(@pool.items[owner], @pool)
+    :disputes(part, asker) => return find_disputes(part, asker, @pool)
     :tangle(facing) => {
-      tangle = Tangle(@rack, @rulebook, facing)
+      tangle = Tangle(@pool, @rulebook, facing)
       for line, strand in tangle.strand_of {
         @jobs.push_back(:chase(Chase { lines: [line], facing, hunt: Hunt([strand]) }))
       }
@@ -122,7 +122,7 @@ fn Survey.row_for(self, lines: [Line], take outfit: Outfit) -> WardrobeProblem {
   // The figure has this card from that direction, and loses it if any item comes off.
   spec sample = result.sample
   claim result.fault is :rule_loop(steps)
-    and dress(@rack.body, sample.outfit, @wardrobe, @rulebook).stack(sample.facing).loops.has(steps)
+    and dress(@pool.body, sample.outfit, @wardrobe, @rulebook).stack(sample.facing).loops.has(steps)
   claim every slot, _ in sample.outfit.worn { not @has_card(lines, sample.outfit.without(slot)) }
 
   while outfit.worn.keys().first_where(slot => @has_card(lines, outfit.without(slot)))
@@ -149,5 +149,5 @@ fn Survey.card_for(self, lines: [Line], outfit: Outfit, facing: Facing) -> List<
 
 // The figure has the last word on which loops there are, and how they're told.
 fn Survey.cards_in(self, outfit: Outfit, facing: Facing) -> List<List<Step>> {
-  dress(@rack.body, outfit, @wardrobe, @rulebook).stack(facing).loops
+  dress(@pool.body, outfit, @wardrobe, @rulebook).stack(facing).loops
 }

@@ -26,7 +26,7 @@ test "an item that doesn't fit the bare body is listed once, by itself" {
   expect rows_of([long_hair(), corset]) == ["CORS: all directions"]
 }
 
-test "a pair is tried wherever its items are in the wardrobe" {
+test "two items are tried together wherever they are in the wardrobe" {
   sack = sample("SACK", :back, [:pack])
   expect rows_of([long_hair(), sack, hood()]) == ["LONG + HOOD: right, back, left"]
   expect rows_of([sack, hood(), long_hair()]) == ["LONG + HOOD: right, back, left"]
@@ -43,7 +43,7 @@ test "the artist's own rules are tried too" {
   expect rows_of([sample("SACK", :back, [:pack])], rulebook) == ["SACK: left"]
 }
 
-test "a loop isn't listed again for a pair that comes upon it at another rule" {
+test "a loop isn't listed again for two items that come upon it at another rule" {
   var gear = sample("GEAR", :armor, [:vest, :belt, :pack]), hair = sample("HAIR", :hair, [])
   for (part, other) in [(Part.vest, Part.belt), (:belt, :pack), (:pack, :vest)] {
     gear.rules.push(Rule { part, relation: :over, others: [other], facings: Facing.all })

@@ -4,13 +4,13 @@ import ./samples { hair_swapper, hood, long_hair, sample, sample_art }
 import ./small_worlds { World, random_world, with_one_off, world_of }
 
 fn rows_in(world: World) -> List<WardrobeProblem> {
-  rack = Rack(world.body, world.wardrobe)
+  pool = Pool(world.body, world.wardrobe)
   var problems = List<WardrobeProblem>()
   for part in Part.all {
-    for at in 0..rack.askers(part).size { problems += find_disputes(part, at, rack) }
+    for at in 0..pool.askers(part).size { problems += find_disputes(part, at, pool) }
   }
 
-  problems + rack.items.flat_map(owner => find_drawings(owner, rack))
+  problems + pool.items.flat_map(owner => find_drawings(owner, pool))
 }
 
 fn rows_for(items: [Item]) -> List<Text> {
@@ -39,9 +39,9 @@ test "a dispute is found where only a third item's alternate has any art" {
   var hair = sample("HAIR", :hair, [])
   hair.layers.push(Layer { part: :back_hair, plain: sample_art("", []) })
   hair.layers[0].alternates["lit"] = sample_art("lit", [:back])
-  pair = [hair, hood(), hair_swapper("RUFF", :neck, "pinned")]
-  expect rows_for(pair).is_empty()
-  expect rows_for(pair + [hair_swapper("LAMP", :back, "lit")])[0]
+  items = [hair, hood(), hair_swapper("RUFF", :neck, "pinned")]
+  expect rows_for(items).is_empty()
+  expect rows_for(items + [hair_swapper("LAMP", :back, "lit")])[0]
     == "HOOD wants back hair tucked, and RUFF wants it pinned, for HAIR. back: HAIR+HOOD+RUFF+LAMP"
 }
 

@@ -4,7 +4,7 @@ import ./figure { Step }
 import ./item { Item, Layer, Relation, Rule }
 import ./outfit { Tag }
 import ./pairs { pairs_among }
-import ./rack { Rack }
+import ./pool { Pool }
 import ./rig { Facing, Part, Slot }
 import ./rulebook { RuleId, Rulebook }
 
@@ -45,23 +45,23 @@ pub data Knot {
 
 // Items and strands go by their places in these lists. The body is item 0, and has the artist's
 // rules too. Of several items that are alike as far as these loops go, one stands for them all.
-// `rivals` has, for each item, those that it's never worn with.
+// `never_with` has, for each item, those that it's never worn with.
 pub data Tangle {
   facing: Facing,
   items: List<Frozen<Item>>,
-  rivals: List<List<Size>>,
+  never_with: List<List<Size>>,
   strands: List<Strand>,
   strand_of: Map<Line, Size>,
   knots: List<Knot>,
 }
 
-pub fn Tangle.new(rack: Rack, rulebook: Rulebook, facing: Facing) -> Tangle {
-  lines = looping(lines_in_force(rack, rulebook, facing), rack, facing)
+pub fn Tangle.new(pool: Pool, rulebook: Rulebook, facing: Facing) -> Tangle {
+  lines = looping(lines_in_force(pool, rulebook, facing), pool, facing)
   parts = Set.of(lines.map(line => line.lower()))
   var tangle = Tangle {
     facing,
     items: [],
-    rivals: [],
+    never_with: [],
     strands: [],
     strand_of: Map(),
     knots: Part.all.map(_ => Knot {}),
@@ -70,12 +70,12 @@ pub fn Tangle.new(rack: Rack, rulebook: Rulebook, facing: Facing) -> Tangle {
   var kinds = Map<Kind, Size>(), strands = Map<Strand, Size>()
   var by_owner = Map<Tag, List<Line>>()
   for line in lines {
-    by_owner.get_or_insert(line.owner else rack.body.tag, []).push(line)
+    by_owner.get_or_insert(line.owner else pool.body.tag, []).push(line)
   }
 
   // No loop calls for the other items, so their pairs needn't tell any two items apart.
-  rivals = rivals_among(
-    rack.items[1..].filter(
+  never_with = never_with_among(
+    pool.items[1..].filter(
       item => by_owner.has(item.tag)
         or not layers_among(item, parts, facing).is_empty()
         or item.swaps.any((part, _) => parts.has(part))
@@ -83,10 +83,14 @@ pub fn Tangle.new(rack: Rack, rulebook: Rulebook, facing: Facing) -> Tangle {
   )
 
   var number_of = Map<Tag, Size>()
-  for at, item in rack.items {
+  for at, item in pool.items {
     own = by_owner.get(item.tag) else []
     slot = if at == 0 { none } else { item.slot }
-    kind = Kind { ..kind_of(item, slot, own, parts, facing), rivals: rivals.get(item.tag) else [] }
+    kind = Kind {
+      ..kind_of(item, slot, own, parts, facing),
+      never_with: never_with.get(item.tag) else [],
+    }
+
     if not kinds.has(kind) { kinds[kind] = tangle.add_item(item, parts) }
     number_of[item.tag] = kinds[kind]
     for line in own {
@@ -96,19 +100,20 @@ pub fn Tangle.new(rack: Rack, rulebook: Rulebook, facing: Facing) -> Tangle {
     }
   }
 
-  tangle.rivals = kinds.keys().map(kind => Set.of(kind.rivals.map(tag => number_of[tag])).keys())
+  tangle.never_with =
+    kinds.keys().map(kind => Set.of(kind.never_with.map(tag => number_of[tag])).keys())
   tangle
 }
 
-// Each item's rivals, whichever of the two has the line.
-fn rivals_among(items: [Frozen<Item>]) -> Map<Tag, List<Tag>> {
-  var rivals = Map<Tag, List<Tag>>()
+// What each item is never worn with, whichever of the two has the line.
+fn never_with_among(items: [Frozen<Item>]) -> Map<Tag, List<Tag>> {
+  var never_with = Map<Tag, List<Tag>>()
   for (first, second) in pairs_among(items) {
-    rivals.get_or_insert(items[first].tag, []).push(items[second].tag)
-    rivals.get_or_insert(items[second].tag, []).push(items[first].tag)
+    never_with.get_or_insert(items[first].tag, []).push(items[second].tag)
+    never_with.get_or_insert(items[second].tag, []).push(items[first].tag)
   }
 
-  rivals
+  never_with
 }
 
 fn Tangle.add_item(edit self, item: Frozen<Item>, parts: Set<Part>) -> Size {
@@ -130,10 +135,10 @@ fn Tangle.add_strand(edit self, strand: Strand) -> Size {
   number
 }
 
-fn lines_in_force(rack: Rack, rulebook: Rulebook, facing: Facing) -> List<Line> {
+fn lines_in_force(pool: Pool, rulebook: Rulebook, facing: Facing) -> List<Line> {
   switched_off = Set.of(rulebook.switched_off)
   added = rulebook.added.map(rule => RuleId { owner: none, rule })
-  own = rack.items.flat_map(item => item.rules.map(rule => RuleId { owner: item.tag, rule }))
+  own = pool.items.flat_map(item => item.rules.map(rule => RuleId { owner: item.tag, rule }))
   (added + own)
     .filter(id => id.rule.facings.has(facing) and not switched_off.has(id))
     .flat_map(id => {
@@ -147,9 +152,9 @@ fn lines_in_force(rack: Rack, rulebook: Rulebook, facing: Facing) -> List<Line> 
 }
 
 // Keeps the lines that have a way back, through parts that something has art for.
-fn looping(lines: [Line], rack: Rack, facing: Facing) -> List<Line> {
+fn looping(lines: [Line], pool: Pool, facing: Facing) -> List<Line> {
   drawn = Set.of(
-    rack.items.flat_map(
+    pool.items.flat_map(
       item => item.layers.filter(layer => layer.has_any_art(facing)).map(layer => layer.part)
     )
   )
@@ -176,7 +181,7 @@ data Kind {
   layers: List<Outline>,
   hides: List<Part>,
   swaps: List<(Part, Text)>,
-  rivals: List<Tag> = [],
+  never_with: List<Tag> = [],
 }
 
 // `exceptions` are the alternates that show where the plain art doesn't, or the other way round.

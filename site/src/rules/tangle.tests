@@ -2,7 +2,7 @@ import ./samples { layering, sample }
 import ./small_worlds { World, world_of }
 
 pub fn tangle_in(world: World, facing: Facing) -> Tangle {
-  Tangle(Rack(world.body, world.wardrobe), world.rulebook, facing)
+  Tangle(Pool(world.body, world.wardrobe), world.rulebook, facing)
 }
 
 fn owners(tangle: Tangle) -> List<Text> {
@@ -44,7 +44,7 @@ test "one item stands for those that differ from it only away from the loops" {
   expect owners(tangle) == ["FURS", "QUIV", "XSTR", "XWNG"] and tangle.strands.size == 3
 }
 
-test "items stand for each other only if they have the same rivals among those that bear on loops" {
+test "items stand for each other only if they pair with the same ones of those that bear on loops" {
   items = [
     Item { ..furs(), never_with: ["XONE"] },
     sample("SHOE", :feet, [:shoes]),
@@ -55,5 +55,5 @@ test "items stand for each other only if they have the same rivals among those t
   ]
   tangle = tangle_in(world_of(items), :back)
   expect tangle.items.map(item => item.name) == ["BODY", "SHOE", "FURS", "QUIV", "XONE"]
-  expect tangle.rivals == [[], [], [4], [], [2]]
+  expect tangle.never_with == [[], [], [4], [], [2]]
 }

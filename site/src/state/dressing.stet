@@ -8,7 +8,7 @@ import ../rules/outfit_problem { find_problems }
 import ../rules/item { Item }
 import ../rules/wording { in_words }
 import ../rules/outfit { Outfit }
-import ../rules/pairs { rival_slots, with_item_on }
+import ../rules/pairs { slots_paired_with, with_item_on }
 import ../rules/rig { Slot }
 import ../rules/share_code
 import ./studio
@@ -27,12 +27,11 @@ pub live problems = find_problems(@stacks)
 pub fn is_worn(item: Item) -> Bool { @outfit.worn.get(item.slot)?.tag == item.tag }
 
 pub fn put_on(item: Item) {
-  rivals = rival_slots(item, @outfit, studio.wardrobe)
-    .filter_map(slot => studio.wardrobe.item_in(@outfit, slot))
+  names = slots_paired_with(item, @outfit, studio.wardrobe)
+    .filter_map(slot => studio.wardrobe.item_in(@outfit, slot)?.name)
   wear(with_item_on(item, @outfit, studio.wardrobe))
-  if not rivals.is_empty() {
-    names = rivals.map(rival => rival.name)
-    verb = if rivals.size == 1 { "is" } else { "are" }
+  if not names.is_empty() {
+    verb = if names.size == 1 { "is" } else { "are" }
     toasts.show("Took off {in_words(names)}, which {verb} never worn with {item.name}.")
   }
 }

@@ -2,7 +2,7 @@
 import browser
 import widgets/dialog
 import widgets/toasts
-import ../rules/after_saving { Effect, effect_of_saving }
+import ../rules/save_effect { Effect, effect_of_saving }
 import ../rules/drafts { judge }
 import ../rules/item { Item }
 import ../rules/opening_text { starter_text, text_to_edit }

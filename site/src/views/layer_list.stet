@@ -3,7 +3,7 @@ import ../rules/fitting { Fitted }
 import ../state/studio
 import ../state/camera
 import ../state/dressing
-import ./drawing { LayerArt }
+import ./portrait { LayerArt }
 
 pub view LayerList() {
   live stowed = studio.wardrobe.stowed_in(dressing.outfit)

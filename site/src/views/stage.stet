@@ -2,7 +2,7 @@
 import icons { Icon }
 import ../state/camera
 import ../state/dressing
-import ./drawing { LayerArt, Portrait }
+import ./portrait { LayerArt, Portrait }
 
 pub view Stage() {
   var is_spread = false

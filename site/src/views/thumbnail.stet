@@ -3,7 +3,7 @@ import ../rules/item { Item }
 import ../rules/outfit { Outfit, Worn }
 import ../rules/rig { Facing, Slot }
 import ../state/studio
-import ./drawing { LayerArt }
+import ./portrait { LayerArt }
 
 // The left edge, the top and the size of the square that's shown.
 table crop(slot: Slot) -> (Int, Int, Int) {

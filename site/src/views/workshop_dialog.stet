@@ -12,7 +12,7 @@ import ../rules/wardrobe { Wardrobe }
 import ../state/dressing
 import ../state/studio
 import ../state/workshop { Job }
-import ./drawing { Portrait }
+import ./portrait { Portrait }
 import ./item_guide { ItemGuide }
 import ./wide_dialog { WideDialog }
 

@@ -4,11 +4,11 @@ part of ordering
 // A link that isn't in a loop cuts a group in two, and the lower part is a smaller group.
 proof fn undisputed_links_leave_a_bottom(
   group: [Size],
-  ruled: [Pair],
+  ruled: [Constraint],
   undisputed: [Link],
   links: [Link],
 ) {
-  require ruled == undisputed.map(link => Pair { under: link.under, over: link.over })
+  require ruled == undisputed.map(link => Constraint { under: link.under, over: link.over })
   require every link in undisputed { links.has(link) and has_no_way_back(link, links) }
   claim group.is_empty() or has_a_bottom(group, ruled)
   decreases group.size
@@ -27,10 +27,18 @@ proof fn undisputed_links_leave_a_bottom(
   }
 }
 
-// The new pair only holds up a layer of `above`, and those can all wait until the rest are drawn.
-proof fn a_pair_that_makes_no_loop(before: [Pair], after: [Pair], pair: Pair, above: Set<Size>) {
-  require after == before + [pair]
-  require is_closed(above, before) and above.has(pair.over) and not above.has(pair.under)
+// The new constraint only holds up a layer of `above`, and those can all wait until the rest are
+// drawn.
+proof fn a_constraint_that_makes_no_loop(
+  before: [Constraint],
+  after: [Constraint],
+  constraint: Constraint,
+  above: Set<Size>,
+) {
+  require after == before + [constraint]
+  require is_closed(above, before)
+    and above.has(constraint.over)
+    and not above.has(constraint.under)
   claim if can_be_sorted(before) { can_be_sorted(after) }
 
   if can_be_sorted(before) {

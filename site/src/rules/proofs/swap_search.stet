@@ -8,10 +8,10 @@ spec fn is_needed(
   owner: Frozen<Item>,
   asker: Frozen<Item>,
   facing: Facing,
-  rack: Rack,
+  pool: Pool,
 ) -> Bool {
   asker.swaps.get(layer.part) == wanted and any others: List<Frozen<Item>> {
-    rack.can_surround(owner, others)
+    pool.can_surround(owner, others)
       and is_among(asker, others)
       and (Spot { layer, others, facing }).lacks(wanted)
   }
@@ -38,12 +38,12 @@ spec fn has_every_drawing(
   rows: [WardrobeProblem],
   layer: Layer,
   owner: Frozen<Item>,
-  rack: Rack,
+  pool: Pool,
 ) -> Bool {
-  every asker in rack.items {
+  every asker in pool.items {
     every facing: Facing {
       if asker.swaps.get(layer.part) is some(wanted)
-          and is_needed(wanted, layer, owner, asker, facing, rack) {
+          and is_needed(wanted, layer, owner, asker, facing, pool) {
         any row in rows { asks_for(row, wanted, layer, owner, asker, facing) }
       }
     }
@@ -57,10 +57,10 @@ spec fn is_disputed(
   first: Frozen<Item>,
   second: Frozen<Item>,
   facing: Facing,
-  rack: Rack,
+  pool: Pool,
 ) -> Bool {
   any others: List<Frozen<Item>> {
-    is_disputed_among(others, layer, owner, first, second, facing, rack)
+    is_disputed_among(others, layer, owner, first, second, facing, pool)
   }
 }
 
@@ -71,10 +71,10 @@ spec fn is_disputed_among(
   first: Frozen<Item>,
   second: Frozen<Item>,
   facing: Facing,
-  rack: Rack,
+  pool: Pool,
 ) -> Bool {
   spot = Spot { layer, others, facing }
-  rack.can_surround(owner, others)
+  pool.can_surround(owner, others)
     and is_among(first, others)
     and is_among(second, others)
     and first.swaps.get(layer.part) is some(a)
@@ -100,18 +100,18 @@ spec fn tells_of(
     and row.facings.has(facing)
 }
 
-// The pair's row has each item whose layer of the part they can dispute, and each direction.
+// The two items' row has each item whose layer of the part they can dispute, and each direction.
 spec fn has_the_dispute(
   rows: [WardrobeProblem],
   first: Frozen<Item>,
   second: Frozen<Item>,
   part: Part,
-  rack: Rack,
+  pool: Pool,
 ) -> Bool {
-  every owner in rack.items {
+  every owner in pool.items {
     every layer in owner.layers {
       every facing: Facing {
-        if layer.part == part and is_disputed(layer, owner, first, second, facing, rack) {
+        if layer.part == part and is_disputed(layer, owner, first, second, facing, pool) {
           any row in rows { tells_of(row, part, owner, first, second, facing) }
         }
       }
@@ -119,8 +119,8 @@ spec fn has_the_dispute(
   }
 }
 
-spec fn has_every_asker(askers: [Frozen<Item>], part: Part, rack: Rack) -> Bool {
-  every item in rack.items {
+spec fn has_every_asker(askers: [Frozen<Item>], part: Part, pool: Pool) -> Bool {
+  every item in pool.items {
     not item.swaps.has(part) or item.hides.has(part) or is_among(item, askers)
   }
 }
@@ -130,9 +130,9 @@ spec fn is_enough(
   layer: Layer,
   owner: Frozen<Item>,
   facing: Facing,
-  rack: Rack,
+  pool: Pool,
 ) -> Bool {
-  spot = Spot { layer, others: (group + [rack.body]).filter(item => item.tag != owner.tag), facing }
+  spot = Spot { layer, others: (group + [pool.body]).filter(item => item.tag != owner.tag), facing }
   not spot.is_hidden() and not spot.is_blank()
 }
 
@@ -143,13 +143,13 @@ spec fn is_third(
   first: Frozen<Item>,
   second: Frozen<Item>,
   facing: Facing,
-  rack: Rack,
+  pool: Pool,
 ) -> Bool {
   layer.has_any_art(facing)
     and can_meet(owner, third)
     and can_meet(first, third)
     and can_meet(second, third)
-    and is_enough([first, second, third], layer, owner, facing, rack)
+    and is_enough([first, second, third], layer, owner, facing, pool)
 }
 
 proof fn three_are_enough(
@@ -160,18 +160,18 @@ proof fn three_are_enough(
   second: Frozen<Item>,
   facing: Facing,
   askers: [Frozen<Item>],
-  rack: Rack,
+  pool: Pool,
 ) {
-  require has_every_asker(askers, layer.part, rack)
-  claim if is_disputed_among(others, layer, owner, first, second, facing, rack) {
-    is_enough([first, second], layer, owner, facing, rack)
-      or any third in askers { is_third(third, layer, owner, first, second, facing, rack) }
+  require has_every_asker(askers, layer.part, pool)
+  claim if is_disputed_among(others, layer, owner, first, second, facing, pool) {
+    is_enough([first, second], layer, owner, facing, pool)
+      or any third in askers { is_third(third, layer, owner, first, second, facing, pool) }
   }
 
-  if not is_disputed_among(others, layer, owner, first, second, facing, rack) { return }
+  if not is_disputed_among(others, layer, owner, first, second, facing, pool) { return }
   spot = Spot { layer, others, facing }
   if not spot.plain_shapes().is_empty() {
-    prove is_enough([first, second], layer, owner, facing, rack)
+    prove is_enough([first, second], layer, owner, facing, pool)
     return
   }
 
@@ -179,11 +179,11 @@ proof fn three_are_enough(
     other => other.swaps.get(layer.part) is some(wanted) and not spot.shapes_as(wanted).is_empty()
   ) else return
   if identical(third, first) or identical(third, second) {
-    prove is_enough([first, second], layer, owner, facing, rack)
+    prove is_enough([first, second], layer, owner, facing, pool)
   } else {
     prove is_among(third, askers)
     prove layer.has_any_art(facing)
-    prove is_enough([first, second, third], layer, owner, facing, rack)
-    prove is_third(third, layer, owner, first, second, facing, rack)
+    prove is_enough([first, second, third], layer, owner, facing, pool)
+    prove is_third(third, layer, owner, first, second, facing, pool)
   }
 }

@@ -1,31 +1,31 @@
-// Which items can be on the figure together, for Check wardrobe. A group of items stands for the
-// outfit that wears just those.
+// The items that Check wardrobe picks from, and which of them can be on the figure together. A
+// group of items stands for the outfit that wears just those.
 import ./fitting { body_tag }
 import ./item { Item, Layer }
 import ./outfit { Outfit, Worn }
-import ./pairs { are_rivals }
+import ./pairs { are_a_pair }
 import ./rig { Part, Slot }
 import ./wardrobe { Wardrobe }
 
 // `items` has the body, and then all that's on the racks.
-pub data Rack { body: Frozen<Item>, items: List<Frozen<Item>> }
+pub data Pool { body: Frozen<Item>, items: List<Frozen<Item>> }
 
-pub fn Rack.new(body: Frozen<Item>, wardrobe: Wardrobe) -> Rack {
+pub fn Pool.new(body: Frozen<Item>, wardrobe: Wardrobe) -> Pool {
   claim identical(result.body, body) and result.has(body)
   claim every _, item in wardrobe.items { item.is_retired or result.has(item) }
   claim every item in result.items { identical(item, body) or not item.is_retired }
 
-  Rack { body, items: [body] + in_rack_order(wardrobe).filter(item => not item.is_retired) }
+  Pool { body, items: [body] + in_check_order(wardrobe).filter(item => not item.is_retired) }
 }
 
-pub spec fn Rack.has(self, item: Frozen<Item>) -> Bool { is_among(item, @items) }
+pub spec fn Pool.has(self, item: Frozen<Item>) -> Bool { is_among(item, @items) }
 
 pub spec fn is_among(item: Frozen<Item>, items: [Frozen<Item>]) -> Bool {
   any other in items { identical(other, item) }
 }
 
 // Whether these could be the rest of a figure from the racks, around the owner of some layer.
-pub spec fn Rack.can_surround(self, owner: Frozen<Item>, others: [Frozen<Item>]) -> Bool {
+pub spec fn Pool.can_surround(self, owner: Frozen<Item>, others: [Frozen<Item>]) -> Bool {
   (owner.tag == @body.tag or is_among(@body, others))
     and (every other in others { @has(other) and can_meet(owner, other) })
     and (every a in others {
@@ -34,18 +34,18 @@ pub spec fn Rack.can_surround(self, owner: Frozen<Item>, others: [Frozen<Item>])
 }
 
 // The artist's items go by tag, so that it doesn't matter which was saved first.
-pub fn in_rack_order(wardrobe: Wardrobe) -> List<Frozen<Item>> {
+pub fn in_check_order(wardrobe: Wardrobe) -> List<Frozen<Item>> {
   wardrobe.items.values()
     .sorted_by(item => (Int(item.slot), if item.tag.starts_with("X") { item.tag[..] } else { "" }))
 }
 
 // The items that can make another's layer of this part show an alternate.
-pub fn Rack.askers(self, part: Part) -> List<Frozen<Item>> {
+pub fn Pool.askers(self, part: Part) -> List<Frozen<Item>> {
   @items.filter(item => item.swaps.has(part) and not item.hides.has(part))
 }
 
 // The items that bear on the owner's layers, in the outfit that has just it and the group.
-pub fn Rack.others_than(self, owner: Frozen<Item>, group: [Frozen<Item>]) -> List<Frozen<Item>> {
+pub fn Pool.others_than(self, owner: Frozen<Item>, group: [Frozen<Item>]) -> List<Frozen<Item>> {
   claim every item in result {
     item.tag != owner.tag and (is_among(item, group) or identical(item, @body))
   }
@@ -64,7 +64,7 @@ pub fn can_meet(a: Frozen<Item>, b: Frozen<Item>) -> Bool {
   claim if not is_pair and a.tag != b.tag and not do_clash(a.slot, b.slot) { result }
 
   if a.tag == b.tag { return false }
-  a.tag == body_tag or b.tag == body_tag or not (do_clash(a.slot, b.slot) or are_rivals(a, b))
+  a.tag == body_tag or b.tag == body_tag or not (do_clash(a.slot, b.slot) or are_a_pair(a, b))
 }
 
 table do_clash_in_hands(a: Slot, b: Slot) -> Bool {
@@ -93,7 +93,7 @@ pub fn outfit_of(group: [Frozen<Item>]) -> Outfit {
   Outfit { worn: Map.of(worn, item => (item.slot, Worn { tag: item.tag, dye: item.dye })) }
 }
 
-pub fn Rack.layers_of(self, part: Part) -> List<(Frozen<Item>, Layer)> {
+pub fn Pool.layers_of(self, part: Part) -> List<(Frozen<Item>, Layer)> {
   claim every it in result { it.1.part == part }
   claim every item in @items {
     every layer in item.layers {
