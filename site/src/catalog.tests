@@ -1,8 +1,8 @@
 import ./rules/figure { dress }
-import ./rules/fitting { body_tag }
-import ./rules/outfit { Outfit, Tag, Worn }
+import ./rules/outfit { Outfit, Worn }
 import ./rules/rig { Facing, Slot }
 import ./rules/rulebook { Rulebook }
+import ./rules/tag { Tag, body_tag }
 
 // People hold codes with these tags. Add to this list, but never change a tag or its slot. The
 // names are here to catch a tag that has gone to a different item.

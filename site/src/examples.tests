@@ -1,9 +1,9 @@
 import ./catalog
 import ./rules/figure { dress }
 import ./rules/item { Item }
-import ./rules/outfit { Tag }
 import ./rules/rulebook { Rulebook }
 import ./rules/share_code { decode, encode }
+import ./rules/tag { Tag }
 
 test "an old code draws the same after new items are added ahead of the old ones" {
   (body, stock) = (catalog.body(), catalog.stock())

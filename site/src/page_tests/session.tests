@@ -6,10 +6,11 @@ import ../app
 import ../catalog
 import ../rules/figure { Figure, dress }
 import ../rules/outfit_problem { find_problems }
-import ../rules/outfit { Outfit, Tag, Worn }
+import ../rules/outfit { Outfit, Worn }
 import ../rules/rig { Facing }
 import ../rules/rulebook { Rulebook }
 import ../rules/share_code { decode, encode }
+import ../rules/tag { Tag }
 import ./helpers/fixtures { first_code }
 import ./helpers/steps { code_on, drawn, pick, wear_code }
 import ./helpers/stored { plant_items }

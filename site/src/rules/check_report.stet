@@ -3,10 +3,10 @@ import json { Json }
 import ./checklist { Checklist, Scope, pair_in_words }
 import ./code_text
 import ./item { Relation }
-import ./outfit { Tag }
 import ./problem { Named, ProblemKind, names_of }
 import ./rig { Facing, Part }
 import ./share_code
+import ./tag { Tag }
 import ./wardrobe { Wardrobe }
 import ./wardrobe_problem { WardrobeProblem }
 import ./wording { ruling_sentence, section, with_facings }

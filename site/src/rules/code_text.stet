@@ -3,7 +3,8 @@
 // SKIN1-XHAT9-K7Q2M-19. Nothing here knows of a wardrobe.
 import ./dyes { Dye, Skin }
 import ./item_id { ItemId }
-import ./outfit { Tag, Worn }
+import ./outfit { Worn }
+import ./tag { Tag }
 
 part proofs/typos
 

@@ -2,7 +2,7 @@
 import ./item { BadLine, Item }
 import ./item_id { ItemId, are_different, id_from }
 import ./item_text { read_item }
-import ./outfit { Tag }
+import ./tag { Tag, artists_initial, is_artists_tag }
 import ./text_line { keyword_of }
 import ./wardrobe { Wardrobe }
 
@@ -70,8 +70,8 @@ fn objection_to(tag: Tag, revising: Tag?, wardrobe: Wardrobe) -> Text? {
   }
 
   if wardrobe.items.get(tag) is some(holder) { return "{tag} is already the tag of {holder.name}." }
-  if not tag.starts_with("X") {
-    return "Start your tag with X, so that no built-in item can clash with it."
+  if not is_artists_tag(tag) {
+    return "Start your tag with {artists_initial}, so that no built-in item can clash with it."
   }
 
   none

@@ -1,11 +1,11 @@
 // A dressed figure, and the stack of layers that draws it from each direction.
 import ./dyes { Skin }
-import ./fitting { Fitted, Piece, body_tag, fit_layers }
+import ./fitting { Fitted, Piece, fit_layers }
 import ./item { Item, Layer, Relation }
 import ./links { demands, is_demanded, links_between }
 import ./loops { Link, cuts_off, has_no_way_back, is_loop, is_named }
 import ./ordering { Ordering, arrange, is_behind, keeps }
-import ./outfit { Outfit, Tag, Worn }
+import ./outfit { Outfit, Worn }
 import ./rig { Facing, Part, Slot }
 import ./rulebook { Rulebook, Ruling }
 import ./spot { has_every_layer, is_fitted_from, listed_parts, name_of, spot_of }
@@ -13,6 +13,7 @@ import ./stacking {
   Scene, are_among, breaks_no_rule_silently, buries_an_item, is_mentioned, is_quoted, is_taken_in,
   scene_of,
 }
+import ./tag { Tag, body_tag }
 import ./wardrobe { Wardrobe }
 
 part proofs/figure

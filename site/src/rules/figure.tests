@@ -1,8 +1,8 @@
 import random
 import ./item { Rule }
-import ./outfit { Tag }
 import ./rulebook { RuleId }
 import ./samples { pieces_of, sample }
+import ./tag { Tag }
 
 fn ruled(item: Item, relation: Relation, other: Part, facings: [Facing] = Facing.all) -> Item {
   Item { ..item, rules: [Rule { part: item.layers[0].part, relation, others: [other], facings }] }

@@ -1,13 +1,11 @@
 // Works out what becomes of each layer, given everything else that's worn.
 import ./dyes { Dye }
 import ./item { Item, Layer, Shape }
-import ./outfit { Tag }
 import ./rig { Facing, Part }
 import ./spot {
   Spot, blank_means_no_shapes, has_every_layer, is_fitted_from, listed_parts, name_of, spot_of,
 }
-
-pub const body_tag: Tag = "BODY"
+import ./tag { Tag }
 
 // An item that's on the figure.
 pub data Piece { item: Frozen<Item>, dye: Dye }

@@ -3,7 +3,7 @@
 import codec
 import ./item_id { ItemId }
 import ./mistake { Mistake }
-import ./outfit { Tag }
+import ./tag { Tag }
 
 pub data IdLine { id: ItemId? }
 

@@ -3,8 +3,8 @@ import json { Json }
 import ./dyes { Dye }
 import ./id_line { IdLine }
 import ./item_id { ItemId }
-import ./outfit { Tag }
 import ./rig { Facing, Part, Slot }
+import ./tag { Tag }
 
 pub type Paint = dye | dark | light | skin | ink | white | metal | brass | wood | blush | glow
 

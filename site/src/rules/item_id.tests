@@ -3,7 +3,7 @@ import ./id_line { id_line_text }
 import ./item { Item }
 import ./item_text { read_item }
 import ./opening_text { text_to_edit }
-import ./outfit { Tag }
+import ./tag { Tag }
 import ./wardrobe { Wardrobe }
 
 const pirate = "item XHAT Pirate hat\nslot head"

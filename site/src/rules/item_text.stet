@@ -13,9 +13,9 @@ import ./dyes { Dye }
 import ./id_line { read_id_line }
 import ./item { Art, BadLine, Item, Layer, Relation, Rule }
 import ./mistake { Mistake, not_one_of }
-import ./outfit { Tag }
 import ./rig { Facing, Part, Slot }
 import ./shape_text { read_shapes }
+import ./tag { Tag }
 import ./text_line { without_comment }
 
 // The art under one `layer` line, which may serve several parts and versions.

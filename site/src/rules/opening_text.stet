@@ -1,6 +1,7 @@
 // The text that the workshop opens with, for New item and for Edit.
 import ./id_line { id_line_text }
 import ./item { Item }
+import ./tag { is_artists_tag }
 import ./text_line { keyword_of }
 
 pub fn starter_text(tag: Str) -> Text {
@@ -20,7 +21,7 @@ pub fn starter_text(tag: Str) -> Text {
 
 // The id goes last, so that the artist's lines keep their numbers.
 pub fn text_to_edit(item: Item) -> Text {
-  if not item.tag.starts_with("X") { return item.source }
+  if not is_artists_tag(item.tag) { return item.source }
   lines = item.source.lines().filter(line => keyword_of(line) != "id")
   "{lines.join("\n")}\n{id_line_text(item.tag, item.id)}"
 }

@@ -2,7 +2,7 @@
 // where a link says otherwise. To make room for a link, layers of different items change places
 // sooner than layers of one item do.
 import ./loops { Link, cuts_off, find_loops, has_no_way_back, is_in_a_loop, is_loop, is_named }
-import ./outfit { Tag }
+import ./tag { Tag }
 
 part proofs/ordering
 

@@ -1,14 +1,15 @@
 // An outfit records only what was chosen. What's hidden, swapped or stowed is worked out from it
 // afresh and never stored, which is why taking an item off restores everything.
 import ./dyes { Dye, Skin }
+import ./item { Item }
 import ./rig { Slot }
-
-// An item's name in share codes, such as HOOD. It's never changed or reused.
-pub type Tag = Text
-  where it.size == 4 and it.bytes.all(c => c is 'A'..='Z'), "must be four capitals"
+import ./tag { Tag }
 
 pub data Worn { tag: Tag, dye: Dye }
 pub data Outfit { skin: Skin = :sand, worn: Map<Slot, Worn> = Map() }
+
+// An item that's stowed counts as worn.
+pub fn Outfit.wears(self, item: Item) -> Bool { @worn.get(item.slot)?.tag == item.tag }
 
 // This replaces whatever was in the slot.
 pub fn Outfit.put_on(edit self, slot: Slot, worn: Worn) {

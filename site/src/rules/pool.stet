@@ -1,10 +1,10 @@
 // The items that Check wardrobe picks from, and which of them can be on the figure together. A
 // group of items stands for the outfit that wears just those.
-import ./fitting { body_tag }
 import ./item { Item, Layer }
 import ./outfit { Outfit, Worn }
 import ./pairs { are_a_pair }
 import ./rig { Part, Slot }
+import ./tag { body_tag, is_artists_tag }
 import ./wardrobe { Wardrobe }
 
 // `items` has the body, and then all that's on the racks.
@@ -36,7 +36,7 @@ pub spec fn Pool.can_surround(self, owner: Frozen<Item>, others: [Frozen<Item>])
 // The artist's items go by tag, so that it doesn't matter which was saved first.
 pub fn in_check_order(wardrobe: Wardrobe) -> List<Frozen<Item>> {
   wardrobe.items.values()
-    .sorted_by(item => (Int(item.slot), if item.tag.starts_with("X") { item.tag[..] } else { "" }))
+    .sorted_by(item => (Int(item.slot), if is_artists_tag(item.tag) { item.tag[..] } else { "" }))
 }
 
 // The items that can make another's layer of this part show an alternate.

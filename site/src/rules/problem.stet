@@ -1,8 +1,8 @@
 // What an outfit's problems and the wardrobe's have in common.
 import json { Json }
 import ./item { Item }
-import ./outfit { Tag }
 import ./rig { Part }
+import ./tag { Tag }
 import ./wording { in_words }
 
 pub table ProblemKind | title: Str {

@@ -4,10 +4,11 @@ import ./code_text
 import ./figure { Figure, Stack }
 import ./outfit_problem { OutfitProblem, find_problems }
 import ./fitting { Fitted }
-import ./outfit { Outfit, Tag }
+import ./outfit { Outfit }
 import ./rig { Facing, Part }
 import ./rulebook { added_among, switched_off_among }
 import ./share_code
+import ./tag { Tag }
 import ./wardrobe { Wardrobe }
 import ./wording { ruling_sentence, section, with_facings }
 

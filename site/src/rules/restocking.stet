@@ -5,7 +5,7 @@ import ./drafts { judge }
 import ./item { Item }
 import ./item_id { ItemId }
 import ./item_text { read_item }
-import ./outfit { Tag }
+import ./tag { Tag }
 import ./wardrobe { Wardrobe }
 
 pub data SavedItems { sources: Map<Text, Text> = Map(), ids: Map<Text, ItemId> = Map() }

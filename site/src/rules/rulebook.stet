@@ -2,7 +2,7 @@
 import json { Json }
 import ./fitting { Piece }
 import ./item { Rule }
-import ./outfit { Tag }
+import ./tag { Tag }
 
 // `owner` is the item that the rule comes with, or none for one of the artist's own.
 pub data RuleId { owner: Tag?, rule: Rule }

@@ -1,8 +1,8 @@
 // Small items for the rules' tests, whose shapes are just labels.
 import ./fitting { Piece }
 import ./item { Art, Item, Layer, Rule, Shape }
-import ./outfit { Tag }
 import ./rig { Facing, Part, Slot }
+import ./tag { Tag }
 
 pub fn sample_art(label: Str, facings: [Facing]) -> Frozen<Art> {
   var art = Art {}

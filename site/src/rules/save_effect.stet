@@ -1,6 +1,7 @@
-// What saving an item does to the outfit.
+// What saving an item does to the outfit, and what the workshop shows of that beforehand.
 import ./item { Item }
-import ./outfit { Outfit }
+import ./outfit { Outfit, Worn }
+import ./pairs { with_item_on }
 import ./wardrobe { Wardrobe }
 
 pub type Effect = leave | put_on | take_off
@@ -17,7 +18,7 @@ pub fn effect_of_saving(item: Item, before: Wardrobe, outfit: Outfit, may_put_on
   // Neither a retired item nor a drawing for another outfit ever displaces what's worn.
   claim if item.is_retired or not may_put_on { result != :put_on }
 
-  if outfit.worn.get(item.slot)?.tag != item.tag {
+  if not outfit.wears(item) {
     return if may_put_on and not item.is_retired { :put_on } else { :leave }
   }
 
@@ -27,4 +28,17 @@ pub fn effect_of_saving(item: Item, before: Wardrobe, outfit: Outfit, may_put_on
 
 spec fn retires(item: Item, before: Wardrobe) -> Bool {
   item.is_retired and not (before.items.get(item.tag) is some(earlier) and earlier.is_retired)
+}
+
+// The preview has the item in its own dye, and never stows it.
+pub fn outfit_for_preview(item: Item, take outfit: Outfit, wardrobe: Wardrobe) -> Outfit {
+  if outfit.wears(item) {
+    // Saving takes nothing off for an item that's already on.
+    outfit.put_on(item.slot, Worn { tag: item.tag, dye: item.dye })
+  } else {
+    outfit = with_item_on(item, outfit, wardrobe)
+  }
+
+  if outfit.is_stowed(item.slot) { outfit.take_off(:both_hands) }
+  outfit
 }

@@ -2,8 +2,9 @@
 // the same outfit however the wardrobe grows.
 import ./code_text { Choices, Group, Misspelled }
 import ./item_id { ItemId, are_different }
-import ./outfit { Outfit, Tag, Worn }
+import ./outfit { Outfit, Worn }
 import ./rig { Slot }
+import ./tag { Tag }
 import ./wardrobe { Wardrobe }
 
 pub type Unwearable = unknown_item(Tag) | different_item(Tag) | slot_used_twice(Slot)

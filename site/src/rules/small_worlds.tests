@@ -4,10 +4,11 @@
 import random
 import ./figure { Stack, dress }
 import ./item { Art, Item, Layer, Relation, Rule }
-import ./outfit { Outfit, Tag, Worn }
+import ./outfit { Outfit, Worn }
 import ./rig { Facing, Part, Slot }
 import ./rulebook { RuleId, Rulebook }
 import ./samples { sample, sample_art }
+import ./tag { Tag }
 import ./wardrobe { Wardrobe }
 
 pub data World { body: Frozen<Item>, wardrobe: Wardrobe, rulebook: Rulebook = Rulebook {} }

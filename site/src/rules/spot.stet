@@ -2,8 +2,8 @@
 // it shares no code with fitting.stet, which is proved against it.
 import ./fitting { Fit, Fitted, Piece, Request }
 import ./item { Item, Layer, Shape }
-import ./outfit { Tag }
 import ./rig { Facing, Part }
+import ./tag { Tag }
 
 // A layer among other items, as seen from one direction.
 pub spec data Spot { layer: Layer, others: [Frozen<Item>], facing: Facing }

@@ -1,10 +1,11 @@
 // What a stack has to be, in terms of layers, parts and rules. Only claims use this.
 import ./figure { Step }
-import ./fitting { Fitted, body_tag }
+import ./fitting { Fitted }
 import ./links { demands }
 import ./ordering { is_as_usual_as, is_behind }
 import ./rig { Facing, Part }
 import ./rulebook { Ruling }
+import ./tag { body_tag }
 
 // Whether each of `layers` is one of `others`, marked or not.
 pub spec fn are_among(layers: [Fitted], others: [Fitted]) -> Bool {

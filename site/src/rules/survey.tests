@@ -1,10 +1,10 @@
 import ./checklist { Checklist }
 import ./wording { facings_in_words, step_sentence }
 import ./item { Art, Layer, Rule }
-import ./outfit { Tag }
 import ./rig { Slot }
 import ./samples { hair_swapper, hood, layering, long_hair, sample, sample_art }
 import ./small_worlds { World, random_world, with_one_off, world_of }
+import ./tag { Tag }
 
 pub fn rows_in(world: World) -> List<WardrobeProblem> {
   var survey = Survey(world.body, world.wardrobe, world.rulebook), checklist = Checklist()

@@ -2,11 +2,11 @@
 // items that bear on those. Any outfit's loops are among them.
 import ./figure { Step }
 import ./item { Item, Layer, Relation, Rule }
-import ./outfit { Tag }
 import ./pairs { pairs_among }
 import ./pool { Pool }
 import ./rig { Facing, Part, Slot }
 import ./rulebook { RuleId, Rulebook }
+import ./tag { Tag }
 
 // One sentence of a loop's card. `owner` is none for the artist's own rules. Two of an owner's
 // rules can say the same thing, and that's one line.

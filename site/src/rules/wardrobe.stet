@@ -2,8 +2,9 @@
 // all that a share code depends on.
 import ./item { Item }
 import ./item_id { ItemId }
-import ./outfit { Outfit, Tag }
+import ./outfit { Outfit }
 import ./rig { Slot }
+import ./tag { Tag }
 
 pub type Wardrobe { pub readonly items: Map<Tag, Frozen<Item>> }
   claim every tag, item in @items { item.tag == tag }

@@ -24,7 +24,7 @@ pub live figure = studio.figure_in(@outfit)
 pub live stacks = @figure.stacks()
 pub live problems = find_problems(@stacks)
 
-pub fn is_worn(item: Item) -> Bool { @outfit.worn.get(item.slot)?.tag == item.tag }
+pub fn is_worn(item: Item) -> Bool { @outfit.wears(item) }
 
 pub fn put_on(item: Item) {
   names = slots_paired_with(item, @outfit, studio.wardrobe)

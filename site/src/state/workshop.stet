@@ -6,9 +6,10 @@ import ../rules/save_effect { Effect, effect_of_saving }
 import ../rules/drafts { judge }
 import ../rules/item { Item }
 import ../rules/opening_text { starter_text, text_to_edit }
-import ../rules/outfit { Outfit, Tag }
+import ../rules/outfit { Outfit }
 import ../rules/problem { Gap }
 import ../rules/stub { with_stub }
+import ../rules/tag { Tag, artists_initial }
 import ./dressing
 import ./saves
 import ./studio
@@ -21,7 +22,7 @@ pub var job: Job? = none
 
 // The tag is random so that two artists are unlikely to give it to different items.
 pub fn start_new() {
-  var tag = "X"
+  var tag: Text = artists_initial
   for _ in 0..3 { tag.push('A' + u8(Random.below(26))) }
   @job = Job { revising: none, first_text: starter_text(tag) }
 }

@@ -4,11 +4,8 @@ import extra/code_view
 import ../rules/drafts { judge }
 import ../rules/figure { Figure }
 import ../rules/outfit_problem { find_problems }
+import ../rules/save_effect { outfit_for_preview }
 import ../rules/wording { with_facings }
-import ../rules/item { Item }
-import ../rules/outfit { Outfit, Worn }
-import ../rules/pairs { with_item_on }
-import ../rules/wardrobe { Wardrobe }
 import ../state/dressing
 import ../state/studio
 import ../state/workshop { Job }
@@ -31,7 +28,8 @@ pub view WorkshopDialog(job: Job) {
     restart on @text
 
     if @verdict is :accepted(item, wardrobe) {
-      @preview = trying_on(item, job.sample else dressing.outfit, wardrobe)
+      outfit = outfit_for_preview(item, job.sample else dressing.outfit, wardrobe)
+      @preview = studio.figure_from(wardrobe, outfit)
     }
   }
 
@@ -104,18 +102,6 @@ view ItemText(edit text: Text) {
   <small id="item-text-keys" class="muted">
     "Tab indents. Escape and then Tab leaves the text."
   </small>
-}
-
-fn trying_on(item: Item, take outfit: Outfit, wardrobe: Wardrobe) -> Figure {
-  if outfit.worn.get(item.slot)?.tag == item.tag {
-    // Saving takes nothing off for an item that's already on.
-    outfit.put_on(item.slot, Worn { tag: item.tag, dye: item.dye })
-  } else {
-    outfit = with_item_on(item, outfit, wardrobe)
-  }
-
-  if outfit.is_stowed(item.slot) { outfit.take_off(:both_hands) }
-  studio.figure_from(wardrobe, outfit)
 }
 
 view Preview(figure: Figure) {
