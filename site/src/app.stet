@@ -4,15 +4,15 @@ import widgets/dialog
 import widgets/shortcuts { Command }
 import widgets/toasts
 import widgets/tooltips
-import ./state/workshop
-import ./views/workshop_dialog { WorkshopDialog }
 import ./state/camera
 import ./state/dressing
+import ./state/workshop
 import ./views/inspector { Inspector }
 import ./views/racks { Racks }
 import ./views/sharing { ShareBar }
-import ./views/toolbar { Toolbar }
 import ./views/stage { Stage }
+import ./views/toolbar { Toolbar }
+import ./views/workshop_dialog { WorkshopDialog }
 
 const config = site.Config { base: "./" }
 

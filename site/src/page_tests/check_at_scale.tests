@@ -2,10 +2,10 @@
 import test_tabs { BrowserTab, css, open_tab }
 import ../app
 import ../catalog
-import ../rules/checklist { Checklist }
+import ../rules/check/results { CheckResults }
+import ../rules/check/search { CheckSearch }
 import ../rules/restocking { SavedItems, restock }
 import ../rules/rulebook { Rulebook }
-import ../rules/survey { Survey }
 import ./helpers/steps { check_rows, check_wardrobe }
 import ./helpers/stored { plant_items }
 
@@ -37,10 +37,10 @@ fn tab_with(saved: SavedItems) -> BrowserTab {
 test "eight of each item give 56 drawings, 64 disputes, and a loop for each rule that's in one" {
   wardrobe = restock(catalog.stock(), copies()).wardrobe
   expect wardrobe.items.size == 344
-  var survey = Survey(catalog.body(), wardrobe, Rulebook {}), checklist = Checklist()
-  while not checklist.is_complete { checklist.add(survey.advance()) }
+  var search = CheckSearch(catalog.body(), wardrobe, Rulebook {}), results = CheckResults()
+  while not results.is_complete { results.add(search.advance()) }
   var authors = Set<Text>(), hairstyles = List<Size>(), drawings = 0
-  for problem in checklist.problems() {
+  for problem in results.problems() {
     match problem.fault {
       :rule_loop(steps) => authors.extend(steps.map(step => step.ruling.author))
       :dispute(dispute) => hairstyles.push(dispute.owners.size)

@@ -5,8 +5,8 @@ import test_tabs { BrowserTab, css, open_tab }
 import ../app
 import ../catalog
 import ../rules/figure { Figure, dress }
-import ../rules/outfit_problem { find_problems }
 import ../rules/outfit { Outfit, Worn }
+import ../rules/outfit_problem { find_problems }
 import ../rules/rig { Facing }
 import ../rules/rulebook { Rulebook }
 import ../rules/share_code { decode, encode }

@@ -2,12 +2,12 @@
 import browser
 import widgets/dialog
 import widgets/toasts
-import ../rules/save_effect { Effect, effect_of_saving }
 import ../rules/drafts { judge }
 import ../rules/item { Item }
 import ../rules/opening_text { starter_text, text_to_edit }
 import ../rules/outfit { Outfit }
 import ../rules/problem { Gap }
+import ../rules/save_effect { Effect, effect_of_saving }
 import ../rules/stub { with_stub }
 import ../rules/tag { Tag, artists_initial }
 import ./dressing

@@ -1,14 +1,14 @@
 import browser
 import icons { Icon }
 import extra/code_view
-import ../rules/report { Report }
+import ../rules/outfit_report { OutfitReport }
 import ../rules/turnaround { turnaround_svg }
 import ../state/dressing
 import ../state/studio
 import ./wide_dialog { WideDialog }
 
 pub view ExportDialog(on.close) {
-  live exported = Report(dressing.outfit, studio.wardrobe, dressing.figure)
+  live exported = OutfitReport(dressing.outfit, studio.wardrobe, dressing.figure)
 
   <WideDialog title="Export this outfit" on.close={on.close()}>
     <div class="row">

@@ -1,8 +1,8 @@
 // The resolved drawing order, with the front layer at the top, as an art program lists it.
 import ../rules/fitting { Fitted }
-import ../state/studio
 import ../state/camera
 import ../state/dressing
+import ../state/studio
 import ./portrait { LayerArt }
 
 pub view LayerList() {

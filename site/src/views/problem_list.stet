@@ -2,10 +2,10 @@ import icons { Icon }
 import ../rules/outfit_problem { OutfitProblem }
 import ../rules/rulebook { switched_off_among }
 import ../rules/wording { ruling_sentence, step_sentence }
-import ../state/workshop
 import ../state/camera
 import ../state/dressing
 import ../state/studio
+import ../state/workshop
 
 pub view ProblemList() {
   live contradictions = dressing.problems.count(problem => problem.is_contradiction())

@@ -1,12 +1,12 @@
 // The wardrobe, with a rack of items for each slot.
 import icons { Icon }
 import widgets/tabs
-import ../state/workshop
 import ../rules/dyes { Dye, Skin }
 import ../rules/item { Item }
 import ../rules/rig { Slot }
 import ../state/dressing
 import ../state/studio
+import ../state/workshop
 import ./thumbnail { Thumbnail }
 
 table Aisle | label: Str {

@@ -2,10 +2,10 @@ import icons { Icon }
 import widgets/menus
 import ../examples
 import ../rules/outfit { Outfit }
-import ../state/checking
+import ../state/check
 import ../state/dressing
+import ./check_dialog { CheckDialog }
 import ./export_dialog { ExportDialog }
-import ./survey_dialog { SurveyDialog }
 
 pub view Toolbar() {
   var is_exporting = false
@@ -38,14 +38,14 @@ pub view Toolbar() {
       <Icon name={icons.dices}/>"Surprise"
     </button>
     <ExampleMenu/>
-    <button class="ghost" on.click={checking.open()}>
+    <button class="ghost" on.click={check.open()}>
       <Icon name={icons.list_checks}/>"Check wardrobe"
     </button>
     <button class="primary" on.click={@is_exporting = true}>
       <Icon name={icons.download}/>"Export"
     </button>
   </div>
-  if checking.is_open { <SurveyDialog/> }
+  if check.is_open { <CheckDialog/> }
   if @is_exporting { <ExportDialog on.close={@is_exporting = false}/> }
 }
 

@@ -9,8 +9,8 @@ import ../rules/wording { with_facings }
 import ../state/dressing
 import ../state/studio
 import ../state/workshop { Job }
-import ./portrait { Portrait }
 import ./item_guide { ItemGuide }
+import ./portrait { Portrait }
 import ./wide_dialog { WideDialog }
 
 pub view WorkshopDialog(job: Job) {

@@ -2,9 +2,9 @@
 import json { Json }
 import ./code_text
 import ./figure { Figure, Stack }
-import ./outfit_problem { OutfitProblem, find_problems }
 import ./fitting { Fitted }
 import ./outfit { Outfit }
+import ./outfit_problem { OutfitProblem, find_problems }
 import ./rig { Facing, Part }
 import ./rulebook { added_among, switched_off_among }
 import ./share_code
@@ -40,7 +40,7 @@ data MissingEntry {
 
 data ContradictionEntry { rules: List<Text>, facings: List<Facing> }
 
-pub type Report {
+pub type OutfitReport {
   share_code: Text,
   contradictions: List<ContradictionEntry>,
   missing_alternates: List<MissingEntry>,
@@ -50,9 +50,9 @@ pub type Report {
   views: List<View>,
 }
 
-pub Report is Json
+pub OutfitReport is Json
 
-pub fn Report.new(outfit: Outfit, wardrobe: Wardrobe, figure: Figure) -> Report {
+pub fn OutfitReport.new(outfit: Outfit, wardrobe: Wardrobe, figure: Figure) -> OutfitReport {
   claim code_text.spells(result.share_code, share_code.choices_of(outfit, wardrobe))
   claim if figure.stacks() returns stacks {
     result.views.size == stacks.size and every i, stack in stacks { result.views[i].lists(stack) }
@@ -64,7 +64,7 @@ pub fn Report.new(outfit: Outfit, wardrobe: Wardrobe, figure: Figure) -> Report 
 
   stacks = figure.stacks()
   problems = find_problems(stacks)
-  Report {
+  OutfitReport {
     share_code: share_code.encode(outfit, wardrobe),
     contradictions: problems
       .filter(it => it.is_contradiction())
@@ -78,7 +78,7 @@ pub fn Report.new(outfit: Outfit, wardrobe: Wardrobe, figure: Figure) -> Report 
 }
 
 // Whether the report has each of the problems, and no others.
-spec fn Report.tells_of(self, problems: [OutfitProblem]) -> Bool {
+spec fn OutfitReport.tells_of(self, problems: [OutfitProblem]) -> Bool {
   contradictions = problems.filter(problem => problem.fault is not :gap(_, _))
   @contradictions.size == contradictions.size
     and (every i, problem in contradictions {
@@ -170,9 +170,9 @@ fn layer_entry(layer: Fitted, place: Int) -> LayerEntry {
   }
 }
 
-pub fn Report.as_json(self) -> Text { json.pretty(json.encode(self)) }
+pub fn OutfitReport.as_json(self) -> Text { json.pretty(json.encode(self)) }
 
-pub fn Report.as_text(self) -> Text {
+pub fn OutfitReport.as_text(self) -> Text {
   contradictions = @contradictions.map(it => with_facings(it.rules, it.facings))
   var text = "Share code: {@share_code}\n"
   text += section("Contradictions", contradictions)

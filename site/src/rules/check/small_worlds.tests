@@ -2,14 +2,14 @@
 // what Check wardrobe does. This goes by what the page would show, and shares nothing with the
 // check.
 import random
-import ./figure { Stack, dress }
-import ./item { Art, Item, Layer, Relation, Rule }
-import ./outfit { Outfit, Worn }
-import ./rig { Facing, Part, Slot }
-import ./rulebook { RuleId, Rulebook }
-import ./samples { sample, sample_art }
-import ./tag { Tag }
-import ./wardrobe { Wardrobe }
+import ../figure { Stack, dress }
+import ../item { Art, Item, Layer, Relation, Rule }
+import ../outfit { Outfit, Worn }
+import ../rig { Facing, Part, Slot }
+import ../rulebook { RuleId, Rulebook }
+import ../samples { sample, sample_art }
+import ../tag { Tag }
+import ../wardrobe { Wardrobe }
 
 pub data World { body: Frozen<Item>, wardrobe: Wardrobe, rulebook: Rulebook = Rulebook {} }
 

@@ -1,7 +1,7 @@
-import ./rig { Facing, Slot }
-import ./samples { layering, sample }
+import ../rig { Facing, Slot }
+import ../samples { layering, sample }
+import ../tag { Tag }
 import ./small_worlds { random_world, world_of }
-import ./tag { Tag }
 import ./tangle { Line, line_of, tangle_in }
 
 // Returns how the hunt ended, and how many attempts that took.

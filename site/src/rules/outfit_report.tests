@@ -5,7 +5,7 @@ import ./samples { hair_swapper, hood, long_hair, pieces_of, sample }
 fn sections_of(items: [Item], rulebook: Rulebook) -> List<Text> {
   pieces = pieces_of(items)
   figure = Figure { skin: :sand, pieces, rulings: rulebook.rulings(pieces) }
-  Report(Outfit {}, Wardrobe(), figure).as_text().split_text("\n\n").list().map(it => "{it}")
+  OutfitReport(Outfit {}, Wardrobe(), figure).as_text().split_text("\n\n").list().map(it => "{it}")
 }
 
 const cloak_on_top = Rule { part: :cloak, relation: :over, others: [:pack], facings: [:front] }

@@ -1,12 +1,13 @@
 import fields
 import icons { Icon }
 import extra/data_table
-import ../rules/check_report { CheckReport }
-import ../rules/checklist { Checklist, Scope }
+import ../rules/check/report { CheckReport }
+import ../rules/check/results { CheckResults }
+import ../rules/check/scope { CheckScope }
+import ../rules/check/wardrobe_problem { WardrobeProblem }
 import ../rules/wording { facings_in_words }
-import ../rules/wardrobe_problem { WardrobeProblem }
 import ../state/camera
-import ../state/checking
+import ../state/check
 import ../state/dressing
 import ../state/studio
 import ../state/workshop
@@ -28,11 +29,11 @@ fn row_of(position: Int, problem: WardrobeProblem) -> Row {
 fn try_on(problem: WardrobeProblem) {
   dressing.try_on(problem.sample.outfit)
   camera.face(problem.sample.facing)
-  checking.close()
+  check.close()
 }
 
-pub view SurveyDialog() {
-  live problems = checking.checklist?.problems() else []
+pub view CheckDialog() {
+  live problems = check.results?.problems() else []
   live rows = List.filled_by(@problems.size, at => row_of(at, @problems[at]))
   live columns = [
     data_table.column("kind", "Problem", filter: true),
@@ -42,21 +43,21 @@ pub view SurveyDialog() {
   ]
   live table = data_table.table(@rows, row => "{row.position}", @columns)
 
-  <WideDialog title="Wardrobe check" on.close={checking.close()}>
+  <WideDialog title="Wardrobe check" on.close={check.close()}>
     <div role="status">
-      if checking.checklist is some(checklist) {
+      if check.results is some(results) {
         <p
           class="summary"
-          class.alert={not checklist.is_complete}
-          class.warning={not checklist.is_complete}
+          class.alert={not results.is_complete}
+          class.warning={not results.is_complete}
         >
-          {checklist.verdict()}
+          {results.verdict()}
         </p>
       } else {
         <p class="working"><span class="spinner"></span>"Checking every outfit…"</p>
       }
     </div>
-    if checking.checklist is some(checklist) { <ScopeAndExports checklist={checklist}/> }
+    if check.results is some(results) { <ScopeAndExports results={results}/> }
     // This takes the focus when a row that had it goes.
     <div class="rows" tabindex="-1">
       if not @rows.is_empty() {
@@ -85,10 +86,10 @@ view Actions(problem: WardrobeProblem) {
   </div>
 }
 
-view ScopeAndExports(checklist: Frozen<Checklist>) {
-  live scope = Scope(studio.body, studio.wardrobe, studio.rulebook)
+view ScopeAndExports(results: Frozen<CheckResults>) {
+  live scope = CheckScope(studio.body, studio.wardrobe, studio.rulebook)
 
-  fn report() -> CheckReport { CheckReport(checklist, @scope, studio.wardrobe) }
+  fn report() -> CheckReport { CheckReport(results, @scope, studio.wardrobe) }
 
   <div class="scope">
     <div class="left-out muted">

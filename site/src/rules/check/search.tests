@@ -1,15 +1,15 @@
-import ./checklist { Checklist }
-import ./wording { facings_in_words, step_sentence }
-import ./item { Art, Layer, Rule }
-import ./rig { Slot }
-import ./samples { hair_swapper, hood, layering, long_hair, sample, sample_art }
+import ../item { Art, Layer, Rule }
+import ../rig { Slot }
+import ../samples { hair_swapper, hood, layering, long_hair, sample, sample_art }
+import ../tag { Tag }
+import ../wording { facings_in_words, step_sentence }
+import ./results { CheckResults }
 import ./small_worlds { World, random_world, with_one_off, world_of }
-import ./tag { Tag }
 
 pub fn rows_in(world: World) -> List<WardrobeProblem> {
-  var survey = Survey(world.body, world.wardrobe, world.rulebook), checklist = Checklist()
-  while not checklist.is_complete { checklist.add(survey.advance()) }
-  checklist.problems()
+  var search = CheckSearch(world.body, world.wardrobe, world.rulebook), results = CheckResults()
+  while not results.is_complete { results.add(search.advance()) }
+  results.problems()
 }
 
 fn rows_of(items: [Item], rulebook: Rulebook = Rulebook {}) -> List<Text> {
@@ -176,10 +176,10 @@ test "a loop that's too hard to settle holds up no other, and leaves the check i
   }
 
   world = world_of(items + [sack], rulebook: Rulebook { added })
-  var survey = Survey(world.body, world.wardrobe, world.rulebook), checklist = Checklist()
-  checklist.add(survey.advance())
-  expect checklist.verdict()
+  var search = CheckSearch(world.body, world.wardrobe, world.rulebook), results = CheckResults()
+  results.add(search.advance())
+  expect results.verdict()
     == "This check is incomplete. It had found 0 contradictions and 0 drawings to make when it stopped, and there may be more."
-  for _ in 0..8 { checklist.add(survey.advance()) }
-  expect not checklist.is_complete and checklist.problems().map(it => it.facings) == [Facing.all]
+  for _ in 0..8 { results.add(search.advance()) }
+  expect not results.is_complete and results.problems().map(it => it.facings) == [Facing.all]
 }

@@ -1,4 +1,4 @@
-import ./samples { layering, sample }
+import ../samples { layering, sample }
 import ./small_worlds { World, world_of }
 
 pub fn tangle_in(world: World, facing: Facing) -> Tangle {

@@ -1,11 +1,11 @@
 // The items that Check wardrobe picks from, and which of them can be on the figure together. A
 // group of items stands for the outfit that wears just those.
-import ./item { Item, Layer }
-import ./outfit { Outfit, Worn }
-import ./pairs { are_a_pair }
-import ./rig { Part, Slot }
-import ./tag { body_tag, is_artists_tag }
-import ./wardrobe { Wardrobe }
+import ../item { Item, Layer }
+import ../outfit { Outfit, Worn }
+import ../pairs { are_a_pair }
+import ../rig { Part, Slot }
+import ../tag { body_tag, is_artists_tag }
+import ../wardrobe { Wardrobe }
 
 // `items` has the body, and then all that's on the racks.
 pub data Pool { body: Frozen<Item>, items: List<Frozen<Item>> }

@@ -1,12 +1,12 @@
 // The rules that could run in a loop from one direction if everything were worn at once, and the
 // items that bear on those. Any outfit's loops are among them.
-import ./figure { Step }
-import ./item { Item, Layer, Relation, Rule }
-import ./pairs { pairs_among }
+import ../figure { Step }
+import ../item { Item, Layer, Relation, Rule }
+import ../pairs { pairs_among }
+import ../rig { Facing, Part, Slot }
+import ../rulebook { RuleId, Rulebook }
+import ../tag { Tag }
 import ./pool { Pool }
-import ./rig { Facing, Part, Slot }
-import ./rulebook { RuleId, Rulebook }
-import ./tag { Tag }
 
 // One sentence of a loop's card. `owner` is none for the artist's own rules. Two of an owner's
 // rules can say the same thing, and that's one line.

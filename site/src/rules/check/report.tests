@@ -1,14 +1,14 @@
-import ./item { Item }
-import ./rulebook { RuleId, Rulebook }
-import ./samples { hair_swapper, hood, layering, long_hair, sample }
+import ../item { Item }
+import ../rulebook { RuleId, Rulebook }
+import ../samples { hair_swapper, hood, layering, long_hair, sample }
+import ./search { CheckSearch }
 import ./small_worlds { World, world_of }
-import ./survey { Survey }
 
 // The report after at most this many calls of `advance`.
 fn report_for(world: World, calls: Int) -> CheckReport {
-  var survey = Survey(world.body, world.wardrobe, world.rulebook), checklist = Checklist()
-  for _ in 0..calls { checklist.add(survey.advance()) }
-  CheckReport(checklist, Scope(world.body, world.wardrobe, world.rulebook), world.wardrobe)
+  var search = CheckSearch(world.body, world.wardrobe, world.rulebook), results = CheckResults()
+  for _ in 0..calls { results.add(search.advance()) }
+  CheckReport(results, CheckScope(world.body, world.wardrobe, world.rulebook), world.wardrobe)
 }
 
 fn one_of_each() -> World {

@@ -1,15 +1,16 @@
 // What's exported from Check wardrobe: every row, and what the check went by.
 import json { Json }
-import ./checklist { Checklist, Scope, pair_in_words }
-import ./code_text
-import ./item { Relation }
-import ./problem { Named, ProblemKind, names_of }
-import ./rig { Facing, Part }
-import ./share_code
-import ./tag { Tag }
-import ./wardrobe { Wardrobe }
+import ../code_text
+import ../item { Relation }
+import ../problem { Named, ProblemKind, names_of }
+import ../rig { Facing, Part }
+import ../share_code
+import ../tag { Tag }
+import ../wardrobe { Wardrobe }
+import ../wording { ruling_sentence, section, with_facings }
+import ./results { CheckResults }
+import ./scope { CheckScope, pair_in_words }
 import ./wardrobe_problem { WardrobeProblem }
-import ./wording { ruling_sentence, section, with_facings }
 
 // `tag` is none for one of the artist's own rules.
 data StepEntry { tag: Tag?, part: Part, relation: Relation, other: Part }
@@ -53,10 +54,14 @@ pub type CheckReport {
 
 pub CheckReport is Json
 
-pub fn CheckReport.new(checklist: Checklist, scope: Scope, wardrobe: Wardrobe) -> CheckReport {
-  claim result.is_complete == checklist.is_complete
+pub fn CheckReport.new(
+  results: CheckResults,
+  scope: CheckScope,
+  wardrobe: Wardrobe,
+) -> CheckReport {
+  claim result.is_complete == results.is_complete
   claim result.never_worn_together == scope.never_together
-  claim if checklist.problems() returns problems {
+  claim if results.problems() returns problems {
     result.rows.size == problems.size and every i, problem in problems {
       result.rows[i].facings == problem.facings
         and result.rows[i].words == problem.fault.sentences().join(" ")
@@ -68,9 +73,9 @@ pub fn CheckReport.new(checklist: Checklist, scope: Scope, wardrobe: Wardrobe) -
   }
 
   CheckReport {
-    is_complete: checklist.is_complete,
-    summary: checklist.verdict(),
-    rows: checklist.problems().map(problem => row_entry(problem, wardrobe)),
+    is_complete: results.is_complete,
+    summary: results.verdict(),
+    rows: results.problems().map(problem => row_entry(problem, wardrobe)),
     retired_items: scope.retired,
     rules_switched_off: scope.switched_off.map(it => RuleEntry {
       tag: it.id.owner,

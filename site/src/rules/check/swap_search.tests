@@ -1,6 +1,6 @@
-import ./wording { facings_in_words }
-import ./outfit { Outfit }
-import ./samples { hair_swapper, hood, long_hair, sample, sample_art }
+import ../outfit { Outfit }
+import ../samples { hair_swapper, hood, long_hair, sample, sample_art }
+import ../wording { facings_in_words }
 import ./small_worlds { World, random_world, with_one_off, world_of }
 
 fn rows_in(world: World) -> List<WardrobeProblem> {

@@ -1,11 +1,11 @@
 // What's wrong with the wardrobe, whichever outfits show it. Each problem is a row of Check
 // wardrobe's list. A card tells of one layer in one outfit, but a row names every item concerned.
-import ./figure { Step }
-import ./outfit { Outfit }
-import ./problem { Gap, Named, ProblemKind, names_of }
-import ./rig { Facing, Part }
+import ../figure { Step }
+import ../outfit { Outfit }
+import ../problem { Gap, Named, ProblemKind, names_of }
+import ../rig { Facing, Part }
+import ../wording { in_words, step_sentence }
 import ./tangle { lines_of }
-import ./wording { in_words, step_sentence }
 
 pub data Wish { asker: Named, alternate: Text }
 

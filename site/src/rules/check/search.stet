@@ -1,23 +1,23 @@
 // Checks every outfit on the racks, without trying each one. The work is a queue of short jobs, so
 // it can be stopped at any point, and a rule that's hard to settle holds up no other.
-import ./figure { Step, dress }
-import ./item { Item }
+import ../figure { Step, dress }
+import ../item { Item }
+import ../outfit { Outfit }
+import ../rig { Facing, Part }
+import ../rulebook { Rulebook }
+import ../wardrobe { Wardrobe }
 import ./loop_search { Hunt }
-import ./wardrobe_problem { WardrobeProblem, Sample }
-import ./outfit { Outfit }
 import ./pool { Pool, outfit_of }
-import ./rig { Facing, Part }
-import ./rulebook { Rulebook }
 import ./swap_search { find_disputes, find_drawings }
 import ./tangle { Line, Tangle, line_of, lines_of }
-import ./wardrobe { Wardrobe }
+import ./wardrobe_problem { WardrobeProblem, Sample }
 
 type Job = drawings(owner: Size) | disputes(part: Part, asker: Size) | tangle(Facing) | chase(Chase)
 
 // The search for a card that has these lines from this direction. They're one line or a whole loop.
 data Chase { lines: List<Line>, facing: Facing, hunt: Hunt }
 
-pub type Survey {
+pub type CheckSearch {
   pool: Pool,
   wardrobe: Wardrobe,
   rulebook: Rulebook,
@@ -28,7 +28,7 @@ pub type Survey {
   listed: Set<(Line, Facing)> = Set(),
 }
 
-pub fn Survey.new(body: Frozen<Item>, wardrobe: Wardrobe, rulebook: Rulebook) -> Survey {
+pub fn CheckSearch.new(body: Frozen<Item>, wardrobe: Wardrobe, rulebook: Rulebook) -> CheckSearch {
   pool = Pool(body, wardrobe)
   var jobs = Deque.of(List.filled_by(pool.items.size, owner => Job.drawings(owner)))
   for part in Part.all {
@@ -36,7 +36,7 @@ pub fn Survey.new(body: Frozen<Item>, wardrobe: Wardrobe, rulebook: Rulebook) ->
   }
 
   for facing in Facing.all { jobs.push_back(:tangle(facing)) }
-  Survey { pool, wardrobe, rulebook, jobs }
+  CheckSearch { pool, wardrobe, rulebook, jobs }
 }
 
 pub data Progress { found: List<WardrobeProblem>, is_finished: Bool }
@@ -45,7 +45,7 @@ const jobs_at_a_time = 50
 
 // Does a few jobs, and returns the rows that they found. A loop's row comes again when it gains a
 // direction. How often this is called, and when, makes no difference to the rows.
-pub fn Survey.advance(edit self) -> Progress {
+pub fn CheckSearch.advance(edit self) -> Progress {
   var found = List<WardrobeProblem>()
   for _ in 0..jobs_at_a_time {
     found = @work_on(@jobs.pop_front() else break)
@@ -55,7 +55,7 @@ pub fn Survey.advance(edit self) -> Progress {
   Progress { found, is_finished: @jobs.is_empty() }
 }
 
-fn Survey.work_on(edit self, take job: Job) -> List<WardrobeProblem> {
+fn CheckSearch.work_on(edit self, take job: Job) -> List<WardrobeProblem> {
   match take job {
     :drawings(owner) => return find_drawings(@pool.items[owner], @pool)
     :disputes(part, asker) => return find_disputes(part, asker, @pool)
@@ -73,7 +73,7 @@ fn Survey.work_on(edit self, take job: Job) -> List<WardrobeProblem> {
   []
 }
 
-fn Survey.pursue(edit self, take chase: Chase) -> WardrobeProblem? {
+fn CheckSearch.pursue(edit self, take chase: Chase) -> WardrobeProblem? {
   if chase.lines is [line] and @listed.has((line, chase.facing)) { return none }
   worn = match chase.hunt.attempt(@tangles[chase.facing]) {
     :found(worn) => worn
@@ -99,7 +99,7 @@ fn Survey.pursue(edit self, take chase: Chase) -> WardrobeProblem? {
 }
 
 // Gives the loop a row that has this direction, from which the outfit has its card.
-fn Survey.list(edit self, lines: [Line], outfit: Outfit, facing: Facing) -> WardrobeProblem {
+fn CheckSearch.list(edit self, lines: [Line], outfit: Outfit, facing: Facing) -> WardrobeProblem {
   is_new = not @loops.has(lines)
   var row = @loops.get(lines) else @row_for(lines, outfit)
   row.facings = Facing.all.filter(it => it == facing or row.facings.has(it))
@@ -118,7 +118,7 @@ fn Survey.list(edit self, lines: [Line], outfit: Outfit, facing: Facing) -> Ward
   row
 }
 
-fn Survey.row_for(self, lines: [Line], take outfit: Outfit) -> WardrobeProblem {
+fn CheckSearch.row_for(self, lines: [Line], take outfit: Outfit) -> WardrobeProblem {
   // The figure has this card from that direction, and loses it if any item comes off.
   spec sample = result.sample
   claim result.fault is :rule_loop(steps)
@@ -139,15 +139,15 @@ fn Survey.row_for(self, lines: [Line], take outfit: Outfit) -> WardrobeProblem {
   }
 }
 
-fn Survey.has_card(self, lines: [Line], outfit: Outfit) -> Bool {
+fn CheckSearch.has_card(self, lines: [Line], outfit: Outfit) -> Bool {
   Facing.all.any(facing => @card_for(lines, outfit, facing) is not none)
 }
 
-fn Survey.card_for(self, lines: [Line], outfit: Outfit, facing: Facing) -> List<Step>? {
+fn CheckSearch.card_for(self, lines: [Line], outfit: Outfit, facing: Facing) -> List<Step>? {
   @cards_in(outfit, facing).first_where(steps => lines_of(steps) == lines)
 }
 
 // The figure has the last word on which loops there are, and how they're told.
-fn Survey.cards_in(self, outfit: Outfit, facing: Facing) -> List<List<Step>> {
+fn CheckSearch.cards_in(self, outfit: Outfit, facing: Facing) -> List<List<Step>> {
   dress(@pool.body, outfit, @wardrobe, @rulebook).stack(facing).loops
 }
