@@ -1,6 +1,6 @@
 // The body and the items that come with the page.
 import ./rules/item { Item }
-import ./rules/item_text { read_item, read_items }
+import ./rules/reading/item_text { read_item, read_items }
 import ./rules/wardrobe { Wardrobe }
 
 const body_text: Str = embed "wardrobe/body.txt"

@@ -1,7 +1,7 @@
-import ./rules/figure { dress }
+import ./rules/layers/figure { dress }
+import ./rules/layers/rulebook { Rulebook }
 import ./rules/outfit { Outfit, Worn }
 import ./rules/rig { Facing, Slot }
-import ./rules/rulebook { Rulebook }
 import ./rules/tag { Tag, body_tag }
 
 // People hold codes with these tags. Add to this list, but never change a tag or its slot. The

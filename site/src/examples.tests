@@ -1,8 +1,8 @@
 import ./catalog
-import ./rules/figure { dress }
+import ./rules/codes/share_code { decode, encode }
 import ./rules/item { Item }
-import ./rules/rulebook { Rulebook }
-import ./rules/share_code { decode, encode }
+import ./rules/layers/figure { dress }
+import ./rules/layers/rulebook { Rulebook }
 import ./rules/tag { Tag }
 
 test "an old code draws the same after new items are added ahead of the old ones" {

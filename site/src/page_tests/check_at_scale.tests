@@ -4,8 +4,8 @@ import ../app
 import ../catalog
 import ../rules/check/results { CheckResults }
 import ../rules/check/search { CheckSearch }
-import ../rules/restocking { SavedItems, restock }
-import ../rules/rulebook { Rulebook }
+import ../rules/layers/rulebook { Rulebook }
+import ../rules/workshop/restocking { SavedItems, restock }
 import ./helpers/steps { check_rows, check_wardrobe }
 import ./helpers/stored { plant_items }
 

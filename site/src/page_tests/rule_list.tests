@@ -3,7 +3,7 @@ import test_tabs { css, open_tab }
 import ../app
 import ../catalog
 import ../rules/item { Rule }
-import ../rules/rulebook { Rulebook }
+import ../rules/layers/rulebook { Rulebook }
 import ./helpers/steps { is_behind, pick }
 import ./helpers/stored { plant_rules }
 

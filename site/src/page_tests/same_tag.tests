@@ -1,7 +1,7 @@
 // Items that were made in different browsers can have one tag. Each browser here has one XHAT.
 import test_tabs { BrowserTab, css, open_tab }
 import ../app
-import ../rules/item_text { read_item }
+import ../rules/reading/item_text { read_item }
 import ./helpers/fixtures { bare }
 import ./helpers/steps { add_item, code_on, discard_draft, drawn, exported, revise, wear_code }
 import ./helpers/stored { plant_item_from_before_ids }

@@ -4,12 +4,12 @@ import random
 import test_tabs { BrowserTab, css, open_tab }
 import ../app
 import ../catalog
-import ../rules/figure { Figure, dress }
+import ../rules/codes/share_code { decode, encode }
+import ../rules/layers/figure { Figure, dress }
+import ../rules/layers/rulebook { Rulebook }
 import ../rules/outfit { Outfit, Worn }
-import ../rules/outfit_problem { find_problems }
+import ../rules/problems/outfit_problem { find_problems }
 import ../rules/rig { Facing }
-import ../rules/rulebook { Rulebook }
-import ../rules/share_code { decode, encode }
 import ../rules/tag { Tag }
 import ./helpers/fixtures { first_code }
 import ./helpers/steps { code_on, drawn, pick, wear_code }

@@ -1,7 +1,6 @@
 // An item is some layers of art, and what it asks of the layers around it.
 import json { Json }
 import ./dyes { Dye }
-import ./id_line { IdLine }
 import ./item_id { ItemId }
 import ./rig { Facing, Part, Slot }
 import ./tag { Tag }
@@ -36,6 +35,9 @@ pub data Rule { part: Part, relation: Relation, others: List<Part>, facings: Lis
 pub Rule is Json
 
 pub data BadLine { number: Size, message: Text }
+
+// An `id` line can also say that the item has none.
+pub data IdLine { id: ItemId? }
 
 pub data Item {
   key tag: Tag,

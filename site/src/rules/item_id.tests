@@ -1,10 +1,10 @@
-import ./drafts { judge }
-import ./id_line { id_line_text }
 import ./item { Item }
-import ./item_text { read_item }
-import ./opening_text { text_to_edit }
+import ./reading/id_line { id_line_text }
+import ./reading/item_text { read_item }
 import ./tag { Tag }
 import ./wardrobe { Wardrobe }
+import ./workshop/drafts { judge }
+import ./workshop/opening_text { text_to_edit }
 
 const pirate = "item XHAT Pirate hat\nslot head"
 const straw = "item XHAT Straw hat\nslot head"

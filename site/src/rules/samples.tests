@@ -1,6 +1,6 @@
 // Small items for the rules' tests, whose shapes are just labels.
-import ./fitting { Piece }
 import ./item { Art, Item, Layer, Rule, Shape }
+import ./layers/fitting { Piece }
 import ./rig { Facing, Part, Slot }
 import ./tag { Tag }
 

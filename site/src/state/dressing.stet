@@ -3,14 +3,14 @@ import storage
 import extra/undo
 import widgets/toasts
 import ../examples
+import ../rules/codes/share_code
 import ../rules/dyes { Dye, Skin }
 import ../rules/item { Item }
 import ../rules/outfit { Outfit }
-import ../rules/outfit_problem { find_problems }
 import ../rules/pairs { slots_paired_with, with_item_on }
+import ../rules/problems/outfit_problem { find_problems }
+import ../rules/problems/wording { in_words }
 import ../rules/rig { Slot }
-import ../rules/share_code
-import ../rules/wording { in_words }
 import ./studio
 
 // This is only read when the page opens, so that two tabs can show two outfits.

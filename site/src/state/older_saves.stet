@@ -1,8 +1,8 @@
 // What a browser holds from an older page, which saved in the area `:local`. That's only ever read.
 // A crash can take the last minute of it, so this page keeps a backup of the items.
 import storage
-import ../rules/restocking { SavedItems }
-import ../rules/rulebook { Rulebook }
+import ../rules/layers/rulebook { Rulebook }
+import ../rules/workshop/restocking { SavedItems }
 
 live originals = storage.slot("items", SavedItems {})
 live backup = storage.slot("spare items", SavedItems {}, area: :unsent, shows_notice: false)

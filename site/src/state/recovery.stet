@@ -1,5 +1,5 @@
 // What a crash took comes back a moment after the page opens, and a link may need an item from it.
-import ../rules/share_code { Unwearable, code_in, decode }
+import ../rules/codes/share_code { Unwearable, code_in, decode }
 import ./studio
 
 // Nothing says that a crash has taken nothing, so this goes by the clock.

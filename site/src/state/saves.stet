@@ -1,9 +1,9 @@
 // The items and rules that the artist has saved in this browser, laid over an older page's.
 import storage
 import ../rules/item { Item }
-import ../rules/restocking { SavedItems, keep, take_back }
-import ../rules/rulebook { Rulebook }
+import ../rules/layers/rulebook { Rulebook }
 import ../rules/tag { Tag }
+import ../rules/workshop/restocking { SavedItems, keep, take_back }
 import ./older_saves
 
 // `:unsent` outlasts a crash, and comes back a moment after the page opens. So nothing may be

@@ -1,12 +1,12 @@
 // The wardrobe and the rules that the studio works with: the built-in ones, and the artist's
 // changes to them.
 import ../catalog
-import ../rules/figure { Figure, dress }
 import ../rules/item { Rule }
+import ../rules/layers/figure { Figure, dress }
+import ../rules/layers/rulebook { RuleId }
 import ../rules/outfit { Outfit }
-import ../rules/restocking { restock }
-import ../rules/rulebook { RuleId }
 import ../rules/wardrobe { Wardrobe }
+import ../rules/workshop/restocking { restock }
 import ./saves
 
 pub live body = catalog.body()

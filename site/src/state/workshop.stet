@@ -2,14 +2,14 @@
 import browser
 import widgets/dialog
 import widgets/toasts
-import ../rules/drafts { judge }
 import ../rules/item { Item }
-import ../rules/opening_text { starter_text, text_to_edit }
 import ../rules/outfit { Outfit }
-import ../rules/problem { Gap }
-import ../rules/save_effect { Effect, effect_of_saving }
-import ../rules/stub { with_stub }
+import ../rules/problems/problem { Gap }
 import ../rules/tag { Tag, artists_initial }
+import ../rules/workshop/drafts { judge }
+import ../rules/workshop/opening_text { starter_text, text_to_edit }
+import ../rules/workshop/save_effect { Effect, effect_of_saving }
+import ../rules/workshop/stub { with_stub }
 import ./dressing
 import ./saves
 import ./studio

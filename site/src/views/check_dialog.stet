@@ -5,7 +5,7 @@ import ../rules/check/report { CheckReport }
 import ../rules/check/results { CheckResults }
 import ../rules/check/scope { CheckScope }
 import ../rules/check/wardrobe_problem { WardrobeProblem }
-import ../rules/wording { facings_in_words }
+import ../rules/problems/wording { facings_in_words }
 import ../state/camera
 import ../state/check
 import ../state/dressing

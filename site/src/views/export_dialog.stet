@@ -1,8 +1,8 @@
 import browser
 import icons { Icon }
 import extra/code_view
-import ../rules/outfit_report { OutfitReport }
-import ../rules/turnaround { turnaround_svg }
+import ../rules/output/outfit_report { OutfitReport }
+import ../rules/output/turnaround { turnaround_svg }
 import ../state/dressing
 import ../state/studio
 import ./wide_dialog { WideDialog }

@@ -1,5 +1,5 @@
 // The resolved drawing order, with the front layer at the top, as an art program lists it.
-import ../rules/fitting { Fitted }
+import ../rules/layers/fitting { Fitted }
 import ../state/camera
 import ../state/dressing
 import ../state/studio

@@ -1,7 +1,7 @@
 import ../rules/dyes { Skin }
-import ../rules/figure { Stack }
-import ../rules/fitting { Fitted }
-import ../rules/painting { strokes }
+import ../rules/layers/figure { Stack }
+import ../rules/layers/fitting { Fitted }
+import ../rules/output/painting { strokes }
 import ../rules/rig { Facing }
 
 pub view Portrait(stack: Stack, skin: Skin) {

@@ -1,7 +1,7 @@
 import icons { Icon }
-import ../rules/outfit_problem { OutfitProblem }
-import ../rules/rulebook { switched_off_among }
-import ../rules/wording { ruling_sentence, step_sentence }
+import ../rules/layers/rulebook { switched_off_among }
+import ../rules/problems/outfit_problem { OutfitProblem }
+import ../rules/problems/wording { ruling_sentence, step_sentence }
 import ../state/camera
 import ../state/dressing
 import ../state/studio

@@ -1,9 +1,9 @@
 // The layering rules that bear on the outfit, and a form for adding one.
 import icons { Icon }
 import ../rules/item { Relation, Rule }
+import ../rules/layers/rulebook { Ruling }
+import ../rules/problems/wording { ruling_sentence }
 import ../rules/rig { Facing, Part }
-import ../rules/rulebook { Ruling }
-import ../rules/wording { ruling_sentence }
 import ../state/dressing
 import ../state/studio
 

@@ -1,11 +1,11 @@
 // An editor for an item's text, beside the figure that's trying it on.
 import router
 import extra/code_view
-import ../rules/drafts { judge }
-import ../rules/figure { Figure }
-import ../rules/outfit_problem { find_problems }
-import ../rules/save_effect { outfit_for_preview }
-import ../rules/wording { with_facings }
+import ../rules/layers/figure { Figure }
+import ../rules/problems/outfit_problem { find_problems }
+import ../rules/problems/wording { with_facings }
+import ../rules/workshop/drafts { judge }
+import ../rules/workshop/save_effect { outfit_for_preview }
 import ../state/dressing
 import ../state/studio
 import ../state/workshop { Job }

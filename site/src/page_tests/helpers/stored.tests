@@ -1,8 +1,8 @@
 // Puts things in the browser's storage, or takes them out, behind the page's back.
 import json
 import test_tabs { BrowserTab, TabStorageArea }
-import ../../rules/restocking { SavedItems }
-import ../../rules/rulebook { Rulebook }
+import ../../rules/layers/rulebook { Rulebook }
+import ../../rules/workshop/restocking { SavedItems }
 
 // These take the place of all the items in the area, as if another tab had saved them.
 pub fn plant_items(tab: BrowserTab, texts: [Text], area: TabStorageArea = :unsent) {

@@ -2,8 +2,8 @@
 // general, so it's done in short attempts. Each makes one choice after another, until it has the
 // outfit or sees that there's no hope. It then works out which of its choices were to blame, and no
 // later attempt makes all of those again.
-import ../fitting { is_in_sight }
 import ../item { Item }
+import ../layers/fitting { is_in_sight }
 import ../rig { Part, Slot }
 import ./pool { can_meet, do_clash }
 import ./tangle { Tangle }

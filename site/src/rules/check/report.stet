@@ -1,13 +1,13 @@
 // What's exported from Check wardrobe: every row, and what the check went by.
 import json { Json }
-import ../code_text
+import ../codes/code_text
+import ../codes/share_code
 import ../item { Relation }
-import ../problem { Named, ProblemKind, names_of }
+import ../problems/problem { Named, ProblemKind, names_of }
+import ../problems/wording { ruling_sentence, section, with_facings }
 import ../rig { Facing, Part }
-import ../share_code
 import ../tag { Tag }
 import ../wardrobe { Wardrobe }
-import ../wording { ruling_sentence, section, with_facings }
 import ./results { CheckResults }
 import ./scope { CheckScope, pair_in_words }
 import ./wardrobe_problem { WardrobeProblem }

@@ -1,5 +1,5 @@
 import ../item { Item }
-import ../rulebook { RuleId, Rulebook }
+import ../layers/rulebook { RuleId, Rulebook }
 import ../samples { hair_swapper, hood, layering, long_hair, sample }
 import ./search { CheckSearch }
 import ./small_worlds { World, world_of }

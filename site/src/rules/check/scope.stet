@@ -1,11 +1,11 @@
 // What the check left out, and which of the artist's own rules it went by.
-import ../fitting { Piece }
 import ../item { Item }
+import ../layers/fitting { Piece }
+import ../layers/rulebook { Rulebook, Ruling, added_among, switched_off_among }
 import ../pairs { pairs_among }
-import ../problem { Named, named, names_of }
-import ../rulebook { Rulebook, Ruling, added_among, switched_off_among }
+import ../problems/problem { Named, named, names_of }
+import ../problems/wording { in_words, ruling_sentence }
 import ../wardrobe { Wardrobe }
-import ../wording { in_words, ruling_sentence }
 import ./pool { in_check_order }
 
 pub data CheckScope {

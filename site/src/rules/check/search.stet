@@ -1,10 +1,10 @@
 // Checks every outfit on the racks, without trying each one. The work is a queue of short jobs, so
 // it can be stopped at any point, and a rule that's hard to settle holds up no other.
-import ../figure { Step, dress }
 import ../item { Item }
+import ../layers/figure { Step, dress }
+import ../layers/rulebook { Rulebook }
 import ../outfit { Outfit }
 import ../rig { Facing, Part }
-import ../rulebook { Rulebook }
 import ../wardrobe { Wardrobe }
 import ./loop_search { Hunt }
 import ./pool { Pool, outfit_of }

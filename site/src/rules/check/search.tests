@@ -1,8 +1,8 @@
 import ../item { Art, Layer, Rule }
+import ../problems/wording { facings_in_words, step_sentence }
 import ../rig { Slot }
 import ../samples { hair_swapper, hood, layering, long_hair, sample, sample_art }
 import ../tag { Tag }
-import ../wording { facings_in_words, step_sentence }
 import ./results { CheckResults }
 import ./small_worlds { World, random_world, with_one_off, world_of }
 

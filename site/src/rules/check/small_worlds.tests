@@ -2,11 +2,11 @@
 // what Check wardrobe does. This goes by what the page would show, and shares nothing with the
 // check.
 import random
-import ../figure { Stack, dress }
 import ../item { Art, Item, Layer, Relation, Rule }
+import ../layers/figure { Stack, dress }
+import ../layers/rulebook { RuleId, Rulebook }
 import ../outfit { Outfit, Worn }
 import ../rig { Facing, Part, Slot }
-import ../rulebook { RuleId, Rulebook }
 import ../samples { sample, sample_art }
 import ../tag { Tag }
 import ../wardrobe { Wardrobe }

@@ -1,10 +1,10 @@
 // Finds what swaps can do wrong in any outfit. Wearing more can only hide a layer or dispute it, so
 // the layer's owner and the items that ask are nearly always enough to try.
-import ../fitting { is_in_sight, lacks_alternate }
 import ../item { Item, Layer }
-import ../problem { Gap, Named, named }
+import ../layers/fitting { is_in_sight, lacks_alternate }
+import ../layers/spot { Spot }
+import ../problems/problem { Gap, Named, named }
 import ../rig { Facing, Part }
-import ../spot { Spot }
 import ./pool { Pool, can_meet, is_among, outfit_of, without_body }
 import ./wardrobe_problem { Dispute, Sample, WardrobeProblem, Wish }
 

@@ -1,6 +1,6 @@
 import ../outfit { Outfit }
+import ../problems/wording { facings_in_words }
 import ../samples { hair_swapper, hood, long_hair, sample, sample_art }
-import ../wording { facings_in_words }
 import ./small_worlds { World, random_world, with_one_off, world_of }
 
 fn rows_in(world: World) -> List<WardrobeProblem> {

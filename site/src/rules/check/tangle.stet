@@ -1,10 +1,10 @@
 // The rules that could run in a loop from one direction if everything were worn at once, and the
 // items that bear on those. Any outfit's loops are among them.
-import ../figure { Step }
 import ../item { Item, Layer, Relation, Rule }
+import ../layers/figure { Step }
+import ../layers/rulebook { RuleId, Rulebook }
 import ../pairs { pairs_among }
 import ../rig { Facing, Part, Slot }
-import ../rulebook { RuleId, Rulebook }
 import ../tag { Tag }
 import ./pool { Pool }
 

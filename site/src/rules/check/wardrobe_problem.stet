@@ -1,10 +1,10 @@
 // What's wrong with the wardrobe, whichever outfits show it. Each problem is a row of Check
 // wardrobe's list. A card tells of one layer in one outfit, but a row names every item concerned.
-import ../figure { Step }
+import ../layers/figure { Step }
 import ../outfit { Outfit }
-import ../problem { Gap, Named, ProblemKind, names_of }
+import ../problems/problem { Gap, Named, ProblemKind, names_of }
+import ../problems/wording { in_words, step_sentence }
 import ../rig { Facing, Part }
-import ../wording { in_words, step_sentence }
 import ./tangle { lines_of }
 
 pub data Wish { asker: Named, alternate: Text }
