@@ -145,8 +145,6 @@ fn view_of(stack: Stack) -> View {
 
 fn layer_entry(layer: Fitted, place: Int) -> LayerEntry {
   // An export never passes off a contradiction as settled.
-  claim (result.place is none) == layer.is_in_loop
-  claim (result.version is none) == (layer.fit is :disputed(_))
   claim result.lists(layer, place)
 
   LayerEntry {

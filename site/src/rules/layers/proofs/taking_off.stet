@@ -1,17 +1,8 @@
 // A figure depends only on what's worn now, and on those items as the wardrobe has them.
 part of figure
 
-// Taking an item off leaves the figure as if it had never been worn.
-pub proof fn taking_off_restores(start: Outfit, slot: Slot, worn: Worn, wardrobe: Wardrobe) {
-  require not start.worn.has(slot)
-
-  spec after = tried_on(start, slot, worn)
-  claim after == start and identical(worn_pieces(after, wardrobe), worn_pieces(start, wardrobe))
-
-  proof maps_go_by_entries()
-}
-
-// That's so whatever the item replaced, and whatever else was changed while it was on.
+// Taking an item off leaves the figure as if it had never been worn, whatever it replaced, and
+// whatever else was changed while it was on.
 pub proof fn taking_off_leaves_no_trace(
   wearing: Outfit,
   never_wore: Outfit,
@@ -139,12 +130,6 @@ spec fn leaves_alone(item: Frozen<Item>, piece: Piece, part: Part) -> Bool {
 }
 
 fn taken_off(take outfit: Outfit, slot: Slot) -> Outfit {
-  outfit.take_off(slot)
-  outfit
-}
-
-fn tried_on(take outfit: Outfit, slot: Slot, worn: Worn) -> Outfit {
-  outfit.put_on(slot, worn)
   outfit.take_off(slot)
   outfit
 }
