@@ -1,7 +1,9 @@
+import ./rules/codes/share_code { decode, encode }
 import ./rules/layers/figure { dress }
 import ./rules/layers/rulebook { Rulebook }
 import ./rules/outfit { Outfit, Worn }
 import ./rules/rig { Facing, Slot }
+import ./rules/surprise { surprise }
 import ./rules/tag { Tag, body_tag }
 
 // People hold codes with these tags. Add to this list, but never change a tag or its slot. The
@@ -74,4 +76,19 @@ test "an item lies on each of the body's layers, from every direction and in any
 test "nothing that's built in has a broken path" {
   expect body().broken_path is none
   for _, item in stock().items { expect item.broken_path is none }
+}
+
+test "an old code draws the same after new items are added ahead of the old ones" {
+  (bare, built_in) = (body(), stock())
+  var grown = Wardrobe()
+  grown.put(Item { tag: "AAAA", name: "New hat", slot: :head, dye: :sky, hides: [:hair] })
+  for item in built_in.items.values().reversed() { grown.put(item) }
+
+  for seed in u64(0)..20 {
+    outfit = surprise(built_in, seed)
+    reread = decode(encode(outfit, built_in), grown)
+    expect reread == outfit
+    expect dress(bare, reread, grown, Rulebook {}).stacks()
+      == dress(bare, outfit, built_in, Rulebook {}).stacks()
+  }
 }

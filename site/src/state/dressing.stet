@@ -11,6 +11,7 @@ import ../rules/pairs { slots_paired_with, with_item_on }
 import ../rules/problems/outfit_problem { find_problems }
 import ../rules/problems/wording { in_words }
 import ../rules/rig { Slot }
+import ../rules/surprise { surprise }
 import ./studio
 
 // This is only read when the page opens, so that two tabs can show two outfits.
@@ -51,9 +52,7 @@ pub fn try_on(outfit: Outfit) {
   if outfit == @outfit { @history.record(outfit) } else { wear(outfit) }
 }
 
-pub fn wear_surprise() {
-  wear(examples.surprise(studio.wardrobe, u64(Random.below(1 << 30))))
-}
+pub fn wear_surprise() { wear(surprise(studio.wardrobe, u64(Random.below(1 << 30)))) }
 
 // Returns why the code was refused, if it was.
 pub fn wear_code(pasted: Str) -> Text? {

@@ -11,7 +11,7 @@ import ../state/check
 import ../state/dressing
 import ../state/studio
 import ../state/workshop
-import ./export_dialog { download }
+import ./download { download }
 import ./wide_dialog { WideDialog }
 
 data Row { position: Int, kind: Text, details: Text, facings: Text }

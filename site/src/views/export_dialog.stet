@@ -1,10 +1,10 @@
-import browser
 import icons { Icon }
 import extra/code_view
 import ../rules/output/outfit_report { OutfitReport }
 import ../rules/output/turnaround { turnaround_svg }
 import ../state/dressing
 import ../state/studio
+import ./download { download }
 import ./wide_dialog { WideDialog }
 
 pub view ExportDialog(on.close) {
@@ -25,5 +25,3 @@ pub view ExportDialog(on.close) {
     <code_view.Code text={@exported.as_text()} title="outfit.txt" line_numbers={false} wrap={true}/>
   </WideDialog>
 }
-
-pub fn download(name: Str, text: Text) { Files.download(File([text], name)) }

@@ -1,24 +1,7 @@
-import ./catalog
-import ./rules/codes/share_code { decode, encode }
-import ./rules/item { Item }
-import ./rules/layers/figure { dress }
-import ./rules/layers/rulebook { Rulebook }
-import ./rules/tag { Tag }
-
-test "an old code draws the same after new items are added ahead of the old ones" {
-  (body, stock) = (catalog.body(), catalog.stock())
-  var grown = Wardrobe()
-  grown.put(Item { tag: "AAAA", name: "New hat", slot: :head, dye: :sky, hides: [:hair] })
-  for item in stock.items.values().reversed() { grown.put(item) }
-
-  for seed in u64(0)..20 {
-    outfit = surprise(stock, seed)
-    reread = decode(encode(outfit, stock), grown)
-    expect reread == outfit
-    expect dress(body, reread, grown, Rulebook {}).stacks()
-      == dress(body, outfit, stock, Rulebook {}).stacks()
-  }
-}
+import ../catalog
+import ./codes/share_code { encode }
+import ./item { Item }
+import ./tag { Tag }
 
 test "with no pairs, a seed gives the surprise that it did before there were any" {
   stock = catalog.stock()
